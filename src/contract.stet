@@ -1,0 +1,31 @@
+// The terms of the contract with the agency.
+import json { Json }
+import ./money { Money, Percent }
+
+pub type Days = Int where 0 <= it <= 366
+pub type CommissionPercent = Percent where 0 <= it <= 100
+pub type Tolerance = Money where 0 <= it <= 1_000
+
+// Which day's exchange rate converts a night's commission. `departure` is the one that was booked,
+// and `month_end` is the last day of the statement's month.
+pub type RateDay = night | arrival | departure | month_end
+
+pub data Terms is Json {
+  commission_percent: CommissionPercent,
+
+  // A cancellation is free if it comes at least this many days before the arrival.
+  free_cancellation_days: Days,
+
+  // How many of the unused nights carry a fee, and so commission, starting with the first.
+  late_cancellation_nights: Days,
+  no_show_nights: Days,
+  early_departure_nights: Days = 0,
+
+  rate_day: RateDay = :night,
+
+  // Banks publish no rate on weekends and holidays, so one may stand in for this many later days.
+  max_rate_age_days: Days = 7,
+
+  // A night may be billed this much over its commission, as by rounding, with no dispute.
+  tolerance: Tolerance = 0,
+}

@@ -1,0 +1,55 @@
+// Checks a booking agency's commission statements against one guesthouse's register.
+//
+// What must never happen, and what stops it:
+// - A receptionist changes the contract. `State.rules` refuses that, whichever route tries.
+// - A stranger sees the guesthouse's data. Every route that has any takes a signed-in caller.
+
+import cores
+import settings
+import system
+import server/auth
+import server/config
+import server/http
+import server/members
+import server/saved_state
+import ./accounts
+import ./contract_routes
+import ./state { database, owner_role }
+
+fn add_routes(edit router: http.Router<Text>) {
+  accounts.add_routes(edit router)
+  contract_routes.add_routes(edit router)
+  router.health("/healthz", () => true)
+}
+
+fn sign_in(request: http.SignInRequest) -> auth.SignIn<Text> {
+  members.identify_caller(request, database.members())
+}
+
+fn main() {
+  system.private_file_modes()  // so that this machine's other users can't read what it saves
+  host = settings.host("HOST") else "127.0.0.1"
+  port = settings.port("PORT") else 8080
+  http_config = http.Config {
+    max_body: 65_536,
+    staff_role: owner_role,  // So a handler that takes `Staff` is for the owner alone.
+    logged_params: ["from"],
+  }
+
+  // Check the settings first, since opening the data may upgrade it, and that can't be undone.
+  http_config.validate(host)
+  with saved_state.Store = database.open() {
+    members.add_admin_from_env("OWNER_NAME", "OWNER_PASSWORD", database, role: owner_role)
+    cores.each(config.core_count(port), _ => {
+      http.serve(
+        host,
+        port,
+        http_config,
+        sign_in,
+        http.coded_errors,
+        add_routes,
+        store: database.upkeep(),
+      )
+    })
+  }
+}

@@ -1,0 +1,31 @@
+// The stored data, and the rules that every change to it follows.
+import time { Date }
+import server/saved_state { Tx }
+import server/store
+import ./contract { Terms }
+
+// Receptionists have role 0.
+pub const owner_role = 1
+
+pub type State {
+  // By the first night that they apply to.
+  pub terms: store.Table<Date, Terms> = store.Table(),
+}
+
+pub State is store.Tables
+
+pub const database = saved_state.Database<State>.new()
+
+pub State is saved_state.Stored {
+  keeps_members = true
+
+  // This runs after every change, whichever route made it. If a rule is broken, nothing is saved.
+  fn rules(before: State, after: State, edit tx: Tx) {
+    // A new table won't compile until it's listed here. Give it a rule, or write `name: _`.
+    State { terms } = after
+    is_owner = tx.role >= owner_role
+
+    owner_sets_terms = terms.all_changes(before.terms, (_, _, _) => is_owner)
+    tx.guard_rule("only the owner sets the contract's terms", owner_sets_terms)
+  }
+}
