@@ -33,7 +33,7 @@ fn main() {
   http_config = http.Config {
     max_body: 65_536,
     staff_role: owner_role,  // So a handler that takes `Staff` is for the owner alone.
-    logged_params: ["from"],
+    logged_params: ["id", "from"],
   }
 
   // Check the settings first, since opening the data may upgrade it, and that can't be undone.

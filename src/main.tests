@@ -1,5 +1,6 @@
 // These tests run the real server on a simulated network, disk and clock. Each starts on
 // 1 March 2027.
+import json
 import server/scenarios { TestClient, anonymous, as_user, kill, start }
 
 with scenarios
@@ -11,6 +12,11 @@ fn with_server(scene: fn()) {
 fn log_in(name: Str) -> TestClient {
   as_user(name)
     .with_login(anonymous().post("/login", "name={name}&password={name}+password", :form))
+}
+
+fn hire(owner: TestClient, name: Str) -> Text {
+  owner.post("/staff", json.object().put("name", name).put("password", "{name} password").finish())
+    .text_at("id")
 }
 
 const terms = `{"commission_percent":15,"free_cancellation_days":7,"late_cancellation_nights":1,"no_show_nights":1}`
@@ -30,5 +36,33 @@ test "the contract's terms outlast a crash, and can be withdrawn" {
 
     expect owner.delete("/contract/2027-01-01").status() == 204
     expect owner.delete("/contract/2027-01-01").status() == 404
+  })
+}
+
+test "the owner adds and removes receptionists, who can't do the owner's jobs" {
+  with_server(() => {
+    owner = log_in("owner")
+    id = hire(owner, "samira")
+    samira = log_in("samira")
+    expect samira.get("/contract").status() == 200
+    expect samira.put("/contract/2027-01-01", terms).status() == 403
+    expect samira.post("/staff", `{"name":"friend","password":"friend password"}`).status() == 403
+
+    staff = owner.get("/staff")
+    expect staff.int_at("staff.size") == 2
+    expect owner.delete("/staff/{staff.text_at("staff.0.id")}").status() == 409
+    expect owner.delete("/staff/{id}").status() == 204
+    expect samira.get("/contract").status() == 401
+  })
+}
+
+test "a receptionist replaces the password that the owner chose" {
+  with_server(() => {
+    _ = hire(log_in("owner"), "samira")
+    change = `{"old_password":"samira password","new_password":"known only to her"}`
+    expect log_in("samira").post("/password", change).status() == 200
+    expect anonymous().post("/login", "name=samira&password=samira+password", :form).status() == 401
+    expect anonymous().post("/login", "name=samira&password=known+only+to+her", :form).status()
+      == 200
   })
 }
