@@ -14,11 +14,13 @@ import server/members
 import server/saved_state
 import ./accounts
 import ./contract_routes
+import ./rate_routes
 import ./state { database, owner_role }
 
 fn add_routes(edit router: http.Router<Text>) {
   accounts.add_routes(edit router)
   contract_routes.add_routes(edit router)
+  rate_routes.add_routes(edit router)
   router.health("/healthz", () => true)
 }
 
@@ -33,7 +35,7 @@ fn main() {
   http_config = http.Config {
     max_body: 65_536,
     staff_role: owner_role,  // So a handler that takes `Staff` is for the owner alone.
-    logged_params: ["id", "from"],
+    logged_params: ["id", "from", "currency", "day"],
   }
 
   // Check the settings first, since opening the data may upgrade it, and that can't be undone.

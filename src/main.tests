@@ -66,3 +66,16 @@ test "a receptionist replaces the password that the owner chose" {
       == 200
   })
 }
+
+test "rates are added, corrected and removed" {
+  with_server(() => {
+    owner = log_in("owner")
+    expect owner.post("/rates/EUR", `{"rates":{"2027-01-04":10.8,"2027-01-05":1.09}}`).status()
+      == 204
+    expect owner.post("/rates/EUR", `{"rates":{"2027-01-05":10.9}}`).status() == 204
+    expect owner.post("/rates/EUR", `{"rates":{"2027-01-06":0}}`).status() == 400
+    expect owner.post("/rates/MAD", `{"rates":{"2027-01-06":2}}`).status() == 400
+    expect owner.delete("/rates/EUR/2027-01-04").status() == 204
+    expect owner.get("/rates/EUR").json_at("rates") == `{"2027-01-05":10.900000}`
+  })
+}
