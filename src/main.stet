@@ -16,11 +16,13 @@ import ./accounts
 import ./contract_routes
 import ./rate_routes
 import ./state { database, owner_role }
+import ./stay_routes
 
 fn add_routes(edit router: http.Router<Text>) {
   accounts.add_routes(edit router)
   contract_routes.add_routes(edit router)
   rate_routes.add_routes(edit router)
+  stay_routes.add_routes(edit router)
   router.health("/healthz", () => true)
 }
 

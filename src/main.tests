@@ -79,3 +79,40 @@ test "rates are added, corrected and removed" {
     expect owner.get("/rates/EUR").json_at("rates") == `{"2027-01-05":10.900000}`
   })
 }
+
+// An agency booking at 1,000 dirhams a night.
+fn booking(reference: Str, guest: Str, room: Str, arrival: Str, departure: Str) -> Text {
+  json.object()
+    .put("guest", guest)
+    .put("channel", "agency")
+    .put("reference", reference)
+    .put("room", room)
+    .put("arrival", arrival)
+    .put("departure", departure)
+    .put("price", 1000)
+    .finish()
+}
+
+test "the register has each night's room and price, and one party in a room" {
+  with_server(() => {
+    owner = log_in("owner")
+    walk_in = `{"guest":"Omar","channel":"direct","room":"Jasmin","arrival":"2027-01-08","departure":"2027-01-10","price":800,"prices":{"2027-01-09":950}}`
+    stay = owner.post("/stays", walk_in)
+    expect stay.int_at("nights.size") == 2
+    expect stay.json_at("nights.1") == `{"date":"2027-01-09","room":"jasmin","price":950.00}`
+
+    expect owner.post("/stays", booking("1", "Ann", " JASMIN", "2027-01-09", "2027-01-11"))
+        .text_at("error")
+      == "room_taken"
+    expect owner.post("/stays", booking("1", "Ann", "Jasmin", "2027-01-10", "2027-01-10")).status()
+      == 400
+    expect owner.post("/stays", walk_in.replace("01-09", "01-10")).status() == 400
+    expect owner.post("/stays", booking("1", "Ann", "Jasmin", "2027-01-10", "2027-01-11")).status()
+      == 201
+    expect owner.get("/stays").int_at("stays.size") == 2
+    expect owner.get("/stays?night=2027-01-10").text_at("stays.0.guest") == "Ann"
+
+    expect owner.delete("/stays/{stay.text_at("id")}").status() == 204
+    expect owner.get("/stays/{stay.text_at("id")}").status() == 404
+  })
+}

@@ -3,6 +3,9 @@
 // An amount in a statement's currency.
 pub type Money = Decimal(2)
 
+pub type Dirhams = Decimal(2)
+pub type Price = Dirhams where 0 <= it <= 1_000_000
+
 pub type Percent = Decimal(2)
 
 pub type Currency = Text

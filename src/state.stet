@@ -4,6 +4,7 @@ import server/saved_state { Tx }
 import server/store
 import ./contract { Terms }
 import ./exchange { Rates }
+import ./register { Stays }
 
 // Receptionists have role 0.
 pub const owner_role = 1
@@ -12,6 +13,7 @@ pub type State {
   // By the first night that they apply to.
   pub terms: store.Table<Date, Terms> = store.Table(),
   pub rates: Rates = store.Table(),
+  pub stays: Stays = store.Table(),
 }
 
 pub State is store.Tables
@@ -24,7 +26,7 @@ pub State is saved_state.Stored {
   // This runs after every change, whichever route made it. If a rule is broken, nothing is saved.
   fn rules(before: State, after: State, edit tx: Tx) {
     // A new table won't compile until it's listed here. Give it a rule, or write `name: _`.
-    State { terms, rates: _ } = after
+    State { terms, rates: _, stays: _ } = after
     is_owner = tx.role >= owner_role
 
     owner_sets_terms = terms.all_changes(before.terms, (_, _, _) => is_owner)

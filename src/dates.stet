@@ -1,0 +1,28 @@
+// A night is named by the date on which it begins.
+import error
+import time { Date }
+
+pub const max_nights = 366
+
+// The nights from an arrival up to a departure.
+pub data Span { arrival: Date, departure: Date }
+  where 1 <= time.days_between(arrival, departure) <= max_nights
+
+pub fn span(arrival: Date, departure: Date) -> Span {
+  if not (1 <= time.days_between(arrival, departure) <= max_nights) {
+    fail error.bad_request(
+      "the departure must be 1 to {max_nights} days after the arrival",
+      code: "bad_dates",
+    )
+  }
+
+  Span { arrival, departure }
+}
+
+pub fn Span.nights(self) -> List<Date> {
+  @arrival.through(@departure).filter(day => day != @departure)
+}
+
+pub fn morning_after(night: Date) -> Date {
+  night.plus_days(1) else panic("a night ends by a departure")
+}
