@@ -24,9 +24,18 @@ pub data Night {
   booked_price: Price?,
 }
 
-// The nights follow one another, without a gap.
-pub data Stay { guest: GuestName, reference: Reference?, nights: List<Night> }
-  where 1 <= nights.size <= dates.max_nights
+// A guest is taken to stay until the desk says otherwise.
+pub type Outcome = stayed | left_early(on: Date) | cancelled(on: Date) | no_show
+
+// The nights follow one another, without a gap. They include those that the guest gave up, since
+// the agency may still bill them.
+pub data Stay {
+  guest: GuestName,
+  reference: Reference?,
+  nights: List<Night>,
+  outcome: Outcome = :stayed,
+  is_fee_waived: Bool = false,
+} where 1 <= nights.size <= dates.max_nights
 
 // Two spellings of a room's name would otherwise count as two rooms.
 pub fn room_key(room: RoomName) -> Text { unicode.name_key(room) }
@@ -45,7 +54,7 @@ pub fn reference_key(reference: Str) -> Text {
 // Nights that are sold together. `prices` has those that don't cost `price`.
 pub data Sale {
   channel: Channel,
-  room: RoomName,
+  room: Text,
   span: Span,
   price: Price,
   prices: Map<Date, Price> = Map(),
@@ -60,18 +69,78 @@ pub fn Sale.nights(self) -> List<Night> {
   )
   sold.map(date => {
     price = @prices.get(date) else @price
-    Night {
-      date,
-      room: room_key(@room),
-      price,
-      booked_price: if @channel is :agency { price } else { none },
-    }
+    Night { date, room: @room, price, booked_price: if @channel is :agency { price } else { none } }
   })
 }
 
 pub fn Stay.arrival(self) -> Date { @nights[0].date }
 
 pub fn Stay.is_direct(self) -> Bool { @nights.all(night => night.booked_price is none) }
+
+pub fn Stay.departure(self) -> Date { dates.morning_after(@nights[@nights.size - 1].date) }
+
+pub fn Stay.night_on(self, date: Date) -> Night? {
+  @nights.get(time.days_between(@arrival(), date))
+}
+
+// Whether the guest has the room on one of the stay's nights.
+pub fn Stay.uses(self, date: Date) -> Bool {
+  match @outcome {
+    :stayed => true
+    :left_early(on) => date < on
+    :cancelled(_) | :no_show => false
+  }
+}
+
+pub fn Stay.set_outcome(edit self, outcome: Outcome, is_fee_waived: Bool) {
+  if outcome is :left_early(on) {
+    error.check(
+      @arrival() < on < @departure(),
+      "an early departure is after the arrival, and before the planned one",
+      code: "bad_dates",
+    )
+  }
+
+  @outcome = outcome
+  @is_fee_waived = is_fee_waived
+}
+
+// Moves the guest from that night on. With no price, each night keeps its own.
+pub fn Stay.change_room(edit self, from: Date, room: RoomName, price: Price?) {
+  error.check(@night_on(from) is not none, "that isn't one of the stay's nights", code: "bad_dates")
+  @nights = @nights.map(night => {
+    if night.date < from {
+      night
+    } else {
+      Night { ..night, room: room_key(room), price: price else night.price }
+    }
+  })
+}
+
+// Adds nights up to a later departure. With no room, the guest keeps their last one.
+pub fn Stay.extend(edit self, departure: Date, channel: Channel, room: RoomName?, price: Price) {
+  if @outcome is not :stayed {
+    fail error.conflict("this stay ended early, or never began", code: "stay_ended")
+  }
+
+  error.check(departure > @departure(), "the new departure must be later", code: "bad_dates")
+  _ = dates.span(@arrival(), departure)  // This fails if the whole stay would be too long.
+  span = dates.span(@departure(), departure)
+  key = room.map(room_key) else @nights[@nights.size - 1].room
+  @nights = @nights + Sale { channel, room: key, span, price }.nights()
+}
+
+// Mends a price that was entered wrongly, unlike a change of room, which keeps the booked price.
+pub fn Stay.correct_price(edit self, date: Date, price: Price) {
+  error.check(@night_on(date) is not none, "that isn't one of the stay's nights", code: "bad_dates")
+  @nights = @nights.map(night => {
+    if night.date == date {
+      Night { ..night, price, booked_price: night.booked_price.map(_ => price) }
+    } else {
+      night
+    }
+  })
+}
 
 pub data StayIndexes {
   reference: store.Index<Text>,
@@ -84,7 +153,7 @@ pub StayIndexes is store.Indexes<Text, Stay> {
     if stay.reference is some(reference) { @reference.add(reference_key(reference)) }
     for night in stay.nights {
       @night.add(night.date)
-      @occupied.add_unique((night.room, night.date))
+      if stay.uses(night.date) { @occupied.add_unique((night.room, night.date)) }
     }
   }
 }

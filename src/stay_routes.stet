@@ -6,7 +6,7 @@ import server/http { Created, Reply, Request, Response, SignedIn }
 import server/verbs { Verbs }
 import ./dates
 import ./money { Price }
-import ./register { Channel, GuestName, Night, Reference, RoomName, Sale, Stay }
+import ./register { Channel, GuestName, Night, Outcome, Reference, RoomName, Sale, Stay }
 import ./state { database, State }
 
 pub fn add_routes(edit router: http.Router<Text>) {
@@ -14,12 +14,54 @@ pub fn add_routes(edit router: http.Router<Text>) {
   router.read("GET /stays/:id", show_stay)
   router.write("POST /stays", add_stay)
   router.write("DELETE /stays/:id", remove_stay)
+  router.write("PATCH /stays/:id", correct_stay)
+  router.write("POST /stays/:id/outcome", set_outcome)
+  router.write("POST /stays/:id/move", change_room)
+  router.write("POST /stays/:id/extend", extend_stay)
 }
 
-data StayView is Json { id: Text, guest: Text, reference: Text?, nights: List<Night> }
+type Status = stayed | left_early | cancelled | no_show
+data OutcomeForm is Json { status: Status, on: Date? = none, fee_waived: Bool = false }
+
+fn OutcomeForm.read(self) -> Outcome {
+  match (@status, @on) {
+    (:stayed, none) => :stayed
+    (:left_early, some(on)) => :left_early(on)
+    (:cancelled, some(on)) => :cancelled(on)
+    (:no_show, none) => :no_show
+    else => fail error.bad_request(
+      "`on` goes with left_early and cancelled, and nothing else",
+      code: "bad_dates",
+    )
+  }
+}
+
+fn outcome_form(stay: Stay) -> OutcomeForm {
+  fee_waived = stay.is_fee_waived
+  match stay.outcome {
+    :stayed => OutcomeForm { status: :stayed, fee_waived }
+    :left_early(on) => OutcomeForm { status: :left_early, on, fee_waived }
+    :cancelled(on) => OutcomeForm { status: :cancelled, on, fee_waived }
+    :no_show => OutcomeForm { status: :no_show, fee_waived }
+  }
+}
+
+data StayView is Json {
+  id: Text,
+  guest: Text,
+  reference: Text?,
+  outcome: OutcomeForm,
+  nights: List<Night>,
+}
 
 fn stay_view(id: Str, stay: Stay) -> StayView {
-  StayView { id, guest: stay.guest, reference: stay.reference, nights: stay.nights }
+  StayView {
+    id,
+    guest: stay.guest,
+    reference: stay.reference,
+    outcome: outcome_form(stay),
+    nights: stay.nights,
+  }
 }
 
 type PageSize = Int where 1 <= it <= 200
@@ -60,12 +102,21 @@ data NewStay is Json {
   departure: Date,
   price: Price,
   prices: Map<Date, Price> = Map(),
+  outcome: OutcomeForm = OutcomeForm { status: :stayed },
 }
 
 fn add_stay(caller: SignedIn<Text>, request: Request, new: NewStay) -> Response {
   span = dates.span(new.arrival, new.departure)
-  sale = Sale { channel: new.channel, room: new.room, span, price: new.price, prices: new.prices }
-  stay = Stay { guest: new.guest, reference: new.reference, nights: sale.nights() }
+  sale = Sale {
+    channel: new.channel,
+    room: register.room_key(new.room),
+    span,
+    price: new.price,
+    prices: new.prices,
+  }
+
+  var stay = Stay { guest: new.guest, reference: new.reference, nights: sale.nights() }
+  stay.set_outcome(new.outcome.read(), new.outcome.fee_waived)
   database.write(request, caller, (state, tx) => {
     id = tx.new_id()
     save(edit state, id, stay)
@@ -78,5 +129,57 @@ fn remove_stay(caller: SignedIn<Text>, request: Request, id: Str) -> Response {
     if not state.stays.has(id) { fail error.not_found() }
     state.stays.remove(id)
     http.empty(204)
+  })
+}
+
+fn edit_stay(edit state: State, id: Str, change: fn(edit Stay) fails error.Error) -> Response {
+  var stay = error.found(state.stays.get(id))
+  change(edit stay)
+  save(edit state, id, stay)
+  http.json_of(200, stay_view(id, stay))
+}
+
+data Correction is Json {
+  guest: GuestName?,
+  reference: Reference??,
+  prices: Map<Date, Price> = Map(),
+}
+
+fn correct_stay(caller: SignedIn<Text>, request: Request, id: Str, sent: Correction) -> Response {
+  database.write(request, caller, (state, _) => edit_stay(edit state, id, stay => {
+    if sent.guest is some(guest) { stay.guest = guest }
+    if sent.reference is some(reference) { stay.reference = reference }
+    for date, price in sent.prices { stay.correct_price(date, price) }
+  }))
+}
+
+fn set_outcome(caller: SignedIn<Text>, request: Request, id: Str, sent: OutcomeForm) -> Response {
+  database.write(request, caller, (state, _) => {
+    edit_stay(edit state, id, stay => stay.set_outcome(sent.read(), sent.fee_waived))
+  })
+}
+
+data Move is Json { from: Date, room: RoomName, price: Price? }
+
+fn change_room(caller: SignedIn<Text>, request: Request, id: Str, sent: Move) -> Response {
+  database.write(request, caller, (state, _) => {
+    edit_stay(edit state, id, stay => stay.change_room(sent.from, sent.room, sent.price))
+  })
+}
+
+data Extension is Json {
+  departure: Date,
+  price: Price,
+  room: RoomName?,
+  channel: Channel = :direct,
+}
+
+fn extend_stay(caller: SignedIn<Text>, request: Request, id: Str, sent: Extension) -> Response {
+  database.write(request, caller, (state, _) => {
+    edit_stay(
+      edit state,
+      id,
+      stay => stay.extend(sent.departure, sent.channel, sent.room, sent.price),
+    )
   })
 }
