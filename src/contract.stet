@@ -1,5 +1,7 @@
 // The terms of the contract with the agency.
 import json { Json }
+import time { Date }
+import server/store
 import ./money { Money, Percent }
 
 pub type Days = Int where 0 <= it <= 366
@@ -28,4 +30,11 @@ pub data Terms is Json {
 
   // A night may be billed this much over its commission, as by rounding, with no dispute.
   tolerance: Tolerance = 0,
+}
+
+// By the first night that they apply to.
+pub type Versions = store.Table<Date, Terms>
+
+pub fn in_force(versions: Versions, night: Date) -> Terms? {
+  versions.all().through(night).reversed().limit(1).values().first()
 }

@@ -1,6 +1,8 @@
 // Values that several test files use.
 import time { Date }
 import ./contract { Terms }
+import ./dates
+import ./register { Sale, Stay }
 
 pub fn date(text: Str) -> Date { Date.read(text) else panic("that isn't a date") }
 
@@ -9,4 +11,17 @@ pub const usual_terms = Terms {
   free_cancellation_days: 7,
   late_cancellation_nights: 1,
   no_show_nights: 1,
+}
+
+pub fn nights_from(arrival: Str, count: Int) -> dates.Span {
+  dates.Span {
+    arrival: date(arrival),
+    departure: date(arrival).plus_days(count) else panic("that's too late"),
+  }
+}
+
+// An agency booking at 1,000 dirhams a night. The reference may be "", for none.
+pub fn booked(reference: Str, guest: Str, room: Str, arrival: Str, nights: Int) -> Stay {
+  sale = Sale { channel: :agency, room, span: nights_from(arrival, nights), price: 1000 }
+  Stay { guest, reference: register.Reference.of(reference), nights: sale.nights() }
 }

@@ -1,8 +1,7 @@
 // The stored data, and the rules that every change to it follows.
-import time { Date }
 import server/saved_state { Tx }
 import server/store
-import ./contract { Terms }
+import ./contract { Versions }
 import ./exchange { Rates }
 import ./register { Stays }
 
@@ -10,8 +9,7 @@ import ./register { Stays }
 pub const owner_role = 1
 
 pub type State {
-  // By the first night that they apply to.
-  pub terms: store.Table<Date, Terms> = store.Table(),
+  pub terms: Versions = store.Table(),
   pub rates: Rates = store.Table(),
   pub stays: Stays = store.Table(),
 }

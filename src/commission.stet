@@ -1,0 +1,152 @@
+// What the contract says about one night: whether it carries commission, and how much.
+import time { Date, YearMonth, days_between }
+import ./contract { CommissionPercent, Terms, Tolerance, Versions }
+import ./dates
+import ./exchange { Rates }
+import ./money { Money, Price, Rate }
+import ./register { Night, Stay }
+
+pub type Exemption =
+  | direct_booking
+  | added_at_desk
+  | cancelled_in_time
+  | fee_waived
+  | cancelled
+  | no_show
+  | left_early
+
+// Why a night carries no commission, or none if it does.
+pub fn exemption(terms: Terms, stay: Stay, night: Night) -> Exemption? {
+  // The agency earns on the nights that it sold, if they were slept in or charged as a fee.
+  claim (result is none)
+    == (night.booked_price is not none and match stay.outcome {
+      :stayed => true
+      :left_early(on) => night.date < on
+        or (not stay.is_fee_waived and days_between(on, night.date) < terms.early_departure_nights)
+      :no_show => not stay.is_fee_waived
+        and days_between(stay.nights[0].date, night.date) < terms.no_show_nights
+      :cancelled(on) => not stay.is_fee_waived
+        and days_between(on, stay.nights[0].date) < terms.free_cancellation_days
+        and days_between(stay.nights[0].date, night.date) < terms.late_cancellation_nights
+    })
+
+  // We never pay for an empty room that nobody was charged for.
+  claim if stay.is_fee_waived and not stay.uses(night.date) { result is not none }
+
+  if night.booked_price is none {
+    return if stay.is_direct() { :direct_booking } else { :added_at_desk }
+  }
+
+  if stay.uses(night.date) { return none }
+  if stay.outcome is :cancelled(on)
+      and days_between(on, stay.arrival()) >= terms.free_cancellation_days {
+    return :cancelled_in_time
+  }
+
+  (first_unused, fee_nights, reason) = match stay.outcome {
+    :stayed => return none
+    :left_early(on) => (on, terms.early_departure_nights, Exemption.left_early)
+    :cancelled(_) => (stay.arrival(), terms.late_cancellation_nights, Exemption.cancelled)
+    :no_show => (stay.arrival(), terms.no_show_nights, Exemption.no_show)
+  }
+
+  if days_between(first_unused, night.date) >= fee_nights { return reason }
+  if stay.is_fee_waived { :fee_waived } else { none }
+}
+
+// What commission is worked out on. An upgrade is the desk's own sale, and a cheaper room earns
+// the agency less.
+pub fn base_price(night: Night) -> Price {
+  claim result <= night.price
+  claim if night.booked_price is some(booked) {
+    result <= booked and (result == booked or result == night.price)
+  }
+
+  if night.booked_price is some(booked) and booked < night.price { booked } else { night.price }
+}
+
+// The most that the highest price can come to at the lowest rate.
+pub type Commission = Money where 0 <= it <= 1_000_000_000
+
+// A percentage of a price in dirhams, in the other currency. It's rounded once, and halves go up.
+pub fn convert(price: Price, percent: CommissionPercent, rate: Rate) -> Commission {
+  // It's within half a cent of price × percent ÷ 100 ÷ rate.
+  claim (2 * result.units - 1) * rate.units
+    <= 200 * price.units * percent.units
+    < (2 * result.units + 1) * rate.units
+
+  cents = (price.units * percent.units).mul_div(100, rate.units, :half_up)
+    else panic("the ranges keep it small")
+  Money.units(cents)
+}
+
+// All that's needed to work out a statement's commission, apart from the register.
+pub data Basis {
+  terms: read Versions,
+  rates: read Rates,
+  currency: Str,
+  month: YearMonth,
+  today: Date,
+}
+
+pub data Due {
+  price: Price,
+  percent: CommissionPercent,
+  rate: Rate,
+  commission: Commission,
+  tolerance: Tolerance,
+}
+
+pub type Ruling = due(Due) | exempt(Exemption) | not_over | no_terms | no_rate(day: Date)
+
+fn Basis.rate_day(self, terms: Terms, stay: Stay, night: Night) -> Date {
+  match terms.rate_day {
+    :night => night.date
+    :arrival => stay.arrival()
+    :departure => dates.morning_after(
+      stay.nights.last_where(it => it.booked_price is not none)?.date else night.date
+    )
+    :month_end => @month.last_day()
+  }
+}
+
+// An old rate can't stand in for a day that's still to come, or after too long.
+fn Basis.rate(self, terms: Terms, day: Date) -> Rate? {
+  if @currency == money.home_currency { return 1 }
+  quote = try exchange.latest(@rates, @currency, day)
+  if day <= @today and days_between(quote.published, day) <= terms.max_rate_age_days {
+    quote.rate
+  } else {
+    none
+  }
+}
+
+pub fn Basis.rule(self, stay: Stay, night: Night) -> Ruling {
+  terms = contract.in_force(@terms, night.date) else return :no_terms
+  @rule_under(terms, stay, night)
+}
+
+fn Basis.rule_under(self, terms: Terms, stay: Stay, night: Night) -> Ruling {
+  claim (result is :exempt(_)) == (exemption(terms, stay, night) is not none)
+  claim if result is :due(due) {
+    night.date < @today
+      and due.tolerance == terms.tolerance
+      and due.commission == convert(base_price(night), terms.commission_percent, due.rate)
+  }
+
+  if exemption(terms, stay, night) is some(reason) { return :exempt(reason) }
+
+  // The guest may yet give this night up, or move.
+  if night.date >= @today { return :not_over }
+
+  day = @rate_day(terms, stay, night)
+  rate = @rate(terms, day) else return :no_rate(day)
+  (price, percent) = (base_price(night), terms.commission_percent)
+  :due(Due {
+    price,
+    percent,
+    rate,
+    commission: convert(price, percent, rate),
+    tolerance: terms.tolerance,
+  })
+}
