@@ -19,6 +19,8 @@ pub fn span(arrival: Date, departure: Date) -> Span {
   Span { arrival, departure }
 }
 
+pub fn Span.size(self) -> Int { time.days_between(@arrival, @departure) }
+
 pub fn Span.nights(self) -> List<Date> {
   @arrival.through(@departure).filter(day => day != @departure)
 }

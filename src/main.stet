@@ -16,6 +16,7 @@ import ./accounts
 import ./contract_routes
 import ./rate_routes
 import ./state { database, owner_role }
+import ./statement_routes
 import ./stay_routes
 
 fn add_routes(edit router: http.Router<Text>) {
@@ -23,6 +24,7 @@ fn add_routes(edit router: http.Router<Text>) {
   contract_routes.add_routes(edit router)
   rate_routes.add_routes(edit router)
   stay_routes.add_routes(edit router)
+  statement_routes.add_routes(edit router)
   router.health("/healthz", () => true)
 }
 
@@ -37,7 +39,7 @@ fn main() {
   http_config = http.Config {
     max_body: 65_536,
     staff_role: owner_role,  // So a handler that takes `Staff` is for the owner alone.
-    logged_params: ["id", "from", "currency", "day"],
+    logged_params: ["id", "from", "currency", "day", "month"],
   }
 
   // Check the settings first, since opening the data may upgrade it, and that can't be undone.

@@ -2,7 +2,7 @@
 // 1 March 2027.
 import json
 import tasks
-import server/scenarios { TestClient, anonymous, as_user, kill, start }
+import server/scenarios { Reply, TestClient, anonymous, as_user, kill, start }
 
 with scenarios
 
@@ -174,5 +174,24 @@ test "when two requests want the same room, only one gets it" {
     }))
 
     expect statuses.sorted() == [201, 409]
+  })
+}
+
+fn upload(client: TestClient, month: Str, total: Str, lines: [Str]) -> Reply {
+  file = "reference,guest,check_in,check_out,commission\n" + lines.join("\n")
+  client.put("/statements/{month}?currency=EUR&total={total}", file, :text)
+}
+
+test "a month's upload replaces its last one, unless it doesn't add up" {
+  with_server(() => {
+    owner = log_in("owner")
+    expect upload(owner, "2027-01", "45", ["1,Ann,2027-01-10,2027-01-13,45"]).status() == 200
+    expect upload(owner, "2027-01", "30", ["1,Ann,2027-01-10,2027-01-12,30"]).status() == 200
+    expect upload(owner, "2027-01", "60", ["1,Ann,2027-01-10,2027-01-11,15"]).status() == 422
+
+    listed = owner.get("/statements")
+    expect listed.int_at("statements.size") == 1 and listed.json_at("statements.0.total") == "30.00"
+    expect owner.delete("/statements/2027-01").status() == 204
+    expect owner.delete("/statements/2027-01").status() == 404
   })
 }

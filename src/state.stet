@@ -1,9 +1,11 @@
 // The stored data, and the rules that every change to it follows.
+import time { YearMonth }
 import server/saved_state { Tx }
 import server/store
 import ./contract { Versions }
 import ./exchange { Rates }
 import ./register { Stays }
+import ./statement { Statement }
 
 // Receptionists have role 0.
 pub const owner_role = 1
@@ -12,6 +14,7 @@ pub type State {
   pub terms: Versions = store.Table(),
   pub rates: Rates = store.Table(),
   pub stays: Stays = store.Table(),
+  pub statements: store.Table<YearMonth, Statement> = store.Table(),
 }
 
 pub State is store.Tables
@@ -24,7 +27,7 @@ pub State is saved_state.Stored {
   // This runs after every change, whichever route made it. If a rule is broken, nothing is saved.
   fn rules(before: State, after: State, edit tx: Tx) {
     // A new table won't compile until it's listed here. Give it a rule, or write `name: _`.
-    State { terms, rates: _, stays: _ } = after
+    State { terms, rates: _, stays: _, statements: _ } = after
     is_owner = tx.role >= owner_role
 
     owner_sets_terms = terms.all_changes(before.terms, (_, _, _) => is_owner)

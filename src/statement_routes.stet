@@ -1,0 +1,60 @@
+// The routes for the agency's statements, of which there's one for each month.
+import error
+import json { Json }
+import time { Date, YearMonth }
+import server/http { Request, Response, SignedIn }
+import server/verbs { Verbs }
+import ./money { Currency, Money }
+import ./state { database }
+import ./statement { Statement }
+
+pub fn add_routes(edit router: http.Router<Text>) {
+  router.read("GET /statements", list_statements)
+  router.write("DELETE /statements/:month", remove_statement)
+  router.with(http.Options { max_body: 2_000_000 }, group => {
+    group.write("PUT /statements/:month", upload)
+  })
+}
+
+data Summary is Json { month: YearMonth, currency: Text, total: Money, line_count: Int }
+data Summaries is Json { statements: List<Summary> }
+
+fn summary(month: YearMonth, uploaded: Statement) -> Summary {
+  Summary {
+    month,
+    currency: uploaded.currency,
+    total: uploaded.total,
+    line_count: uploaded.lines.size,
+  }
+}
+
+fn list_statements(_: SignedIn<Text>, request: Request) -> Summaries {
+  database.read(request, state => {
+    Summaries { statements: state.statements.all().map(row => summary(row.key(), row.value())) }
+  })
+}
+
+data Heading is http.Query { currency: Currency, total: Money }
+
+// This replaces the month's earlier upload.
+fn upload(
+  caller: SignedIn<Text>,
+  request: Request,
+  month: YearMonth,
+  heading: Heading,
+  file: http.Body,
+) -> Response {
+  uploaded = statement.read(file.bytes, heading.currency, heading.total)
+  database.write(request, caller, (state, _) => {
+    state.statements.put(month, uploaded)
+    http.json_of(200, summary(month, uploaded))
+  })
+}
+
+fn remove_statement(caller: SignedIn<Text>, request: Request, month: YearMonth) -> Response {
+  database.write(request, caller, (state, _) => {
+    if not state.statements.has(month) { fail error.not_found() }
+    state.statements.remove(month)
+    http.empty(204)
+  })
+}
