@@ -1,0 +1,144 @@
+// Finds the stays that a statement's line is about, by its reference, dates and name. Where that
+// would be a guess, it lists the candidates for a person to choose from.
+import time { Date }
+import ./dates { Span }
+import ./names { Likeness, Name }
+import ./register { Stay, Stays, reference_key }
+import ./statement { Line }
+
+pub type How = by_reference | by_name | unsure | unmatched
+
+// `stays` has the id of each room of the booking. A link that's `unsure` has candidates instead.
+pub data Link { how: How, stays: List<Text> = [], candidates: List<Text> = [] }
+
+const max_candidates = 10
+
+// What's compared of a stay. `reference` is its key, and is empty if it has none.
+type Entry {
+  id: Text,
+  name: Name,
+  reference: Text,
+  arrival: Date,
+  departure: Date,
+  is_direct: Bool,
+}
+
+fn Entry.new(id: Str, stay: Stay) -> Entry {
+  Entry {
+    id,
+    name: Name(stay.guest),
+    reference: reference_key(stay.reference else ""),
+    arrival: stay.arrival(),
+    departure: stay.departure(),
+    is_direct: stay.is_direct(),
+  }
+}
+
+fn Entry.overlaps(self, span: Span) -> Bool {
+  @arrival < span.departure and span.arrival < @departure
+}
+
+// Whether the stay might be the booking with this reference, allowing for one wrong digit.
+fn Entry.may_be(self, reference: Str) -> Bool {
+  @reference.is_empty()
+    or reference.is_empty()
+    or names.is_within(@reference.char_list(), reference.char_list(), 2)
+}
+
+// Links one statement's lines. It prepares each stay once, since many lines look at the same ones.
+pub type Linker {
+  stays: read Stays,
+  entries: List<Entry> = [],
+  position_of: Map<Text, Int> = Map(),
+  by_night: Map<Date, List<Int>> = Map(),
+}
+
+pub fn Linker.new(stays: Stays) -> Linker { Linker { stays } }
+
+// The stays' positions in `entries`.
+fn Linker.load(edit self, ids: [Text]) -> List<Int> {
+  for id in ids {
+    if @position_of.has(id) { continue }
+    @position_of[id] = @entries.size
+    @entries.push(Entry(id, @stays.get(id) else panic("the id came from an index")))
+  }
+
+  ids.map(id => @position_of.get(id) else panic("it was just added"))
+}
+
+fn Linker.during(edit self, span: Span) -> List<Int> {
+  var found = List<Int>()
+  for night in span.nights() {
+    if not @by_night.has(night) {
+      loaded = @load(@stays.all_with_key(it => it.night, night).keys())
+      @by_night[night] = loaded
+    }
+
+    for at in @by_night.get(night) else panic("it was just added") {
+      if night == span.arrival or night == @entries[at].arrival { found.push(at) }
+    }
+  }
+
+  found
+}
+
+fn Linker.ids(self, positions: [Int]) -> List<Text> { positions.map(at => @entries[at].id) }
+
+fn Linker.unsure(self, positions: [Int]) -> Link {
+  Link { how: :unsure, candidates: @ids(Set.of(positions).keys().first_items(max_candidates)) }
+}
+
+fn Linker.likeness(self, name: Name, at: Int) -> Likeness { names.compare(name, @entries[at].name) }
+
+fn Linker.is_one_booking(self, positions: [Int]) -> Bool {
+  reference = @entries[positions.first() else return false].reference
+  positions.size == 1
+    or (not reference.is_empty() and positions.all(at => @entries[at].reference == reference))
+}
+
+pub fn Linker.link(edit self, line: Line) -> Link {
+  span = line.span else return Link { how: :unmatched }
+  (name, reference) = (Name(line.guest), reference_key(line.reference))
+  referred = if reference.is_empty() {
+    []
+  } else {
+    @load(@stays.all_with_key(it => it.reference, reference).keys())
+  }
+
+  on_dates = referred.filter(at => @entries[at].overlaps(span))
+  if on_dates.any(at => @likeness(name, at) is not :different) {
+    return Link { how: :by_reference, stays: @ids(on_dates) }
+  }
+
+  nearby = @during(span)
+  namesakes = nearby.filter(at => @likeness(name, at) is :same)
+
+  // One person often books for another. But a wrong digit may also give someone else's reference.
+  if not on_dates.is_empty() {
+    return if namesakes.is_empty() {
+      Link { how: :by_reference, stays: @ids(on_dates) }
+    } else {
+      @unsure(on_dates + namesakes)
+    }
+  }
+
+  if @is_one_booking(namesakes) and @entries[namesakes[0]].may_be(reference) {
+    return Link { how: :by_name, stays: @ids(namesakes) }
+  }
+
+  // It's the guest's booking, but the nights are wrong.
+  if namesakes.is_empty() and referred.any(at => @likeness(name, at) is :same) {
+    return Link { how: :by_reference, stays: @ids(referred) }
+  }
+
+  // The name may be in another script, so the same dates are a reason to ask too.
+  possible = nearby.filter(at => {
+    entry = @entries[at]
+    has_same_dates =
+      not entry.is_direct and entry.arrival == span.arrival and entry.departure == span.departure
+    (has_same_dates or @likeness(name, at) is :partly) and entry.may_be(reference)
+  })
+
+  candidates = namesakes + referred + possible
+  if candidates.is_empty() { Link { how: :unmatched } } else { @unsure(candidates) }
+}

@@ -1,0 +1,44 @@
+import server/store
+import ./samples { booked, nights_from }
+
+// How a line for three nights is linked, and to which stays.
+fn linked(reference: Str, guest: Str, arrival: Str) -> Text {
+  var stays: Stays = store.Table()
+  stays.put("roy", booked("4021.553", "Élise Roy", "1", "2027-01-10", 3))
+  stays.put("fassi", booked("", "Mohamed El Fassi", "2", "2027-01-11", 3))
+  stays.put("family1", booked("BK-7700", "Hans Weber", "3", "2027-01-10", 3))
+  stays.put("family2", booked("BK-7700", "Greta Weber", "4", "2027-01-10", 3))
+  stays.put("smith1", booked("", "John Smith", "1", "2027-01-20", 2))
+  stays.put("smith2", booked("-", "Jane Smith", "2", "2027-01-20", 2))
+
+  var linker = Linker(stays)
+  link = linker.link(Line { reference, guest, span: nights_from(arrival, 3), commission: 45 })
+  "{link.how} {(link.stays + link.candidates).join(" ")}".trim()
+}
+
+test "a reference links every room of its booking, whoever booked it" {
+  expect linked("4021 553", "Elise Roy", "2027-01-10") == "by_reference roy"
+  expect linked("4021553", "Pierre Martin", "2027-01-12") == "by_reference roy"
+  expect linked("bk7700", "Hans Weber", "2027-01-10") == "by_reference family1 family2"
+  expect linked("4021553", "Elise Roy", "2027-02-10") == "by_reference roy"
+}
+
+test "a name and dates link a stay whose reference is missing or mistyped" {
+  expect linked("9000", "ELFASSI Muhammad", "2027-01-10") == "by_name fassi"
+  expect linked(each("4021558", "4012553", ""), "Roy, Elise", "2027-01-10") == "by_name roy"
+  expect linked("", "John Smith", "2027-01-20") == "by_name smith1"
+}
+
+test "a person is asked when the evidence is weak or points two ways" {
+  expect linked("", "J. Smith", "2027-01-20") == "unsure smith1 smith2"
+  expect linked("9000", "Fassi", "2027-01-10") == "unsure fassi"
+  expect linked("9000", "محمد الفاسي", "2027-01-11") == "unsure fassi"
+  expect linked("9000", "Elise Roy", "2027-01-10") == "unsure roy"
+  expect linked("4021553", "Mohamed El Fassi", "2027-01-10") == "unsure roy fassi"
+  expect linked("4021553", "Pierre Martin", "2027-02-10") == "unsure roy"
+}
+
+test "a stranger, or a guest on other dates, isn't linked" {
+  expect linked("9000", "Pierre Martin", "2027-01-10") == "unmatched"
+  expect linked("9000", "Mohamed El Fassi", each("2027-01-08", "2027-01-14")) == "unmatched"
+}
