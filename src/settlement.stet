@@ -1,0 +1,98 @@
+// Decides how much of each billed night to pay. Whatever isn't paid is disputed.
+import time { Date, YearMonth }
+import server/store
+import ./commission { Due, Ruling }
+import ./statement { LineAmount }
+
+pub type RoomNight = (Text, Date)
+
+// Commission that was paid for a room night, on an accepted statement.
+pub data Charge { stay: Text, month: YearMonth }
+
+pub type Charges = store.Table<RoomNight, Charge>
+
+pub data StayNight { stay: Text, room: Text, date: Date, ruling: Ruling }
+
+// What an amount is billed for. A date is `unregistered` if the line's stay doesn't include it, and
+// `unlinked` if the line has no stay.
+pub type Subject = night(StayNight) | unregistered(Date) | unlinked(Date) | not_a_night
+
+// A part of a statement's line. Lines are numbered from 1.
+pub data Entry { line: Size, subject: Subject, billed: LineAmount }
+
+// `paid_in` is the statement that paid for this night already, which may be the same one.
+pub data Item { entry: Entry, accepted: LineAmount, paid_in: YearMonth? = none }
+
+// The room night that this item pays commission on.
+pub fn Item.pays_for(self) -> RoomNight? {
+  if @accepted > 0 and @entry.subject is :night(night) { (night.room, night.date) } else { none }
+}
+
+// Nothing is paid but commission that's due, so an exempt night is disputed in full.
+pub spec fn Item.pays_only_what_is_due(self) -> Bool {
+  if @entry.billed <= 0 { return @accepted == @entry.billed }
+  0 <= @accepted <= @entry.billed
+    and (@accepted == 0
+      or (@entry.subject is :night(night)
+        and night.ruling is :due(due)
+        and @accepted <= due.commission + due.tolerance))
+}
+
+pub spec fn pays_each_night_once(items: [Item], charges: Charges) -> Bool {
+  every i in 0..items.size {
+    if items[i].pays_for() is some(night) {
+      charges.row(night) is none and every j in 0..i { items[j].pays_for() != some(night) }
+    }
+  }
+}
+
+// Commission that's billed and due is withheld only if the night has been paid for already.
+pub spec fn withholds_nothing_due(items: [Item], charges: Charges) -> Bool {
+  every i in 0..items.size {
+    if items[i].entry.subject is :night(night) and night.ruling is :due(due) {
+      items[i].accepted >= min(items[i].entry.billed, due.commission)
+        or charges.row((night.room, night.date)) is not none
+        or any j in 0..i { items[j].pays_for() == some((night.room, night.date)) }
+    }
+  }
+}
+
+pub fn settle(entries: [Entry], month: YearMonth, charges: Charges) -> List<Item> {
+  claim result.map(item => item.entry) == entries
+  claim every item in result { item.pays_only_what_is_due() }
+  claim pays_each_night_once(result, charges)
+  claim withholds_nothing_due(result, charges)
+
+  var items = List<Item>(), paid = Set<RoomNight>()
+  for entry in entries {
+    invariant every night: RoomNight {
+      paid.has(night) == any j in 0..items.size { items[j].pays_for() == some(night) }
+    }
+
+    invariant pays_each_night_once(items, charges)
+    invariant withholds_nothing_due(items, charges)
+
+    item = settle_one(entry, month, charges, paid)
+    if item.pays_for() is some(night) { paid.add(night) }
+    items.push(item)
+  }
+
+  items
+}
+
+// `paid` has the nights that this statement's earlier entries pay for.
+fn settle_one(entry: Entry, month: YearMonth, charges: Charges, paid: Set<RoomNight>) -> Item {
+  if entry.billed <= 0 { return Item { entry, accepted: entry.billed } }
+  :night(StayNight { room, date, ruling: :due(due), .. }) = entry.subject
+    else return Item { entry, accepted: 0 }
+  if charges.get((room, date)) is some(charge) {
+    return Item { entry, accepted: 0, paid_in: charge.month }
+  }
+
+  if paid.has((room, date)) { return Item { entry, accepted: 0, paid_in: month } }
+  Item { entry, accepted: payable(entry.billed, due) }
+}
+
+fn payable(billed: LineAmount, due: Due) -> LineAmount {
+  if billed <= due.commission + due.tolerance { billed } else { due.commission }
+}
