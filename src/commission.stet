@@ -150,3 +150,11 @@ fn Basis.rule_under(self, terms: Terms, stay: Stay, night: Night) -> Ruling {
     tolerance: terms.tolerance,
   })
 }
+
+// What the agency would bill on this price if the night weren't exempt. It takes a rate of any age,
+// so it's only for telling how a line was made up.
+pub fn Basis.estimate(self, stay: Stay, night: Night, price: Price) -> Commission? {
+  terms = try contract.in_force(@terms, night.date)
+  quote = try exchange.latest(@rates, @currency, @rate_day(terms, stay, night))
+  convert(price, terms.commission_percent, quote.rate)
+}
