@@ -134,7 +134,7 @@ pub fn is_within(a: [Char], b: [Char], slips: Int) -> Bool {
   while at < a.size and at < b.size and a[at] == b[at] { at += 1 }
   (x, y) = (a[at..], b[at..])
   if x.is_empty() or y.is_empty() { return true }
-  if slips == 0 { return false }
+  if slips <= 0 { return false }
 
   is_swapped = x.size > 1 and y.size > 1 and x[0] == y[1] and x[1] == y[0]
   is_within(x[1..], y, slips - 1)

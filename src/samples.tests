@@ -3,6 +3,8 @@ import time { Date }
 import ./contract { Terms }
 import ./dates
 import ./register { Sale, Stay }
+import ./state { State }
+import ./statement { Line, LineAmount, Statement }
 
 pub fn date(text: Str) -> Date { Date.read(text) else panic("that isn't a date") }
 
@@ -24,4 +26,22 @@ pub fn nights_from(arrival: Str, count: Int) -> dates.Span {
 pub fn booked(reference: Str, guest: Str, room: Str, arrival: Str, nights: Int) -> Stay {
   sale = Sale { channel: :agency, room, span: nights_from(arrival, nights), price: 1000 }
   Stay { guest, reference: register.Reference.of(reference), nights: sale.nights() }
+}
+
+// The usual terms from 2027, and 10 dirhams to the euro, so a night's commission is 15 euros. The
+// stays' ids are their positions.
+pub fn guesthouse(stays: [Stay]) -> State {
+  var state = State {}
+  state.terms.put(date("2027-01-01"), usual_terms)
+  for day in date("2027-01-01").through(date("2027-02-28")) { state.rates.put(("EUR", day), 10) }
+  for at, stay in stays { state.stays.put("{at}", stay) }
+  state
+}
+
+pub fn line(reference: Str, guest: Str, arrival: Str, nights: Int, commission: LineAmount) -> Line {
+  Line { reference, guest, span: nights_from(arrival, nights), commission }
+}
+
+pub fn statement_of(lines: [Line]) -> Statement {
+  Statement { currency: "EUR", total: lines.sum(it => it.commission), lines }
 }

@@ -59,6 +59,7 @@ pub spec fn withholds_nothing_due(items: [Item], charges: Charges) -> Bool {
 
 pub fn settle(entries: [Entry], month: YearMonth, charges: Charges) -> List<Item> {
   claim result.map(item => item.entry) == entries
+  claim result.sum(item => item.entry.billed) == entries.sum(entry => entry.billed)
   claim every item in result { item.pays_only_what_is_due() }
   claim pays_each_night_once(result, charges)
   claim withholds_nothing_due(result, charges)

@@ -1,10 +1,13 @@
 // The stored data, and the rules that every change to it follows.
-import time { YearMonth }
+import time { Date, YearMonth }
 import server/saved_state { Tx }
 import server/store
+import ./commission { Basis }
 import ./contract { Versions }
 import ./exchange { Rates }
+import ./reconciliation { Reconciliation }
 import ./register { Stays }
+import ./settlement { Charges }
 import ./statement { Statement }
 
 // Receptionists have role 0.
@@ -15,11 +18,17 @@ pub type State {
   pub rates: Rates = store.Table(),
   pub stays: Stays = store.Table(),
   pub statements: store.Table<YearMonth, Statement> = store.Table(),
+  pub charges: Charges = store.Table(),
 }
 
 pub State is store.Tables
 
 pub const database = saved_state.Database<State>.new()
+
+pub fn State.reconcile(self, month: YearMonth, uploaded: Statement, today: Date) -> Reconciliation {
+  basis = Basis { terms: @terms, rates: @rates, currency: uploaded.currency, month, today }
+  reconciliation.reconcile(uploaded, basis, @stays, @charges)
+}
 
 pub State is saved_state.Stored {
   keeps_members = true
@@ -27,7 +36,7 @@ pub State is saved_state.Stored {
   // This runs after every change, whichever route made it. If a rule is broken, nothing is saved.
   fn rules(before: State, after: State, edit tx: Tx) {
     // A new table won't compile until it's listed here. Give it a rule, or write `name: _`.
-    State { terms, rates: _, stays: _, statements: _ } = after
+    State { terms, rates: _, stays: _, statements: _, charges: _ } = after
     is_owner = tx.role >= owner_role
 
     owner_sets_terms = terms.all_changes(before.terms, (_, _, _) => is_owner)

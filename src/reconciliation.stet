@@ -1,0 +1,77 @@
+// Compares a statement with the register as it is now.
+import time { Date }
+import ./commission { Basis }
+import ./itemize { Slot }
+import ./links { Link, Linker }
+import ./register { Stays }
+import ./settlement { Charges, Entry, Item, StayNight }
+import ./statement { Line, Statement }
+
+// It has a link for each of the statement's lines, and at least one item.
+pub data Reconciliation { links: List<Link>, items: List<Item> }
+
+pub fn reconcile(
+  uploaded: Statement,
+  basis: Basis,
+  stays: Stays,
+  charges: Charges,
+) -> Reconciliation {
+  claim result.items.sum(item => item.entry.billed) == uploaded.total
+  claim every item in result.items { item.pays_only_what_is_due() }
+  claim settlement.pays_each_night_once(result.items, charges)
+  claim settlement.withholds_nothing_due(result.items, charges)
+
+  var linker = Linker(stays)
+  var found = List<Link>()
+  var entries = List<Entry>()
+  var billed = Set<(Text, Date)>()
+  for at, line in uploaded.lines {
+    invariant entries.sum(entry => entry.billed) == uploaded.lines[..at].sum(it => it.commission)
+
+    // A credit is taken whole, so it needs no stay.
+    link = if line.commission < 0 { Link { how: :unmatched } } else { linker.link(line) }
+    slots = slots_of(line, link, basis, stays, night => {
+      billed.has((night.stay, night.date))
+        or charges.get((night.room, night.date))?.stay == night.stay
+    })
+
+    for slot in slots {
+      if slot.subject is :night(night) { billed.add((night.stay, night.date)) }
+    }
+
+    entries.append(itemize.entries(at + 1, line, slots))
+    found.push(link)
+  }
+
+  Reconciliation { links: found, items: settlement.settle(entries, basis.month, charges) }
+}
+
+fn slots_of(
+  line: Line,
+  link: Link,
+  basis: Basis,
+  stays: Stays,
+  was_billed: fn(StayNight) -> Bool,
+) -> List<Slot> {
+  span = line.span else return []
+  if line.commission < 0 { return [] }
+  itemize.likeliest_slots(basis, span, stays.get_all(link.stays), line.commission, was_billed)
+}
+
+// Something that the staff have to supply before the owner can accept. Until then, the amount that
+// depends on it counts as disputed.
+pub type Blocker = needs_link(line: Size) | no_terms(night: Date) | no_rate(day: Date)
+
+pub fn Reconciliation.blockers(self) -> List<Blocker> {
+  Set.of(@items.filter_map(item => @blocker(item.entry))).keys()
+}
+
+fn Reconciliation.blocker(self, entry: Entry) -> Blocker? {
+  if entry.billed <= 0 { return none }
+  match entry.subject {
+    :night(StayNight { ruling: :no_terms, date, .. }) => :no_terms(date)
+    :night(StayNight { ruling: :no_rate(day), .. }) => :no_rate(day)
+    :unlinked(_) if @links[entry.line - 1].how is :unsure => :needs_link(entry.line)
+    else => none
+  }
+}
