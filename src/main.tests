@@ -195,3 +195,59 @@ test "a month's upload replaces its last one, unless it doesn't add up" {
     expect owner.delete("/statements/2027-01").status() == 404
   })
 }
+
+// Sets the terms, and a rate at which a night at 1,000 dirhams is 15 euros. Returns the owner and
+// a receptionist.
+fn open_guesthouse(receptionist: Str = "samira") -> (TestClient, TestClient) {
+  owner = log_in("owner")
+  _ = hire(owner, receptionist)
+  expect owner.put("/contract/2027-01-01", terms.replace("}", `,"max_rate_age_days":90}`)).status()
+    == 200
+  expect owner.post("/rates/EUR", `{"rates":{"2027-01-01":10}}`).status() == 204
+  (owner, log_in(receptionist))
+}
+
+// Each dispute's line, night, amount and reason.
+fn disputes(report: Reply) -> List<Text> {
+  List.filled_by(report.int_at("disputes.size"), at => {
+    ["line", "night", "amount", "reason"]
+      .map(field => report.json_at("disputes.{at}.{field}").replace(`"`, ""))
+      .join(" ")
+  })
+}
+
+test "what changed at the desk is disputed, night by night" {
+  with_server(() => {
+    (_, desk) = open_guesthouse()
+    shortened = book(desk, "1001", "Élise Roy", "1", "2027-01-10", "2027-01-13")
+    _ = desk.post("{shortened}/outcome", `{"status":"left_early","on":"2027-01-12"}`)
+    moved = book(desk, "2002", "Hans Weber", "2", "2027-01-10", "2027-01-12")
+    _ = desk.post("{moved}/move", `{"from":"2027-01-11","room":"suite","price":1400}`)
+    extended = book(desk, "3003", "Mohamed El Fassi", "3", "2027-01-10", "2027-01-11")
+    _ = desk.post("{extended}/extend", `{"departure":"2027-01-12","price":1000}`)
+    cancelled = book(desk, "4004", "John Smith", "4", "2027-01-10", "2027-01-12")
+    _ = desk.post("{cancelled}/outcome", `{"status":"cancelled","on":"2027-01-08"}`)
+
+    _ = upload(desk, "2027-01", "166", [
+      "1001,ROY Elise,2027-01-10,2027-01-13,45",
+      "2002,H. Weber,2027-01-10,2027-01-12,36",
+      ",Muhammad Elfassi,2027-01-10,2027-01-13,45",
+      "4004,John Smith,2027-01-10,2027-01-12,30",
+      "5005,Pierre Martin,2027-01-20,2027-01-21,15",
+      "900,Goodwill credit,,,-5",
+    ])
+    report = desk.get("/statements/2027-01")
+    expect disputes(report) == [
+      "1 2027-01-12 15.00 left_early",
+      "2 2027-01-11 6.00 overcharged",
+      "3 2027-01-11 15.00 added_at_desk",
+      "3 2027-01-12 15.00 not_in_register",
+      "4 2027-01-11 15.00 cancelled",
+      "5 2027-01-20 15.00 no_matching_stay",
+    ]
+    expect report.json_at("to_pay") == "85.00" and report.json_at("disputed") == "81.00"
+    expect report.text_at("lines.2.link.how") == "by_name" and report.int_at("blockers.size") == 0
+    expect report.text_at("disputes.1.explanation")
+      == "21.00 was billed, but 15.00% of 1000.00 MAD at a rate of 10 is 15.00."
+  })
+}

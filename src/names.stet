@@ -129,6 +129,9 @@ fn is_vowel(c: Char) -> Bool { c is 'a' | 'e' | 'i' | 'o' | 'u' }
 // Whether so many slips can turn `a` into `b`. A slip is a letter that's added or dropped, two that
 // are swapped, or one vowel for another. So a wrong consonant takes two, and Alami isn't Alaoui.
 pub fn is_within(a: [Char], b: [Char], slips: Int) -> Bool {
+  claim terminates
+  decreases max(slips, 0)
+
   if (a.size - b.size).abs() > slips { return false }
   var at = 0
   while at < a.size and at < b.size and a[at] == b[at] { at += 1 }

@@ -1,4 +1,5 @@
 // The stored data, and the rules that every change to it follows.
+import error
 import time { Date, YearMonth }
 import server/saved_state { Tx }
 import server/store
@@ -7,6 +8,7 @@ import ./contract { Versions }
 import ./exchange { Rates }
 import ./reconciliation { Reconciliation }
 import ./register { Stays }
+import ./report { Report }
 import ./settlement { Charges }
 import ./statement { Statement }
 
@@ -28,6 +30,15 @@ pub const database = saved_state.Database<State>.new()
 pub fn State.reconcile(self, month: YearMonth, uploaded: Statement, today: Date) -> Reconciliation {
   basis = Basis { terms: @terms, rates: @rates, currency: uploaded.currency, month, today }
   reconciliation.reconcile(uploaded, basis, @stays, @charges)
+}
+
+pub fn State.report(self, month: YearMonth, today: Date) -> Report {
+  claim if succeeds {
+    result.to_pay + result.disputes.sum(it => it.amount) == result.total
+  }
+
+  uploaded = error.found(@statements.get(month))
+  report.of(month, uploaded, @reconcile(month, uploaded, today))
 }
 
 pub State is saved_state.Stored {

@@ -5,11 +5,13 @@ import time { Date, YearMonth }
 import server/http { Request, Response, SignedIn }
 import server/verbs { Verbs }
 import ./money { Currency, Money }
+import ./report { Report }
 import ./state { database }
 import ./statement { Statement }
 
 pub fn add_routes(edit router: http.Router<Text>) {
   router.read("GET /statements", list_statements)
+  router.read("GET /statements/:month", show_report)
   router.write("DELETE /statements/:month", remove_statement)
   router.with(http.Options { max_body: 2_000_000 }, group => {
     group.write("PUT /statements/:month", upload)
@@ -32,6 +34,11 @@ fn list_statements(_: SignedIn<Text>, request: Request) -> Summaries {
   database.read(request, state => {
     Summaries { statements: state.statements.all().map(row => summary(row.key(), row.value())) }
   })
+}
+
+fn show_report(_: SignedIn<Text>, request: Request, month: YearMonth) -> Report {
+  today = time.date(Clock.now())
+  database.read(request, state => state.report(month, today))
 }
 
 data Heading is http.Query { currency: Currency, total: Money }

@@ -1,0 +1,200 @@
+// A reconciliation as the staff see it: the amount to pay, the disputes, and the workings.
+import json { Json }
+import time { Date, YearMonth }
+import ./commission { Due, Exemption }
+import ./links { Link }
+import ./money { Money }
+import ./reconciliation { Blocker, Reconciliation }
+import ./settlement { Item, StayNight }
+import ./statement { Line, Statement }
+
+pub data LineView {
+  line: Int,
+  reference: Text,
+  guest: Text,
+  check_in: Date?,
+  check_out: Date?,
+  commission: Money,
+  link: Link,
+}
+
+// `due` is there if the contract charges for the night.
+pub data ItemView {
+  line: Int,
+  night: Date?,
+  stay: Text?,
+  room: Text?,
+  billed: Money,
+  accepted: Money,
+  due: Due?,
+}
+
+// `reason` is a code for programs, and `explanation` is for the agency.
+pub data Dispute {
+  line: Int,
+  reference: Text,
+  guest: Text,
+  night: Date?,
+  room: Text?,
+  amount: Money,
+  reason: Text,
+  explanation: Text,
+}
+
+pub data BlockerView { problem: Text, line: Int? = none, date: Date? = none }
+
+pub data Report is Json {
+  month: YearMonth,
+  currency: Text,
+  total: Money,
+  to_pay: Money,
+  disputed: Money,
+  blockers: List<BlockerView>,
+  disputes: List<Dispute>,
+  lines: List<LineView>,
+  items: List<ItemView>,
+}
+
+pub fn of(month: YearMonth, uploaded: Statement, checked: Reconciliation) -> Report {
+  claim result.total == uploaded.total
+  claim result.to_pay == checked.items.sum(item => item.accepted)
+  claim result.disputed == result.disputes.sum(it => it.amount)
+  claim result.to_pay + result.disputed == checked.items.sum(item => item.entry.billed)
+
+  disputes = disputes_in(uploaded, checked.items, month)
+  Report {
+    month,
+    currency: uploaded.currency,
+    total: uploaded.total,
+    to_pay: checked.items.sum(item => item.accepted),
+    disputed: disputes.sum(it => it.amount),
+    blockers: checked.blockers().map(blocker_view),
+    disputes,
+    lines: List.filled_by(
+      uploaded.lines.size,
+      at => line_view(at + 1, uploaded.lines[at], checked.links[at]),
+    ),
+    items: checked.items.map(item_view),
+  }
+}
+
+fn disputes_in(uploaded: Statement, items: [Item], month: YearMonth) -> List<Dispute> {
+  claim result.sum(it => it.amount)
+    == items.sum(item => item.entry.billed) - items.sum(item => item.accepted)
+
+  // Whatever isn't paid is listed, under its own line and night.
+  claim every item in items {
+    item.accepted == item.entry.billed or any listed in result {
+      listed.line == item.entry.line
+        and listed.night == night_of(item)
+        and listed.amount == item.entry.billed - item.accepted
+    }
+  }
+
+  var found = List<Dispute>()
+  for item in items {
+    if item.accepted != item.entry.billed {
+      found.push(dispute(item, uploaded.lines[item.entry.line - 1], month))
+    }
+  }
+
+  found
+}
+
+fn dispute(item: Item, line: Line, month: YearMonth) -> Dispute {
+  (reason, explanation) = why_disputed(item, month)
+  Dispute {
+    line: item.entry.line,
+    reference: line.reference,
+    guest: line.guest,
+    night: night_of(item),
+    room: stay_night(item)?.room,
+    amount: Money(item.entry.billed) - item.accepted,
+    reason,
+    explanation,
+  }
+}
+
+fn why_disputed(item: Item, month: YearMonth) -> (Text, Text) {
+  if item.paid_in is some(paid_in) {
+    place = if paid_in == month {
+      "earlier on this statement"
+    } else {
+      "on the statement for {paid_in}"
+    }
+
+    return ("already_charged", "This room night was already charged {place}.")
+  }
+
+  match item.entry.subject {
+    :not_a_night => ("not_a_night", "This charge isn't for any night.")
+    :unlinked(_) => ("no_matching_stay", "Our register has no stay that matches this booking.")
+    :unregistered(_) =>
+      ("not_in_register", "The booking in our register doesn't include this night.")
+    :night(night) => match night.ruling {
+      :exempt(exemption) => (exemption.name, explain(exemption))
+      :not_over => ("not_over", "This night isn't over yet, so no commission is due.")
+      :no_terms => ("no_terms", "We have no contract terms for this night.")
+      :no_rate(day) => ("no_rate", "We have no exchange rate for {day}.")
+      :due(due) => (
+        "overcharged",
+        "{item.entry.billed} was billed, but {due.percent}% of {due.price} MAD at a rate of {due.rate.text().without_trailing_zeros()} is {due.commission}.",
+      )
+    }
+  }
+}
+
+table explain(exemption: Exemption) -> Str {
+  :direct_booking    => "The guest booked with us directly."
+  :added_at_desk     => "The guest added this night directly at our desk."
+  :cancelled_in_time => "The booking was cancelled within the free cancellation period."
+  :fee_waived        => "This night wasn't used, and we waived the fee for it."
+  :cancelled         => "The booking was cancelled, and the cancellation fee doesn't cover this night."
+  :no_show           => "The guest didn't come, and the no-show fee doesn't cover this night."
+  :left_early        => "The guest left before this night, and no fee applies to it."
+}
+
+fn stay_night(item: Item) -> StayNight? {
+  if item.entry.subject is :night(night) { night } else { none }
+}
+
+fn night_of(item: Item) -> Date? {
+  match item.entry.subject {
+    :night(night) => night.date
+    :unregistered(date) | :unlinked(date) => date
+    :not_a_night => none
+  }
+}
+
+fn item_view(item: Item) -> ItemView {
+  night = stay_night(item)
+  ItemView {
+    line: item.entry.line,
+    night: night_of(item),
+    stay: night?.stay,
+    room: night?.room,
+    billed: item.entry.billed,
+    accepted: item.accepted,
+    due: if night?.ruling is some(:due(due)) { due } else { none },
+  }
+}
+
+fn line_view(number: Int, line: Line, link: Link) -> LineView {
+  LineView {
+    line: number,
+    reference: line.reference,
+    guest: line.guest,
+    check_in: line.span?.arrival,
+    check_out: line.span?.departure,
+    commission: line.commission,
+    link,
+  }
+}
+
+fn blocker_view(blocker: Blocker) -> BlockerView {
+  match blocker {
+    :needs_link(line) => BlockerView { problem: "needs_link", line }
+    :no_terms(date) => BlockerView { problem: "no_terms", date }
+    :no_rate(date) => BlockerView { problem: "no_rate", date }
+  }
+}
