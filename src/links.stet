@@ -6,7 +6,7 @@ import ./names { Likeness, Name }
 import ./register { Stay, Stays, reference_key }
 import ./statement { Line }
 
-pub type How = by_reference | by_name | unsure | unmatched
+pub type How = by_reference | by_name | by_hand | unsure | unmatched
 
 // `stays` has the id of each room of the booking. A link that's `unsure` has candidates instead.
 pub data Link { how: How, stays: List<Text> = [], candidates: List<Text> = [] }
@@ -97,6 +97,11 @@ fn Linker.is_one_booking(self, positions: [Int]) -> Bool {
 }
 
 pub fn Linker.link(edit self, line: Line) -> Link {
+  // A choice lapses if one of its stays has been deleted.
+  if line.chosen_stays is some(chosen) and chosen.all(id => @stays.has(id)) {
+    return Link { how: :by_hand, stays: chosen }
+  }
+
   span = line.span else return Link { how: :unmatched }
   (name, reference) = (Name(line.guest), reference_key(line.reference))
   referred = if reference.is_empty() {

@@ -39,7 +39,7 @@ fn main() {
   http_config = http.Config {
     max_body: 65_536,
     staff_role: owner_role,  // So a handler that takes `Staff` is for the owner alone.
-    logged_params: ["id", "from", "currency", "day", "month"],
+    logged_params: ["id", "from", "currency", "day", "month", "line"],
   }
 
   // Check the settings first, since opening the data may upgrade it, and that can't be undone.

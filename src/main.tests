@@ -251,3 +251,28 @@ test "what changed at the desk is disputed, night by night" {
       == "21.00 was billed, but 15.00% of 1000.00 MAD at a rate of 10 is 15.00."
   })
 }
+
+test "the receptionist settles a doubtful link by hand" {
+  with_server(() => {
+    (_, desk) = open_guesthouse()
+    stay = book(desk, "1001", "Ann Lee", "1", "2027-01-10", "2027-01-11")
+    _ = upload(desk, "2027-01", "15", [",Lee,2027-01-10,2027-01-11,15"])
+    (january, link) = ("/statements/2027-01", "/statements/2027-01/lines/1/link")
+    doubtful = desk.get(january)
+    expect doubtful.json_at("blockers") == `[{"problem":"needs_link","line":1}]`
+    choice = json.object().put("stays", [doubtful.text_at("lines.0.link.candidates.0")]).finish()
+
+    expect desk.put(link, `{"stays":["unknown"]}`).status() == 400
+    expect desk.put("{january}/lines/2/link", choice).status() == 404
+    expect desk.put(link, `{"stays":[]}`).status() == 204
+    expect desk.get(january).int_at("blockers.size") == 0
+    expect disputes(desk.get(january)) == ["1 2027-01-10 15.00 no_matching_stay"]
+    expect desk.delete(link).status() == 204
+    expect desk.get(january).int_at("blockers.size") == 1
+
+    expect desk.put(link, choice).status() == 204
+    expect desk.get(january).json_at("to_pay") == "15.00"
+    expect desk.delete(stay).status() == 204
+    expect desk.get(january).text_at("lines.0.link.how") == "unmatched"
+  })
+}

@@ -15,10 +15,24 @@ pub type LineAmount = Money where -1_000_000 <= it <= 1_000_000
 
 // A line bills one amount for all the nights of its span. It has no span if it isn't for nights,
 // as with a fee. The reference and the guest may be empty.
-pub data Line { reference: Text, guest: Text, span: Span?, commission: LineAmount }
+pub data Line {
+  reference: Text,
+  guest: Text,
+  span: Span?,
+  commission: LineAmount,
+
+  // The stays that the staff chose by hand. An empty list says that the line has none.
+  chosen_stays: List<Text>? = none,
+}
 
 pub data Statement { currency: Currency, total: Money, lines: List<Line> }
   where lines.size <= max_lines and total == lines.sum(line => line.commission)
+
+// With none, the line is linked automatically again.
+pub fn Statement.choose_stays(edit self, number: Int, take stays: List<Text>?) {
+  if not (1 <= number <= @lines.size) { fail error.not_found("the statement has no such line") }
+  @lines[number - 1].chosen_stays = stays
+}
 
 // `total` is the one that's printed on the statement, which shows whether the file is all there.
 pub fn read(file: [u8], currency: Currency, total: Money) -> Statement {

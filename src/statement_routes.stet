@@ -6,13 +6,15 @@ import server/http { Request, Response, SignedIn }
 import server/verbs { Verbs }
 import ./money { Currency, Money }
 import ./report { Report }
-import ./state { database }
+import ./state { database, State }
 import ./statement { Statement }
 
 pub fn add_routes(edit router: http.Router<Text>) {
   router.read("GET /statements", list_statements)
   router.read("GET /statements/:month", show_report)
   router.write("DELETE /statements/:month", remove_statement)
+  router.write("PUT /statements/:month/lines/:line/link", link_by_hand)
+  router.write("DELETE /statements/:month/lines/:line/link", link_automatically)
   router.with(http.Options { max_body: 2_000_000 }, group => {
     group.write("PUT /statements/:month", upload)
   })
@@ -64,4 +66,40 @@ fn remove_statement(caller: SignedIn<Text>, request: Request, month: YearMonth) 
     state.statements.remove(month)
     http.empty(204)
   })
+}
+
+fn choose_stays(edit state: State, month: YearMonth, line: Int, stays: List<Text>?) -> Response {
+  var uploaded = error.found(state.statements.get(month))
+  uploaded.choose_stays(line, stays)
+  state.statements.put(month, uploaded)
+  http.empty(204)
+}
+
+data Choice is Json { stays: List<Text> }
+
+fn link_by_hand(
+  caller: SignedIn<Text>,
+  request: Request,
+  month: YearMonth,
+  line: Int,
+  choice: Choice,
+) -> Response {
+  stays = Set.of(choice.stays).keys()
+  database.write(request, caller, (state, _) => {
+    error.check(
+      stays.all(id => state.stays.has(id)),
+      "a stay isn't in the register",
+      code: "no_such_stay",
+    )
+    choose_stays(edit state, month, line, stays)
+  })
+}
+
+fn link_automatically(
+  caller: SignedIn<Text>,
+  request: Request,
+  month: YearMonth,
+  line: Int,
+) -> Response {
+  database.write(request, caller, (state, _) => choose_stays(edit state, month, line, none))
 }
