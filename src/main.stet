@@ -1,7 +1,15 @@
 // Checks a booking agency's commission statements against one guesthouse's register.
 //
 // What must never happen, and what stops it:
-// - A receptionist changes the contract. `State.rules` refuses that, whichever route tries.
+// - A room night is charged twice. The claims on `settlement.settle` and `State.accept` rule that
+//   out, and `State.rules` keeps each charge, and its night's room, as they were.
+// - An exempt night is paid for, a night is overpaid, or commission that's due is withheld. See the
+//   claims in commission.stet and settlement.stet.
+// - The amount to pay and the disputes don't add up to the total. See the claim on `State.report`.
+// - A receptionist changes the contract or accepts a statement, or an accepted one changes.
+//   `State.rules` refuses those, whichever route tries.
+// - The owner accepts something that they haven't seen. `State.accept` compares the report's
+//   version.
 // - A stranger sees the guesthouse's data. Every route that has any takes a signed-in caller.
 
 import cores

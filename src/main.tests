@@ -276,3 +276,86 @@ test "the receptionist settles a doubtful link by hand" {
     expect desk.get(january).text_at("lines.0.link.how") == "unmatched"
   })
 }
+
+// The body with which to accept the month's report as it is now.
+fn approval(client: TestClient, month: Str) -> Text {
+  json.object().put("version", client.get("/statements/{month}").text_at("version")).finish()
+}
+
+fn accept(client: TestClient, month: Str) -> Reply {
+  client.post("/statements/{month}/accept", approval(client, month))
+}
+
+// January's statement bills the first two of Ann's four nights, and February's bills them all.
+// Returns her stay's path.
+fn bill_across_two_months(desk: TestClient, guest: Str = "Ann Lee", room: Str = "1") -> Text {
+  stay = book(desk, "1001", guest, room, "2027-01-30", "2027-02-03")
+  _ = upload(desk, "2027-01", "30", ["1001,{guest},2027-01-30,2027-02-01,30"])
+  _ = upload(desk, "2027-02", "60", ["1001,{guest},2027-01-30,2027-02-03,60"])
+  stay
+}
+
+test "a stay that spans two statements is paid for once" {
+  with_server(() => {
+    (owner, desk) = open_guesthouse()
+    stay = bill_across_two_months(desk)
+    expect accept(desk, "2027-01").status() == 403
+    expect accept(owner, "2027-01").json_at("to_pay") == "30.00"
+
+    // Moving or deleting the stay doesn't free its nights to be charged again.
+    expect desk.post("{stay}/move", `{"from":"2027-01-31","room":"2"}`).status() == 409
+    expect desk.delete(stay).status() == 409
+    expect desk.post("{stay}/move", `{"from":"2027-02-01","room":"2"}`).status() == 200
+
+    kill()
+    start([])
+    february = accept(owner, "2027-02")
+    expect february.json_at("to_pay") == "30.00" and february.text_at("accepted.by") == "owner"
+    expect disputes(february)
+      == ["1 2027-01-30 15.00 already_charged", "1 2027-01-31 15.00 already_charged"]
+  })
+}
+
+test "the owner accepts only a complete report that they've seen, and then it's final" {
+  with_server(() => {
+    (owner, desk) = open_guesthouse()
+    stay = bill_across_two_months(desk)
+    seen = approval(owner, "2027-01")
+    _ = desk.delete("/rates/EUR/2027-01-01")
+    expect accept(owner, "2027-01").text_at("error") == "blocked"
+    _ = desk.post("/rates/EUR", `{"rates":{"2027-01-01":12}}`)
+    expect owner.post("/statements/2027-01/accept", seen).text_at("error") == "report_changed"
+    accepted = accept(owner, "2027-01")
+    expect accepted.json_at("to_pay") == "25.00"
+
+    expect accept(owner, "2027-01").text_at("error") == "already_accepted"
+    expect upload(desk, "2027-01", "0", []).text_at("error") == "already_accepted"
+    expect desk.delete("/statements/2027-01").text_at("error") == "already_accepted"
+    expect desk.put("/statements/2027-01/lines/1/link", `{"stays":[]}`).text_at("error")
+      == "already_accepted"
+    expect desk.post("{stay}/outcome", `{"status":"no_show"}`).status() == 200
+    expect desk.get("/statements/2027-01").body == accepted.body
+  })
+}
+
+test "two statements that are accepted at once, whatever fails, pay for a night once" {
+  set_time_limit(2m)
+  with_server(() => {
+    (owner, desk) = open_guesthouse()
+    _ = bill_across_two_months(desk)
+    months = ["2027-01", "2027-02"]
+    seen = months.map(month => approval(owner, month))
+    replies =
+      simulate(() => tasks.map_index(2, i => owner.post("/statements/{months[i]}/accept", seen[i])))
+
+    // Each was seen with the shared nights unpaid, so only one of them can go through.
+    expect replies.count(reply => reply.end is :status(200)) <= 1
+    for i, month in months {
+      again = accept(owner, month)
+      if replies[i].end is :status(200) { expect again.text_at("error") == "already_accepted" }
+    }
+
+    paid = months.map(month => owner.get("/statements/{month}").json_at("to_pay"))
+    expect paid == ["30.00", "30.00"] or paid == ["0.00", "60.00"]
+  })
+}

@@ -1,5 +1,7 @@
 // A reconciliation as the staff see it: the amount to pay, the disputes, and the workings.
+import codec
 import json { Json }
+import sha256
 import time { Date, YearMonth }
 import ./commission { Due, Exemption }
 import ./links { Link }
@@ -43,8 +45,15 @@ pub data Dispute {
 
 pub data BlockerView { problem: Text, line: Int? = none, date: Date? = none }
 
+// Who accepted a reconciliation, by name, and when.
+pub data Signature { by: Text, at: Moment }
+
 pub data Report is Json {
   month: YearMonth,
+  accepted: Signature? = none,
+
+  // A digest of what the report says, with which the owner accepts it.
+  version: Text = "",
   currency: Text,
   total: Money,
   to_pay: Money,
@@ -62,7 +71,7 @@ pub fn of(month: YearMonth, uploaded: Statement, checked: Reconciliation) -> Rep
   claim result.to_pay + result.disputed == checked.items.sum(item => item.entry.billed)
 
   disputes = disputes_in(uploaded, checked.items, month)
-  Report {
+  var report = Report {
     month,
     currency: uploaded.currency,
     total: uploaded.total,
@@ -76,6 +85,9 @@ pub fn of(month: YearMonth, uploaded: Statement, checked: Reconciliation) -> Rep
     ),
     items: checked.items.map(item_view),
   }
+
+  report.version = codec.hex(sha256.sha256(json.encode(report))[..16])
+  report
 }
 
 fn disputes_in(uploaded: Statement, items: [Item], month: YearMonth) -> List<Dispute> {

@@ -31,7 +31,7 @@ pub fn booked(reference: Str, guest: Str, room: Str, arrival: Str, nights: Int) 
 // The usual terms from 2027, and 10 dirhams to the euro, so a night's commission is 15 euros. The
 // stays' ids are their positions.
 pub fn guesthouse(stays: [Stay]) -> State {
-  var state = State {}
+  var state = State()
   state.terms.put(date("2027-01-01"), usual_terms)
   for day in date("2027-01-01").through(date("2027-02-28")) { state.rates.put(("EUR", day), 10) }
   for at, stay in stays { state.stays.put("{at}", stay) }

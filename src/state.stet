@@ -7,23 +7,31 @@ import ./commission { Basis }
 import ./contract { Versions }
 import ./exchange { Rates }
 import ./reconciliation { Reconciliation }
-import ./register { Stays }
-import ./report { Report }
-import ./settlement { Charges }
+import ./register { Stay, Stays }
+import ./report { Report, Signature }
+import ./settlement { Charge, Charges }
 import ./statement { Statement }
 
 // Receptionists have role 0.
 pub const owner_role = 1
+
+// A reconciliation as it was when the owner accepted it.
+pub data Acceptance { signature: Signature, checked: Reconciliation }
 
 pub type State {
   pub terms: Versions = store.Table(),
   pub rates: Rates = store.Table(),
   pub stays: Stays = store.Table(),
   pub statements: store.Table<YearMonth, Statement> = store.Table(),
-  pub charges: Charges = store.Table(),
+
+  // Only `accept` writes these two.
+  pub readonly acceptances: store.Table<YearMonth, Acceptance> = store.Table(),
+  pub readonly charges: Charges = store.Table(),
 }
 
 pub State is store.Tables
+
+pub fn State.new() -> State { State {} }
 
 pub const database = saved_state.Database<State>.new()
 
@@ -38,7 +46,65 @@ pub fn State.report(self, month: YearMonth, today: Date) -> Report {
   }
 
   uploaded = error.found(@statements.get(month))
-  report.of(month, uploaded, @reconcile(month, uploaded, today))
+  acceptance = @acceptances.get(month)
+    else return report.of(month, uploaded, @reconcile(month, uploaded, today))
+  if acceptance.checked.items.sum(item => item.entry.billed) != uploaded.total {
+    panic("an accepted statement never changes")
+  }
+
+  Report { ..report.of(month, uploaded, acceptance.checked), accepted: acceptance.signature }
+}
+
+pub fn State.check_is_draft(self, month: YearMonth) {
+  if @acceptances.has(month) {
+    fail error.conflict("this statement has been accepted", code: "already_accepted")
+  }
+}
+
+// Fixes the reconciliation for good, if it's still the one with that version, and marks the nights
+// that it pays for as charged.
+pub fn State.accept(edit self, month: YearMonth, version: Str, signature: Signature) {
+  // No night that it pays for was charged before, and each of them is now.
+  claim if succeeds {
+    @acceptances.row(month) is some(acceptance)
+      and settlement.pays_each_night_once(acceptance.checked.items, old @charges)
+      and every item in acceptance.checked.items {
+        item.pays_only_what_is_due()
+          and if item.pays_for() is some(night) { @charges.row(night) is not none }
+      }
+  }
+
+  claim every night: settlement.RoomNight {
+    if (old @charges).row(night) is some(charge) { @charges.row(night) == some(charge) }
+  }
+
+  @check_is_draft(month)
+  uploaded = error.found(@statements.get(month))
+  checked = @reconcile(month, uploaded, time.date(signature.at))
+  draft = report.of(month, uploaded, checked)
+  if not draft.blockers.is_empty() {
+    fail error.conflict("the report's blockers have to be cleared first", code: "blocked")
+  }
+
+  if draft.version != version {
+    fail error.conflict("the report has changed, so look at it again", code: "report_changed")
+  }
+
+  for item in checked.items {
+    if item.accepted > 0 and item.entry.subject is :night(night) {
+      @charges.insert((night.room, night.date), Charge { stay: night.stay, month })
+    }
+  }
+
+  @acceptances.insert(month, Acceptance { signature, checked })
+}
+
+// Whether each of the stay's nights that has been paid for is still its night, in the same room.
+fn keeps_paid_nights(charges: Charges, id: Str, old_stay: Stay, new_stay: Stay?) -> Bool {
+  old_stay.nights.all(night => {
+    charges.get((night.room, night.date))?.stay != id
+      or new_stay?.night_on(night.date)?.room == night.room
+  })
 }
 
 pub State is saved_state.Stored {
@@ -47,10 +113,34 @@ pub State is saved_state.Stored {
   // This runs after every change, whichever route made it. If a rule is broken, nothing is saved.
   fn rules(before: State, after: State, edit tx: Tx) {
     // A new table won't compile until it's listed here. Give it a rule, or write `name: _`.
-    State { terms, rates: _, stays: _, statements: _, charges: _ } = after
+    State { terms, rates: _, stays, statements, acceptances, charges } = after
     is_owner = tx.role >= owner_role
 
     owner_sets_terms = terms.all_changes(before.terms, (_, _, _) => is_owner)
     tx.guard_rule("only the owner sets the contract's terms", owner_sets_terms)
+
+    owner_accepts = acceptances.all_changes(before.acceptances, (_, _, _) => is_owner)
+    tx.guard_rule("only the owner accepts a reconciliation", owner_accepts)
+
+    accepted_is_final = acceptances.all_old_rows(before.acceptances, _ => false)
+      and statements.all_changes(
+        before.statements,
+        (month, _, _) => not before.acceptances.has(month),
+      )
+    tx.guard_rule("what's been accepted never changes", accepted_is_final)
+
+    charged_once = charges.all_old_rows(before.charges, _ => false)
+    tx.guard_rule("a charged room night stays charged", charged_once)
+
+    // Otherwise the same guest's night could be charged again under another room.
+    paid_nights_stay = stays.all_changes(before.stays, (id, old_stay, new_stay) => {
+      keeps_paid_nights(charges, id, old_stay else return true, new_stay)
+    })
+
+    tx.guard_rule(
+      "a night that's been paid for keeps its room",
+      paid_nights_stay,
+      message: "Commission has been paid on one of those nights, so it can't be moved or deleted.",
+    )
   }
 }

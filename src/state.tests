@@ -1,11 +1,11 @@
 // These tests break each rule in `State.rules` on purpose. The routes never do, so nothing else
 // would notice if a rule were weakened or removed.
-import ./samples { date, usual_terms }
+import ./samples { booked, date, guesthouse, line, statement_of, usual_terms }
 
 const receptionist_role = 0
 
 // Returns whether the rules let someone in this role make this edit.
-fn is_allowed(before: State, role: Int, make_edit: fn(edit State)) -> Bool {
+fn is_allowed(before: State, role: Int, make_edit: fn(edit State) fails error.Error) -> Bool {
   var after = copy before, tx = saved_state.fake_tx("someone", Moment.epoch(), role)
   make_edit(edit after)
   saved_state.run_rules(before, after, edit tx)
@@ -16,4 +16,53 @@ test "only the owner sets the contract's terms" {
   role = each(receptionist_role, owner_role)
   expect is_allowed(State {}, role, state => state.terms.put(date("2027-01-01"), usual_terms))
     == (role == owner_role)
+}
+
+const january = YearMonth { year: 2027, month: 1 }
+
+// January's statement bills the first of stay 0's two nights.
+fn with_draft() -> State {
+  var state = guesthouse([booked("1", "Ann Lee", "1", "2027-01-31", 2)])
+  state.statements.put(january, statement_of([line("1", "Ann Lee", "2027-01-31", 1, 15)]))
+  state
+}
+
+fn accept_january(edit state: State) {
+  today = date("2027-02-05")
+  state.accept(january, state.report(january, today).version, Signature {
+    by: "owner",
+    at: today.start_of_day(),
+  })
+}
+
+test "only the owner accepts a reconciliation" {
+  role = each(receptionist_role, owner_role)
+  expect is_allowed(with_draft(), role, accept_january) == (role == owner_role)
+}
+
+test "what's been accepted and charged never changes" {
+  var accepted = with_draft()
+  accept_january(edit accepted)
+  expect not is_allowed(accepted, owner_role, state => state.acceptances.remove(january))
+  expect not is_allowed(
+    accepted,
+    owner_role,
+    state => state.statements.put(january, statement_of([])),
+  )
+  expect not is_allowed(
+    accepted,
+    owner_role,
+    state => state.charges.remove(("1", date("2027-01-31"))),
+  )
+}
+
+test "a night that's been paid for keeps its room" {
+  var accepted = with_draft()
+  accept_january(edit accepted)
+  (from, is_unpaid) = each(("2027-01-31", false), ("2027-02-01", true))
+  expect is_unpaid == is_allowed(accepted, owner_role, state => {
+    _ = state.stays.update("0", stay => stay.change_room(date(from), "2", none))
+  })
+
+  expect not is_allowed(accepted, owner_role, state => state.stays.remove("0"))
 }

@@ -2,10 +2,10 @@
 import error
 import json { Json }
 import time { Date, YearMonth }
-import server/http { Request, Response, SignedIn }
+import server/http { Request, Response, SignedIn, Staff }
 import server/verbs { Verbs }
 import ./money { Currency, Money }
-import ./report { Report }
+import ./report { Report, Signature }
 import ./state { database, State }
 import ./statement { Statement }
 
@@ -17,24 +17,35 @@ pub fn add_routes(edit router: http.Router<Text>) {
   router.write("DELETE /statements/:month/lines/:line/link", link_automatically)
   router.with(http.Options { max_body: 2_000_000 }, group => {
     group.write("PUT /statements/:month", upload)
+    group.write("POST /statements/:month/accept", accept)
   })
 }
 
-data Summary is Json { month: YearMonth, currency: Text, total: Money, line_count: Int }
+data Summary is Json {
+  month: YearMonth,
+  currency: Text,
+  total: Money,
+  line_count: Int,
+  accepted: Signature?,
+}
+
 data Summaries is Json { statements: List<Summary> }
 
-fn summary(month: YearMonth, uploaded: Statement) -> Summary {
+fn summary(state: State, month: YearMonth, uploaded: Statement) -> Summary {
   Summary {
     month,
     currency: uploaded.currency,
     total: uploaded.total,
     line_count: uploaded.lines.size,
+    accepted: state.acceptances.get(month)?.signature,
   }
 }
 
 fn list_statements(_: SignedIn<Text>, request: Request) -> Summaries {
   database.read(request, state => {
-    Summaries { statements: state.statements.all().map(row => summary(row.key(), row.value())) }
+    Summaries {
+      statements: state.statements.all().map(row => summary(state, row.key(), row.value())),
+    }
   })
 }
 
@@ -55,14 +66,16 @@ fn upload(
 ) -> Response {
   uploaded = statement.read(file.bytes, heading.currency, heading.total)
   database.write(request, caller, (state, _) => {
+    state.check_is_draft(month)
     state.statements.put(month, uploaded)
-    http.json_of(200, summary(month, uploaded))
+    http.json_of(200, summary(state, month, uploaded))
   })
 }
 
 fn remove_statement(caller: SignedIn<Text>, request: Request, month: YearMonth) -> Response {
   database.write(request, caller, (state, _) => {
     if not state.statements.has(month) { fail error.not_found() }
+    state.check_is_draft(month)
     state.statements.remove(month)
     http.empty(204)
   })
@@ -70,6 +83,7 @@ fn remove_statement(caller: SignedIn<Text>, request: Request, month: YearMonth) 
 
 fn choose_stays(edit state: State, month: YearMonth, line: Int, stays: List<Text>?) -> Response {
   var uploaded = error.found(state.statements.get(month))
+  state.check_is_draft(month)
   uploaded.choose_stays(line, stays)
   state.statements.put(month, uploaded)
   http.empty(204)
@@ -102,4 +116,14 @@ fn link_automatically(
   line: Int,
 ) -> Response {
   database.write(request, caller, (state, _) => choose_stays(edit state, month, line, none))
+}
+
+data Approval is Json { version: Text }
+
+fn accept(owner: Staff<Text>, request: Request, month: YearMonth, approval: Approval) -> Response {
+  database.write(request, owner, (state, tx) => {
+    member = tx.members.get(tx.user_id) else panic("the store has checked the caller")
+    state.accept(month, approval.version, Signature { by: member.name, at: tx.now })
+    http.json_of(200, state.report(month, time.date(tx.now)))
+  })
 }
