@@ -310,6 +310,8 @@ test "a stay that spans two statements is paid for once" {
     kill()
     start([])
     february = accept(owner, "2027-02")
+    expect desk.get("/statements/2027-02/letter")
+      .contains("already charged on the statement for 2027-01")
     expect february.json_at("to_pay") == "30.00" and february.text_at("accepted.by") == "owner"
     expect disputes(february)
       == ["1 2027-01-30 15.00 already_charged", "1 2027-01-31 15.00 already_charged"]

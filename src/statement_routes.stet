@@ -4,6 +4,7 @@ import json { Json }
 import time { Date, YearMonth }
 import server/http { Request, Response, SignedIn, Staff }
 import server/verbs { Verbs }
+import ./letter
 import ./money { Currency, Money }
 import ./report { Report, Signature }
 import ./state { database, State }
@@ -12,6 +13,7 @@ import ./statement { Statement }
 pub fn add_routes(edit router: http.Router<Text>) {
   router.read("GET /statements", list_statements)
   router.read("GET /statements/:month", show_report)
+  router.read("GET /statements/:month/letter", show_letter)
   router.write("DELETE /statements/:month", remove_statement)
   router.write("PUT /statements/:month/lines/:line/link", link_by_hand)
   router.write("DELETE /statements/:month/lines/:line/link", link_automatically)
@@ -52,6 +54,11 @@ fn list_statements(_: SignedIn<Text>, request: Request) -> Summaries {
 fn show_report(_: SignedIn<Text>, request: Request, month: YearMonth) -> Report {
   today = time.date(Clock.now())
   database.read(request, state => state.report(month, today))
+}
+
+fn show_letter(_: SignedIn<Text>, request: Request, month: YearMonth) -> Response {
+  today = time.date(Clock.now())
+  http.text(200, database.read(request, state => letter.draft(state.report(month, today))))
 }
 
 data Heading is http.Query { currency: Currency, total: Money }
