@@ -2,6 +2,8 @@
 // 1 March 2027.
 import json
 import tasks
+import server/access_test { Customer }
+import server/request_search
 import server/scenarios { Reply, TestClient, anonymous, as_user, kill, start }
 
 with scenarios
@@ -288,10 +290,10 @@ fn accept(client: TestClient, month: Str) -> Reply {
 
 // January's statement bills the first two of Ann's four nights, and February's bills them all.
 // Returns her stay's path.
-fn bill_across_two_months(desk: TestClient, guest: Str = "Ann Lee", room: Str = "1") -> Text {
-  stay = book(desk, "1001", guest, room, "2027-01-30", "2027-02-03")
-  _ = upload(desk, "2027-01", "30", ["1001,{guest},2027-01-30,2027-02-01,30"])
-  _ = upload(desk, "2027-02", "60", ["1001,{guest},2027-01-30,2027-02-03,60"])
+fn bill_across_two_months(desk: TestClient) -> Text {
+  stay = book(desk, "1001", "Ann Lee", "1", "2027-01-30", "2027-02-03")
+  _ = upload(desk, "2027-01", "30", ["1001,Ann Lee,2027-01-30,2027-02-01,30"])
+  _ = upload(desk, "2027-02", "60", ["1001,Ann Lee,2027-01-30,2027-02-03,60"])
   stay
 }
 
@@ -360,4 +362,78 @@ test "two statements that are accepted at once, whatever fails, pay for a night 
     paid = months.map(month => owner.get("/statements/{month}").json_at("to_pay"))
     expect paid == ["30.00", "30.00"] or paid == ["0.00", "60.00"]
   })
+}
+
+// All the staff share one guesthouse. This sends a request that works to each route that the next
+// two tests couldn't make one up for.
+fn set_up_staff(name: Str) -> Customer {
+  (owner, desk) = open_guesthouse(name)
+  leaver_id = hire(owner, "{name}spare")
+  stay = book(desk, name, "{name} Lee", name, "2027-01-30", "2027-02-03")
+
+  // This runs twice on one server, and a month can only be accepted once.
+  (month, draft) = if name == access_test.names[0] {
+    ("2027-01", "2027-03")
+  } else {
+    ("2027-02", "2027-04")
+  }
+
+  _ = upload(desk, month, "30", ["{name},{name} Lee,2027-01-30,2027-02-01,30"])
+  _ = upload(desk, draft, "60", ["{name},{name} Lee,2027-01-30,2027-02-03,60"])
+  _ = desk.post("{stay}/extend", `{"departure":"2027-02-05","price":700}`)
+  _ = desk.post(
+    "{stay}/move",
+    `{"from":"2027-02-02","room":"suite"}`.replace("suite", "{name} suite"),
+  )
+  _ = desk.patch(stay, `{"prices":{"2027-02-01":900}}`)
+  _ = desk.post("{stay}/outcome", `{"status":"no_show","fee_waived":true}`)
+  _ = desk.post("{stay}/outcome", `{"status":"left_early","on":"2027-02-02"}`)
+  for status in ["left_early", "cancelled"] {
+    more = `,"prices":{"2027-01-10":900},"outcome":{"status":"` + status + `","on":"2027-01-11"}}`
+    _ = desk.post(
+      "/stays",
+      booking(status, name, name, "2027-01-10", "2027-01-12").replace("}", more),
+    )
+  }
+
+  _ = desk.put(
+    "/statements/{draft}/lines/1/link",
+    json.object().put("stays", [stay.trim_prefix("/stays/")]).finish(),
+  )
+  _ = accept(owner, month)
+  _ = hire(owner, "{name}new")
+  _ = log_in("{name}new").post(
+    "/password",
+    json.object()
+      .put("old_password", "{name}new password")
+      .put("new_password", "another password")
+      .finish(),
+  )
+  Customer {
+    people: [owner, desk],
+    refused: [
+      (desk, "PUT DELETE /contract/*"),
+      (desk, "/staff/*"),
+      (desk, "POST /statements/:month/accept"),
+      (log_in_and_leave(owner, "{name}spare", leaver_id), "/* except /login /healthz"),
+    ],
+  }
+}
+
+fn log_in_and_leave(owner: TestClient, name: Str, id: Str) -> TestClient {
+  client = log_in(name)
+  expect owner.delete("/staff/{id}").status() == 204
+  client
+}
+
+test "each route refuses strangers, and the owner's refuse receptionists" {
+  set_time_limit(5m)
+  access_test.run(with_server, set_up_staff, [:shared("/*")])
+}
+
+// This sends thousands of generated requests, and fails if one breaks a rule in state.stet, causes
+// a panic or gets a 500.
+test "no sequence of requests breaks a rule" (seed: request_search.Seed) {
+  set_time_limit(3m)
+  request_search.run(with_server, seed, set_up_staff)
 }
