@@ -19,6 +19,11 @@ pub fn add_routes(edit router: http.Router<Text>) {
   router.write("DELETE /statements/:month/lines/:line/link", link_automatically)
   router.with(http.Options { max_body: 2_000_000 }, group => {
     group.write("PUT /statements/:month", upload)
+  })
+
+  // This reconciles inside its change, so that nothing can move meanwhile. A guesthouse's month
+  // takes milliseconds, but a hotel's with many large groups may take seconds.
+  router.with(http.Options { cpu: 20s }, group => {
     group.write("POST /statements/:month/accept", accept)
   })
 }

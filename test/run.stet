@@ -1,15 +1,37 @@
-// Runs the built server, for what a simulation can't show: real sockets and files, and speed.
+// Runs the largest statement through the built server, which a simulation can't time: a full hotel
+// whose register has no references, so that every line has to be linked by its name.
 // It starts in an empty folder, with the program's path in PROGRAM and its address in URL.
 import exec
 import json { Json }
 import settings
+import tasks
+import time { Date }
 import unix
 import web
 
 data Login is Json { name: Text, password: Text }
 data Session is Json { token: Text }
 
+data NewStay is Json {
+  guest: Text,
+  channel: Text,
+  room: Text,
+  arrival: Date,
+  departure: Date,
+  price: Int,
+}
+
+type Money = Decimal(2)
+data Dispute { reason: Text }
+data Report is Json { version: Text, to_pay: Money, disputed: Money, disputes: List<Dispute> }
+
 const owner = Login { name: "owner", password: "a long password" }
+const terms = `{"commission_percent":15,"free_cancellation_days":7,"late_cancellation_nights":1,"no_show_nights":1,"rate_day":"month_end","max_rate_age_days":60}`
+
+// That's 10,000 nights, at 15 euros each.
+const stay_count = 2_000
+const stay_nights = 5
+const room_count = 334
 
 // Starts the server, and waits until it says that it's ready.
 fn start() -> exec.Child {
@@ -29,8 +51,48 @@ fn start() -> exec.Child {
   server
 }
 
-fn put(api: web.Client, path: Url, body: Str) -> web.Response {
-  api.request(path, web.Request { method: "PUT", body: :bytes("application/json", body) })
+fn send(api: web.Client, method: Str, path: Url, body: Str, kind: Str = "application/json") {
+  _ = api.request(path, web.Request { method, body: :bytes(kind, body) })
+}
+
+// Many guests share a first name, and no two in a week have surnames that are alike.
+fn guest(number: Int) -> Text {
+  syllables = ["ba", "di", "fo", "gu", "ka", "li", "mo", "nu", "ra", "si"]
+  digits = [number % 10, number / 10 % 10, number / 100 % 10]
+  surname = (digits[..] + [digits.sum() % 10]).map(digit => syllables[digit]).join("")
+  first_name = ["Mohamed", "Fatima", "Hans", "Élise"][number % 4]
+  "{first_name} {surname}"
+}
+
+fn stay(number: Int) -> NewStay {
+  first = 1 + number / room_count * stay_nights
+  NewStay {
+    guest: guest(number),
+    channel: "agency",
+    room: "{number % room_count}",
+    arrival: Date.of(2020, 1, first) else panic("it's in January"),
+    departure: Date.of(2020, 1, first + stay_nights) else panic("it's in January"),
+    price: 1000,
+  }
+}
+
+fn upload_and_accept(api: web.Client, month: Str) -> Report {
+  var file = "reference,guest,check_in,check_out,commission\n"
+  for number in 0..stay_count {
+    NewStay { guest: name, arrival, departure, .. } = stay(number)
+    file.add("{4_000_000 + number},{name},{arrival},{departure},75\n")
+  }
+
+  send(api, "PUT", "/statements/{month}?currency=EUR&total=150000", file, "text/csv")
+  started = Clock.monotonic()
+  draft = api.get_json<Report>("/statements/{month}")
+  drafted = Clock.monotonic()
+  accepted = api.post_json<Report>(
+    "/statements/{month}/accept",
+    json.object().put("version", draft.version).finish(),
+  )
+  Log.line("the report took {drafted - started}, and accepting it {Clock.monotonic() - drafted}")
+  accepted
 }
 
 fn main() {
@@ -38,16 +100,24 @@ fn main() {
   var api = web.Client { site: web.site(url) }, server = start()
   token = api.post_json<Session>("/login", json.encode(owner)).token
   api.auth = web.bearer_from_secret(copy token, url)
-  _ = put(
-    api,
-    "/contract/2020-01-01",
-    `{"commission_percent":15,"free_cancellation_days":7,"late_cancellation_nights":1,"no_show_nights":1}`,
-  )
+  send(api, "PUT", "/contract/2020-01-01", terms)
+  send(api, "POST", "/rates/EUR", `{"rates":{"2020-01-31":10}}`)
+  _ = tasks.map_index(20, desk => {
+    for number in desk..stay_count by 20 { send(api, "POST", "/stays", json.encode(stay(number))) }
+  })
 
-  // What was saved is really on the disk.
+  january = upload_and_accept(api, "2020-01")
+  if january.to_pay != 150_000 or january.disputed != 0 { panic("January isn't paid in full") }
+
+  // What was paid is really on the disk, so the same nights are all disputed in February.
   _ = exec.stop(server, :kill, 0s)
   server = start()
-  if not api.get("/contract").body.contains("2020-01-01") { panic("the terms are lost") }
+  february = upload_and_accept(api, "2020-02")
+  repeats = february.disputes.count(dispute => dispute.reason == "already_charged")
+  if february.to_pay != 0 or repeats != stay_count * stay_nights { panic("a night is paid twice") }
+  if not api.get("/statements/2020-02/letter").body.contains("Disputed: 150000.00 EUR") {
+    panic("the letter is wrong")
+  }
 
   // On Windows, :term is a kill.
   stopped = exec.stop(server, :term, 10s)
