@@ -140,6 +140,8 @@ pub fn is_within(a: [Char], b: [Char], slips: Int) -> Bool {
   if slips <= 0 { return false }
 
   is_swapped = x.size > 1 and y.size > 1 and x[0] == y[1] and x[1] == y[0]
+
+  // allow(deep-input): each level uses up a slip, and callers allow two at most.
   is_within(x[1..], y, slips - 1)
     or is_within(x, y[1..], slips - 1)
     or (is_vowel(x[0]) and is_vowel(y[0]) and is_within(x[1..], y[1..], slips - 1))

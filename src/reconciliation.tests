@@ -1,5 +1,6 @@
 import time { YearMonth }
 import ./money { Money }
+import ./register { Stay }
 import ./samples { booked, date, guesthouse, line, statement_of }
 import ./state { State }
 
@@ -45,4 +46,21 @@ test "a doubtful link, missing terms and a missing rate each hold it up, but a s
   expect result.blockers()
     == [:needs_link(1), :no_terms(date("2026-12-31")), :no_rate(date("2027-01-01"))]
   expect result.items.all(item => item.accepted == 0)
+}
+
+test "a room that's let again after a late cancellation is charged once" {
+  cancelled = Stay {
+    ..booked("1", "Ann Lee", "1", "2027-01-10", 1),
+    outcome: :cancelled(date("2027-01-09")),
+  }
+
+  state = guesthouse([cancelled, booked("2", "Bo Berg", "1", "2027-01-10", 2)])
+  lines = [line("1", "Ann Lee", "2027-01-10", 1, 15), line("2", "Bo Berg", "2027-01-10", 2, 30)]
+  expect accepted(state, lines) == [15, 0, 15]
+}
+
+test "a night that isn't over is withheld, and doesn't hold up the rest" {
+  state = guesthouse([booked("1", "Ann Lee", "1", "2027-02-04", 2)])
+  lines = [line("1", "Ann Lee", "2027-02-04", 2, 30)]
+  expect accepted(state, lines) == [15, 0] and checked(state, lines).blockers().is_empty()
 }

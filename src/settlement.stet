@@ -25,6 +25,13 @@ pub data Item { entry: Entry, accepted: LineAmount, paid_in: YearMonth? = none }
 
 // The room night that this item pays commission on.
 pub fn Item.pays_for(self) -> RoomNight? {
+  // The claims below count on this missing no payment.
+  claim if @entry.subject is :night(night) and @accepted > 0 {
+    result == some((night.room, night.date))
+  }
+
+  claim if @accepted <= 0 { result is none }
+
   if @accepted > 0 and @entry.subject is :night(night) { (night.room, night.date) } else { none }
 }
 

@@ -29,6 +29,7 @@ pub data Statement { currency: Currency, total: Money, lines: List<Line> }
   where lines.size <= max_lines and total == lines.sum(line => line.commission)
 
 // With none, the line is linked automatically again.
+// allow(slow-guard): adding up the lines again costs less than saving them.
 pub fn Statement.choose_stays(edit self, number: Int, take stays: List<Text>?) {
   if not (1 <= number <= @lines.size) { fail error.not_found("the statement has no such line") }
   @lines[number - 1].chosen_stays = stays
