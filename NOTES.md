@@ -21,3 +21,30 @@
 5. Only the owner sets the contract's terms and accepts a reconciliation. What's accepted is what
    the owner saw, and it never changes afterward.
 6. Nobody but the guesthouse's staff sees the register or the statements.
+
+## Other rules
+- A line bills every night between its dates, in proportion to their prices, so undercharging one
+  night doesn't pay for an exempt one. There are two exceptions. An amount that's within a cent a
+  night of just the owed nights, or just the statement's month, is for those alone. And a cancelled
+  or no-show booking's line goes to its fee first.
+- After a change of room, commission is on the lower of the booked price and the new one.
+- Prices are entered without whatever carries no commission, such as the tourist tax.
+- Each night takes the terms in force on its own date. Its commission is rounded once, halves up.
+- A night that's billed below its commission is paid as billed, and a later top-up is disputed.
+- A night that isn't over yet (in UTC) is disputed. It's paid if a later statement bills it again.
+- Statements may be accepted in any order, and the first to be accepted pays for a shared night.
+- A draft follows the register, terms and rates as they change. An accepted report doesn't, and
+  can't be reopened.
+- A night whose commission has been paid can't be moved to another room, nor its stay deleted.
+- A room holds one stay a night. Its name is kept in lower case.
+- A stay has at most 366 nights. One that ended early or never began can't be extended until its
+  outcome is set back to `stayed`.
+- Stays with the same reference are one booking, which may be billed in one line or one for each room.
+- A line is linked by its reference if the dates overlap, or else by its name and dates if just one
+  booking fits and its reference is missing or nearly the same. Failing both, the same reference and
+  name will do. Weaker or conflicting evidence needs a link by hand, and a line with none is disputed.
+- A month has one statement. Uploading it again replaces the draft and its links by hand.
+- A file whose lines don't add up to the total is refused, as is one with a `currency` column that
+  names another currency.
+- A charge with no dates, or with no night between them, is disputed.
+- A statement in MAD needs no rates.

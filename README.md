@@ -1,4 +1,91 @@
 # Booking commission statement check
 
-An HTTP service that compares a booking agency's monthly commission statement with a guesthouse's
-register, night by night, and drafts the disputes.
+An HTTP service for one guesthouse. It compares a booking agency's monthly commission statement
+with the register, night by night, and gives the owner an amount to pay and a list of disputes.
+
+## Running it
+
+    stet build
+    OWNER_NAME=karim OWNER_PASSWORD='a long password' tmp/main
+
+It listens on `HOST` and `PORT` (127.0.0.1 and 8080), and saves its data in the folder `DATA`
+(data). The first start makes the owner's account.
+
+Here a guest books three nights and leaves after two, and the agency bills all three:
+
+    field() { sed "s/.*\"$1\":\"\([^\"]*\)\".*/\1/"; }
+    token=$(curl -s 127.0.0.1:8080/login --json '{"name":"karim","password":"a long password"}' | field token)
+    api() { route=$1; shift; curl -s -H "Authorization: Bearer $token" "127.0.0.1:8080$route" "$@"; }
+
+    api /contract/2026-01-01 -X PUT --json '{"commission_percent":15,"free_cancellation_days":7,
+      "late_cancellation_nights":1,"no_show_nights":1,"tolerance":0.01}'
+    api /rates/EUR --json '{"rates":{"2026-12-10":10.80}}'
+    stay=$(api /stays --json '{"guest":"Mohamed El Fassi","channel":"agency","room":"Jasmin",
+      "arrival":"2026-12-10","departure":"2026-12-13","price":1080}' | field id)
+    api /stays/$stay/outcome --json '{"status":"left_early","on":"2026-12-12"}'
+
+    printf '%s\n' reference,guest,check_in,check_out,commission \
+      '4021553,ELFASSI Muhammad,2026-12-10,2026-12-13,45.00' |
+      api '/statements/2026-12?currency=EUR&total=45.00' -X PUT -H 'Content-Type: text/csv' --data-binary @-
+    version=$(api /statements/2026-12 | field version)
+    api /statements/2026-12/accept --json "{\"version\":\"$version\"}"    # pay 30.00, dispute 15.00
+    api /statements/2026-12/letter
+
+## Routes
+
+Bodies are JSON, and a `?` marks a field that may be left out. All routes but `/login` and
+`/healthz` need a token. Those in bold are for the owner alone.
+
+| Route | What it does |
+|-|-|
+| `POST /login`, `/logout`, `/password` | Log in with `name` and `password`. Change a password with `old_password` and `new_password` |
+| **`GET`, `POST /staff`**, **`DELETE /staff/:id`** | List the staff, add a receptionist (`name`, `password`) or remove one |
+| `GET /contract`, **`PUT`, `DELETE /contract/:from`** | The terms for nights from that date on |
+| `GET`, `POST /rates/:currency`, `DELETE /rates/:currency/:day` | `rates` maps days to the dirhams in one unit |
+| `POST /stays` | Add a stay in one room: `guest`, `channel` (`agency` or `direct`), `reference?`, `room`, `arrival`, `departure`, `price` a night in dirhams, `prices?` for dates that differ, `outcome?` |
+| `GET /stays`, `GET`, `DELETE /stays/:id` | The list takes `night`, `limit`, and a page's `next` as `from` |
+| `PATCH /stays/:id` | Correct `guest?`, `reference?` or `prices?` |
+| `POST /stays/:id/outcome` | `status` is `stayed`, `no_show`, or `left_early` or `cancelled` with the date `on`. `fee_waived?` says that the guest wasn't charged |
+| `POST /stays/:id/move` | Change to `room`, `from` a night on, at a new `price?` |
+| `POST /stays/:id/extend` | Add nights up to `departure`, at `price`, in `room?`. `channel?` is `direct` unless you say so |
+| `PUT /statements/:month?currency=&total=` | Upload the month's CSV file, with the total that's printed on the statement |
+| `GET /statements`, `GET`, `DELETE /statements/:month` | List the statements, see one's report, or drop a draft |
+| `PUT`, `DELETE /statements/:month/lines/:line/link` | Link a line to `stays` by hand (`[]` for none), or undo that |
+| **`POST /statements/:month/accept`** | Accept the report that has this `version`, for good |
+| `GET /statements/:month/letter` | The disputes as a letter to the agency |
+
+**The terms** are `commission_percent`, `free_cancellation_days` (the notice that makes a
+cancellation free), and how many unused nights carry a fee, and so commission:
+`late_cancellation_nights`, `no_show_nights` and `early_departure_nights?` (0). `rate_day?` says
+which day's rate applies: `night` (the default), `arrival`, `departure` or `month_end`. An earlier
+rate stands in for up to `max_rate_age_days?` (7). A night may be billed `tolerance?` (0) over its
+commission with no dispute, so set that to 0.01 if the agency rounds whole bookings.
+
+**The file** is UTF-8, with commas or semicolons, and has the columns `reference`, `guest`,
+`check_in`, `check_out` and `commission`. Dates are written 2026-12-10, and a negative amount is a
+credit. It may have 2,000 lines that bill 10,000 nights, which usually take under a second.
+
+**The report** has `to_pay`, `disputed`, and `disputes` with each one's night and reason. `lines`
+shows how each line was linked, and `items` has each night's workings. `blockers` lists what has to
+be supplied before it can be accepted: a link for a doubtful line, terms, or a rate.
+
+## What's proved, and what isn't
+
+Proved:
+- An accepted statement pays for no room and date twice, or for one that an earlier statement paid
+  for, and it records each that it pays for.
+- A night is found exempt exactly when the terms say so. Nothing is paid for a night that's found
+  exempt, and whatever isn't paid is listed as a dispute.
+- The amount to pay and the disputes add up exactly to the statement's total. For a report that was
+  accepted earlier, that's checked each time it's read.
+- A night's commission is right to half a cent, for its price, percentage and rate. No more than
+  that and the tolerance is paid, or than was billed. Commission that's found due and billed is
+  paid, unless that room night has been paid for already.
+
+Checked on every change: only the owner sets terms or accepts, what's accepted or charged never
+changes, and a paid night keeps its room.
+
+Only tested: reading the file, comparing names, linking lines to stays, finding a line's nights in
+the register and each one's share of the amount, choosing a night's terms and rate, the letter, who
+may call each route, and that the owner accepts just what they saw. The tests include a comparison
+with a plain model, crashes during an acceptance, and the largest statement.
