@@ -1,0 +1,104 @@
+// Which nights a line bills, when the agency prints a booking's dates in full. Dates are in 2026,
+// and a night's commission is 15.00 euros.
+import time { Date, YearMonth }
+import ./contract { Terms, Tolerance }
+import ./register { Outcome, Sale, Stay }
+import ./report { Report, Signature }
+import ./samples { date, line, nights_from, statement_of, usual_terms }
+import ./state { State }
+import ./statement { LineAmount }
+
+const october = YearMonth { year: 2026, month: 10 }
+const november = YearMonth { year: 2026, month: 11 }
+
+fn day(month_and_day: Str) -> Date { date("2026-{month_and_day}") }
+
+// A booking with a room for each outcome. The rooms are named 0, 1 and so on.
+fn booking(arrival: Str, nights: Int, outcomes: [Outcome], tolerance: Tolerance = 0.01) -> State {
+  var state = State()
+  state.terms.put(day("01-01"), Terms { ..usual_terms, tolerance })
+  for it in day("10-01").through(day("11-30")) { state.rates.put(("EUR", it), 10.8) }
+  span = nights_from("2026-{arrival}", nights)
+  for at, outcome in outcomes {
+    sale = Sale { channel: :agency, room: "{at}", span, price: 1080 }
+    state.stays.put("{at}", Stay { guest: "Ann", reference: "1", nights: sale.nights(), outcome })
+  }
+
+  state
+}
+
+// Uploads a line with the booking's dates for each amount.
+fn bill(edit state: State, month: YearMonth, amounts: [LineAmount]) -> Report {
+  stay = state.stays.get("0") else panic("a booking has a room")
+  lines = amounts.map(amount => line("1", "Ann", "{stay.arrival()}", stay.nights.size, amount))
+  state.statements.put(month, statement_of(lines))
+  state.report(month, day("12-05"))
+}
+
+fn accept(edit state: State, shown: Report) {
+  state.accept(shown.month, shown.version, Signature {
+    by: "owner",
+    at: day("12-05").start_of_day(),
+  })
+}
+
+// The amount to pay, and each dispute's day, amount and reason.
+fn verdict(shown: Report) -> List<Text> {
+  disputes = shown.disputes.map(it => "{it.night?.day else 0} {it.amount} {it.reason}")
+  ["pay {shown.to_pay}"] + disputes
+}
+
+// The room, day and amount of each night that's paid for.
+fn paid(shown: Report) -> List<Text> {
+  shown.items
+    .filter(item => item.accepted > 0)
+    .map(item => "{item.room else ""}: {item.night?.day else 0} {item.accepted}")
+}
+
+test "the nights that a guest slept are billed at the agency's own rate" {
+  var state = booking("10-10", 5, [:left_early(day("10-12"))])
+  expect verdict(bill(edit state, october, [30.06]))
+    == ["pay 30.00", "10 0.03 overcharged", "11 0.03 overcharged"]
+  expect verdict(bill(edit state, october, [29.9])) == ["pay 29.90"]
+}
+
+test "a line bills the nights that a guest gave up from halfway to their commission" {
+  var state = booking("10-10", 5, [:left_early(day("10-12"))])
+  expect verdict(bill(edit state, october, [75]))
+    == ["pay 30.00", "12 15.00 left_early", "13 15.00 left_early", "14 15.00 left_early"]
+  expect verdict(bill(edit state, october, [52.5]))
+    == ["pay 21.00", "12 10.50 left_early", "13 10.50 left_early", "14 10.50 left_early"]
+  expect verdict(bill(edit state, october, [52.4]))
+    == ["pay 30.00", "10 11.20 overcharged", "11 11.20 overcharged"]
+}
+
+test "each month bills its own nights, within the tolerance" {
+  var state = booking("10-30", 4, [:stayed], tolerance: 0.5)
+  first = bill(edit state, october, [30.1])
+  expect verdict(first) == ["pay 30.10"] and paid(first) == ["0: 30 15.05", "0: 31 15.05"]
+  accept(edit state, first)
+  expect verdict(bill(edit state, november, [30.1])) == ["pay 30.10"]
+  expect verdict(bill(edit state, november, [60.2]))
+    == ["pay 30.10", "30 15.05 already_charged", "31 15.05 already_charged"]
+}
+
+test "the second month bills just its nights that the guest slept" {
+  var state = booking("10-30", 5, [:left_early(day("11-02"))])
+  first = bill(edit state, october, [30])
+  expect verdict(first) == ["pay 30.00"]
+  accept(edit state, first)
+  expect verdict(bill(edit state, november, [15])) == ["pay 15.00"]
+  expect verdict(bill(edit state, november, [45]))
+    == ["pay 15.00", "2 15.00 left_early", "3 15.00 left_early"]
+}
+
+test "a cancelled booking's line goes to its fee, and the other nights share the rest" {
+  var state = booking("10-10", 5, [:cancelled(day("10-09"))])
+  expect verdict(bill(edit state, october, [45])) == [
+    "pay 15.00",
+    "11 7.50 cancelled",
+    "12 7.50 cancelled",
+    "13 7.50 cancelled",
+    "14 7.50 cancelled",
+  ]
+}
