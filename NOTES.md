@@ -21,12 +21,14 @@
 5. Only the owner sets the contract's terms and accepts a reconciliation. What's accepted is what
    the owner saw, and it never changes afterward.
 6. Nobody but the guesthouse's staff sees the register or the statements.
+7. When its nights are over and none was paid before, a line that bills exactly what's owed, for all
+   its dates or just its month's, is paid in full, unless an earlier set in README.md's list ties.
 
 ## Other rules
-- A line bills every night between its dates, in proportion to their prices, so undercharging one
-  night doesn't pay for an exempt one. There are two exceptions. An amount that's within a cent a
-  night of just the owed nights, or just the statement's month, is for those alone. And a cancelled
-  or no-show booking's line goes to its fee first.
+- A line's nights share its amount by their booked prices, the register's, or the lower of each,
+  whichever comes nearest.
+- A date on a line that isn't in the register is in the same sets as an exempt night. It counts as
+  the average of the booked nights, and so does a night with no terms or rate.
 - After a change of room, commission is on the lower of the booked price and the new one.
 - Prices are entered without whatever carries no commission, such as the tourist tax.
 - Each night takes the terms in force on its own date. Its commission is rounded once, halves up.

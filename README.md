@@ -69,6 +69,29 @@ credit. It may have 2,000 lines that bill 10,000 nights, which usually take unde
 shows how each line was linked, and `items` has each night's workings. `blockers` lists what has to
 be supplied before it can be accepted: a link for a doubtful line, terms, or a rate.
 
+## Which nights a line bills
+
+The agency prints a booking's dates in full, even when it bills only some of the nights. So a line
+is taken to bill whichever of these sets of its room nights has the commission nearest to its
+amount, counting an exempt night as if it carried commission:
+
+1. all of them;
+2. those in the statement's month;
+3. those that aren't exempt;
+4. those in the month that aren't exempt.
+
+A tie goes to the earlier, and an empty set is never chosen. The set's nights share the amount by
+their prices. Any other night shows 0.00 in `items`, and isn't billed, disputed or marked as paid.
+
+**This is a guess, and it can be wrong when the agency's prices are far from ours.** Say a guest
+sleeps two of five nights, at 15.00 each. A line of 52.40 is read as two nights that are
+overcharged, and one of 52.50 as five that are undercharged. So look at `items` before you accept a
+line whose amount is far from what you expected.
+
+A booking that's wholly cancelled or a no-show is read another way, unless its line is exactly
+what's owed. An amount within a cent a night of all its nights, or of the month's, is for those. Any
+other goes to the fee first, and the other nights share the rest if that's half a night or more.
+
 ## What's proved, and what isn't
 
 Proved:

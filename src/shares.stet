@@ -1,8 +1,8 @@
 // A line has one amount for several nights. This works out how much of it is for each, as weights
 // that are close to each night's commission in cents.
 //
-// A line is taken to bill every night between its dates, in proportion to their prices. A night is
-// only left out when the amount shows that the agency left it out.
+// The agency prints a booking's dates in full, even when it bills only some of the nights. So the
+// amount decides which of them it's for, and those share it in proportion to their prices.
 import ./commission { Commission }
 import ./money { Money }
 
@@ -16,6 +16,18 @@ pub data Clue {
   is_in_month: Bool,
 }
 
+// The nights that a line may bill. A tie goes to the earlier.
+type NightSet = every_night | in_month | owed | owed_in_month
+
+fn NightSet.has(self, clue: Clue) -> Bool {
+  match self {
+    :every_night => true
+    :in_month => clue.is_in_month
+    :owed => clue.is_owed
+    :owed_in_month => clue.is_owed and clue.is_in_month
+  }
+}
+
 // A night that the agency never sold counts as much as the average of those that it did.
 pub fn as_booked(clues: [Clue]) -> List<Int> {
   known = clues.filter_map(clue => clue.as_booked?.units)
@@ -23,34 +35,79 @@ pub fn as_booked(clues: [Clue]) -> List<Int> {
   clues.map(clue => clue.as_booked?.units else average)
 }
 
+fn as_registered(clues: [Clue]) -> List<Int> {
+  booked = as_booked(clues)
+  List.filled_by(clues.size, at => clues[at].as_registered?.units else booked[at])
+}
+
+// The contract's commission, which is on the lower price. An exempt night counts as if it had one.
+fn by_contract(clues: [Clue]) -> List<Int> {
+  registered = as_registered(clues)
+  List.filled_by(clues.size, at => {
+    if clues[at].as_booked is some(booked) {
+      min(booked.units, registered[at])
+    } else {
+      registered[at]
+    }
+  })
+}
+
 // How many cents the weights are from the amount.
 pub fn distance(weights: [Int], amount: Money) -> Int { (weights.sum() - amount.units).abs() }
 
+fn only(weights: [Int], clues: [Clue], set: NightSet) -> List<Int> {
+  List.filled_by(clues.size, at => if set.has(clues[at]) { weights[at] } else { 0 })
+}
+
+fn nearest_set(clues: [Clue], amount: Money) -> NightSet {
+  commissions = by_contract(clues)
+  NightSet.all
+      .filter(set => clues.any(clue => set.has(clue)))
+      .min_by(set => distance(only(commissions, clues, set), amount))
+    else panic("a line with dates has a night")
+}
+
+// Whether the amount is just what's owed, for all the nights or the month's, and doesn't tie with
+// an earlier set that has an exempt night.
+fn is_just_what_is_owed(clues: [Clue], amount: Money) -> Bool {
+  set = nearest_set(clues, amount)
+  clues.all(clue => clue.is_owed or not set.has(clue))
+    and distance(only(by_contract(clues), clues, set), amount) == 0
+}
+
 pub fn weights(clues: [Clue], amount: Money) -> List<Int> {
-  booked = as_booked(clues)
-  registered = List.filled_by(clues.size, at => clues[at].as_registered?.units else booked[at])
+  if clues.all(clue => clue.is_cancelled) and not is_just_what_is_owed(clues, amount) {
+    cancelled_weights(clues, amount)
+  } else {
+    nearest_weights(clues, amount)
+  }
+}
+
+// The nearest set shares the amount, by whichever prices the agency seems to have used.
+fn nearest_weights(clues: [Clue], amount: Money) -> List<Int> {
+  set = nearest_set(clues, amount)
+  prices = [as_booked(clues), as_registered(clues), by_contract(clues)]
+      .map(it => only(it, clues, set))
+      .min_by(it => distance(it, amount))
+    else panic("there are three")
+  if prices.sum() > 0 { prices } else { only(List.filled(clues.size, 1), clues, set) }
+}
+
+// A booking that's wholly cancelled, or a no-show, is billed for its fee first, unless the amount
+// fits all its nights, or just the month's.
+fn cancelled_weights(clues: [Clue], amount: Money) -> List<Int> {
+  (booked, registered) = (as_booked(clues), as_registered(clues))
   full = if distance(registered, amount) < distance(booked, amount) { registered } else { booked }
   if full.sum() == 0 { return List.filled(clues.size, 1) }
   if fits(full, amount) { return full }
 
-  // An agency may print a booking's dates in full, and still bill just the nights that are owed,
-  // or just this month's.
   for prices in [booked, registered] {
-    owed = only(prices, clues, clue => clue.is_owed)
-    this_month = only(prices, clues, clue => clue.is_in_month)
+    (this_month, owed) = (only(prices, clues, :in_month), only(prices, clues, :owed))
     if fits(this_month, amount) { return this_month }
     if fits(owed, amount) { return owed }
   }
 
-  if clues.all(clue => clue.is_cancelled) {
-    fee_first(booked, clues, amount) else full
-  } else {
-    full
-  }
-}
-
-fn only(weights: [Int], clues: [Clue], keeps: fn(Clue) -> Bool) -> List<Int> {
-  List.filled_by(clues.size, at => if keeps(clues[at]) { weights[at] } else { 0 })
+  fee_first(booked, clues, amount) else full
 }
 
 // Rounding may account for a cent a night.
@@ -61,9 +118,9 @@ fn fits(weights: [Int], amount: Money) -> Bool {
 // A cancelled booking's line is for its fee first, and the other nights share what's left. Less
 // than half a night isn't a night, so that's an overcharge on the fee. Returns none with no fee.
 fn fee_first(weights: [Int], clues: [Clue], amount: Money) -> List<Int>? {
-  fee = only(weights, clues, clue => clue.is_owed)
+  fee = only(weights, clues, :owed)
   if fee.sum() == 0 { return none }
-  others = only(weights, clues, clue => not clue.is_owed)
+  others = List.filled_by(clues.size, at => weights[at] - fee[at])
   cheapest = others.filter(weight => weight > 0).min() else return fee
   rest = amount - Money.units(fee.sum())
   if rest.units * 2 < cheapest { return fee }

@@ -29,9 +29,37 @@ test "a night from the desk is billed at the booked price or its own, whichever 
   expect split(45, [slept, slept, unknown]) == [15, 15, 15]
 }
 
-test "undercharging the other nights doesn't hide an exempt one" {
-  expect split(27, [slept, slept, given_up]) == [9, 9, 9]
-  expect split(36, [slept, slept, given_up]) == [12, 12, 12]
+test "an exempt night is billed from halfway to its commission" {
+  expect split(27, [slept, slept, given_up]) == [13.5, 13.5, 0]
+  expect split(36, [slept, slept, given_up]) == [18, 18, 0]
+  expect split(37.5, [slept, slept, given_up]) == [12.5, 12.5, 12.5]
+}
+
+test "a set with no nights is never chosen, but one whose nights are free may be" {
+  free = Clue { ..slept, as_booked: 0, as_registered: 0 }
+  expect split(1, [Clue { ..given_up, is_in_month: false }]) == [1]
+  expect split(2, [free, free, given_up]) == [1, 1, 0]
+}
+
+test "a tie between the month's nights and the owed ones goes to the month's" {
+  expect split(15, [Clue { ..slept, is_in_month: false }, given_up]) == [0, 15]
+}
+
+test "a date that isn't in the register is left out like an exempt night" {
+  expect split(30.06, [slept, slept, unknown]) == [15.03, 15.03, 0]
+}
+
+test "an upgrade and a downgrade are billed at the prices that are nearest" {
+  nights = [Clue { ..slept, as_registered: 21 }, Clue { ..slept, as_registered: 12 }]
+  expect split(30, nights) == [15, 15]
+  expect split(33, nights) == [21, 12]
+  expect split(27, nights) == [15, 12]
+}
+
+test "a fee that's exactly right isn't taken for a night that's a cent away" {
+  last_month = Clue { ..fee, is_in_month: false }
+  expect split(15, [last_month, Clue { ..cancelled, as_booked: 15.01, as_registered: 15.01 }])
+    == [15, 0]
 }
 
 test "an amount that's just what's owed, or just this month's, is for those nights alone" {
