@@ -102,3 +102,70 @@ test "a cancelled booking's line goes to its fee, and the other nights share the
     "14 7.50 cancelled",
   ]
 }
+
+fn family(arrival: Str, nights: Int) -> State {
+  booking(arrival, nights, [:cancelled(day("09-01")), :stayed, :stayed])
+}
+
+test "one line bills the rooms that a family kept" {
+  var state = family("10-10", 2)
+  expect verdict(bill(edit state, october, [60])) == ["pay 60.00"]
+  expect verdict(bill(edit state, october, [59.9])) == ["pay 59.90"]
+  expect verdict(bill(edit state, october, [60.04])) == ["pay 60.04"]
+}
+
+test "a room that was cancelled in time is disputed, in one line or in its own" {
+  var state = family("10-10", 2)
+  shown = bill(edit state, october, each([90], [30, 30, 30], [60, 30]))
+  expect verdict(shown) == ["pay 60.00", "10 15.00 cancelled_in_time", "11 15.00 cancelled_in_time"]
+  expect shown.disputes.all(dispute => dispute.room == "0")
+}
+
+test "one line bills the month's nights in every room" {
+  var state = if each(true, false) {
+    family("10-30", 4)
+  } else {
+    booking("10-30", 4, [:stayed, :stayed])
+  }
+
+  first = bill(edit state, october, [60.04])
+  expect verdict(first) == ["pay 60.04"]
+  expect first.items.all(item => item.billed == 0 or item.night?.year_month() == october)
+  accept(edit state, first)
+  expect verdict(bill(edit state, november, [60.04])) == ["pay 60.04"]
+  again = bill(edit state, november, [120])
+  expect again.to_pay == 60 and again.disputes.all(it => it.reason == "already_charged")
+}
+
+test "one line bills the fees of all the rooms that were cancelled" {
+  var state = booking("10-10", 2, List.filled(3, Outcome.cancelled(day("10-09"))))
+  expect verdict(bill(edit state, october, [45])) == ["pay 45.00"]
+  expect bill(edit state, october, each([90], [30, 30, 30], [15, 15, 15])).to_pay == 45
+}
+
+test "a line for each room isn't taken for the month's nights in both" {
+  var state = booking("10-30", 4, [:stayed, :stayed])
+  expect verdict(bill(edit state, october, [60, 60])) == ["pay 120.00"]
+
+  // October's nights now come to 60.02, which is nearer than a room's 60.01.
+  state.rates.put(("EUR", day("10-30")), 10.79)
+  expect verdict(bill(edit state, october, [60.03, 60.03])) == ["pay 120.06"]
+}
+
+test "each room's line bills its own nights in the second month too" {
+  var state = booking("10-30", 4, [:stayed, :stayed])
+  first = bill(edit state, october, [30, 30])
+  accept(edit state, first)
+  expect first.to_pay == 60 and verdict(bill(edit state, november, [30, 30])) == ["pay 60.00"]
+  expect bill(edit state, november, [60, 60]).to_pay == 60
+}
+
+test "the line for a room that was left early may come first" {
+  var state = booking("10-10", 5, [:stayed, :left_early(day("10-12"))])
+  expect verdict(bill(edit state, october, [30.02, 75.05])) == ["pay 105.07"]
+}
+
+test "a line for nothing uses up no room" {
+  var state = family("10-10", 2)
+  expect verdict(bill(edit state, october, [0, 30, 30])) == ["pay 60.00"]
+}
