@@ -28,6 +28,8 @@ data Booking { start: Few, length: Few, is_billed_in_february: Bool }
 // What the model knows of a room night. An exempt one has the commission that it would carry.
 data Fact { room: Int, date: Date, commission: Int, is_owed: Bool, is_in_month: Bool }
 
+fn Room.is_cancelled(self) -> Bool { @ending is :cancelled_late | :cancelled_in_time | :no_show }
+
 fn Booking.day(self, night: Int) -> Date {
   date("2027-01-29").plus_days(@start + night) else panic("it's in 2027")
 }
@@ -137,7 +139,7 @@ test "a line bills the set of nights whose commission is nearest to its amount" 
   room: Room,
   error: Cents,
 ) {
-  if room.ending is :cancelled_late | :cancelled_in_time | :no_show { return }
+  if room.is_cancelled() { return }
   facts = booking.facts([room])
   for set in sets(facts) {
     // That's near this set, and on each side of halfway from it to all the nights.
@@ -158,8 +160,45 @@ fn exact_amounts(facts: [Fact]) -> List<Int> {
     .filter(amount => amount > 0 and nearest(facts, amount).all(fact => fact.is_owed))
 }
 
-test "a line that bills exactly what's owed is paid in full" (booking: Booking, room: Room) {
-  for amount in exact_amounts(booking.facts([room])) {
-    expect booking.report([room], [amount]).to_pay == Money.units(amount)
+test "a line that bills exactly what's owed is paid in full" (booking: Booking, rooms: [Room; 3]) {
+  for count in 1..=3 {
+    for amount in exact_amounts(booking.facts(rooms[..count])) {
+      expect booking.report(rooms[..count], [amount]).to_pay == Money.units(amount)
+    }
+  }
+}
+
+test "a line that's too much for one room bills the nearest set of all the rooms' nights" (
+  booking: Booking,
+  rooms: [Room; 4],
+  error: Cents,
+) {
+  if rooms.all(room => room.is_cancelled()) { return }
+  facts = booking.facts(rooms)
+  dearest_room = 2400 * booking.nights()
+  for set in sets(facts) {
+    amount = total(set) + error
+    if amount - dearest_room > error.abs() {
+      expect_bills(booking.report(rooms, [amount]), nearest(facts, amount))
+    }
+  }
+}
+
+test "rooms at one price, each with a line for just what it owes, are all paid in full" (
+  booking: Booking,
+  endings: [Ending; 3],
+  is_for_the_month: Bool,
+) {
+  rooms = endings.map(ending => Room { grades: [Grades { booked: 0, given: 0 }; 5], ending })
+  var amounts = List<Int>()
+  for room in rooms {
+    facts = booking.facts([room])
+    amount = total(sets(facts)[if is_for_the_month { 3 } else { 2 }])
+    if amount > 0 and not exact_amounts(facts).has(amount) { return }
+    amounts.push(amount)
+  }
+
+  for order in [amounts, amounts.reversed()] {
+    expect booking.report(rooms, order).to_pay == Money.units(amounts.sum())
   }
 }
