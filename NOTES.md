@@ -42,6 +42,12 @@
 - A stay has at most 366 nights. One that ended early or never began can't be extended until its
   outcome is set back to `stayed`.
 - Stays with the same reference are one booking, which may be billed in one line or one for each room.
+- A booking's only line is for all its rooms, unless one room's nights are nearer to the amount, or
+  as near and with less to dispute. If it's within half a night of unpaid nights that the booking
+  owes, that room has to match it exactly.
+- Where a booking has several lines, they take its rooms in the file's order. Each takes a room whose
+  nights haven't been billed, and of those, one that owes exactly its amount, or else the nearest
+  for all its dates. The rooms together count as one more choice. A line of 0.00 takes no room.
 - A line is linked by its reference if the dates overlap, or else by its name and dates if just one
   booking fits and its reference is missing or nearly the same. Failing both, the same reference and
   name will do. Weaker or conflicting evidence needs a link by hand, and a line with none is disputed.

@@ -83,6 +83,9 @@ amount, counting an exempt night as if it carried commission:
 A tie goes to the earlier, and an empty set is never chosen. The set's nights share the amount by
 their prices. Any other night shows 0.00 in `items`, and isn't billed, disputed or marked as paid.
 
+This also goes for a booking of several rooms on one line, unless one room alone fits the amount
+better. A line for one room is read by the same rule, among that room's nights.
+
 **This is a guess, and it can be wrong when the agency's prices are far from ours.** Say a guest
 sleeps two of five nights, at 15.00 each. A line of 52.40 is read as two nights that are
 overcharged, and one of 52.50 as five that are undercharged. So look at `items` before you accept a

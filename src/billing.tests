@@ -137,6 +137,15 @@ test "one line bills the month's nights in every room" {
   expect again.to_pay == 60 and again.disputes.all(it => it.reason == "already_charged")
 }
 
+test "the month's nights in two rooms aren't taken for one room that's a few cents nearer" {
+  var state = booking("10-30", 4, [:stayed, :stayed])
+  state.rates.put(("EUR", day("10-30")), 10.7)
+  first = bill(edit state, october, [60.1])
+  accept(edit state, first)
+  expect verdict(bill(edit state, november, [59.9])) == ["pay 59.90"]
+  expect paid(first) == ["0: 30 15.09", "1: 30 15.09", "0: 31 14.96", "1: 31 14.96"]
+}
+
 test "one line bills the fees of all the rooms that were cancelled" {
   var state = booking("10-10", 2, List.filled(3, Outcome.cancelled(day("10-09"))))
   expect verdict(bill(edit state, october, [45])) == ["pay 45.00"]
@@ -152,6 +161,13 @@ test "a line for each room isn't taken for the month's nights in both" {
   expect verdict(bill(edit state, october, [60.03, 60.03])) == ["pay 120.06"]
 }
 
+test "a cheap room's line isn't taken for the month's nights in a dear one" {
+  var state = booking("10-30", 4, [:stayed])
+  suite = Sale { channel: :agency, room: "1", span: nights_from("2026-10-30", 4), price: 2162 }
+  state.stays.put("1", Stay { guest: "Ann", reference: "1", nights: suite.nights() })
+  expect verdict(bill(edit state, october, [60.04, 120.12])) == ["pay 180.16"]
+}
+
 test "each room's line bills its own nights in the second month too" {
   var state = booking("10-30", 4, [:stayed, :stayed])
   first = bill(edit state, october, [30, 30])
@@ -163,6 +179,25 @@ test "each room's line bills its own nights in the second month too" {
 test "the line for a room that was left early may come first" {
   var state = booking("10-10", 5, [:stayed, :left_early(day("10-12"))])
   expect verdict(bill(edit state, october, [30.02, 75.05])) == ["pay 105.07"]
+}
+
+test "a line that fits two rooms exactly is read as the booking's other lines are" {
+  var state = booking("10-30", 4, [:stayed, :left_early(day("11-01"))])
+  expect verdict(bill(edit state, october, [30, 60])) == ["pay 90.00"]
+
+  state = booking("10-31", 5, [
+    :left_early(day("11-03")),
+    :left_early(day("11-04")),
+    :left_early(day("11-01")),
+  ])
+  expect verdict(bill(edit state, november, [45, 30])) == ["pay 75.00"]
+
+  state = booking("10-29", 5, [
+    :left_early(day("11-02")),
+    :left_early(day("10-30")),
+    :left_early(day("10-30")),
+  ])
+  expect verdict(bill(edit state, november, [15, 60, 15])) == ["pay 90.00"]
 }
 
 test "a line for nothing uses up no room" {

@@ -2,6 +2,7 @@
 import time { Date }
 import ./commission { Basis }
 import ./dates { Span }
+import ./money { Money }
 import ./register { Stay }
 import ./settlement { Entry, StayNight, Subject }
 import ./shares { Clue }
@@ -57,27 +58,111 @@ pub fn slots(basis: Basis, span: Span, rooms: [Room]) -> List<Slot> {
   found
 }
 
-// A booking of several rooms may have one line, or a line for each room. This picks the reading
-// that covers the most dates, then one that hasn't been billed yet, then the nearest in amount.
+// How well a line fits one reading of it: as the whole booking, or as one room.
+type Fit {
+  unregistered_dates: Int,
+
+  // It's 1 if some of the nights that it would bill have been billed already, and 2 if all have.
+  repetition: Int,
+
+  // How many cents the amount is from all the nights, and from the nearest set of them.
+  distance_from_all: Int,
+  distance_from_set: Int,
+  is_just_what_is_owed: Bool,
+
+  // Whether it's less than half a night from nights that are all still to be paid.
+  is_close: Bool,
+
+  exempt_nights_billed: Int,
+
+  // The nights on which it differs from what's owed: for all the dates, or for just the month's if
+  // that's how the booking's lines add up.
+  odd_nights: Int,
+}
+
+fn Fit.new(
+  reading: [Slot],
+  amount: LineAmount,
+  is_monthly: Bool,
+  was_billed: fn(StayNight) -> Bool,
+) -> Fit {
+  clues = reading.map(slot => slot.clue)
+  weights = shares.weights(clues, amount)
+  var billed = 0, repeats = 0, exempt_nights_billed = 0, odd_nights = 0
+  for at, slot in reading {
+    is_billed = weights[at] > 0
+    is_expected = slot.clue.is_owed and (slot.clue.is_in_month or not is_monthly)
+    if is_billed != is_expected { odd_nights += 1 }
+    if not is_billed { continue }
+    billed += 1
+    if slot.subject is :night(night) and was_billed(night) { repeats += 1 }
+    if not slot.clue.is_owed { exempt_nights_billed += 1 }
+  }
+
+  distance_from_set = shares.distance(shares.nearest_weights(clues, amount), amount)
+  Fit {
+    unregistered_dates: reading.count(slot => slot.subject is :unregistered(_)),
+    repetition: if repeats == 0 { 0 } else if repeats < billed { 1 } else { 2 },
+    distance_from_all: shares.distance(shares.as_booked(clues), amount),
+    distance_from_set,
+    is_just_what_is_owed: shares.is_just_what_is_owed(clues, amount),
+    is_close: repeats == 0
+      and exempt_nights_billed == 0
+      and weights.all(weight => weight == 0 or 2 * distance_from_set < weight),
+    exempt_nights_billed,
+    odd_nights,
+  }
+}
+
+fn Fit.nearness(self) -> [Int; 4] {
+  [@unregistered_dates, @distance_from_set, @repetition, @exempt_nights_billed]
+}
+
+// Whether a booking's only line is for this room, and not the whole. The agency's own exchange rate
+// may leave it a few cents nearer to one room than to two for half the nights, which shows nothing.
+fn Fit.is_better_than(self, whole: Fit) -> Bool {
+  @nearness() < whole.nearness() and (@distance_from_set == 0 or not whole.is_close)
+}
+
+// Lower is likelier. A set of the nights only breaks ties unless it's exact, because one room's
+// line easily comes near a part of something else, such as two rooms for half the nights.
+fn Fit.rank(self) -> [Int; 7] {
+  [
+    @unregistered_dates,
+    @repetition,
+    if @is_just_what_is_owed { 0 } else { @distance_from_all },
+    @distance_from_all,
+    @distance_from_set,
+    @exempt_nights_billed,
+    @odd_nights,
+  ]
+}
+
+// A booking of several rooms may have one line, or a line for each room. Its only line is for all
+// the rooms, unless one of them fits better. Otherwise this picks the reading that covers the most
+// dates, then one that hasn't been billed yet, then the nearest in amount. `booking_total` is what
+// all the statement's lines charge for the booking, this one included.
 pub fn likeliest_slots(
   basis: Basis,
   span: Span,
   rooms: [Room],
   amount: LineAmount,
+  booking_total: Money,
   was_billed: fn(StayNight) -> Bool,
 ) -> List<Slot> {
   whole = slots(basis, span, rooms)
   if rooms.size <= 1 { return whole }
   readings = [whole] + List.filled_by(rooms.size, at => slots(basis, span, rooms[at..at + 1]))
-  ranks = readings.map(
-    reading => (
-      reading.count(slot => slot.subject is :unregistered(_)),
-      reading.any(slot => slot.subject is :night(night) and was_billed(night)),
-      shares.distance(shares.as_booked(reading.map(slot => slot.clue)), amount),
-      reading.count(slot => not slot.clue.is_owed),
-    )
-  )
-  readings[ranks.find_min_by(rank => rank) else panic("there's always a reading")]
+  clues = whole.map(slot => slot.clue)
+  is_monthly = shares.is_nearer_to_month(clues, booking_total)
+  fits = readings.map(reading => Fit(reading, amount, is_monthly, was_billed))
+  if amount == booking_total
+      and shares.bills_nearest_set(clues, amount)
+      and not fits.any(fit => fit.is_better_than(fits[0])) {
+    return whole
+  }
+
+  readings[fits.find_min_by(fit => fit.rank()) else panic("there's always a reading")]
 }
 
 // With no slots, the line is a single entry.

@@ -6,7 +6,12 @@ import ./samples { booked, date, nights_from, usual_terms }
 
 // Each entry of a line for two nights from 10 January, as its stay, day and amount. A night at
 // 1,000 dirhams is 15 euros.
-fn itemized(rooms: [Room], amount: LineAmount, billed_stay: Str = "") -> Text {
+fn itemized(
+  rooms: [Room],
+  amount: LineAmount,
+  billed_stay: Str = "",
+  other_lines: Money = 0,
+) -> Text {
   var terms: Versions = store.Table(), rates: Rates = store.Table()
   terms.put(date("2027-01-01"), usual_terms)
   rates.put(("EUR", date("2027-01-08")), 10)
@@ -19,7 +24,14 @@ fn itemized(rooms: [Room], amount: LineAmount, billed_stay: Str = "") -> Text {
   }
 
   span = nights_from("2027-01-10", 2)
-  chosen = likeliest_slots(basis, span, rooms, amount, night => night.stay == billed_stay)
+  chosen = likeliest_slots(
+    basis,
+    span,
+    rooms,
+    amount,
+    other_lines + amount,
+    night => night.stay == billed_stay,
+  )
   entries(1, Line { reference: "1", guest: "Ann", span, commission: amount }, chosen)
     .map(entry => match entry.subject {
       :night(night) => "{night.stay} {night.date.day} {entry.billed}"
@@ -50,7 +62,8 @@ test "a booking of two rooms is billed in one line, or in a line for each" {
 test "a room that was kept is billed before one that was cancelled" {
   (_, stay) = room("a")
   rooms = [("a", Stay { ..stay, outcome: :cancelled(date("2026-12-01")) }), room("b")]
-  expect itemized(rooms, 30) == "b 10 15.00, b 11 15.00"
+  expect itemized(rooms, 30, other_lines: 30) == "b 10 15.00, b 11 15.00"
+  expect itemized(rooms, 30) == "a 10 0.00, b 10 15.00, a 11 0.00, b 11 15.00"
 }
 
 test "a change of room may be entered as a second stay" {

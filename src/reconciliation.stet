@@ -3,6 +3,7 @@ import time { Date }
 import ./commission { Basis }
 import ./itemize { Slot }
 import ./links { Link, Linker }
+import ./money { Money }
 import ./register { Stays }
 import ./settlement { Charges, Entry, Item, StayNight }
 import ./statement { Line, Statement }
@@ -21,29 +22,52 @@ pub fn reconcile(
   claim settlement.pays_each_night_once(result.items, charges)
   claim settlement.withholds_nothing_due(result.items, charges)
 
-  var linker = Linker(stays)
-  var found = List<Link>()
+  found = link_all(uploaded.lines, stays)
+  totals = add_up(uploaded.lines, found)
   var entries = List<Entry>()
   var billed = Set<(Text, Date)>()
   for at, line in uploaded.lines {
     invariant entries.sum(entry => entry.billed) == uploaded.lines[..at].sum(it => it.commission)
 
-    // A credit is taken whole, so it needs no stay.
-    link = if line.commission < 0 { Link { how: :unmatched } } else { linker.link(line) }
-    slots = slots_of(line, link, basis, stays, night => {
+    slots = slots_of(line, found[at], basis, stays, totals, night => {
       billed.has((night.stay, night.date))
         or charges.get((night.room, night.date))?.stay == night.stay
     })
 
-    for slot in slots {
-      if slot.subject is :night(night) { billed.add((night.stay, night.date)) }
+    of_line = itemize.entries(at + 1, line, slots)
+    for entry in of_line {
+      if entry.billed > 0 and entry.subject is :night(night) {
+        billed.add((night.stay, night.date))
+      }
     }
 
-    entries.append(itemize.entries(at + 1, line, slots))
-    found.push(link)
+    entries.append(of_line)
   }
 
   Reconciliation { links: found, items: settlement.settle(entries, basis.month, charges) }
+}
+
+fn link_all(lines: [Line], stays: Stays) -> List<Link> {
+  var linker = Linker(stays)
+
+  // A credit is taken whole, so it needs no stay.
+  lines.map(line => if line.commission < 0 { Link { how: :unmatched } } else { linker.link(line) })
+}
+
+// For each stay and date, the total of the lines that might bill it.
+type Totals = Map<(Text, Date), Money>
+
+fn add_up(lines: [Line], found: [Link]) -> Totals {
+  var totals: Totals = Map()
+  for at, line in lines {
+    span = line.span else continue
+    if line.commission < 0 { continue }
+    for date in span.nights() {
+      for id in found[at].stays { totals.get_or_insert((id, date), 0) += line.commission }
+    }
+  }
+
+  totals
 }
 
 fn slots_of(
@@ -51,11 +75,20 @@ fn slots_of(
   link: Link,
   basis: Basis,
   stays: Stays,
+  totals: Totals,
   was_billed: fn(StayNight) -> Bool,
 ) -> List<Slot> {
   span = line.span else return []
   if line.commission < 0 { return [] }
-  itemize.likeliest_slots(basis, span, stays.get_all(link.stays), line.commission, was_billed)
+  var booking_total = Money(line.commission)
+  for date in span.nights() {
+    for id in link.stays {
+      booking_total = max(booking_total, totals.get((id, date)) else panic("this line is in it"))
+    }
+  }
+
+  rooms = stays.get_all(link.stays)
+  itemize.likeliest_slots(basis, span, rooms, line.commission, booking_total, was_billed)
 }
 
 // Something that the staff have to supply before the owner can accept. Until then, the amount that

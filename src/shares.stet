@@ -69,22 +69,34 @@ fn nearest_set(clues: [Clue], amount: Money) -> NightSet {
 
 // Whether the amount is just what's owed, for all the nights or the month's, and doesn't tie with
 // an earlier set that has an exempt night.
-fn is_just_what_is_owed(clues: [Clue], amount: Money) -> Bool {
+pub fn is_just_what_is_owed(clues: [Clue], amount: Money) -> Bool {
   set = nearest_set(clues, amount)
   clues.all(clue => clue.is_owed or not set.has(clue))
     and distance(only(by_contract(clues), clues, set), amount) == 0
 }
 
+// Whether the amount is nearer to what's owed for the month than for all the dates.
+pub fn is_nearer_to_month(clues: [Clue], amount: Money) -> Bool {
+  commissions = by_contract(clues)
+  distance(only(commissions, clues, :owed_in_month), amount)
+    < distance(only(commissions, clues, :owed), amount)
+}
+
+// A booking that's wholly cancelled has a rule of its own, but a line that's right is still paid.
+pub fn bills_nearest_set(clues: [Clue], amount: Money) -> Bool {
+  clues.any(clue => not clue.is_cancelled) or is_just_what_is_owed(clues, amount)
+}
+
 pub fn weights(clues: [Clue], amount: Money) -> List<Int> {
-  if clues.all(clue => clue.is_cancelled) and not is_just_what_is_owed(clues, amount) {
-    cancelled_weights(clues, amount)
-  } else {
+  if bills_nearest_set(clues, amount) {
     nearest_weights(clues, amount)
+  } else {
+    cancelled_weights(clues, amount)
   }
 }
 
 // The nearest set shares the amount, by whichever prices the agency seems to have used.
-fn nearest_weights(clues: [Clue], amount: Money) -> List<Int> {
+pub fn nearest_weights(clues: [Clue], amount: Money) -> List<Int> {
   set = nearest_set(clues, amount)
   prices = [as_booked(clues), as_registered(clues), by_contract(clues)]
       .map(it => only(it, clues, set))
