@@ -107,11 +107,16 @@ Proved:
 - A night's commission is right to half a cent, for its price, percentage and rate. No more than
   that and the tolerance is paid, or than was billed. Commission that's found due and billed is
   paid, unless that room night has been paid for already.
+- Given a line's room nights and each one's commission, the line bills nothing outside the nearest
+  of the four sets, unless its booking is wholly cancelled. If it's exactly the commission of a set
+  whose nights are all owed, and no earlier set ties, each of them is billed its own commission.
 
 Checked on every change: only the owner sets terms or accepts, what's accepted or charged never
 changes, and a paid night keeps its room.
 
 Only tested: reading the file, comparing names, linking lines to stays, finding a line's nights in
-the register and each one's share of the amount, choosing a night's terms and rate, the letter, who
-may call each route, and that the owner accepts just what they saw. The tests include a comparison
-with a plain model, crashes during an acceptance, and the largest statement.
+the register, choosing between a booking and one of its rooms, the commission that the sets are
+measured by, the shares of an amount that isn't exactly right, choosing a night's terms and rate, the
+letter, who may call each route, and that the owner accepts just what they saw. So that a line for
+exactly what's owed is paid in full is, from end to end, only tested. The tests include comparisons
+with plain models, crashes during an acceptance, and the largest statement.

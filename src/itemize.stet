@@ -170,16 +170,39 @@ pub fn entries(number: Size, line: Line, billed: [Slot]) -> List<Entry> {
   // Not a cent of the line is lost or made up.
   claim result.sum(entry => entry.billed) == line.commission
 
+  // A night with no weight is billed nothing, and weights that add up to the amount are its shares.
+  claim every at in 0..billed.size {
+    planned = shares.weights(billed.map(slot => slot.clue), line.commission)
+    result[at].subject == billed[at].subject
+      and if planned[at] == 0 or planned.sum() == line.commission.units {
+        result[at].billed.units == planned[at]
+      }
+  }
+
   if billed.is_empty() {
     return [Entry { line: number, subject: :not_a_night, billed: line.commission }]
   }
 
   weights = shares.weights(billed.map(slot => slot.clue), line.commission)
-  amounts = line.commission.split_by_weights(weights) else panic("a night always has a weight")
+  amounts = split(line.commission, weights)
   var found = List<Entry>()
   for at, amount in amounts {
+    invariant found.size == at
+    invariant every i in 0..at {
+      found[i].billed == amounts[i] and found[i].subject == billed[i].subject
+    }
+
     found.push(Entry { line: number, subject: billed[at].subject, billed: amount })
   }
 
   found
+}
+
+fn split(amount: Money, weights: [Int]) -> List<Money> {
+  claim result.size == weights.size and result.sum() == amount
+  claim every at in 0..weights.size {
+    if weights[at] == 0 or weights.sum() == amount.units { result[at].units == weights[at] }
+  }
+
+  amount.split_by_weights(weights) else panic("a night always has a weight")
 }

@@ -6,7 +6,8 @@
 // - An exempt night is paid for, a night is overpaid, or commission that's due is withheld. See the
 //   claims in commission.stet and settlement.stet.
 // - A line that bills exactly what's owed isn't paid in full, because it's spread over nights that
-//   it doesn't bill. shares.stet chooses the nights, and billing_model.tests checks what's paid.
+//   it doesn't bill. See the claims on `shares.weights` and `itemize.entries`, and
+//   billing_model.tests.
 // - The amount to pay and the disputes don't add up to the total. See the claim on `State.report`.
 // - A receptionist changes the contract or accepts a statement, or an accepted one changes.
 //   `State.rules` refuses those, whichever route tries.

@@ -59,7 +59,22 @@ fn only(weights: [Int], clues: [Clue], set: NightSet) -> List<Int> {
   List.filled_by(clues.size, at => if set.has(clues[at]) { weights[at] } else { 0 })
 }
 
+spec fn NightSet.is_in(self, clues: [Clue]) -> Bool {
+  any clue in clues { @has(clue) }
+}
+
 fn nearest_set(clues: [Clue], amount: Money) -> NightSet {
+  claim result.is_in(clues)
+
+  // No set with a night is nearer, and none that's earlier is as near.
+  claim every other: NightSet {
+    chosen = distance(only(by_contract(clues), clues, result), amount)
+    rival = distance(only(by_contract(clues), clues, other), amount)
+    if other.is_in(clues) {
+      chosen < rival or (chosen == rival and Int(result) <= Int(other))
+    }
+  }
+
   commissions = by_contract(clues)
   NightSet.all
       .filter(set => clues.any(clue => set.has(clue)))
@@ -87,7 +102,33 @@ pub fn bills_nearest_set(clues: [Clue], amount: Money) -> Bool {
   clues.any(clue => not clue.is_cancelled) or is_just_what_is_owed(clues, amount)
 }
 
+// The set's nights are all owed, and the amount is just their commission.
+spec fn is_exact(clues: [Clue], amount: Money, set: NightSet) -> Bool {
+  0 < amount.units == only(by_contract(clues), clues, set).sum() and every clue in clues {
+    if set.has(clue) { clue.is_owed and clue.as_booked is not none }
+  }
+}
+
 pub fn weights(clues: [Clue], amount: Money) -> List<Int> {
+  // Unless the booking is wholly cancelled, nothing falls on a night outside the nearest set.
+  claim every at in 0..clues.size {
+    if clues.any(clue => not clue.is_cancelled) and not nearest_set(clues, amount).has(clues[at]) {
+      result[at] == 0
+    }
+  }
+
+  // An amount that's exactly right gives each owed night its own commission, and the others
+  // nothing.
+  claim every set: NightSet {
+    is_tied = any earlier: NightSet {
+      Int(earlier) < Int(set) and only(by_contract(clues), clues, earlier).sum() == amount.units
+    }
+
+    if is_exact(clues, amount, set) and not is_tied {
+      result == only(by_contract(clues), clues, set)
+    }
+  }
+
   if bills_nearest_set(clues, amount) {
     nearest_weights(clues, amount)
   } else {
@@ -97,12 +138,30 @@ pub fn weights(clues: [Clue], amount: Money) -> List<Int> {
 
 // The nearest set shares the amount, by whichever prices the agency seems to have used.
 pub fn nearest_weights(clues: [Clue], amount: Money) -> List<Int> {
+  claim result.size == clues.size
+  claim every at in 0..clues.size { nearest_set(clues, amount).has(clues[at]) or result[at] == 0 }
+  claim if is_exact(clues, amount, nearest_set(clues, amount)) {
+    result == only(by_contract(clues), clues, nearest_set(clues, amount))
+  }
+
   set = nearest_set(clues, amount)
-  prices = [as_booked(clues), as_registered(clues), by_contract(clues)]
-      .map(it => only(it, clues, set))
-      .min_by(it => distance(it, amount))
-    else panic("there are three")
+  booked = only(as_booked(clues), clues, set)
+  registered = only(as_registered(clues), clues, set)
+  lower = only(by_contract(clues), clues, set)
+  proof equal_if_sums_are(lower, booked)
+  proof equal_if_sums_are(lower, registered)
+  prices =
+    [booked, registered, lower].min_by(it => distance(it, amount)) else panic("there are three")
   if prices.sum() > 0 { prices } else { only(List.filled(clues.size, 1), clues, set) }
+}
+
+proof fn equal_if_sums_are(low: [Int], high: [Int]) {
+  require low.size == high.size
+  claim if every at in 0..low.size { low[at] <= high[at] } {
+    low.sum() <= high.sum() and if low.sum() == high.sum() { low == high }
+  }
+
+  if low.size > 0 { equal_if_sums_are(low[..low.size - 1], high[..low.size - 1]) }
 }
 
 // A booking that's wholly cancelled, or a no-show, is billed for its fee first, unless the amount
