@@ -1,16 +1,13 @@
 # Notes
 
 ## Open questions
-- **Is a room that's let again after a late cancellation one room night, or two?** SPEC.md says
-  that no room night is charged twice, so here it's one. If the agency bills both the cancellation
-  fee and the new guest for the same room and date, the first is paid and the second is disputed.
-  Many contracts would allow both.
-- **What does the agency's statement look like?** There's no sample. README.md gives the CSV columns
-  that are read. A line has one amount for all its nights, so each night's part is inferred.
-- **What does the contract say?** There's no copy. The owner enters its terms, and nights that are
-  sold at the desk are always exempt.
-- **Should a credit be taken when it refunds a dispute that was withheld?** A credit always lowers
-  the amount to pay, so the owner has to notice if that would count it twice.
+- **Should a wholly cancelled booking's line be read by the nearest set too?** The owner asked for
+  its reading to stay, and for a line that's exactly what's owed to be paid in full. So it's read by
+  the sets only when it's exact. One line for three rooms' fees is paid in full at 45.00, but at
+  45.03 it's taken for one room's, and 30.03 is disputed.
+- **Can the agency's file name a line's room?** Without that, a booking's lines are matched to its
+  rooms by amount, one at a time. If the rooms have different prices, a line for only some of a
+  room's nights may go to another room, and commission that's due may then be disputed.
 
 ## Rules that must always hold
 1. No room night is charged commission twice, even when a stay spans two statements.
@@ -25,6 +22,12 @@
    its dates or just its month's, is paid in full, unless an earlier set in README.md's list ties.
 
 ## Other rules
+- A room that's let again after a late cancellation is one room night. If the agency bills both the
+  fee and the new guest for that room and date, the first is paid and the second is disputed.
+- Nights that are sold at the desk are always exempt.
+- A credit is always taken whole.
+- The sets that a line may bill are measured by our commission: on the lower price after a change of
+  room, and on its own price for a night that's sold at the desk.
 - A line's nights share its amount by their booked prices, the register's, or the lower of each,
   whichever comes nearest.
 - A date on a line that isn't in the register is in the same sets as an exempt night. It counts as

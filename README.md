@@ -65,6 +65,10 @@ commission with no dispute, so set that to 0.01 if the agency rounds whole booki
 `check_in`, `check_out` and `commission`. Dates are written 2026-12-10, and a negative amount is a
 credit. It may have 2,000 lines that bill 10,000 nights, which usually take under a second.
 
+**A credit is taken whole,** and lowers the amount to pay. So if it refunds a dispute that you
+withheld, that money is deducted a second time. The service doesn't notice, and you have to add it
+back to your payment.
+
 **The report** has `to_pay`, `disputed`, and `disputes` with each one's night and reason. `lines`
 shows how each line was linked, and `items` has each night's workings. `blockers` lists what has to
 be supplied before it can be accepted: a link for a doubtful line, terms, or a rate.

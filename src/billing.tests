@@ -149,6 +149,7 @@ test "the month's nights in two rooms aren't taken for one room that's a few cen
 test "one line bills the fees of all the rooms that were cancelled" {
   var state = booking("10-10", 2, List.filled(3, Outcome.cancelled(day("10-09"))))
   expect verdict(bill(edit state, october, [45])) == ["pay 45.00"]
+  expect bill(edit state, october, [45.03]).disputed == 30.03
   expect bill(edit state, october, each([90], [30, 30, 30], [15, 15, 15])).to_pay == 45
 }
 
