@@ -30,14 +30,16 @@ pub fn slots(basis: Basis, span: Span, rooms: [Room]) -> List<Slot> {
     for (id, stay) in rooms {
       night = stay.night_on(date) else continue
       ruling = basis.rule(stay, night)
+      as_registered = basis.estimate(stay, night, night.price)
       clue = Clue {
         ..blank,
-        as_booked: if night.booked_price is some(price) {
-          basis.estimate(stay, night, price)
-        } else {
-          none
+        as_booked: match night.booked_price {
+          // This saves looking up the rate again.
+          some(price) if price == night.price => as_registered
+          some(price) => basis.estimate(stay, night, price)
+          none => none
         },
-        as_registered: basis.estimate(stay, night, night.price),
+        as_registered,
         is_owed: ruling is not :exempt(_),
       }
 
