@@ -2,6 +2,7 @@
 // and a night's commission is 15.00 euros.
 import time { Date, YearMonth }
 import ./contract { Terms, Tolerance }
+import ./money { Price }
 import ./register { Outcome, Sale, Stay }
 import ./report { Report, Signature }
 import ./samples { date, line, nights_from, statement_of, usual_terms }
@@ -204,4 +205,71 @@ test "a line that fits two rooms exactly is read as the booking's other lines ar
 test "a line for nothing uses up no room" {
   var state = family("10-10", 2)
   expect verdict(bill(edit state, october, [0, 30, 30])) == ["pay 60.00"]
+}
+
+// Gives the booking's rooms these prices, in order. A night's commission is 1.00 for each 72.
+fn priced(take state: State, prices: [Price]) -> State {
+  var changed = state
+  for at, price in prices {
+    var stay = changed.stays.get("{at}") else panic("there's a room for each price")
+    for night in copy stay.nights { stay.correct_price(night.date, price) }
+    changed.stays.put("{at}", stay)
+  }
+
+  changed
+}
+
+// The amount to pay, and each dispute's line, room, day, amount and reason.
+fn full_verdict(shown: Report) -> List<Text> {
+  ["pay {shown.to_pay}"] + shown.disputes.map(it => {
+    "line {it.line}, room {it.room else "none"}: {it.night?.day else 0} {it.amount} {it.reason}"
+  })
+}
+
+test "rooms at different prices are each billed for the month's nights, in either order" {
+  var state = priced(booking("10-30", 4, [:stayed, :stayed]), [1080, 1440])
+  amounts: List<LineAmount> = each([40.01, 30.01], [30.01, 40.01])
+  first = bill(edit state, october, amounts)
+  expect verdict(first) == ["pay 70.02"]
+  accept(edit state, first)
+  expect verdict(bill(edit state, november, amounts)) == ["pay 70.02"]
+  expect full_verdict(bill(edit state, november, [80, 60])) == [
+    "pay 70.00",
+    "line 1, room 1: 30 20.00 already_charged",
+    "line 1, room 1: 31 20.00 already_charged",
+    "line 2, room 0: 30 15.00 already_charged",
+    "line 2, room 0: 31 15.00 already_charged",
+  ]
+}
+
+test "a dear room's fee isn't taken for both nights in a cheap one" {
+  var state =
+    priced(booking("10-10", 2, List.filled(2, Outcome.cancelled(day("10-09")))), [720, 1440])
+  expect verdict(bill(edit state, october, each([20, 10], [10, 20]))) == ["pay 30.00"]
+  expect full_verdict(bill(edit state, october, [20, 40]))
+    == ["pay 30.00", "line 1, room 0: 11 10.00 cancelled", "line 2, room 1: 11 20.00 cancelled"]
+}
+
+test "a dear room that was left early isn't taken for a cheap one that was slept in" {
+  var state = priced(booking("10-10", 2, [:left_early(day("10-11")), :stayed]), [1800, 1440])
+  expect verdict(bill(edit state, october, each([25.01, 40.01], [40.01, 25.01]))) == ["pay 65.02"]
+  expect full_verdict(bill(edit state, october, [50, 40]))
+    == ["pay 65.00", "line 1, room 0: 11 25.00 left_early"]
+}
+
+test "of rooms that are as near, those that are owed go to the earlier lines" {
+  var state = family("10-10", 2)
+  expect verdict(bill(edit state, october, [30.01, 30.01])) == ["pay 60.02"]
+  expect full_verdict(bill(edit state, october, [30, 30, 30])) == [
+    "pay 60.00",
+    "line 3, room 0: 10 15.00 cancelled_in_time",
+    "line 3, room 0: 11 15.00 cancelled_in_time",
+  ]
+}
+
+test "a repeat of the whole booking's line, or a line too many, is already charged" {
+  var state = booking("10-10", 2, [:stayed, :stayed, :stayed])
+  shown = bill(edit state, october, each([90, 90], [30, 30, 30, 30]))
+  expect shown.to_pay == 90
+  expect shown.disputes.all(it => it.line == shown.lines.size and it.reason == "already_charged")
 }
