@@ -4,8 +4,10 @@ import time { Date, YearMonth }
 import ./contract { Terms }
 import ./money { Dirhams, Money }
 import ./register { Night, Outcome, Stay }
-import ./report { Report }
+import ./report { Report, Signature }
 import ./samples { date, guesthouse, line, statement_of, usual_terms }
+import ./state { State }
+import ./statement { Line }
 
 type Few = Int where 0 <= it <= 3
 type Cents = Int where -500 <= it <= 500
@@ -96,13 +98,25 @@ fn Booking.facts(self, rooms: [Room]) -> List<Fact> {
   facts
 }
 
-fn Booking.report(self, rooms: [Room], amounts: [Int]) -> Report {
+fn Booking.state(self, rooms: [Room]) -> State {
   var state = guesthouse(List.filled_by(rooms.size, at => @stay(at, rooms[at])))
   terms = Terms { ..usual_terms, late_cancellation_nights: 2, no_show_nights: 2 }
   state.terms.put(date("2027-01-01"), terms)
-  lines = amounts.map(cents => line("1", "Ann", "{@day(0)}", @nights(), Money.units(cents)))
-  state.statements.put(@month(), statement_of(lines))
-  state.report(@month(), date("2027-03-05"))
+  state
+}
+
+fn Booking.line(self, cents: Int) -> Line {
+  line("1", "Ann", "{@day(0)}", @nights(), Money.units(cents))
+}
+
+fn upload(edit state: State, month: YearMonth, lines: [Line]) -> Report {
+  state.statements.put(month, statement_of(lines))
+  state.report(month, date("2027-03-05"))
+}
+
+fn Booking.report(self, rooms: [Room], amounts: [Int]) -> Report {
+  var state = @state(rooms)
+  upload(edit state, @month(), amounts.map(cents => @line(cents)))
 }
 
 fn sets(facts: [Fact]) -> List<List<Fact>> {
@@ -200,5 +214,120 @@ test "rooms at one price, each with a line for just what it owes, are all paid i
 
   for order in [amounts, amounts.reversed()] {
     expect booking.report(rooms, order).to_pay == Money.units(amounts.sum())
+  }
+}
+
+// A room with one price for all its nights, so that its sets often tie with another room's.
+data PlainRoom { grade: Few, ending: Ending }
+
+fn PlainRoom.room(self) -> Room {
+  Room { grades: [Grades { booked: @grade, given: @grade }; 5], ending: @ending }
+}
+
+// A line for what a room owes. The lines are sorted by `place`.
+data ExactBill { is_for_the_month: Bool, place: u8 }
+
+// It's 0 if the room owes nothing, or an earlier set ties.
+fn ExactBill.amount(self, facts: [Fact]) -> Int {
+  amount = total(sets(facts)[if @is_for_the_month { 3 } else { 2 }])
+  if exact_amounts(facts).has(amount) { amount } else { 0 }
+}
+
+test "lines for exactly what different rooms owe are paid in full, in any order" (
+  booking: Booking,
+  plain: [PlainRoom; 3],
+  mixed: [Room; 3],
+  bills: [ExactBill; 6],
+) {
+  rooms = plain.map(it => it.room()) + mixed[..]
+  for count in 2..=6 {
+    amounts = List
+      .filled_by(count, at => at)
+      .sorted_by(at => bills[at].place)
+      .map(at => bills[at].amount(booking.facts([rooms[at]])))
+    for order in [amounts, amounts.reversed()] {
+      expect booking.report(rooms[..count], order).to_pay == Money.units(amounts.sum())
+    }
+  }
+}
+
+// A line for one of a room's sets, which may be a few cents or a few euros out.
+type Slip = none_at_all | cents(Few) | euros(Cents)
+data Bill { room: Few, set: Few, slip: Slip }
+
+fn Bill.amount(self, booking: Booking, rooms: [Room]) -> Int {
+  slip = match @slip {
+    :none_at_all => 0
+    :cents(cents) => cents
+    :euros(cents) => cents
+  }
+
+  (total(sets(booking.facts([rooms[@room]]))[@set]) + slip).abs()
+}
+
+fn distance(facts: [Fact], amount: Int) -> Int { (total(nearest(facts, amount)) - amount).abs() }
+
+// Every list of that many different rooms, out of four.
+fn ways(lines: Int) -> List<List<Int>> {
+  List
+    .filled_by(Int(4).pow(lines), code => List.filled_by(lines, at => code / Int(4).pow(at) % 4))
+    .filter(way => Set.of(way).size == lines)
+}
+
+// What a way is judged by: its distance, what's disputed, and what's disputed of each line in turn.
+fn Booking.score(self, rooms: [Room], amounts: [Int], way: [Int], shown: Report) -> List<Int> {
+  distances = List.filled_by(way.size, at => distance(@facts([rooms[way[at]]]), amounts[at]))
+  disputed = List.filled_by(way.size, at => {
+    shown.disputes.filter(it => it.line == at + 1).sum(it => it.amount.units)
+  })
+
+  [distances.sum(), disputed.sum()] + disputed
+}
+
+// The model tries every way by linking each line to its room by hand.
+test "a booking's lines take the rooms that are nearest in total, with the least to dispute" (
+  booking: Booking,
+  plain: [PlainRoom; 3],
+  mixed: Room,
+  bills: [Bill; 4],
+  paid_before: Bill?,
+  is_let_again: Bool,
+) {
+  rooms = plain.map(it => it.room()) + [mixed]
+  var state = booking.state(rooms)
+  if is_let_again and rooms[0].is_cancelled() {
+    var cancelled = booking.stay(0, rooms[0])
+    cancelled.change_room(booking.day(0), "1", none)
+    state.stays.put("0", cancelled)
+  }
+
+  if paid_before is some(bill) {
+    december = YearMonth { year: 2026, month: 12 }
+    earlier = upload(edit state, december, [booking.line(bill.amount(booking, rooms))])
+    signature = Signature { by: "owner", at: date("2027-03-05").start_of_day() }
+    state.accept(december, earlier.version, signature)
+  }
+
+  every_night = total(booking.facts(rooms))
+  covered = bills.map(bill => bill.amount(booking, rooms)).filter(amount => {
+    amount > 0
+      and rooms.any(room => distance(booking.facts([room]), amount) <= (every_night - amount).abs())
+  })
+
+  for count in 2..=covered.size {
+    amounts = covered[..count]
+    by_hand = ways(count).map(way => {
+      lines = List.filled_by(count, at => {
+        Line { ..booking.line(amounts[at]), chosen_stays: ["{way[at]}"] }
+      })
+
+      (way, upload(edit state, booking.month(), lines))
+    })
+
+    shown = upload(edit state, booking.month(), amounts.map(cents => booking.line(cents)))
+    (way, _) = by_hand.first_where(((_, it)) => it.items == shown.items)
+      else panic("the lines aren't each read as a different room's")
+    scores = by_hand.map(((other, it)) => booking.score(rooms, amounts, other, it))
+    expect booking.score(rooms, amounts, way, shown) == scores.min()
   }
 }
