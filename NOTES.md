@@ -5,9 +5,6 @@
   its reading to stay, and for a line that's exactly what's owed to be paid in full. So it's read by
   the sets only when it's exact. One line for three rooms' fees is paid in full at 45.00, but at
   45.03 it's taken for one room's, and 30.03 is disputed.
-- **Can the agency's file name a line's room?** Without that, a booking's lines are matched to its
-  rooms by amount, one at a time. If the rooms have different prices, a line for only some of a
-  room's nights may go to another room, and commission that's due may then be disputed.
 
 ## Rules that must always hold
 1. No room night is charged commission twice, even when a stay spans two statements.
@@ -20,6 +17,8 @@
 6. Nobody but the guesthouse's staff sees the register or the statements.
 7. When its nights are over and none was paid before, a line that bills exactly what's owed, for all
    its dates or just its month's, is paid in full, unless an earlier set in README.md's list ties.
+   That goes for a booking's only line, and for lines that each bill a different room, in any order,
+   wherever README.md's rule for matching them applies.
 
 ## Other rules
 - A room that's let again after a late cancellation is one room night. If the agency bills both the
@@ -48,9 +47,13 @@
 - A booking's only line is for all its rooms, unless one room's nights are nearer to the amount, or
   as near and with less to dispute. If it's within half a night of unpaid nights that the booking
   owes, that room has to match it exactly.
-- Where a booking has several lines, they take its rooms in the file's order. Each takes a room whose
-  nights haven't been billed, and of those, one that owes exactly its amount, or else the nearest
-  for all its dates. The rooms together count as one more choice. A line of 0.00 takes no room.
+- The agency's file can't name a room.
+- When a booking's lines are matched together, what there is to dispute counts the nights that were
+  paid on earlier statements, or on this one before the first of those lines.
+- A line that's linked by hand or by name to some of a booking's rooms takes one of those.
+- Lines that aren't matched together take a booking's rooms in the file's order. Each takes a room
+  whose nights haven't been billed, and of those, one that owes exactly its amount, or else the
+  nearest for all its dates. The rooms together count as one more choice.
 - A line is linked by its reference if the dates overlap, or else by its name and dates if just one
   booking fits and its reference is missing or nearly the same. Failing both, the same reference and
   name will do. Weaker or conflicting evidence needs a link by hand, and a line with none is disputed.

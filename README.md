@@ -99,6 +99,22 @@ A booking that's wholly cancelled or a no-show is read another way, unless its l
 what's owed. An amount within a cent a night of all its nights, or of the month's, is for those. Any
 other goes to the fee first, and the other nights share the rest if that's half a night or more.
 
+## Which room a line bills
+
+A line doesn't name its room. So a booking's lines that have the same dates are matched to its rooms
+together. Each gets a different room, in whichever way leaves the lines nearest in total, each
+measured against the nearest of its room's four sets. A tie goes to the way with less to dispute,
+and then to the one that pays the earlier lines. Rooms that have the lines' dates come first, and a
+line of 0.00 takes no room.
+
+The lines are matched one at a time, in the file's order, if the booking has more than six rooms, or
+more lines than rooms, or a line that's nearer to all the rooms for all their dates than to any one.
+
+**This is a guess too. It can be wrong when the agency's prices are far from ours, or when a line is
+for some of the rooms but not all.** Say three rooms owe 30.00 each. Lines of 60.00 and 30.00 are
+read as one room each, so 30.00 is disputed as overcharged. To put that right, link each line by
+hand to the stays that it's for.
+
 ## What's proved, and what isn't
 
 Proved:
@@ -119,7 +135,7 @@ Checked on every change: only the owner sets terms or accepts, what's accepted o
 changes, and a paid night keeps its room.
 
 Only tested: reading the file, comparing names, linking lines to stays, finding a line's nights in
-the register, choosing between a booking and one of its rooms, the commission that the sets are
+the register, choosing between a booking and one of its rooms, matching lines to rooms, the commission that the sets are
 measured by, the shares of an amount that isn't exactly right, choosing a night's terms and rate, the
 letter, who may call each route, and that the owner accepts just what they saw. So that a line for
 exactly what's owed is paid in full is, from end to end, only tested. The tests include comparisons

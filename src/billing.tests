@@ -7,7 +7,7 @@ import ./register { Outcome, Sale, Stay }
 import ./report { Report, Signature }
 import ./samples { date, line, nights_from, statement_of, usual_terms }
 import ./state { State }
-import ./statement { LineAmount }
+import ./statement { Line, LineAmount }
 
 const october = YearMonth { year: 2026, month: 10 }
 const november = YearMonth { year: 2026, month: 11 }
@@ -117,7 +117,7 @@ test "one line bills the rooms that a family kept" {
 
 test "a room that was cancelled in time is disputed, in one line or in its own" {
   var state = family("10-10", 2)
-  shown = bill(edit state, october, each([90], [30, 30, 30], [60, 30]))
+  shown = bill(edit state, october, each([90], [30, 30, 30]))
   expect verdict(shown) == ["pay 60.00", "10 15.00 cancelled_in_time", "11 15.00 cancelled_in_time"]
   expect shown.disputes.all(dispute => dispute.room == "0")
 }
@@ -272,4 +272,81 @@ test "a repeat of the whole booking's line, or a line too many, is already charg
   shown = bill(edit state, october, each([90, 90], [30, 30, 30, 30]))
   expect shown.to_pay == 90
   expect shown.disputes.all(it => it.line == shown.lines.size and it.reason == "already_charged")
+}
+
+test "a line for two rooms of three is taken for one, when there's another line" {
+  var state = family("10-10", 2)
+  expect full_verdict(bill(edit state, october, [60, 30]))
+    == ["pay 60.00", "line 1, room 1: 10 15.00 overcharged", "line 1, room 1: 11 15.00 overcharged"]
+}
+
+test "a line for two rooms of three is paid once the lines are linked by hand" {
+  var state = booking("10-10", 2, [:stayed, :stayed, :stayed])
+  expect verdict(bill_lines(edit state, [
+    Line { ..line("1", "Ann", "2026-10-10", 2, 60), chosen_stays: ["0", "1"] },
+    Line { ..line("1", "Ann", "2026-10-10", 2, 30), chosen_stays: ["2"] },
+  ])) == ["pay 90.00"]
+}
+
+fn bill_lines(edit state: State, lines: [Line]) -> Report {
+  state.statements.put(october, statement_of(lines))
+  state.report(october, day("12-05"))
+}
+
+// Puts a stay for other dates in that room, under the same reference.
+fn rebook(edit state: State, room: Str, arrival: Str, nights: Int, price: Price = 1080) {
+  sale = Sale { channel: :agency, room, span: nights_from("2026-{arrival}", nights), price }
+  state.stays.put(room, Stay { guest: "Ann", reference: "1", nights: sale.nights() })
+}
+
+test "rooms that have the lines' dates come before one that's nearer" {
+  var state = booking("10-10", 2, [:stayed, :stayed])
+  rebook(edit state, "2", "10-10", 1, price: 1440)
+  expect paid(bill(edit state, october, [20, 30]))
+    == ["0: 10 10.00", "0: 11 10.00", "1: 10 15.00", "1: 11 15.00"]
+}
+
+test "a change of room that's entered as a second stay is billed in one line or in two" {
+  var state = booking("10-10", 1, [:stayed])
+  rebook(edit state, "1", "10-11", 1)
+  amounts: List<LineAmount> = each([15, 15], [30, 30])
+  shown = bill_lines(edit state, amounts.map(amount => line("1", "Ann", "2026-10-10", 2, amount)))
+  expect paid(shown) == ["0: 10 15.00", "1: 11 15.00"]
+  expect shown.disputes.all(it => it.line == 2 and it.reason == "already_charged")
+}
+
+test "a line that's linked by hand keeps its room, and the booking's others take the rest" {
+  var state = booking("10-10", 2, [:stayed, :stayed, :stayed])
+  plain = line("1", "Ann", "2026-10-10", 2, 30)
+  var lines: List<Line> = [plain, plain]
+  lines.insert(each(0..=2), Line { ..plain, chosen_stays: ["0"] })
+  expect verdict(bill_lines(edit state, lines)) == ["pay 90.00"]
+}
+
+test "a room night that another booking's line has paid for counts as disputed" {
+  var state = booking("10-10", 2, List.filled(3, Outcome.cancelled(day("10-09"))))
+  sale = Sale { channel: :agency, room: "0", span: nights_from("2026-10-10", 1), price: 1080 }
+  state.stays.put("new", Stay { guest: "Bo", reference: "2", nights: sale.nights() })
+  fee = line("1", "Ann", "2026-10-10", 2, 15)
+  expect verdict(bill_lines(edit state, [line("2", "Bo", "2026-10-10", 1, 15), fee, fee]))
+    == ["pay 45.00"]
+}
+
+test "two lines don't take two stays in the same room, if another is as near" {
+  var state = booking("10-10", 1, [:cancelled(day("10-09")), :stayed, :stayed])
+  var cancelled = state.stays.get("0") else panic("it was just booked")
+  cancelled.change_room(day("10-10"), "1", none)
+  state.stays.put("0", cancelled)
+  expect verdict(bill(edit state, october, [15, 15])) == ["pay 30.00"]
+}
+
+test "six rooms are matched together" {
+  var state = priced(booking("10-30", 4, List.filled(6, Outcome.stayed)), [1440])
+  expect verdict(bill(edit state, october, [40.01] + List.filled(5, LineAmount(30.01))))
+    == ["pay 190.06"]
+}
+
+test "seven rooms still have a line each" {
+  var state = booking("10-10", 2, List.filled(7, Outcome.stayed))
+  expect verdict(bill(edit state, october, List.filled(7, LineAmount(30.01)))) == ["pay 210.07"]
 }

@@ -60,6 +60,10 @@ pub fn slots(basis: Basis, span: Span, rooms: [Room]) -> List<Slot> {
   found
 }
 
+pub fn unregistered_dates(reading: [Slot]) -> Int {
+  reading.count(slot => slot.subject is :unregistered(_))
+}
+
 // How well a line fits one reading of it: as the whole booking, or as one room.
 type Fit {
   unregistered_dates: Int,
@@ -103,7 +107,7 @@ fn Fit.new(
 
   distance_from_set = shares.distance(shares.nearest_weights(clues, amount), amount)
   Fit {
-    unregistered_dates: reading.count(slot => slot.subject is :unregistered(_)),
+    unregistered_dates: unregistered_dates(reading),
     repetition: if repeats == 0 { 0 } else if repeats < billed { 1 } else { 2 },
     distance_from_all: shares.distance(shares.as_booked(clues), amount),
     distance_from_set,

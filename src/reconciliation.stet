@@ -1,11 +1,12 @@
 // Compares a statement with the register as it is now.
 import time { Date }
 import ./commission { Basis }
-import ./itemize { Slot }
+import ./itemize { Room, Slot }
 import ./links { Link, Linker }
+import ./matching
 import ./money { Money }
 import ./register { Stays }
-import ./settlement { Charges, Entry, Item, StayNight }
+import ./settlement { Charges, Entry, Item, RoomNight, StayNight }
 import ./statement { Line, Statement }
 
 // It has a link for each of the statement's lines, and at least one item.
@@ -24,12 +25,23 @@ pub fn reconcile(
 
   found = link_all(uploaded.lines, stays)
   totals = add_up(uploaded.lines, found)
-  var entries = List<Entry>()
-  var billed = Set<(Text, Date)>()
+  groups = matching.groups(uploaded.lines, found)
+  var entries = List<Entry>(), matched = Map<Int, Room>()
+
+  // The stays' nights that the lines so far bill, and the room nights that they pay for.
+  var billed = Set<(Text, Date)>(), paid = Set<RoomNight>()
   for at, line in uploaded.lines {
     invariant entries.sum(entry => entry.billed) == uploaded.lines[..at].sum(it => it.commission)
 
-    slots = slots_of(line, found[at], basis, stays, totals, night => {
+    if groups.get(at) is some(group) {
+      rooms = group.match_rooms(basis, stays, entry => {
+        settlement.settle_one(entry, basis.month, charges, paid)
+      })
+
+      for (position, room) in rooms { matched[position] = room }
+    }
+
+    slots = slots_of(line, found[at], matched.get(at), basis, stays, totals, night => {
       billed.has((night.stay, night.date))
         or charges.get((night.room, night.date))?.stay == night.stay
     })
@@ -39,6 +51,9 @@ pub fn reconcile(
       if entry.billed > 0 and entry.subject is :night(night) {
         billed.add((night.stay, night.date))
       }
+
+      item = settlement.settle_one(entry, basis.month, charges, paid)
+      if item.pays_for() is some(night) { paid.add(night) }
     }
 
     entries.append(of_line)
@@ -73,6 +88,7 @@ fn add_up(lines: [Line], found: [Link]) -> Totals {
 fn slots_of(
   line: Line,
   link: Link,
+  matched: Room?,
   basis: Basis,
   stays: Stays,
   totals: Totals,
@@ -80,6 +96,7 @@ fn slots_of(
 ) -> List<Slot> {
   span = line.span else return []
   if line.commission < 0 { return [] }
+  if matched is some(room) { return itemize.slots(basis, span, [room]) }
   var booking_total = Money(line.commission)
   for date in span.nights() {
     for id in link.stays {

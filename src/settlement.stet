@@ -86,7 +86,7 @@ pub fn settle(entries: [Entry], month: YearMonth, charges: Charges) -> List<Item
 }
 
 // `paid` has the nights that this statement's earlier entries pay for.
-fn settle_one(entry: Entry, month: YearMonth, charges: Charges, paid: Set<RoomNight>) -> Item {
+pub fn settle_one(entry: Entry, month: YearMonth, charges: Charges, paid: Set<RoomNight>) -> Item {
   if entry.billed <= 0 { return Item { entry, accepted: entry.billed } }
   :night(StayNight { room, date, ruling: :due(due), .. }) = entry.subject
     else return Item { entry, accepted: 0 }

@@ -82,6 +82,14 @@ fn nearest_set(clues: [Clue], amount: Money) -> NightSet {
     else panic("a line with dates has a night")
 }
 
+pub fn distance_from_nearest_set(clues: [Clue], amount: Money) -> Int {
+  distance(only(by_contract(clues), clues, nearest_set(clues, amount)), amount)
+}
+
+pub fn distance_from_every_night(clues: [Clue], amount: Money) -> Int {
+  distance(by_contract(clues), amount)
+}
+
 // Whether the amount is just what's owed, for all the nights or the month's, and doesn't tie with
 // an earlier set that has an exempt night.
 pub fn is_just_what_is_owed(clues: [Clue], amount: Money) -> Bool {
