@@ -350,3 +350,31 @@ test "seven rooms still have a line each" {
   var state = booking("10-10", 2, List.filled(7, Outcome.stayed))
   expect verdict(bill(edit state, october, List.filled(7, LineAmount(30.01)))) == ["pay 210.07"]
 }
+
+test "a booking's only line goes to the room that has the nearest set" {
+  var state = priced(booking("10-30", 4, [:stayed, :stayed]), [1080, 1440])
+  expect paid(bill(edit state, october, [40.01])) == ["1: 30 20.01", "1: 31 20.00"]
+}
+
+test "a booking's only line goes to the room that owes it, and not one that was booked at as much" {
+  var state = priced(booking("10-10", 2, [:stayed, :left_early(day("10-11"))]), [1080, 2160])
+  var moved = state.stays.get("0") else panic("it was just booked")
+  moved.change_room(day("10-10"), "0", 720)
+  state.stays.put("0", moved)
+  expect verdict(bill(edit state, october, [30])) == ["pay 30.00"]
+}
+
+test "a line that's alone with its dates goes to the room that has the nearest set" {
+  var state = priced(booking("10-10", 2, [:left_early(day("10-11"))]), [1800])
+  rebook(edit state, "1", "10-10", 3, price: 1440)
+  lines = [line("1", "Ann", "2026-10-10", 2, 25.01), line("1", "Ann", "2026-10-10", 3, 60.01)]
+  expect verdict(bill_lines(edit state, lines)) == ["pay 85.02"]
+}
+
+test "a room that stays longer is left for its own line" {
+  count = each(1, 2)
+  var state = booking("10-10", 2, List.filled(count + 1, Outcome.stayed))
+  rebook(edit state, "0", "10-10", 4)
+  short = List.filled(count, line("1", "Ann", "2026-10-10", 2, 30))
+  expect bill_lines(edit state, short + [line("1", "Ann", "2026-10-10", 4, 60)]).disputed == 0
+}
