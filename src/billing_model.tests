@@ -331,3 +331,43 @@ test "a booking's lines take the rooms that are nearest in total, with the least
     expect booking.score(rooms, amounts, way, shown) == scores.min()
   }
 }
+
+test "a booking's only line that's taken for one room goes to the nearest" (
+  booking: Booking,
+  plain: [PlainRoom; 4],
+  bill: Bill,
+) {
+  rooms = plain.map(it => it.room())
+  amount = bill.amount(booking, rooms)
+  named = Set.of(booking.report(rooms, [amount]).items.filter_map(item => item.room?.to_int()))
+  if amount > 0 and named.keys() is [taken] {
+    distances = rooms.map(room => distance(booking.facts([room]), amount))
+    expect distances[taken] == distances.min()
+  }
+}
+
+test "rooms with different dates, each with a line for just what it owes, are all paid in full" (
+  bookings: [Booking; 3],
+  booked_with: [Few; 5],
+  plain: [PlainRoom; 5],
+  bills: [ExactBill; 5],
+) {
+  month = bookings[0].month()
+  var state = bookings[0].state([]), lines = List<Line>()
+  for at in List.filled_by(5, at => at).sorted_by(at => bills[at].place) {
+    booking = Booking {
+      ..bookings[booked_with[at] % 3],
+      is_billed_in_february: bookings[0].is_billed_in_february,
+    }
+
+    room = plain[at].room()
+    state.stays.put("{at}", booking.stay(at, room))
+
+    // A night from the desk isn't among the dates that the agency prints.
+    printed = booking.nights() - if room.ending is :added_a_night { 1 } else { 0 }
+    amount = bills[at].amount(booking.facts([room])[..printed])
+    lines.push(line("1", "Ann", "{booking.day(0)}", printed, Money.units(amount)))
+  }
+
+  for order in [lines, lines.reversed()] { expect upload(edit state, month, order).disputed == 0 }
+}
