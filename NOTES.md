@@ -51,7 +51,11 @@
 - When a booking's lines are matched together, what there is to dispute counts the nights that were
   paid on earlier statements, or on this one before the first of those lines.
 - A line that's linked by hand or by name to some of a booking's rooms takes one of those.
-- Lines that aren't matched together take a booking's rooms in the file's order. Each takes a room
+- If a line for one room is the booking's only one with its dates, it takes a room whose nights
+  haven't been billed, and of those, one that owes exactly its amount, or else the one with the
+  nearest set.
+- Of rooms that tie in every other way, a line takes one that was booked for just its dates.
+- Other lines that aren't matched together take the rooms in the file's order. Each takes a room
   whose nights haven't been billed, and of those, one that owes exactly its amount, or else the
   nearest for all its dates. The rooms together count as one more choice.
 - A line is linked by its reference if the dates overlap, or else by its name and dates if just one

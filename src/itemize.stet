@@ -144,16 +144,31 @@ fn Fit.rank(self) -> [Int; 7] {
   ]
 }
 
-// A booking of several rooms may have one line, or a line for each room. Its only line is for all
+// Lower is likelier, for a line that's for one room and has no rival with the same dates. On a tie
+// it leaves a room that was booked for other dates, which may have a line of its own.
+fn Fit.rank_alone(self, is_booked_for_dates: Bool) -> [Int; 6] {
+  [
+    @unregistered_dates,
+    @repetition,
+    if @is_just_what_is_owed { 0 } else { 1 },
+    @distance_from_set,
+    @exempt_nights_billed,
+    if is_booked_for_dates { 0 } else { 1 },
+  ]
+}
+
+// Reads a line that isn't matched to a room together with others. A booking's only line is for all
 // the rooms, unless one of them fits better. Otherwise this picks the reading that covers the most
 // dates, then one that hasn't been billed yet, then the nearest in amount. `booking_total` is what
-// all the statement's lines charge for the booking, this one included.
+// all the statement's lines charge for the booking, this one included, and `is_alone` says that no
+// other has the same dates.
 pub fn likeliest_slots(
   basis: Basis,
   span: Span,
   rooms: [Room],
   amount: LineAmount,
   booking_total: Money,
+  is_alone: Bool,
   was_billed: fn(StayNight) -> Bool,
 ) -> List<Slot> {
   whole = slots(basis, span, rooms)
@@ -168,7 +183,14 @@ pub fn likeliest_slots(
     return whole
   }
 
-  readings[fits.find_min_by(fit => fit.rank()) else panic("there's always a reading")]
+  likeliest = fits.find_min_by(fit => fit.rank()) else panic("there's always a reading")
+  if likeliest == 0 or not is_alone { return readings[likeliest] }
+  ranks = List.filled_by(rooms.size, at => {
+    (fit, (_, stay)) = (fits[1 + at], rooms[at])
+    (fit.rank_alone(stay.is_booked_for(span)), fit.rank())
+  })
+
+  readings[1 + (ranks.find_min_by(rank => rank) else panic("there are several rooms"))]
 }
 
 // With no slots, the line is a single entry.

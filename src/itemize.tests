@@ -30,6 +30,7 @@ fn itemized(
     rooms,
     amount,
     other_lines + amount,
+    other_lines == 0,
     night => night.stay == billed_stay,
   )
   entries(1, Line { reference: "1", guest: "Ann", span, commission: amount }, chosen)

@@ -3,7 +3,7 @@
 import graph { UnionFind }
 import ./commission { Basis }
 import ./dates { Span }
-import ./itemize { Room, Slot }
+import ./itemize { Slot }
 import ./links { Link }
 import ./money { Money }
 import ./register { Stays }
@@ -19,6 +19,8 @@ data Bill { at: Int, line: Line, stays: List<Text> }
 
 // A booking's lines that have the same dates, in the file's order.
 pub type Group { span: Span, bills: List<Bill> }
+
+pub fn Group.size(self) -> Int { @bills.size }
 
 // Returns each group under the position of its first line. Lines are one booking's if they have a
 // stay in common, since a link by name or by hand may have only some of its rooms.
@@ -59,14 +61,14 @@ type Pairing {
 // For each line so far, the position of its pairing among its choices.
 type Way = List<Int>
 
-// Returns the position and the room of each of the group's lines, or nothing if the rule doesn't
-// cover them. `settle` says what would be paid for an entry that came before them all.
+// Returns each line's position, and its room's nights, or nothing if the rule doesn't cover the
+// group. `settle` says what would be paid for an entry that came before them all.
 pub fn Group.match_rooms(
   self,
   basis: Basis,
   stays: Stays,
   settle: fn(Entry) -> Item,
-) -> List<(Int, Room)> {
+) -> List<(Int, List<Slot>)> {
   if @bills.size < 2 or @bills.any(bill => bill.stays.size > max_rooms) { return [] }
   rooms = stays.get_all(Set.of(@bills.flat_map(bill => bill.stays)).keys())
   if not (@bills.size <= rooms.size <= max_rooms) { return [] }
@@ -87,8 +89,9 @@ pub fn Group.match_rooms(
     choices.push(pairings)
   }
 
-  best = ways(choices).min_by(way => score(choices, way)) else return []
-  List.filled_by(@bills.size, line => (@bills[line].at, rooms[choices[line][best[line]].room]))
+  has_other_dates = rooms.map(((_, stay)) => not stay.is_booked_for(@span))
+  best = ways(choices).min_by(way => score(choices, way, has_other_dates)) else return []
+  List.filled_by(@bills.size, line => (@bills[line].at, readings[choices[line][best[line]].room]))
 }
 
 fn shared_nights(readings: [List<Slot>]) -> Set<RoomNight> {
@@ -166,18 +169,25 @@ fn takes(choices: [List<Pairing>], way: Way, room: Int) -> Bool {
 }
 
 // Lower is better: rooms that have the lines' dates, then the nearest in total, then the least to
-// dispute, and then the least to dispute of the first line, the second and so on.
-fn score(choices: [List<Pairing>], way: Way) -> (Int, Int, Money, List<Money>) {
-  var unregistered_dates = 0, distance = 0, disputed = List<Money>(), paid = Set<RoomNight>()
+// dispute, and then the least to dispute of the first line, the second and so on. A tie after that
+// leaves a room that was booked for other dates, which may have a line of its own.
+fn score(
+  choices: [List<Pairing>],
+  way: Way,
+  has_other_dates: [Bool],
+) -> (Int, Int, Money, List<Money>, Int) {
+  var unregistered_dates = 0, distance = 0, other_dates = 0
+  var disputed = List<Money>(), paid = Set<RoomNight>()
   for line, at in way {
     pairing = choices[line][at]
     unregistered_dates += pairing.unregistered_dates
     distance += pairing.distance
+    if has_other_dates[pairing.room] { other_dates += 1 }
     disputed.push(pairing.disputed)
     for night, amount in pairing.shared_payments {
       if paid.has(night) { disputed[line] += amount } else { paid.add(night) }
     }
   }
 
-  (unregistered_dates, distance, disputed.sum(), disputed)
+  (unregistered_dates, distance, disputed.sum(), disputed, other_dates)
 }

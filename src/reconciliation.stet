@@ -1,7 +1,7 @@
 // Compares a statement with the register as it is now.
 import time { Date }
 import ./commission { Basis }
-import ./itemize { Room, Slot }
+import ./itemize { Slot }
 import ./links { Link, Linker }
 import ./matching
 import ./money { Money }
@@ -26,7 +26,7 @@ pub fn reconcile(
   found = link_all(uploaded.lines, stays)
   totals = add_up(uploaded.lines, found)
   groups = matching.groups(uploaded.lines, found)
-  var entries = List<Entry>(), matched = Map<Int, Room>()
+  var entries = List<Entry>(), matched = Map<Int, List<Slot>>()
 
   // The stays' nights that the lines so far bill, and the room nights that they pay for.
   var billed = Set<(Text, Date)>(), paid = Set<RoomNight>()
@@ -34,17 +34,19 @@ pub fn reconcile(
     invariant entries.sum(entry => entry.billed) == uploaded.lines[..at].sum(it => it.commission)
 
     if groups.get(at) is some(group) {
-      rooms = group.match_rooms(basis, stays, entry => {
+      readings = group.match_rooms(basis, stays, entry => {
         settlement.settle_one(entry, basis.month, charges, paid)
       })
 
-      for (position, room) in rooms { matched[position] = room }
+      for (position, reading) in take readings { matched[position] = reading }
     }
 
-    slots = slots_of(line, found[at], matched.get(at), basis, stays, totals, night => {
-      billed.has((night.stay, night.date))
-        or charges.get((night.room, night.date))?.stay == night.stay
-    })
+    is_alone = groups.get(at)?.size() == 1
+    slots = matched.swap_remove(at)
+      else slots_of(line, found[at], basis, stays, totals, is_alone, night => {
+        billed.has((night.stay, night.date))
+          or charges.get((night.room, night.date))?.stay == night.stay
+      })
 
     of_line = itemize.entries(at + 1, line, slots)
     for entry in of_line {
@@ -88,15 +90,14 @@ fn add_up(lines: [Line], found: [Link]) -> Totals {
 fn slots_of(
   line: Line,
   link: Link,
-  matched: Room?,
   basis: Basis,
   stays: Stays,
   totals: Totals,
+  is_alone: Bool,
   was_billed: fn(StayNight) -> Bool,
 ) -> List<Slot> {
   span = line.span else return []
   if line.commission < 0 { return [] }
-  if matched is some(room) { return itemize.slots(basis, span, [room]) }
   var booking_total = Money(line.commission)
   for date in span.nights() {
     for id in link.stays {
@@ -105,7 +106,7 @@ fn slots_of(
   }
 
   rooms = stays.get_all(link.stays)
-  itemize.likeliest_slots(basis, span, rooms, line.commission, booking_total, was_billed)
+  itemize.likeliest_slots(basis, span, rooms, line.commission, booking_total, is_alone, was_billed)
 }
 
 // Something that the staff have to supply before the owner can accept. Until then, the amount that

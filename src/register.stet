@@ -83,6 +83,13 @@ pub fn Stay.night_on(self, date: Date) -> Night? {
   @nights.get(time.days_between(@arrival(), date))
 }
 
+// Whether the nights that the agency sold are just these, which are then the dates that it prints.
+pub fn Stay.is_booked_for(self, span: Span) -> Bool {
+  sold = @nights.filter(night => night.booked_price is not none)
+  sold.first()?.date == span.arrival
+    and sold.last().map(night => dates.morning_after(night.date)) == span.departure
+}
+
 // Whether the guest has the room on one of the stay's nights.
 pub fn Stay.uses(self, date: Date) -> Bool {
   match @outcome {
