@@ -150,8 +150,27 @@ test "the month's nights in two rooms aren't taken for one room that's a few cen
 test "one line bills the fees of all the rooms that were cancelled" {
   var state = booking("10-10", 2, List.filled(3, Outcome.cancelled(day("10-09"))))
   expect verdict(bill(edit state, october, [45])) == ["pay 45.00"]
-  expect bill(edit state, october, [45.03]).disputed == 30.03
   expect bill(edit state, october, each([90], [30, 30, 30], [15, 15, 15])).to_pay == 45
+}
+
+test "a cancelled booking's only line is for all its rooms or for one, whichever is nearer" {
+  (outcome, reason) =
+    each((Outcome.cancelled(day("10-09")), "cancelled"), (Outcome.no_show, "no_show"))
+  var state = booking("10-10", 2, List.filled(3, outcome))
+  for amount in [LineAmount(45.03), 44.91, 15.01] {
+    expect verdict(bill(edit state, october, [amount])) == ["pay {amount}"]
+  }
+
+  expect full_verdict(bill(edit state, october, [45.06]))
+    == ["pay 45.00"] + List.filled_by(3, room => "line 1, room {room}: 10 0.02 overcharged")
+  expect full_verdict(bill(edit state, october, [90]))
+    == ["pay 45.00"] + List.filled_by(3, room => "line 1, room {room}: 11 15.00 {reason}")
+}
+
+test "a line that's as near to two rooms' fees as to one room's nights goes to the fees first" {
+  var state = booking("10-10", 2, List.filled(2, Outcome.cancelled(day("10-09"))))
+  expect verdict(bill(edit state, october, [40]))
+    == ["pay 30.00", "11 5.00 cancelled", "11 5.00 cancelled"]
 }
 
 test "a line for each room isn't taken for the month's nights in both" {
