@@ -371,3 +371,31 @@ test "rooms with different dates, each with a line for just what it owes, are al
 
   for order in [lines, lines.reversed()] { expect upload(edit state, month, order).disputed == 0 }
 }
+
+fn rooms_named(shown: Report) -> Set<Text> { Set.of(shown.items.filter_map(item => item.room)) }
+
+// A guest who leaves after two nights owes the same as one who cancels late or doesn't come.
+test "a cancelled booking's only line is for the same rooms as if the guests had left early" (
+  booking: Booking,
+  grades: [Few; 3],
+  is_no_show: Bool,
+  error: Cents,
+) {
+  if booking.nights() == 2 { return }
+  for count in 2..=3 {
+    ending: Ending = if is_no_show { :no_show } else { :cancelled_late }
+    cancelled = grades[..count].map(grade => PlainRoom { grade, ending }.room())
+    left = grades[..count].map(grade => PlainRoom { grade, ending: :left_early(1) }.room())
+    totals = (sets(booking.facts(left)) + sets(booking.facts(left[..1]))).map(set => total(set))
+
+    // That's near each set, of all the rooms or of one, and halfway between each two.
+    for near in totals {
+      for amount in [near + error] + totals.map(other => (near + other) / 2) {
+        if amount > 0 {
+          expect rooms_named(booking.report(cancelled, [amount]))
+            == rooms_named(booking.report(left, [amount]))
+        }
+      }
+    }
+  }
+}
