@@ -1,10 +1,10 @@
 # Notes
 
 ## Open questions
-- **Should a wholly cancelled booking's line be read by the nearest set too?** The owner asked for
-  its reading to stay, and for a line that's exactly what's owed to be paid in full. So it's read by
-  the sets only when it's exact. One line for three rooms' fees is paid in full at 45.00, but at
-  45.03 it's taken for one room's, and 30.03 is disputed.
+- **Should lines with different dates be matched together too?** The rule is for lines with the same
+  dates, and a room that stays longer has those dates as well. So if its price is nearer, it may take
+  a shorter stay's line, and part of its own line is then disputed as already charged. That can't
+  happen when each room's line is exactly what it owes. Linking the lines by hand puts it right.
 
 ## Rules that must always hold
 1. No room night is charged commission twice, even when a stay spans two statements.
@@ -46,7 +46,8 @@
 - Stays with the same reference are one booking, which may be billed in one line or one for each room.
 - A booking's only line is for all its rooms, unless one room's nights are nearer to the amount, or
   as near and with less to dispute. If it's within half a night of unpaid nights that the booking
-  owes, that room has to match it exactly.
+  owes, that room has to match it exactly. That also goes for a booking that's wholly cancelled or
+  a no-show.
 - The agency's file can't name a room.
 - When a booking's lines are matched together, what there is to dispute counts the nights that were
   paid on earlier statements, or on this one before the first of those lines.

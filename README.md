@@ -95,9 +95,10 @@ sleeps two of five nights, at 15.00 each. A line of 52.40 is read as two nights 
 overcharged, and one of 52.50 as five that are undercharged. So look at `items` before you accept a
 line whose amount is far from what you expected.
 
-A booking that's wholly cancelled or a no-show is read another way, unless its line is exactly
-what's owed. An amount within a cent a night of all its nights, or of the month's, is for those. Any
-other goes to the fee first, and the other nights share the rest if that's half a night or more.
+If a booking is wholly cancelled or a no-show, its only line is for all the rooms or for one by the
+same test. But the amount is shared another way, unless it's exactly what's owed. One within a cent
+a night of all the nights, or of the month's, is for those. Any other goes to the fees first, and
+the other nights share the rest if that's half a night or more.
 
 ## Which room a line bills
 

@@ -86,14 +86,21 @@ type Fit {
   odd_nights: Int,
 }
 
+// With `is_by_sets`, even a cancelled reading is taken to bill its nearest set.
 fn Fit.new(
   reading: [Slot],
   amount: LineAmount,
   is_monthly: Bool,
+  is_by_sets: Bool,
   was_billed: fn(StayNight) -> Bool,
 ) -> Fit {
   clues = reading.map(slot => slot.clue)
-  weights = shares.weights(clues, amount)
+  weights = if is_by_sets {
+    shares.nearest_weights(clues, amount)
+  } else {
+    shares.weights(clues, amount)
+  }
+
   var billed = 0, repeats = 0, exempt_nights_billed = 0, odd_nights = 0
   for at, slot in reading {
     is_billed = weights[at] > 0
@@ -176,12 +183,13 @@ pub fn likeliest_slots(
   readings = [whole] + List.filled_by(rooms.size, at => slots(basis, span, rooms[at..at + 1]))
   clues = whole.map(slot => slot.clue)
   is_monthly = shares.is_nearer_to_month(clues, booking_total)
-  fits = readings.map(reading => Fit(reading, amount, is_monthly, was_billed))
-  if amount == booking_total
-      and shares.bills_nearest_set(clues, amount)
-      and not fits.any(fit => fit.is_better_than(fits[0])) {
-    return whole
-  }
+
+  // A wholly cancelled booking's only line is tested as any other's, though it's shared another
+  // way.
+  is_only_line = amount == booking_total
+  is_by_sets = is_only_line and clues.all(clue => clue.is_cancelled)
+  fits = readings.map(reading => Fit(reading, amount, is_monthly, is_by_sets, was_billed))
+  if is_only_line and not fits.any(fit => fit.is_better_than(fits[0])) { return whole }
 
   likeliest = fits.find_min_by(fit => fit.rank()) else panic("there's always a reading")
   if likeliest == 0 or not is_alone { return readings[likeliest] }

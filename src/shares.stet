@@ -106,7 +106,7 @@ pub fn is_nearer_to_month(clues: [Clue], amount: Money) -> Bool {
 }
 
 // A booking that's wholly cancelled has a rule of its own, but a line that's right is still paid.
-pub fn bills_nearest_set(clues: [Clue], amount: Money) -> Bool {
+fn bills_nearest_set(clues: [Clue], amount: Money) -> Bool {
   clues.any(clue => not clue.is_cancelled) or is_just_what_is_owed(clues, amount)
 }
 
