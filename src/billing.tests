@@ -397,3 +397,11 @@ test "a room that stays longer is left for its own line" {
   short = List.filled(count, line("1", "Ann", "2026-10-10", 2, 30))
   expect bill_lines(edit state, short + [line("1", "Ann", "2026-10-10", 4, 60)]).disputed == 0
 }
+
+test "an only line for just what one room owes isn't taken for an overcharge on the booking" {
+  var state = booking("10-30", 4, [:stayed, :stayed])
+  var moved = state.stays.get("1") else panic("it was just booked")
+  moved.change_room(day("10-30"), "1", 720)
+  state.stays.put("1", moved)
+  expect verdict(bill(edit state, october, [60])) == ["pay 60.00"]
+}
