@@ -127,8 +127,14 @@ fn Fit.new(
   }
 }
 
-fn Fit.nearness(self) -> [Int; 4] {
-  [@unregistered_dates, @distance_from_set, @repetition, @exempt_nights_billed]
+fn Fit.nearness(self) -> [Int; 5] {
+  [
+    @unregistered_dates,
+    @distance_from_set,
+    @repetition,
+    @exempt_nights_billed,
+    if @is_just_what_is_owed { 0 } else { 1 },
+  ]
 }
 
 // Whether a booking's only line is for this room, and not the whole. The agency's own exchange rate
