@@ -1,5 +1,6 @@
 // Runs the largest statement through the built server, which a simulation can't time: a full hotel
-// whose register has no references, so that every line has to be linked by its name.
+// whose register has no references, so that every line has to be linked by its name. Then it fills
+// the hotel with families of six rooms, the most whose lines are matched together.
 // It starts in an empty folder, with the program's path in PROGRAM and its address in URL.
 import exec
 import json { Json }
@@ -15,6 +16,7 @@ data Session is Json { token: Text }
 data NewStay is Json {
   guest: Text,
   channel: Text,
+  reference: Text? = none,
   room: Text,
   arrival: Date,
   departure: Date,
@@ -76,14 +78,39 @@ fn stay(number: Int) -> NewStay {
   }
 }
 
-fn upload_and_accept(api: web.Client, month: Str) -> Report {
+// The same hotel in March. A family's rooms are at 15, 18, 21, 24, 27 and 30 euros a night.
+fn family_stay(number: Int) -> NewStay {
+  first = 1 + number / 336 * stay_nights
+  NewStay {
+    guest: guest(number / 6),
+    channel: "agency",
+    reference: "{5_000_000 + number / 6}",
+    room: "{number % 336}",
+    arrival: Date.of(2020, 3, first) else panic("it's in March"),
+    departure: Date.of(2020, 3, first + stay_nights) else panic("it's in March"),
+    price: 1000 + 200 * (number % 6),
+  }
+}
+
+fn commission(booked: NewStay) -> Int { booked.price * stay_nights * 15 / 1000 }
+
+fn enter(api: web.Client, stays: [NewStay]) {
+  _ = tasks.map_index(20, desk => {
+    for at in desk..stays.size by 20 { send(api, "POST", "/stays", json.encode(stays[at])) }
+  })
+}
+
+fn upload_and_accept(api: web.Client, month: Str, stays: [NewStay]) -> Report {
   var file = "reference,guest,check_in,check_out,commission\n"
-  for number in 0..stay_count {
-    NewStay { guest: name, arrival, departure, .. } = stay(number)
-    file.add("{4_000_000 + number},{name},{arrival},{departure},75\n")
+  for number, booked in stays {
+    reference = booked.reference else "{4_000_000 + number}"
+    file.add(
+      "{reference},{booked.guest},{booked.arrival},{booked.departure},{commission(booked)}\n"
+    )
   }
 
-  send(api, "PUT", "/statements/{month}?currency=EUR&total=150000", file, "text/csv")
+  total = stays.sum(commission)
+  send(api, "PUT", "/statements/{month}?currency=EUR&total={total}", file, "text/csv")
   started = Clock.monotonic()
   draft = api.get_json<Report>("/statements/{month}")
   drafted = Clock.monotonic()
@@ -102,22 +129,26 @@ fn main() {
   api.auth = web.bearer_from_secret(copy token, url)
   send(api, "PUT", "/contract/2020-01-01", terms)
   send(api, "POST", "/rates/EUR", `{"rates":{"2020-01-31":10}}`)
-  _ = tasks.map_index(20, desk => {
-    for number in desk..stay_count by 20 { send(api, "POST", "/stays", json.encode(stay(number))) }
-  })
+  stays = List.filled_by(stay_count, stay)
+  enter(api, stays)
 
-  january = upload_and_accept(api, "2020-01")
+  january = upload_and_accept(api, "2020-01", stays)
   if january.to_pay != 150_000 or january.disputed != 0 { panic("January isn't paid in full") }
 
   // What was paid is really on the disk, so the same nights are all disputed in February.
   _ = exec.stop(server, :kill, 0s)
   server = start()
-  february = upload_and_accept(api, "2020-02")
+  february = upload_and_accept(api, "2020-02", stays)
   repeats = february.disputes.count(dispute => dispute.reason == "already_charged")
   if february.to_pay != 0 or repeats != stay_count * stay_nights { panic("a night is paid twice") }
   if not api.get("/statements/2020-02/letter").body.contains("Disputed: 150000.00 EUR") {
     panic("the letter is wrong")
   }
+
+  families = List.filled_by(stay_count, family_stay)
+  enter(api, families)
+  march = upload_and_accept(api, "2020-03", families.reversed())
+  if march.to_pay != 224_940 or march.disputed != 0 { panic("the families aren't paid in full") }
 
   // On Windows, :term is a kill.
   stopped = exec.stop(server, :term, 10s)
