@@ -98,7 +98,8 @@ line whose amount is far from what you expected.
 If a booking is wholly cancelled or a no-show, its only line is for all the rooms or for one by the
 same test. But the amount is shared another way, unless it's exactly what's owed. One within a cent
 a night of all the nights, or of the month's, is for those. Any other goes to the fees first, and
-the other nights share the rest if that's half a night or more.
+the other nights share the rest if that's half a night or more. The same goes for a line for one
+room that was cancelled or a no-show.
 
 ## Which room a line bills
 
@@ -129,15 +130,17 @@ Proved:
   that and the tolerance is paid, or than was billed. Commission that's found due and billed is
   paid, unless that room night has been paid for already.
 - Given a line's room nights and each one's commission, the line bills nothing outside the nearest
-  of the four sets, unless its booking is wholly cancelled. If it's exactly the commission of a set
-  whose nights are all owed, and no earlier set ties, each of them is billed its own commission.
+  of the four sets, unless its rooms are all cancelled or no-shows. If it's exactly the commission
+  of a set whose nights are all owed, and no earlier set ties, each of them is billed its own
+  commission.
 
 Checked on every change: only the owner sets terms or accepts, what's accepted or charged never
 changes, and a paid night keeps its room.
 
 Only tested: reading the file, comparing names, linking lines to stays, finding a line's nights in
-the register, choosing between a booking and one of its rooms, matching lines to rooms, the commission that the sets are
-measured by, the shares of an amount that isn't exactly right, choosing a night's terms and rate, the
-letter, who may call each route, and that the owner accepts just what they saw. So that a line for
-exactly what's owed is paid in full is, from end to end, only tested. The tests include comparisons
-with plain models, crashes during an acceptance, and the largest statement.
+the register, choosing between a booking and one of its rooms, matching lines to rooms, the
+commission that the sets are measured by, the shares of an amount that isn't exactly right, choosing
+a night's terms and rate, the letter, who may call each route, and that the owner accepts just what
+they saw. So that a line for exactly what's owed is paid in full is, from end to end, only tested.
+The tests include comparisons with plain models, crashes during an acceptance, and the largest
+statement.

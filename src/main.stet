@@ -9,8 +9,7 @@
 //   it doesn't bill. See the claims on `shares.weights` and `itemize.entries`, and
 //   billing_model.tests.
 // - A booking's lines are read as the wrong rooms', so commission that's due is withheld.
-//   matching.stet matches them together, and billing_model.tests compares that with every other
-//   way.
+//   matching.stet matches them together, and billing_model.tests checks it against every way.
 // - The amount to pay and the disputes don't add up to the total. See the claim on `State.report`.
 // - A receptionist changes the contract or accepts a statement, or an accepted one changes.
 //   `State.rules` refuses those, whichever route tries.
