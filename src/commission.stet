@@ -15,20 +15,23 @@ pub type Exemption =
   | no_show
   | left_early
 
+// The agency earns on the nights that it sold, if they were slept in or charged as a fee.
+pub spec fn carries_commission(terms: Terms, stay: Stay, night: Night) -> Bool {
+  night.booked_price is not none and match stay.outcome {
+    :stayed => true
+    :left_early(on) => night.date < on
+      or (not stay.is_fee_waived and days_between(on, night.date) < terms.early_departure_nights)
+    :no_show => not stay.is_fee_waived
+      and days_between(stay.nights[0].date, night.date) < terms.no_show_nights
+    :cancelled(on) => not stay.is_fee_waived
+      and days_between(on, stay.nights[0].date) < terms.free_cancellation_days
+      and days_between(stay.nights[0].date, night.date) < terms.late_cancellation_nights
+  }
+}
+
 // Why a night carries no commission, or none if it does.
 pub fn exemption(terms: Terms, stay: Stay, night: Night) -> Exemption? {
-  // The agency earns on the nights that it sold, if they were slept in or charged as a fee.
-  claim (result is none)
-    == (night.booked_price is not none and match stay.outcome {
-      :stayed => true
-      :left_early(on) => night.date < on
-        or (not stay.is_fee_waived and days_between(on, night.date) < terms.early_departure_nights)
-      :no_show => not stay.is_fee_waived
-        and days_between(stay.nights[0].date, night.date) < terms.no_show_nights
-      :cancelled(on) => not stay.is_fee_waived
-        and days_between(on, stay.nights[0].date) < terms.free_cancellation_days
-        and days_between(stay.nights[0].date, night.date) < terms.late_cancellation_nights
-    })
+  claim (result is none) == carries_commission(terms, stay, night)
 
   // We never pay for an empty room that nobody was charged for.
   claim if stay.is_fee_waived and not stay.uses(night.date) { result is not none }
@@ -58,6 +61,7 @@ pub fn exemption(terms: Terms, stay: Stay, night: Night) -> Exemption? {
 // the agency less.
 pub fn base_price(night: Night) -> Price {
   claim result <= night.price
+  claim if night.booked_price is none { result == night.price }
   claim if night.booked_price is some(booked) {
     result <= booked and (result == booked or result == night.price)
   }
@@ -100,6 +104,19 @@ pub data Due {
 pub type Ruling = due(Due) | exempt(Exemption) | not_over | no_terms | no_rate(day: Date)
 
 fn Basis.rate_day(self, terms: Terms, stay: Stay, night: Night) -> Date {
+  claim match terms.rate_day {
+    :night => result == night.date
+    :arrival => result == stay.nights[0].date
+    :departure => if any sold in stay.nights { sold.booked_price is not none } {
+      any at in 0..stay.nights.size {
+        stay.nights[at].booked_price is not none
+          and days_between(stay.nights[at].date, result) == 1
+          and every later in at + 1..stay.nights.size { stay.nights[later].booked_price is none }
+      }
+    }
+    :month_end => result == @month.last_day()
+  }
+
   match terms.rate_day {
     :night => night.date
     :arrival => stay.arrival()
@@ -112,9 +129,19 @@ fn Basis.rate_day(self, terms: Terms, stay: Stay, night: Night) -> Date {
 
 // An old rate can't stand in for a day that's still to come, or after too long.
 fn Basis.rate(self, terms: Terms, day: Date) -> Rate? {
+  claim if @currency == "MAD" {
+    result is some(rate) and rate == 1
+  } else if exchange.latest(@rates, @currency, day) is some(quote)
+      and day <= @today
+      and 0 <= days_between(quote.published, day) <= terms.max_rate_age_days {
+    result == some(quote.rate)
+  } else {
+    result is none
+  }
+
   if @currency == money.home_currency { return 1 }
   quote = try exchange.latest(@rates, @currency, day)
-  if day <= @today and days_between(quote.published, day) <= terms.max_rate_age_days {
+  if day <= @today and 0 <= days_between(quote.published, day) <= terms.max_rate_age_days {
     quote.rate
   } else {
     none
@@ -122,16 +149,32 @@ fn Basis.rate(self, terms: Terms, day: Date) -> Rate? {
 }
 
 pub fn Basis.rule(self, stay: Stay, night: Night) -> Ruling {
+  // A night is judged by the terms that are in force on its own date.
+  claim result == match contract.in_force(@terms, night.date) {
+    some(terms) => @rule_under(terms, stay, night)
+    none => Ruling.no_terms
+  }
+
   terms = contract.in_force(@terms, night.date) else return :no_terms
   @rule_under(terms, stay, night)
 }
 
 fn Basis.rule_under(self, terms: Terms, stay: Stay, night: Night) -> Ruling {
-  claim (result is :exempt(_)) == (exemption(terms, stay, night) is not none)
-  claim if result is :due(due) {
-    night.date < @today
+  claim (result is :exempt(_)) == not carries_commission(terms, stay, night)
+
+  // Commission that's earned is held back only until the night is over and has its rate.
+  claim match result {
+    :exempt(reason) => exemption(terms, stay, night) == some(reason)
+    :not_over => night.date >= @today
+    :no_terms => false
+    :no_rate(day) =>
+      night.date < @today and day == @rate_day(terms, stay, night) and @rate(terms, day) is none
+    :due(due) => night.date < @today
+      and @rate(terms, @rate_day(terms, stay, night)) == some(due.rate)
+      and due.price == base_price(night)
+      and due.percent == terms.commission_percent
       and due.tolerance == terms.tolerance
-      and due.commission == convert(base_price(night), terms.commission_percent, due.rate)
+      and due.commission == convert(due.price, due.percent, due.rate)
   }
 
   if exemption(terms, stay, night) is some(reason) { return :exempt(reason) }

@@ -36,5 +36,23 @@ pub data Terms is Json {
 pub type Versions = store.Table<Date, Terms>
 
 pub fn in_force(versions: Versions, night: Date) -> Terms? {
-  versions.all().through(night).reversed().limit(1).values().first()
+  // They're the latest that had begun by that night.
+  claim every from: Date {
+    if result is none and from <= night { versions.row(from) is none }
+  }
+
+  claim if result is some(terms) {
+    any from: Date {
+      from <= night and versions.row(from) == some(terms) and every later: Date {
+        if from < later <= night { versions.row(later) is none }
+      }
+    }
+  }
+
+  // A proof can't tell which dates `through` leaves, and a contract has few versions.
+  for row in versions.all().reversed() {
+    if row.key() <= night { return row.value() }
+  }
+
+  none
 }
