@@ -21,7 +21,17 @@ pub fn span(arrival: Date, departure: Date) -> Span {
 
 pub fn Span.size(self) -> Int { time.days_between(@arrival, @departure) }
 
+pub spec fn Span.has(self, night: Date) -> Bool {
+  0 <= time.days_between(@arrival, night) < time.days_between(@arrival, @departure)
+}
+
 pub fn Span.nights(self) -> List<Date> {
+  claim result.size == time.days_between(@arrival, @departure)
+  claim every at, night in result { time.days_between(@arrival, night) == at }
+
+  spec days = @arrival.through(@departure)
+  prove days == days[..days.size - 1] + [@departure]
+  prove days[..days.size - 1].filter(day => day != @departure) == days[..days.size - 1]
   @arrival.through(@departure).filter(day => day != @departure)
 }
 

@@ -13,11 +13,51 @@ pub type Room = (Text, Stay)
 
 pub data Slot { subject: Subject, clue: Clue }
 
+// It has the register's room for that date, and the contract's ruling on the register's night.
+pub spec fn is_night_of(found: StayNight, basis: Basis, stay: Stay) -> Bool {
+  stay.night_on(found.date) is some(night)
+    and found.room == night.room
+    and basis.rule(stay, night) returns _
+    and found.ruling == basis.rule(stay, night)
+}
+
+// It's one of the span's dates, and what it says of the rooms is so.
+pub spec fn is_true_of(subject: Subject, basis: Basis, span: Span, rooms: [Room]) -> Bool {
+  match subject {
+    :night(found) => span.has(found.date)
+      and any (id, stay) in rooms { id == found.stay and is_night_of(found, basis, stay) }
+    :unregistered(date) => span.has(date) and any (_, stay) in rooms { stay.night_on(date) is none }
+    :unlinked(date) => span.has(date) and rooms.size == 0
+    :not_a_night => false
+  }
+}
+
+// There's a slot for the room's night on that date, if it has one.
+spec fn covers(reading: [Slot], room: Room, date: Date) -> Bool {
+  room.1.night_on(date) is none or any slot in reading {
+    slot.subject is :night(found) and found.stay == room.0 and found.date == date
+  }
+}
+
 // A slot for each room night that the stays have in the span, or for the date if they have none.
 pub fn slots(basis: Basis, span: Span, rooms: [Room]) -> List<Slot> {
+  claim result.size > 0
+  claim every slot in result { is_true_of(slot.subject, basis, span, rooms) }
+
+  // No night that the register has is left out.
+  claim every date in span.nights() {
+    every room in rooms { covers(result, room, date) }
+  }
+
   is_cancelled = rooms.all(((_, stay)) => stay.outcome is :cancelled(_) | :no_show)
   var found = List<Slot>()
-  for date in span.nights() {
+  for day, date in span.nights() {
+    invariant found.size >= day
+    invariant every slot in found { is_true_of(slot.subject, basis, span, rooms) }
+    invariant every i in 0..day {
+      every room in rooms { covers(found, room, span.nights()[i]) }
+    }
+
     blank = Clue {
       as_booked: none,
       as_registered: none,
@@ -27,7 +67,17 @@ pub fn slots(basis: Basis, span: Span, rooms: [Room]) -> List<Slot> {
     }
 
     count_before = found.size
-    for (id, stay) in rooms {
+    for at, (id, stay) in rooms {
+      invariant found.size >= count_before
+      invariant every slot in found { is_true_of(slot.subject, basis, span, rooms) }
+      invariant every i in 0..day {
+        every room in rooms { covers(found, room, span.nights()[i]) }
+      }
+
+      invariant every i in 0..at { covers(found, rooms[i], date) }
+      invariant (found.size == count_before)
+        == every i in 0..at { rooms[i].1.night_on(date) is none }
+
       night = stay.night_on(date) else continue
       ruling = basis.rule(stay, night)
       as_registered = basis.estimate(stay, night, night.price)
@@ -184,6 +234,9 @@ pub fn likeliest_slots(
   is_alone: Bool,
   was_billed: fn(StayNight) -> Bool,
 ) -> List<Slot> {
+  claim result.size > 0
+  claim every slot in result { is_true_of(slot.subject, basis, span, rooms) }
+
   whole = slots(basis, span, rooms)
   if rooms.size <= 1 { return whole }
   readings = [whole] + List.filled_by(rooms.size, at => slots(basis, span, rooms[at..at + 1]))

@@ -79,7 +79,19 @@ pub fn Stay.is_direct(self) -> Bool { @nights.all(night => night.booked_price is
 
 pub fn Stay.departure(self) -> Date { dates.morning_after(@nights[@nights.size - 1].date) }
 
+pub spec fn Stay.has_no_gap(self) -> Bool {
+  every at in 0..@nights.size { time.days_between(@nights[0].date, @nights[at].date) == at }
+}
+
 pub fn Stay.night_on(self, date: Date) -> Night? {
+  claim if result is some(night) {
+    @nights.has(night) and if @has_no_gap() { night.date == date }
+  }
+
+  claim every night in @nights {
+    if @has_no_gap() and night.date == date { result == some(night) }
+  }
+
   @nights.get(time.days_between(@arrival(), date))
 }
 
