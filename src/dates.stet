@@ -28,6 +28,7 @@ pub spec fn Span.has(self, night: Date) -> Bool {
 pub fn Span.nights(self) -> List<Date> {
   claim result.size == time.days_between(@arrival, @departure)
   claim every at, night in result { time.days_between(@arrival, night) == at }
+  claim every night: Date { result.has(night) == @has(night) }
 
   spec days = @arrival.through(@departure)
   prove days == days[..days.size - 1] + [@departure]

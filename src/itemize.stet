@@ -3,13 +3,25 @@ import time { Date }
 import ./commission { Basis }
 import ./dates { Span }
 import ./money { Money }
-import ./register { Stay }
+import ./register { Stay, Stays }
 import ./settlement { Entry, StayNight, Subject }
 import ./shares { Clue }
 import ./statement { Line, LineAmount }
 
 // A stay, and its id.
 pub type Room = (Text, Stay)
+
+// The stays that have these ids.
+pub fn rooms_of(stays: Stays, ids: [Text]) -> List<Room> {
+  claim every (id, stay) in result { ids.has(id) and stays.row(id) == some(stay) }
+  claim every id in ids {
+    stays.row(id) is none or any room in result { room.0 == id }
+  }
+
+  claim if ids.all_distinct(id => id) { result.all_distinct(room => room.0) }
+
+  stays.get_all(ids)
+}
 
 pub data Slot { subject: Subject, clue: Clue }
 
@@ -39,15 +51,33 @@ spec fn covers(reading: [Slot], room: Room, date: Date) -> Bool {
   }
 }
 
+// Each slot is true of the rooms, and no night that they have in the span is left out.
+pub spec fn is_reading(reading: [Slot], basis: Basis, span: Span, rooms: [Room]) -> Bool {
+  opaque
+  reading.size > 0
+    and (every slot in reading { is_true_of(slot.subject, basis, span, rooms) })
+    and every date: Date {
+      if span.has(date) {
+        every room in rooms { covers(reading, room, date) }
+      }
+    }
+}
+
+pub spec fn reads_one_of(
+  reading: [Slot],
+  basis: Basis,
+  span: Span,
+  stays: Stays,
+  ids: [Text],
+) -> Bool {
+  any id in ids {
+    stays.row(id) is some(stay) and is_reading(reading, basis, span, [(id, stay)])
+  }
+}
+
 // A slot for each room night that the stays have in the span, or for the date if they have none.
 pub fn slots(basis: Basis, span: Span, rooms: [Room]) -> List<Slot> {
-  claim result.size > 0
-  claim every slot in result { is_true_of(slot.subject, basis, span, rooms) }
-
-  // No night that the register has is left out.
-  claim every date in span.nights() {
-    every room in rooms { covers(result, room, date) }
-  }
+  claim is_reading(result, basis, span, rooms)
 
   is_cancelled = rooms.all(((_, stay)) => stay.outcome is :cancelled(_) | :no_show)
   var found = List<Slot>()
@@ -234,12 +264,17 @@ pub fn likeliest_slots(
   is_alone: Bool,
   was_billed: fn(StayNight) -> Bool,
 ) -> List<Slot> {
-  claim result.size > 0
-  claim every slot in result { is_true_of(slot.subject, basis, span, rooms) }
+  // It's all the rooms, or one of them.
+  claim is_reading(result, basis, span, rooms)
+    or any room in rooms { is_reading(result, basis, span, [room]) }
 
   whole = slots(basis, span, rooms)
   if rooms.size <= 1 { return whole }
   readings = [whole] + List.filled_by(rooms.size, at => slots(basis, span, rooms[at..at + 1]))
+  prove every at in 0..rooms.size { is_reading(readings[1 + at], basis, span, [rooms[at]]) } by {
+    prove rooms[at..at + 1] == [rooms[at]]
+  }
+
   clues = whole.map(slot => slot.clue)
   is_monthly = shares.is_nearer_to_month(clues, booking_total)
 

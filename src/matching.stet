@@ -61,6 +61,20 @@ type Pairing {
 // For each line so far, the position of its pairing among its choices.
 type Way = List<Int>
 
+spec fn is_for_stay(reading: [Slot], id: Str) -> Bool {
+  every slot in reading {
+    if slot.subject is :night(night) { night.stay == id }
+  }
+}
+
+spec fn have_no_stay_in_common(one: [Slot], other: [Slot]) -> Bool {
+  every a in one {
+    every b in other {
+      if a.subject is :night(first) and b.subject is :night(second) { first.stay != second.stay }
+    }
+  }
+}
+
 // Returns each line's position, and its room's nights, or nothing if the rule doesn't cover the
 // group. `settle` says what would be paid for an entry that came before them all.
 pub fn Group.match_rooms(
@@ -69,16 +83,47 @@ pub fn Group.match_rooms(
   stays: Stays,
   settle: fn(Entry) -> Item,
 ) -> List<(Int, List<Slot>)> {
+  claim result.size == 0 or result.size == @bills.size
+
+  // Each line gets one of the rooms that it's linked to.
+  claim every i, (at, reading) in result {
+    at == @bills[i].at and itemize.reads_one_of(reading, basis, @span, stays, @bills[i].stays)
+  }
+
+  // No two lines get the same room.
+  claim every i in 0..result.size {
+    every j in 0..i { have_no_stay_in_common(result[j].1, result[i].1) }
+  }
+
   if @bills.size < 2 or @bills.any(bill => bill.stays.size > max_rooms) { return [] }
-  rooms = stays.get_all(Set.of(@bills.flat_map(bill => bill.stays)).keys())
+  rooms = itemize.rooms_of(stays, Set.of(@bills.flat_map(bill => bill.stays)).keys())
   if not (@bills.size <= rooms.size <= max_rooms) { return [] }
 
   readings = List.filled_by(rooms.size, at => itemize.slots(basis, @span, rooms[at..at + 1]))
+  prove every at in 0..rooms.size {
+    itemize.is_reading(readings[at], basis, @span, [rooms[at]])
+  } by {
+    prove rooms[at..at + 1] == [rooms[at]]
+  }
+
+  prove every at in 0..rooms.size { is_for_stay(readings[at], rooms[at].0) }
+  prove rooms.all_distinct(room => room.0)
   shared = shared_nights(readings)
   var choices = List<List<Pairing>>()
-  for bill in @bills {
+  for line, bill in @bills {
+    invariant choices.size == line
+    invariant every i in 0..line {
+      every pairing in choices[i] {
+        0 <= pairing.room < rooms.size and @bills[i].stays.has(rooms[pairing.room].0)
+      }
+    }
+
     var pairings = List<Pairing>()
     for room, (id, _) in rooms {
+      invariant every pairing in pairings {
+        0 <= pairing.room < rooms.size and bill.stays.has(rooms[pairing.room].0)
+      }
+
       if bill.stays.has(id) {
         pairings.push(Pairing(bill, room, readings[room], shared, settle))
       }
@@ -90,8 +135,27 @@ pub fn Group.match_rooms(
   }
 
   has_other_dates = rooms.map(((_, stay)) => not stay.is_booked_for(@span))
-  best = ways(choices).min_by(way => score(choices, way, has_other_dates)) else return []
-  List.filled_by(@bills.size, line => (@bills[line].at, readings[choices[line][best[line]].room]))
+  best = best_way(choices, has_other_dates) else return []
+  taken = List.filled_by(@bills.size, line => choices[line][best[line]].room)
+  prove every i in 0..@bills.size {
+    0 <= taken[i] < rooms.size and @bills[i].stays.has(rooms[taken[i]].0)
+  }
+
+  prove every i in 0..@bills.size {
+    itemize.reads_one_of(readings[taken[i]], basis, @span, stays, @bills[i].stays)
+  }
+
+  prove every i in 0..@bills.size {
+    every j in 0..i { rooms[taken[j]].0 != rooms[taken[i]].0 }
+  }
+
+  prove every i in 0..@bills.size {
+    every j in 0..i {
+      have_no_stay_in_common(readings[taken[j]], readings[taken[i]])
+    }
+  }
+
+  List.filled_by(@bills.size, line => (@bills[line].at, readings[taken[line]]))
 }
 
 fn shared_nights(readings: [List<Slot>]) -> Set<RoomNight> {
@@ -114,6 +178,8 @@ fn Pairing.new(
   shared: Set<RoomNight>,
   settle: fn(Entry) -> Item,
 ) -> Pairing {
+  claim result.room == room
+
   var disputed = Money(bill.line.commission), shared_payments = Map<RoomNight, Money>()
   for entry in itemize.entries(bill.at + 1, bill.line, reading) {
     item = settle(entry)
@@ -143,15 +209,53 @@ fn is_for_all(whole: [Slot], amount: Money, pairings: [Pairing]) -> Bool {
   pairings.all(pairing => nearness < (pairing.distance, pairing.unregistered_dates))
 }
 
+// It gives each of the first `lines` lines one of its choices, and no two of them the same room.
+spec fn is_way(choices: [List<Pairing>], way: [Int], lines: Int) -> Bool {
+  way.size == lines <= choices.size
+    and (every line in 0..lines { 0 <= way[line] < choices[line].size })
+    and every line in 0..lines {
+      every earlier in 0..line {
+        choices[earlier][way[earlier]].room != choices[line][way[line]].room
+      }
+    }
+}
+
 // Every way to give each line a different room.
 fn ways(choices: [List<Pairing>]) -> List<Way> {
+  claim every way in result { is_way(choices, way, choices.size) }
+  claim every way: Way {
+    if is_way(choices, way, choices.size) { result.has(way) }
+  }
+
   var found: List<Way> = [[]]
-  for pairings in choices {
+  for line, pairings in choices {
+    invariant every way in found { is_way(choices, way, line) }
+    invariant every way: Way {
+      if is_way(choices, way, line) { found.has(way) }
+    }
+
     var longer = List<Way>()
-    for way in found {
+    for done, way in found {
+      invariant every it in longer { is_way(choices, it, line + 1) }
+      invariant every it: Way {
+        if is_way(choices, it, line + 1) and found[..done].has(it[..line]) { longer.has(it) }
+      }
+
       for at, pairing in pairings {
+        invariant every it in longer { is_way(choices, it, line + 1) }
+        invariant every it: Way {
+          if is_way(choices, it, line + 1)
+              and (found[..done].has(it[..line]) or (it[..line] == way and it[line] < at)) {
+            longer.has(it)
+          }
+        }
+
         if not takes(choices, way, pairing.room) { longer.push(way + [at]) }
       }
+    }
+
+    prove every it: Way {
+      if is_way(choices, it, line + 1) { is_way(choices, it[..line], line) }
     }
 
     found = longer
@@ -161,11 +265,38 @@ fn ways(choices: [List<Pairing>]) -> List<Way> {
 }
 
 fn takes(choices: [List<Pairing>], way: Way, room: Int) -> Bool {
+  proved require is_way(choices, way, way.size)
+  claim result == any line in 0..way.size { choices[line][way[line]].room == room }
+
   for line, at in way {
     if choices[line][at].room == room { return true }
   }
 
   false
+}
+
+spec fn total_unregistered(choices: [List<Pairing>], way: [Int]) -> Int {
+  range_list(0, way.size).sum(line => choices[line][way[line]].unregistered_dates)
+}
+
+spec fn total_distance(choices: [List<Pairing>], way: [Int]) -> Int {
+  range_list(0, way.size).sum(line => choices[line][way[line]].distance)
+}
+
+fn best_way(choices: [List<Pairing>], has_other_dates: [Bool]) -> Way? {
+  claim if result is some(best) { is_way(choices, best, choices.size) }
+
+  // If there's any way then one is chosen, and no other is nearer.
+  claim every other: Way {
+    if is_way(choices, other, choices.size) {
+      result is some(best)
+        and total_unregistered(choices, best) <= total_unregistered(choices, other)
+        and (total_unregistered(choices, best) < total_unregistered(choices, other)
+          or total_distance(choices, best) <= total_distance(choices, other))
+    }
+  }
+
+  ways(choices).min_by(way => score(choices, way, has_other_dates))
 }
 
 // Lower is better: rooms that have the lines' dates, then the nearest in total, then the least to
@@ -176,9 +307,15 @@ fn score(
   way: Way,
   has_other_dates: [Bool],
 ) -> (Int, Int, Money, List<Money>, Int) {
+  claim result.0 == total_unregistered(choices, way) and result.1 == total_distance(choices, way)
+
   var unregistered_dates = 0, distance = 0, other_dates = 0
   var disputed = List<Money>(), paid = Set<RoomNight>()
   for line, at in way {
+    invariant unregistered_dates
+      == range_list(0, line).sum(i => choices[i][way[i]].unregistered_dates)
+    invariant distance == range_list(0, line).sum(i => choices[i][way[i]].distance)
+
     pairing = choices[line][at]
     unregistered_dates += pairing.unregistered_dates
     distance += pairing.distance

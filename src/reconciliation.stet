@@ -105,7 +105,7 @@ fn slots_of(
     }
   }
 
-  rooms = stays.get_all(link.stays)
+  rooms = itemize.rooms_of(stays, link.stays)
   itemize.likeliest_slots(basis, span, rooms, line.commission, booking_total, is_alone, was_billed)
 }
 
