@@ -300,6 +300,9 @@ pub fn entries(number: Size, line: Line, billed: [Slot]) -> List<Entry> {
   // Not a cent of the line is lost or made up.
   claim result.sum(entry => entry.billed) == line.commission
 
+  claim result.size == max(billed.size, 1) and every entry in result { entry.line == number }
+  claim if billed.size == 0 { result[0].subject is :not_a_night }
+
   // A night with no weight is billed nothing, and weights that add up to the amount are its shares.
   claim every at in 0..billed.size {
     planned = shares.weights(billed.map(slot => slot.clue), line.commission)
@@ -319,7 +322,9 @@ pub fn entries(number: Size, line: Line, billed: [Slot]) -> List<Entry> {
   for at, amount in amounts {
     invariant found.size == at
     invariant every i in 0..at {
-      found[i].billed == amounts[i] and found[i].subject == billed[i].subject
+      found[i].line == number
+        and found[i].billed == amounts[i]
+        and found[i].subject == billed[i].subject
     }
 
     found.push(Entry { line: number, subject: billed[at].subject, billed: amount })

@@ -22,20 +22,67 @@ pub type Group { span: Span, bills: List<Bill> }
 
 pub fn Group.size(self) -> Int { @bills.size }
 
+// Its bills are charges on the statement, with its dates and their own links.
+pub spec fn Group.is_of(self, lines: [Line], links: [Link]) -> Bool {
+  every bill in @bills {
+    0 <= bill.at < min(lines.size, links.size)
+      and bill.line == lines[bill.at]
+      and bill.line.commission > 0
+      and bill.line.span == some(@span)
+      and bill.stays == links[bill.at].stays
+  }
+}
+
+spec fn is_charge(lines: [Line], at: Int) -> Bool {
+  0 <= at < lines.size and lines[at].commission > 0 and lines[at].span is not none
+}
+
+spec fn is_rival(lines: [Line], one: Int, other: Int) -> Bool {
+  is_charge(lines, one) and is_charge(lines, other) and lines[one].span == lines[other].span
+}
+
 // Returns each group under the position of its first line. Lines are one booking's if they have a
 // stay in common, since a link by name or by hand may have only some of its rooms.
 pub fn groups(lines: [Line], links: [Link]) -> Map<Int, Group> {
+  claim every _, group in result { group.is_of(lines, links) }
+
   var joined = UnionFind(), first_line = Map<(Text, Span), Int>()
   for at, line in lines {
+    invariant every (_, span), first in first_line {
+      0 <= first < at and is_charge(lines, first) and lines[first].span == some(span)
+    }
+
+    invariant every k in 0..lines.size {
+      joined.smallest_in_set(k) == k or is_rival(lines, joined.smallest_in_set(k), k)
+    }
+
     span = line.span else continue
     if line.commission <= 0 { continue }
     for id in links[at].stays {
+      invariant every (_, dates), first in first_line {
+        0 <= first <= at and is_charge(lines, first) and lines[first].span == some(dates)
+      }
+
+      invariant every k in 0..lines.size {
+        joined.smallest_in_set(k) == k or is_rival(lines, joined.smallest_in_set(k), k)
+      }
+
       _ = joined.union(first_line.get_or_insert((id, span), at), at)
     }
   }
 
   var found = Map<Int, Group>()
   for at, line in lines {
+    invariant every k in 0..lines.size {
+      joined.smallest_in_set(k) == k or is_rival(lines, joined.smallest_in_set(k), k)
+    }
+
+    invariant every first, group in found {
+      is_charge(lines, first)
+        and lines[first].span == some(group.span)
+        and group.is_of(lines, links)
+    }
+
     span = line.span else continue
     if line.commission <= 0 { continue }
     edit group = found.get_or_insert(joined.find(at), Group { span, bills: [] })

@@ -1,16 +1,70 @@
 // Compares a statement with the register as it is now.
 import time { Date }
 import ./commission { Basis }
+import ./contract
 import ./itemize { Slot }
 import ./links { Link, Linker }
 import ./matching
 import ./money { Money }
 import ./register { Stays }
-import ./settlement { Charges, Entry, Item, RoomNight, StayNight }
+import ./settlement { Charges, Entry, Item, RoomNight, StayNight, Subject }
 import ./statement { Line, Statement }
 
 // It has a link for each of the statement's lines, and at least one item.
 pub data Reconciliation { links: List<Link>, items: List<Item> }
+
+// What the entry says of its date is what the register and the contract say of its line's stays.
+pub spec fn is_from_register(
+  subject: Subject,
+  line: Line,
+  link: Link,
+  basis: Basis,
+  stays: Stays,
+) -> Bool {
+  span = line.span else return subject is :not_a_night
+  match subject {
+    :night(found) => span.has(found.date)
+      and link.stays.has(found.stay)
+      and stays.row(found.stay) is some(stay)
+      and itemize.is_night_of(found, basis, stay)
+    :unregistered(date) => span.has(date)
+      and any id in link.stays { stays.row(id) is some(stay) and stay.night_on(date) is none }
+    :unlinked(date) => span.has(date) and every id in link.stays { stays.row(id) is none }
+    :not_a_night => line.commission < 0
+  }
+}
+
+// The agency has earned what's paid: it's for a night in the register that's over, and that carries
+// commission under the terms in force.
+pub spec fn is_earned(item: Item, basis: Basis, stays: Stays) -> Bool {
+  item.accepted <= 0
+    or (item.entry.subject is :night(found)
+      and stays.row(found.stay) is some(stay)
+      and stay.night_on(found.date) is some(night)
+      and night.date < basis.today
+      and contract.in_force(basis.terms, night.date) is some(terms)
+      and commission.carries_commission(terms, stay, night)
+      and found.ruling is :due(due)
+      and item.accepted
+        <= commission.convert(commission.base_price(night), terms.commission_percent, due.rate)
+          + terms.tolerance)
+}
+
+spec fn is_right(entry: Entry, lines: [Line], links: [Link], basis: Basis, stays: Stays) -> Bool {
+  1 <= entry.line <= min(lines.size, links.size)
+    and is_from_register(entry.subject, lines[entry.line - 1], links[entry.line - 1], basis, stays)
+}
+
+spec fn are_from_register(
+  slots: [Slot],
+  line: Line,
+  link: Link,
+  basis: Basis,
+  stays: Stays,
+) -> Bool {
+  (slots.size > 0 or line.span is none or line.commission < 0)
+    and every slot in slots { is_from_register(slot.subject, line, link, basis, stays) }
+}
 
 pub fn reconcile(
   uploaded: Statement,
@@ -22,6 +76,18 @@ pub fn reconcile(
   claim every item in result.items { item.pays_only_what_is_due() }
   claim settlement.pays_each_night_once(result.items, charges)
   claim settlement.withholds_nothing_due(result.items, charges)
+  claim result.links.size == uploaded.lines.size
+  claim every item in result.items {
+    is_right(item.entry, uploaded.lines, result.links, basis, stays)
+  }
+
+  claim every item in result.items { is_earned(item, basis, stays) }
+
+  // Each line's items add up to its own amount.
+  claim every at, line in uploaded.lines {
+    result.items.sum(item => if item.entry.line == at + 1 { item.entry.billed.units } else { 0 })
+      == line.commission.units
+  }
 
   found = link_all(uploaded.lines, stays)
   totals = add_up(uploaded.lines, found)
@@ -32,11 +98,29 @@ pub fn reconcile(
   var billed = Set<(Text, Date)>(), paid = Set<RoomNight>()
   for at, line in uploaded.lines {
     invariant entries.sum(entry => entry.billed) == uploaded.lines[..at].sum(it => it.commission)
+    invariant every entry in entries {
+      entry.line <= at and is_right(entry, uploaded.lines, found, basis, stays)
+    }
+
+    invariant every i in 0..at {
+      entries.sum(entry => if entry.line == i + 1 { entry.billed.units } else { 0 })
+        == uploaded.lines[i].commission.units
+    }
+
+    invariant every position, reading in matched {
+      0 <= position < uploaded.lines.size
+        and are_from_register(reading, uploaded.lines[position], found[position], basis, stays)
+    }
 
     if groups.get(at) is some(group) {
       readings = group.match_rooms(basis, stays, entry => {
         settlement.settle_one(entry, basis.month, charges, paid)
       })
+
+      prove every (position, reading) in readings {
+        0 <= position < uploaded.lines.size
+          and are_from_register(reading, uploaded.lines[position], found[position], basis, stays)
+      }
 
       for (position, reading) in take readings { matched[position] = reading }
     }
@@ -48,7 +132,9 @@ pub fn reconcile(
           or charges.get((night.room, night.date))?.stay == night.stay
       })
 
+    prove are_from_register(slots, line, found[at], basis, stays)
     of_line = itemize.entries(at + 1, line, slots)
+    prove every entry in of_line { is_right(entry, uploaded.lines, found, basis, stays) }
     for entry in of_line {
       if entry.billed > 0 and entry.subject is :night(night) {
         billed.add((night.stay, night.date))
@@ -65,6 +151,8 @@ pub fn reconcile(
 }
 
 fn link_all(lines: [Line], stays: Stays) -> List<Link> {
+  claim result.size == lines.size
+
   var linker = Linker(stays)
 
   // A credit is taken whole, so it needs no stay.
@@ -96,6 +184,8 @@ fn slots_of(
   is_alone: Bool,
   was_billed: fn(StayNight) -> Bool,
 ) -> List<Slot> {
+  claim are_from_register(result, line, link, basis, stays)
+
   span = line.span else return []
   if line.commission < 0 { return [] }
   var booking_total = Money(line.commission)
