@@ -66,6 +66,24 @@ spec fn are_from_register(
     and every slot in slots { is_from_register(slot.subject, line, link, basis, stays) }
 }
 
+// It's for these lines, and holds to the register, the contract and the earlier charges.
+pub spec fn Reconciliation.is_sound(
+  self,
+  uploaded: Statement,
+  basis: Basis,
+  stays: Stays,
+  charges: Charges,
+) -> Bool {
+  @links.size == uploaded.lines.size
+    and settlement.pays_each_night_once(@items, charges)
+    and settlement.withholds_nothing_due(@items, charges)
+    and every item in @items {
+      is_right(item.entry, uploaded.lines, @links, basis, stays)
+        and item.pays_only_what_is_due()
+        and is_earned(item, basis, stays)
+    }
+}
+
 pub fn reconcile(
   uploaded: Statement,
   basis: Basis,
@@ -73,15 +91,7 @@ pub fn reconcile(
   charges: Charges,
 ) -> Reconciliation {
   claim result.items.sum(item => item.entry.billed) == uploaded.total
-  claim every item in result.items { item.pays_only_what_is_due() }
-  claim settlement.pays_each_night_once(result.items, charges)
-  claim settlement.withholds_nothing_due(result.items, charges)
-  claim result.links.size == uploaded.lines.size
-  claim every item in result.items {
-    is_right(item.entry, uploaded.lines, result.links, basis, stays)
-  }
-
-  claim every item in result.items { is_earned(item, basis, stays) }
+  claim result.is_sound(uploaded, basis, stays, charges)
 
   // Each line's items add up to its own amount.
   claim every at, line in uploaded.lines {

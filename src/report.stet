@@ -64,11 +64,45 @@ pub data Report is Json {
   items: List<ItemView>,
 }
 
+// Whatever isn't paid is listed, under its own line and night.
+spec fn lists_each_dispute(disputes: [Dispute], items: [Item]) -> Bool {
+  every item in items {
+    item.accepted == item.entry.billed or any listed in disputes {
+      listed.line == item.entry.line
+        and listed.night == night_of(item)
+        and listed.amount == item.entry.billed - item.accepted
+    }
+  }
+}
+
+spec fn shows(shown: ItemView, item: Item) -> Bool {
+  shown.line == item.entry.line
+    and shown.billed == item.entry.billed
+    and shown.accepted == item.accepted
+    and match item.entry.subject {
+      :night(night) => shown.night == some(night.date)
+        and shown.stay == some(night.stay)
+        and shown.room == some(night.room)
+        and if night.ruling is :due(due) { shown.due == some(due) } else { shown.due is none }
+      :unregistered(date) | :unlinked(date) => shown.night == some(date) and shown.due is none
+      :not_a_night => shown.night is none and shown.due is none
+    }
+}
+
 pub fn of(month: YearMonth, uploaded: Statement, checked: Reconciliation) -> Report {
   claim result.total == uploaded.total
   claim result.to_pay == checked.items.sum(item => item.accepted)
   claim result.disputed == result.disputes.sum(it => it.amount)
   claim result.to_pay + result.disputed == checked.items.sum(item => item.entry.billed)
+  claim lists_each_dispute(result.disputes, checked.items)
+  claim result.accepted is none and result.month == month and result.currency == uploaded.currency
+
+  // The workings show each item as it is.
+  claim result.items.size == checked.items.size
+  claim every at, shown in result.items { shows(shown, checked.items[at]) }
+
+  // The version covers all the rest of the report.
+  claim result.version == digest(Report { ..result, version: "" })
 
   disputes = disputes_in(uploaded, checked.items, month)
   var report = Report {
@@ -86,22 +120,16 @@ pub fn of(month: YearMonth, uploaded: Statement, checked: Reconciliation) -> Rep
     items: checked.items.map(item_view),
   }
 
-  report.version = codec.hex(sha256.sha256(json.encode(report))[..16])
+  report.version = digest(report)
   report
 }
+
+fn digest(report: Report) -> Text { codec.hex(sha256.sha256(json.encode(report))[..16]) }
 
 fn disputes_in(uploaded: Statement, items: [Item], month: YearMonth) -> List<Dispute> {
   claim result.sum(it => it.amount)
     == items.sum(item => item.entry.billed) - items.sum(item => item.accepted)
-
-  // Whatever isn't paid is listed, under its own line and night.
-  claim every item in items {
-    item.accepted == item.entry.billed or any listed in result {
-      listed.line == item.entry.line
-        and listed.night == night_of(item)
-        and listed.amount == item.entry.billed - item.accepted
-    }
-  }
+  claim lists_each_dispute(result, items)
 
   var found = List<Dispute>()
   for item in items {

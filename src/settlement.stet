@@ -35,6 +35,13 @@ pub fn Item.pays_for(self) -> RoomNight? {
   if @accepted > 0 and @entry.subject is :night(night) { (night.room, night.date) } else { none }
 }
 
+pub spec fn Item.makes_charge(self, night: RoomNight, stay: Str) -> Bool {
+  @accepted > 0
+    and @entry.subject is :night(paid)
+    and (paid.room, paid.date) == night
+    and paid.stay == stay
+}
+
 // Nothing is paid but commission that's due, so an exempt night is disputed in full.
 pub spec fn Item.pays_only_what_is_due(self) -> Bool {
   if @entry.billed <= 0 { return @accepted == @entry.billed }

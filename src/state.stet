@@ -36,6 +36,13 @@ pub fn State.new() -> State { State {} }
 pub const database = saved_state.Database<State>.new()
 
 pub fn State.reconcile(self, month: YearMonth, uploaded: Statement, today: Date) -> Reconciliation {
+  claim result == reconciliation.reconcile(
+    uploaded,
+    Basis { terms: @terms, rates: @rates, currency: uploaded.currency, month, today },
+    @stays,
+    @charges,
+  )
+
   basis = Basis { terms: @terms, rates: @rates, currency: uploaded.currency, month, today }
   reconciliation.reconcile(uploaded, basis, @stays, @charges)
 }
@@ -43,6 +50,18 @@ pub fn State.reconcile(self, month: YearMonth, uploaded: Statement, today: Date)
 pub fn State.report(self, month: YearMonth, today: Date) -> Report {
   claim if succeeds {
     result.to_pay + result.disputes.sum(it => it.amount) == result.total
+  }
+
+  // A draft follows the data as they are now, and an accepted report shows only what was saved.
+  claim fails == (@statements.row(month) is none)
+  claim if succeeds and @statements.row(month) is some(uploaded) {
+    result == match @acceptances.row(month) {
+      some(saved) => Report {
+        ..report.of(month, uploaded, saved.checked),
+        accepted: saved.signature,
+      }
+      none => report.of(month, uploaded, @reconcile(month, uploaded, today))
+    }
   }
 
   uploaded = error.found(@statements.get(month))
@@ -78,6 +97,32 @@ pub fn State.accept(edit self, month: YearMonth, version: Str, signature: Signat
     if (old @charges).row(night) is some(charge) { @charges.row(night) == some(charge) }
   }
 
+  // No other night is charged, and each charge names this month and the stay that was paid for.
+  claim every night: settlement.RoomNight {
+    if succeeds and (old @charges).row(night) is none and @charges.row(night) is some(charge) {
+      charge.month == month
+        and @acceptances.row(month) is some(acceptance)
+        and any item in acceptance.checked.items { item.makes_charge(night, charge.stay) }
+    }
+  }
+
+  // It goes through just when the draft has that version and no blockers, and that draft is saved.
+  claim match (old @statements).row(month) {
+    some(uploaded) if (old @acceptances).row(month) is none => {
+      checked = (old self).reconcile(month, uploaded, time.date(signature.at))
+      seen = report.of(month, uploaded, checked)
+      succeeds == (seen.version == version and seen.blockers.size == 0)
+        and if succeeds {
+          @acceptances.row(month) == some(Acceptance { signature, checked })
+        }
+    }
+    else => fails
+  }
+
+  claim @acceptances.differs_only_at(old @acceptances, month)
+  claim identical(self, State { ..old self, acceptances: @acceptances, charges: @charges })
+  claim if fails { identical(self, old self) }
+
   @check_is_draft(month)
   uploaded = error.found(@statements.get(month))
   checked = @reconcile(month, uploaded, time.date(signature.at))
@@ -90,7 +135,14 @@ pub fn State.accept(edit self, month: YearMonth, version: Str, signature: Signat
     fail error.conflict("the report has changed, so look at it again", code: "report_changed")
   }
 
-  for item in checked.items {
+  for at, item in checked.items {
+    invariant every night: settlement.RoomNight {
+      if (old @charges).row(night) is none and @charges.row(night) is some(charge) {
+        charge.month == month
+          and any i in 0..at { checked.items[i].makes_charge(night, charge.stay) }
+      }
+    }
+
     if item.accepted > 0 and item.entry.subject is :night(night) {
       @charges.insert((night.room, night.date), Charge { stay: night.stay, month })
     }
