@@ -61,6 +61,19 @@ pub data Sale {
 }
 
 pub fn Sale.nights(self) -> List<Night> {
+  claim if succeeds {
+    result.size == time.days_between(@span.arrival, @span.departure) and every at, night in result {
+      time.days_between(@span.arrival, night.date) == at
+        and night.room == @room
+        and night.price == (@prices.get(night.date) else @price)
+        and if @channel is :agency {
+          night.booked_price == some(night.price)
+        } else {
+          night.booked_price is none
+        }
+    }
+  }
+
   sold = @span.nights()
   error.check(
     @prices.keys().all(date => sold.has(date)),
@@ -126,6 +139,14 @@ pub fn Stay.set_outcome(edit self, outcome: Outcome, is_fee_waived: Bool) {
 
 // Moves the guest from that night on. With no price, each night keeps its own.
 pub fn Stay.change_room(edit self, from: Date, room: RoomName, price: Price?) {
+  // What the agency sold stays as it was, and so do the earlier nights.
+  claim @nights.size == old @nights.size and every at, night in @nights {
+    was = (old @nights)[at]
+    night.date == was.date
+      and night.booked_price == was.booked_price
+      and (night.date >= from or night == was)
+  }
+
   error.check(@night_on(from) is not none, "that isn't one of the stay's nights", code: "bad_dates")
   @nights = @nights.map(night => {
     if night.date < from {
@@ -138,6 +159,14 @@ pub fn Stay.change_room(edit self, from: Date, room: RoomName, price: Price?) {
 
 // Adds nights up to a later departure. With no room, the guest keeps their last one.
 pub fn Stay.extend(edit self, departure: Date, channel: Channel, room: RoomName?, price: Price) {
+  claim if (old self).has_no_gap() { @has_no_gap() }
+
+  // The stay keeps its nights, and those that the desk adds are never the agency's.
+  claim (old @nights).is_prefix_of(@nights)
+  claim every at in old @nights.size..@nights.size {
+    (@nights[at].booked_price is none) == (channel is :direct)
+  }
+
   if @outcome is not :stayed {
     fail error.conflict("this stay ended early, or never began", code: "stay_ended")
   }
@@ -151,6 +180,15 @@ pub fn Stay.extend(edit self, departure: Date, channel: Channel, room: RoomName?
 
 // Mends a price that was entered wrongly, unlike a change of room, which keeps the booked price.
 pub fn Stay.correct_price(edit self, date: Date, price: Price) {
+  // No other night changes, and a night from the desk doesn't become the agency's.
+  claim @nights.size == old @nights.size and every at, night in @nights {
+    was = (old @nights)[at]
+    night.date == was.date
+      and night.room == was.room
+      and (night.booked_price is none) == (was.booked_price is none)
+      and (night.date == date or night == was)
+  }
+
   error.check(@night_on(date) is not none, "that isn't one of the stay's nights", code: "bad_dates")
   @nights = @nights.map(night => {
     if night.date == date {

@@ -159,6 +159,40 @@ fn keeps_paid_nights(charges: Charges, id: Str, old_stay: Stay, new_stay: Stay?)
   })
 }
 
+// Each night that an accepted statement pays for is charged to that statement.
+pub spec fn State.charges_what_was_paid(self) -> Bool {
+  every month: YearMonth {
+    if @acceptances.row(month) is some(acceptance) {
+      every item in acceptance.checked.items {
+        if item.pays_for() is some(night) { @charges.row(night)?.month == some(month) }
+      }
+    }
+  }
+}
+
+// A night is looked up by how many days it is after the arrival, which a gap would throw out.
+pub spec fn State.has_no_gaps(self) -> Bool {
+  every id: Text {
+    if @stays.row(id) is some(stay) { stay.has_no_gap() }
+  }
+}
+
+// `State.rules` proves that every change keeps these true.
+pub proof fn new_state_is_valid() {
+  claim State {}.charges_what_was_paid() and State {}.has_no_gaps()
+}
+
+pub proof fn no_two_statements_pay_for_a_night(state: State, one: YearMonth, other: YearMonth) {
+  require state.charges_what_was_paid(), one != other
+
+  claim if state.acceptances.row(one) is some(first)
+      and state.acceptances.row(other) is some(second) {
+    every a in first.checked.items {
+      every b in second.checked.items { a.pays_for() is none or a.pays_for() != b.pays_for() }
+    }
+  }
+}
+
 pub State is saved_state.Stored {
   keeps_members = true
 
@@ -169,30 +203,41 @@ pub State is saved_state.Stored {
     is_owner = tx.role >= owner_role
 
     owner_sets_terms = terms.all_changes(before.terms, (_, _, _) => is_owner)
-    tx.guard_rule("only the owner sets the contract's terms", owner_sets_terms)
+    kept_owner_sets_terms =
+      tx.keeps_rule("only the owner sets the contract's terms", owner_sets_terms)
+    proved require kept_owner_sets_terms
 
     owner_accepts = acceptances.all_changes(before.acceptances, (_, _, _) => is_owner)
-    tx.guard_rule("only the owner accepts a reconciliation", owner_accepts)
+    kept_owner_accepts = tx.keeps_rule("only the owner accepts a reconciliation", owner_accepts)
+    proved require kept_owner_accepts
 
     accepted_is_final = acceptances.all_old_rows(before.acceptances, _ => false)
       and statements.all_changes(
         before.statements,
         (month, _, _) => not before.acceptances.has(month),
       )
-    tx.guard_rule("what's been accepted never changes", accepted_is_final)
+    kept_accepted_is_final = tx.keeps_rule("what's been accepted never changes", accepted_is_final)
+    proved require kept_accepted_is_final
 
     charged_once = charges.all_old_rows(before.charges, _ => false)
-    tx.guard_rule("a charged room night stays charged", charged_once)
+    kept_charged_once = tx.keeps_rule("a charged room night stays charged", charged_once)
+    proved require kept_charged_once
 
     // Otherwise the same guest's night could be charged again under another room.
     paid_nights_stay = stays.all_changes(before.stays, (id, old_stay, new_stay) => {
       keeps_paid_nights(charges, id, old_stay else return true, new_stay)
     })
 
+    // The routes leave this refusal to the rule, so it's checked and not proved.
     tx.guard_rule(
       "a night that's been paid for keeps its room",
       paid_nights_stay,
       message: "Commission has been paid on one of those nights, so it can't be moved or deleted.",
     )
+
+    if not tx.skips_proof {
+      proved require if before.charges_what_was_paid() { after.charges_what_was_paid() }
+      proved require if before.has_no_gaps() { after.has_no_gaps() }
+    }
   }
 }

@@ -105,19 +105,24 @@ data NewStay is Json {
   outcome: OutcomeForm = OutcomeForm { status: :stayed },
 }
 
-fn add_stay(caller: SignedIn<Text>, request: Request, new: NewStay) -> Response {
-  span = dates.span(new.arrival, new.departure)
+fn NewStay.read(self) -> Stay {
+  span = dates.span(@arrival, @departure)
   sale = Sale {
-    channel: new.channel,
-    room: register.room_key(new.room),
+    channel: @channel,
+    room: register.room_key(@room),
     span,
-    price: new.price,
-    prices: new.prices,
+    price: @price,
+    prices: @prices,
   }
 
-  var stay = Stay { guest: new.guest, reference: new.reference, nights: sale.nights() }
-  stay.set_outcome(new.outcome.read(), new.outcome.fee_waived)
+  var stay = Stay { guest: @guest, reference: @reference, nights: sale.nights() }
+  stay.set_outcome(@outcome.read(), @outcome.fee_waived)
+  stay
+}
+
+fn add_stay(caller: SignedIn<Text>, request: Request, new: NewStay) -> Response {
   database.write(request, caller, (state, tx) => {
+    stay = new.read()
     id = tx.new_id()
     save(edit state, id, stay)
     Created(stay_view(id, stay)).respond()
