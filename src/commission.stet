@@ -84,6 +84,17 @@ pub fn convert(price: Price, percent: CommissionPercent, rate: Rate) -> Commissi
   Money.units(cents)
 }
 
+pub proof fn lower_price_earns_no_more(
+  low: Price,
+  high: Price,
+  percent: CommissionPercent,
+  rate: Rate,
+) {
+  require low <= high
+
+  claim convert(low, percent, rate) <= convert(high, percent, rate)
+}
+
 // All that's needed to work out a statement's commission, apart from the register.
 pub data Basis {
   terms: read Versions,
@@ -197,6 +208,9 @@ fn Basis.rule_under(self, terms: Terms, stay: Stay, night: Night) -> Ruling {
 // What the agency would bill on this price if the night weren't exempt. It takes a rate of any age,
 // so it's only for telling how a line was made up.
 pub fn Basis.estimate(self, stay: Stay, night: Night, price: Price) -> Commission? {
+  // It's at the percentage and the rate of the night's ruling.
+  claim if @rule(stay, night) is :due(due) { result == some(convert(price, due.percent, due.rate)) }
+
   terms = try contract.in_force(@terms, night.date)
   quote = try exchange.latest(@rates, @currency, @rate_day(terms, stay, night))
   convert(price, terms.commission_percent, quote.rate)

@@ -1,11 +1,11 @@
 // Turns a statement's line into an entry for each room night that it bills.
-import time { Date }
+import time { Date, YearMonth }
 import ./commission { Basis }
 import ./dates { Span }
 import ./money { Money }
 import ./register { Stay, Stays }
 import ./settlement { Entry, StayNight, Subject }
-import ./shares { Clue }
+import ./shares { Clue, NightSet }
 import ./statement { Line, LineAmount }
 
 // A stay, and its id.
@@ -51,11 +51,33 @@ spec fn covers(reading: [Slot], room: Room, date: Date) -> Bool {
   }
 }
 
+spec fn date_of(subject: Subject) -> Date? {
+  match subject {
+    :night(found) => found.date
+    :unregistered(date) | :unlinked(date) => date
+    :not_a_night => none
+  }
+}
+
+// The clue says what the ruling does, so a night that's due is measured by its commission.
+pub spec fn Slot.is_measured(self, month: YearMonth) -> Bool {
+  date_of(@subject) is some(date)
+    and @clue.is_in_month == (date.year_month() == month)
+    and @clue.is_owed == (@subject is :night(found) and found.ruling is not :exempt(_))
+    and if @subject is :night(found) and found.ruling is :due(due) {
+      @clue.as_booked is some(booked)
+        and @clue.as_registered is some(registered)
+        and min(booked, registered) == due.commission
+    }
+}
+
 // Each slot is true of the rooms, and no night that they have in the span is left out.
 pub spec fn is_reading(reading: [Slot], basis: Basis, span: Span, rooms: [Room]) -> Bool {
   opaque
   reading.size > 0
-    and (every slot in reading { is_true_of(slot.subject, basis, span, rooms) })
+    and (every slot in reading {
+      is_true_of(slot.subject, basis, span, rooms) and slot.is_measured(basis.month)
+    })
     and every date: Date {
       if span.has(date) {
         every room in rooms { covers(reading, room, date) }
@@ -75,15 +97,57 @@ pub spec fn reads_one_of(
   }
 }
 
+pub spec fn is_missing(rooms: [Room], date: Date) -> Bool {
+  every (_, stay) in rooms { stay.night_on(date) is none }
+}
+
+proof fn one_room_misses_no_fewer(nights: [Date], rooms: [Room], at: Int) {
+  require 0 <= at < rooms.size
+
+  claim nights.count(date => is_missing(rooms, date))
+    <= nights.count(date => is_missing(rooms[at..at + 1], date))
+}
+
+// No stay's night has two slots.
+spec fn has_no_repeat(reading: [Slot]) -> Bool {
+  every i in 0..reading.size {
+    every j in 0..i {
+      if reading[i].subject is :night(one) and reading[j].subject is :night(other) {
+        one.stay != other.stay or one.date != other.date
+      }
+    }
+  }
+}
+
 // A slot for each room night that the stays have in the span, or for the date if they have none.
 pub fn slots(basis: Basis, span: Span, rooms: [Room]) -> List<Slot> {
   claim is_reading(result, basis, span, rooms)
+
+  claim if rooms.all_distinct(room => room.0) { has_no_repeat(result) }
+
+  // A date counts as unregistered only if none of the rooms has it.
+  claim if rooms.size > 0 {
+    unregistered_dates(result) == span.nights().count(date => is_missing(rooms, date))
+  }
 
   is_cancelled = rooms.all(((_, stay)) => stay.outcome is :cancelled(_) | :no_show)
   var found = List<Slot>()
   for day, date in span.nights() {
     invariant found.size >= day
-    invariant every slot in found { is_true_of(slot.subject, basis, span, rooms) }
+    invariant if rooms.all_distinct(room => room.0) { has_no_repeat(found) }
+    invariant every slot in found {
+      if slot.subject is :night(it) { time.days_between(span.arrival, it.date) < day }
+    }
+
+    invariant if rooms.size > 0 {
+      found.count(slot => slot.subject is :unregistered(_))
+        == span.nights()[..day].count(it => is_missing(rooms, it))
+    }
+
+    invariant every slot in found {
+      is_true_of(slot.subject, basis, span, rooms) and slot.is_measured(basis.month)
+    }
+
     invariant every i in 0..day {
       every room in rooms { covers(found, room, span.nights()[i]) }
     }
@@ -99,7 +163,23 @@ pub fn slots(basis: Basis, span: Span, rooms: [Room]) -> List<Slot> {
     count_before = found.size
     for at, (id, stay) in rooms {
       invariant found.size >= count_before
-      invariant every slot in found { is_true_of(slot.subject, basis, span, rooms) }
+      invariant if rooms.all_distinct(room => room.0) { has_no_repeat(found) }
+      invariant every slot in found {
+        if slot.subject is :night(it) {
+          time.days_between(span.arrival, it.date) < day
+            or (it.date == date and any i in 0..at { rooms[i].0 == it.stay })
+        }
+      }
+
+      invariant if rooms.size > 0 {
+        found.count(slot => slot.subject is :unregistered(_))
+          == span.nights()[..day].count(it => is_missing(rooms, it))
+      }
+
+      invariant every slot in found {
+        is_true_of(slot.subject, basis, span, rooms) and slot.is_measured(basis.month)
+      }
+
       invariant every i in 0..day {
         every room in rooms { covers(found, room, span.nights()[i]) }
       }
@@ -123,6 +203,21 @@ pub fn slots(basis: Basis, span: Span, rooms: [Room]) -> List<Slot> {
         is_owed: ruling is not :exempt(_),
       }
 
+      prove if ruling is :due(due) {
+        clue.as_booked is some(booked)
+          and clue.as_registered is some(registered)
+          and min(booked, registered) == due.commission
+      } by {
+        if ruling is :due(due) and night.booked_price is some(price) {
+          commission.lower_price_earns_no_more(
+            min(price, night.price),
+            max(price, night.price),
+            due.percent,
+            due.rate,
+          )
+        }
+      }
+
       found.push(Slot {
         subject: :night(StayNight { stay: id, room: night.room, date, ruling }),
         clue,
@@ -142,6 +237,69 @@ pub fn slots(basis: Basis, span: Span, rooms: [Room]) -> List<Slot> {
 
 pub fn unregistered_dates(reading: [Slot]) -> Int {
   reading.count(slot => slot.subject is :unregistered(_))
+}
+
+// The contract doesn't exempt the night, and it's in the month if there is one.
+pub spec fn is_owed(subject: Subject, within: YearMonth?) -> Bool {
+  subject is :night(found)
+    and found.ruling is not :exempt(_)
+    and if within is some(month) { found.date.year_month() == month }
+}
+
+// In cents. It's none unless the night is over, and has its terms and rate.
+pub spec fn commission_due(subject: Subject) -> Int? {
+  if subject is :night(found) and found.ruling is :due(due) { due.commission.units } else { none }
+}
+
+spec fn owed_set(within: YearMonth?) -> NightSet {
+  if within is none { :owed } else { :owed_in_month }
+}
+
+// The amount is exactly what's owed for all the dates, or for those within the statement's month.
+// Those nights are all due, and no earlier set that has another night comes to as much.
+pub spec fn bills_what_is_owed(
+  reading: [Slot],
+  amount: Money,
+  month: YearMonth,
+  within: YearMonth?,
+) -> Bool {
+  opaque
+  (within is none or within == some(month))
+    and (every slot in reading {
+      if is_owed(slot.subject, within) { commission_due(slot.subject) is not none }
+    })
+    and 0 < amount.units == reading.sum(slot => if is_owed(slot.subject, within) {
+      commission_due(slot.subject) else 0
+    } else {
+      0
+    })
+    and not owed_set(within).is_outranked(reading.map(slot => slot.clue), amount)
+}
+
+pub proof fn owed_set_explains(
+  reading: [Slot],
+  amount: Money,
+  month: YearMonth,
+  within: YearMonth?,
+) {
+  require bills_what_is_owed(reading, amount, month, within)
+  require every slot in reading { slot.is_measured(month) }
+
+  about bills_what_is_owed
+  claim owed_set(within).explains(reading.map(slot => slot.clue), amount)
+  claim every slot in reading {
+    owed_set(within).has(slot.clue) == is_owed(slot.subject, within)
+      and if is_owed(slot.subject, within) {
+        commission_due(slot.subject) == some(shares.measure(slot.clue, reading.map(it => it.clue)))
+      }
+  }
+}
+
+// It's billed nothing, or else it's an owed night that's billed just its commission.
+pub spec fn is_billed_exactly(entry: Entry, within: YearMonth?) -> Bool {
+  entry.billed == 0
+    or (is_owed(entry.subject, within)
+      and commission_due(entry.subject) == some(entry.billed.units))
 }
 
 // How well a line fits one reading of it: as the whole booking, or as one room.
@@ -174,6 +332,23 @@ fn Fit.new(
   is_by_sets: Bool,
   was_billed: fn(StayNight) -> Bool,
 ) -> Fit {
+  claim result.unregistered_dates == unregistered_dates(reading)
+  claim result.distance_from_set >= 0
+    and result.repetition >= 0
+    and result.exempt_nights_billed >= 0
+
+  // Nothing fits better than unbilled nights that come to just the amount.
+  claim every set: NightSet {
+    if set.explains(reading.map(slot => slot.clue), amount) and every slot in reading {
+      if set.has(slot.clue) and slot.subject is :night(night) { not was_billed(night) }
+    } {
+      result.distance_from_set == 0
+        and result.repetition == 0
+        and result.exempt_nights_billed == 0
+        and result.is_just_what_is_owed
+    }
+  }
+
   clues = reading.map(slot => slot.clue)
   weights = if is_by_sets {
     shares.nearest_weights(clues, amount)
@@ -183,6 +358,14 @@ fn Fit.new(
 
   var billed = 0, repeats = 0, exempt_nights_billed = 0, odd_nights = 0
   for at, slot in reading {
+    invariant repeats >= 0 and exempt_nights_billed >= 0
+    invariant repeats == 0 or any i in 0..at {
+      weights[i] > 0 and reading[i].subject is :night(night) and was_billed(night)
+    }
+
+    invariant exempt_nights_billed == 0
+      or any i in 0..at { weights[i] > 0 and not reading[i].clue.is_owed }
+
     is_billed = weights[at] > 0
     is_expected = slot.clue.is_owed and (slot.clue.is_in_month or not is_monthly)
     if is_billed != is_expected { odd_nights += 1 }
@@ -268,6 +451,21 @@ pub fn likeliest_slots(
   claim is_reading(result, basis, span, rooms)
     or any room in rooms { is_reading(result, basis, span, [room]) }
 
+  // A booking's only line is for all its rooms if it's exactly what they owe, for nights that
+  // haven't been billed.
+  claim every within: YearMonth? {
+    all = slots(basis, span, rooms)
+    if amount == booking_total
+        and bills_what_is_owed(all, amount, basis.month, within)
+        and every slot in all {
+          if is_owed(slot.subject, within) and slot.subject is :night(night) {
+            not was_billed(night)
+          }
+        } {
+      result == all
+    }
+  }
+
   whole = slots(basis, span, rooms)
   if rooms.size <= 1 { return whole }
   readings = [whole] + List.filled_by(rooms.size, at => slots(basis, span, rooms[at..at + 1]))
@@ -283,6 +481,13 @@ pub fn likeliest_slots(
   is_only_line = amount == booking_total
   is_by_sets = is_only_line and clues.all(clue => clue.is_cancelled)
   fits = readings.map(reading => Fit(reading, amount, is_monthly, is_by_sets, was_billed))
+  prove every at in 0..rooms.size {
+    unregistered_dates(whole) <= unregistered_dates(readings[1 + at])
+  } by {
+    one_room_misses_no_fewer(span.nights(), rooms, at)
+  }
+
+  prove every fit in fits { fits[0].unregistered_dates <= fit.unregistered_dates }
   if is_only_line and not fits.any(fit => fit.is_better_than(fits[0])) { return whole }
 
   likeliest = fits.find_min_by(fit => fit.rank()) else panic("there's always a reading")
@@ -310,6 +515,16 @@ pub fn entries(number: Size, line: Line, billed: [Slot]) -> List<Entry> {
       and if planned[at] == 0 or planned.sum() == line.commission.units {
         result[at].billed.units == planned[at]
       }
+  }
+
+  // A line for exactly what's owed bills each owed night its own commission.
+  claim every within: YearMonth? {
+    every month: YearMonth {
+      if bills_what_is_owed(billed, line.commission, month, within)
+          and every slot in billed { slot.is_measured(month) } {
+        every entry in result { is_billed_exactly(entry, within) }
+      }
+    }
   }
 
   if billed.is_empty() {

@@ -17,9 +17,9 @@ pub data Clue {
 }
 
 // The nights that a line may bill. A tie goes to the earlier.
-type NightSet = every_night | in_month | owed | owed_in_month
+pub type NightSet = every_night | in_month | owed | owed_in_month
 
-fn NightSet.has(self, clue: Clue) -> Bool {
+pub fn NightSet.has(self, clue: Clue) -> Bool {
   match self {
     :every_night => true
     :in_month => clue.is_in_month
@@ -40,8 +40,28 @@ fn as_registered(clues: [Clue]) -> List<Int> {
   List.filled_by(clues.size, at => clues[at].as_registered?.units else booked[at])
 }
 
+// What one of the nights counts for, in cents, when a set is measured.
+pub spec fn measure(clue: Clue, clues: [Clue]) -> Int {
+  match (clue.as_booked, clue.as_registered) {
+    (some(booked), some(registered)) => min(booked.units, registered.units)
+    (some(known), none) | (none, some(known)) => known.units
+    (none, none) => average_booked(clues)
+  }
+}
+
+spec fn average_booked(clues: [Clue]) -> Int {
+  known = clues.filter_map(clue => clue.as_booked?.units)
+  if known.size == 0 { 0 } else { known.sum() / known.size }
+}
+
+pub spec fn NightSet.total(self, clues: [Clue]) -> Int {
+  clues.sum(clue => if @has(clue) { measure(clue, clues) } else { 0 })
+}
+
 // The contract's commission, which is on the lower price. An exempt night counts as if it had one.
 fn by_contract(clues: [Clue]) -> List<Int> {
+  claim result == clues.map(clue => measure(clue, clues))
+
   registered = as_registered(clues)
   List.filled_by(clues.size, at => {
     if clues[at].as_booked is some(booked) {
@@ -56,6 +76,9 @@ fn by_contract(clues: [Clue]) -> List<Int> {
 pub fn distance(weights: [Int], amount: Money) -> Int { (weights.sum() - amount.units).abs() }
 
 fn only(weights: [Int], clues: [Clue], set: NightSet) -> List<Int> {
+  require weights.size == clues.size
+  claim never panics
+
   List.filled_by(clues.size, at => if set.has(clues[at]) { weights[at] } else { 0 })
 }
 
@@ -63,8 +86,39 @@ spec fn NightSet.is_in(self, clues: [Clue]) -> Bool {
   any clue in clues { @has(clue) }
 }
 
+// An earlier set comes to the same amount, and has a night that this one doesn't.
+pub spec fn NightSet.is_outranked(self, clues: [Clue], amount: Money) -> Bool {
+  any earlier: NightSet {
+    Int(earlier) < Int(self)
+      and earlier.total(clues) == amount.units
+      and any clue in clues { earlier.has(clue) and not @has(clue) }
+  }
+}
+
+// The amount is just the commission of the set's nights, which are all owed, and no tie gets in the
+// way.
+pub spec fn NightSet.explains(self, clues: [Clue], amount: Money) -> Bool {
+  0 < amount.units == @total(clues) and not @is_outranked(clues, amount) and every clue in clues {
+    if @has(clue) { clue.is_owed and clue.as_booked is not none }
+  }
+}
+
+// The weights add up to the amount, and each is nothing, or the commission of one of the set's
+// nights.
+pub spec fn NightSet.is_billed_by(self, weights: [Int], clues: [Clue], amount: Money) -> Bool {
+  weights.size == clues.size and weights.sum() == amount.units and every at in 0..clues.size {
+    weights[at] == 0 or (@has(clues[at]) and weights[at] == measure(clues[at], clues))
+  }
+}
+
 fn nearest_set(clues: [Clue], amount: Money) -> NightSet {
   claim result.is_in(clues)
+  claim every set: NightSet {
+    if set.explains(clues, amount) {
+      result.total(clues) == amount.units
+        and every clue in clues { set.has(clue) or not result.has(clue) }
+    }
+  }
 
   // No set with a night is nearer, and none that's earlier is as near.
   claim every other: NightSet {
@@ -76,6 +130,8 @@ fn nearest_set(clues: [Clue], amount: Money) -> NightSet {
   }
 
   commissions = by_contract(clues)
+  prove every set: NightSet { only(commissions, clues, set).sum() == set.total(clues) }
+  prove every set: NightSet { set.is_in(clues) or set.total(clues) == 0 }
   NightSet.all
       .filter(set => clues.any(clue => set.has(clue)))
       .min_by(set => distance(only(commissions, clues, set), amount))
@@ -83,6 +139,11 @@ fn nearest_set(clues: [Clue], amount: Money) -> NightSet {
 }
 
 pub fn distance_from_nearest_set(clues: [Clue], amount: Money) -> Int {
+  claim result >= 0
+  claim every set: NightSet {
+    if set.explains(clues, amount) { result == 0 }
+  }
+
   distance(only(by_contract(clues), clues, nearest_set(clues, amount)), amount)
 }
 
@@ -93,6 +154,10 @@ pub fn distance_from_every_night(clues: [Clue], amount: Money) -> Int {
 // Whether the amount is just what's owed, for all the nights or the month's, and doesn't tie with
 // an earlier set that has an exempt night.
 pub fn is_just_what_is_owed(clues: [Clue], amount: Money) -> Bool {
+  claim every set: NightSet {
+    if set.explains(clues, amount) { result }
+  }
+
   set = nearest_set(clues, amount)
   clues.all(clue => clue.is_owed or not set.has(clue))
     and distance(only(by_contract(clues), clues, set), amount) == 0
@@ -137,6 +202,10 @@ pub fn weights(clues: [Clue], amount: Money) -> List<Int> {
     }
   }
 
+  claim every set: NightSet {
+    if set.explains(clues, amount) { set.is_billed_by(result, clues, amount) }
+  }
+
   if bills_nearest_set(clues, amount) {
     nearest_weights(clues, amount)
   } else {
@@ -152,10 +221,21 @@ pub fn nearest_weights(clues: [Clue], amount: Money) -> List<Int> {
     result == only(by_contract(clues), clues, nearest_set(clues, amount))
   }
 
+  claim every set: NightSet {
+    if set.explains(clues, amount) { set.is_billed_by(result, clues, amount) }
+  }
+
   set = nearest_set(clues, amount)
   booked = only(as_booked(clues), clues, set)
   registered = only(as_registered(clues), clues, set)
   lower = only(by_contract(clues), clues, set)
+  prove lower.sum() == set.total(clues)
+  prove every other: NightSet {
+    if other.explains(clues, amount) {
+      is_exact(clues, amount, set) and other.is_billed_by(lower, clues, amount)
+    }
+  }
+
   proof equal_if_sums_are(lower, booked)
   proof equal_if_sums_are(lower, registered)
   prices =
