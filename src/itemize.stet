@@ -4,7 +4,7 @@ import ./commission { Basis }
 import ./dates { Span }
 import ./money { Money }
 import ./register { Stay, Stays }
-import ./settlement { Entry, StayNight, Subject }
+import ./settlement { Charges, Entry, StayNight, Subject }
 import ./shares { Clue, NightSet }
 import ./statement { Line, LineAmount }
 
@@ -292,6 +292,14 @@ pub proof fn owed_set_explains(
       and if is_owed(slot.subject, within) {
         commission_due(slot.subject) == some(shares.measure(slot.clue, reading.map(it => it.clue)))
       }
+  }
+}
+
+pub spec fn is_unpaid(reading: [Slot], within: YearMonth?, charges: Charges) -> Bool {
+  every slot in reading {
+    if is_owed(slot.subject, within) and slot.subject is :night(night) {
+      charges.row((night.room, night.date)) is none
+    }
   }
 }
 

@@ -11,6 +11,14 @@ pub type How = by_reference | by_name | by_hand | unsure | unmatched
 // `stays` has the id of each room of the booking. A link that's `unsure` has candidates instead.
 pub data Link { how: How, stays: List<Text> = [], candidates: List<Text> = [] }
 
+// Another of the statement's lines is linked to one of this line's stays.
+pub spec fn shares_a_stay(links: [Link], at: Int) -> Bool {
+  opaque
+  0 <= at < links.size and any other in 0..links.size {
+    other != at and any id in links[at].stays { links[other].stays.has(id) }
+  }
+}
+
 const max_candidates = 10
 
 // What's compared of a stay. `reference` is its key, and is empty if it has none.

@@ -4,7 +4,7 @@ import graph { UnionFind }
 import ./commission { Basis }
 import ./dates { Span }
 import ./itemize { Slot }
-import ./links { Link }
+import ./links { Link, shares_a_stay }
 import ./money { Money }
 import ./register { Stays }
 import ./settlement { Entry, Item, RoomNight }
@@ -30,66 +30,94 @@ pub spec fn Group.is_of(self, lines: [Line], links: [Link]) -> Bool {
       and bill.line.commission > 0
       and bill.line.span == some(@span)
       and bill.stays == links[bill.at].stays
+      and (@bills.size == 1 or shares_a_stay(links, bill.at))
   }
+}
+
+pub spec fn Group.has(self, at: Int) -> Bool {
+  any bill in @bills { bill.at == at }
 }
 
 spec fn is_charge(lines: [Line], at: Int) -> Bool {
   0 <= at < lines.size and lines[at].commission > 0 and lines[at].span is not none
 }
 
-spec fn is_rival(lines: [Line], one: Int, other: Int) -> Bool {
-  is_charge(lines, one) and is_charge(lines, other) and lines[one].span == lines[other].span
+// They're charges with the same dates, and each has a stay in common with another line.
+spec fn are_rivals(lines: [Line], links: [Link], one: Int, other: Int) -> Bool {
+  is_charge(lines, one)
+    and is_charge(lines, other)
+    and lines[one].span == lines[other].span
+    and shares_a_stay(links, one)
+    and shares_a_stay(links, other)
 }
 
-// Returns each group under the position of its first line. Lines are one booking's if they have a
-// stay in common, since a link by name or by hand may have only some of its rooms.
+spec fn joins_only_rivals(joined: UnionFind, lines: [Line], links: [Link]) -> Bool {
+  every at in 0..lines.size {
+    first = joined.smallest_in_set(at)
+    first == at or (are_rivals(lines, links, first, at) and joined.smallest_in_set(first) == first)
+  }
+}
+
+// Returns each group under the position of its first line.
 pub fn groups(lines: [Line], links: [Link]) -> Map<Int, Group> {
+  proved require links.size == lines.size
   claim every _, group in result { group.is_of(lines, links) }
 
-  var joined = UnionFind(), first_line = Map<(Text, Span), Int>()
+  var joined = join_bookings(lines, links), found = Map<Int, Group>()
+  spec roots = joined
   for at, line in lines {
-    invariant every (_, span), first in first_line {
-      0 <= first < at and is_charge(lines, first) and lines[first].span == some(span)
-    }
-
-    invariant every k in 0..lines.size {
-      joined.smallest_in_set(k) == k or is_rival(lines, joined.smallest_in_set(k), k)
-    }
-
-    span = line.span else continue
-    if line.commission <= 0 { continue }
-    for id in links[at].stays {
-      invariant every (_, dates), first in first_line {
-        0 <= first <= at and is_charge(lines, first) and lines[first].span == some(dates)
-      }
-
-      invariant every k in 0..lines.size {
-        joined.smallest_in_set(k) == k or is_rival(lines, joined.smallest_in_set(k), k)
-      }
-
-      _ = joined.union(first_line.get_or_insert((id, span), at), at)
-    }
-  }
-
-  var found = Map<Int, Group>()
-  for at, line in lines {
-    invariant every k in 0..lines.size {
-      joined.smallest_in_set(k) == k or is_rival(lines, joined.smallest_in_set(k), k)
-    }
-
+    invariant joined.has_same_roots(roots)
     invariant every first, group in found {
       is_charge(lines, first)
         and lines[first].span == some(group.span)
         and group.is_of(lines, links)
+        and every bill in group.bills { bill.at < at and roots.smallest_in_set(bill.at) == first }
     }
 
     span = line.span else continue
     if line.commission <= 0 { continue }
     edit group = found.get_or_insert(joined.find(at), Group { span, bills: [] })
+    prove every bill in group.bills { shares_a_stay(links, bill.at) and shares_a_stay(links, at) }
     group.bills.push(Bill { at, line, stays: links[at].stays })
+    prove group.is_of(lines, links)
   }
 
   found
+}
+
+// Lines are one booking's if they have a stay in common, since a link by name or by hand may have
+// only some of its rooms.
+fn join_bookings(lines: [Line], links: [Link]) -> UnionFind {
+  proved require links.size == lines.size
+  claim joins_only_rivals(result, lines, links)
+
+  var joined = UnionFind(), first_line = Map<(Text, Span), Int>()
+  for at, line in lines {
+    invariant every (id, span), first in first_line {
+      is_charge(lines, first) and links[first].stays.has(id) and lines[first].span == some(span)
+    }
+
+    invariant joins_only_rivals(joined, lines, links)
+
+    span = line.span else continue
+    if line.commission <= 0 { continue }
+    for id in links[at].stays {
+      invariant every (stay, dates), first in first_line {
+        is_charge(lines, first)
+          and links[first].stays.has(stay)
+          and lines[first].span == some(dates)
+      }
+
+      invariant joins_only_rivals(joined, lines, links)
+
+      first = first_line.get_or_insert((id, span), at)
+      prove is_charge(lines, first) and links[first].stays.has(id)
+      prove first == at or are_rivals(lines, links, first, at)
+      _ = joined.union(first, at)
+    }
+  }
+
+  joined
 }
 
 // What comes of reading a line as one room's, if the group's other lines pay for none of its
@@ -130,7 +158,7 @@ pub fn Group.match_rooms(
   stays: Stays,
   settle: fn(Entry) -> Item,
 ) -> List<(Int, List<Slot>)> {
-  claim result.size == 0 or result.size == @bills.size
+  claim result.size == 0 or result.size == @bills.size >= 2
 
   // Each line gets one of the rooms that it's linked to.
   claim every i, (at, reading) in result {

@@ -1,5 +1,5 @@
 // Compares a statement with the register as it is now.
-import time { Date }
+import time { Date, YearMonth }
 import ./commission { Basis }
 import ./contract
 import ./itemize { Slot }
@@ -84,6 +84,43 @@ pub spec fn Reconciliation.is_sound(
     }
 }
 
+// The line is for exactly what its stays owe, and no earlier statement paid for those nights.
+pub spec fn is_exact(
+  line: Line,
+  link: Link,
+  basis: Basis,
+  stays: Stays,
+  charges: Charges,
+  within: YearMonth?,
+) -> Bool {
+  opaque
+  line.span is some(span)
+    and itemize.bills_what_is_owed(
+      itemize.slots(basis, span, itemize.rooms_of(stays, link.stays)),
+      line.commission,
+      basis.month,
+      within,
+    )
+    and itemize.is_unpaid(
+      itemize.slots(basis, span, itemize.rooms_of(stays, link.stays)),
+      within,
+      charges,
+    )
+}
+
+spec fn is_only_and_exact(
+  at: Int,
+  lines: [Line],
+  found: [Link],
+  basis: Basis,
+  stays: Stays,
+  charges: Charges,
+) -> Bool {
+  0 <= at < min(lines.size, found.size) and is_apart(found, at) and any within: YearMonth? {
+    is_exact(lines[at], found[at], basis, stays, charges, within)
+  }
+}
+
 pub fn reconcile(
   uploaded: Statement,
   basis: Basis,
@@ -97,6 +134,13 @@ pub fn reconcile(
   claim every at, line in uploaded.lines {
     result.items.sum(item => if item.entry.line == at + 1 { item.entry.billed.units } else { 0 })
       == line.commission.units
+  }
+
+  // A booking's only line is paid in full if it's for exactly what's owed.
+  claim every at, item in result.items {
+    if is_only_and_exact(item.entry.line - 1, uploaded.lines, result.links, basis, stays, charges) {
+      settlement.is_paid_in_full(result.items, at)
+    }
   }
 
   found = link_all(uploaded.lines, stays)
@@ -117,6 +161,17 @@ pub fn reconcile(
         == uploaded.lines[i].commission.units
     }
 
+    invariant every entry in entries {
+      if is_only_and_exact(entry.line - 1, uploaded.lines, found, basis, stays, charges) {
+        entry.is_payable(charges)
+      }
+    }
+
+    invariant every (id, _) in billed {
+      any i in 0..at { found[i].stays.has(id) }
+    }
+
+    invariant every position, _ in matched { links.shares_a_stay(found, position) }
     invariant every position, reading in matched {
       0 <= position < uploaded.lines.size
         and are_from_register(reading, uploaded.lines[position], found[position], basis, stays)
@@ -135,6 +190,14 @@ pub fn reconcile(
       for (position, reading) in take readings { matched[position] = reading }
     }
 
+    prove if is_apart(found, at) {
+      matched.get(at) is none and has_nothing_more(totals, line, found[at])
+    }
+
+    prove if is_apart(found, at) {
+      every (id, _) in billed { not found[at].stays.has(id) }
+    }
+
     is_alone = groups.get(at)?.size() == 1
     slots = matched.swap_remove(at)
       else slots_of(line, found[at], basis, stays, totals, is_alone, night => {
@@ -145,7 +208,29 @@ pub fn reconcile(
     prove are_from_register(slots, line, found[at], basis, stays)
     of_line = itemize.entries(at + 1, line, slots)
     prove every entry in of_line { is_right(entry, uploaded.lines, found, basis, stays) }
+    prove every within: YearMonth? {
+      if is_apart(found, at) and is_exact(line, found[at], basis, stays, charges, within) {
+        itemize.bills_what_is_owed(slots, line.commission, basis.month, within)
+          and itemize.is_unpaid(slots, within, charges)
+          and every slot in slots { slot.is_measured(basis.month) }
+      }
+    }
+
+    prove every within: YearMonth? {
+      if is_apart(found, at) and is_exact(line, found[at], basis, stays, charges, within) {
+        every entry in of_line { entry.is_payable(charges) }
+      }
+    }
+
+    prove if is_only_and_exact(at, uploaded.lines, found, basis, stays, charges) {
+      every entry in of_line { entry.is_payable(charges) }
+    }
+
     for entry in of_line {
+      invariant every (id, _) in billed {
+        any i in 0..at + 1 { found[i].stays.has(id) }
+      }
+
       if entry.billed > 0 and entry.subject is :night(night) {
         billed.add((night.stay, night.date))
       }
@@ -172,13 +257,72 @@ fn link_all(lines: [Line], stays: Stays) -> List<Link> {
 // For each stay and date, the total of the lines that might bill it.
 type Totals = Map<(Text, Date), Money>
 
+// No total for one of the link's stays is more than the line's own amount.
+spec fn has_nothing_more(totals: Totals, line: Line, link: Link) -> Bool {
+  every (id, _), total in totals {
+    if link.stays.has(id) { total <= line.commission }
+  }
+}
+
+spec fn is_apart(found: [Link], at: Int) -> Bool {
+  0 <= at < found.size
+    and not links.shares_a_stay(found, at)
+    and found[at].stays.all_distinct(id => id)
+}
+
 fn add_up(lines: [Line], found: [Link]) -> Totals {
+  proved require found.size == lines.size
+  claim every at in 0..lines.size {
+    if is_apart(found, at) { has_nothing_more(result, lines[at], found[at]) }
+  }
+
   var totals: Totals = Map()
   for at, line in lines {
+    invariant every i in 0..at {
+      if is_apart(found, i) { has_nothing_more(totals, lines[i], found[i]) }
+    }
+
+    invariant every (id, _), _ in totals {
+      any i in 0..at { found[i].stays.has(id) }
+    }
+
     span = line.span else continue
     if line.commission < 0 { continue }
-    for date in span.nights() {
-      for id in found[at].stays { totals.get_or_insert((id, date), 0) += line.commission }
+    for day, date in span.nights() {
+      invariant every i in 0..at + 1 {
+        if is_apart(found, i) { has_nothing_more(totals, lines[i], found[i]) }
+      }
+
+      invariant every (id, _), _ in totals {
+        any i in 0..at + 1 { found[i].stays.has(id) }
+      }
+
+      invariant if is_apart(found, at) {
+        every (id, night), _ in totals {
+          if found[at].stays.has(id) { time.days_between(span.arrival, night) < day }
+        }
+      }
+
+      for done, id in found[at].stays {
+        invariant every i in 0..at + 1 {
+          if is_apart(found, i) { has_nothing_more(totals, lines[i], found[i]) }
+        }
+
+        invariant every (stay, _), _ in totals {
+          any i in 0..at + 1 { found[i].stays.has(stay) }
+        }
+
+        invariant if is_apart(found, at) {
+          every (stay, night), _ in totals {
+            if found[at].stays.has(stay) {
+              time.days_between(span.arrival, night) < day
+                or (night == date and found[at].stays[..done].has(stay))
+            }
+          }
+        }
+
+        totals.get_or_insert((id, date), 0) += line.commission
+      }
     }
   }
 
@@ -195,12 +339,29 @@ fn slots_of(
   was_billed: fn(StayNight) -> Bool,
 ) -> List<Slot> {
   claim are_from_register(result, line, link, basis, stays)
+  claim every within: YearMonth? {
+    if line.span is some(span) and has_nothing_more(totals, line, link) {
+      all = itemize.slots(basis, span, itemize.rooms_of(stays, link.stays))
+      if itemize.bills_what_is_owed(all, line.commission, basis.month, within)
+          and every slot in all {
+            if itemize.is_owed(slot.subject, within) and slot.subject is :night(night) {
+              not was_billed(night)
+            }
+          } {
+        result == all and every slot in result { slot.is_measured(basis.month) }
+      }
+    }
+  }
 
   span = line.span else return []
   if line.commission < 0 { return [] }
   var booking_total = Money(line.commission)
   for date in span.nights() {
+    invariant if has_nothing_more(totals, line, link) { booking_total == line.commission }
+
     for id in link.stays {
+      invariant if has_nothing_more(totals, line, link) { booking_total == line.commission }
+
       booking_total = max(booking_total, totals.get((id, date)) else panic("this line is in it"))
     }
   }

@@ -71,12 +71,32 @@ pub spec fn withholds_nothing_due(items: [Item], charges: Charges) -> Bool {
   }
 }
 
+// It asks for no more than the contract allows, on a night that no earlier statement paid for.
+pub spec fn Entry.is_payable(self, charges: Charges) -> Bool {
+  @billed <= 0
+    or (@subject is :night(night)
+      and night.ruling is :due(due)
+      and @billed <= due.commission + due.tolerance
+      and charges.row((night.room, night.date)) is none)
+}
+
+// None of the item is disputed, unless this statement has already paid for its room night.
+pub spec fn is_paid_in_full(items: [Item], at: Int) -> Bool {
+  0 <= at < items.size
+    and (items[at].accepted == items[at].entry.billed
+      or (items[at].entry.subject is :night(night)
+        and any j in 0..at { items[j].pays_for() == some((night.room, night.date)) }))
+}
+
 pub fn settle(entries: [Entry], month: YearMonth, charges: Charges) -> List<Item> {
   claim result.map(item => item.entry) == entries
   claim result.sum(item => item.entry.billed) == entries.sum(entry => entry.billed)
   claim every item in result { item.pays_only_what_is_due() }
   claim pays_each_night_once(result, charges)
   claim withholds_nothing_due(result, charges)
+  claim every at, item in result {
+    if item.entry.is_payable(charges) { is_paid_in_full(result, at) }
+  }
 
   var items = List<Item>(), paid = Set<RoomNight>()
   for entry in entries {
