@@ -1,21 +1,24 @@
 // A line doesn't name its room. So a booking's lines that have the same dates are matched to its
 // rooms together, since the room that suits one line best may be the only one that suits another.
 import graph { UnionFind }
+import time { YearMonth }
 import ./commission { Basis }
 import ./dates { Span }
-import ./itemize { Slot }
+import ./itemize { Room, Slot }
 import ./links { Link, shares_a_stay }
 import ./money { Money }
 import ./register { Stays }
-import ./settlement { Entry, Item, RoomNight }
+import ./settlement { Charges, RoomNight }
 import ./shares
 import ./statement { Line }
 
 // Every way is tried, and six rooms have 720.
 const max_rooms = 6
 
+type Position = Int where 0 <= it < statement.max_lines
+
 // A line that needs a room: its position in the statement, and the stays that it's linked to.
-data Bill { at: Int, line: Line, stays: List<Text> }
+data Bill { at: Position, line: Line, stays: List<Text> }
 
 // A booking's lines that have the same dates, in the file's order.
 pub type Group { span: Span, bills: List<Bill> }
@@ -132,6 +135,52 @@ type Pairing {
   // cancelled and then booked again.
   shared_payments: Map<RoomNight, Money>,
 }
+  claim @unregistered_dates >= 0 and @distance >= 0 and @disputed >= 0
+  claim every _, amount in @shared_payments { amount >= 0 }
+
+spec fn Pairing.is_flawless(self) -> Bool {
+  @unregistered_dates == 0 and @distance == 0 and @disputed == 0
+}
+
+// The room has all the line's dates, and the line is for exactly what it owes and hasn't paid.
+pub spec fn is_exact(line: Line, reading: [Slot], month: YearMonth, charges: Charges) -> Bool {
+  opaque
+  (every slot in reading { slot.subject is :night(_) }) and any within: YearMonth? {
+    itemize.bills_what_is_owed(reading, line.commission, month, within)
+      and itemize.is_unpaid(reading, within, charges)
+  }
+}
+
+// Read this way, the line at that position asks for nothing that's to be disputed.
+pub spec fn is_payable(at: Int, line: Line, reading: [Slot], charges: Charges) -> Bool {
+  opaque
+  0 <= at < statement.max_lines
+    and itemize.entries(at + 1, line, reading) returns _
+    and every entry in itemize.entries(at + 1, line, reading) { entry.is_payable(charges) }
+}
+
+pub spec fn has_room_night(reading: [Slot], night: RoomNight) -> Bool {
+  any slot in reading {
+    slot.subject is :night(found) and (found.room, found.date) == night
+  }
+}
+
+spec fn Pairing.describes(
+  self,
+  bill: Bill,
+  reading: [Slot],
+  month: YearMonth,
+  charges: Charges,
+  paid: Set<RoomNight>,
+) -> Bool {
+  opaque
+  (@disputed != 0 or is_payable(bill.at, bill.line, reading, charges))
+    and (every night, _ in @shared_payments { has_room_night(reading, night) })
+    and if is_exact(bill.line, reading, month, charges)
+        and every night in paid { not has_room_night(reading, night) } {
+          @is_flawless()
+        }
+}
 
 // For each line so far, the position of its pairing among its choices.
 type Way = List<Int>
@@ -150,13 +199,65 @@ spec fn have_no_stay_in_common(one: [Slot], other: [Slot]) -> Bool {
   }
 }
 
+// The stays that any of its lines is linked to.
+fn Group.rooms(self, stays: Stays) -> List<Room> {
+  claim result.all_distinct(room => room.0)
+  claim every (id, stay) in result { stays.row(id) == some(stay) }
+  claim every bill in @bills {
+    every id in bill.stays {
+      stays.row(id) is none or any room in result { room.0 == id }
+    }
+  }
+
+  itemize.rooms_of(stays, Set.of(@bills.flat_map(bill => bill.stays)).keys())
+}
+
+// Two stays may have the same room, as when one was cancelled and then booked again.
+spec fn share_no_room_night(one: [Slot], other: [Slot]) -> Bool {
+  every night: RoomNight {
+    not (has_room_night(one, night) and has_room_night(other, night))
+  }
+}
+
+// README.md's rule covers the group, and its lines are for exactly what the `billed` rooms owe, one
+// each.
+pub spec fn Group.bills_exactly(
+  self,
+  billed: [Room],
+  basis: Basis,
+  stays: Stays,
+  charges: Charges,
+) -> Bool {
+  opaque
+  billed.size == @bills.size
+    and 2 <= @bills.size <= @rooms(stays).size <= 6
+    and every i, (id, stay) in billed {
+      @bills[i].stays.size <= 6
+        and @bills[i].stays.has(id)
+        and stays.row(id) == some(stay)
+        and is_exact(@bills[i].line, itemize.slots(basis, @span, [billed[i]]), basis.month, charges)
+        and every j in 0..i {
+          billed[j].0 != id
+            and share_no_room_night(
+              itemize.slots(basis, @span, [billed[j]]),
+              itemize.slots(basis, @span, [billed[i]]),
+            )
+        }
+    }
+}
+
+pub spec fn Group.has_room_night(self, billed: [Room], night: RoomNight) -> Bool {
+  @span.has(night.1) and any (_, stay) in billed { stay.night_on(night.1)?.room == some(night.0) }
+}
+
 // Returns each line's position, and its room's nights, or nothing if the rule doesn't cover the
-// group. `settle` says what would be paid for an entry that came before them all.
+// group. `paid` has the room nights that the statement pays for before its first line.
 pub fn Group.match_rooms(
   self,
   basis: Basis,
   stays: Stays,
-  settle: fn(Entry) -> Item,
+  charges: Charges,
+  paid: Set<RoomNight>,
 ) -> List<(Int, List<Slot>)> {
   claim result.size == 0 or result.size == @bills.size >= 2
 
@@ -170,8 +271,17 @@ pub fn Group.match_rooms(
     every j in 0..i { have_no_stay_in_common(result[j].1, result[i].1) }
   }
 
+  // Lines for exactly what different rooms owe are matched so that nothing is disputed.
+  claim every billed: List<Room> {
+    if @bills_exactly(billed, basis, stays, charges)
+        and every night in paid { not @has_room_night(billed, night) } {
+      result.size == @bills.size
+        and every i, (at, reading) in result { is_payable(at, @bills[i].line, reading, charges) }
+    }
+  }
+
   if @bills.size < 2 or @bills.any(bill => bill.stays.size > max_rooms) { return [] }
-  rooms = itemize.rooms_of(stays, Set.of(@bills.flat_map(bill => bill.stays)).keys())
+  rooms = @rooms(stays)
   if not (@bills.size <= rooms.size <= max_rooms) { return [] }
 
   readings = List.filled_by(rooms.size, at => itemize.slots(basis, @span, rooms[at..at + 1]))
@@ -182,25 +292,44 @@ pub fn Group.match_rooms(
   }
 
   prove every at in 0..rooms.size { is_for_stay(readings[at], rooms[at].0) }
-  prove rooms.all_distinct(room => room.0)
+  prove every at in 0..rooms.size { readings[at] == itemize.slots(basis, @span, [rooms[at]]) } by {
+    prove rooms[at..at + 1] == [rooms[at]]
+  }
+
+  prove every at in 0..rooms.size {
+    every slot in readings[at] { slot.is_measured(basis.month) }
+  }
+
+  prove every billed: List<Room> {
+    if @bills_exactly(billed, basis, stays, charges)
+        and every night in paid { not @has_room_night(billed, night) } {
+      has_exact_rooms(@bills, positions(billed, rooms), rooms, readings, basis.month, charges, paid)
+    }
+  } by {
+    @finds_rooms(billed, rooms, readings, basis, stays, charges, paid)
+  }
+
   shared = shared_nights(readings)
   var choices = List<List<Pairing>>()
   for line, bill in @bills {
     invariant choices.size == line
     invariant every i in 0..line {
-      every pairing in choices[i] {
-        0 <= pairing.room < rooms.size and @bills[i].stays.has(rooms[pairing.room].0)
-      }
+      are_choices(choices[i], @bills[i], rooms, readings, basis.month, charges, paid)
     }
 
     var pairings = List<Pairing>()
     for room, (id, _) in rooms {
-      invariant every pairing in pairings {
-        0 <= pairing.room < rooms.size and bill.stays.has(rooms[pairing.room].0)
-      }
+      invariant are_choices(pairings, bill, rooms[..room], readings, basis.month, charges, paid)
 
       if bill.stays.has(id) {
-        pairings.push(Pairing(bill, room, readings[room], shared, settle))
+        pairings.push(Pairing(bill, room, readings[room], shared, basis.month, charges, paid))
+      }
+    }
+
+    prove are_choices(pairings, bill, rooms, readings, basis.month, charges, paid)
+    prove every taken: List<Int> {
+      if has_exact_rooms(@bills, taken, rooms, readings, basis.month, charges, paid) {
+        any pairing in pairings { pairing.is_flawless() }
       }
     }
 
@@ -210,6 +339,14 @@ pub fn Group.match_rooms(
   }
 
   has_other_dates = rooms.map(((_, stay)) => not stay.is_booked_for(@span))
+  prove every exact: List<Int> {
+    if has_exact_rooms(@bills, exact, rooms, readings, basis.month, charges, paid) {
+      any way: Way { is_flawless(choices, way) }
+    }
+  } by {
+    exact_rooms_make_a_way(@bills, exact, choices, rooms, readings, basis.month, charges, paid)
+  }
+
   best = best_way(choices, has_other_dates) else return []
   taken = List.filled_by(@bills.size, line => choices[line][best[line]].room)
   prove every i in 0..@bills.size {
@@ -230,7 +367,148 @@ pub fn Group.match_rooms(
     }
   }
 
+  prove if disputes_nothing(choices, best) {
+    every i, bill in @bills { is_payable(bill.at, bill.line, readings[taken[i]], charges) }
+  }
+
   List.filled_by(@bills.size, line => (@bills[line].at, readings[taken[line]]))
+}
+
+// There's a pairing for each of the rooms that the line is linked to, and for no other.
+spec fn are_choices(
+  pairings: [Pairing],
+  bill: Bill,
+  rooms: [Room],
+  readings: [List<Slot>],
+  month: YearMonth,
+  charges: Charges,
+  paid: Set<RoomNight>,
+) -> Bool {
+  (every pairing in pairings {
+    0 <= pairing.room < min(rooms.size, readings.size)
+      and bill.stays.has(rooms[pairing.room].0)
+      and pairing.describes(bill, readings[pairing.room], month, charges, paid)
+  })
+    and every room in 0..rooms.size {
+      if bill.stays.has(rooms[room].0) {
+        any pairing in pairings { pairing.room == room }
+      }
+    }
+}
+
+// It's `Group.bills_exactly`, with the rooms given by their positions.
+spec fn has_exact_rooms(
+  bills: [Bill],
+  taken: [Int],
+  rooms: [Room],
+  readings: [List<Slot>],
+  month: YearMonth,
+  charges: Charges,
+  paid: Set<RoomNight>,
+) -> Bool {
+  opaque
+  taken.size == bills.size
+    and (every room in taken { 0 <= room < min(rooms.size, readings.size) })
+    and every i, room in taken {
+      bills[i].stays.has(rooms[room].0)
+        and is_exact(bills[i].line, readings[room], month, charges)
+        and (every night in paid { not has_room_night(readings[room], night) })
+        and every j in 0..i {
+          taken[j] != room and share_no_room_night(readings[taken[j]], readings[room])
+        }
+    }
+}
+
+spec fn positions(billed: [Room], rooms: [Room]) -> [Int] {
+  billed.map(room => rooms.find_where(it => it.0 == room.0) else 0)
+}
+
+proof fn Group.finds_rooms(
+  self,
+  billed: [Room],
+  rooms: [Room],
+  readings: [List<Slot>],
+  basis: Basis,
+  stays: Stays,
+  charges: Charges,
+  paid: Set<RoomNight>,
+) {
+  require @bills_exactly(billed, basis, stays, charges)
+  require every night in paid { not @has_room_night(billed, night) }
+  require every (id, stay) in rooms { stays.row(id) == some(stay) }
+  require every bill in @bills {
+    every id in bill.stays {
+      stays.row(id) is none or any room in rooms { room.0 == id }
+    }
+  }
+
+  require readings.size == rooms.size
+  require every at in 0..rooms.size {
+    readings[at] == itemize.slots(basis, @span, [rooms[at]])
+      and itemize.is_reading(readings[at], basis, @span, [rooms[at]])
+  }
+
+  claim has_exact_rooms(
+    @bills,
+    positions(billed, rooms),
+    rooms,
+    readings,
+    basis.month,
+    charges,
+    paid,
+  )
+
+  taken = positions(billed, rooms)
+  prove taken.size == billed.size == @bills.size
+  prove every i in 0..billed.size {
+    @bills[i].stays.has(billed[i].0) and stays.row(billed[i].0) == some(billed[i].1)
+  }
+
+  prove every i in 0..billed.size { 0 <= taken[i] < rooms.size and rooms[taken[i]] == billed[i] }
+  prove every i in 0..billed.size {
+    readings[taken[i]] == itemize.slots(basis, @span, [billed[i]])
+  }
+
+  prove every i in 0..billed.size {
+    every night: RoomNight {
+      if has_room_night(readings[taken[i]], night) { @has_room_night(billed, night) }
+    }
+  }
+}
+
+proof fn exact_rooms_make_a_way(
+  bills: [Bill],
+  taken: [Int],
+  choices: [List<Pairing>],
+  rooms: [Room],
+  readings: [List<Slot>],
+  month: YearMonth,
+  charges: Charges,
+  paid: Set<RoomNight>,
+) {
+  require has_exact_rooms(bills, taken, rooms, readings, month, charges, paid)
+  require choices.size == bills.size <= max_rooms
+  require every i in 0..bills.size {
+    are_choices(choices[i], bills[i], rooms, readings, month, charges, paid)
+  }
+
+  claim any way: Way { is_flawless(choices, way) }
+
+  prove taken.size == bills.size
+
+  way = range_list(0, bills.size)
+    .map(i => choices[i].find_where(pairing => pairing.room == taken[i]) else 0)
+  prove every i in 0..bills.size {
+    0 <= way[i] < choices[i].size and choices[i][way[i]].room == taken[i]
+  }
+
+  prove every i in 0..bills.size {
+    0 <= taken[i] < readings.size
+      and choices[i][way[i]].describes(bills[i], readings[taken[i]], month, charges, paid)
+  }
+
+  prove is_way(choices, way, choices.size)
+  prove is_flawless(choices, way)
 }
 
 fn shared_nights(readings: [List<Slot>]) -> Set<RoomNight> {
@@ -251,13 +529,38 @@ fn Pairing.new(
   room: Int,
   reading: [Slot],
   shared: Set<RoomNight>,
-  settle: fn(Entry) -> Item,
+  month: YearMonth,
+  charges: Charges,
+  paid: Set<RoomNight>,
 ) -> Pairing {
-  claim result.room == room
+  proved require every slot in reading { slot.is_measured(month) }
+  claim result.room == room and result.describes(bill, reading, month, charges, paid)
 
   var disputed = Money(bill.line.commission), shared_payments = Map<RoomNight, Money>()
-  for entry in itemize.entries(bill.at + 1, bill.line, reading) {
-    item = settle(entry)
+  entries = itemize.entries(bill.at + 1, bill.line, reading)
+  spec is_right = is_exact(bill.line, reading, month, charges)
+    and every night in paid { not has_room_night(reading, night) }
+  prove every entry in entries {
+    if entry.subject is :night(night) { has_room_night(reading, (night.room, night.date)) }
+  }
+
+  prove if is_right {
+    every entry in entries { entry.is_payable(charges) }
+  }
+
+  for at, entry in entries {
+    invariant disputed >= bill.line.commission - entries[..at].sum(it => it.billed)
+    invariant disputed > bill.line.commission - entries[..at].sum(it => it.billed)
+      or every i in 0..at { entries[i].is_payable(charges) }
+    invariant if is_right {
+      disputed == bill.line.commission - entries[..at].sum(it => it.billed)
+    }
+
+    invariant every night, amount in shared_payments {
+      amount >= 0 and has_room_night(reading, night)
+    }
+
+    item = settlement.settle_one(entry, month, charges, paid)
     disputed -= item.accepted
     if item.pays_for() is some(night) and shared.has(night) {
       shared_payments[night] = item.accepted
@@ -279,6 +582,10 @@ fn Pairing.new(
 // Whether the amount is nearer to all the rooms for all the dates than to any one room. If it's as
 // near, the dates decide, since a change of room may have been entered as a second stay.
 fn is_for_all(whole: [Slot], amount: Money, pairings: [Pairing]) -> Bool {
+  claim every pairing in pairings {
+    if pairing.is_flawless() { not result }
+  }
+
   distance = shares.distance_from_every_night(whole.map(slot => slot.clue), amount)
   nearness = (distance, itemize.unregistered_dates(whole))
   pairings.all(pairing => nearness < (pairing.distance, pairing.unregistered_dates))
@@ -358,6 +665,22 @@ spec fn total_distance(choices: [List<Pairing>], way: [Int]) -> Int {
   range_list(0, way.size).sum(line => choices[line][way[line]].distance)
 }
 
+// Each line fits its room exactly, and no two of them pay for the same room night.
+spec fn is_flawless(choices: [List<Pairing>], way: [Int]) -> Bool {
+  is_way(choices, way, choices.size) and every line in 0..way.size {
+    choices[line][way[line]].is_flawless() and every earlier in 0..line {
+      every night, _ in choices[line][way[line]].shared_payments {
+        not choices[earlier][way[earlier]].shared_payments.has(night)
+      }
+    }
+  }
+}
+
+spec fn disputes_nothing(choices: [List<Pairing>], way: [Int]) -> Bool {
+  is_way(choices, way, choices.size)
+    and every line in 0..way.size { choices[line][way[line]].disputed == 0 }
+}
+
 fn best_way(choices: [List<Pairing>], has_other_dates: [Bool]) -> Way? {
   claim if result is some(best) { is_way(choices, best, choices.size) }
 
@@ -371,6 +694,10 @@ fn best_way(choices: [List<Pairing>], has_other_dates: [Bool]) -> Way? {
     }
   }
 
+  claim every other: Way {
+    if is_flawless(choices, other) { result is some(best) and disputes_nothing(choices, best) }
+  }
+
   ways(choices).min_by(way => score(choices, way, has_other_dates))
 }
 
@@ -382,7 +709,10 @@ fn score(
   way: Way,
   has_other_dates: [Bool],
 ) -> (Int, Int, Money, List<Money>, Int) {
+  proved require is_way(choices, way, choices.size)
   claim result.0 == total_unregistered(choices, way) and result.1 == total_distance(choices, way)
+  claim result.0 >= 0 and result.1 >= 0 and (result.2 > 0 or disputes_nothing(choices, way))
+  claim if is_flawless(choices, way) { result.0 == 0 and result.1 == 0 and result.2 == 0 }
 
   var unregistered_dates = 0, distance = 0, other_dates = 0
   var disputed = List<Money>(), paid = Set<RoomNight>()
@@ -390,6 +720,16 @@ fn score(
     invariant unregistered_dates
       == range_list(0, line).sum(i => choices[i][way[i]].unregistered_dates)
     invariant distance == range_list(0, line).sum(i => choices[i][way[i]].distance)
+    invariant unregistered_dates >= 0 and distance >= 0
+    invariant disputed.size == line
+      and every i in 0..line { disputed[i] >= choices[i][way[i]].disputed >= 0 }
+    invariant if is_flawless(choices, way) {
+      unregistered_dates == 0 and distance == 0 and every amount in disputed { amount == 0 }
+    }
+
+    invariant every night in paid {
+      any i in 0..line { choices[i][way[i]].shared_payments.has(night) }
+    }
 
     pairing = choices[line][at]
     unregistered_dates += pairing.unregistered_dates
@@ -397,6 +737,17 @@ fn score(
     if has_other_dates[pairing.room] { other_dates += 1 }
     disputed.push(pairing.disputed)
     for night, amount in pairing.shared_payments {
+      invariant disputed.size == line + 1
+        and every i in 0..line + 1 { disputed[i] >= choices[i][way[i]].disputed >= 0 }
+      invariant if is_flawless(choices, way) {
+        every it in disputed { it == 0 }
+      }
+
+      invariant every it in paid {
+        (pairing.shared_payments.has(it) and not _rest.has(it))
+          or any i in 0..line { choices[i][way[i]].shared_payments.has(it) }
+      }
+
       if paid.has(night) { disputed[line] += amount } else { paid.add(night) }
     }
   }

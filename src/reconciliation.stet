@@ -178,10 +178,7 @@ pub fn reconcile(
     }
 
     if groups.get(at) is some(group) {
-      readings = group.match_rooms(basis, stays, entry => {
-        settlement.settle_one(entry, basis.month, charges, paid)
-      })
-
+      readings = group.match_rooms(basis, stays, charges, paid)
       prove every (position, reading) in readings {
         0 <= position < uploaded.lines.size
           and are_from_register(reading, uploaded.lines[position], found[position], basis, stays)
