@@ -57,19 +57,63 @@ spec fn are_rivals(lines: [Line], links: [Link], one: Int, other: Int) -> Bool {
 spec fn joins_only_rivals(joined: UnionFind, lines: [Line], links: [Link]) -> Bool {
   every at in 0..lines.size {
     first = joined.smallest_in_set(at)
-    first == at or (are_rivals(lines, links, first, at) and joined.smallest_in_set(first) == first)
+    first == at
+      or (first < at
+        and are_rivals(lines, links, first, at)
+        and joined.smallest_in_set(first) == first)
   }
+}
+
+// No line is in two groups.
+pub spec fn are_apart(found: Map<Int, Group>) -> Bool {
+  every first, group in found {
+    every other, rival in found {
+      first == other or every bill in group.bills { not rival.has(bill.at) }
+    }
+  }
+}
+
+spec fn are_one_booking(lines: [Line], links: [Link], one: Int, other: Int) -> Bool {
+  links.size == lines.size
+    and is_charge(lines, one)
+    and is_charge(lines, other)
+    and lines[one].span == lines[other].span
+    and any id in links[one].stays { links[other].stays.has(id) }
 }
 
 // Returns each group under the position of its first line.
 pub fn groups(lines: [Line], links: [Link]) -> Map<Int, Group> {
   proved require links.size == lines.size
   claim every _, group in result { group.is_of(lines, links) }
+  claim every first, group in result {
+    group.has(first) and every bill in group.bills { first <= bill.at }
+  }
+
+  claim are_apart(result)
+
+  // Charges with the same dates and a stay in common are in one group.
+  claim every one in 0..lines.size {
+    every other in 0..lines.size {
+      if are_one_booking(lines, links, one, other) {
+        any _, group in result { group.has(one) and group.has(other) }
+      }
+    }
+  }
 
   var joined = join_bookings(lines, links), found = Map<Int, Group>()
   spec roots = joined
   for at, line in lines {
     invariant joined.has_same_roots(roots)
+    invariant every i in 0..at {
+      if is_charge(lines, i) {
+        found.get(roots.smallest_in_set(i)) is some(group) and group.has(i)
+      }
+    }
+
+    invariant every first, group in found {
+      group.has(first) and every bill in group.bills { first <= bill.at }
+    }
+
     invariant every first, group in found {
       is_charge(lines, first)
         and lines[first].span == some(group.span)
@@ -88,11 +132,29 @@ pub fn groups(lines: [Line], links: [Link]) -> Map<Int, Group> {
   found
 }
 
+spec fn is_joined(
+  joined: UnionFind,
+  first_line: Map<(Text, Span), Int>,
+  id: Text,
+  span: Span,
+  at: Int,
+) -> Bool {
+  first_line.get((id, span)) is some(first)
+    and joined.smallest_in_set(first) == joined.smallest_in_set(at)
+}
+
 // Lines are one booking's if they have a stay in common, since a link by name or by hand may have
 // only some of its rooms.
 fn join_bookings(lines: [Line], links: [Link]) -> UnionFind {
   proved require links.size == lines.size
   claim joins_only_rivals(result, lines, links)
+  claim every one in 0..lines.size {
+    every other in 0..lines.size {
+      if are_one_booking(lines, links, one, other) {
+        result.smallest_in_set(one) == result.smallest_in_set(other)
+      }
+    }
+  }
 
   var joined = UnionFind(), first_line = Map<(Text, Span), Int>()
   for at, line in lines {
@@ -101,10 +163,25 @@ fn join_bookings(lines: [Line], links: [Link]) -> UnionFind {
     }
 
     invariant joins_only_rivals(joined, lines, links)
+    invariant every i in 0..at {
+      if is_charge(lines, i) and lines[i].span is some(dates) {
+        every id in links[i].stays { is_joined(joined, first_line, id, dates, i) }
+      }
+    }
 
     span = line.span else continue
     if line.commission <= 0 { continue }
-    for id in links[at].stays {
+    for done, id in links[at].stays {
+      invariant every i in 0..at {
+        if is_charge(lines, i) and lines[i].span is some(dates) {
+          every stay in links[i].stays { is_joined(joined, first_line, stay, dates, i) }
+        }
+      }
+
+      invariant every stay in links[at].stays[..done] {
+        is_joined(joined, first_line, stay, span, at)
+      }
+
       invariant every (stay, dates), first in first_line {
         is_charge(lines, first)
           and links[first].stays.has(stay)
@@ -264,6 +341,12 @@ pub fn Group.match_rooms(
   // Each line gets one of the rooms that it's linked to.
   claim every i, (at, reading) in result {
     at == @bills[i].at and itemize.reads_one_of(reading, basis, @span, stays, @bills[i].stays)
+  }
+
+  claim every at: Int {
+    if result.size > 0 and @has(at) {
+      any (position, _) in result { position == at }
+    }
   }
 
   // No two lines get the same room.

@@ -2,9 +2,9 @@
 import time { Date, YearMonth }
 import ./commission { Basis }
 import ./contract
-import ./itemize { Slot }
+import ./itemize { Room, Slot }
 import ./links { Link, Linker }
-import ./matching
+import ./matching { Group }
 import ./money { Money }
 import ./register { Stays }
 import ./settlement { Charges, Entry, Item, RoomNight, StayNight, Subject }
@@ -121,6 +121,49 @@ spec fn is_only_and_exact(
   }
 }
 
+// That room and date are among the line's dates and stays.
+spec fn may_bill(line: Line, link: Link, stays: Stays, night: RoomNight) -> Bool {
+  line.span is some(span) and span.has(night.1) and any id in link.stays {
+    stays.row(id) is some(stay) and stay.night_on(night.1)?.room == some(night.0)
+  }
+}
+
+// The group's lines are for exactly what different rooms owe, and no line before them may bill
+// those room nights.
+spec fn is_exact_group(
+  first: Int,
+  group: Group,
+  lines: [Line],
+  found: [Link],
+  basis: Basis,
+  stays: Stays,
+  charges: Charges,
+) -> Bool {
+  opaque
+  0 <= first < min(lines.size, found.size) and any billed: List<Room> {
+    group.bills_exactly(billed, basis, stays, charges) and every at in 0..first {
+      every night: RoomNight {
+        not (group.has_room_night(billed, night) and may_bill(lines[at], found[at], stays, night))
+      }
+    }
+  }
+}
+
+// Each of the group's lines from that position on has been given a reading with nothing to dispute.
+spec fn is_ready(
+  group: Group,
+  from: Int,
+  matched: Map<Int, List<Slot>>,
+  lines: [Line],
+  charges: Charges,
+) -> Bool {
+  every at in max(from, 0)..lines.size {
+    if group.has(at) {
+      matched.get(at) is some(reading) and matching.is_payable(at, lines[at], reading, charges)
+    }
+  }
+}
+
 pub fn reconcile(
   uploaded: Statement,
   basis: Basis,
@@ -140,6 +183,17 @@ pub fn reconcile(
   claim every at, item in result.items {
     if is_only_and_exact(item.entry.line - 1, uploaded.lines, result.links, basis, stays, charges) {
       settlement.is_paid_in_full(result.items, at)
+    }
+  }
+
+  // So are a booking's lines with the same dates, if each is for exactly what a different room
+  // owes.
+  claim every first, group in matching.groups(uploaded.lines, result.links) {
+    every at, item in result.items {
+      if group.has(item.entry.line - 1)
+          and is_exact_group(first, group, uploaded.lines, result.links, basis, stays, charges) {
+        settlement.is_paid_in_full(result.items, at)
+      }
     }
   }
 
@@ -171,6 +225,24 @@ pub fn reconcile(
       any i in 0..at { found[i].stays.has(id) }
     }
 
+    invariant every night in paid {
+      any i in 0..at { may_bill(uploaded.lines[i], found[i], stays, night) }
+    }
+
+    invariant every first, group in groups {
+      if is_exact_group(first, group, uploaded.lines, found, basis, stays, charges) {
+        every entry in entries {
+          if group.has(entry.line - 1) { entry.is_payable(charges) }
+        }
+      }
+    }
+
+    invariant every first, group in groups {
+      if first < at and is_exact_group(first, group, uploaded.lines, found, basis, stays, charges) {
+        is_ready(group, at, matched, uploaded.lines, charges)
+      }
+    }
+
     invariant every position, _ in matched { links.shares_a_stay(found, position) }
     invariant every position, reading in matched {
       0 <= position < uploaded.lines.size
@@ -184,7 +256,40 @@ pub fn reconcile(
           and are_from_register(reading, uploaded.lines[position], found[position], basis, stays)
       }
 
-      for (position, reading) in take readings { matched[position] = reading }
+      spec is_right_group = is_exact_group(at, group, uploaded.lines, found, basis, stays, charges)
+      prove every (position, _) in readings { group.has(position) }
+      prove if is_right_group {
+        readings.size > 0 and every (position, reading) in readings {
+          matching.is_payable(position, uploaded.lines[position], reading, charges)
+        }
+      }
+
+      spec earlier = matched
+      keep(edit matched, readings)
+
+      // This step makes the proof much quicker.
+      prove every position, reading in matched {
+        0 <= position < uploaded.lines.size
+          and are_from_register(reading, uploaded.lines[position], found[position], basis, stays)
+      }
+
+      prove if is_right_group { is_ready(group, at, matched, uploaded.lines, charges) }
+      prove every position: Int {
+        group.has(position) or matched.get(position) == earlier.get(position)
+      }
+
+      prove every first, other in groups {
+        every position: Int {
+          first == at or not other.has(position) or not group.has(position)
+        }
+      }
+    }
+
+    prove every first, group in groups {
+      if first <= at
+          and is_exact_group(first, group, uploaded.lines, found, basis, stays, charges) {
+        is_ready(group, at, matched, uploaded.lines, charges)
+      }
     }
 
     prove if is_apart(found, at) {
@@ -223,7 +328,22 @@ pub fn reconcile(
       every entry in of_line { entry.is_payable(charges) }
     }
 
+    prove every first, group in groups {
+      if group.has(at)
+          and is_exact_group(first, group, uploaded.lines, found, basis, stays, charges) {
+        matching.is_payable(at, line, slots, charges)
+      }
+    }
+
+    prove if matching.is_payable(at, line, slots, charges) {
+      every entry in of_line { entry.is_payable(charges) }
+    }
+
     for entry in of_line {
+      invariant every night in paid {
+        any i in 0..at + 1 { may_bill(uploaded.lines[i], found[i], stays, night) }
+      }
+
       invariant every (id, _) in billed {
         any i in 0..at + 1 { found[i].stays.has(id) }
       }
@@ -240,6 +360,20 @@ pub fn reconcile(
   }
 
   Reconciliation { links: found, items: settlement.settle(entries, basis.month, charges) }
+}
+
+fn keep(edit matched: Map<Int, List<Slot>>, take readings: List<(Int, List<Slot>)>) {
+  claim every at: Int {
+    if any (position, _) in old readings { position == at } {
+      any (position, reading) in old readings {
+        position == at and matched.get(at) == some(reading)
+      }
+    } else {
+      matched.get(at) == (old matched).get(at)
+    }
+  }
+
+  for (position, reading) in take readings { matched[position] = reading }
 }
 
 fn link_all(lines: [Line], stays: Stays) -> List<Link> {
