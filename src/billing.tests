@@ -342,6 +342,14 @@ test "a line that's linked by hand keeps its room, and the booking's others take
   expect verdict(bill_lines(edit state, lines)) == ["pay 90.00"]
 }
 
+test "two lines that are linked by hand to one room don't pay for it twice" {
+  var state = booking("10-10", 1, [:stayed, :stayed, :stayed])
+  plain = line("1", "Ann", "2026-10-10", 1, 15)
+  pinned = Line { ..plain, chosen_stays: ["0"] }
+  expect full_verdict(bill_lines(edit state, [pinned, pinned, plain]))
+    == ["pay 30.00", "line 2, room 0: 10 15.00 already_charged"]
+}
+
 test "a room night that another booking's line has paid for counts as disputed" {
   var state = booking("10-10", 2, List.filled(3, Outcome.cancelled(day("10-09"))))
   sale = Sale { channel: :agency, room: "0", span: nights_from("2026-10-10", 1), price: 1080 }

@@ -251,6 +251,24 @@ test "lines for exactly what different rooms owe are paid in full, in any order"
   }
 }
 
+test "a booking's only line for exactly what one room owes is paid in full" (
+  booking: Booking,
+  plain: [PlainRoom; 2],
+  mixed: [Room; 2],
+  bill: ExactBill,
+) {
+  for rooms in [
+    copy mixed[..],
+    plain.map(it => it.room()),
+    plain.map(it => it.room()) + mixed[..],
+  ] {
+    for room in rooms {
+      amount = bill.amount(booking.facts([room]))
+      expect booking.report(rooms, [amount]).to_pay == Money.units(amount)
+    }
+  }
+}
+
 // A line for one of a room's sets, which may be a few cents or a few euros out.
 type Slip = none_at_all | cents(Few) | euros(Cents)
 data Bill { room: Few, set: Few, slip: Slip }

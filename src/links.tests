@@ -29,6 +29,16 @@ test "a name and dates link a stay whose reference is missing or mistyped" {
   expect linked("", "John Smith", "2027-01-20") == "by_name smith1"
 }
 
+test "a name links several rooms only if they're one booking" {
+  (other, expected) = each(("77", "by_name a b"), ("78", "unsure a b"), ("", "unsure a b"))
+  var stays: Stays = store.Table()
+  stays.put("a", booked("77", "Ann Lee", "1", "2027-01-10", 3))
+  stays.put("b", booked(other, "Ann Lee", "2", "2027-01-10", 3))
+  var linker = Linker(stays)
+  link = linker.link(samples.line("", "Ann Lee", "2027-01-10", 3, 90))
+  expect "{link.how} {(link.stays + link.candidates).join(" ")}" == expected
+}
+
 test "a person is asked when the evidence is weak or points two ways" {
   expect linked("", "J. Smith", "2027-01-20") == "unsure smith1 smith2"
   expect linked("9000", "Fassi", "2027-01-10") == "unsure fassi"

@@ -64,3 +64,14 @@ test "a night that isn't over is withheld, and doesn't hold up the rest" {
   lines = [line("1", "Ann Lee", "2027-02-04", 2, 30)]
   expect accepted(state, lines) == [15, 0] and checked(state, lines).blockers().is_empty()
 }
+
+test "a statement in dirhams needs no rate" {
+  state = guesthouse([booked("1", "Ann Lee", "1", "2027-04-10", 2)])
+  uploaded = Statement {
+    ..statement_of([line("1", "Ann Lee", "2027-04-10", 2, 310)]),
+    currency: "MAD",
+  }
+
+  result = state.reconcile(YearMonth { year: 2027, month: 4 }, uploaded, date("2027-05-05"))
+  expect result.items.map(item => item.accepted) == [150, 150] and result.blockers().is_empty()
+}

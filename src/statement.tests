@@ -33,6 +33,21 @@ test "a file that's wrong is refused, with the place" {
   expect refusal(each("", "guest,commission\nAnn,45")).starts_with("the first row must name")
 }
 
+test "a file that isn't UTF-8 is refused, and so is a reference or a name that's too long" {
+  expect read(concat([header, "1,", [0xC9], "lise,,,45"]), "EUR", 45) fails error.Error {
+    status: 400,
+    ..,
+  }
+
+  expect refusal(header + "1".repeat(64) + "," + "a".repeat(200) + ",,,45") == "it was read"
+  expect refusal(header + each("1".repeat(65) + ",Ann", "1," + "a".repeat(201)) + ",,,45")
+    == "line 2 of the file has a reference over 64 bytes, or a guest over 200"
+}
+
+test "a line that ends on the day that it begins has no night" {
+  expect read(header + "1,Ann,2027-01-10,2027-01-10,45", "EUR", 45).lines[0].span is none
+}
+
 test "an amount is never rounded or guessed" {
   expect read_amount(each("1,500", "1.500", "1,500.00", "12.345", "", "45 EUR", "1000000.01"))
     is none
