@@ -5,6 +5,7 @@ import tasks
 import server/access_test { Customer }
 import server/request_search
 import server/scenarios { Reply, TestClient, anonymous, as_user, kill, start }
+import server/two_worlds
 
 with scenarios
 
@@ -364,6 +365,70 @@ test "two statements that are accepted at once, whatever fails, pay for a night 
   })
 }
 
+test "the owner accepts just what they saw, though the desk changes it at the same moment" {
+  (method, path, body) = each(
+    ("POST", "/rates/EUR", `{"rates":{"2027-01-01":12}}`),
+    ("PUT", "/statements/2027-01/lines/1/link", `{"stays":[]}`),
+    ("POST", "/outcome", `{"status":"no_show"}`),
+  )
+  with_server(() => {
+    (owner, desk) = open_guesthouse()
+    stay = bill_across_two_months(desk)
+    (seen, form) = (owner.get("/statements/2027-01"), approval(owner, "2027-01"))
+    replies = simulate(only: [], () => tasks.map_index(2, i => {
+      if i == 0 {
+        owner.post("/statements/2027-01/accept", form)
+      } else if method == "PUT" {
+        desk.put(path, body)
+      } else {
+        desk.post(if path == "/outcome" { "{stay}/outcome" } else { "{path}" }, body)
+      }
+    }))
+
+    now = owner.get("/statements/2027-01")
+    if replies[0].status() == 200 {
+      for field in ["version", "to_pay", "disputes", "lines", "items"] {
+        expect now.json_at(field) == seen.json_at(field)
+      }
+    } else {
+      expect replies[0].text_at("error") == "report_changed"
+      expect now.json_at("to_pay") != seen.json_at("to_pay") and not now.contains(`"by"`)
+    }
+  })
+}
+
+test "a stay that's linked twice by hand counts once, and its workings are shown" {
+  with_server(() => {
+    (_, desk) = open_guesthouse()
+    id = book(desk, "1001", "Ann Lee", "1", "2027-01-10", "2027-01-11").trim_prefix("/stays/")
+    _ = upload(desk, "2027-01", "30", [",Someone,2027-01-10,2027-01-11,30"])
+    _ = desk.put("/statements/2027-01/lines/1/link", json.object().put("stays", [id, id]).finish())
+    report = desk.get("/statements/2027-01")
+    expect disputes(report) == ["1 2027-01-10 15.00 overcharged"]
+    expect report.json_at("items.0.due")
+      == `{"price":1000.00,"percent":15.00,"rate":10.000000,"commission":15.00,"tolerance":0.00}`
+  })
+}
+
+test "neither a stranger nor a former receptionist can tell that there's a stay or a statement" {
+  set_time_limit(2m)
+  two_worlds.run(with_server, worlds => {
+    (owner, desk) = open_guesthouse()
+    outsiders = [anonymous(), log_in_and_leave(owner, "leaver", hire(owner, "leaver"))]
+    _ = worlds.secretly(owner: desk, outsiders: outsiders, () => {
+      desk.post("/stays", booking("1001", "Ann Lee", "1", "2027-01-10", "2027-01-11"))
+    })
+
+    _ = worlds.secretly(owner: desk, outsiders: outsiders, () => {
+      upload(desk, "2027-01", "15", ["1001,Ann Lee,2027-01-10,2027-01-11,15"])
+    })
+
+    worlds.also_get([
+      "/stays?night=2027-01-10", "/statements/2027-01", "/statements/2027-01/letter",
+    ])
+  })
+}
+
 // All the staff share one guesthouse. This sends a request that works to each route that the next
 // two tests couldn't make one up for.
 fn set_up_staff(name: Str) -> Customer {
@@ -385,11 +450,14 @@ fn set_up_staff(name: Str) -> Customer {
     "{stay}/move",
     `{"from":"2027-02-02","room":"suite"}`.replace("suite", "{name} suite"),
   )
-  _ = desk.patch(stay, `{"prices":{"2027-02-01":900}}`)
+  _ = desk.patch(stay, `{"prices":{"2027-02-01":900,"2027-02-02":950}}`)
+  _ = desk.post("{stay}/outcome", `{"status":"cancelled","on":"2027-01-20"}`)
   _ = desk.post("{stay}/outcome", `{"status":"no_show","fee_waived":true}`)
   _ = desk.post("{stay}/outcome", `{"status":"left_early","on":"2027-02-02"}`)
   for status in ["left_early", "cancelled"] {
-    more = `,"prices":{"2027-01-10":900},"outcome":{"status":"` + status + `","on":"2027-01-11"}}`
+    more = `,"prices":{"2027-01-10":900,"2027-01-11":950},"outcome":{"status":"`
+      + status
+      + `","on":"2027-01-11"}}`
     _ = desk.post(
       "/stays",
       booking(status, name, name, "2027-01-10", "2027-01-12").replace("}", more),

@@ -18,6 +18,13 @@ test "only the owner sets the contract's terms" {
     == (role == owner_role)
 }
 
+test "only the owner changes or withdraws the terms" {
+  (role, state) = (each(receptionist_role, owner_role), guesthouse([]))
+  (from, dearer) = (date("2027-01-01"), contract.Terms { ..usual_terms, commission_percent: 20 })
+  expect is_allowed(state, role, it => it.terms.put(from, dearer)) == (role == owner_role)
+  expect is_allowed(state, role, it => it.terms.remove(from)) == (role == owner_role)
+}
+
 const january = YearMonth { year: 2027, month: 1 }
 
 // January's statement bills the first of stay 0's two nights.
@@ -54,6 +61,19 @@ test "what's been accepted and charged never changes" {
     owner_role,
     state => state.charges.remove(("1", date("2027-01-31"))),
   )
+}
+
+test "an acceptance can't be signed again or lose its statement, nor a charge be moved" {
+  var accepted = with_draft()
+  accept_january(edit accepted)
+  expect not is_allowed(accepted, owner_role, state => {
+    _ = state.acceptances.update(january, it => { it.signature.by = "someone else" })
+  })
+
+  expect not is_allowed(accepted, owner_role, state => state.statements.remove(january))
+  expect not is_allowed(accepted, owner_role, state => {
+    state.charges.put(("1", date("2027-01-31")), Charge { stay: "other", month: january })
+  })
 }
 
 test "a night that's been paid for keeps its room" {
