@@ -21,7 +21,7 @@ type Position = Int where 0 <= it < statement.max_lines
 data Bill { at: Position, line: Line, stays: List<Text> }
 
 // A booking's lines that have the same dates, in the file's order.
-pub type Group { span: Span, bills: List<Bill> }
+pub type Group { pub readonly span: Span, bills: List<Bill> }
 
 pub fn Group.size(self) -> Int { @bills.size }
 

@@ -2,6 +2,7 @@
 import time { Date, YearMonth }
 import ./commission { Basis }
 import ./contract
+import ./dates { Span }
 import ./itemize { Room, Slot }
 import ./links { Link, Linker }
 import ./matching { Group }
@@ -254,6 +255,16 @@ pub fn reconcile(
       prove every (position, reading) in readings {
         0 <= position < uploaded.lines.size
           and are_from_register(reading, uploaded.lines[position], found[position], basis, stays)
+      } by {
+        prove group.has(position)
+        room_is_from_register(
+          reading,
+          group.span,
+          uploaded.lines[position],
+          found[position],
+          basis,
+          stays,
+        )
       }
 
       spec is_right_group = is_exact_group(at, group, uploaded.lines, found, basis, stays, charges)
@@ -266,8 +277,6 @@ pub fn reconcile(
 
       spec earlier = matched
       keep(edit matched, readings)
-
-      // This step makes the proof much quicker.
       prove every position, reading in matched {
         0 <= position < uploaded.lines.size
           and are_from_register(reading, uploaded.lines[position], found[position], basis, stays)
@@ -360,6 +369,19 @@ pub fn reconcile(
   }
 
   Reconciliation { links: found, items: settlement.settle(entries, basis.month, charges) }
+}
+
+proof fn room_is_from_register(
+  reading: [Slot],
+  span: Span,
+  line: Line,
+  link: Link,
+  basis: Basis,
+  stays: Stays,
+) {
+  require line.span == some(span), itemize.reads_one_of(reading, basis, span, stays, link.stays)
+
+  claim are_from_register(reading, line, link, basis, stays)
 }
 
 fn keep(edit matched: Map<Int, List<Slot>>, take readings: List<(Int, List<Slot>)>) {
