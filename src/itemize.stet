@@ -366,7 +366,6 @@ fn Fit.new(
 
   var billed = 0, repeats = 0, exempt_nights_billed = 0, odd_nights = 0
   for at, slot in reading {
-    invariant repeats >= 0 and exempt_nights_billed >= 0
     invariant repeats == 0 or any i in 0..at {
       weights[i] > 0 and reading[i].subject is :night(night) and was_billed(night)
     }

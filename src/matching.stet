@@ -162,7 +162,6 @@ fn join_bookings(lines: [Line], links: [Link]) -> UnionFind {
       is_charge(lines, first) and links[first].stays.has(id) and lines[first].span == some(span)
     }
 
-    invariant joins_only_rivals(joined, lines, links)
     invariant every i in 0..at {
       if is_charge(lines, i) and lines[i].span is some(dates) {
         every id in links[i].stays { is_joined(joined, first_line, id, dates, i) }
@@ -368,20 +367,9 @@ pub fn Group.match_rooms(
   if not (@bills.size <= rooms.size <= max_rooms) { return [] }
 
   readings = List.filled_by(rooms.size, at => itemize.slots(basis, @span, rooms[at..at + 1]))
-  prove every at in 0..rooms.size {
-    itemize.is_reading(readings[at], basis, @span, [rooms[at]])
-  } by {
-    prove rooms[at..at + 1] == [rooms[at]]
-  }
+  prove every at in 0..rooms.size { itemize.is_reading(readings[at], basis, @span, [rooms[at]]) }
 
   prove every at in 0..rooms.size { is_for_stay(readings[at], rooms[at].0) }
-  prove every at in 0..rooms.size { readings[at] == itemize.slots(basis, @span, [rooms[at]]) } by {
-    prove rooms[at..at + 1] == [rooms[at]]
-  }
-
-  prove every at in 0..rooms.size {
-    every slot in readings[at] { slot.is_measured(basis.month) }
-  }
 
   prove every billed: List<Room> {
     if @bills_exactly(billed, basis, stays, charges)
@@ -402,8 +390,6 @@ pub fn Group.match_rooms(
 
     var pairings = List<Pairing>()
     for room, (id, _) in rooms {
-      invariant are_choices(pairings, bill, rooms[..room], readings, basis.month, charges, paid)
-
       if bill.stays.has(id) {
         pairings.push(Pairing(bill, room, readings[room], shared, basis.month, charges, paid))
       }
@@ -434,10 +420,6 @@ pub fn Group.match_rooms(
   taken = List.filled_by(@bills.size, line => choices[line][best[line]].room)
   prove every i in 0..@bills.size {
     0 <= taken[i] < rooms.size and @bills[i].stays.has(rooms[taken[i]].0)
-  }
-
-  prove every i in 0..@bills.size {
-    itemize.reads_one_of(readings[taken[i]], basis, @span, stays, @bills[i].stays)
   }
 
   prove every i in 0..@bills.size {
@@ -577,8 +559,6 @@ proof fn exact_rooms_make_a_way(
 
   claim any way: Way { is_flawless(choices, way) }
 
-  prove taken.size == bills.size
-
   way = range_list(0, bills.size)
     .map(i => choices[i].find_where(pairing => pairing.room == taken[i]) else 0)
   prove every i in 0..bills.size {
@@ -590,7 +570,6 @@ proof fn exact_rooms_make_a_way(
       and choices[i][way[i]].describes(bills[i], readings[taken[i]], month, charges, paid)
   }
 
-  prove is_way(choices, way, choices.size)
   prove is_flawless(choices, way)
 }
 
@@ -701,13 +680,11 @@ fn ways(choices: [List<Pairing>]) -> List<Way> {
 
     var longer = List<Way>()
     for done, way in found {
-      invariant every it in longer { is_way(choices, it, line + 1) }
       invariant every it: Way {
         if is_way(choices, it, line + 1) and found[..done].has(it[..line]) { longer.has(it) }
       }
 
       for at, pairing in pairings {
-        invariant every it in longer { is_way(choices, it, line + 1) }
         invariant every it: Way {
           if is_way(choices, it, line + 1)
               and (found[..done].has(it[..line]) or (it[..line] == way and it[line] < at)) {
@@ -717,10 +694,6 @@ fn ways(choices: [List<Pairing>]) -> List<Way> {
 
         if not takes(choices, way, pairing.room) { longer.push(way + [at]) }
       }
-    }
-
-    prove every it: Way {
-      if is_way(choices, it, line + 1) { is_way(choices, it[..line], line) }
     }
 
     found = longer

@@ -135,14 +135,7 @@ pub fn State.accept(edit self, month: YearMonth, version: Str, signature: Signat
     fail error.conflict("the report has changed, so look at it again", code: "report_changed")
   }
 
-  for at, item in checked.items {
-    invariant every night: settlement.RoomNight {
-      if (old @charges).row(night) is none and @charges.row(night) is some(charge) {
-        charge.month == month
-          and any i in 0..at { checked.items[i].makes_charge(night, charge.stay) }
-      }
-    }
-
+  for item in checked.items {
     if item.accepted > 0 and item.entry.subject is :night(night) {
       @charges.insert((night.room, night.date), Charge { stay: night.stay, month })
     }
