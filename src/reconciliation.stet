@@ -527,7 +527,20 @@ fn slots_of(
 // depends on it counts as disputed.
 pub type Blocker = needs_link(line: Size) | no_terms(night: Date) | no_rate(day: Date)
 
+// Nothing that's billed is withheld just for want of terms, a rate or a choice of stay.
+pub spec fn Reconciliation.is_complete(self) -> Bool {
+  every item in @items {
+    item.entry.billed <= 0 or match item.entry.subject {
+      :night(night) => night.ruling is not :no_terms | :no_rate(_)
+      :unlinked(_) => @links.get(item.entry.line - 1)?.how != some(:unsure)
+      :unregistered(_) | :not_a_night => true
+    }
+  }
+}
+
 pub fn Reconciliation.blockers(self) -> List<Blocker> {
+  claim result.is_empty() == @is_complete()
+
   Set.of(@items.filter_map(item => @blocker(item.entry))).keys()
 }
 

@@ -139,6 +139,12 @@ pub fn Stay.set_outcome(edit self, outcome: Outcome, is_fee_waived: Bool) {
 
 // Moves the guest from that night on. With no price, each night keeps its own.
 pub fn Stay.change_room(edit self, from: Date, room: RoomName, price: Price?) {
+  claim every at, night in @nights {
+    if succeeds and night.date >= from and at < old @nights.size {
+      night.room == room_key(room) and night.price == (price else (old @nights)[at].price)
+    }
+  }
+
   // What the agency sold stays as it was, and so do the earlier nights.
   claim @nights.size == old @nights.size and every at, night in @nights {
     was = (old @nights)[at]
@@ -160,6 +166,9 @@ pub fn Stay.change_room(edit self, from: Date, room: RoomName, price: Price?) {
 // Adds nights up to a later departure. With no room, the guest keeps their last one.
 pub fn Stay.extend(edit self, departure: Date, channel: Channel, room: RoomName?, price: Price) {
   claim if (old self).has_no_gap() { @has_no_gap() }
+  claim if succeeds {
+    time.days_between(@nights[@nights.size - 1].date, departure) == 1
+  }
 
   // The stay keeps its nights, and those that the desk adds are never the agency's.
   claim (old @nights).is_prefix_of(@nights)
@@ -180,6 +189,12 @@ pub fn Stay.extend(edit self, departure: Date, channel: Channel, room: RoomName?
 
 // Mends a price that was entered wrongly, unlike a change of room, which keeps the booked price.
 pub fn Stay.correct_price(edit self, date: Date, price: Price) {
+  claim every night in @nights {
+    if succeeds and night.date == date {
+      night.price == price and (night.booked_price else price) == price
+    }
+  }
+
   // No other night changes, and a night from the desk doesn't become the agency's.
   claim @nights.size == old @nights.size and every at, night in @nights {
     was = (old @nights)[at]

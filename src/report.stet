@@ -95,6 +95,7 @@ pub fn of(month: YearMonth, uploaded: Statement, checked: Reconciliation) -> Rep
   claim result.disputed == result.disputes.sum(it => it.amount)
   claim result.to_pay + result.disputed == checked.items.sum(item => item.entry.billed)
   claim lists_each_dispute(result.disputes, checked.items)
+  claim result.blockers.is_empty() == checked.is_complete()
   claim result.accepted is none and result.month == month and result.currency == uploaded.currency
 
   // The workings show each item as it is.
