@@ -1,4 +1,6 @@
 // Compares a statement with the register as it is now.
+part proofs/reconciliation
+
 import time { Date, YearMonth }
 import ./commission { Basis }
 import ./contract
@@ -14,7 +16,7 @@ import ./statement { Line, Statement }
 // It has a link for each of the statement's lines, and at least one item.
 pub data Reconciliation { links: List<Link>, items: List<Item> }
 
-// What the entry says of its date is what the register and the contract say of its line's stays.
+// What it says of its date is what the register and the contract say of its line's stays.
 pub spec fn is_from_register(
   subject: Subject,
   line: Line,
@@ -51,20 +53,15 @@ pub spec fn is_earned(item: Item, basis: Basis, stays: Stays) -> Bool {
           + terms.tolerance)
 }
 
-spec fn is_right(entry: Entry, lines: [Line], links: [Link], basis: Basis, stays: Stays) -> Bool {
-  1 <= entry.line <= min(lines.size, links.size)
-    and is_from_register(entry.subject, lines[entry.line - 1], links[entry.line - 1], basis, stays)
-}
-
-spec fn are_from_register(
-  slots: [Slot],
-  line: Line,
-  link: Link,
+spec fn is_of_its_line(
+  entry: Entry,
+  lines: [Line],
+  links: [Link],
   basis: Basis,
   stays: Stays,
 ) -> Bool {
-  (slots.size > 0 or line.span is none or line.commission < 0)
-    and every slot in slots { is_from_register(slot.subject, line, link, basis, stays) }
+  1 <= entry.line <= min(lines.size, links.size)
+    and is_from_register(entry.subject, lines[entry.line - 1], links[entry.line - 1], basis, stays)
 }
 
 // It's for these lines, and holds to the register, the contract and the earlier charges.
@@ -79,7 +76,7 @@ pub spec fn Reconciliation.is_sound(
     and settlement.pays_each_night_once(@items, charges)
     and settlement.withholds_nothing_due(@items, charges)
     and every item in @items {
-      is_right(item.entry, uploaded.lines, @links, basis, stays)
+      is_of_its_line(item.entry, uploaded.lines, @links, basis, stays)
         and item.pays_only_what_is_due()
         and is_earned(item, basis, stays)
     }
@@ -107,6 +104,13 @@ pub spec fn is_exact(
       within,
       charges,
     )
+}
+
+// It's the only line for its stays, and names each of them once.
+spec fn is_apart(found: [Link], at: Int) -> Bool {
+  0 <= at < found.size
+    and not links.shares_a_stay(found, at)
+    and found[at].stays.all_distinct(id => id)
 }
 
 spec fn is_only_and_exact(
@@ -146,21 +150,6 @@ spec fn is_exact_group(
       every night: RoomNight {
         not (group.has_room_night(billed, night) and may_bill(lines[at], found[at], stays, night))
       }
-    }
-  }
-}
-
-// Each of the group's lines from that position on has been given a reading with nothing to dispute.
-spec fn is_ready(
-  group: Group,
-  from: Int,
-  matched: Map<Int, List<Slot>>,
-  lines: [Line],
-  charges: Charges,
-) -> Bool {
-  every at in max(from, 0)..lines.size {
-    if group.has(at) {
-      matched.get(at) is some(reading) and matching.is_payable(at, lines[at], reading, charges)
     }
   }
 }
@@ -208,7 +197,7 @@ pub fn reconcile(
   for at, line in uploaded.lines {
     invariant entries.sum(entry => entry.billed) == uploaded.lines[..at].sum(it => it.commission)
     invariant every entry in entries {
-      entry.line <= at and is_right(entry, uploaded.lines, found, basis, stays)
+      entry.line <= at and is_of_its_line(entry, uploaded.lines, found, basis, stays)
     }
 
     invariant every i in 0..at {
@@ -318,7 +307,7 @@ pub fn reconcile(
 
     prove are_from_register(slots, line, found[at], basis, stays)
     of_line = itemize.entries(at + 1, line, slots)
-    prove every entry in of_line { is_right(entry, uploaded.lines, found, basis, stays) }
+    prove every entry in of_line { is_of_its_line(entry, uploaded.lines, found, basis, stays) }
     prove every within: YearMonth? {
       if is_apart(found, at) and is_exact(line, found[at], basis, stays, charges, within) {
         itemize.bills_what_is_owed(slots, line.commission, basis.month, within)
@@ -371,19 +360,7 @@ pub fn reconcile(
   Reconciliation { links: found, items: settlement.settle(entries, basis.month, charges) }
 }
 
-proof fn room_is_from_register(
-  reading: [Slot],
-  span: Span,
-  line: Line,
-  link: Link,
-  basis: Basis,
-  stays: Stays,
-) {
-  require line.span == some(span), itemize.reads_one_of(reading, basis, span, stays, link.stays)
-
-  claim are_from_register(reading, line, link, basis, stays)
-}
-
+// Keeps each reading until its line comes up.
 fn keep(edit matched: Map<Int, List<Slot>>, take readings: List<(Int, List<Slot>)>) {
   claim every at: Int {
     if any (position, _) in old readings { position == at } {
@@ -409,19 +386,6 @@ fn link_all(lines: [Line], stays: Stays) -> List<Link> {
 
 // For each stay and date, the total of the lines that might bill it.
 type Totals = Map<(Text, Date), Money>
-
-// No total for one of the link's stays is more than the line's own amount.
-spec fn has_nothing_more(totals: Totals, line: Line, link: Link) -> Bool {
-  every (id, _), total in totals {
-    if link.stays.has(id) { total <= line.commission }
-  }
-}
-
-spec fn is_apart(found: [Link], at: Int) -> Bool {
-  0 <= at < found.size
-    and not links.shares_a_stay(found, at)
-    and found[at].stays.all_distinct(id => id)
-}
 
 fn add_up(lines: [Line], found: [Link]) -> Totals {
   proved require found.size == lines.size

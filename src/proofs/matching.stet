@@ -1,0 +1,189 @@
+// The lemmas behind the claims in matching.stet, and the terms that only its proofs use.
+part of matching
+
+// They're charges with the same dates, and each has a stay in common with another line.
+spec fn are_rivals(lines: [Line], links: [Link], one: Int, other: Int) -> Bool {
+  is_charge(lines, one)
+    and is_charge(lines, other)
+    and lines[one].span == lines[other].span
+    and shares_a_stay(links, one)
+    and shares_a_stay(links, other)
+}
+
+spec fn joins_only_rivals(joined: UnionFind, lines: [Line], links: [Link]) -> Bool {
+  every at in 0..lines.size {
+    first = joined.smallest_in_set(at)
+    first == at
+      or (first < at
+        and are_rivals(lines, links, first, at)
+        and joined.smallest_in_set(first) == first)
+  }
+}
+
+spec fn is_joined(
+  joined: UnionFind,
+  first_line: Map<(Text, Span), Int>,
+  id: Text,
+  span: Span,
+  at: Int,
+) -> Bool {
+  first_line.get((id, span)) is some(first)
+    and joined.smallest_in_set(first) == joined.smallest_in_set(at)
+}
+
+spec fn Pairing.describes(
+  self,
+  bill: Bill,
+  reading: [Slot],
+  month: YearMonth,
+  charges: Charges,
+  paid: Set<RoomNight>,
+) -> Bool {
+  opaque
+  (@disputed != 0 or is_payable(bill.at, bill.line, reading, charges))
+    and (every night, _ in @shared_payments { has_room_night(reading, night) })
+    and if is_exact(bill.line, reading, month, charges)
+        and every night in paid { not has_room_night(reading, night) } {
+          @is_flawless()
+        }
+}
+
+spec fn is_for_stay(reading: [Slot], id: Str) -> Bool {
+  every slot in reading {
+    if slot.subject is :night(night) { night.stay == id }
+  }
+}
+
+// There's a pairing for each of the rooms that the line is linked to, and for no other.
+spec fn are_choices(
+  pairings: [Pairing],
+  bill: Bill,
+  rooms: [Room],
+  readings: [List<Slot>],
+  month: YearMonth,
+  charges: Charges,
+  paid: Set<RoomNight>,
+) -> Bool {
+  (every pairing in pairings {
+    0 <= pairing.room < min(rooms.size, readings.size)
+      and bill.stays.has(rooms[pairing.room].0)
+      and pairing.describes(bill, readings[pairing.room], month, charges, paid)
+  })
+    and every room in 0..rooms.size {
+      if bill.stays.has(rooms[room].0) {
+        any pairing in pairings { pairing.room == room }
+      }
+    }
+}
+
+// It's `Group.bills_exactly`, with the rooms given by their positions.
+spec fn has_exact_rooms(
+  bills: [Bill],
+  taken: [Int],
+  rooms: [Room],
+  readings: [List<Slot>],
+  month: YearMonth,
+  charges: Charges,
+  paid: Set<RoomNight>,
+) -> Bool {
+  opaque
+  taken.size == bills.size
+    and (every room in taken { 0 <= room < min(rooms.size, readings.size) })
+    and every i, room in taken {
+      bills[i].stays.has(rooms[room].0)
+        and is_exact(bills[i].line, readings[room], month, charges)
+        and (every night in paid { not has_room_night(readings[room], night) })
+        and every j in 0..i {
+          taken[j] != room and share_no_room_night(readings[taken[j]], readings[room])
+        }
+    }
+}
+
+spec fn positions(billed: [Room], rooms: [Room]) -> [Int] {
+  billed.map(room => rooms.find_where(it => it.0 == room.0) else 0)
+}
+
+proof fn Group.finds_rooms(
+  self,
+  billed: [Room],
+  rooms: [Room],
+  readings: [List<Slot>],
+  basis: Basis,
+  stays: Stays,
+  charges: Charges,
+  paid: Set<RoomNight>,
+) {
+  require @bills_exactly(billed, basis, stays, charges)
+  require every night in paid { not @has_room_night(billed, night) }
+  require every (id, stay) in rooms { stays.row(id) == some(stay) }
+  require every bill in @bills {
+    every id in bill.stays {
+      stays.row(id) is none or any room in rooms { room.0 == id }
+    }
+  }
+
+  require readings.size == rooms.size
+  require every at in 0..rooms.size {
+    readings[at] == itemize.slots(basis, @span, [rooms[at]])
+      and itemize.is_reading(readings[at], basis, @span, [rooms[at]])
+  }
+
+  claim has_exact_rooms(
+    @bills,
+    positions(billed, rooms),
+    rooms,
+    readings,
+    basis.month,
+    charges,
+    paid,
+  )
+
+  taken = positions(billed, rooms)
+  prove taken.size == billed.size == @bills.size
+  prove every i in 0..billed.size {
+    @bills[i].stays.has(billed[i].0) and stays.row(billed[i].0) == some(billed[i].1)
+  }
+
+  prove every i in 0..billed.size { 0 <= taken[i] < rooms.size and rooms[taken[i]] == billed[i] }
+  prove every i in 0..billed.size {
+    readings[taken[i]] == itemize.slots(basis, @span, [billed[i]])
+  }
+
+  prove every i in 0..billed.size {
+    every night: RoomNight {
+      if has_room_night(readings[taken[i]], night) { @has_room_night(billed, night) }
+    }
+  }
+}
+
+proof fn exact_rooms_make_a_way(
+  bills: [Bill],
+  taken: [Int],
+  choices: [List<Pairing>],
+  rooms: [Room],
+  readings: [List<Slot>],
+  month: YearMonth,
+  charges: Charges,
+  paid: Set<RoomNight>,
+) {
+  require has_exact_rooms(bills, taken, rooms, readings, month, charges, paid)
+  require choices.size == bills.size <= max_rooms
+  require every i in 0..bills.size {
+    are_choices(choices[i], bills[i], rooms, readings, month, charges, paid)
+  }
+
+  claim any way: Way { is_flawless(choices, way) }
+
+  way = range_list(0, bills.size)
+    .map(i => choices[i].find_where(pairing => pairing.room == taken[i]) else 0)
+  prove every i in 0..bills.size {
+    0 <= way[i] < choices[i].size and choices[i][way[i]].room == taken[i]
+  }
+
+  prove every i in 0..bills.size {
+    0 <= taken[i] < readings.size
+      and choices[i][way[i]].describes(bills[i], readings[taken[i]], month, charges, paid)
+  }
+
+  prove is_flawless(choices, way)
+}
