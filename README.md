@@ -119,28 +119,57 @@ hand to the stays that it's for.
 
 ## What's proved, and what isn't
 
+The proofs begin with a statement that has been read and linked to its stays, and end with the
+report before it's written as JSON. They cover the calls that return, and take the store's word for
+its tables.
+
 Proved:
-- An accepted statement pays for no room and date twice, or for one that an earlier statement paid
-  for, and it records each that it pays for.
-- A night is found exempt exactly when the terms say so. Nothing is paid for a night that's found
-  exempt, and whatever isn't paid is listed as a dispute.
-- The amount to pay and the disputes add up exactly to the statement's total. For a report that was
-  accepted earlier, that's checked each time it's read.
-- A night's commission is right to half a cent, for its price, percentage and rate. No more than
-  that and the tolerance is paid, or than was billed. Commission that's found due and billed is
-  paid, unless that room night has been paid for already.
-- Given a line's room nights and each one's commission, the line bills nothing outside the nearest
-  of the four sets, unless its rooms are all cancelled or no-shows. If it's exactly the commission
-  of a set whose nights are all owed, and no earlier set ties, each of them is billed its own
-  commission.
+- **No room night is paid for twice,** on one accepted statement or on two. An acceptance marks each
+  night that it pays for as charged, and no other.
+- **An exempt night is never paid for.** Whatever is paid, apart from a credit, is for a night that's
+  over, that's in the register under one of the line's stays and dates, and that carries commission
+  under the terms in force on its date. Whatever isn't paid is listed as a dispute.
+- **The amount to pay and the disputes add up exactly** to the statement's total, and each line's
+  items to that line. For a report that was accepted earlier, the total is checked each time it's read.
+- **A night's commission is right to half a cent,** for the price, percentage and rate that the report
+  shows. Those are the lower of its prices, the terms' percentage, and a stored rate of the currency
+  that isn't too old for the day that the terms name. That it's the latest such rate, and that one is
+  found whenever there is one, is only tested.
+- **No more is paid for a night** than its share of the line, or than its commission and the tolerance.
+  Nor is less paid than the smaller of its share and its commission, unless the night is exempt, isn't
+  over, has been paid for already, or lacks terms or a rate. A report can't be accepted while a billed
+  night lacks either, or a doubtful line has no link.
+- **A line for exactly what's owed is paid in full,** whether that's for all its dates or the month's,
+  if those nights are over and unpaid, have their terms and rates, and no earlier set ties. A room
+  night that two stays have is still paid only once. That's proved for:
+  - a line for all its stays, when no other line is linked to any of them;
+  - a booking's lines with the same dates, each for a different one of at most six rooms, in any order.
+    Those rooms must have all the dates and no room night in common, with each other or with an
+    earlier line's stays and dates.
+- **When lines are matched together,** each gets a different room, and one that it's linked to.
+- **A line bills nothing outside the nearest of its four sets,** given its rooms and what each night
+  counts for, unless its rooms are all cancelled or no-shows. A night that's due counts for its
+  commission. What the others count for is only tested, and so which sets tie is too.
+- **What's accepted is the report with the version that was sent,** and such a report is accepted
+  unless it has blockers. The version is a digest of the whole report. A refusal changes nothing, and
+  an accepted report is drawn from what was saved alone.
+- **No route** lets anyone but the owner set terms or accept, or changes what's been accepted or
+  charged. Those are also checked on every change. No route leaves a gap among a stay's nights.
 
-Checked on every change: only the owner sets terms or accepts, what's accepted or charged never
-changes, and a paid night keeps its room.
+That no two statements pay for one night, and that stays have no gaps, are proved of a new server and
+of each change. The data that's already saved isn't checked for them.
 
-Only tested: reading the file, comparing names, linking lines to stays, finding a line's nights in
-the register, choosing between a booking and one of its rooms, matching lines to rooms, the
-commission that the sets are measured by, the shares of an amount that isn't exactly right, choosing
-a night's terms and rate, the letter, who may call each route, and that the owner accepts just what
-they saw. So that a line for exactly what's owed is paid in full is, from end to end, only tested.
-The tests include comparisons with plain models, crashes during an acceptance, and the largest
-statement.
+Checked on every change, and not proved: a paid night keeps its room and its stay.
+
+Only tested:
+- reading the file, comparing names, and linking lines to stays;
+- which lines are matched together, beyond those with the same dates and a stay in common;
+- which rooms a line is for, and how its nights share it, in any case but the two exact ones above.
+  That includes a booking's only line for exactly what one of its rooms owes;
+- the reasons and wording of the disputes, and the letter;
+- that each route passes on what it was sent, and who may call it;
+- that a stranger or a former receptionist learns nothing of the register or the statements, even
+  from a refusal.
+
+The tests include comparisons with plain models, odd registers and statements, crashes and races
+during an acceptance, and the largest statement.

@@ -1,21 +1,23 @@
 // Checks a booking agency's commission statements against one guesthouse's register.
 //
 // What must never happen, and what stops it:
-// - A room night is charged twice. The claims on `settlement.settle` and `State.accept` rule that
-//   out, and `State.rules` keeps each charge, and its night's room, as they were.
-// - An exempt night is paid for, a night is overpaid, or commission that's due is withheld. See the
-//   claims in commission.stet and settlement.stet.
+// - A room night is charged twice. The claims on `settlement.settle` and `State.accept`, and
+//   `state.no_two_statements_pay_for_a_night`, rule that out. `State.rules` keeps each charge, and
+//   its night's room, as they were.
+// - An exempt night is paid for, a night is overpaid, or commission that's due is withheld. See
+//   `Reconciliation.is_sound`, and the claims in commission.stet and contract.stet.
 // - A line that bills exactly what's owed isn't paid in full, because it's spread over nights that
-//   it doesn't bill. See the claims on `shares.weights` and `itemize.entries`, and
+//   it doesn't bill. See the last two claims on `reconciliation.reconcile`, and
 //   billing_model.tests.
-// - A booking's lines are read as the wrong rooms', so commission that's due is withheld.
-//   matching.stet matches them together, and billing_model.tests checks it against every way.
+// - A booking's lines are read as the wrong rooms', so commission that's due is withheld. See the
+//   claims on `Group.match_rooms`. billing_model.tests checks it against every way.
 // - The amount to pay and the disputes don't add up to the total. See the claim on `State.report`.
 // - A receptionist changes the contract or accepts a statement, or an accepted one changes.
-//   `State.rules` refuses those, whichever route tries.
-// - The owner accepts something that they haven't seen. `State.accept` compares the report's
-//   version.
-// - A stranger sees the guesthouse's data. Every route that has any takes a signed-in caller.
+//   `State.rules` refuses those, and proves that no route tries.
+// - The owner accepts something that they haven't seen. See the claims on `State.accept`, which
+//   compares the report's version.
+// - A stranger sees the guesthouse's data. Every route that has any takes a signed-in caller, and
+//   main.tests compares what outsiders are sent with the data and without.
 
 import cores
 import settings
