@@ -126,33 +126,34 @@ its tables.
 Proved:
 - **No room night is paid for twice,** on one accepted statement or on two. An acceptance marks each
   night that it pays for as charged, and no other.
-- **An exempt night is never paid for.** Whatever is paid, apart from a credit, is for a night that's
-  over, that's in the register under one of the line's stays and dates, and that carries commission
-  under the terms in force on its date. Whatever isn't paid is listed as a dispute.
+- **An exempt night is never paid for.** Whatever is paid, apart from a credit, is for a night
+  that's over, that's in the register under one of the line's stays and dates, and that carries
+  commission under the terms in force on its date. Whatever isn't paid is listed as a dispute.
 - **The amount to pay and the disputes add up exactly** to the statement's total, and each line's
-  items to that line. For a report that was accepted earlier, the total is checked each time it's read.
-- **A night's commission is right to half a cent,** for the price, percentage and rate that the report
-  shows. Those are the lower of its prices, the terms' percentage, and a stored rate of the currency
-  that isn't too old for the day that the terms name. That it's the latest such rate, and that one is
-  found whenever there is one, is only tested.
-- **No more is paid for a night** than its share of the line, or than its commission and the tolerance.
-  Nor is less paid than the smaller of its share and its commission, unless the night is exempt, isn't
-  over, has been paid for already, or lacks terms or a rate. A report can't be accepted while a billed
-  night lacks either, or a doubtful line has no link.
-- **A line for exactly what's owed is paid in full,** whether that's for all its dates or the month's,
-  if those nights are over and unpaid, have their terms and rates, and no earlier set ties. A room
-  night that two stays have is still paid only once. That's proved for:
+  items to that line. For a report that was accepted earlier, the total is checked each time it's
+  read.
+- **A night's commission is right to half a cent,** for the price, percentage and rate that the
+  report shows. Those are the lower of its prices, the terms' percentage, and a stored rate of the
+  currency that isn't too old for the day that the terms name (or 1, for dirhams). That it's the
+  latest such rate, and that one is found whenever there is one, is only tested.
+- **No more is paid for a night** than its share of the line, or than its commission and the
+  tolerance. Nor is less paid than the smaller of its share and its commission, unless the night is
+  exempt, isn't over, has been paid for already, or lacks terms or a rate. A report can't be
+  accepted while a billed night lacks either, or a doubtful line has no link.
+- **A line for exactly what's owed is paid in full,** whether that's for all its dates or the
+  month's, if those nights are over and unpaid, have their terms and rates, and no earlier set ties.
+  A room night that two stays have is still paid only once. That's proved for:
   - a line for all its stays, when no other line is linked to any of them;
-  - a booking's lines with the same dates, each for a different one of at most six rooms, in any order.
-    Those rooms must have all the dates and no room night in common, with each other or with an
-    earlier line's stays and dates.
+  - a booking's lines with the same dates, each for a different one of at most six rooms, in any
+    order. Those rooms must have all the dates and no room night in common, with each other or with
+    an earlier line's stays and dates.
 - **When lines are matched together,** each gets a different room, and one that it's linked to.
 - **A line bills nothing outside the nearest of its four sets,** given its rooms and what each night
   counts for, unless its rooms are all cancelled or no-shows. A night that's due counts for its
   commission. What the others count for is only tested, and so which sets tie is too.
 - **What's accepted is the report with the version that was sent,** and such a report is accepted
-  unless it has blockers. The version is a digest of the whole report. A refusal changes nothing, and
-  an accepted report is drawn from what was saved alone.
+  unless it has blockers. The version is a digest of the whole report. A refusal changes nothing,
+  and an accepted report is drawn from what was saved alone.
 - **No route** lets anyone but the owner set terms or accept, or changes what's been accepted or
   charged. Those are also checked on every change. No route leaves a gap among a stay's nights.
 
