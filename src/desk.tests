@@ -1,0 +1,49 @@
+// What the desk sells is none of the agency's business, so it mustn't change how a booking is
+// judged.
+import time { YearMonth }
+import ./contract { Terms }
+import ./register { Outcome, Sale, Stay }
+import ./report { Report }
+import ./samples { booked, date, guesthouse, line, nights_from, statement_of, usual_terms }
+import ./state { State }
+import ./statement { Line }
+
+fn report_on(edit state: State, billed: Line) -> Report {
+  january = YearMonth { year: 2027, month: 1 }
+  state.statements.put(january, statement_of([billed]))
+  state.report(january, date("2027-02-05"))
+}
+
+test "a person is asked about a name in another script, though the guest added a night" {
+  var stay = booked("", "محمد الفاسي", "1", "2027-01-10", 2)
+  stay.extend(date("2027-01-13"), :direct, none, 700)
+  var state = guesthouse([stay])
+  shown = report_on(edit state, line("900", "Mohamed El Fassi", "2027-01-10", 2, 30))
+  expect shown.blockers.map(it => it.problem) == ["needs_link"]
+}
+
+// The desk sold 8 and 9 January, and the agency the next two nights.
+fn begun_at_desk(outcome: Outcome) -> State {
+  sale = Sale { channel: :direct, room: "1", span: nights_from("2027-01-08", 2), price: 700 }
+  var stay = Stay { guest: "Ann", reference: "1", nights: sale.nights() }
+  stay.extend(date("2027-01-12"), :agency, none, 1000)
+  stay.set_outcome(outcome, false)
+  guesthouse([stay])
+}
+
+test "a booking takes the rate of its own arrival, though the guest came earlier" {
+  var state = begun_at_desk(:stayed)
+  state.terms.put(date("2027-01-01"), Terms { ..usual_terms, rate_day: :arrival })
+  state.rates.put(("EUR", date("2027-01-08")), 11)
+  expect report_on(edit state, line("1", "Ann", "2027-01-10", 2, 30)).to_pay == 30
+}
+
+test "a booking's fee and notice are counted from its own first night" {
+  (outcome, fee) = each(
+    (Outcome.no_show, 15),
+    (Outcome.cancelled(date("2027-01-04")), 15),
+    (Outcome.cancelled(date("2027-01-03")), 0),
+  )
+  var state = begun_at_desk(outcome)
+  expect report_on(edit state, line("1", "Ann", "2027-01-10", 2, 15)).to_pay.units == 100 * fee
+}
