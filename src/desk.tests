@@ -1,7 +1,8 @@
 // What the desk sells is none of the agency's business, so it mustn't change how a booking is
 // judged.
-import time { YearMonth }
-import ./contract { Terms }
+import time { Date, YearMonth }
+import ./contract { RateDay, Terms }
+import ./money { Money, Price, Ratio }
 import ./register { Outcome, Sale, Stay }
 import ./report { Report }
 import ./samples { booked, date, guesthouse, line, nights_from, statement_of, usual_terms }
@@ -46,4 +47,66 @@ test "a booking's fee and notice are counted from its own first night" {
   )
   var state = begun_at_desk(outcome)
   expect report_on(edit state, line("1", "Ann", "2027-01-10", 2, 15)).to_pay.units == 100 * fee
+}
+
+type Few = Int where 0 <= it <= 3
+type Notice = Int where 0 <= it <= 9
+type Cents = Int where 0 <= it <= 8_000
+type Ending = stayed | left_after_one_night | cancelled(Notice) | no_show
+
+// The agency's booking begins on 15 January.
+fn day(nights_later: Int) -> Date {
+  date("2027-01-15").plus_days(nights_later) else panic("it's in January")
+}
+
+fn Ending.outcome(self) -> Outcome {
+  match self {
+    :stayed => :stayed
+    :left_after_one_night => :left_early(day(1))
+    :cancelled(notice) => :cancelled(day(-notice))
+    :no_show => :no_show
+  }
+}
+
+fn desk_nights(first: Int, count: Int, price: Price) -> List<register.Night> {
+  List.filled_by(count, at => {
+    register.Night { date: day(first + at), room: "1", price, booked_price: none }
+  })
+}
+
+test "nights that the desk sells before or after a booking change nothing in its report" (
+  length: Few,
+  ending: Ending,
+  before: Few,
+  after: Few,
+  desk_price: Price,
+  rate_day: RateDay,
+  cents: Cents,
+) {
+  nights = length + 2
+  for reference in ["4021553", "4021558", "77", ""] {
+    for guest in ["Mohamed El Fassi", "Fassi", "محمد الفاسي"] {
+      plain = Stay {
+        ..booked(reference, guest, "1", "{day(0)}", nights),
+        outcome: ending.outcome(),
+      }
+
+      longer = Stay {
+        ..plain,
+        nights: desk_nights(-before, before, desk_price)
+          + plain.nights
+          + desk_nights(nights, after, desk_price),
+      }
+
+      billed = line("4021553", "Mohamed El Fassi", "{day(0)}", nights, Money.units(cents))
+      reports = [plain, longer].map(stay => {
+        var state = guesthouse([stay])
+        state.terms.put(date("2027-01-01"), Terms { ..usual_terms, rate_day })
+        for it in day(-3).through(day(8)) { state.rates.put(("EUR", it), Ratio(it.day)) }
+        report_on(edit state, billed)
+      })
+
+      expect reports[0] == reports[1]
+    }
+  }
 }
