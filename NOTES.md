@@ -23,7 +23,8 @@
 ## Other rules
 - A room that's let again after a late cancellation is one room night. If the agency bills both the
   fee and the new guest for that room and date, the first is paid and the second is disputed.
-- Nights that are sold at the desk are always exempt.
+- Nights that are sold at the desk are always exempt. A booking's arrival and departure leave them
+  out, for its rate, its notice and its fee.
 - A credit is always taken whole.
 - The sets that a line may bill are measured by our commission: on the lower price after a change of
   room, and on its own price for a night that's sold at the desk.

@@ -22,10 +22,10 @@ pub spec fn carries_commission(terms: Terms, stay: Stay, night: Night) -> Bool {
     :left_early(on) => night.date < on
       or (not stay.is_fee_waived and days_between(on, night.date) < terms.early_departure_nights)
     :no_show => not stay.is_fee_waived
-      and days_between(stay.nights[0].date, night.date) < terms.no_show_nights
+      and days_between(stay.booked_arrival(), night.date) < terms.no_show_nights
     :cancelled(on) => not stay.is_fee_waived
-      and days_between(on, stay.nights[0].date) < terms.free_cancellation_days
-      and days_between(stay.nights[0].date, night.date) < terms.late_cancellation_nights
+      and days_between(on, stay.booked_arrival()) < terms.free_cancellation_days
+      and days_between(stay.booked_arrival(), night.date) < terms.late_cancellation_nights
   }
 }
 
@@ -42,15 +42,15 @@ pub fn exemption(terms: Terms, stay: Stay, night: Night) -> Exemption? {
 
   if stay.uses(night.date) { return none }
   if stay.outcome is :cancelled(on)
-      and days_between(on, stay.arrival()) >= terms.free_cancellation_days {
+      and days_between(on, stay.booked_arrival()) >= terms.free_cancellation_days {
     return :cancelled_in_time
   }
 
   (first_unused, fee_nights, reason) = match stay.outcome {
     :stayed => return none
     :left_early(on) => (on, terms.early_departure_nights, Exemption.left_early)
-    :cancelled(_) => (stay.arrival(), terms.late_cancellation_nights, Exemption.cancelled)
-    :no_show => (stay.arrival(), terms.no_show_nights, Exemption.no_show)
+    :cancelled(_) => (stay.booked_arrival(), terms.late_cancellation_nights, Exemption.cancelled)
+    :no_show => (stay.booked_arrival(), terms.no_show_nights, Exemption.no_show)
   }
 
   if days_between(first_unused, night.date) >= fee_nights { return reason }
@@ -117,7 +117,7 @@ pub type Ruling = due(Due) | exempt(Exemption) | not_over | no_terms | no_rate(d
 fn Basis.rate_day(self, terms: Terms, stay: Stay, night: Night) -> Date {
   claim match terms.rate_day {
     :night => result == night.date
-    :arrival => result == stay.nights[0].date
+    :arrival => result == stay.booked_arrival()
     :departure => if any sold in stay.nights { sold.booked_price is not none } {
       any at in 0..stay.nights.size {
         stay.nights[at].booked_price is not none
@@ -130,7 +130,7 @@ fn Basis.rate_day(self, terms: Terms, stay: Stay, night: Night) -> Date {
 
   match terms.rate_day {
     :night => night.date
-    :arrival => stay.arrival()
+    :arrival => stay.booked_arrival()
     :departure => dates.morning_after(
       stay.nights.last_where(it => it.booked_price is not none)?.date else night.date
     )

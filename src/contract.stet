@@ -8,8 +8,8 @@ pub type Days = Int where 0 <= it <= 366
 pub type CommissionPercent = Percent where 0 <= it <= 100
 pub type Tolerance = Money where 0 <= it <= 1_000
 
-// Which day's exchange rate converts a night's commission. `departure` is the one that was booked,
-// and `month_end` is the last day of the statement's month.
+// Which day's exchange rate converts a night's commission. `arrival` and `departure` are the ones
+// that were booked, and `month_end` is the last day of the statement's month.
 pub type RateDay = night | arrival | departure | month_end
 
 pub data Terms is Json {

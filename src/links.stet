@@ -22,14 +22,7 @@ pub spec fn shares_a_stay(links: [Link], at: Int) -> Bool {
 const max_candidates = 10
 
 // What's compared of a stay. `reference` is its key, and is empty if it has none.
-type Entry {
-  id: Text,
-  name: Name,
-  reference: Text,
-  arrival: Date,
-  departure: Date,
-  is_direct: Bool,
-}
+type Entry { id: Text, name: Name, reference: Text, arrival: Date, departure: Date, booked: Span? }
 
 fn Entry.new(id: Str, stay: Stay) -> Entry {
   Entry {
@@ -38,12 +31,18 @@ fn Entry.new(id: Str, stay: Stay) -> Entry {
     reference: reference_key(stay.reference else ""),
     arrival: stay.arrival(),
     departure: stay.departure(),
-    is_direct: stay.is_direct(),
+    booked: stay.booked_span(),
   }
 }
 
 fn Entry.overlaps(self, span: Span) -> Bool {
   @arrival < span.departure and span.arrival < @departure
+}
+
+// Whether it's the agency's, for just those dates, with the desk's nights or without.
+fn Entry.has_dates(self, span: Span) -> Bool {
+  @booked is some(booked)
+    and (booked == span or (@arrival == span.arrival and @departure == span.departure))
 }
 
 // Whether the stay might be the booking with this reference, allowing for one wrong digit.
@@ -147,9 +146,7 @@ pub fn Linker.link(edit self, line: Line) -> Link {
   // The name may be in another script, so the same dates are a reason to ask too.
   possible = nearby.filter(at => {
     entry = @entries[at]
-    has_same_dates =
-      not entry.is_direct and entry.arrival == span.arrival and entry.departure == span.departure
-    (has_same_dates or @likeness(name, at) is :partly) and entry.may_be(reference)
+    (entry.has_dates(span) or @likeness(name, at) is :partly) and entry.may_be(reference)
   })
 
   candidates = namesakes + referred + possible

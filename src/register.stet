@@ -108,12 +108,26 @@ pub fn Stay.night_on(self, date: Date) -> Night? {
   @nights.get(time.days_between(@arrival(), date))
 }
 
-// Whether the nights that the agency sold are just these, which are then the dates that it prints.
-pub fn Stay.is_booked_for(self, span: Span) -> Bool {
-  sold = @nights.filter(night => night.booked_price is not none)
-  sold.first()?.date == span.arrival
-    and sold.last().map(night => dates.morning_after(night.date)) == span.departure
+// The first night that the agency sold, or the stay's first if it sold none.
+pub fn Stay.booked_arrival(self) -> Date {
+  claim if any night in @nights { night.booked_price is not none } {
+    any at in 0..@nights.size {
+      @nights[at].booked_price is not none
+        and @nights[at].date == result
+        and every earlier in 0..at { @nights[earlier].booked_price is none }
+    }
+  }
+
+  @nights.first_where(night => night.booked_price is not none)?.date else @arrival()
 }
+
+// The dates that the agency prints, which leave out what the desk sold before and after.
+pub fn Stay.booked_span(self) -> Span? {
+  last = try @nights.last_where(night => night.booked_price is not none)
+  Span { arrival: @booked_arrival(), departure: dates.morning_after(last.date) }
+}
+
+pub fn Stay.is_booked_for(self, span: Span) -> Bool { @booked_span() == span }
 
 // Whether the guest has the room on one of the stay's nights.
 pub fn Stay.uses(self, date: Date) -> Bool {
