@@ -1,5 +1,5 @@
 import server/store
-import ./samples { booked, nights_from }
+import ./samples { booked, guesthouse, nights_from }
 
 // How a line for three nights is linked, and to which stays.
 fn linked(reference: Str, guest: Str, arrival: Str) -> Text {
@@ -51,4 +51,19 @@ test "a person is asked when the evidence is weak or points two ways" {
 test "a stranger, or a guest on other dates, isn't linked" {
   expect linked("9000", "Pierre Martin", "2027-01-10") == "unmatched"
   expect linked("9000", "Mohamed El Fassi", each("2027-01-08", "2027-01-14")) == "unmatched"
+}
+
+fn link_among(stays: [Stay], billed: Line) -> Link {
+  state = guesthouse(stays)
+  var linker = Linker(state.stays)
+  linker.link(billed)
+}
+
+test "a wrong digit doesn't give a line to a guest who has only the same first name" {
+  stays = [
+    booked("4021553", "Mohamed Alami", "1", "2027-01-10", 3),
+    booked("4021558", "Mohamed Tazi", "2", "2027-01-10", 3),
+  ]
+  expect link_among(stays, samples.line("4021553", "Mohamed Tazi", "2027-01-10", 3, 45))
+    == Link { how: :unsure, candidates: ["0", "1"] }
 }
