@@ -67,3 +67,41 @@ test "a wrong digit doesn't give a line to a guest who has only the same first n
   expect link_among(stays, samples.line("4021553", "Mohamed Tazi", "2027-01-10", 3, 45))
     == Link { how: :unsure, candidates: ["0", "1"] }
 }
+
+type Few = Int where 0 <= it <= 3
+
+// These share first names and surnames, but no two are the same person.
+const guests: List<Text> = ["Mohamed Alami", "Mohamed Tazi", "Salma Tazi", "Hans Weber"]
+
+// Booking 0 has no reference, and the others' are a digit apart.
+fn reference_of(booking: Few) -> Text {
+  if booking == 0 { "" } else { "402155{booking}" }
+}
+
+data Visit { booking: Few, guest: Few, start: Few }
+
+fn Visit.arrival(self) -> Text { "2027-01-1{@start}" }
+
+// Every visit has four nights, so they all overlap.
+fn stays_of(visits: [Visit]) -> List<Stay> {
+  List.filled_by(visits.size, at => {
+    visit = visits[at]
+    booked(reference_of(visit.booking), guests[visit.guest], "{at}", visit.arrival(), 4)
+  })
+}
+
+fn Visit.line(self) -> Line {
+  samples.line(reference_of(@booking), guests[@guest], @arrival(), 4, 60)
+}
+
+test "a line never goes to other people's stays unasked, while its own guest has one" (
+  visits: [Visit; 4],
+  billed: Visit,
+) {
+  stays = stays_of(visits)
+  link = link_among(stays, billed.line())
+  own = List.filled_by(4, at => at).filter(at => visits[at].guest == billed.guest)
+  if not own.is_empty() {
+    expect link.how is :unsure or own.any(at => link.stays.has("{at}"))
+  }
+}
