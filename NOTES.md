@@ -62,7 +62,8 @@
   nearest for all its dates. The rooms together count as one more choice.
 - A line is linked by its reference if the dates overlap, or else by its name and dates if just one
   booking fits and its reference is missing or nearly the same. Failing both, the same reference and
-  name will do. Weaker or conflicting evidence needs a link by hand, and a line with none is disputed.
+  name will do. Weaker or conflicting evidence needs a link by hand, as when the reference is one
+  guest's and the name another's. A line with no evidence is disputed.
 - A month has one statement. Uploading it again replaces the draft and its links by hand.
 - A file whose lines don't add up to the total is refused, as is one with a `currency` column that
   names another currency.

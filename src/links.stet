@@ -118,7 +118,7 @@ pub fn Linker.link(edit self, line: Line) -> Link {
   }
 
   on_dates = referred.filter(at => @entries[at].overlaps(span))
-  if on_dates.any(at => @likeness(name, at) is not :different) {
+  if on_dates.any(at => @likeness(name, at) is :same) {
     return Link { how: :by_reference, stays: @ids(on_dates) }
   }
 
