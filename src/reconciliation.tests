@@ -75,3 +75,13 @@ test "a statement in dirhams needs no rate" {
   result = state.reconcile(YearMonth { year: 2027, month: 4 }, uploaded, date("2027-05-05"))
   expect result.items.map(item => item.accepted) == [150, 150] and result.blockers().is_empty()
 }
+
+test "a family whose rooms are in different names is paid for, though its reference is mistyped" {
+  state = guesthouse([
+    booked("4021558", "Hans Weber", "1", "2027-01-10", 1),
+    booked("4021558", "Greta Weber", "2", "2027-01-10", 1),
+  ])
+  amounts = each(List.filled(1, Money(30)), List.filled(2, Money(15)))
+  lines = amounts.map(amount => line("4021553", "Hans Weber", "2027-01-10", 1, amount))
+  expect accepted(state, lines) == [15, 15]
+}
