@@ -105,3 +105,15 @@ test "a line never goes to other people's stays unasked, while its own guest has
     expect link.how is :unsure or own.any(at => link.stays.has("{at}"))
   }
 }
+
+test "a line gets all of a booking's rooms on its dates, however the booking was found" (
+  visits: [Visit; 4],
+  billed: Visit,
+) {
+  link = link_among(stays_of(visits), billed.line())
+  for at, visit in visits {
+    if visit.booking == 0 or not link.stays.has("{at}") { continue }
+    rooms = List.filled_by(4, it => it).filter(it => visits[it].booking == visit.booking)
+    expect link.stays == rooms.map(it => "{it}")
+  }
+}
