@@ -52,7 +52,8 @@
 - The agency's file can't name a room.
 - When a booking's lines are matched together, what there is to dispute counts the nights that were
   paid on earlier statements, or on this one before the first of those lines.
-- A line that's linked by hand or by name to some of a booking's rooms takes one of those.
+- A line that's linked by name gets all the booking's rooms on its dates, whoever sleeps in them. One
+  that's linked by hand to some of the rooms takes one of those.
 - If a line for one room is the booking's only one with its dates, it takes a room whose nights
   haven't been billed, and of those, one that owes exactly its amount, or else the one with the
   nearest set.

@@ -73,6 +73,11 @@ fn Linker.load(edit self, ids: [Text]) -> List<Int> {
   ids.map(id => @position_of.get(id) else panic("it was just added"))
 }
 
+fn Linker.with_reference(edit self, reference: Text) -> List<Int> {
+  if reference.is_empty() { return [] }
+  @load(@stays.all_with_key(it => it.reference, reference).keys())
+}
+
 fn Linker.during(edit self, span: Span) -> List<Int> {
   var found = List<Int>()
   for night in span.nights() {
@@ -111,12 +116,7 @@ pub fn Linker.link(edit self, line: Line) -> Link {
 
   span = line.span else return Link { how: :unmatched }
   (name, reference) = (Name(line.guest), reference_key(line.reference))
-  referred = if reference.is_empty() {
-    []
-  } else {
-    @load(@stays.all_with_key(it => it.reference, reference).keys())
-  }
-
+  referred = @with_reference(reference)
   on_dates = referred.filter(at => @entries[at].overlaps(span))
   if on_dates.any(at => @likeness(name, at) is :same) {
     return Link { how: :by_reference, stays: @ids(on_dates) }
@@ -135,7 +135,10 @@ pub fn Linker.link(edit self, line: Line) -> Link {
   }
 
   if @is_one_booking(namesakes) and @entries[namesakes[0]].may_be(reference) {
-    return Link { how: :by_name, stays: @ids(namesakes) }
+    // The booking's other rooms may be in other guests' names.
+    rooms =
+      @with_reference(@entries[namesakes[0]].reference).filter(at => @entries[at].overlaps(span))
+    return Link { how: :by_name, stays: @ids(if rooms.is_empty() { namesakes } else { rooms }) }
   }
 
   // It's the guest's booking, but the nights are wrong.

@@ -115,8 +115,8 @@ pub fn groups(lines: [Line], links: [Link]) -> Map<Int, Group> {
   found
 }
 
-// Lines are one booking's if they have a stay in common, since a link by name or by hand may have
-// only some of its rooms.
+// Lines are one booking's if they have a stay in common, since a link by hand may have only some of
+// its rooms.
 fn join_bookings(lines: [Line], links: [Link]) -> UnionFind {
   proved require links.size == lines.size
   claim joins_only_rivals(result, lines, links)
