@@ -378,6 +378,12 @@ test "seven rooms still have a line each" {
   expect verdict(bill(edit state, october, List.filled(7, LineAmount(30.01)))) == ["pay 210.07"]
 }
 
+test "in a large group, a line for what one room owes isn't taken for a cancelled room" {
+  outcomes = List.filled(5, Outcome.stayed) + [:left_early(day("10-11")), :cancelled(day("09-01"))]
+  var state = priced(booking("10-10", 2, outcomes), List.filled(6, Price(2160)))
+  expect verdict(bill(edit state, october, [30] + List.filled(5, LineAmount(60)))) == ["pay 330.00"]
+}
+
 test "a booking's only line goes to the room that has the nearest set" {
   var state = priced(booking("10-30", 4, [:stayed, :stayed]), [1080, 1440])
   expect paid(bill(edit state, october, [40.01])) == ["1: 30 20.01", "1: 31 20.00"]
@@ -399,7 +405,7 @@ test "a line that's alone with its dates goes to the room that has the nearest s
 }
 
 test "a room that stays longer is left for its own line" {
-  count = each(1, 2)
+  count = each(1, 2, 6)
   var state = booking("10-10", 2, List.filled(count + 1, Outcome.stayed))
   rebook(edit state, "0", "10-10", 4)
   short = List.filled(count, line("1", "Ann", "2026-10-10", 2, 30))
