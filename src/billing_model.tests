@@ -46,6 +46,11 @@ fn Booking.is_from_desk(self, room: Room, night: Int) -> Bool {
   room.ending is :added_a_night and night == @nights() - 1
 }
 
+// A night from the desk isn't among the dates that the agency prints.
+fn Booking.printed_nights(self, room: Room) -> Int {
+  @nights() - if room.ending is :added_a_night { 1 } else { 0 }
+}
+
 fn Booking.owed_nights(self, room: Room) -> Int {
   match room.ending {
     :stayed => @nights()
@@ -380,14 +385,41 @@ test "rooms with different dates, each with a line for just what it owes, are al
 
     room = plain[at].room()
     state.stays.put("{at}", booking.stay(at, room))
-
-    // A night from the desk isn't among the dates that the agency prints.
-    printed = booking.nights() - if room.ending is :added_a_night { 1 } else { 0 }
+    printed = booking.printed_nights(room)
     amount = bills[at].amount(booking.facts([room])[..printed])
     lines.push(line("1", "Ann", "{booking.day(0)}", printed, Money.units(amount)))
   }
 
   for order in [lines, lines.reversed()] { expect upload(edit state, month, order).disputed == 0 }
+}
+
+// One room in a group. A dear one costs double, so its nights often tie with another room's.
+data GroupRoom { ending: Ending, is_dear: Bool, has_other_dates: Bool }
+
+// The statement is March's, which has none of the nights, so no line can pass for a month's.
+test "a large group with a line for just what each room owes is paid in full" (
+  bookings: [Booking; 2],
+  group: [GroupRoom; 8],
+) {
+  var state = bookings[0].state([]), lines = List<Line>()
+  for at, it in group {
+    booking = bookings[if it.has_other_dates { 1 } else { 0 }]
+    room = PlainRoom { grade: 0, ending: it.ending }.room()
+    times = if it.is_dear { 2 } else { 1 }
+    var stay = booking.stay(at, room)
+    for night in 0..booking.nights() {
+      stay.correct_price(booking.day(night), Dirhams(1000 * times))
+    }
+
+    state.stays.put("{at}", stay)
+
+    owed = Money(15 * times * booking.owed_nights(room))
+    lines.push(line("1", "Ann", "{booking.day(0)}", booking.printed_nights(room), owed))
+  }
+
+  for order in [lines, lines.reversed()] {
+    expect upload(edit state, YearMonth { year: 2027, month: 3 }, order).disputed == 0
+  }
 }
 
 fn rooms_named(shown: Report) -> Set<Text> { Set.of(shown.items.filter_map(item => item.room)) }
