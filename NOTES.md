@@ -60,7 +60,8 @@
 - Of rooms that tie in every other way, a line takes one that was booked for just its dates.
 - Other lines that aren't matched together take the rooms in the file's order. Each takes a room
   whose nights haven't been billed, and of those, one that owes exactly its amount, or else the
-  nearest for all its dates. The rooms together count as one more choice.
+  nearest for all its dates. Of those that owe it exactly, one that was booked for just its dates
+  comes first. The rooms together count as one more choice.
 - A line is linked by its reference if the dates overlap, or else by its name and dates if just one
   booking fits and its reference is missing or nearly the same. Failing both, the same reference and
   name will do. Weaker or conflicting evidence needs a link by hand, as when the reference is one

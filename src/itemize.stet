@@ -414,16 +414,19 @@ fn Fit.is_better_than(self, whole: Fit) -> Bool {
 }
 
 // Lower is likelier. A set of the nights only breaks ties unless it's exact, because one room's
-// line easily comes near a part of something else, such as two rooms for half the nights.
-fn Fit.rank(self) -> [Int; 7] {
+// line easily comes near a part of something else, such as two rooms for half the nights. A
+// room that was booked for other dates may have a line of its own, so it's left for that.
+fn Fit.rank(self, is_booked_for_dates: Bool) -> [Int; 8] {
+  other_dates = if is_booked_for_dates { 0 } else { 1 }
   [
     @unregistered_dates,
     @repetition,
-    if @is_just_what_is_owed { 0 } else { @distance_from_all },
+    if @is_just_what_is_owed { other_dates } else { 2 },
     @distance_from_all,
     @distance_from_set,
     @exempt_nights_billed,
     @odd_nights,
+    other_dates,
   ]
 }
 
@@ -497,14 +500,15 @@ pub fn likeliest_slots(
   prove every fit in fits { fits[0].unregistered_dates <= fit.unregistered_dates }
   if is_only_line and not fits.any(fit => fit.is_better_than(fits[0])) { return whole }
 
-  likeliest = fits.find_min_by(fit => fit.rank()) else panic("there's always a reading")
-  if likeliest == 0 or not is_alone { return readings[likeliest] }
-  ranks = List.filled_by(rooms.size, at => {
-    (fit, (_, stay)) = (fits[1 + at], rooms[at])
-    (fit.rank_alone(stay.is_booked_for(span)), fit.rank())
+  is_booked = rooms.map(((_, stay)) => stay.is_booked_for(span))
+  ranks = List.filled_by(fits.size, at => {
+    fits[at].rank(if at == 0 { is_booked.all(it => it) } else { is_booked[at - 1] })
   })
 
-  readings[1 + (ranks.find_min_by(rank => rank) else panic("there are several rooms"))]
+  likeliest = ranks.find_min_by(rank => rank) else panic("there's always a reading")
+  if likeliest == 0 or not is_alone { return readings[likeliest] }
+  alone = List.filled_by(rooms.size, at => (fits[1 + at].rank_alone(is_booked[at]), ranks[1 + at]))
+  readings[1 + (alone.find_min_by(rank => rank) else panic("there are several rooms"))]
 }
 
 // With no slots, the line is a single entry.
