@@ -255,6 +255,18 @@ test "what changed at the desk is disputed, night by night" {
   })
 }
 
+test "correcting an upgrade's price doesn't put commission on the upgrade" {
+  with_server(() => {
+    (_, desk) = open_guesthouse()
+    stay = book(desk, "1001", "Ann Lee", "1", "2027-01-10", "2027-01-12")
+    _ = desk.post("{stay}/move", `{"from":"2027-01-10","room":"suite","price":1500}`)
+    _ = desk.post("{stay}/outcome", `{"status":"left_early","on":"2027-01-11"}`)
+    expect desk.patch(stay, `{"prices":{"2027-01-10":1600,"2027-01-11":1600}}`).status() == 200
+    _ = upload(desk, "2027-01", "30", ["1001,Ann Lee,2027-01-10,2027-01-12,30"])
+    expect disputes(desk.get("/statements/2027-01")) == ["1 2027-01-11 15.00 left_early"]
+  })
+}
+
 test "the receptionist settles a doubtful link by hand" {
   with_server(() => {
     (_, desk) = open_guesthouse()
