@@ -204,9 +204,18 @@ pub fn Stay.extend(edit self, departure: Date, channel: Channel, room: RoomName?
 // Mends a price that was entered wrongly, unlike a change of room, which keeps the booked price.
 pub fn Stay.correct_price(edit self, date: Date, price: Price) {
   claim every night in @nights {
-    if succeeds and night.date == date {
-      night.price == price and (night.booked_price else price) == price
-    }
+    if succeeds and night.date == date { night.price == price }
+  }
+
+  // A booked price that differs from the guest's is never lost. One that's the same stays so.
+  claim every at, was in old @nights {
+    at < @nights.size
+      and @nights[at].booked_price
+        == if was.booked_price == some(was.price) {
+          some(@nights[at].price)
+        } else {
+          was.booked_price
+        }
   }
 
   // No other night changes, and a night from the desk doesn't become the agency's.
