@@ -44,7 +44,7 @@ Bodies are JSON, and a `?` marks a field that may be left out. All routes but `/
 | `GET`, `POST /rates/:currency`, `DELETE /rates/:currency/:day` | `rates` maps days to the dirhams in one unit |
 | `POST /stays` | Add a stay in one room: `guest`, `channel` (`agency` or `direct`), `reference?`, `room`, `arrival`, `departure`, `price` a night in dirhams, `prices?` for dates that differ, `outcome?` |
 | `GET /stays`, `GET`, `DELETE /stays/:id` | The list takes `night`, `limit`, and a page's `next` as `from` |
-| `PATCH /stays/:id` | Correct `guest?`, `reference?` or `prices?` |
+| `PATCH /stays/:id` | Correct `guest?`, `reference?`, `prices?` or `booked_prices?`. A night's booked price follows its price, unless they differ, as after a change of room |
 | `POST /stays/:id/outcome` | `status` is `stayed`, `no_show`, or `left_early` or `cancelled` with the date `on`. `fee_waived?` says that the guest wasn't charged |
 | `POST /stays/:id/move` | Change to `room`, `from` a night on, at a new `price?` |
 | `POST /stays/:id/extend` | Add nights up to `departure`, at `price`, in `room?`. `channel?` is `direct` unless you say so |

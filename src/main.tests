@@ -151,6 +151,10 @@ test "a change of room keeps the booked price, and a night added at the desk has
     expect stay.json_at("nights.1")
       == `{"date":"2027-01-11","room":"2","price":1400.00,"booked_price":1000.00}`
     expect stay.json_at("nights.2") == `{"date":"2027-01-12","room":"2","price":700.00}`
+
+    expect owner.patch(ann, `{"booked_prices":{"2027-01-11":900}}`).json_at("nights.1")
+      == `{"date":"2027-01-11","room":"2","price":1400.00,"booked_price":900.00}`
+    expect owner.patch(ann, `{"booked_prices":{"2027-01-12":900}}`).status() == 400
   })
 }
 
@@ -463,6 +467,7 @@ fn set_up_staff(name: Str) -> Customer {
     `{"from":"2027-02-02","room":"suite"}`.replace("suite", "{name} suite"),
   )
   _ = desk.patch(stay, `{"prices":{"2027-02-01":900,"2027-02-02":950}}`)
+  _ = desk.patch(stay, `{"booked_prices":{"2027-02-01":800,"2027-02-02":850}}`)
   _ = desk.post("{stay}/outcome", `{"status":"cancelled","on":"2027-01-20"}`)
   _ = desk.post("{stay}/outcome", `{"status":"no_show","fee_waived":true}`)
   _ = desk.post("{stay}/outcome", `{"status":"left_early","on":"2027-02-02"}`)

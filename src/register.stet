@@ -201,7 +201,8 @@ pub fn Stay.extend(edit self, departure: Date, channel: Channel, room: RoomName?
   @nights = @nights + Sale { channel, room: key, span, price }.nights()
 }
 
-// Mends a price that was entered wrongly, unlike a change of room, which keeps the booked price.
+// Mends a price that was entered wrongly. That's the booked price too, unless a change of room has
+// made them differ.
 pub fn Stay.correct_price(edit self, date: Date, price: Price) {
   claim every night in @nights {
     if succeeds and night.date == date { night.price == price }
@@ -229,8 +230,36 @@ pub fn Stay.correct_price(edit self, date: Date, price: Price) {
 
   error.check(@night_on(date) is not none, "that isn't one of the stay's nights", code: "bad_dates")
   @nights = @nights.map(night => {
+    if night.date != date {
+      night
+    } else if night.booked_price == some(night.price) {
+      Night { ..night, price, booked_price: price }
+    } else {
+      Night { ..night, price }
+    }
+  })
+}
+
+// Mends what the agency sold a night for, and leaves what the guest is charged.
+pub fn Stay.correct_booked_price(edit self, date: Date, price: Price) {
+  claim @nights.size == old @nights.size and every at, night in @nights {
+    was = (old @nights)[at]
+    night
+      == if succeeds and was.date == date and was.booked_price is not none {
+        Night { ..was, booked_price: price }
+      } else {
+        was
+      }
+  }
+
+  error.check(
+    @night_on(date)?.booked_price is not none,
+    "that isn't a night that the agency sold",
+    code: "bad_dates",
+  )
+  @nights = @nights.map(night => {
     if night.date == date {
-      Night { ..night, price, booked_price: night.booked_price.map(_ => price) }
+      Night { ..night, booked_price: night.booked_price.map(_ => price) }
     } else {
       night
     }

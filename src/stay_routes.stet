@@ -148,6 +148,7 @@ data Correction is Json {
   guest: GuestName?,
   reference: Reference??,
   prices: Map<Date, Price> = Map(),
+  booked_prices: Map<Date, Price> = Map(),
 }
 
 fn correct_stay(caller: SignedIn<Text>, request: Request, id: Str, sent: Correction) -> Response {
@@ -155,6 +156,7 @@ fn correct_stay(caller: SignedIn<Text>, request: Request, id: Str, sent: Correct
     if sent.guest is some(guest) { stay.guest = guest }
     if sent.reference is some(reference) { stay.reference = reference }
     for date, price in sent.prices { stay.correct_price(date, price) }
+    for date, price in sent.booked_prices { stay.correct_booked_price(date, price) }
   }))
 }
 
