@@ -151,13 +151,19 @@ data Correction is Json {
   booked_prices: Map<Date, Price> = Map(),
 }
 
+fn Correction.apply(self, edit stay: Stay) {
+  claim if (old stay).has_no_gap() { stay.has_no_gap() }
+
+  if @guest is some(guest) { stay.guest = guest }
+  if @reference is some(reference) { stay.reference = reference }
+  for date, price in @prices { stay.correct_price(date, price) }
+  for date, price in @booked_prices { stay.correct_booked_price(date, price) }
+}
+
 fn correct_stay(caller: SignedIn<Text>, request: Request, id: Str, sent: Correction) -> Response {
-  database.write(request, caller, (state, _) => edit_stay(edit state, id, stay => {
-    if sent.guest is some(guest) { stay.guest = guest }
-    if sent.reference is some(reference) { stay.reference = reference }
-    for date, price in sent.prices { stay.correct_price(date, price) }
-    for date, price in sent.booked_prices { stay.correct_booked_price(date, price) }
-  }))
+  database.write(request, caller, (state, _) => {
+    edit_stay(edit state, id, stay => sent.apply(edit stay))
+  })
 }
 
 fn set_outcome(caller: SignedIn<Text>, request: Request, id: Str, sent: OutcomeForm) -> Response {
