@@ -1,10 +1,36 @@
 # Notes
 
 ## Open questions
+A night's commission below is 15.00.
+
+- **Is a guest's night the same room night when it's entered again in another room?** A paid night
+  can't be moved. But the desk can end the stay and enter a second one in another room, and if the
+  agency then bills that night again, it's paid again. We could refuse to cancel or shorten a paid
+  night, but then a no-show that's noticed late couldn't be recorded.
+- **Should "what's still unpaid" be a fifth set?** A stay has two nights that were paid, and two
+  that a statement of some other month bills for 30.00, as after a dispute. That's spread over all
+  four, so 15.00 is withheld, and the last two count as paid. Linking by hand doesn't help.
+- **Should a tie between sets go to what's owed?** A guest books 30 October to 3 November, and
+  leaves on the 1st. November's statement bills the two nights that were slept. That ties with
+  November's own two, so all 30.00 is disputed. Linking by hand doesn't help.
+- **Should a credit free the nights that it refunds?** The agency bills 45.00, credits it, and bills
+  the right 30.00. The credit is taken whole and the new line is disputed as already charged, so we
+  pay -15.00 in all, and owe 30.00.
 - **Should lines with different dates be matched together too?** The rule is for lines with the same
-  dates, and a room that stays longer has those dates as well. So if its price is nearer, it may take
-  a shorter stay's line, and part of its own line is then disputed as already charged. That can't
-  happen when each room's line is exactly what it owes. Linking the lines by hand puts it right.
+  dates, and a room that stays longer has those dates as well. So if its price is nearer, it may
+  take a shorter stay's line, and part of its own line is then disputed as already charged. That
+  can't happen when each room's line is exactly what it owes. Linking the lines by hand puts it
+  right.
+- **Should more than six rooms be matched together?** Across a month's end, a line for all that one
+  room owes may be taken for another room's month, and commission is then withheld though every line
+  is exact. Linking the lines by hand puts it right.
+- **Should a line's name choose its room?** Ann's room was cancelled in time and Bo's wasn't, and
+  each has a line of 30.00. The amount to pay is right, but if Ann's line is first, the letter
+  disputes Bo's.
+- **Should a person be asked about a guest's other room that has no reference?** Today the lines go
+  to the room that has the reference, and the other's commission is disputed with no warning.
+- **Should two guests be able to swap rooms in one step?** Today one has to be moved to a spare room
+  name first.
 
 ## Rules that must always hold
 1. No room night is charged commission twice, even when a stay spans two statements.
@@ -36,7 +62,7 @@
 - Prices are entered without whatever carries no commission, such as the tourist tax.
 - Each night takes the terms in force on its own date. Its commission is rounded once, halves up.
 - A night that's billed below its commission is paid as billed, and a later top-up is disputed.
-- A night that isn't over yet (in UTC) is disputed. It's paid if a later statement bills it again.
+- A night that isn't over yet (in UTC) is disputed. A later statement may bill it again.
 - Statements may be accepted in any order, and the first to be accepted pays for a shared night.
 - A draft follows the register, terms and rates as they change. An accepted report doesn't, and
   can't be reopened.
@@ -52,8 +78,8 @@
 - The agency's file can't name a room.
 - When a booking's lines are matched together, what there is to dispute counts the nights that were
   paid on earlier statements, or on this one before the first of those lines.
-- A line that's linked by name gets all the booking's rooms on its dates, whoever sleeps in them. One
-  that's linked by hand to some of the rooms takes one of those.
+- A line that's linked by name gets all the booking's rooms on its dates, whoever sleeps in them.
+  One that's linked by hand to some of the rooms takes one of those.
 - If a line for one room is the booking's only one with its dates, it takes a room whose nights
   haven't been billed, and of those, one that owes exactly its amount, or else the one with the
   nearest set.

@@ -57,9 +57,10 @@ Bodies are JSON, and a `?` marks a field that may be left out. All routes but `/
 **The terms** are `commission_percent`, `free_cancellation_days` (the notice that makes a
 cancellation free), and how many unused nights carry a fee, and so commission:
 `late_cancellation_nights`, `no_show_nights` and `early_departure_nights?` (0). `rate_day?` says
-which day's rate applies: `night` (the default), `arrival`, `departure` or `month_end`. An earlier
-rate stands in for up to `max_rate_age_days?` (7). A night may be billed `tolerance?` (0) over its
-commission with no dispute, so set that to 0.01 if the agency rounds whole bookings.
+which day's rate applies: `night` (the default), the booking's `arrival` or `departure`, or
+`month_end`. An earlier rate stands in for up to `max_rate_age_days?` (7). A night may be billed
+`tolerance?` (0) over its commission with no dispute, so set that to 0.01 if the agency rounds whole
+bookings.
 
 **The file** is UTF-8, with commas or semicolons, and has the columns `reference`, `guest`,
 `check_in`, `check_out` and `commission`. Dates are written 2026-12-10, and a negative amount is a
@@ -86,6 +87,8 @@ amount, counting an exempt night as if it carried commission:
 
 A tie goes to the earlier, and an empty set is never chosen. The set's nights share the amount by
 their prices. Any other night shows 0.00 in `items`, and isn't billed, disputed or marked as paid.
+No set leaves out the nights that were paid before, so a line for just the unpaid ones is partly
+disputed unless they're also one of these sets.
 
 This also goes for a booking of several rooms on one line, unless one room alone fits the amount
 better. A line for one room is read by the same rule, among that room's nights.
@@ -111,6 +114,7 @@ line of 0.00 takes no room.
 
 The lines are matched one at a time, in the file's order, if the booking has more than six rooms, or
 more lines than rooms, or a line that's nearer to all the rooms for all their dates than to any one.
+Across a month's end, even an exact line may then get the wrong room.
 
 **This is a guess too. It can be wrong when the agency's prices are far from ours, or when a line is
 for some of the rooms but not all.** Say three rooms owe 30.00 each. Lines of 60.00 and 30.00 are
@@ -125,7 +129,8 @@ its tables.
 
 Proved:
 - **No room night is paid for twice,** on one accepted statement or on two. An acceptance marks each
-  night that it pays for as charged, and no other.
+  night that it pays for as charged, and no other. A room night is a room's name and a date, so a
+  guest's night that's entered again under another room counts as a new one.
 - **An exempt night is never paid for.** Whatever is paid, apart from a credit, is for a night
   that's over, that's in the register under one of the line's stays and dates, and that carries
   commission under the terms in force on its date. Whatever isn't paid is listed as a dispute.

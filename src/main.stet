@@ -11,6 +11,8 @@
 //   billing_model.tests.
 // - A booking's lines are read as the wrong rooms', so commission that's due is withheld. See the
 //   claims on `Group.match_rooms`. billing_model.tests checks it against every way.
+// - A line goes to another guest's stay, or to only part of its booking, or the desk's nights
+//   change how a booking is judged. links.tests and desk.tests draw cases of those.
 // - The amount to pay and the disputes don't add up to the total. See the claim on `State.report`.
 // - A receptionist changes the contract or accepts a statement, or an accepted one changes.
 //   `State.rules` refuses those, and proves that no route tries.
