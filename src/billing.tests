@@ -307,9 +307,9 @@ test "a line for two rooms of three is paid once the lines are linked by hand" {
   ])) == ["pay 90.00"]
 }
 
-fn bill_lines(edit state: State, lines: [Line]) -> Report {
-  state.statements.put(october, statement_of(lines))
-  state.report(october, day("12-05"))
+fn bill_lines(edit state: State, lines: [Line], month: YearMonth = october) -> Report {
+  state.statements.put(month, statement_of(lines))
+  state.report(month, day("12-05"))
 }
 
 // Puts a stay for other dates in that room, under the same reference.
@@ -418,4 +418,55 @@ test "an only line for just what one room owes isn't taken for an overcharge on 
   moved.change_room(day("10-30"), "1", 720)
   state.stays.put("1", moved)
   expect verdict(bill(edit state, october, [60])) == ["pay 60.00"]
+}
+
+fn end_stay(edit state: State, id: Str, outcome: Outcome) {
+  expect state.stays.update(id, stay => { stay.outcome = outcome })
+}
+
+test "a paid night isn't paid again when the desk enters it in another room" {
+  var state = booking("10-30", 4, [:stayed])
+  first = bill(edit state, october, [30])
+  expect verdict(first) == ["pay 30.00"]
+  accept(edit state, first)
+  end_stay(edit state, "0", :left_early(day("10-31")))
+  rebook(edit state, "1", "10-31", 3)
+
+  plain = line("1", "Ann", "2026-10-31", 3, 45)
+  shown = bill_lines(edit state, [each(plain, Line { ..plain, chosen_stays: ["1"] })], november)
+  expect verdict(shown) == ["pay 30.00", "31 15.00 already_charged"]
+  expect shown.disputes[0].explanation.ends_with("on the statement for 2026-10.")
+}
+
+test "a booking's two rooms are paid for on two statements, and not on a third" {
+  var state = booking("10-10", 2, [:stayed, :stayed])
+  for month in [october, november] {
+    shown = bill(edit state, month, [30])
+    expect verdict(shown) == ["pay 30.00"]
+    accept(edit state, shown)
+  }
+
+  expect verdict(bill(edit state, YearMonth { year: 2026, month: 12 }, [30]))
+    == ["pay 0.00", "10 15.00 already_charged", "11 15.00 already_charged"]
+}
+
+test "of two rooms, just one is still owed when the other was paid before it was entered again" {
+  var state = booking("10-10", 1, [:stayed, :stayed])
+  first = bill(edit state, october, [15])
+  accept(edit state, first)
+  end_stay(edit state, "0", :cancelled(day("09-01")))
+  rebook(edit state, "2", "10-10", 1)
+  amounts: List<LineAmount> = each([30], [15, 15])
+  expect verdict(bill(edit state, november, amounts)) == ["pay 15.00", "10 15.00 already_charged"]
+}
+
+test "lines that are matched together leave a room whose nights were paid under another" {
+  var state = priced(booking("10-30", 4, List.filled(3, Outcome.stayed)), [1080, 2160, 2160])
+  first = bill(edit state, october, [150])
+  accept(edit state, first)
+  end_stay(edit state, "0", :cancelled(day("09-01")))
+  rebook(edit state, "00", "10-30", 4)
+
+  // 60.00 is November's nights in a dear room, and all four in the cheap one.
+  expect verdict(bill(edit state, november, [60, 60])) == ["pay 120.00"]
 }
