@@ -3,10 +3,6 @@
 ## Open questions
 A night's commission below is 15.00.
 
-- **Is a guest's night the same room night when it's entered again in another room?** A paid night
-  can't be moved. But the desk can end the stay and enter a second one in another room, and if the
-  agency then bills that night again, it's paid again. We could refuse to cancel or shorten a paid
-  night, but then a no-show that's noticed late couldn't be recorded.
 - **Should "what's still unpaid" be a fifth set?** A stay has two nights that were paid, and two
   that a statement of some other month bills for 30.00, as after a dispute. That's spread over all
   four, so 15.00 is withheld, and the last two count as paid. Linking by hand doesn't help.
@@ -45,10 +41,15 @@ A night's commission below is 15.00.
    its dates or just its month's, is paid in full, unless an earlier set in README.md's list ties.
    That goes for a booking's only line, and for lines that each bill a different room, in any order,
    wherever README.md's rule for matching them applies.
+8. We never pay for a night when its booking has already been paid for as many rooms as carry
+   commission on that date. Rules 4 and 7 yield to this.
 
 ## Other rules
 - A room that's let again after a late cancellation is one room night. If the agency bills both the
   fee and the new guest for that room and date, the first is paid and the second is disputed.
+- A paid night counts for the booking whose reference its stay has now. Two of a booking's stays in
+  one room on one date are one room. A dispute under rule 8 names the statement that paid for the
+  stay that has since ended.
 - Nights that are sold at the desk are always exempt. A booking's arrival and departure leave them
   out, for its rate, its notice and its fee.
 - A credit is always taken whole.
@@ -77,7 +78,8 @@ A night's commission below is 15.00.
   a no-show.
 - The agency's file can't name a room.
 - When a booking's lines are matched together, what there is to dispute counts the nights that were
-  paid on earlier statements, or on this one before the first of those lines.
+  paid on earlier statements, or on this one before the first of those lines. A line that isn't
+  matched with others chooses its room without regard to rule 8.
 - A line that's linked by name gets all the booking's rooms on its dates, whoever sleeps in them.
   One that's linked by hand to some of the rooms takes one of those.
 - If a line for one room is the booking's only one with its dates, it takes a room whose nights

@@ -70,6 +70,11 @@ credit. It may have 2,000 lines that bill 10,000 nights, which usually take unde
 withheld, that money is deducted a second time. The service doesn't notice, and you have to add it
 back to your payment.
 
+**A booking is paid for no more rooms on a date than now carry commission on it,** counting what was
+paid for stays that have since ended or been cancelled. So a guest's night that's entered again in
+another room is disputed as `already_charged`. But a stay with no reference is its own booking, and
+its night would be paid again. Give the old stay and the new one the same reference.
+
 **The report** has `to_pay`, `disputed`, and `disputes` with each one's night and reason. `lines`
 shows how each line was linked, and `items` has each night's workings. `blockers` lists what has to
 be supplied before it can be accepted: a link for a doubtful line, terms, or a rate.
@@ -129,8 +134,7 @@ its tables.
 
 Proved:
 - **No room night is paid for twice,** on one accepted statement or on two. An acceptance marks each
-  night that it pays for as charged, and no other. A room night is a room's name and a date, so a
-  guest's night that's entered again under another room counts as a new one.
+  night that it pays for as charged, and no other. A room night is a room's name and a date.
 - **An exempt night is never paid for.** Whatever is paid, apart from a credit, is for a night
   that's over, that's in the register under one of the line's stays and dates, and that carries
   commission under the terms in force on its date. Whatever isn't paid is listed as a dispute.

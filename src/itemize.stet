@@ -2,9 +2,10 @@
 import time { Date, YearMonth }
 import ./commission { Basis }
 import ./dates { Span }
+import ./ledger { Ledger }
 import ./money { Money }
 import ./register { Stay, Stays }
-import ./settlement { Charges, Entry, StayNight, Subject }
+import ./settlement { Entry, StayNight, Subject }
 import ./shares { Clue, NightSet }
 import ./statement { Line, LineAmount }
 
@@ -295,11 +296,9 @@ pub proof fn owed_set_explains(
   }
 }
 
-pub spec fn is_unpaid(reading: [Slot], within: YearMonth?, charges: Charges) -> Bool {
+pub spec fn is_unpaid(reading: [Slot], within: YearMonth?, ledger: Ledger) -> Bool {
   every slot in reading {
-    if is_owed(slot.subject, within) and slot.subject is :night(night) {
-      charges.row((night.room, night.date)) is none
-    }
+    if is_owed(slot.subject, within) and slot.subject is :night(night) { ledger.is_clear(night) }
   }
 }
 

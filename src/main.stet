@@ -4,6 +4,8 @@
 // - A room night is charged twice. The claims on `settlement.settle` and `State.accept`, and
 //   `state.no_two_statements_pay_for_a_night`, rule that out. `State.rules` keeps each charge, and
 //   its night's room, as they were.
+// - A guest's night is paid again under another room. See ledger.stet, `settlement.keeps_to_quotas`
+//   and rebooking.tests.
 // - An exempt night is paid for, a night is overpaid, or commission that's due is withheld. See
 //   `Reconciliation.is_sound`, and the claims in commission.stet and contract.stet.
 // - A line that bills exactly what's owed isn't paid in full, because it's spread over nights that

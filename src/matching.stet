@@ -7,10 +7,11 @@ import time { YearMonth }
 import ./commission { Basis }
 import ./dates { Span }
 import ./itemize { Room, Slot }
+import ./ledger { Ledger, Paid }
 import ./links { Link, shares_a_stay }
 import ./money { Money }
 import ./register { Stays }
-import ./settlement { Charges, RoomNight }
+import ./settlement { RoomNight }
 import ./shares
 import ./statement { Line }
 
@@ -191,20 +192,20 @@ spec fn Pairing.is_flawless(self) -> Bool {
 }
 
 // The room has all the line's dates, and the line is for exactly what it owes and hasn't paid.
-pub spec fn is_exact(line: Line, reading: [Slot], month: YearMonth, charges: Charges) -> Bool {
+pub spec fn is_exact(line: Line, reading: [Slot], month: YearMonth, ledger: Ledger) -> Bool {
   opaque
   (every slot in reading { slot.subject is :night(_) }) and any within: YearMonth? {
     itemize.bills_what_is_owed(reading, line.commission, month, within)
-      and itemize.is_unpaid(reading, within, charges)
+      and itemize.is_unpaid(reading, within, ledger)
   }
 }
 
 // Read this way, the line at that position asks for nothing that's to be disputed.
-pub spec fn is_payable(at: Int, line: Line, reading: [Slot], charges: Charges) -> Bool {
+pub spec fn is_payable(at: Int, line: Line, reading: [Slot], ledger: Ledger) -> Bool {
   opaque
   0 <= at < statement.max_lines
     and itemize.entries(at + 1, line, reading) returns _
-    and every entry in itemize.entries(at + 1, line, reading) { entry.is_payable(charges) }
+    and every entry in itemize.entries(at + 1, line, reading) { entry.is_payable(ledger) }
 }
 
 pub spec fn has_room_night(reading: [Slot], night: RoomNight) -> Bool {
@@ -251,7 +252,7 @@ pub spec fn Group.bills_exactly(
   billed: [Room],
   basis: Basis,
   stays: Stays,
-  charges: Charges,
+  ledger: Ledger,
 ) -> Bool {
   opaque
   billed.size == @bills.size
@@ -260,7 +261,7 @@ pub spec fn Group.bills_exactly(
       @bills[i].stays.size <= 6
         and @bills[i].stays.has(id)
         and stays.row(id) == some(stay)
-        and is_exact(@bills[i].line, itemize.slots(basis, @span, [billed[i]]), basis.month, charges)
+        and is_exact(@bills[i].line, itemize.slots(basis, @span, [billed[i]]), basis.month, ledger)
         and every j in 0..i {
           billed[j].0 != id
             and share_no_room_night(
@@ -276,13 +277,13 @@ pub spec fn Group.has_room_night(self, billed: [Room], night: RoomNight) -> Bool
 }
 
 // Returns each line's position, and its room's nights, or nothing if the rule doesn't cover the
-// group. `paid` has the room nights that the statement pays for before its first line.
+// group. `paid` has what the statement pays for before its first line.
 pub fn Group.match_rooms(
   self,
   basis: Basis,
   stays: Stays,
-  charges: Charges,
-  paid: Set<RoomNight>,
+  ledger: Ledger,
+  paid: Paid,
 ) -> List<(Int, List<Slot>)> {
   claim result.size == 0 or result.size == @bills.size >= 2
 
@@ -304,10 +305,10 @@ pub fn Group.match_rooms(
 
   // Lines for exactly what different rooms owe are matched so that nothing is disputed.
   claim every billed: List<Room> {
-    if @bills_exactly(billed, basis, stays, charges)
-        and every night in paid { not @has_room_night(billed, night) } {
+    if @bills_exactly(billed, basis, stays, ledger)
+        and every night in paid.nights { not @has_room_night(billed, night) } {
       result.size == @bills.size
-        and every i, (at, reading) in result { is_payable(at, @bills[i].line, reading, charges) }
+        and every i, (at, reading) in result { is_payable(at, @bills[i].line, reading, ledger) }
     }
   }
 
@@ -321,12 +322,12 @@ pub fn Group.match_rooms(
   prove every at in 0..rooms.size { is_for_stay(readings[at], rooms[at].0) }
 
   prove every billed: List<Room> {
-    if @bills_exactly(billed, basis, stays, charges)
-        and every night in paid { not @has_room_night(billed, night) } {
-      has_exact_rooms(@bills, positions(billed, rooms), rooms, readings, basis.month, charges, paid)
+    if @bills_exactly(billed, basis, stays, ledger)
+        and every night in paid.nights { not @has_room_night(billed, night) } {
+      has_exact_rooms(@bills, positions(billed, rooms), rooms, readings, basis.month, ledger, paid)
     }
   } by {
-    @finds_rooms(billed, rooms, readings, basis, stays, charges, paid)
+    @finds_rooms(billed, rooms, readings, basis, stays, ledger, paid)
   }
 
   shared = shared_nights(readings)
@@ -334,19 +335,19 @@ pub fn Group.match_rooms(
   for line, bill in @bills {
     invariant choices.size == line
     invariant every i in 0..line {
-      are_choices(choices[i], @bills[i], rooms, readings, basis.month, charges, paid)
+      are_choices(choices[i], @bills[i], rooms, readings, basis.month, ledger, paid)
     }
 
     var pairings = List<Pairing>()
     for room, (id, _) in rooms {
       if bill.stays.has(id) {
-        pairings.push(Pairing(bill, room, readings[room], shared, basis.month, charges, paid))
+        pairings.push(Pairing(bill, room, readings[room], shared, basis.month, ledger, paid))
       }
     }
 
-    prove are_choices(pairings, bill, rooms, readings, basis.month, charges, paid)
+    prove are_choices(pairings, bill, rooms, readings, basis.month, ledger, paid)
     prove every taken: List<Int> {
-      if has_exact_rooms(@bills, taken, rooms, readings, basis.month, charges, paid) {
+      if has_exact_rooms(@bills, taken, rooms, readings, basis.month, ledger, paid) {
         any pairing in pairings { pairing.is_flawless() }
       }
     }
@@ -358,11 +359,11 @@ pub fn Group.match_rooms(
 
   has_other_dates = rooms.map(((_, stay)) => not stay.is_booked_for(@span))
   prove every exact: List<Int> {
-    if has_exact_rooms(@bills, exact, rooms, readings, basis.month, charges, paid) {
+    if has_exact_rooms(@bills, exact, rooms, readings, basis.month, ledger, paid) {
       any way: Way { is_flawless(choices, way) }
     }
   } by {
-    exact_rooms_make_a_way(@bills, exact, choices, rooms, readings, basis.month, charges, paid)
+    exact_rooms_make_a_way(@bills, exact, choices, rooms, readings, basis.month, ledger, paid)
   }
 
   best = best_way(choices, has_other_dates) else return []
@@ -382,7 +383,7 @@ pub fn Group.match_rooms(
   }
 
   prove if disputes_nothing(choices, best) {
-    every i, bill in @bills { is_payable(bill.at, bill.line, readings[taken[i]], charges) }
+    every i, bill in @bills { is_payable(bill.at, bill.line, readings[taken[i]], ledger) }
   }
 
   List.filled_by(@bills.size, line => (@bills[line].at, readings[taken[line]]))
@@ -407,28 +408,28 @@ fn Pairing.new(
   reading: [Slot],
   shared: Set<RoomNight>,
   month: YearMonth,
-  charges: Charges,
-  paid: Set<RoomNight>,
+  ledger: Ledger,
+  paid: Paid,
 ) -> Pairing {
   proved require every slot in reading { slot.is_measured(month) }
-  claim result.room == room and result.describes(bill, reading, month, charges, paid)
+  claim result.room == room and result.describes(bill, reading, month, ledger, paid)
 
   var disputed = Money(bill.line.commission), shared_payments = Map<RoomNight, Money>()
   entries = itemize.entries(bill.at + 1, bill.line, reading)
-  spec is_right = is_exact(bill.line, reading, month, charges)
-    and every night in paid { not has_room_night(reading, night) }
+  spec is_right = is_exact(bill.line, reading, month, ledger)
+    and every night in paid.nights { not has_room_night(reading, night) }
   prove every entry in entries {
     if entry.subject is :night(night) { has_room_night(reading, (night.room, night.date)) }
   }
 
   prove if is_right {
-    every entry in entries { entry.is_payable(charges) }
+    every entry in entries { entry.is_payable(ledger) }
   }
 
   for at, entry in entries {
     invariant disputed >= bill.line.commission - entries[..at].sum(it => it.billed)
     invariant disputed > bill.line.commission - entries[..at].sum(it => it.billed)
-      or every i in 0..at { entries[i].is_payable(charges) }
+      or every i in 0..at { entries[i].is_payable(ledger) }
     invariant if is_right {
       disputed == bill.line.commission - entries[..at].sum(it => it.billed)
     }
@@ -437,7 +438,7 @@ fn Pairing.new(
       amount >= 0 and has_room_night(reading, night)
     }
 
-    item = settlement.settle_one(entry, month, charges, paid)
+    item = settlement.settle_one(entry, month, ledger, paid)
     disputed -= item.accepted
     if item.pays_for() is some(night) and shared.has(night) {
       shared_payments[night] = item.accepted

@@ -6,11 +6,12 @@ import ./commission { Basis }
 import ./contract
 import ./dates { Span }
 import ./itemize { Room, Slot }
+import ./ledger { Ledger, Paid }
 import ./links { Link, Linker }
 import ./matching { Group }
 import ./money { Money }
 import ./register { Stays }
-import ./settlement { Charges, Entry, Item, RoomNight, StayNight, Subject }
+import ./settlement { Entry, Item, RoomNight, StayNight, Subject }
 import ./statement { Line, Statement }
 
 // It has a link for each of the statement's lines, and at least one item.
@@ -70,11 +71,12 @@ pub spec fn Reconciliation.is_sound(
   uploaded: Statement,
   basis: Basis,
   stays: Stays,
-  charges: Charges,
+  ledger: Ledger,
 ) -> Bool {
   @links.size == uploaded.lines.size
-    and settlement.pays_each_night_once(@items, charges)
-    and settlement.withholds_nothing_due(@items, charges)
+    and settlement.pays_each_night_once(@items, ledger.charges)
+    and settlement.keeps_to_quotas(@items, ledger)
+    and settlement.withholds_nothing_due(@items, ledger)
     and every item in @items {
       is_of_its_line(item.entry, uploaded.lines, @links, basis, stays)
         and item.pays_only_what_is_due()
@@ -88,7 +90,7 @@ pub spec fn is_exact(
   link: Link,
   basis: Basis,
   stays: Stays,
-  charges: Charges,
+  ledger: Ledger,
   within: YearMonth?,
 ) -> Bool {
   opaque
@@ -102,7 +104,7 @@ pub spec fn is_exact(
     and itemize.is_unpaid(
       itemize.slots(basis, span, itemize.rooms_of(stays, link.stays)),
       within,
-      charges,
+      ledger,
     )
 }
 
@@ -119,11 +121,11 @@ spec fn is_only_and_exact(
   found: [Link],
   basis: Basis,
   stays: Stays,
-  charges: Charges,
+  ledger: Ledger,
 ) -> Bool {
-  0 <= at < min(lines.size, found.size) and is_apart(found, at) and any within: YearMonth? {
-    is_exact(lines[at], found[at], basis, stays, charges, within)
-  }
+  0 <= at < min(lines.size, found.size)
+    and is_apart(found, at)
+    and any within: YearMonth? { is_exact(lines[at], found[at], basis, stays, ledger, within) }
 }
 
 // That room and date are among the line's dates and stays.
@@ -142,11 +144,11 @@ spec fn is_exact_group(
   found: [Link],
   basis: Basis,
   stays: Stays,
-  charges: Charges,
+  ledger: Ledger,
 ) -> Bool {
   opaque
   0 <= first < min(lines.size, found.size) and any billed: List<Room> {
-    group.bills_exactly(billed, basis, stays, charges) and every at in 0..first {
+    group.bills_exactly(billed, basis, stays, ledger) and every at in 0..first {
       every night: RoomNight {
         not (group.has_room_night(billed, night) and may_bill(lines[at], found[at], stays, night))
       }
@@ -158,10 +160,10 @@ pub fn reconcile(
   uploaded: Statement,
   basis: Basis,
   stays: Stays,
-  charges: Charges,
+  ledger: Ledger,
 ) -> Reconciliation {
   claim result.items.sum(item => item.entry.billed) == uploaded.total
-  claim result.is_sound(uploaded, basis, stays, charges)
+  claim result.is_sound(uploaded, basis, stays, ledger)
 
   // Each line's items add up to its own amount.
   claim every at, line in uploaded.lines {
@@ -171,7 +173,7 @@ pub fn reconcile(
 
   // A booking's only line is paid in full if it's for exactly what's owed.
   claim every at, item in result.items {
-    if is_only_and_exact(item.entry.line - 1, uploaded.lines, result.links, basis, stays, charges) {
+    if is_only_and_exact(item.entry.line - 1, uploaded.lines, result.links, basis, stays, ledger) {
       settlement.is_paid_in_full(result.items, at)
     }
   }
@@ -181,7 +183,7 @@ pub fn reconcile(
   claim every first, group in matching.groups(uploaded.lines, result.links) {
     every at, item in result.items {
       if group.has(item.entry.line - 1)
-          and is_exact_group(first, group, uploaded.lines, result.links, basis, stays, charges) {
+          and is_exact_group(first, group, uploaded.lines, result.links, basis, stays, ledger) {
         settlement.is_paid_in_full(result.items, at)
       }
     }
@@ -192,8 +194,8 @@ pub fn reconcile(
   groups = matching.groups(uploaded.lines, found)
   var entries = List<Entry>(), matched = Map<Int, List<Slot>>()
 
-  // The stays' nights that the lines so far bill, and the room nights that they pay for.
-  var billed = Set<(Text, Date)>(), paid = Set<RoomNight>()
+  // The stays' nights that the lines so far bill, and what they pay for.
+  var billed = Set<(Text, Date)>(), paid = Paid {}
   for at, line in uploaded.lines {
     invariant entries.sum(entry => entry.billed) == uploaded.lines[..at].sum(it => it.commission)
     invariant every entry in entries {
@@ -206,8 +208,8 @@ pub fn reconcile(
     }
 
     invariant every entry in entries {
-      if is_only_and_exact(entry.line - 1, uploaded.lines, found, basis, stays, charges) {
-        entry.is_payable(charges)
+      if is_only_and_exact(entry.line - 1, uploaded.lines, found, basis, stays, ledger) {
+        entry.is_payable(ledger)
       }
     }
 
@@ -215,21 +217,21 @@ pub fn reconcile(
       any i in 0..at { found[i].stays.has(id) }
     }
 
-    invariant every night in paid {
+    invariant every night in paid.nights {
       any i in 0..at { may_bill(uploaded.lines[i], found[i], stays, night) }
     }
 
     invariant every first, group in groups {
-      if is_exact_group(first, group, uploaded.lines, found, basis, stays, charges) {
+      if is_exact_group(first, group, uploaded.lines, found, basis, stays, ledger) {
         every entry in entries {
-          if group.has(entry.line - 1) { entry.is_payable(charges) }
+          if group.has(entry.line - 1) { entry.is_payable(ledger) }
         }
       }
     }
 
     invariant every first, group in groups {
-      if first < at and is_exact_group(first, group, uploaded.lines, found, basis, stays, charges) {
-        is_ready(group, at, matched, uploaded.lines, charges)
+      if first < at and is_exact_group(first, group, uploaded.lines, found, basis, stays, ledger) {
+        is_ready(group, at, matched, uploaded.lines, ledger)
       }
     }
 
@@ -240,7 +242,7 @@ pub fn reconcile(
     }
 
     if groups.get(at) is some(group) {
-      readings = group.match_rooms(basis, stays, charges, paid)
+      readings = group.match_rooms(basis, stays, ledger, paid)
       prove every (position, reading) in readings {
         0 <= position < uploaded.lines.size
           and are_from_register(reading, uploaded.lines[position], found[position], basis, stays)
@@ -256,11 +258,11 @@ pub fn reconcile(
         )
       }
 
-      spec is_right_group = is_exact_group(at, group, uploaded.lines, found, basis, stays, charges)
+      spec is_right_group = is_exact_group(at, group, uploaded.lines, found, basis, stays, ledger)
       prove every (position, _) in readings { group.has(position) }
       prove if is_right_group {
         readings.size > 0 and every (position, reading) in readings {
-          matching.is_payable(position, uploaded.lines[position], reading, charges)
+          matching.is_payable(position, uploaded.lines[position], reading, ledger)
         }
       }
 
@@ -271,7 +273,7 @@ pub fn reconcile(
           and are_from_register(reading, uploaded.lines[position], found[position], basis, stays)
       }
 
-      prove if is_right_group { is_ready(group, at, matched, uploaded.lines, charges) }
+      prove if is_right_group { is_ready(group, at, matched, uploaded.lines, ledger) }
       prove every position: Int {
         group.has(position) or matched.get(position) == earlier.get(position)
       }
@@ -284,9 +286,8 @@ pub fn reconcile(
     }
 
     prove every first, group in groups {
-      if first <= at
-          and is_exact_group(first, group, uploaded.lines, found, basis, stays, charges) {
-        is_ready(group, at, matched, uploaded.lines, charges)
+      if first <= at and is_exact_group(first, group, uploaded.lines, found, basis, stays, ledger) {
+        is_ready(group, at, matched, uploaded.lines, ledger)
       }
     }
 
@@ -302,43 +303,43 @@ pub fn reconcile(
     slots = matched.swap_remove(at)
       else slots_of(line, found[at], basis, stays, totals, is_alone, night => {
         billed.has((night.stay, night.date))
-          or charges.get((night.room, night.date))?.stay == night.stay
+          or ledger.charges.get((night.room, night.date))?.stay == night.stay
       })
 
     prove are_from_register(slots, line, found[at], basis, stays)
     of_line = itemize.entries(at + 1, line, slots)
     prove every entry in of_line { is_of_its_line(entry, uploaded.lines, found, basis, stays) }
     prove every within: YearMonth? {
-      if is_apart(found, at) and is_exact(line, found[at], basis, stays, charges, within) {
+      if is_apart(found, at) and is_exact(line, found[at], basis, stays, ledger, within) {
         itemize.bills_what_is_owed(slots, line.commission, basis.month, within)
-          and itemize.is_unpaid(slots, within, charges)
+          and itemize.is_unpaid(slots, within, ledger)
           and every slot in slots { slot.is_measured(basis.month) }
       }
     }
 
     prove every within: YearMonth? {
-      if is_apart(found, at) and is_exact(line, found[at], basis, stays, charges, within) {
-        every entry in of_line { entry.is_payable(charges) }
+      if is_apart(found, at) and is_exact(line, found[at], basis, stays, ledger, within) {
+        every entry in of_line { entry.is_payable(ledger) }
       }
     }
 
-    prove if is_only_and_exact(at, uploaded.lines, found, basis, stays, charges) {
-      every entry in of_line { entry.is_payable(charges) }
+    prove if is_only_and_exact(at, uploaded.lines, found, basis, stays, ledger) {
+      every entry in of_line { entry.is_payable(ledger) }
     }
 
     prove every first, group in groups {
       if group.has(at)
-          and is_exact_group(first, group, uploaded.lines, found, basis, stays, charges) {
-        matching.is_payable(at, line, slots, charges)
+          and is_exact_group(first, group, uploaded.lines, found, basis, stays, ledger) {
+        matching.is_payable(at, line, slots, ledger)
       }
     }
 
-    prove if matching.is_payable(at, line, slots, charges) {
-      every entry in of_line { entry.is_payable(charges) }
+    prove if matching.is_payable(at, line, slots, ledger) {
+      every entry in of_line { entry.is_payable(ledger) }
     }
 
     for entry in of_line {
-      invariant every night in paid {
+      invariant every night in paid.nights {
         any i in 0..at + 1 { may_bill(uploaded.lines[i], found[i], stays, night) }
       }
 
@@ -350,14 +351,13 @@ pub fn reconcile(
         billed.add((night.stay, night.date))
       }
 
-      item = settlement.settle_one(entry, basis.month, charges, paid)
-      if item.pays_for() is some(night) { paid.add(night) }
+      paid.add(settlement.settle_one(entry, basis.month, ledger, paid), ledger)
     }
 
     entries.append(of_line)
   }
 
-  Reconciliation { links: found, items: settlement.settle(entries, basis.month, charges) }
+  Reconciliation { links: found, items: settlement.settle(entries, basis.month, ledger) }
 }
 
 // Keeps each reading until its line comes up.

@@ -51,6 +51,14 @@ pub fn reference_key(reference: Str) -> Text {
   key
 }
 
+// Stays with the same reference are one booking, and a stay with none is its own.
+pub type Booking = reference(key: Text) | stay(id: Text)
+
+pub fn booking_of(id: Str, stay: Stay) -> Booking {
+  key = reference_key(stay.reference else "")
+  if key.is_empty() { :stay(id) } else { :reference(key) }
+}
+
 // Nights that are sold together. `prices` has those that don't cost `price`.
 pub data Sale {
   channel: Channel,

@@ -2,6 +2,8 @@
 import time { Date, YearMonth }
 import server/store
 import ./commission { Due, Ruling }
+import ./ledger { Ledger, Paid }
+import ./register { Booking }
 import ./statement { LineAmount }
 
 pub type RoomNight = (Text, Date)
@@ -20,7 +22,8 @@ pub type Subject = night(StayNight) | unregistered(Date) | unlinked(Date) | not_
 // A part of a statement's line. Lines are numbered from 1.
 pub data Entry { line: Size, subject: Subject, billed: LineAmount }
 
-// `paid_in` is the statement that paid for this night already, which may be the same one.
+// `paid_in` is the statement that paid for this night already, which may be the same one, or may
+// have paid for it in another of the booking's rooms.
 pub data Item { entry: Entry, accepted: LineAmount, paid_in: YearMonth? = none }
 
 // The room night that this item pays commission on.
@@ -60,24 +63,47 @@ pub spec fn pays_each_night_once(items: [Item], charges: Charges) -> Bool {
   }
 }
 
+spec fn Item.draws_on(self, booking: Booking, date: Date, ledger: Ledger) -> Bool {
+  @accepted > 0
+    and @entry.subject is :night(night)
+    and night.date == date
+    and ledger.quota(night) is some(quota)
+    and quota.booking == booking
+}
+
+// After these items, the night's booking has been paid for as many rooms as carry commission.
+pub spec fn is_over_quota(night: StayNight, earlier: [Item], ledger: Ledger) -> Bool {
+  ledger.quota(night) is some(quota)
+    and earlier.count(item => item.draws_on(quota.booking, night.date, ledger)) >= quota.rooms_left
+}
+
+pub spec fn keeps_to_quotas(items: [Item], ledger: Ledger) -> Bool {
+  every i in 0..items.size {
+    if items[i].accepted > 0 and items[i].entry.subject is :night(night) {
+      not is_over_quota(night, items[..i], ledger)
+    }
+  }
+}
+
 // Commission that's billed and due is withheld only if the night has been paid for already.
-pub spec fn withholds_nothing_due(items: [Item], charges: Charges) -> Bool {
+pub spec fn withholds_nothing_due(items: [Item], ledger: Ledger) -> Bool {
   every i in 0..items.size {
     if items[i].entry.subject is :night(night) and night.ruling is :due(due) {
       items[i].accepted >= min(items[i].entry.billed, due.commission)
-        or charges.row((night.room, night.date)) is not none
+        or ledger.charges.row((night.room, night.date)) is not none
+        or is_over_quota(night, items[..i], ledger)
         or any j in 0..i { items[j].pays_for() == some((night.room, night.date)) }
     }
   }
 }
 
 // It asks for no more than the contract allows, on a night that no earlier statement paid for.
-pub spec fn Entry.is_payable(self, charges: Charges) -> Bool {
+pub spec fn Entry.is_payable(self, ledger: Ledger) -> Bool {
   @billed <= 0
     or (@subject is :night(night)
       and night.ruling is :due(due)
       and @billed <= due.commission + due.tolerance
-      and charges.row((night.room, night.date)) is none)
+      and ledger.is_clear(night))
 }
 
 // None of the item is disputed, unless this statement has already paid for its room night.
@@ -88,40 +114,47 @@ pub spec fn is_paid_in_full(items: [Item], at: Int) -> Bool {
         and any j in 0..at { items[j].pays_for() == some((night.room, night.date)) }))
 }
 
-pub fn settle(entries: [Entry], month: YearMonth, charges: Charges) -> List<Item> {
+pub fn settle(entries: [Entry], month: YearMonth, ledger: Ledger) -> List<Item> {
   claim result.map(item => item.entry) == entries
   claim result.sum(item => item.entry.billed) == entries.sum(entry => entry.billed)
   claim every item in result { item.pays_only_what_is_due() }
-  claim pays_each_night_once(result, charges)
-  claim withholds_nothing_due(result, charges)
+  claim pays_each_night_once(result, ledger.charges)
+  claim keeps_to_quotas(result, ledger)
+  claim withholds_nothing_due(result, ledger)
   claim every at, item in result {
-    if item.entry.is_payable(charges) { is_paid_in_full(result, at) }
+    if item.entry.is_payable(ledger) { is_paid_in_full(result, at) }
   }
 
-  var items = List<Item>(), paid = Set<RoomNight>()
+  var items = List<Item>(), paid = Paid {}
   for entry in entries {
     invariant every night: RoomNight {
-      paid.has(night) == any j in 0..items.size { items[j].pays_for() == some(night) }
+      paid.nights.has(night) == any j in 0..items.size { items[j].pays_for() == some(night) }
     }
 
-    item = settle_one(entry, month, charges, paid)
-    if item.pays_for() is some(night) { paid.add(night) }
+    item = settle_one(entry, month, ledger, paid)
+    paid.add(item, ledger)
     items.push(item)
   }
 
   items
 }
 
-// `paid` has the nights that this statement's earlier entries pay for.
-pub fn settle_one(entry: Entry, month: YearMonth, charges: Charges, paid: Set<RoomNight>) -> Item {
+pub fn settle_one(entry: Entry, month: YearMonth, ledger: Ledger, paid: Paid) -> Item {
   if entry.billed <= 0 { return Item { entry, accepted: entry.billed } }
-  :night(StayNight { room, date, ruling: :due(due), .. }) = entry.subject
-    else return Item { entry, accepted: 0 }
-  if charges.get((room, date)) is some(charge) {
+  :night(night) = entry.subject else return Item { entry, accepted: 0 }
+  :due(due) = night.ruling else return Item { entry, accepted: 0 }
+  if ledger.charges.get((night.room, night.date)) is some(charge) {
     return Item { entry, accepted: 0, paid_in: charge.month }
   }
 
-  if paid.has((room, date)) { return Item { entry, accepted: 0, paid_in: month } }
+  if paid.nights.has((night.room, night.date)) {
+    return Item { entry, accepted: 0, paid_in: month }
+  }
+
+  if ledger.quota(night) is some(quota) and paid.uses_up(quota, night.date) {
+    return Item { entry, accepted: 0, paid_in: quota.paid_in }
+  }
+
   Item { entry, accepted: payable(entry.billed, due) }
 }
 

@@ -6,6 +6,7 @@ import server/store
 import ./commission { Basis }
 import ./contract { Versions }
 import ./exchange { Rates }
+import ./ledger { Ledger }
 import ./reconciliation { Reconciliation }
 import ./register { Stay, Stays }
 import ./report { Report, Signature }
@@ -40,11 +41,12 @@ pub fn State.reconcile(self, month: YearMonth, uploaded: Statement, today: Date)
     uploaded,
     Basis { terms: @terms, rates: @rates, currency: uploaded.currency, month, today },
     @stays,
-    @charges,
+    Ledger(uploaded.lines, @terms, @stays, @charges),
   )
 
   basis = Basis { terms: @terms, rates: @rates, currency: uploaded.currency, month, today }
-  reconciliation.reconcile(uploaded, basis, @stays, @charges)
+  ledger = Ledger(uploaded.lines, @terms, @stays, @charges)
+  reconciliation.reconcile(uploaded, basis, @stays, ledger)
 }
 
 pub fn State.report(self, month: YearMonth, today: Date) -> Report {

@@ -36,14 +36,14 @@ spec fn Pairing.describes(
   bill: Bill,
   reading: [Slot],
   month: YearMonth,
-  charges: Charges,
-  paid: Set<RoomNight>,
+  ledger: Ledger,
+  paid: Paid,
 ) -> Bool {
   opaque
-  (@disputed != 0 or is_payable(bill.at, bill.line, reading, charges))
+  (@disputed != 0 or is_payable(bill.at, bill.line, reading, ledger))
     and (every night, _ in @shared_payments { has_room_night(reading, night) })
-    and if is_exact(bill.line, reading, month, charges)
-        and every night in paid { not has_room_night(reading, night) } {
+    and if is_exact(bill.line, reading, month, ledger)
+        and every night in paid.nights { not has_room_night(reading, night) } {
           @is_flawless()
         }
 }
@@ -61,13 +61,13 @@ spec fn are_choices(
   rooms: [Room],
   readings: [List<Slot>],
   month: YearMonth,
-  charges: Charges,
-  paid: Set<RoomNight>,
+  ledger: Ledger,
+  paid: Paid,
 ) -> Bool {
   (every pairing in pairings {
     0 <= pairing.room < min(rooms.size, readings.size)
       and bill.stays.has(rooms[pairing.room].0)
-      and pairing.describes(bill, readings[pairing.room], month, charges, paid)
+      and pairing.describes(bill, readings[pairing.room], month, ledger, paid)
   })
     and every room in 0..rooms.size {
       if bill.stays.has(rooms[room].0) {
@@ -83,16 +83,16 @@ spec fn has_exact_rooms(
   rooms: [Room],
   readings: [List<Slot>],
   month: YearMonth,
-  charges: Charges,
-  paid: Set<RoomNight>,
+  ledger: Ledger,
+  paid: Paid,
 ) -> Bool {
   opaque
   taken.size == bills.size
     and (every room in taken { 0 <= room < min(rooms.size, readings.size) })
     and every i, room in taken {
       bills[i].stays.has(rooms[room].0)
-        and is_exact(bills[i].line, readings[room], month, charges)
-        and (every night in paid { not has_room_night(readings[room], night) })
+        and is_exact(bills[i].line, readings[room], month, ledger)
+        and (every night in paid.nights { not has_room_night(readings[room], night) })
         and every j in 0..i {
           taken[j] != room and share_no_room_night(readings[taken[j]], readings[room])
         }
@@ -110,11 +110,11 @@ proof fn Group.finds_rooms(
   readings: [List<Slot>],
   basis: Basis,
   stays: Stays,
-  charges: Charges,
-  paid: Set<RoomNight>,
+  ledger: Ledger,
+  paid: Paid,
 ) {
-  require @bills_exactly(billed, basis, stays, charges)
-  require every night in paid { not @has_room_night(billed, night) }
+  require @bills_exactly(billed, basis, stays, ledger)
+  require every night in paid.nights { not @has_room_night(billed, night) }
   require every (id, stay) in rooms { stays.row(id) == some(stay) }
   require every bill in @bills {
     every id in bill.stays {
@@ -134,7 +134,7 @@ proof fn Group.finds_rooms(
     rooms,
     readings,
     basis.month,
-    charges,
+    ledger,
     paid,
   )
 
@@ -163,13 +163,13 @@ proof fn exact_rooms_make_a_way(
   rooms: [Room],
   readings: [List<Slot>],
   month: YearMonth,
-  charges: Charges,
-  paid: Set<RoomNight>,
+  ledger: Ledger,
+  paid: Paid,
 ) {
-  require has_exact_rooms(bills, taken, rooms, readings, month, charges, paid)
+  require has_exact_rooms(bills, taken, rooms, readings, month, ledger, paid)
   require choices.size == bills.size <= max_rooms
   require every i in 0..bills.size {
-    are_choices(choices[i], bills[i], rooms, readings, month, charges, paid)
+    are_choices(choices[i], bills[i], rooms, readings, month, ledger, paid)
   }
 
   claim any way: Way { is_flawless(choices, way) }
@@ -182,7 +182,7 @@ proof fn exact_rooms_make_a_way(
 
   prove every i in 0..bills.size {
     0 <= taken[i] < readings.size
-      and choices[i][way[i]].describes(bills[i], readings[taken[i]], month, charges, paid)
+      and choices[i][way[i]].describes(bills[i], readings[taken[i]], month, ledger, paid)
   }
 
   prove is_flawless(choices, way)

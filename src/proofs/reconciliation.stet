@@ -31,11 +31,11 @@ spec fn is_ready(
   from: Int,
   matched: Map<Int, List<Slot>>,
   lines: [Line],
-  charges: Charges,
+  ledger: Ledger,
 ) -> Bool {
   every at in max(from, 0)..lines.size {
     if group.has(at) {
-      matched.get(at) is some(reading) and matching.is_payable(at, lines[at], reading, charges)
+      matched.get(at) is some(reading) and matching.is_payable(at, lines[at], reading, ledger)
     }
   }
 }
