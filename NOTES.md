@@ -9,9 +9,6 @@ A night's commission below is 15.00.
 - **Should a tie between sets go to what's owed?** A guest books 30 October to 3 November, and
   leaves on the 1st. November's statement bills the two nights that were slept. That ties with
   November's own two, so all 30.00 is disputed. Linking by hand doesn't help.
-- **Should a credit free the nights that it refunds?** The agency bills 45.00, credits it, and bills
-  the right 30.00. The credit is taken whole and the new line is disputed as already charged, so we
-  pay -15.00 in all, and owe 30.00.
 - **Should lines with different dates be matched together too?** The rule is for lines with the same
   dates, and a room that stays longer has those dates as well. So if its price is nearer, it may
   take a shorter stay's line, and part of its own line is then disputed as already charged. That
@@ -43,6 +40,7 @@ A night's commission below is 15.00.
    wherever README.md's rule for matching them applies.
 8. We never pay for a night when its booking has already been paid for as many rooms as carry
    commission on that date. Rules 4 and 7 yield to this.
+9. A reversed pair changes nothing else in what we pay, dispute or mark as paid.
 
 ## Other rules
 - A room that's let again after a late cancellation is one room night. If the agency bills both the
@@ -52,7 +50,9 @@ A night's commission below is 15.00.
   stay that has since ended.
 - Nights that are sold at the desk are always exempt. A booking's arrival and departure leave them
   out, for its rate, its notice and its fee.
-- A credit is always taken whole.
+- A credit's reference and guest are compared with a charge's as they are for linking, so they may be
+  spelled differently. Two lines that have no night have the same dates, and two that have no guest
+  have the same guest.
 - The sets that a line may bill are measured by our commission: on the lower price after a change of
   room, and on its own price for a night that's sold at the desk.
 - A line's nights share its amount by their booked prices, the register's, or the lower of each,
@@ -97,5 +97,5 @@ A night's commission below is 15.00.
 - A month has one statement. Uploading it again replaces the draft and its links by hand.
 - A file whose lines don't add up to the total is refused, as is one with a `currency` column that
   names another currency.
-- A charge with no dates, or with no night between them, is disputed.
+- A charge with no dates, or with no night between them, is disputed unless it's reversed.
 - A statement in MAD needs no rates.

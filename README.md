@@ -66,9 +66,16 @@ bookings.
 `check_in`, `check_out` and `commission`. Dates are written 2026-12-10, and a negative amount is a
 credit. It may have 2,000 lines that bill 10,000 nights, which usually take under a second.
 
-**A credit is taken whole,** and lowers the amount to pay. So if it refunds a dispute that you
-withheld, that money is deducted a second time. The service doesn't notice, and you have to add it
-back to your payment.
+**A credit cancels a charge** on the same statement that has the same reference (or, if neither has
+one, the same guest), the same dates in the file, and exactly the opposite amount. The credits go in
+order, and each cancels the first such charge that's left, before or after it, however either is
+linked. Both lines show the link `reversed`, and one item with no night, accepted as billed. The
+other lines are judged as if the pair weren't there.
+
+**Any other credit is taken whole,** and lowers the amount to pay. So if it refunds a dispute that you
+withheld, that money is deducted a second time. And a later statement's credit frees no paid night,
+so if the agency bills that night again, it's disputed as `already_charged`. The service notices
+neither, and you have to add the money back to your payment.
 
 **A booking is paid for no more rooms on a date than now carry commission on it,** counting what was
 paid for stays that have since ended or been cancelled. So a guest's night that's entered again in

@@ -473,7 +473,7 @@ test "lines that are matched together leave a room whose nights were paid under 
 
 // The numbers of the lines that are reversed.
 fn reversed(shown: Report) -> List<Int> {
-  shown.lines.filter(it => it.link.how.name == "reversed").map(it => it.line)
+  shown.lines.filter(it => it.link.how is :reversed).map(it => it.line)
 }
 
 test "a line that's reversed and billed again is paid" {

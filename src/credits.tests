@@ -135,7 +135,7 @@ test "a reversed pair changes nothing else in what's paid, disputed or marked as
   expect state.charges.all().to_list() == plain_state.charges.all().to_list()
 
   for at, it in shown.lines {
-    expect (it.link.how.name == "reversed") == paired.has(at)
+    expect (it.link.how is :reversed) == paired.has(at)
     if paired.has(at) {
       [item] = shown.items.filter(item => item.line == it.line) else panic("it has one item")
       expect item.night is none and item.billed == it.commission and item.accepted == item.billed

@@ -41,7 +41,7 @@ pub spec fn is_true_of(subject: Subject, basis: Basis, span: Span, rooms: [Room]
       and any (id, stay) in rooms { id == found.stay and is_night_of(found, basis, stay) }
     :unregistered(date) => span.has(date) and any (_, stay) in rooms { stay.night_on(date) is none }
     :unlinked(date) => span.has(date) and rooms.size == 0
-    :not_a_night => false
+    :not_a_night | :reversed => false
   }
 }
 
@@ -56,7 +56,7 @@ spec fn date_of(subject: Subject) -> Date? {
   match subject {
     :night(found) => found.date
     :unregistered(date) | :unlinked(date) => date
-    :not_a_night => none
+    :not_a_night | :reversed => none
   }
 }
 

@@ -38,7 +38,7 @@ fn itemized(
       :night(night) => "{night.stay} {night.date.day} {entry.billed}"
       :unregistered(day) => "unregistered {day.day} {entry.billed}"
       :unlinked(day) => "unlinked {day.day} {entry.billed}"
-      :not_a_night => "other {entry.billed}"
+      :not_a_night | :reversed => "other {entry.billed}"
     })
     .join(", ")
 }

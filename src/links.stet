@@ -6,7 +6,8 @@ import ./names { Likeness, Name }
 import ./register { Stay, Stays, reference_key }
 import ./statement { Line }
 
-pub type How = by_reference | by_name | by_hand | unsure | unmatched
+// A line is `reversed` if it's a credit that cancels a charge, or that charge.
+pub type How = by_reference | by_name | by_hand | unsure | unmatched | reversed
 
 // `stays` has the id of each room of the booking. A link that's `unsure` has candidates instead.
 pub data Link { how: How, stays: List<Text> = [], candidates: List<Text> = [] }

@@ -6,6 +6,8 @@
 //   its night's room, as they were.
 // - A guest's night is paid again under another room. See ledger.stet, `settlement.keeps_to_quotas`
 //   and rebooking.tests.
+// - A charge that's credited back uses up nights, or is deducted twice. See `reversals.find`, and
+//   credits.tests.
 // - An exempt night is paid for, a night is overpaid, or commission that's due is withheld. See
 //   `Reconciliation.is_sound`, and the claims in commission.stet and contract.stet.
 // - A line that bills exactly what's owed isn't paid in full, because it's spread over nights that

@@ -123,6 +123,7 @@ test "any statement gets a report, and two of them never pay for one room night"
 
     state.accept(month, shown.version, Signature { by: "owner", at: today.start_of_day() })
     for item in shown.items.filter(it => it.accepted > 0) {
+      if shown.lines[item.line - 1].link.how is :reversed { continue }
       expect not paid.has((item.room, item.night))
       paid.add((item.room, item.night))
     }

@@ -11,6 +11,7 @@ import ./links { Link, Linker }
 import ./matching { Group }
 import ./money { Money }
 import ./register { Stays }
+import ./reversals
 import ./settlement { Entry, Item, RoomNight, StayNight, Subject }
 import ./statement { Line, Statement }
 
@@ -35,13 +36,15 @@ pub spec fn is_from_register(
       and any id in link.stays { stays.row(id) is some(stay) and stay.night_on(date) is none }
     :unlinked(date) => span.has(date) and every id in link.stays { stays.row(id) is none }
     :not_a_night => line.commission < 0
+    :reversed => false
   }
 }
 
 // The agency has earned what's paid: it's for a night in the register that's over, and that carries
-// commission under the terms in force.
+// commission under the terms in force. Reversed lines come to nothing together.
 pub spec fn is_earned(item: Item, basis: Basis, stays: Stays) -> Bool {
   item.accepted <= 0
+    or item.entry.subject is :reversed
     or (item.entry.subject is :night(found)
       and stays.row(found.stay) is some(stay)
       and stay.night_on(found.date) is some(night)
@@ -62,7 +65,11 @@ spec fn is_of_its_line(
   stays: Stays,
 ) -> Bool {
   1 <= entry.line <= min(lines.size, links.size)
-    and is_from_register(entry.subject, lines[entry.line - 1], links[entry.line - 1], basis, stays)
+    and if links[entry.line - 1].how is :reversed {
+      entry.subject is :reversed
+    } else {
+      is_from_register(entry.subject, lines[entry.line - 1], links[entry.line - 1], basis, stays)
+    }
 }
 
 // It's for these lines, and holds to the register, the contract and the earlier charges.
@@ -164,6 +171,13 @@ pub fn reconcile(
 ) -> Reconciliation {
   claim result.items.sum(item => item.entry.billed) == uploaded.total
   claim result.is_sound(uploaded, basis, stays, ledger)
+
+  // What's accepted for being reversed adds nothing to the amount to pay.
+  claim result.items.sum(item => if item.entry.subject is :reversed {
+    item.accepted.units
+  } else {
+    0
+  }) == 0
 
   // Each line's items add up to its own amount.
   claim every at, line in uploaded.lines {
@@ -307,7 +321,12 @@ pub fn reconcile(
       })
 
     prove are_from_register(slots, line, found[at], basis, stays)
-    of_line = itemize.entries(at + 1, line, slots)
+    of_line: List<Entry> = if found[at].how is :reversed {
+      [Entry { line: at + 1, subject: :reversed, billed: line.commission }]
+    } else {
+      itemize.entries(at + 1, line, slots)
+    }
+
     prove every entry in of_line { is_of_its_line(entry, uploaded.lines, found, basis, stays) }
     prove every within: YearMonth? {
       if is_apart(found, at) and is_exact(line, found[at], basis, stays, ledger, within) {
@@ -378,10 +397,17 @@ fn keep(edit matched: Map<Int, List<Slot>>, take readings: List<(Int, List<Slot>
 fn link_all(lines: [Line], stays: Stays) -> List<Link> {
   claim result.size == lines.size
 
+  is_reversed = reversals.find(lines)
   var linker = Linker(stays)
-
-  // A credit is taken whole, so it needs no stay.
-  lines.map(line => if line.commission < 0 { Link { how: :unmatched } } else { linker.link(line) })
+  List.filled_by(lines.size, at => {
+    if is_reversed[at] {
+      Link { how: :reversed }
+    } else if lines[at].commission < 0 {
+      Link { how: :unmatched }  // Any other credit is taken whole, so it needs no stay.
+    } else {
+      linker.link(lines[at])
+    }
+  })
 }
 
 // For each stay and date, the total of the lines that might bill it.
@@ -497,7 +523,7 @@ pub spec fn Reconciliation.is_complete(self) -> Bool {
     item.entry.billed <= 0 or match item.entry.subject {
       :night(night) => night.ruling is not :no_terms | :no_rate(_)
       :unlinked(_) => @links.get(item.entry.line - 1)?.how != some(:unsure)
-      :unregistered(_) | :not_a_night => true
+      :unregistered(_) | :not_a_night | :reversed => true
     }
   }
 }

@@ -85,7 +85,7 @@ spec fn shows(shown: ItemView, item: Item) -> Bool {
         and shown.room == some(night.room)
         and if night.ruling is :due(due) { shown.due == some(due) } else { shown.due is none }
       :unregistered(date) | :unlinked(date) => shown.night == some(date) and shown.due is none
-      :not_a_night => shown.night is none and shown.due is none
+      :not_a_night | :reversed => shown.night is none and shown.due is none
     }
 }
 
@@ -168,6 +168,7 @@ fn why_disputed(item: Item, month: YearMonth) -> (Text, Text) {
   }
 
   match item.entry.subject {
+    :reversed => panic("it's accepted as billed")
     :not_a_night => ("not_a_night", "This charge isn't for any night.")
     :unlinked(_) => ("no_matching_stay", "Our register has no stay that matches this booking.")
     :unregistered(_) =>
@@ -203,7 +204,7 @@ fn night_of(item: Item) -> Date? {
   match item.entry.subject {
     :night(night) => night.date
     :unregistered(date) | :unlinked(date) => date
-    :not_a_night => none
+    :not_a_night | :reversed => none
   }
 }
 

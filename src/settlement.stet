@@ -16,8 +16,8 @@ pub type Charges = store.Table<RoomNight, Charge>
 pub data StayNight { stay: Text, room: Text, date: Date, ruling: Ruling }
 
 // What an amount is billed for. A date is `unregistered` if the line's stay doesn't include it, and
-// `unlinked` if the line has no stay.
-pub type Subject = night(StayNight) | unregistered(Date) | unlinked(Date) | not_a_night
+// `unlinked` if the line has no stay. A line that's `reversed` bills nothing.
+pub type Subject = night(StayNight) | unregistered(Date) | unlinked(Date) | not_a_night | reversed
 
 // A part of a statement's line. Lines are numbered from 1.
 pub data Entry { line: Size, subject: Subject, billed: LineAmount }
@@ -45,9 +45,10 @@ pub spec fn Item.makes_charge(self, night: RoomNight, stay: Str) -> Bool {
     and paid.stay == stay
 }
 
-// Nothing is paid but commission that's due, so an exempt night is disputed in full.
+// Nothing is paid but commission that's due and a charge that's credited back, so an exempt night
+// is disputed in full.
 pub spec fn Item.pays_only_what_is_due(self) -> Bool {
-  if @entry.billed <= 0 { return @accepted == @entry.billed }
+  if @entry.billed <= 0 or @entry.subject is :reversed { return @accepted == @entry.billed }
   0 <= @accepted <= @entry.billed
     and (@accepted == 0
       or (@entry.subject is :night(night)
@@ -100,6 +101,7 @@ pub spec fn withholds_nothing_due(items: [Item], ledger: Ledger) -> Bool {
 // It asks for no more than the contract allows, on a night that no earlier statement paid for.
 pub spec fn Entry.is_payable(self, ledger: Ledger) -> Bool {
   @billed <= 0
+    or @subject is :reversed
     or (@subject is :night(night)
       and night.ruling is :due(due)
       and @billed <= due.commission + due.tolerance
@@ -140,7 +142,10 @@ pub fn settle(entries: [Entry], month: YearMonth, ledger: Ledger) -> List<Item> 
 }
 
 pub fn settle_one(entry: Entry, month: YearMonth, ledger: Ledger, paid: Paid) -> Item {
-  if entry.billed <= 0 { return Item { entry, accepted: entry.billed } }
+  if entry.billed <= 0 or entry.subject is :reversed {
+    return Item { entry, accepted: entry.billed }
+  }
+
   :night(night) = entry.subject else return Item { entry, accepted: 0 }
   :due(due) = night.ruling else return Item { entry, accepted: 0 }
   if ledger.charges.get((night.room, night.date)) is some(charge) {

@@ -1,0 +1,51 @@
+// Finds the charges that a credit on the same statement cancels.
+import ./names { Name }
+import ./register { reference_key }
+import ./statement { Line }
+
+// Whom a line is about.
+type Party = reference(key: Text) | guest(spelling: Text, name: Name)
+
+fn Party.new(line: Line) -> Party {
+  key = reference_key(line.reference)
+  if key.is_empty() { :guest(line.guest, Name(line.guest)) } else { :reference(key) }
+}
+
+fn Party.is_same(self, other: Party) -> Bool {
+  match (self, other) {
+    (:reference(key), :reference(other_key)) => key == other_key
+
+    // A name with no word in it, such as an empty one, is like no other.
+    (:guest(spelling, name), :guest(other_spelling, other_name)) =>
+      spelling == other_spelling or names.compare(name, other_name) is :same
+    else => false
+  }
+}
+
+// Whether each line is in such a pair. The credits go in order, and each takes the first charge
+// that's left.
+pub fn find(lines: [Line]) -> List<Bool> {
+  claim result.size == lines.size
+
+  // The pairs come to nothing, so accepting them as billed costs nothing.
+  claim range_list(0, lines.size).sum(at => if result[at] { lines[at].commission.units } else { 0 })
+    == 0
+
+  parties = lines.map(line => Party(line))
+  var is_reversed = List.filled(lines.size, false)
+  for at, credit in lines {
+    if credit.commission >= 0 { continue }
+    for other, charge in lines {
+      if not is_reversed[other]
+          and charge.commission == -credit.commission
+          and charge.span == credit.span
+          and parties[other].is_same(parties[at]) {
+        is_reversed[at] = true
+        is_reversed[other] = true
+        break
+      }
+    }
+  }
+
+  is_reversed
+}
