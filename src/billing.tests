@@ -8,6 +8,7 @@ import ./report { Report, Signature }
 import ./samples { date, line, nights_from, statement_of, usual_terms }
 import ./state { State }
 import ./statement { Line, LineAmount }
+import ./links
 
 const october = YearMonth { year: 2026, month: 10 }
 const november = YearMonth { year: 2026, month: 11 }
@@ -524,4 +525,38 @@ test "a reversed pair needs no link, dates or name" {
 
   shown = bill_lines(edit state, [charge, Line { ..charge, commission: -30 }])
   expect verdict(shown) == ["pay 0.00"] and reversed(shown) == [1, 2] and shown.blockers.is_empty()
+}
+
+// Two rooms for 10 and 11 October, of which the second has no reference.
+fn with_bare_room(channel: register.Channel) -> State {
+  var state = booking("10-10", 2, [:stayed])
+  sale = Sale { channel, room: "1", span: nights_from("2026-10-10", 2), price: 1080 }
+  state.stays.put("1", Stay { guest: "Ann", reference: none, nights: sale.nights() })
+  state
+}
+
+test "a person is asked about a guest's second room that has no reference" {
+  var state = with_bare_room(:agency)
+  doubtful = bill(edit state, october, [60])
+  expect doubtful.lines[0].link == links.Link { how: :unsure, candidates: ["0", "1"] }
+  expect doubtful.blockers.map(it => it.problem) == ["needs_link"]
+
+  by_hand = Line { ..line("1", "Ann", "2026-10-10", 2, 60), chosen_stays: ["0", "1"] }
+  expect verdict(bill_lines(edit state, [by_hand])) == ["pay 60.00"]
+  rebook(edit state, "1", "10-10", 2)
+  expect verdict(bill(edit state, october, [60])) == ["pay 60.00"]
+}
+
+test "a guest's direct stay raises no question" {
+  var state = with_bare_room(:direct)
+  shown = bill(edit state, october, [60])
+  expect shown.lines[0].link == links.Link { how: :by_reference, stays: ["0"] }
+  expect verdict(shown) == ["pay 30.00", "10 15.00 overcharged", "11 15.00 overcharged"]
+}
+
+test "a large booking's rooms don't crowd the one with no reference out of the candidates" {
+  var state = with_bare_room(:agency)
+  for room in 2..12 { rebook(edit state, "{room}", "10-10", 2) }
+  expect Set.of(bill(edit state, october, [360]).lines[0].link.candidates)
+    == Set.of(state.stays.all().keys())
 }
