@@ -117,3 +117,43 @@ test "a line gets all of a booking's rooms on its dates, however the booking was
     expect link.stays == rooms.map(it => "{it}")
   }
 }
+
+// Another stay of two nights, which may be before the line, during it or after it.
+data Other { guest: Few, has_reference: Bool, is_direct: Bool, start: Start }
+type Start = Int where 0 <= it <= 9
+
+fn Other.stay(self, at: Int) -> Stay {
+  sale = register.Sale {
+    channel: if @is_direct { :direct } else { :agency },
+    room: "{at}",
+    span: nights_from("2027-01-1{@start}", 2),
+    price: 1000,
+  }
+
+  blank: register.Reference? = if at % 2 == 0 { none } else { "-" }
+  Stay {
+    guest: guests[@guest],
+    reference: if @has_reference { "9000" } else { blank },
+    nights: sale.nights(),
+  }
+}
+
+test "a reference links a line unasked just if its guest has no agency room that lacks one" (
+  guest: Few,
+  others: [Other; 5],
+) {
+  stays = List.filled_by(5, at => others[at].stay(at))
+    + [booked("4021553", guests[guest], "own", "2027-01-14", 3)]
+  link = link_among(stays, samples.line("4021553", guests[guest], "2027-01-14", 3, 45))
+  doubtful = List.filled_by(5, at => at).filter(at => {
+    it = others[at]
+    it.guest == guest and not it.has_reference and not it.is_direct and 3 <= it.start <= 6
+  })
+
+  if doubtful.is_empty() {
+    expect link == Link { how: :by_reference, stays: ["5"] }
+  } else {
+    expect link.how is :unsure and link.stays.is_empty()
+    expect link.candidates.sorted() == (doubtful + [5]).map(at => "{at}")
+  }
+}
