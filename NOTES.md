@@ -20,8 +20,6 @@ A night's commission below is 15.00.
 - **Should a line's name choose its room?** Ann's room was cancelled in time and Bo's wasn't, and
   each has a line of 30.00. The amount to pay is right, but if Ann's line is first, the letter
   disputes Bo's.
-- **Should a person be asked about a guest's other room that has no reference?** Today the lines go
-  to the room that has the reference, and the other's commission is disputed with no warning.
 - **Should two guests be able to swap rooms in one step?** Today one has to be moved to a spare room
   name first.
 

@@ -86,6 +86,11 @@ its night would be paid again. Give the old stay and the new one the same refere
 shows how each line was linked, and `items` has each night's workings. `blockers` lists what has to
 be supplied before it can be accepted: a link for a doubtful line, terms, or a rate.
 
+**A person is asked about a guest's room that has no reference.** If a line would be linked by its
+reference, but an agency stay with none has the line's guest's name and overlaps its dates, the link
+is `unsure`, and the stays of both kinds are its candidates. Give that stay its reference, or link
+the line by hand. A direct stay raises no question.
+
 ## Which nights a line bills
 
 The agency prints a booking's dates in full, even when it bills only some of the nights. So a line

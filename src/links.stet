@@ -46,6 +46,9 @@ fn Entry.has_dates(self, span: Span) -> Bool {
     and (booked == span or (@arrival == span.arrival and @departure == span.departure))
 }
 
+// A direct stay needs none.
+fn Entry.lacks_reference(self) -> Bool { @booked is not none and @reference.is_empty() }
+
 // Whether the stay might be the booking with this reference, allowing for one wrong digit.
 fn Entry.may_be(self, reference: Str) -> Bool {
   @reference.is_empty()
@@ -119,11 +122,18 @@ pub fn Linker.link(edit self, line: Line) -> Link {
   (name, reference) = (Name(line.guest), reference_key(line.reference))
   referred = @with_reference(reference)
   on_dates = referred.filter(at => @entries[at].overlaps(span))
+  nearby = @during(span)
   if on_dates.any(at => @likeness(name, at) is :same) {
-    return Link { how: :by_reference, stays: @ids(on_dates) }
+    // The desk may have left the reference off another of the guest's rooms. The answer may then be
+    // all the candidates, so none is left out.
+    bare = nearby.filter(at => @entries[at].lacks_reference() and @likeness(name, at) is :same)
+    return if bare.is_empty() {
+      Link { how: :by_reference, stays: @ids(on_dates) }
+    } else {
+      Link { how: :unsure, candidates: @ids(on_dates + bare) }
+    }
   }
 
-  nearby = @during(span)
   namesakes = nearby.filter(at => @likeness(name, at) is :same)
 
   // One person often books for another. But a wrong digit may also give someone else's reference.
