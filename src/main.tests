@@ -6,6 +6,9 @@ import server/access_test { Customer }
 import server/request_search
 import server/scenarios { Reply, TestClient, anonymous, as_user, kill, start }
 import server/two_worlds
+import ./money { Money }
+import ./report { Report }
+import ./samples { date }
 
 with scenarios
 
@@ -535,6 +538,61 @@ test "dates by hand come together, and hold at least one of the line's own night
     undated = approval(desk, "2027-02")
     expect link_nights(desk, stay, "2027-01-30", "2027-02-01").status() == 400
     expect approval(desk, "2027-02") == undated
+  })
+}
+
+type Offset = Int where 0 <= it <= 4
+type Cents = Int where 1 <= it <= 8_000
+
+// The line's dates, from 30 January to 3 February.
+fn day(offset: Int) -> Text {
+  "{date("2027-01-30").plus_days(offset) else panic("it's in 2027")}"
+}
+
+test "a line is judged as if the file had whichever of its dates are chosen by hand" (
+  nights_slept: Offset,
+  nights_paid: Offset,
+  cents: Cents,
+) {
+  set_time_limit(2m)
+  with_server(() => {
+    (owner, desk) = open_guesthouse()
+    stay = book(desk, "1", "Ann Lee", "a", day(0), day(4))
+    if nights_paid > 0 {
+      _ = upload(desk, "2027-01", "60", ["1,Ann Lee,{day(0)},{day(nights_paid)},60"])
+      expect accept(owner, "2027-01").status() == 200
+    }
+
+    if nights_slept < 4 {
+      (status, on) = if nights_slept == 0 {
+        ("cancelled", day(-7))
+      } else {
+        ("left_early", day(nights_slept))
+      }
+
+      outcome = json.object().put("status", status).put("on", on).finish()
+      expect desk.post("{stay}/outcome", outcome).status() == 200
+    }
+
+    amount = "{Money.units(cents)}"
+    for first in 0..4 {
+      for end in first + 1..=4 {
+        _ = upload(desk, "2027-02", amount, ["1,Ann Lee,{day(first)},{day(end)},{amount}"])
+        printed = desk.get(second_month)
+        _ = upload(desk, "2027-02", amount, ["1,Ann Lee,{day(0)},{day(4)},{amount}"])
+        expect link_nights(desk, stay, day(first), day(end)).status() == 204
+        chosen = desk.get(second_month)
+        for field in ["to_pay", "disputes", "items"] {
+          expect chosen.json_at(field) == printed.json_at(field)
+        }
+
+        shown = json.decode<Report>(chosen.body)
+        expect shown.to_pay + shown.disputed == Money.units(cents)
+        for item in shown.items.filter(it => it.accepted > 0) {
+          expect item.night is some(night) and night < date(day(nights_slept))
+        }
+      }
+    }
   })
 }
 
