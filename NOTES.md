@@ -3,12 +3,6 @@
 ## Open questions
 A night's commission below is 15.00.
 
-- **Should "what's still unpaid" be a fifth set?** A stay has two nights that were paid, and two
-  that a statement of some other month bills for 30.00, as after a dispute. That's spread over all
-  four, so 15.00 is withheld, and the last two count as paid. Linking by hand doesn't help.
-- **Should a tie between sets go to what's owed?** A guest books 30 October to 3 November, and
-  leaves on the 1st. November's statement bills the two nights that were slept. That ties with
-  November's own two, so all 30.00 is disputed. Linking by hand doesn't help.
 - **Should lines with different dates be matched together too?** The rule is for lines with the same
   dates, and a room that stays longer has those dates as well. So if its price is nearer, it may
   take a shorter stay's line, and part of its own line is then disputed as already charged. That
@@ -39,6 +33,8 @@ A night's commission below is 15.00.
 8. We never pay for a night when its booking has already been paid for as many rooms as carry
    commission on that date. Rules 4 and 7 yield to this.
 9. A reversed pair changes nothing else in what we pay, dispute or mark as paid.
+10. Whatever dates are chosen by hand, no exempt night is paid, and what's paid and disputed adds up
+    to the statement's total.
 
 ## Other rules
 - A room that's let again after a late cancellation is one room night. If the agency bills both the
@@ -92,6 +88,7 @@ A night's commission below is 15.00.
   booking fits and its reference is missing or nearly the same. Failing both, the same reference and
   name will do. Weaker or conflicting evidence needs a link by hand, as when the reference is one
   guest's and the name another's. A line with no evidence is disputed.
+- A link by hand lapses, with its dates, if one of its stays is deleted. A new one replaces both.
 - A month has one statement. Uploading it again replaces the draft and its links by hand.
 - A file whose lines don't add up to the total is refused, as is one with a `currency` column that
   names another currency.

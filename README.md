@@ -50,7 +50,7 @@ Bodies are JSON, and a `?` marks a field that may be left out. All routes but `/
 | `POST /stays/:id/extend` | Add nights up to `departure`, at `price`, in `room?`. `channel?` is `direct` unless you say so |
 | `PUT /statements/:month?currency=&total=` | Upload the month's CSV file, with the total that's printed on the statement |
 | `GET /statements`, `GET`, `DELETE /statements/:month` | List the statements, see one's report, or drop a draft |
-| `PUT`, `DELETE /statements/:month/lines/:line/link` | Link a line to `stays` by hand (`[]` for none), or undo that |
+| `PUT`, `DELETE /statements/:month/lines/:line/link` | Link a line to `stays` by hand (`[]` for none), and choose its nights with `check_in?` and `check_out?`, or undo that |
 | **`POST /statements/:month/accept`** | Accept the report that has this `version`, for good |
 | `GET /statements/:month/letter` | The disputes as a letter to the agency |
 
@@ -114,6 +114,12 @@ better. A line for one room is read by the same rule, among that room's nights.
 sleeps two of five nights, at 15.00 each. A line of 52.40 is read as two nights that are
 overcharged, and one of 52.50 as five that are undercharged. So look at `items` before you accept a
 line whose amount is far from what you expected.
+
+**When the guess is wrong, link the line by hand with `check_in` and `check_out`.** It's then judged
+as if the file had those dates. That's the remedy for a line that bills just a stay's unpaid nights,
+and for one that ties with the month's exempt nights. The dates must come together, hold at least one
+night, and lie within the line's own, or the answer is 400. The report's `lines` still shows the
+file's dates, and the line's `link` shows the chosen ones. They last as long as that link does.
 
 If a booking is wholly cancelled or a no-show, its only line is for all the rooms or for one by the
 same test. But the amount is shared another way, unless it's exactly what's owed. One within a cent

@@ -25,6 +25,10 @@ pub spec fn Span.has(self, night: Date) -> Bool {
   0 <= time.days_between(@arrival, night) < time.days_between(@arrival, @departure)
 }
 
+pub fn Span.covers(self, part: Span) -> Bool {
+  @arrival <= part.arrival and part.departure <= @departure
+}
+
 pub fn Span.nights(self) -> List<Date> {
   claim result.size == time.days_between(@arrival, @departure)
   claim every at, night in result { time.days_between(@arrival, night) == at }

@@ -10,7 +10,20 @@ import ./statement { Line }
 pub type How = by_reference | by_name | by_hand | unsure | unmatched | reversed
 
 // `stays` has the id of each room of the booking. A link that's `unsure` has candidates instead.
-pub data Link { how: How, stays: List<Text> = [], candidates: List<Text> = [] }
+pub data Link {
+  how: How,
+  stays: List<Text> = [],
+  candidates: List<Text> = [],
+
+  // The dates that were chosen by hand, if any were.
+  check_in: Date? = none,
+  check_out: Date? = none,
+}
+
+// The line as it's judged: as if the file had the dates that were chosen with this link.
+pub fn Link.apply(self, line: Line) -> Line {
+  if @how is :by_hand and line.chosen_span is some(span) { Line { ..line, span } } else { line }
+}
 
 // Another of the statement's lines is linked to one of this line's stays.
 pub spec fn shares_a_stay(links: [Link], at: Int) -> Bool {
@@ -115,7 +128,12 @@ fn Linker.is_one_booking(self, positions: [Int]) -> Bool {
 pub fn Linker.link(edit self, line: Line) -> Link {
   // A choice lapses if one of its stays has been deleted.
   if line.chosen_stays is some(chosen) and chosen.all(id => @stays.has(id)) {
-    return Link { how: :by_hand, stays: chosen }
+    return Link {
+      how: :by_hand,
+      stays: chosen,
+      check_in: line.chosen_span?.arrival,
+      check_out: line.chosen_span?.departure,
+    }
   }
 
   span = line.span else return Link { how: :unmatched }

@@ -9,10 +9,12 @@
 // - A charge that's credited back uses up nights, or is deducted twice. See `reversals.find`, and
 //   credits.tests.
 // - An exempt night is paid for, a night is overpaid, or commission that's due is withheld. See
-//   `Reconciliation.is_sound`, and the claims in commission.stet and contract.stet.
+//   `reconciliation.are_sound`, and the claims in commission.stet and contract.stet.
 // - A line that bills exactly what's owed isn't paid in full, because it's spread over nights that
-//   it doesn't bill. See the last two claims on `reconciliation.reconcile`, and
+//   it doesn't bill. See the last two claims on `reconciliation.judge`, and
 //   billing_model.tests.
+// - Dates that are chosen by hand reach outside their line, or get an exempt night paid. `Line`
+//   can't hold such dates, and the claims on `reconciliation.reconcile` hold for any that it can.
 // - A booking's lines are read as the wrong rooms', so commission that's due is withheld. See the
 //   claims on `Group.match_rooms`. billing_model.tests checks it against every way.
 // - A line goes to another guest's stay, or to only part of its booking, or the desk's nights

@@ -669,7 +669,11 @@ fn set_up_staff(name: Str) -> Customer {
 
   _ = desk.put(
     "/statements/{draft}/lines/1/link",
-    json.object().put("stays", [stay.trim_prefix("/stays/")]).finish(),
+    json.object()
+      .put("stays", [stay.trim_prefix("/stays/")])
+      .put("check_in", "2027-02-01")
+      .put("check_out", "2027-02-03")
+      .finish(),
   )
   _ = accept(owner, month)
   _ = hire(owner, "{name}new")

@@ -77,15 +77,24 @@ data Bill {
   dates: (Few, Few)?,
   amount: LineAmount,
   by_hand: List<Few>?,
+  chosen_dates: (Few, Few)?,
 }
 
+// Chosen dates that the route would refuse are left out.
 fn Bill.line(self, era: Era) -> Line {
+  span = @dates.map(((start, length)) => era.span(start, length))
+  chosen = @chosen_dates.map(((start, length)) => era.span(start, length))
   Line {
     reference: if @has_reference { "{@booking}".repeat(@booking * 2) } else { "" },
     guest: guests[@booking],
-    span: @dates.map(((start, length)) => era.span(start, length)),
+    span,
     commission: @amount,
     chosen_stays: @by_hand.map(ids => Set.of(ids.map(id => "{id}")).keys()),
+    chosen_span: if span is some(all) and chosen is some(part) and all.covers(part) {
+      part
+    } else {
+      none
+    },
   }
 }
 

@@ -72,20 +72,20 @@ spec fn is_of_its_line(
     }
 }
 
-// It's for these lines, and holds to the register, the contract and the earlier charges.
-pub spec fn Reconciliation.is_sound(
-  self,
-  uploaded: Statement,
+// They're for these lines, and hold to the register, the contract and the earlier charges.
+pub spec fn are_sound(
+  items: [Item],
+  lines: [Line],
+  found: [Link],
   basis: Basis,
   stays: Stays,
   ledger: Ledger,
 ) -> Bool {
-  @links.size == uploaded.lines.size
-    and settlement.pays_each_night_once(@items, ledger.charges)
-    and settlement.keeps_to_quotas(@items, ledger)
-    and settlement.withholds_nothing_due(@items, ledger)
-    and every item in @items {
-      is_of_its_line(item.entry, uploaded.lines, @links, basis, stays)
+  settlement.pays_each_night_once(items, ledger.charges)
+    and settlement.keeps_to_quotas(items, ledger)
+    and settlement.withholds_nothing_due(items, ledger)
+    and every item in items {
+      is_of_its_line(item.entry, lines, found, basis, stays)
         and item.pays_only_what_is_due()
         and is_earned(item, basis, stays)
     }
@@ -170,7 +170,15 @@ pub fn reconcile(
   ledger: Ledger,
 ) -> Reconciliation {
   claim result.items.sum(item => item.entry.billed) == uploaded.total
-  claim result.is_sound(uploaded, basis, stays, ledger)
+  claim result.links.size == uploaded.lines.size
+    and are_sound(
+      result.items,
+      as_linked(uploaded.lines, result.links),
+      result.links,
+      basis,
+      stays,
+      ledger,
+    )
 
   // What's accepted for being reversed adds nothing to the amount to pay.
   claim result.items.sum(item => if item.entry.subject is :reversed {
@@ -179,50 +187,70 @@ pub fn reconcile(
     0
   }) == 0
 
+  // So the claims on `judge` hold too.
+  claim result.items
+    == judge(as_linked(uploaded.lines, result.links), result.links, basis, stays, ledger)
+
+  found = link_all(uploaded.lines, stays)
+  lines = as_linked(uploaded.lines, found)
+  Reconciliation { links: found, items: judge(lines, found, basis, stays, ledger) }
+}
+
+fn as_linked(lines: [Line], found: [Link]) -> List<Line> {
+  require found.size == lines.size
+
+  List.filled_by(lines.size, at => found[at].apply(lines[at]))
+}
+
+// Works out which room nights each line bills, and what to pay for them.
+fn judge(lines: [Line], found: [Link], basis: Basis, stays: Stays, ledger: Ledger) -> List<Item> {
+  proved require found.size == lines.size <= statement.max_lines
+  claim result.sum(item => item.entry.billed) == lines.sum(line => line.commission)
+  claim are_sound(result, lines, found, basis, stays, ledger)
+
   // Each line's items add up to its own amount.
-  claim every at, line in uploaded.lines {
-    result.items.sum(item => if item.entry.line == at + 1 { item.entry.billed.units } else { 0 })
+  claim every at, line in lines {
+    result.sum(item => if item.entry.line == at + 1 { item.entry.billed.units } else { 0 })
       == line.commission.units
   }
 
   // A booking's only line is paid in full if it's for exactly what's owed.
-  claim every at, item in result.items {
-    if is_only_and_exact(item.entry.line - 1, uploaded.lines, result.links, basis, stays, ledger) {
-      settlement.is_paid_in_full(result.items, at)
+  claim every at, item in result {
+    if is_only_and_exact(item.entry.line - 1, lines, found, basis, stays, ledger) {
+      settlement.is_paid_in_full(result, at)
     }
   }
 
   // So are a booking's lines with the same dates, if each is for exactly what a different room
   // owes.
-  claim every first, group in matching.groups(uploaded.lines, result.links) {
-    every at, item in result.items {
+  claim every first, group in matching.groups(lines, found) {
+    every at, item in result {
       if group.has(item.entry.line - 1)
-          and is_exact_group(first, group, uploaded.lines, result.links, basis, stays, ledger) {
-        settlement.is_paid_in_full(result.items, at)
+          and is_exact_group(first, group, lines, found, basis, stays, ledger) {
+        settlement.is_paid_in_full(result, at)
       }
     }
   }
 
-  found = link_all(uploaded.lines, stays)
-  totals = add_up(uploaded.lines, found)
-  groups = matching.groups(uploaded.lines, found)
+  totals = add_up(lines, found)
+  groups = matching.groups(lines, found)
   var entries = List<Entry>(), matched = Map<Int, List<Slot>>()
 
   // The stays' nights that the lines so far bill, and what they pay for.
   var billed = Set<(Text, Date)>(), paid = Paid {}
-  for at, line in uploaded.lines {
-    invariant entries.sum(entry => entry.billed) == uploaded.lines[..at].sum(it => it.commission)
+  for at, line in lines {
+    invariant entries.sum(entry => entry.billed) == lines[..at].sum(it => it.commission)
     invariant every entry in entries {
-      entry.line <= at and is_of_its_line(entry, uploaded.lines, found, basis, stays)
+      entry.line <= at and is_of_its_line(entry, lines, found, basis, stays)
     }
 
     invariant every i in 0..at {
       entries.sum(entry => if entry.line == i + 1 { entry.billed.units } else { 0 })
-        == uploaded.lines[i].commission.units
+        == lines[i].commission.units
     }
 
     invariant every entry in entries {
-      if is_only_and_exact(entry.line - 1, uploaded.lines, found, basis, stays, ledger) {
+      if is_only_and_exact(entry.line - 1, lines, found, basis, stays, ledger) {
         entry.is_payable(ledger)
       }
     }
@@ -232,11 +260,11 @@ pub fn reconcile(
     }
 
     invariant every night in paid.nights {
-      any i in 0..at { may_bill(uploaded.lines[i], found[i], stays, night) }
+      any i in 0..at { may_bill(lines[i], found[i], stays, night) }
     }
 
     invariant every first, group in groups {
-      if is_exact_group(first, group, uploaded.lines, found, basis, stays, ledger) {
+      if is_exact_group(first, group, lines, found, basis, stays, ledger) {
         every entry in entries {
           if group.has(entry.line - 1) { entry.is_payable(ledger) }
         }
@@ -244,50 +272,43 @@ pub fn reconcile(
     }
 
     invariant every first, group in groups {
-      if first < at and is_exact_group(first, group, uploaded.lines, found, basis, stays, ledger) {
-        is_ready(group, at, matched, uploaded.lines, ledger)
+      if first < at and is_exact_group(first, group, lines, found, basis, stays, ledger) {
+        is_ready(group, at, matched, lines, ledger)
       }
     }
 
     invariant every position, _ in matched { links.shares_a_stay(found, position) }
     invariant every position, reading in matched {
-      0 <= position < uploaded.lines.size
-        and are_from_register(reading, uploaded.lines[position], found[position], basis, stays)
+      0 <= position < lines.size
+        and are_from_register(reading, lines[position], found[position], basis, stays)
     }
 
     if groups.get(at) is some(group) {
       readings = group.match_rooms(basis, stays, ledger, paid)
       prove every (position, reading) in readings {
-        0 <= position < uploaded.lines.size
-          and are_from_register(reading, uploaded.lines[position], found[position], basis, stays)
+        0 <= position < lines.size
+          and are_from_register(reading, lines[position], found[position], basis, stays)
       } by {
         prove group.has(position)
-        room_is_from_register(
-          reading,
-          group.span,
-          uploaded.lines[position],
-          found[position],
-          basis,
-          stays,
-        )
+        room_is_from_register(reading, group.span, lines[position], found[position], basis, stays)
       }
 
-      spec is_right_group = is_exact_group(at, group, uploaded.lines, found, basis, stays, ledger)
+      spec is_right_group = is_exact_group(at, group, lines, found, basis, stays, ledger)
       prove every (position, _) in readings { group.has(position) }
       prove if is_right_group {
         readings.size > 0 and every (position, reading) in readings {
-          matching.is_payable(position, uploaded.lines[position], reading, ledger)
+          matching.is_payable(position, lines[position], reading, ledger)
         }
       }
 
       spec earlier = matched
       keep(edit matched, readings)
       prove every position, reading in matched {
-        0 <= position < uploaded.lines.size
-          and are_from_register(reading, uploaded.lines[position], found[position], basis, stays)
+        0 <= position < lines.size
+          and are_from_register(reading, lines[position], found[position], basis, stays)
       }
 
-      prove if is_right_group { is_ready(group, at, matched, uploaded.lines, ledger) }
+      prove if is_right_group { is_ready(group, at, matched, lines, ledger) }
       prove every position: Int {
         group.has(position) or matched.get(position) == earlier.get(position)
       }
@@ -300,8 +321,8 @@ pub fn reconcile(
     }
 
     prove every first, group in groups {
-      if first <= at and is_exact_group(first, group, uploaded.lines, found, basis, stays, ledger) {
-        is_ready(group, at, matched, uploaded.lines, ledger)
+      if first <= at and is_exact_group(first, group, lines, found, basis, stays, ledger) {
+        is_ready(group, at, matched, lines, ledger)
       }
     }
 
@@ -327,7 +348,7 @@ pub fn reconcile(
       itemize.entries(at + 1, line, slots)
     }
 
-    prove every entry in of_line { is_of_its_line(entry, uploaded.lines, found, basis, stays) }
+    prove every entry in of_line { is_of_its_line(entry, lines, found, basis, stays) }
     prove every within: YearMonth? {
       if is_apart(found, at) and is_exact(line, found[at], basis, stays, ledger, within) {
         itemize.bills_what_is_owed(slots, line.commission, basis.month, within)
@@ -342,13 +363,12 @@ pub fn reconcile(
       }
     }
 
-    prove if is_only_and_exact(at, uploaded.lines, found, basis, stays, ledger) {
+    prove if is_only_and_exact(at, lines, found, basis, stays, ledger) {
       every entry in of_line { entry.is_payable(ledger) }
     }
 
     prove every first, group in groups {
-      if group.has(at)
-          and is_exact_group(first, group, uploaded.lines, found, basis, stays, ledger) {
+      if group.has(at) and is_exact_group(first, group, lines, found, basis, stays, ledger) {
         matching.is_payable(at, line, slots, ledger)
       }
     }
@@ -359,7 +379,7 @@ pub fn reconcile(
 
     for entry in of_line {
       invariant every night in paid.nights {
-        any i in 0..at + 1 { may_bill(uploaded.lines[i], found[i], stays, night) }
+        any i in 0..at + 1 { may_bill(lines[i], found[i], stays, night) }
       }
 
       invariant every (id, _) in billed {
@@ -376,7 +396,7 @@ pub fn reconcile(
     entries.append(of_line)
   }
 
-  Reconciliation { links: found, items: settlement.settle(entries, basis.month, ledger) }
+  settlement.settle(entries, basis.month, ledger)
 }
 
 // Keeps each reading until its line comes up.

@@ -23,16 +23,33 @@ pub data Line {
 
   // The stays that the staff chose by hand. An empty list says that the line has none.
   chosen_stays: List<Text>? = none,
+
+  // The nights that they chose with those stays, if the guess was wrong.
+  chosen_span: Span? = none,
 }
+  where if chosen_span is some(chosen) {
+    span is some(printed) and printed.covers(chosen)
+  } else {
+    true
+  }
 
 pub data Statement { currency: Currency, total: Money, lines: List<Line> }
   where lines.size <= max_lines and total == lines.sum(line => line.commission)
 
-// With none, the line is linked automatically again.
+// With no stays, the line is linked automatically again.
 // allow(slow-guard): adding up the lines again costs less than saving them.
-pub fn Statement.choose_stays(edit self, number: Int, take stays: List<Text>?) {
+pub fn Statement.choose(edit self, number: Int, take stays: List<Text>?, span: Span?) {
   if not (1 <= number <= @lines.size) { fail error.not_found("the statement has no such line") }
-  @lines[number - 1].chosen_stays = stays
+  line = @lines[number - 1]
+  if span is some(chosen) {
+    error.check(
+      line.span is some(printed) and printed.covers(chosen),
+      "the dates must lie within the line's own",
+      code: "bad_dates",
+    )
+  }
+
+  @lines[number - 1] = Line { ..line, chosen_stays: stays, chosen_span: span }
 }
 
 // `total` is the one that's printed on the statement, which shows whether the file is all there.

@@ -4,6 +4,7 @@ import json { Json }
 import time { Date, YearMonth }
 import server/http { Request, Response, SignedIn, Staff }
 import server/verbs { Verbs }
+import ./dates { Span }
 import ./letter
 import ./money { Currency, Money }
 import ./report { Report, Signature }
@@ -93,15 +94,29 @@ fn remove_statement(caller: SignedIn<Text>, request: Request, month: YearMonth) 
   })
 }
 
-fn choose_stays(edit state: State, month: YearMonth, line: Int, stays: List<Text>?) -> Response {
+fn choose(
+  edit state: State,
+  month: YearMonth,
+  line: Int,
+  stays: List<Text>?,
+  span: Span?,
+) -> Response {
   var uploaded = error.found(state.statements.get(month))
   state.check_is_draft(month)
-  uploaded.choose_stays(line, stays)
+  uploaded.choose(line, stays, span)
   state.statements.put(month, uploaded)
   http.empty(204)
 }
 
-data Choice is Json { stays: List<Text> }
+data Choice is Json { stays: List<Text>, check_in: Date?, check_out: Date? }
+
+fn Choice.span(self) -> Span? {
+  match (@check_in, @check_out) {
+    (some(arrival), some(departure)) => dates.span(arrival, departure)
+    (none, none) => none
+    else => fail error.bad_request("check_in and check_out come together", code: "bad_dates")
+  }
+}
 
 fn link_by_hand(
   caller: SignedIn<Text>,
@@ -111,13 +126,14 @@ fn link_by_hand(
   choice: Choice,
 ) -> Response {
   stays = Set.of(choice.stays).keys()
+  span = choice.span()
   database.write(request, caller, (state, _) => {
     error.check(
       stays.all(id => state.stays.has(id)),
       "a stay isn't in the register",
       code: "no_such_stay",
     )
-    choose_stays(edit state, month, line, stays)
+    choose(edit state, month, line, stays, span)
   })
 }
 
@@ -127,7 +143,7 @@ fn link_automatically(
   month: YearMonth,
   line: Int,
 ) -> Response {
-  database.write(request, caller, (state, _) => choose_stays(edit state, month, line, none))
+  database.write(request, caller, (state, _) => choose(edit state, month, line, none, none))
 }
 
 data Approval is Json { version: Text }
