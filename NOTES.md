@@ -1,21 +1,7 @@
 # Notes
 
 ## Open questions
-A night's commission below is 15.00.
-
-- **Should lines with different dates be matched together too?** The rule is for lines with the same
-  dates, and a room that stays longer has those dates as well. So if its price is nearer, it may
-  take a shorter stay's line, and part of its own line is then disputed as already charged. That
-  can't happen when each room's line is exactly what it owes. Linking the lines by hand puts it
-  right.
-- **Should more than six rooms be matched together?** Across a month's end, a line for all that one
-  room owes may be taken for another room's month, and commission is then withheld though every line
-  is exact. Linking the lines by hand puts it right.
-- **Should a line's name choose its room?** Ann's room was cancelled in time and Bo's wasn't, and
-  each has a line of 30.00. The amount to pay is right, but if Ann's line is first, the letter
-  disputes Bo's.
-- **Should two guests be able to swap rooms in one step?** Today one has to be moved to a spare room
-  name first.
+None.
 
 ## Rules that must always hold
 1. No room night is charged commission twice, even when a stay spans two statements.

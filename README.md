@@ -137,12 +137,23 @@ line of 0.00 takes no room.
 
 The lines are matched one at a time, in the file's order, if the booking has more than six rooms, or
 more lines than rooms, or a line that's nearer to all the rooms for all their dates than to any one.
-Across a month's end, even an exact line may then get the wrong room.
+Across a month's end, even an exact line may then get the wrong room. Linking the lines by hand puts
+it right.
 
 **This is a guess too. It can be wrong when the agency's prices are far from ours, or when a line is
 for some of the rooms but not all.** Say three rooms owe 30.00 each. Lines of 60.00 and 30.00 are
 read as one room each, so 30.00 is disputed as overcharged. To put that right, link each line by
 hand to the stays that it's for.
+
+Three more limits are there by choice:
+- **Lines with different dates aren't matched together.** A room that stays longer has a shorter
+  stay's dates as well. If its price is nearer it may take that stay's line, and part of its own is
+  then disputed as already charged. Link each line by hand to its stay.
+- **A line's name doesn't choose its room.** Say Ann's room was cancelled in time and Bo's wasn't,
+  and each has a line of 30.00. The amount to pay is right, but if Ann's line is first, the letter
+  disputes Bo's. Link each line by hand to its guest's stay.
+- **Two guests can't swap rooms in one step.** Move one to a spare room name, then the other to the
+  room that's free, and then the first to theirs.
 
 ## What's proved, and what isn't
 
