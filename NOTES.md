@@ -58,8 +58,9 @@ None.
   a no-show.
 - The agency's file can't name a room.
 - When a booking's lines are matched together, what there is to dispute counts the nights that were
-  paid on earlier statements, or on this one before the first of those lines. A line that isn't
-  matched with others chooses its room without regard to rule 8.
+  paid on earlier statements, or on this one before the first of those lines. On a tie they
+  avoid dates for which a stay that has since ended was paid, since together they could run into
+  rule 8. A line that isn't matched with others chooses its room without regard to that rule.
 - A line that's linked by name gets all the booking's rooms on its dates, whoever sleeps in them.
   One that's linked by hand to some of the rooms takes one of those.
 - If a line for one room is the booking's only one with its dates, it takes a room whose nights

@@ -466,9 +466,9 @@ test "lines that are matched together leave a room whose nights were paid under 
   first = bill(edit state, october, [150])
   accept(edit state, first)
   end_stay(edit state, "0", :cancelled(day("09-01")))
-  rebook(edit state, "00", "10-30", 4)
+  for room in 0..each(1, 2) { rebook(edit state, "0{room}", "10-30", 4) }
 
-  // 60.00 is November's nights in a dear room, and all four in the cheap one.
+  // 60.00 is November's nights in a dear room, and all four in a cheap one.
   expect verdict(bill(edit state, november, [60, 60])) == ["pay 120.00"]
 }
 

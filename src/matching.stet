@@ -180,15 +180,18 @@ type Pairing {
   distance: Int,
   disputed: Money,
 
+  // The nights that it pays for out of a quota, which the other lines may use up.
+  quota_nights: Int,
+
   // What it pays for room nights that another of the booking's stays has too, as when a room was
   // cancelled and then booked again.
   shared_payments: Map<RoomNight, Money>,
 }
-  claim @unregistered_dates >= 0 and @distance >= 0 and @disputed >= 0
+  claim @unregistered_dates >= 0 and @distance >= 0 and @disputed >= 0 and @quota_nights >= 0
   claim every _, amount in @shared_payments { amount >= 0 }
 
 spec fn Pairing.is_flawless(self) -> Bool {
-  @unregistered_dates == 0 and @distance == 0 and @disputed == 0
+  @unregistered_dates == 0 and @distance == 0 and @disputed == 0 and @quota_nights == 0
 }
 
 // The room has all the line's dates, and the line is for exactly what it owes and hasn't paid.
@@ -415,6 +418,7 @@ fn Pairing.new(
   claim result.room == room and result.describes(bill, reading, month, ledger, paid)
 
   var disputed = Money(bill.line.commission), shared_payments = Map<RoomNight, Money>()
+  var quota_nights = 0
   entries = itemize.entries(bill.at + 1, bill.line, reading)
   spec is_right = is_exact(bill.line, reading, month, ledger)
     and every night in paid.nights { not has_room_night(reading, night) }
@@ -428,10 +432,12 @@ fn Pairing.new(
 
   for at, entry in entries {
     invariant disputed >= bill.line.commission - entries[..at].sum(it => it.billed)
+    invariant quota_nights >= 0
     invariant disputed > bill.line.commission - entries[..at].sum(it => it.billed)
+      or quota_nights > 0
       or every i in 0..at { entries[i].is_payable(ledger) }
     invariant if is_right {
-      disputed == bill.line.commission - entries[..at].sum(it => it.billed)
+      disputed == bill.line.commission - entries[..at].sum(it => it.billed) and quota_nights == 0
     }
 
     invariant every night, amount in shared_payments {
@@ -440,6 +446,10 @@ fn Pairing.new(
 
     item = settlement.settle_one(entry, month, ledger, paid)
     disputed -= item.accepted
+    if item.accepted > 0 and entry.subject is :night(night) and ledger.quota(night) is not none {
+      quota_nights += 1
+    }
+
     if item.pays_for() is some(night) and shared.has(night) {
       shared_payments[night] = item.accepted
     }
@@ -453,6 +463,7 @@ fn Pairing.new(
       bill.line.commission,
     ),
     disputed,
+    quota_nights,
     shared_payments,
   }
 }
@@ -549,8 +560,9 @@ spec fn is_flawless(choices: [List<Pairing>], way: [Int]) -> Bool {
 }
 
 spec fn disputes_nothing(choices: [List<Pairing>], way: [Int]) -> Bool {
-  is_way(choices, way, choices.size)
-    and every line in 0..way.size { choices[line][way[line]].disputed == 0 }
+  is_way(choices, way, choices.size) and every line in 0..way.size {
+    choices[line][way[line]].disputed == 0 and choices[line][way[line]].quota_nights == 0
+  }
 }
 
 fn best_way(choices: [List<Pairing>], has_other_dates: [Bool]) -> Way? {
@@ -570,33 +582,54 @@ fn best_way(choices: [List<Pairing>], has_other_dates: [Bool]) -> Way? {
     if is_flawless(choices, other) { result is some(best) and disputes_nothing(choices, best) }
   }
 
-  ways(choices).min_by(way => score(choices, way, has_other_dates))
+  nearest = try ways(choices).min_by(way => score(choices, way, has_other_dates))
+  spec lowest = score(choices, nearest, has_other_dates)
+  prove every other: Way {
+    if is_flawless(choices, other) { lowest.0 == 0 and lowest.1 == 0 and lowest.2 <= 0 }
+  }
+
+  prove every other: Way {
+    if is_flawless(choices, other) { lowest.2 == 0 and lowest.3 == 0 }
+  }
+
+  nearest
 }
 
 // Lower is better: rooms that have the lines' dates, then the nearest in total, then the least to
-// dispute, and then the least to dispute of the first line, the second and so on. A tie after that
-// leaves a room that was booked for other dates, which may have a line of its own.
+// dispute, then the fewest nights out of a quota, and then the least to dispute of the first line,
+// the second and so on. A tie after that leaves a room that was booked for other dates, which may
+// have a line of its own.
 fn score(
   choices: [List<Pairing>],
   way: Way,
   has_other_dates: [Bool],
-) -> (Int, Int, Money, List<Money>, Int) {
+) -> (Int, Int, Money, Int, List<Money>, Int) {
   proved require is_way(choices, way, choices.size)
   claim result.0 == total_unregistered(choices, way) and result.1 == total_distance(choices, way)
-  claim result.0 >= 0 and result.1 >= 0 and (result.2 > 0 or disputes_nothing(choices, way))
-  claim if is_flawless(choices, way) { result.0 == 0 and result.1 == 0 and result.2 == 0 }
+  claim result.0 >= 0
+    and result.1 >= 0
+    and result.2 >= 0
+    and result.3 >= 0
+    and (result.2 > 0 or result.3 > 0 or disputes_nothing(choices, way))
+  claim if is_flawless(choices, way) {
+    result.0 == 0 and result.1 == 0 and result.2 == 0 and result.3 == 0
+  }
 
-  var unregistered_dates = 0, distance = 0, other_dates = 0
+  var unregistered_dates = 0, distance = 0, quota_nights = 0, other_dates = 0
   var disputed = List<Money>(), paid = Set<RoomNight>()
   for line, at in way {
     invariant unregistered_dates
       == range_list(0, line).sum(i => choices[i][way[i]].unregistered_dates)
     invariant distance == range_list(0, line).sum(i => choices[i][way[i]].distance)
-    invariant unregistered_dates >= 0 and distance >= 0
+    invariant unregistered_dates >= 0 and distance >= 0 and quota_nights >= 0
+    invariant every i in 0..line { choices[i][way[i]].quota_nights <= quota_nights }
     invariant disputed.size == line
       and every i in 0..line { disputed[i] >= choices[i][way[i]].disputed >= 0 }
     invariant if is_flawless(choices, way) {
-      unregistered_dates == 0 and distance == 0 and every amount in disputed { amount == 0 }
+      unregistered_dates == 0
+        and distance == 0
+        and quota_nights == 0
+        and every amount in disputed { amount == 0 }
     }
 
     invariant every night in paid {
@@ -606,6 +639,7 @@ fn score(
     pairing = choices[line][at]
     unregistered_dates += pairing.unregistered_dates
     distance += pairing.distance
+    quota_nights += pairing.quota_nights
     if has_other_dates[pairing.room] { other_dates += 1 }
     disputed.push(pairing.disputed)
     for night, amount in pairing.shared_payments {
@@ -624,5 +658,5 @@ fn score(
     }
   }
 
-  (unregistered_dates, distance, disputed.sum(), disputed, other_dates)
+  (unregistered_dates, distance, disputed.sum(), quota_nights, disputed, other_dates)
 }
