@@ -126,6 +126,8 @@ fn Linker.is_one_booking(self, positions: [Int]) -> Bool {
 }
 
 pub fn Linker.link(edit self, line: Line) -> Link {
+  claim result.how is not :reversed
+
   // A choice lapses if one of its stays has been deleted.
   if line.chosen_stays is some(chosen) and chosen.all(id => @stays.has(id)) {
     return Link {

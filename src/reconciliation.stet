@@ -193,6 +193,9 @@ pub fn reconcile(
 
   found = link_all(uploaded.lines, stays)
   lines = as_linked(uploaded.lines, found)
+  prove every at in 0..lines.size { lines[at].commission == uploaded.lines[at].commission }
+  prove reversals.total(lines, found.map(link => link.how is :reversed))
+    == reversals.total(uploaded.lines, found.map(link => link.how is :reversed))
   Reconciliation { links: found, items: judge(lines, found, basis, stays, ledger) }
 }
 
@@ -207,6 +210,9 @@ fn judge(lines: [Line], found: [Link], basis: Basis, stays: Stays, ledger: Ledge
   proved require found.size == lines.size <= statement.max_lines
   claim result.sum(item => item.entry.billed) == lines.sum(line => line.commission)
   claim are_sound(result, lines, found, basis, stays, ledger)
+
+  claim result.sum(item => if item.entry.subject is :reversed { item.accepted.units } else { 0 })
+    == reversals.total(lines, found.map(link => link.how is :reversed))
 
   // Each line's items add up to its own amount.
   claim every at, line in lines {
@@ -240,6 +246,10 @@ fn judge(lines: [Line], found: [Link], basis: Basis, stays: Stays, ledger: Ledge
   var billed = Set<(Text, Date)>(), paid = Paid {}
   for at, line in lines {
     invariant entries.sum(entry => entry.billed) == lines[..at].sum(it => it.commission)
+    invariant entries.sum(entry => if entry.subject is :reversed { entry.billed.units } else { 0 })
+      == range_list(0, at)
+        .sum(i => if found[i].how is :reversed { lines[i].commission.units } else { 0 })
+
     invariant every entry in entries {
       entry.line <= at and is_of_its_line(entry, lines, found, basis, stays)
     }
@@ -416,10 +426,11 @@ fn keep(edit matched: Map<Int, List<Slot>>, take readings: List<(Int, List<Slot>
 
 fn link_all(lines: [Line], stays: Stays) -> List<Link> {
   claim result.size == lines.size
+  claim reversals.total(lines, result.map(link => link.how is :reversed)) == 0
 
   is_reversed = reversals.find(lines)
   var linker = Linker(stays)
-  List.filled_by(lines.size, at => {
+  found = List.filled_by(lines.size, at => {
     if is_reversed[at] {
       Link { how: :reversed }
     } else if lines[at].commission < 0 {
@@ -428,6 +439,10 @@ fn link_all(lines: [Line], stays: Stays) -> List<Link> {
       linker.link(lines[at])
     }
   })
+
+  prove every at in 0..lines.size { (found[at].how is :reversed) == is_reversed[at] }
+  prove found.map(link => link.how is :reversed) == is_reversed
+  found
 }
 
 // For each stay and date, the total of the lines that might bill it.

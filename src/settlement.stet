@@ -133,7 +133,24 @@ pub fn settle(entries: [Entry], month: YearMonth, ledger: Ledger) -> List<Item> 
       paid.nights.has(night) == any j in 0..items.size { items[j].pays_for() == some(night) }
     }
 
+    invariant every booking: Booking {
+      every date: Date {
+        (paid.rooms.get((booking, date)) else 0)
+          == items.count(item => item.draws_on(booking, date, ledger))
+      }
+    }
+
+    invariant keeps_to_quotas(items, ledger)
+    invariant withholds_nothing_due(items, ledger)
+
     item = settle_one(entry, month, ledger, paid)
+    prove if entry.subject is :night(night) {
+      is_over_quota(night, items, ledger)
+        == (ledger.quota(night) is some(quota) and paid.uses_up(quota, night.date))
+    }
+
+    prove every i in 0..items.size { (items + [item])[..i] == items[..i] }
+    prove (items + [item])[..items.size] == items
     paid.add(item, ledger)
     items.push(item)
   }
