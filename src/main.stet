@@ -4,8 +4,8 @@
 // - A room night is charged twice. The claims on `settlement.settle` and `State.accept`, and
 //   `state.no_two_statements_pay_for_a_night`, rule that out. `State.rules` keeps each charge, and
 //   its night's room, as they were.
-// - A guest's night is paid again under another room. See ledger.stet, `settlement.keeps_to_quotas`
-//   and rebooking.tests.
+// - A guest's night is paid again under another room. See `ledger.pay_for_no_extra_room`, which
+//   `State.reconcile` claims, and rebooking.tests.
 // - A charge that's credited back uses up nights, or is deducted twice. See `reversals.find`, and
 //   credits.tests.
 // - An exempt night is paid for, a night is overpaid, or commission that's due is withheld. See

@@ -6,11 +6,11 @@ import ./commission { Basis }
 import ./contract
 import ./dates { Span }
 import ./itemize { Room, Slot }
-import ./ledger { Ledger, Paid }
+import ./ledger { Ledger, Paid, pay_for_no_extra_room }
 import ./links { Link, Linker }
 import ./matching { Group }
 import ./money { Money }
-import ./register { Stays }
+import ./register { Stays, have_no_gaps }
 import ./reversals
 import ./settlement { Entry, Item, RoomNight, StayNight, Subject }
 import ./statement { Line, Statement }
@@ -187,20 +187,50 @@ pub fn reconcile(
     0
   }) == 0
 
+  // No booking is paid for more rooms on a date than carry commission on it.
+  claim if have_no_gaps(stays) and ledger.covers(uploaded.lines, basis.terms, stays) {
+    pay_for_no_extra_room(result.items, basis.terms, stays, ledger.charges)
+  }
+
   // So the claims on `judge` hold too.
   claim result.items
     == judge(as_linked(uploaded.lines, result.links), result.links, basis, stays, ledger)
 
   found = link_all(uploaded.lines, stays)
   lines = as_linked(uploaded.lines, found)
-  prove every at in 0..lines.size { lines[at].commission == uploaded.lines[at].commission }
   prove reversals.total(lines, found.map(link => link.how is :reversed))
     == reversals.total(uploaded.lines, found.map(link => link.how is :reversed))
-  Reconciliation { links: found, items: judge(lines, found, basis, stays, ledger) }
+  items = judge(lines, found, basis, stays, ledger)
+  prove if have_no_gaps(stays) and ledger.covers(uploaded.lines, basis.terms, stays) {
+    pay_for_no_extra_room(items, basis.terms, stays, ledger.charges)
+  } by {
+    prove every item in items {
+      if item.accepted > 0 and item.entry.subject is :night(found_night) {
+        stays.row(found_night.stay) is some(stay)
+          and stay.night_on(found_night.date)?.date == some(found_night.date)
+      }
+    }
+
+    ledger.quotas_are_enough(items, basis.terms, stays)
+  }
+
+  Reconciliation { links: found, items }
 }
 
 fn as_linked(lines: [Line], found: [Link]) -> List<Line> {
   require found.size == lines.size
+  claim result.size == lines.size
+
+  // A line keeps its amount and gains no night, and it's changed only if dates were chosen for it.
+  claim every at, line in lines {
+    result[at].commission == line.commission
+      and (line.chosen_span is not none or result[at] == line)
+      and every date: Date {
+        if result[at].span is some(span) and span.has(date) {
+          line.span is some(printed) and printed.has(date)
+        }
+      }
+  }
 
   List.filled_by(lines.size, at => found[at].apply(lines[at]))
 }

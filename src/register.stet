@@ -282,6 +282,8 @@ pub data StayIndexes {
 
 pub StayIndexes is store.Indexes<Text, Stay> {
   fn add_keys(edit self, _id: Text, stay: Stay) {
+    claim every night in stay.nights { @night.has(night.date) }
+
     if stay.reference is some(reference) { @reference.add(reference_key(reference)) }
     for night in stay.nights {
       @night.add(night.date)
@@ -291,3 +293,9 @@ pub StayIndexes is store.Indexes<Text, Stay> {
 }
 
 pub type Stays = store.Table<Text, Stay, store.InMemory, StayIndexes>
+
+pub spec fn have_no_gaps(stays: Stays) -> Bool {
+  every id: Text {
+    if stays.row(id) is some(stay) { stay.has_no_gap() }
+  }
+}

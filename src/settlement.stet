@@ -64,7 +64,7 @@ pub spec fn pays_each_night_once(items: [Item], charges: Charges) -> Bool {
   }
 }
 
-spec fn Item.draws_on(self, booking: Booking, date: Date, ledger: Ledger) -> Bool {
+pub spec fn Item.draws_on(self, booking: Booking, date: Date, ledger: Ledger) -> Bool {
   @accepted > 0
     and @entry.subject is :night(night)
     and night.date == date

@@ -6,7 +6,7 @@ import server/store
 import ./commission { Basis }
 import ./contract { Versions }
 import ./exchange { Rates }
-import ./ledger { Ledger }
+import ./ledger { Ledger, pay_for_no_extra_room }
 import ./reconciliation { Reconciliation }
 import ./register { Stay, Stays }
 import ./report { Report, Signature }
@@ -43,6 +43,10 @@ pub fn State.reconcile(self, month: YearMonth, uploaded: Statement, today: Date)
     @stays,
     Ledger(uploaded.lines, @terms, @stays, @charges),
   )
+
+  claim if @has_no_gaps() {
+    pay_for_no_extra_room(result.items, @terms, @stays, @charges)
+  }
 
   basis = Basis { terms: @terms, rates: @rates, currency: uploaded.currency, month, today }
   ledger = Ledger(uploaded.lines, @terms, @stays, @charges)
@@ -166,11 +170,7 @@ pub spec fn State.charges_what_was_paid(self) -> Bool {
 }
 
 // A night is looked up by how many days it is after the arrival, which a gap would throw out.
-pub spec fn State.has_no_gaps(self) -> Bool {
-  every id: Text {
-    if @stays.row(id) is some(stay) { stay.has_no_gap() }
-  }
-}
+pub spec fn State.has_no_gaps(self) -> Bool { register.have_no_gaps(@stays) }
 
 // `State.rules` proves that every change keeps these true.
 pub proof fn new_state_is_valid() {
