@@ -30,9 +30,9 @@ None.
   stay that has since ended.
 - Nights that are sold at the desk are always exempt. A booking's arrival and departure leave them
   out, for its rate, its notice and its fee.
-- A credit's reference and guest are compared with a charge's as they are for linking, so they may be
-  spelled differently. Two lines that have no night have the same dates, and two that have no guest
-  have the same guest.
+- A credit's reference and guest are compared with a charge's as they are for linking, so they may
+  be spelled differently. Two lines that have no night have the same dates, and two that have no
+  guest have the same guest.
 - The sets that a line may bill are measured by our commission: on the lower price after a change of
   room, and on its own price for a night that's sold at the desk.
 - A line's nights share its amount by their booked prices, the register's, or the lower of each,

@@ -72,10 +72,10 @@ order, and each cancels the first such charge that's left, before or after it, h
 linked. Both lines show the link `reversed`, and one item with no night, accepted as billed. The
 other lines are judged as if the pair weren't there.
 
-**Any other credit is taken whole,** and lowers the amount to pay. So if it refunds a dispute that you
-withheld, that money is deducted a second time. And a later statement's credit frees no paid night,
-so if the agency bills that night again, it's disputed as `already_charged`. The service notices
-neither, and you have to add the money back to your payment.
+**Any other credit is taken whole,** and lowers the amount to pay. So if it refunds a dispute that
+you withheld, that money is deducted a second time. And a later statement's credit frees no paid
+night, so if the agency bills that night again, it's disputed as `already_charged`. The service
+notices neither, and you have to add the money back to your payment.
 
 **A booking is paid for no more rooms on a date than now carry commission on it,** counting what was
 paid for stays that have since ended or been cancelled. So a guest's night that's entered again in
@@ -117,8 +117,8 @@ line whose amount is far from what you expected.
 
 **When the guess is wrong, link the line by hand with `check_in` and `check_out`.** It's then judged
 as if the file had those dates. That's the remedy for a line that bills just a stay's unpaid nights,
-and for one that ties with the month's exempt nights. The dates must come together, hold at least one
-night, and lie within the line's own, or the answer is 400. The report's `lines` still shows the
+and for one that ties with the month's exempt nights. The dates must come together, hold at least
+one night, and lie within the line's own, or the answer is 400. The report's `lines` still shows the
 file's dates, and the line's `link` shows the chosen ones. They last as long as that link does.
 
 If a booking is wholly cancelled or a no-show, its only line is for all the rooms or for one by the
@@ -164,9 +164,14 @@ its tables.
 Proved:
 - **No room night is paid for twice,** on one accepted statement or on two. An acceptance marks each
   night that it pays for as charged, and no other. A room night is a room's name and a date.
-- **An exempt night is never paid for.** Whatever is paid, apart from a credit, is for a night
-  that's over, that's in the register under one of the line's stays and dates, and that carries
-  commission under the terms in force on its date. Whatever isn't paid is listed as a dispute.
+- **No night is paid for when its booking has already been paid for as many rooms as carry
+  commission on that date,** by accepted statements or earlier on this one. That relies on a paid
+  night keeping its stay and its room (see below). Which references are the same is only tested.
+- **An exempt night is never paid for.** Whatever is paid, apart from a credit or a reversed charge,
+  is for a night that's over, that's in the register under one of the line's stays and dates, and
+  that carries commission under the terms in force on its date. Whatever isn't paid is listed as a
+  dispute. That holds whatever dates are chosen by hand, and so does the sum below.
+- **Reversed lines bill no night,** and together add nothing to the amount to pay.
 - **The amount to pay and the disputes add up exactly** to the statement's total, and each line's
   items to that line. For a report that was accepted earlier, the total is checked each time it's
   read.
@@ -176,11 +181,13 @@ Proved:
   latest such rate, and that one is found whenever there is one, is only tested.
 - **No more is paid for a night** than its share of the line, or than its commission and the
   tolerance. Nor is less paid than the smaller of its share and its commission, unless the night is
-  exempt, isn't over, has been paid for already, or lacks terms or a rate. A report can't be
-  accepted while a billed night lacks either, or a doubtful line has no link.
+  exempt, isn't over, has been paid for already, lacks terms or a rate, or its booking has been paid
+  for as many rooms as carry commission. A report can't be accepted while a billed night lacks terms
+  or a rate, or a doubtful line has no link.
 - **A line for exactly what's owed is paid in full,** whether that's for all its dates or the
   month's, if those nights are over and unpaid, have their terms and rates, and no earlier set ties.
-  A room night that two stays have is still paid only once. That's proved for:
+  The booking must have no paid night on those dates that no longer carries commission. A room night
+  that two stays have is still paid only once. That's proved for:
   - a line for all its stays, when no other line is linked to any of them;
   - a booking's lines with the same dates, each for a different one of at most six rooms, in any
     order. Those rooms must have all the dates and no room night in common, with each other or with
@@ -202,6 +209,8 @@ Checked on every change, and not proved: a paid night keeps its room and its sta
 
 Only tested:
 - reading the file, comparing names, and linking lines to stays;
+- which charge a credit cancels, and that the pair changes nothing else;
+- that a line is judged by the dates that were chosen by hand, for as long as its link lasts;
 - which lines are matched together, beyond those with the same dates and a stay in common;
 - which rooms a line is for, and how its nights share it, in any case but the two exact ones above.
   That includes a booking's only line for exactly what one of its rooms owes;
