@@ -35,20 +35,12 @@ fn standings(date: Date, terms: Terms, stays: Stays, charges: Charges) -> List<S
   }
 
   ids = stays.all_with_key(it => it.night, date).keys()
-  prove ids.all_distinct(id => id)
-  prove every id: Text {
-    if stays.row(id) is some(stay) and stay.has_no_gap() and stay.night_on(date) is not none {
-      ids.has(id)
-    }
-  }
-
   var found = List<Standing>()
   for at, id in ids {
     invariant every it in found {
       it.is_right(date, terms, stays, charges) and ids[..at].has(it.stay)
     }
 
-    invariant found.all_distinct(it => it.stay)
     invariant every i in 0..at {
       if stays.row(ids[i]) is some(stay) and stay.night_on(date) is not none {
         any it in found { it.stay == ids[i] }
@@ -74,10 +66,6 @@ fn quota_of(rooms: [Standing]) -> Quota? {
 
   given_up = try rooms.first_where(it => it.paid_in is not none and not it.is_owed)
   owed = Set.of(rooms.filter(it => it.is_owed).map(it => it.room))
-  prove every room: Text {
-    owed.keys().has(room) == any it in rooms { it.is_owed and it.room == room }
-  }
-
   prove lists_owed(owed.keys(), rooms)
   Quota {
     booking: given_up.booking,

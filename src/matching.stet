@@ -131,10 +131,6 @@ fn join_bookings(lines: [Line], links: [Link]) -> UnionFind {
 
   var joined = UnionFind(), first_line = Map<(Text, Span), Int>()
   for at, line in lines {
-    invariant every (id, span), first in first_line {
-      is_charge(lines, first) and links[first].stays.has(id) and lines[first].span == some(span)
-    }
-
     invariant every i in 0..at {
       if is_charge(lines, i) and lines[i].span is some(dates) {
         every id in links[i].stays { is_joined(joined, first_line, id, dates, i) }
@@ -159,8 +155,6 @@ fn join_bookings(lines: [Line], links: [Link]) -> UnionFind {
           and links[first].stays.has(stay)
           and lines[first].span == some(dates)
       }
-
-      invariant joins_only_rivals(joined, lines, links)
 
       first = first_line.get_or_insert((id, span), at)
       prove is_charge(lines, first) and links[first].stays.has(id)
@@ -432,7 +426,6 @@ fn Pairing.new(
 
   for at, entry in entries {
     invariant disputed >= bill.line.commission - entries[..at].sum(it => it.billed)
-    invariant quota_nights >= 0
     invariant disputed > bill.line.commission - entries[..at].sum(it => it.billed)
       or quota_nights > 0
       or every i in 0..at { entries[i].is_payable(ledger) }

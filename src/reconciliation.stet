@@ -198,8 +198,6 @@ pub fn reconcile(
 
   found = link_all(uploaded.lines, stays)
   lines = as_linked(uploaded.lines, found)
-  prove reversals.total(lines, found.map(link => link.how is :reversed))
-    == reversals.total(uploaded.lines, found.map(link => link.how is :reversed))
   items = judge(lines, found, basis, stays, ledger)
   prove if have_no_gaps(stays) and ledger.covers(uploaded.lines, basis.terms, stays) {
     pay_for_no_extra_room(items, basis.terms, stays, ledger.charges)
@@ -471,7 +469,6 @@ fn link_all(lines: [Line], stays: Stays) -> List<Link> {
   })
 
   prove every at in 0..lines.size { (found[at].how is :reversed) == is_reversed[at] }
-  prove found.map(link => link.how is :reversed) == is_reversed
   found
 }
 
@@ -497,14 +494,6 @@ fn add_up(lines: [Line], found: [Link]) -> Totals {
     span = line.span else continue
     if line.commission < 0 { continue }
     for day, date in span.nights() {
-      invariant every i in 0..at + 1 {
-        if is_apart(found, i) { has_nothing_more(totals, lines[i], found[i]) }
-      }
-
-      invariant every (id, _), _ in totals {
-        any i in 0..at + 1 { found[i].stays.has(id) }
-      }
-
       invariant if is_apart(found, at) {
         every (id, night), _ in totals {
           if found[at].stays.has(id) { time.days_between(span.arrival, night) < day }

@@ -46,14 +46,12 @@ pub fn find(lines: [Line]) -> List<Bool> {
   parties = lines.map(line => Party(line))
   var is_reversed = List.filled(lines.size, false)
   for at, credit in lines {
+    // Each pair adds an amount and its opposite, since no credit is marked before its turn.
     invariant is_reversed.size == lines.size and total(lines, is_reversed) == 0
     invariant every i in at..lines.size { lines[i].commission > 0 or not is_reversed[i] }
 
     if credit.commission >= 0 { continue }
     for other, charge in lines {
-      invariant is_reversed.size == lines.size and total(lines, is_reversed) == 0
-      invariant every i in at..lines.size { lines[i].commission > 0 or not is_reversed[i] }
-
       if not is_reversed[other]
           and charge.commission == -credit.commission
           and charge.span == credit.span

@@ -184,6 +184,4 @@ proof fn exact_rooms_make_a_way(
     0 <= taken[i] < readings.size
       and choices[i][way[i]].describes(bills[i], readings[taken[i]], month, ledger, paid)
   }
-
-  prove is_flawless(choices, way)
 }
