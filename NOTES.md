@@ -4,23 +4,27 @@
 None.
 
 ## Rules that must always hold
-1. No room night is charged commission twice, even when a stay spans two statements.
+1. No room night is paid for twice, even when a stay spans two statements or a dispute is conceded.
 2. A night that the contract exempts is always disputed if it's billed.
 3. The accepted and disputed amounts add up exactly to the statement's total.
-4. We never pay more for a night than the agency billed or the contract allows, and we don't
-   withhold commission that's due.
-5. Only the owner sets the contract's terms and accepts a reconciliation. What's accepted is what
-   the owner saw, and it never changes afterward.
-6. Nobody but the guesthouse's staff sees the register or the statements.
+4. A statement never pays more for a night than the agency billed or the contract allows, and we
+   don't withhold commission that's due.
+5. Only the owner sets the contract's terms, accepts a reconciliation and concedes a dispute. What's
+   accepted is what the owner saw, and its report, version and letter never change afterward.
+6. Nobody but the guesthouse's staff sees the register, the statements or the disputes.
 7. When its nights are over and none was paid before, a line that bills exactly what's owed, for all
    its dates or just its month's, is paid in full, unless an earlier set in README.md's list ties.
    That goes for a booking's only line, and for lines that each bill a different room, in any order,
    wherever README.md's rule for matching them applies.
-8. We never pay for a night when its booking has already been paid for as many rooms as carry
-   commission on that date. Rules 4 and 7 yield to this.
+8. A statement never pays for a night when its booking has already been paid for as many rooms as
+   carry commission on that date, counting conceded nights. Rules 4 and 7 yield to this.
 9. A reversed pair changes nothing else in what we pay, dispute or mark as paid.
-10. Whatever dates are chosen by hand, no exempt night is paid, and what's paid and disputed adds up
-    to the statement's total.
+10. Whatever dates are chosen by hand, a statement pays for no exempt night, and what's accepted and
+    disputed adds up to its total.
+11. In each currency, the accepted statements' totals add up exactly to their amounts to pay, plus
+    what's conceded, plus what's open.
+12. No dispute is credited and conceded for more than its amount, and no credit adds back more than
+    it credits.
 
 ## Other rules
 - A room that's let again after a late cancellation is one room night. If the agency bills both the
@@ -47,7 +51,8 @@ None.
 - Statements may be accepted in any order, and the first to be accepted pays for a shared night.
 - A draft follows the register, terms and rates as they change. An accepted report doesn't, and
   can't be reopened.
-- A night whose commission has been paid can't be moved to another room, nor its stay deleted.
+- A night whose commission has been paid or conceded can't be moved to another room, nor its stay
+  deleted.
 - A room holds one stay a night. Its name is kept in lower case.
 - A stay has at most 366 nights. One that ended early or never began can't be extended until its
   outcome is set back to `stayed`.
@@ -81,3 +86,12 @@ None.
   names another currency.
 - A charge with no dates, or with no night between them, is disputed unless it's reversed.
 - A statement in MAD needs no rates.
+- A credit answers disputes by the reference and guest in the file, whichever stays it's linked to.
+  Its link still shows `unmatched`. Dates that were chosen for it lapse as any others do.
+- A credit that has nights doesn't answer a dispute that has none.
+- A `not_in_register` dispute has no stay, even if its line has, so conceding it needs a `stay`.
+- A concession's `stay` is used only for the disputes that need one, and is otherwise ignored.
+- An `overcharged` night on which nothing was accepted hasn't been paid for. Conceding it is its one
+  payment, and is refused if it has been paid for since.
+- A later dispute over a conceded night names the statement whose dispute was conceded.
+- The reminder gives each dispute's explanation as it was when its statement was accepted.
