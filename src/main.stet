@@ -37,6 +37,7 @@ import server/members
 import server/saved_state
 import ./accounts
 import ./contract_routes
+import ./dispute_routes
 import ./rate_routes
 import ./state { database, owner_role }
 import ./statement_routes
@@ -48,6 +49,7 @@ fn add_routes(edit router: http.Router<Text>) {
   rate_routes.add_routes(edit router)
   stay_routes.add_routes(edit router)
   statement_routes.add_routes(edit router)
+  dispute_routes.add_routes(edit router)
   router.health("/healthz", () => true)
 }
 

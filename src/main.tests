@@ -12,16 +12,16 @@ import ./samples { date }
 
 with scenarios
 
-fn with_server(scene: fn()) {
+pub fn with_server(scene: fn()) {
   scenarios.run(main, settings: ["OWNER_NAME=owner", "OWNER_PASSWORD=owner password"], scene)
 }
 
-fn log_in(name: Str) -> TestClient {
+pub fn log_in(name: Str) -> TestClient {
   as_user(name)
     .with_login(anonymous().post("/login", "name={name}&password={name}+password", :form))
 }
 
-fn hire(owner: TestClient, name: Str) -> Text {
+pub fn hire(owner: TestClient, name: Str) -> Text {
   owner.post("/staff", json.object().put("name", name).put("password", "{name} password").finish())
     .text_at("id")
 }
@@ -300,11 +300,11 @@ test "the receptionist settles a doubtful link by hand" {
 }
 
 // The body with which to accept the month's report as it is now.
-fn approval(client: TestClient, month: Str) -> Text {
+pub fn approval(client: TestClient, month: Str) -> Text {
   json.object().put("version", client.get("/statements/{month}").text_at("version")).finish()
 }
 
-fn accept(client: TestClient, month: Str) -> Reply {
+pub fn accept(client: TestClient, month: Str) -> Reply {
   client.post("/statements/{month}/accept", approval(client, month))
 }
 
@@ -612,11 +612,16 @@ test "a credit cancels a charge by the file's dates, whichever were chosen by ha
   })
 }
 
-test "neither a stranger nor a former receptionist can tell that there's a stay or a statement" {
+test "neither a stranger nor a former receptionist can tell of a stay, a statement or a dispute" {
   set_time_limit(2m)
   two_worlds.run(with_server, worlds => {
     (owner, desk) = open_guesthouse()
     outsiders = [anonymous(), log_in_and_leave(owner, "leaver", hire(owner, "leaver"))]
+    _ = worlds.secretly(owner: owner, outsiders: outsiders, () => {
+      _ = upload(owner, "2027-02", "15", ["2002,Bo Berg,2027-02-10,2027-02-11,15"])
+      accept(owner, "2027-02")
+    })
+
     _ = worlds.secretly(owner: desk, outsiders: outsiders, () => {
       desk.post("/stays", booking("1001", "Ann Lee", "1", "2027-01-10", "2027-01-11"))
     })
@@ -625,8 +630,14 @@ test "neither a stranger nor a former receptionist can tell that there's a stay 
       upload(desk, "2027-01", "15", ["1001,Ann Lee,2027-01-10,2027-01-11,15"])
     })
 
+    for outsider in outsiders {
+      _ = outsider.put("/statements/2027-01/lines/1/link", `{"stays":[]}`)
+      _ = outsider.delete("/statements/2027-01/lines/1/link")
+    }
+
     worlds.also_get([
       "/stays?night=2027-01-10", "/statements/2027-01", "/statements/2027-01/letter",
+      "/disputes?all=true",
     ])
   })
 }
@@ -645,7 +656,10 @@ fn set_up_staff(name: Str) -> Customer {
     ("2027-02", "2027-04")
   }
 
-  _ = upload(desk, month, "30", ["{name},{name} Lee,2027-01-30,2027-02-01,30"])
+  _ = upload(desk, month, "75", [
+    "{name},{name} Lee,2027-01-30,2027-02-01,30",
+    ",{name} Orr,2027-01-20,2027-01-23,45",
+  ])
   _ = upload(desk, draft, "60", ["{name},{name} Lee,2027-01-30,2027-02-03,60"])
   _ = desk.post("{stay}/extend", `{"departure":"2027-02-05","price":700}`)
   _ = desk.post(

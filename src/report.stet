@@ -127,7 +127,7 @@ pub fn of(month: YearMonth, uploaded: Statement, checked: Reconciliation) -> Rep
 
 fn digest(report: Report) -> Text { codec.hex(sha256.sha256(json.encode(report))[..16]) }
 
-fn disputes_in(uploaded: Statement, items: [Item], month: YearMonth) -> List<Dispute> {
+pub fn disputes_in(uploaded: Statement, items: [Item], month: YearMonth) -> List<Dispute> {
   claim result.sum(it => it.amount)
     == items.sum(item => item.entry.billed) - items.sum(item => item.accepted)
   claim lists_each_dispute(result, items)

@@ -5,6 +5,7 @@ import server/saved_state { Tx }
 import server/store
 import ./commission { Basis }
 import ./contract { Versions }
+import ./disputes { Balance, Covers }
 import ./exchange { Rates }
 import ./ledger { Ledger, pay_for_no_extra_room }
 import ./reconciliation { Reconciliation }
@@ -25,9 +26,10 @@ pub type State {
   pub stays: Stays = store.Table(),
   pub statements: store.Table<YearMonth, Statement> = store.Table(),
 
-  // Only `accept` writes these two.
+  // Only `accept` writes these.
   pub readonly acceptances: store.Table<YearMonth, Acceptance> = store.Table(),
   pub readonly charges: Charges = store.Table(),
+  pub readonly covers: Covers = store.Table(),
 }
 
 pub State is store.Tables
@@ -78,6 +80,13 @@ pub fn State.report(self, month: YearMonth, today: Date) -> Report {
   }
 
   Report { ..report.of(month, uploaded, acceptance.checked), accepted: acceptance.signature }
+}
+
+// The month's disputes as they stand now. It has none until its statement is accepted.
+pub fn State.balances(self, month: YearMonth) -> List<Balance> {
+  acceptance = @acceptances.get(month) else return []
+  uploaded = @statements.get(month) else panic("an accepted statement is kept")
+  disputes.balances(month, uploaded, acceptance.checked.items, @covers)
 }
 
 pub fn State.check_is_draft(self, month: YearMonth) {
@@ -194,7 +203,7 @@ pub State is saved_state.Stored {
   // This runs after every change, whichever route made it. If a rule is broken, nothing is saved.
   fn rules(before: State, after: State, edit tx: Tx) {
     // A new table won't compile until it's listed here. Give it a rule, or write `name: _`.
-    State { terms, rates: _, stays, statements, acceptances, charges } = after
+    State { terms, rates: _, stays, statements, acceptances, charges, covers: _ } = after
     is_owner = tx.role >= owner_role
 
     owner_sets_terms = terms.all_changes(before.terms, (_, _, _) => is_owner)

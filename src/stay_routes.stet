@@ -64,7 +64,7 @@ fn stay_view(id: Str, stay: Stay) -> StayView {
   }
 }
 
-type PageSize = Int where 1 <= it <= 200
+pub type PageSize = Int where 1 <= it <= 200
 data Wanted is http.Query { night: Date?, from: Text = "", limit: PageSize = 50 }
 data StayPage is Json { stays: List<StayView>, next: Text? }
 
