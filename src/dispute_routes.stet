@@ -2,15 +2,19 @@
 import format { Flat }
 import json { Json }
 import time { YearMonth }
-import server/http { Request, SignedIn }
+import server/http { Request, Response, SignedIn }
 import server/verbs { Verbs }
 import ./disputes { Balance, DisputeId, Totals }
+import ./letter
 import ./money { Money }
 import ./report { Dispute }
 import ./state { database }
 import ./stay_routes { PageSize }
 
-pub fn add_routes(edit router: http.Router<Text>) { router.read("GET /disputes", list_disputes) }
+pub fn add_routes(edit router: http.Router<Text>) {
+  router.read("GET /disputes", list_disputes)
+  router.read("GET /disputes/letter", show_reminder)
+}
 
 data DisputeView {
   month: YearMonth,
@@ -65,4 +69,8 @@ fn list_disputes(_: SignedIn<Text>, request: Request, wanted: Wanted) -> Dispute
 
     page
   })
+}
+
+fn show_reminder(_: SignedIn<Text>, request: Request) -> Response {
+  http.text(200, database.read(request, state => letter.reminder(state.open_disputes())))
 }

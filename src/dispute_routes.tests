@@ -97,3 +97,46 @@ test "the pages go by month and number, and each has the whole totals" {
     expect desk.get("/disputes?limit=201").status() == 400
   })
 }
+
+test "the reminder has each open amount and its reason" {
+  after_october([for_ann("45")], (owner, desk, _) => {
+    _ = upload(desk, "2026-09", ["9,Cy Orr,2026-09-01,2026-09-02,110", ",Listing fee,,,9"], "MAD")
+    expect accept(owner, "2026-09").status() == 200
+    _ = upload(desk, "2026-11", [for_ann("45")])
+    expect anonymous().get("/disputes/letter").status() == 401
+    expect desk.get("/disputes/letter").body == """
+      Subject: Open commission disputes
+
+      Dear Sir or Madam,
+
+      These disputes are still open. Please credit the amounts below.
+
+      Total open: 119.00 MAD
+      Total open: 15.00 EUR
+
+      Statement for 2026-09
+
+      Line 1, booking 9, Cy Orr
+      - Night of 2026-09-01: 110.00 MAD. Our register has no stay that matches this booking.
+
+      Line 2, Listing fee
+      - 9.00 MAD. This charge isn't for any night.
+
+      Statement for 2026-10
+
+      Line 1, booking 1, Ann Lee
+      - Night of 2026-10-12, room a: 15.00 EUR. The guest left before this night, and no fee applies to it.
+
+      Yours faithfully,
+      (the owner)
+
+      """
+  })
+}
+
+test "with no dispute, the list and its totals are empty, and the reminder asks for nothing" {
+  after_october([for_ann("30")], (_, desk, _) => {
+    expect desk.get("/disputes?all=true").body == `{"disputes":[],"totals":{}}`
+    expect desk.get("/disputes/letter").contains("None of our disputes is open.")
+  })
+}

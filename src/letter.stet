@@ -1,4 +1,5 @@
-// Drafts the letter that tells the agency what's paid and what's disputed.
+// Drafts the letters that tell the agency what's paid, what's disputed and what's still open.
+import ./disputes { Balance, Totals }
 import ./report { Dispute, Report }
 
 pub fn draft(shown: Report) -> Text {
@@ -22,14 +23,43 @@ pub fn draft(shown: Report) -> Text {
     """)
 
   if not shown.disputes.is_empty() { letter.add("\nPlease withdraw the following charges.\n") }
-  for of_line in shown.disputes.chunks_by(dispute => dispute.line) {
-    letter.add("\n{heading(of_line[0])}\n")
+  letter.add(listing(shown.disputes, currency))
+  letter + "\nYours faithfully,\n{shown.accepted?.by else "(the owner)"}\n"
+}
+
+// It takes the open disputes, by month and number.
+pub fn reminder(open: [Balance]) -> Text {
+  var letter = "Subject: Open commission disputes\n\nDear Sir or Madam,\n\n", totals: Totals = Map()
+  letter.add(
+    if open.is_empty() {
+      "None of our disputes is open.\n"
+    } else {
+      "These disputes are still open. Please credit the amounts below.\n\n"
+    }
+  )
+
+  for balance in open { disputes.add_open(edit totals, balance) }
+  for currency, amount in totals { letter.add("Total open: {amount} {currency}\n") }
+  for of_month in open.chunks_by(balance => balance.month) {
+    letter.add("\nStatement for {of_month[0].month}\n")
+    left = of_month.map(balance => Dispute { ..balance.dispute, amount: balance.open() })
+    letter.add(listing(left, of_month[0].currency))
+  }
+
+  letter + "\nYours faithfully,\n(the owner)\n"
+}
+
+// Each dispute under its line.
+fn listing(listed: [Dispute], currency: Str) -> Text {
+  var text = ""
+  for of_line in listed.chunks_by(dispute => dispute.line) {
+    text.add("\n{heading(of_line[0])}\n")
     for dispute in of_line {
-      letter.add("- {place(dispute)}{dispute.amount} {currency}. {dispute.explanation}\n")
+      text.add("- {place(dispute)}{dispute.amount} {currency}. {dispute.explanation}\n")
     }
   }
 
-  letter + "\nYours faithfully,\n{shown.accepted?.by else "(the owner)"}\n"
+  text
 }
 
 fn heading(dispute: Dispute) -> Text {

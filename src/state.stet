@@ -89,6 +89,11 @@ pub fn State.balances(self, month: YearMonth) -> List<Balance> {
   disputes.balances(month, uploaded, acceptance.checked.items, @covers)
 }
 
+// By month and number.
+pub fn State.open_disputes(self) -> List<Balance> {
+  @acceptances.all().keys().flat_map(month => @balances(month).filter(it => it.open() > 0))
+}
+
 pub fn State.check_is_draft(self, month: YearMonth) {
   if @acceptances.has(month) {
     fail error.conflict("this statement has been accepted", code: "already_accepted")
