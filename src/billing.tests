@@ -488,14 +488,14 @@ test "a line that's reversed and billed again is paid" {
   expect verdict(later) == ["pay 30.00"] and reversed(later) == [2, 3]
 }
 
-test "a credit cancels just the first charge of its amount, and any other is taken whole" {
+test "a credit cancels just the first charge of its amount, and any other cancels none" {
   var state = booking("10-10", 3, [:left_early(day("10-12"))])
   twice = bill(edit state, october, [45, 45, -45])
   expect full_verdict(twice) == ["pay 30.00", "line 2, room 0: 12 15.00 left_early"]
   expect reversed(twice) == [1, 3]
 
   partly = bill(edit state, october, [45, -15])
-  expect verdict(partly) == ["pay 15.00", "12 15.00 left_early"] and reversed(partly).is_empty()
+  expect verdict(partly) == ["pay 30.00", "12 15.00 left_early"] and reversed(partly).is_empty()
 }
 
 test "a reversed line leaves its nights for a later statement" {
@@ -511,7 +511,7 @@ test "a credit on a later statement frees no night" {
   first = bill(edit state, october, [30])
   accept(edit state, first)
   expect verdict(bill(edit state, november, [-30, 29]))
-    == ["pay -30.00", "10 14.50 already_charged", "11 14.50 already_charged"]
+    == ["pay -1.00", "10 14.50 already_charged", "11 14.50 already_charged"]
 }
 
 test "a reversed pair needs no link, dates or name" {

@@ -1,8 +1,8 @@
 // Follows disputes through the real server. Dates are in 2026, and a night's commission is 15.00
 // euros.
 import json
-import server/scenarios { Reply, TestClient, anonymous }
-import ./main { accept, hire, log_in, with_server }
+import server/scenarios { Reply, TestClient, anonymous, kill, start }
+import ./main { accept, approval, hire, log_in, with_server }
 import ./money { Money }
 
 with scenarios
@@ -138,5 +138,118 @@ test "with no dispute, the list and its totals are empty, and the reminder asks 
   after_october([for_ann("30")], (_, desk, _) => {
     expect desk.get("/disputes?all=true").body == `{"disputes":[],"totals":{}}`
     expect desk.get("/disputes/letter").contains("None of our disputes is open.")
+  })
+}
+
+fn answers(report: Reply) -> List<Text> {
+  if not report.contains(`"answers"`) and not report.contains(`"added_back"`) { return [] }
+  rows(report, "answers", ["line", "month", "number", "amount"])
+    + ["added back {report.json_at("added_back")}"]
+}
+
+test "a credit for a withheld dispute is added back, and closes it once it's accepted" {
+  after_october([for_ann("45")], (owner, desk, _) => {
+    fixed = ["/statements/2026-10", "/statements/2026-10/letter"]
+    (before, open) = (fixed.map(path => desk.get(path).body), desk.get("/disputes").body)
+    _ = book(desk, "2", "Bob Ray", "a", "11-10", "11-13")
+    draft = upload(desk, "2026-11", ["2,Bob Ray,2026-11-10,2026-11-13,45", for_ann("-15")])
+    expect draft.json_at("total") == "30.00" and draft.json_at("to_pay") == "45.00"
+    expect answers(draft) == ["2 2026-10 1 15.00", "added back 15.00"]
+    expect desk.get("/disputes").body == open
+
+    accepted = accept(owner, "2026-11")
+    expect answers(accepted) == answers(draft)
+    expect accepted.text_at("version") == draft.text_at("version")
+    for _ in 0..2 {
+      expect desk.get("/disputes").body == `{"disputes":[],"totals":{}}`
+      expect listed(desk.get("/disputes?all=true")) == ["2026-10 1 15.00 0.00 0.00"]
+      expect fixed.map(path => desk.get(path).body) == before
+      expect desk.get("/statements/2026-11").body == accepted.body
+      kill()
+      start([])
+    }
+  })
+}
+
+test "a credit may answer part of a dispute, and what it has left over is deducted" {
+  after_october([for_ann("45")], (owner, desk, _) => {
+    larger = upload(desk, "2026-11", [for_ann("-20")])
+    expect larger.json_at("added_back") == "15.00" and larger.json_at("to_pay") == "-5.00"
+    expect upload(desk, "2026-11", ["1,Ann Lee,,,-10"]).json_at("to_pay") == "0.00"
+    expect accept(owner, "2026-11").status() == 200
+    expect listed(desk.get("/disputes")) == ["2026-10 1 10.00 0.00 5.00"]
+    expect desk.get("/disputes/letter").contains("room a: 5.00 EUR.")
+  })
+}
+
+test "a credit for other nights, another booking or another currency answers nothing" {
+  (line, currency) = each(
+    ("1,Ann Lee,2026-10-10,2026-10-12,-15", "EUR"),
+    ("2,Ann Lee,2026-10-10,2026-10-13,-15", "EUR"),
+    (",Ann Lee,2026-10-10,2026-10-13,-15", "EUR"),
+    ("1,Ann Lee,2026-10-10,2026-10-13,-15", "MAD"),
+  )
+  after_october([for_ann("45")], (_, desk, _) => {
+    draft = upload(desk, "2026-11", [line], currency)
+    expect answers(draft).is_empty() and draft.json_at("to_pay") == "-15.00"
+  })
+}
+
+test "a credit's dates that are chosen by hand replace the file's, until their link lapses" {
+  after_october([for_ann("45")], (_, desk, _) => {
+    _ = upload(desk, "2026-11", [for_ann("-15")])
+    spare = book(desk, "2", "Bob Ray", "b", "10-10", "10-13")
+    choices: [List<Text>; 2] = [[], [spare]]
+    for stays in choices {
+      link = json.object()
+        .put("stays", stays)
+        .put("check_in", "2026-10-10")
+        .put("check_out", "2026-10-12")
+      expect desk.put("/statements/2026-11/lines/1/link", link.finish()).status() == 204
+      draft = desk.get("/statements/2026-11")
+      expect answers(draft).is_empty() and draft.json_at("to_pay") == "-15.00"
+    }
+
+    expect desk.delete("/stays/{spare}").status() == 204
+    expect desk.get("/statements/2026-11").json_at("to_pay") == "0.00"
+  })
+}
+
+test "a credit answers accepted statements and then its own, unless it's reversed" {
+  after_october([for_ann("45")], (owner, desk, _) => {
+    reversed = upload(desk, "2026-11", [for_ann("-45"), for_ann("45")])
+    expect answers(reversed).is_empty() and reversed.text_at("lines.0.link.how") == "reversed"
+
+    draft = upload(desk, "2026-11", [for_ann("-45"), for_ann("30")])
+    expect rows(draft, "disputes", ["night", "amount", "reason"])
+      == ["2026-10-10 15.00 already_charged", "2026-10-11 15.00 already_charged"]
+    expect answers(draft)
+      == ["1 2026-10 1 15.00", "1 2026-11 1 15.00", "1 2026-11 2 15.00", "added back 45.00"]
+    expect ["total", "disputed", "to_pay"].map(field => draft.json_at(field))
+      == ["-15.00", "30.00", "0.00"]
+    expect accept(owner, "2026-11").status() == 200
+    expect listed(desk.get("/disputes")).is_empty()
+  })
+}
+
+test "a dispute that its own statement credits is still in the report, and is never open" {
+  after_october([for_ann("45"), for_ann("-15")], (_, desk, _) => {
+    october = desk.get("/statements/2026-10")
+    expect rows(october, "disputes", ["night", "amount"]) == ["2026-10-12 15.00"]
+    expect answers(october) == ["2 2026-10 1 15.00", "added back 15.00"]
+    expect october.json_at("to_pay") == "30.00" and listed(desk.get("/disputes")).is_empty()
+  })
+}
+
+test "of two drafts that answer one dispute, the first to be accepted takes it" {
+  after_october([for_ann("45")], (owner, desk, _) => {
+    for month in ["2026-11", "2026-12"] {
+      expect upload(desk, month, [for_ann("-15")]).json_at("to_pay") == "0.00"
+    }
+
+    seen = approval(owner, "2026-11")
+    expect accept(owner, "2026-12").status() == 200
+    expect owner.post("/statements/2026-11/accept", seen).status() == 409
+    expect desk.get("/statements/2026-11").json_at("to_pay") == "-15.00"
   })
 }

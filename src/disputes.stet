@@ -2,7 +2,7 @@
 import time { YearMonth }
 import server/store
 import ./money { Money }
-import ./report { Dispute }
+import ./report { Answer, Dispute }
 import ./settlement { Item }
 import ./statement { Statement }
 
@@ -36,6 +36,14 @@ pub fn balances(
     dispute: listed[at],
     cover: covers.get((month, at + 1)) else Cover {},
   })
+}
+
+pub fn credit(edit covers: Covers, answers: [Answer]) {
+  for answer in answers {
+    id = (answer.month, answer.number)
+    cover = covers.get(id) else Cover {}
+    covers.put(id, Cover { ..cover, credited: cover.credited + answer.amount })
+  }
 }
 
 // What's open in each currency that has anything open.

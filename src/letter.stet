@@ -17,7 +17,7 @@ pub fn draft(shown: Report) -> Text {
     We have checked your statement against our register.
 
     Statement total: {shown.total} {currency}
-    Accepted: {shown.to_pay} {currency}
+    Accepted: {shown.accepted_amount()} {currency}
     Disputed: {shown.disputed} {currency}
 
     """)

@@ -25,6 +25,12 @@ pub fn Link.apply(self, line: Line) -> Line {
   if @how is :by_hand and line.chosen_span is some(span) { Line { ..line, span } } else { line }
 }
 
+// The stays that were chosen by hand. A choice lapses if one of them has been deleted.
+pub fn choice(line: Line, stays: Stays) -> List<Text>? {
+  chosen = try line.chosen_stays
+  if chosen.all(id => stays.has(id)) { chosen } else { none }
+}
+
 // Another of the statement's lines is linked to one of this line's stays.
 pub spec fn shares_a_stay(links: [Link], at: Int) -> Bool {
   opaque
@@ -128,8 +134,7 @@ fn Linker.is_one_booking(self, positions: [Int]) -> Bool {
 pub fn Linker.link(edit self, line: Line) -> Link {
   claim result.how is not :reversed
 
-  // A choice lapses if one of its stays has been deleted.
-  if line.chosen_stays is some(chosen) and chosen.all(id => @stays.has(id)) {
+  if choice(line, @stays) is some(chosen) {
     return Link {
       how: :by_hand,
       stays: chosen,

@@ -462,7 +462,7 @@ fn link_all(lines: [Line], stays: Stays) -> List<Link> {
     if is_reversed[at] {
       Link { how: :reversed }
     } else if lines[at].commission < 0 {
-      Link { how: :unmatched }  // Any other credit is taken whole, so it needs no stay.
+      Link { how: :unmatched }  // Any other credit is accepted whole, so it needs no stay.
     } else {
       linker.link(lines[at])
     }

@@ -43,6 +43,9 @@ pub data Dispute {
   explanation: Text,
 }
 
+// The part of the credit on `line` that covers the dispute with that month and number.
+pub data Answer { line: Int, month: YearMonth, number: Int, amount: Money }
+
 pub data BlockerView { problem: Text, line: Int? = none, date: Date? = none }
 
 // Who accepted a reconciliation, by name, and when.
@@ -58,11 +61,17 @@ pub data Report is Json {
   total: Money,
   to_pay: Money,
   disputed: Money,
+
+  // With no answers, these are left out, and so an earlier build's reports keep their versions.
+  added_back: Money? = none,
+  answers: List<Answer>? = none,
   blockers: List<BlockerView>,
   disputes: List<Dispute>,
   lines: List<LineView>,
   items: List<ItemView>,
 }
+
+pub fn Report.accepted_amount(self) -> Money { @to_pay - (@added_back else 0) }
 
 // Whatever isn't paid is listed, under its own line and night.
 spec fn lists_each_dispute(disputes: [Dispute], items: [Item]) -> Bool {
@@ -89,11 +98,25 @@ spec fn shows(shown: ItemView, item: Item) -> Bool {
     }
 }
 
-pub fn of(month: YearMonth, uploaded: Statement, checked: Reconciliation) -> Report {
+pub fn of(
+  month: YearMonth,
+  uploaded: Statement,
+  checked: Reconciliation,
+  answers: [Answer],
+) -> Report {
   claim result.total == uploaded.total
-  claim result.to_pay == checked.items.sum(item => item.accepted)
+  claim result.to_pay == checked.items.sum(item => item.accepted) + answers.sum(it => it.amount)
+  claim if answers.size == 0 {
+    result.answers is none and result.added_back is none
+  } else {
+    result.answers is some(shown)
+      and shown == answers
+      and result.added_back is some(sum)
+      and sum == answers.sum(it => it.amount)
+  }
+
   claim result.disputed == result.disputes.sum(it => it.amount)
-  claim result.to_pay + result.disputed == checked.items.sum(item => item.entry.billed)
+  claim result.accepted_amount() + result.disputed == checked.items.sum(item => item.entry.billed)
   claim lists_each_dispute(result.disputes, checked.items)
   claim result.blockers.is_empty() == checked.is_complete()
   claim result.accepted is none and result.month == month and result.currency == uploaded.currency
@@ -106,12 +129,15 @@ pub fn of(month: YearMonth, uploaded: Statement, checked: Reconciliation) -> Rep
   claim result.version == digest(Report { ..result, version: "" })
 
   disputes = disputes_in(uploaded, checked.items, month)
+  added_back = answers.sum(it => it.amount)
   var report = Report {
     month,
     currency: uploaded.currency,
     total: uploaded.total,
-    to_pay: checked.items.sum(item => item.accepted),
+    to_pay: checked.items.sum(item => item.accepted) + added_back,
     disputed: disputes.sum(it => it.amount),
+    added_back: if answers.is_empty() { none } else { added_back },
+    answers: if answers.is_empty() { none } else { copy answers },
     blockers: checked.blockers().map(blocker_view),
     disputes,
     lines: List.filled_by(

@@ -4,14 +4,14 @@ import ./register { reference_key }
 import ./statement { Line }
 
 // Whom a line is about.
-type Party = reference(key: Text) | guest(spelling: Text, name: Name)
+pub type Party = reference(key: Text) | guest(spelling: Text, name: Name)
 
-fn Party.new(line: Line) -> Party {
-  key = reference_key(line.reference)
-  if key.is_empty() { :guest(line.guest, Name(line.guest)) } else { :reference(key) }
+pub fn Party.new(reference: Str, guest: Str) -> Party {
+  key = reference_key(reference)
+  if key.is_empty() { :guest(guest, Name(guest)) } else { :reference(key) }
 }
 
-fn Party.is_same(self, other: Party) -> Bool {
+pub fn Party.is_same(self, other: Party) -> Bool {
   match (self, other) {
     (:reference(key), :reference(other_key)) => key == other_key
 
@@ -43,7 +43,7 @@ pub fn find(lines: [Line]) -> List<Bool> {
   // The pairs come to nothing, so accepting them as billed costs nothing.
   claim total(lines, result) == 0
 
-  parties = lines.map(line => Party(line))
+  parties = lines.map(line => Party(line.reference, line.guest))
   var is_reversed = List.filled(lines.size, false)
   for at, credit in lines {
     // Each pair adds an amount and its opposite, since no credit is marked before its turn.

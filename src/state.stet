@@ -3,14 +3,15 @@ import error
 import time { Date, YearMonth }
 import server/saved_state { Tx }
 import server/store
+import ./answers
 import ./commission { Basis }
 import ./contract { Versions }
-import ./disputes { Balance, Covers }
+import ./disputes { Balance, Cover, Covers }
 import ./exchange { Rates }
 import ./ledger { Ledger, pay_for_no_extra_room }
 import ./reconciliation { Reconciliation }
 import ./register { Stay, Stays }
-import ./report { Report, Signature }
+import ./report { Answer, Report, Signature }
 import ./settlement { Charge, Charges }
 import ./statement { Statement }
 
@@ -18,7 +19,7 @@ import ./statement { Statement }
 pub const owner_role = 1
 
 // A reconciliation as it was when the owner accepted it.
-pub data Acceptance { signature: Signature, checked: Reconciliation }
+pub data Acceptance { signature: Signature, checked: Reconciliation, answers: List<Answer> = [] }
 
 pub type State {
   pub terms: Versions = store.Table(),
@@ -55,9 +56,27 @@ pub fn State.reconcile(self, month: YearMonth, uploaded: Statement, today: Date)
   reconciliation.reconcile(uploaded, basis, @stays, ledger)
 }
 
+// What the draft's credits answer: what's open in its currency, and then its own disputes.
+fn State.answers(
+  self,
+  month: YearMonth,
+  uploaded: Statement,
+  checked: Reconciliation,
+) -> List<Answer> {
+  credits = answers.credits_in(uploaded.lines, checked.links, @stays)
+  if credits.is_empty() { return [] }
+  earlier = @open_disputes().filter(it => it.currency == uploaded.currency)
+  answers.find(credits, earlier + disputes.balances(month, uploaded, checked.items, @covers))
+}
+
+fn State.draft(self, month: YearMonth, uploaded: Statement, today: Date) -> Report {
+  checked = @reconcile(month, uploaded, today)
+  report.of(month, uploaded, checked, @answers(month, uploaded, checked))
+}
+
 pub fn State.report(self, month: YearMonth, today: Date) -> Report {
   claim if succeeds {
-    result.to_pay + result.disputes.sum(it => it.amount) == result.total
+    result.accepted_amount() + result.disputes.sum(it => it.amount) == result.total
   }
 
   // A draft follows the data as they are now, and an accepted report shows only what was saved.
@@ -65,21 +84,23 @@ pub fn State.report(self, month: YearMonth, today: Date) -> Report {
   claim if succeeds and @statements.row(month) is some(uploaded) {
     result == match @acceptances.row(month) {
       some(saved) => Report {
-        ..report.of(month, uploaded, saved.checked),
+        ..report.of(month, uploaded, saved.checked, saved.answers),
         accepted: saved.signature,
       }
-      none => report.of(month, uploaded, @reconcile(month, uploaded, today))
+      none => @draft(month, uploaded, today)
     }
   }
 
   uploaded = error.found(@statements.get(month))
-  acceptance = @acceptances.get(month)
-    else return report.of(month, uploaded, @reconcile(month, uploaded, today))
+  acceptance = @acceptances.get(month) else return @draft(month, uploaded, today)
   if acceptance.checked.items.sum(item => item.entry.billed) != uploaded.total {
     panic("an accepted statement never changes")
   }
 
-  Report { ..report.of(month, uploaded, acceptance.checked), accepted: acceptance.signature }
+  Report {
+    ..report.of(month, uploaded, acceptance.checked, acceptance.answers),
+    accepted: acceptance.signature,
+  }
 }
 
 // The month's disputes as they stand now. It has none until its statement is accepted.
@@ -100,8 +121,8 @@ pub fn State.check_is_draft(self, month: YearMonth) {
   }
 }
 
-// Fixes the reconciliation for good, if it's still the one with that version, and marks the nights
-// that it pays for as charged.
+// Fixes the reconciliation for good, if it's still the one with that version. It marks the nights
+// that it pays for as charged, and what its credits answer as credited.
 pub fn State.accept(edit self, month: YearMonth, version: Str, signature: Signature) {
   // No night that it pays for was charged before, and each of them is now.
   claim if succeeds {
@@ -130,23 +151,31 @@ pub fn State.accept(edit self, month: YearMonth, version: Str, signature: Signat
   claim match (old @statements).row(month) {
     some(uploaded) if (old @acceptances).row(month) is none => {
       checked = (old self).reconcile(month, uploaded, time.date(signature.at))
-      seen = report.of(month, uploaded, checked)
+      answered = (old self).answers(month, uploaded, checked)
+      seen = report.of(month, uploaded, checked, answered)
       succeeds == (seen.version == version and seen.blockers.size == 0)
         and if succeeds {
-          @acceptances.row(month) == some(Acceptance { signature, checked })
+          @acceptances.row(month) == some(Acceptance { signature, checked, answers: answered })
         }
     }
     else => fails
   }
 
   claim @acceptances.differs_only_at(old @acceptances, month)
-  claim identical(self, State { ..old self, acceptances: @acceptances, charges: @charges })
+  claim identical(self, State {
+    ..old self,
+    acceptances: @acceptances,
+    charges: @charges,
+    covers: @covers,
+  })
+
   claim if fails { identical(self, old self) }
 
   @check_is_draft(month)
   uploaded = error.found(@statements.get(month))
   checked = @reconcile(month, uploaded, time.date(signature.at))
-  draft = report.of(month, uploaded, checked)
+  answered = @answers(month, uploaded, checked)
+  draft = report.of(month, uploaded, checked, answered)
   if not draft.blockers.is_empty() {
     fail error.conflict("the report's blockers have to be cleared first", code: "blocked")
   }
@@ -161,7 +190,8 @@ pub fn State.accept(edit self, month: YearMonth, version: Str, signature: Signat
     }
   }
 
-  @acceptances.insert(month, Acceptance { signature, checked })
+  disputes.credit(edit @covers, answered)
+  @acceptances.insert(month, Acceptance { signature, checked, answers: answered })
 }
 
 // Whether each of the stay's nights that has been paid for is still its night, in the same room.

@@ -86,3 +86,22 @@ test "a night that's been paid for keeps its room" {
 
   expect not is_allowed(accepted, owner_role, state => state.stays.remove("0"))
 }
+
+// The version is the one that the build before answers gave this report.
+test "a credit that an earlier build accepted answers nothing, and its report keeps its version" {
+  var state = guesthouse([booked("1", "Ann Lee", "1", "2027-01-10", 2)])
+  today = date("2027-02-05")
+  uploaded = statement_of([
+    line("1", "Ann Lee", "2027-01-10", 3, 45),
+    line("1", "Ann Lee", "2027-01-10", 3, -15),
+  ])
+  state.statements.put(january, uploaded)
+  state.acceptances.insert(january, Acceptance {
+    signature: Signature { by: "owner", at: today.start_of_day() },
+    checked: state.reconcile(january, uploaded, today),
+  })
+
+  shown = state.report(january, today)
+  expect shown.to_pay == 15 and shown.version == "e7f3b922d32c8d2984969dde7207f5a3"
+  expect state.open_disputes().map(it => it.open()) == [15]
+}
