@@ -227,6 +227,7 @@ test "a credit answers accepted statements and then its own, unless it's reverse
       == ["1 2026-10 1 15.00", "1 2026-11 1 15.00", "1 2026-11 2 15.00", "added back 45.00"]
     expect ["total", "disputed", "to_pay"].map(field => draft.json_at(field))
       == ["-15.00", "30.00", "0.00"]
+    expect not desk.get("/statements/2026-11/letter").contains("withdraw")
     expect accept(owner, "2026-11").status() == 200
     expect listed(desk.get("/disputes")).is_empty()
   })

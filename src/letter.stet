@@ -22,9 +22,42 @@ pub fn draft(shown: Report) -> Text {
 
     """)
 
-  if not shown.disputes.is_empty() { letter.add("\nPlease withdraw the following charges.\n") }
-  letter.add(listing(shown.disputes, currency))
+  if shown.added_back is some(added_back) {
+    letter.add("Added back: {added_back} {currency}\nTo pay: {shown.to_pay} {currency}\n")
+    letter.add("\nThese credits answer amounts that we withheld, so we don't deduct them again.\n")
+    letter.add(answers_in(shown))
+  }
+
+  left = unanswered(shown)
+  if not left.is_empty() { letter.add("\nPlease withdraw the following charges.\n") }
+  letter.add(listing(left, currency))
   letter + "\nYours faithfully,\n{shown.accepted?.by else "(the owner)"}\n"
+}
+
+// Each answer under its credit's line.
+fn answers_in(shown: Report) -> Text {
+  var text = ""
+  for of_line in (shown.answers else []).chunks_by(answer => answer.line) {
+    credit = shown.lines[of_line[0].line - 1]
+    text.add("\n{heading(credit.line, credit.reference, credit.guest)}\n")
+    for answer in of_line {
+      dispute = "dispute {answer.number} on the statement for {answer.month}"
+      text.add("- {answer.amount} {shown.currency} for {dispute}.\n")
+    }
+  }
+
+  text
+}
+
+// What the statement's own credits leave of its disputes. Later credits and concessions don't
+// count, since an accepted letter never changes.
+fn unanswered(shown: Report) -> List<Dispute> {
+  var left = copy shown.disputes
+  for answer in shown.answers else [] {
+    if answer.month == shown.month { left[answer.number - 1].amount -= answer.amount }
+  }
+
+  left.filter(dispute => dispute.amount > 0)
 }
 
 // It takes the open disputes, by month and number.
@@ -53,7 +86,8 @@ pub fn reminder(open: [Balance]) -> Text {
 fn listing(listed: [Dispute], currency: Str) -> Text {
   var text = ""
   for of_line in listed.chunks_by(dispute => dispute.line) {
-    text.add("\n{heading(of_line[0])}\n")
+    first = of_line[0]
+    text.add("\n{heading(first.line, first.reference, first.guest)}\n")
     for dispute in of_line {
       text.add("- {place(dispute)}{dispute.amount} {currency}. {dispute.explanation}\n")
     }
@@ -62,10 +96,10 @@ fn listing(listed: [Dispute], currency: Str) -> Text {
   text
 }
 
-fn heading(dispute: Dispute) -> Text {
-  var text = "Line {dispute.line}"
-  if not dispute.reference.is_empty() { text.add(", booking {on_one_line(dispute.reference)}") }
-  if not dispute.guest.is_empty() { text.add(", {on_one_line(dispute.guest)}") }
+fn heading(line: Int, reference: Str, guest: Str) -> Text {
+  var text = "Line {line}"
+  if not reference.is_empty() { text.add(", booking {on_one_line(reference)}") }
+  if not guest.is_empty() { text.add(", {on_one_line(guest)}") }
   text
 }
 

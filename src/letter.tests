@@ -42,3 +42,50 @@ test "the letter has the totals, and each dispute under its line" {
 
     """
 }
+
+test "the letter has the answers and the amount to pay, and asks only for what they leave open" {
+  var state = guesthouse([booked("1001", "Ann Lee", "jasmin", "2027-01-10", 2)])
+  (january, february) = (YearMonth { year: 2027, month: 1 }, YearMonth { year: 2027, month: 2 })
+  today = date("2027-03-05")
+  state.statements.put(january, statement_of([line("1001", "Ann Lee", "2027-01-10", 3, 45)]))
+  state.accept(january, state.report(january, today).version, Signature {
+    by: "karim",
+    at: today.start_of_day(),
+  })
+
+  state.statements.put(february, statement_of([
+    line("1001", "Ann Lee", "2027-01-10", 2, 30),
+    line("1001", "LEE\nAnn", "2027-01-10", 3, -35),
+  ]))
+  expect draft(state.report(february, today)) == """
+    DRAFT: the owner hasn't accepted this reconciliation yet.
+
+    Subject: Commission statement for 2027-02
+
+    Dear Sir or Madam,
+
+    We have checked your statement against our register.
+
+    Statement total: -5.00 EUR
+    Accepted: -35.00 EUR
+    Disputed: 30.00 EUR
+    Added back: 35.00 EUR
+    To pay: 0.00 EUR
+
+    These credits answer amounts that we withheld, so we don't deduct them again.
+
+    Line 2, booking 1001, LEE Ann
+    - 15.00 EUR for dispute 1 on the statement for 2027-01.
+    - 15.00 EUR for dispute 1 on the statement for 2027-02.
+    - 5.00 EUR for dispute 2 on the statement for 2027-02.
+
+    Please withdraw the following charges.
+
+    Line 1, booking 1001, Ann Lee
+    - Night of 2027-01-11, room jasmin: 10.00 EUR. This room night was already charged on the statement for 2027-01.
+
+    Yours faithfully,
+    (the owner)
+
+    """
+}
