@@ -2,7 +2,7 @@
 import format { Flat }
 import json { Json }
 import time { YearMonth }
-import server/http { Request, Response, SignedIn }
+import server/http { Request, Response, SignedIn, Staff }
 import server/verbs { Verbs }
 import ./disputes { Balance, DisputeId, Totals }
 import ./letter
@@ -14,6 +14,11 @@ import ./stay_routes { PageSize }
 pub fn add_routes(edit router: http.Router<Text>) {
   router.read("GET /disputes", list_disputes)
   router.read("GET /disputes/letter", show_reminder)
+
+  // One request may concede all of the largest statement's disputes.
+  router.with(http.Options { max_body: 2_000_000, cpu: 20s }, group => {
+    group.write("POST /statements/:month/concessions", concede)
+  })
 }
 
 data DisputeView {
@@ -73,4 +78,15 @@ fn list_disputes(_: SignedIn<Text>, request: Request, wanted: Wanted) -> Dispute
 
 fn show_reminder(_: SignedIn<Text>, request: Request) -> Response {
   http.text(200, database.read(request, state => letter.reminder(state.open_disputes())))
+}
+
+data Concession is Json { disputes: List<Int>, stay: Text? }
+data Conceded is Json { currency: Text, amount: Money }
+
+fn concede(owner: Staff<Text>, request: Request, month: YearMonth, sent: Concession) -> Response {
+  database.write(request, owner, (state, _) => {
+    amount = state.concede(month, sent.disputes, sent.stay)
+    uploaded = state.statements.get(month) else panic("its disputes were just conceded")
+    http.json_of(200, Conceded { currency: uploaded.currency, amount })
+  })
 }

@@ -254,3 +254,112 @@ test "of two drafts that answer one dispute, the first to be accepted takes it" 
     expect desk.get("/statements/2026-11").json_at("to_pay") == "-15.00"
   })
 }
+
+fn give_in(client: TestClient, month: Str, numbers: List<Int>, stay: Str = "") -> Reply {
+  var body = json.object().put("disputes", numbers)
+  if stay != "" { body = body.put("stay", stay) }
+  client.post("/statements/{month}/concessions", body.finish())
+}
+
+const last_night = "1,Ann Lee,2026-10-12,2026-10-13,15"
+
+test "the owner concedes a dispute for good, and its night then counts as paid" {
+  after_october([for_ann("45")], (owner, desk, ann) => {
+    fixed = ["/statements/2026-10", "/statements/2026-10/letter"]
+    before = fixed.map(path => desk.get(path).body)
+    expect give_in(desk, "2026-10", [1]).status() == 403
+    expect give_in(owner, "2026-10", [1, 2]).status() == 400
+    expect give_in(owner, "2026-10", [1]).body == `{"currency":"EUR","amount":15.00}`
+    kill()
+    start([])
+    expect give_in(owner, "2026-10", [1]).status() == 409
+    expect listed(desk.get("/disputes?all=true")) == ["2026-10 1 0.00 15.00 0.00"]
+    expect fixed.map(path => desk.get(path).body) == before
+    expect upload(desk, "2026-11", [for_ann("-15")]).json_at("to_pay") == "-15.00"
+
+    expect desk.post("{ann}/outcome", `{"status":"stayed"}`).status() == 200
+    expect desk.post("{ann}/move", `{"from":"2026-10-12","room":"b"}`).status() == 409
+    expect rows(upload(desk, "2026-11", [last_night]), "disputes", ["amount", "reason"])
+      == ["15.00 already_charged"]
+    expect give_in(owner, "2026-11", [1]).text_at("error") == "not_accepted"
+    expect accept(owner, "2026-11").status() == 200
+    expect give_in(owner, "2026-11", [1]).text_at("error") == "already_charged"
+  })
+}
+
+test "a night that a later statement paid for can't be conceded, whichever room it has now" {
+  after_october([for_ann("45")], (owner, desk, ann) => {
+    expect desk.post("{ann}/outcome", `{"status":"stayed"}`).status() == 200
+    if each(false, true) {
+      expect desk.post("{ann}/move", `{"from":"2026-10-12","room":"b"}`).status() == 200
+    }
+
+    _ = upload(desk, "2026-11", [last_night])
+    expect accept(owner, "2026-11").json_at("to_pay") == "15.00"
+    expect give_in(owner, "2026-10", [1]).status() == 409
+    expect listed(desk.get("/disputes")) == ["2026-10 1 0.00 0.00 15.00"]
+  })
+}
+
+test "the rest of an overcharged night isn't a second payment" {
+  after_october([for_ann("32")], (owner, desk, _) => {
+    expect rows(desk.get("/disputes"), "disputes", ["open", "reason"])
+      == ["1.00 overcharged", "1.00 overcharged"]
+    expect give_in(owner, "2026-10", [1, 2]).json_at("amount") == "2.00"
+  })
+}
+
+test "a dispute with no stay is conceded for one that the owner names" {
+  for_cy = "3,Cy Orr,2026-10-20,2026-10-22,30"
+  after_october([for_cy], (owner, desk, _) => {
+    expect give_in(owner, "2026-10", [1, 2]).status() == 400
+    short = book(desk, "4", "Di Poe", "c", "10-20", "10-21")
+    for stay in [short, "unknown"] {
+      expect give_in(owner, "2026-10", [1, 2], stay).status() == 400
+    }
+
+    cy = book(desk, "3", "Cy Orr", "b", "10-20", "10-22")
+    expect give_in(owner, "2026-10", [1, 2], cy).json_at("amount") == "30.00"
+    expect rows(upload(desk, "2026-11", [for_cy]), "disputes", ["amount", "reason"])
+      == ["15.00 already_charged", "15.00 already_charged"]
+    expect desk.delete("/stays/{cy}").status() == 409
+  })
+}
+
+test "a dispute whose stay has been deleted needs another, and a fee needs none" {
+  after_october([last_night, ",Listing fee,,,9"], (owner, desk, ann) => {
+    expect desk.delete(ann).status() == 204
+    expect give_in(owner, "2026-10", [1]).text_at("error") == "needs_stay"
+    expect give_in(owner, "2026-10", [2]).json_at("amount") == "9.00"
+    again = book(desk, "1", "Ann Lee", "b", "10-10", "10-13")
+    expect give_in(owner, "2026-10", [1], again).json_at("amount") == "15.00"
+  })
+}
+
+test "a concession gets the first refusal that applies, and that changes nothing" {
+  lines: List<Text> = [for_ann("45"), for_ann("45"), "3,Cy Orr,2026-10-20,2026-10-21,15"]
+  after_october(lines, (owner, desk, _) => {
+    _ = upload(desk, "2026-11", [for_ann("45")])
+    before = desk.get("/disputes?all=true")
+    expect rows(before, "disputes", ["reason"])
+      == ["left_early", "already_charged", "already_charged", "left_early", "no_matching_stay"]
+    refusals: List<(Text, List<Int>, Int)> = [
+      ("2026-12", [], 404),
+      ("2026-11", [], 409),
+      ("2026-10", [], 400),
+      ("2026-10", [2, 2], 400),
+      ("2026-10", [2, 0], 400),
+      ("2026-10", [2, 6], 400),
+      ("2026-10", [2, 5], 400),
+      ("2026-10", [1, 2], 409),
+      ("2026-10", [1, 4], 409),
+    ]
+    for (month, numbers, status) in refusals {
+      expect give_in(owner, month, numbers).status() == status
+      expect desk.get("/disputes?all=true").body == before.body
+    }
+
+    expect give_in(owner, "2026-10", [4]).status() == 200
+    expect give_in(owner, "2026-10", [1]).status() == 409
+  })
+}

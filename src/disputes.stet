@@ -46,6 +46,18 @@ pub fn credit(edit covers: Covers, answers: [Answer]) {
   }
 }
 
+// Closes these disputes, and returns what was open on them.
+pub fn concede(edit covers: Covers, chosen: [Balance]) -> Money {
+  for balance in chosen {
+    covers.put(balance.id(), Cover {
+      ..balance.cover,
+      conceded: balance.cover.conceded + balance.open(),
+    })
+  }
+
+  chosen.sum(balance => balance.open())
+}
+
 // What's open in each currency that has anything open.
 pub type Totals = Map<Text, Money>
 

@@ -122,7 +122,7 @@ fn quotas_on(date: Date, versions: Versions, stays: Stays, charges: Charges) -> 
   quotas
 }
 
-// What the accepted statements have paid for.
+// What the accepted statements and the concessions have paid for.
 pub data Ledger { charges: read Charges, quotas: Map<Date, Map<Text, Quota>> = Map() }
 
 pub fn Ledger.new(lines: [Line], versions: Versions, stays: Stays, charges: Charges) -> Ledger {

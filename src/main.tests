@@ -633,6 +633,7 @@ test "neither a stranger nor a former receptionist can tell of a stay, a stateme
     for outsider in outsiders {
       _ = outsider.put("/statements/2027-01/lines/1/link", `{"stays":[]}`)
       _ = outsider.delete("/statements/2027-01/lines/1/link")
+      _ = outsider.post("/statements/2027-02/concessions", `{"disputes":[1]}`)
     }
 
     worlds.also_get([
@@ -658,7 +659,7 @@ fn set_up_staff(name: Str) -> Customer {
 
   _ = upload(desk, month, "75", [
     "{name},{name} Lee,2027-01-30,2027-02-01,30",
-    ",{name} Orr,2027-01-20,2027-01-23,45",
+    ",{name} Orr,{month}-20,{month}-23,45",
   ])
   _ = upload(desk, draft, "60", ["{name},{name} Lee,2027-01-30,2027-02-03,60"])
   _ = desk.post("{stay}/extend", `{"departure":"2027-02-05","price":700}`)
@@ -690,6 +691,11 @@ fn set_up_staff(name: Str) -> Customer {
       .finish(),
   )
   _ = accept(owner, month)
+  late = book(desk, "{name}late", "{name} Orr", name, "{month}-20", "{month}-23")
+  _ = owner.post(
+    "/statements/{month}/concessions",
+    json.object().put("disputes", [1, 2]).put("stay", late.trim_prefix("/stays/")).finish(),
+  )
   _ = hire(owner, "{name}new")
   _ = log_in("{name}new").post(
     "/password",
@@ -704,6 +710,7 @@ fn set_up_staff(name: Str) -> Customer {
       (desk, "PUT DELETE /contract/*"),
       (desk, "/staff/*"),
       (desk, "POST /statements/:month/accept"),
+      (desk, "POST /statements/:month/concessions"),
       (log_in_and_leave(owner, "{name}spare", leaver_id), "/* except /login /healthz"),
     ],
   }

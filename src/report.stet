@@ -160,7 +160,7 @@ pub fn disputes_in(uploaded: Statement, items: [Item], month: YearMonth) -> List
 
   var found = List<Dispute>()
   for item in items {
-    if item.accepted != item.entry.billed {
+    if item.is_disputed() {
       found.push(dispute(item, uploaded.lines[item.entry.line - 1], month))
     }
   }
@@ -226,7 +226,7 @@ fn stay_night(item: Item) -> StayNight? {
   if item.entry.subject is :night(night) { night } else { none }
 }
 
-fn night_of(item: Item) -> Date? {
+pub fn night_of(item: Item) -> Date? {
   match item.entry.subject {
     :night(night) => night.date
     :unregistered(date) | :unlinked(date) => date

@@ -8,7 +8,8 @@ import ./statement { LineAmount }
 
 pub type RoomNight = (Text, Date)
 
-// Commission that was paid for a room night, on an accepted statement.
+// Commission that was paid for a room night, on that month's statement or by conceding one of its
+// disputes.
 pub data Charge { stay: Text, month: YearMonth }
 
 pub type Charges = store.Table<RoomNight, Charge>
@@ -25,6 +26,8 @@ pub data Entry { line: Size, subject: Subject, billed: LineAmount }
 // `paid_in` is the statement that paid for this night already, which may be the same one, or may
 // have paid for it in another of the booking's rooms.
 pub data Item { entry: Entry, accepted: LineAmount, paid_in: YearMonth? = none }
+
+pub fn Item.is_disputed(self) -> Bool { @accepted != @entry.billed }
 
 // The room night that this item pays commission on.
 pub fn Item.pays_for(self) -> RoomNight? {

@@ -5,10 +5,12 @@ import server/saved_state { Tx }
 import server/store
 import ./answers
 import ./commission { Basis }
+import ./concessions
 import ./contract { Versions }
 import ./disputes { Balance, Cover, Covers }
 import ./exchange { Rates }
 import ./ledger { Ledger, pay_for_no_extra_room }
+import ./money { Money }
 import ./reconciliation { Reconciliation }
 import ./register { Stay, Stays }
 import ./report { Answer, Report, Signature }
@@ -27,7 +29,7 @@ pub type State {
   pub stays: Stays = store.Table(),
   pub statements: store.Table<YearMonth, Statement> = store.Table(),
 
-  // Only `accept` writes these.
+  // Only `accept` and `concede` write these.
   pub readonly acceptances: store.Table<YearMonth, Acceptance> = store.Table(),
   pub readonly charges: Charges = store.Table(),
   pub readonly covers: Covers = store.Table(),
@@ -192,6 +194,22 @@ pub fn State.accept(edit self, month: YearMonth, version: Str, signature: Signat
 
   disputes.credit(edit @covers, answered)
   @acceptances.insert(month, Acceptance { signature, checked, answers: answered })
+}
+
+// Closes the month's disputes that have these numbers, and marks their nights as charged. `named`
+// is the stay for those that have none. Returns the amount to pay.
+pub fn State.concede(edit self, month: YearMonth, numbers: [Int], named: Text?) -> Money {
+  if not @statements.has(month) { fail error.not_found() }
+  acceptance = @acceptances.get(month)
+    else fail error.conflict("this statement hasn't been accepted", code: "not_accepted")
+  balances = @balances(month)
+  disputed = acceptance.checked.items.filter(item => item.is_disputed())
+  payments = concessions.payments(numbers, named, balances, disputed, @stays, @charges)
+  for payment in payments {
+    @charges.insert(payment.night, Charge { stay: payment.stay, month })
+  }
+
+  disputes.concede(edit @covers, numbers.map(number => balances[number - 1]))
 }
 
 // Whether each of the stay's nights that has been paid for is still its night, in the same room.
