@@ -7,7 +7,7 @@ import ./answers
 import ./commission { Basis }
 import ./concessions
 import ./contract { Versions }
-import ./disputes { Balance, Cover, Covers }
+import ./disputes { Balance, Cover, Covers, Totals }
 import ./exchange { Rates }
 import ./ledger { Ledger, pay_for_no_extra_room }
 import ./money { Money }
@@ -220,6 +220,24 @@ fn keeps_paid_nights(charges: Charges, id: Str, old_stay: Stay, new_stay: Stay?)
   })
 }
 
+// No dispute is covered for more than its amount. And in each currency, the accepted statements'
+// totals are their amounts to pay, plus what's conceded, plus what's open.
+fn State.disputes_add_up(self) -> Bool {
+  var unexplained: Totals = Map()
+  for row in @acceptances.all() {
+    (acceptance, balances) = (row.value(), @balances(row.key()))
+    uploaded = @statements.get(row.key()) else return false
+    if balances.any(it => it.open() < 0) { return false }
+    to_pay =
+      acceptance.checked.items.sum(it => it.accepted) + acceptance.answers.sum(it => it.amount)
+    unexplained.get_or_insert(uploaded.currency, 0) += uploaded.total
+      - to_pay
+      - balances.sum(it => it.cover.conceded + it.open())
+  }
+
+  unexplained.all((_, amount) => amount == 0)
+}
+
 // Each night that an accepted statement pays for is charged to that statement.
 pub spec fn State.charges_what_was_paid(self) -> Bool {
   every month: YearMonth {
@@ -256,7 +274,7 @@ pub State is saved_state.Stored {
   // This runs after every change, whichever route made it. If a rule is broken, nothing is saved.
   fn rules(before: State, after: State, edit tx: Tx) {
     // A new table won't compile until it's listed here. Give it a rule, or write `name: _`.
-    State { terms, rates: _, stays, statements, acceptances, charges, covers: _ } = after
+    State { terms, rates: _, stays, statements, acceptances, charges, covers } = after
     is_owner = tx.role >= owner_role
 
     owner_sets_terms = terms.all_changes(before.terms, (_, _, _) => is_owner)
@@ -279,6 +297,22 @@ pub State is saved_state.Stored {
     charged_once = charges.all_old_rows(before.charges, _ => false)
     kept_charged_once = tx.keeps_rule("a charged room night stays charged", charged_once)
     proved require kept_charged_once
+
+    owner_closes = covers.all_changes(before.covers, (_, _, _) => is_owner)
+    kept_owner_closes = tx.keeps_rule("only the owner closes a dispute", owner_closes)
+    proved require kept_owner_closes
+
+    covered_for_good = covers.all_changes(before.covers, (_, old_cover, new_cover) => {
+      (was, now) = (old_cover else Cover {}, new_cover else Cover {})
+      was.credited <= now.credited and was.conceded <= now.conceded
+    })
+
+    tx.guard_rule("what's been credited or conceded stays so", covered_for_good)
+
+    // This reads every dispute, so it's left to the changes that cover one.
+    covers_nothing = covers.all_changes(before.covers, (_, _, _) => false)
+      and acceptances.all_new_values(before.acceptances, it => it.answers.size, count => count == 0)
+    tx.guard_rule("the disputes add up", covers_nothing or after.disputes_add_up())
 
     // Otherwise the same guest's night could be charged again under another room.
     paid_nights_stay = stays.all_changes(before.stays, (id, old_stay, new_stay) => {

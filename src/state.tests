@@ -1,6 +1,7 @@
 // These tests break each rule in `State.rules` on purpose. The routes never do, so nothing else
 // would notice if a rule were weakened or removed.
 import ./samples { booked, date, guesthouse, line, statement_of, usual_terms }
+import ./statement { Line }
 
 const receptionist_role = 0
 
@@ -104,4 +105,57 @@ test "a credit that an earlier build accepted answers nothing, and its report ke
   shown = state.report(january, today)
   expect shown.to_pay == 15 and shown.version == "e7f3b922d32c8d2984969dde7207f5a3"
   expect state.open_disputes().map(it => it.open()) == [15]
+}
+
+const february = YearMonth { year: 2027, month: 2 }
+
+// January's dispute 1 is 15.00, for a charge with no night.
+fn with_dispute() -> State {
+  var state = guesthouse([booked("1", "Ann Lee", "1", "2027-01-10", 2)])
+  state.statements.put(january, statement_of([
+    line("1", "Ann Lee", "2027-01-10", 2, 30),
+    Line { reference: "1", guest: "Ann Lee", span: none, commission: 15 },
+  ]))
+  accept_january(edit state)
+  state
+}
+
+test "only the owner concedes a dispute" {
+  role = each(receptionist_role, owner_role)
+  expect is_allowed(with_dispute(), role, state => { _ = state.concede(january, [1], none) })
+    == (role == owner_role)
+}
+
+test "a concession can't be taken back, nor be for more than its dispute" {
+  var state = with_dispute()
+  _ = state.concede(january, [1], none)
+  expect not is_allowed(state, owner_role, it => it.covers.remove((january, 1)))
+  for conceded in [Money(14), 16] {
+    expect not is_allowed(state, owner_role, it => it.covers.put((january, 1), Cover { conceded }))
+  }
+}
+
+test "what's credited is what was added back, in the same currency" {
+  (currency, added_back, credited, is_right) = each(
+    ("EUR", 10, 10, true),
+    ("EUR", 10, 0, false),
+    ("EUR", 0, 10, false),
+    ("EUR", 16, 16, false),
+    ("MAD", 10, 10, false),
+  )
+  today = date("2027-03-05")
+  uploaded = Statement { ..statement_of([line("1", "Ann Lee", "2027-01-10", 2, -20)]), currency }
+  answer = Answer { line: 1, month: january, number: 1, amount: Money(added_back) }
+  expect is_right == is_allowed(with_dispute(), owner_role, state => {
+    state.statements.put(february, uploaded)
+    state.acceptances.insert(february, Acceptance {
+      signature: Signature { by: "owner", at: today.start_of_day() },
+      checked: state.reconcile(february, uploaded, today),
+      answers: if added_back > 0 { [answer] } else { [] },
+    })
+
+    if credited > 0 {
+      state.covers.put((january, 1), Cover { credited: Money(credited) })
+    }
+  })
 }
