@@ -1,6 +1,7 @@
 // Follows disputes through the real server. Dates are in 2026, and a night's commission is 15.00
 // euros.
 import json
+import tasks
 import server/scenarios { Reply, TestClient, anonymous, kill, start }
 import ./main { accept, approval, hire, log_in, with_server }
 import ./money { Money }
@@ -361,5 +362,47 @@ test "a concession gets the first refusal that applies, and that changes nothing
 
     expect give_in(owner, "2026-10", [4]).status() == 200
     expect give_in(owner, "2026-10", [1]).status() == 409
+  })
+}
+
+test "a dispute that's credited and conceded at once, whatever fails, is covered once" {
+  set_time_limit(2m)
+  after_october([for_ann("45")], (owner, desk, _) => {
+    _ = upload(desk, "2026-11", [for_ann("-15")])
+    seen = approval(owner, "2026-11")
+    replies = simulate(() => tasks.map_index(3, i => {
+      if i == 0 {
+        owner.post("/statements/2026-11/accept", seen)
+      } else {
+        give_in(owner, "2026-10", [1])
+      }
+    }))
+
+    expect replies.count(reply => reply.end is :status(200)) <= 1
+    _ = accept(owner, "2026-11")
+    outcome =
+      (listed(desk.get("/disputes?all=true")), desk.get("/statements/2026-11").json_at("to_pay"))
+    is_credited = outcome == (["2026-10 1 15.00 0.00 0.00"], "0.00")
+    expect is_credited or outcome == (["2026-10 1 0.00 15.00 0.00"], "-15.00")
+    for i, reply in replies {
+      if reply.end is :status(200) { expect is_credited == (i == 0) }
+    }
+  })
+}
+
+test "a night that's conceded and accepted at once is paid for once" {
+  after_october([for_ann("45")], (owner, desk, ann) => {
+    expect desk.post("{ann}/outcome", `{"status":"stayed"}`).status() == 200
+    _ = upload(desk, "2026-11", [last_night])
+    seen = approval(owner, "2026-11")
+    replies = simulate(only: [], () => tasks.map_index(2, i => {
+      if i == 0 {
+        owner.post("/statements/2026-11/accept", seen)
+      } else {
+        give_in(owner, "2026-10", [1])
+      }
+    }))
+
+    expect replies.map(reply => reply.status()).sorted() == [200, 409]
   })
 }
