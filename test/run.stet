@@ -1,6 +1,7 @@
 // Runs the largest statement through the built server, which a simulation can't time: a full hotel
 // whose register has no references, so that every line has to be linked by its name. Then it fills
-// the hotel with families of six rooms, the most whose lines are matched together.
+// the hotel with families of six rooms, the most whose lines are matched together. Last, it
+// credits and concedes as many disputes as a statement of one room a line can have.
 // It starts in an empty folder, with the program's path in PROGRAM and its address in URL.
 import exec
 import json { Json }
@@ -26,6 +27,8 @@ data NewStay is Json {
 type Money = Decimal(2)
 data Dispute { reason: Text }
 data Report is Json { version: Text, to_pay: Money, disputed: Money, disputes: List<Dispute> }
+data DisputePage is Json { totals: Map<Text, Money> }
+data Conceded is Json { amount: Money }
 
 const owner = Login { name: "owner", password: "a long password" }
 const terms = `{"commission_percent":15,"free_cancellation_days":7,"late_cancellation_nights":1,"no_show_nights":1,"rate_day":"month_end","max_rate_age_days":60}`
@@ -92,6 +95,18 @@ fn family_stay(number: Int) -> NewStay {
   }
 }
 
+// The same hotel in May, with guests who booked directly.
+fn direct_stay(number: Int) -> NewStay {
+  booked = stay(number)
+  NewStay {
+    ..booked,
+    channel: "direct",
+    reference: "{6_000_000 + number}",
+    arrival: Date { ..booked.arrival, month: 5 },
+    departure: Date { ..booked.departure, month: 5 },
+  }
+}
+
 fn commission(booked: NewStay) -> Int { booked.price * stay_nights * 15 / 1000 }
 
 fn enter(api: web.Client, stays: [NewStay]) {
@@ -100,16 +115,17 @@ fn enter(api: web.Client, stays: [NewStay]) {
   })
 }
 
-fn upload_and_accept(api: web.Client, month: Str, stays: [NewStay]) -> Report {
+// With a `sign` of -1, the lines are credits.
+fn upload_and_accept(api: web.Client, month: Str, stays: [NewStay], sign: Int = 1) -> Report {
   var file = "reference,guest,check_in,check_out,commission\n"
   for number, booked in stays {
     reference = booked.reference else "{4_000_000 + number}"
     file.add(
-      "{reference},{booked.guest},{booked.arrival},{booked.departure},{commission(booked)}\n"
+      "{reference},{booked.guest},{booked.arrival},{booked.departure},{sign * commission(booked)}\n"
     )
   }
 
-  total = stays.sum(commission)
+  total = sign * stays.sum(commission)
   send(api, "PUT", "/statements/{month}?currency=EUR&total={total}", file, "text/csv")
   started = Clock.monotonic()
   draft = api.get_json<Report>("/statements/{month}")
@@ -120,6 +136,32 @@ fn upload_and_accept(api: web.Client, month: Str, stays: [NewStay]) -> Report {
   )
   Log.line("the report took {drafted - started}, and accepting it {Clock.monotonic() - drafted}")
   accepted
+}
+
+fn open_euros(api: web.Client) -> Money? {
+  api.get_json<DisputePage>("/disputes").totals.get("EUR")
+}
+
+// February's nights are all in dispute, and April's statement credits them. May's are conceded.
+fn close_disputes(api: web.Client, february: [NewStay]) {
+  direct = List.filled_by(stay_count, direct_stay)
+  enter(api, direct)
+  may = upload_and_accept(api, "2020-05", direct)
+  if open_euros(api) != 300_000 { panic("the disputes aren't all open") }
+  if not api.get("/disputes/letter").body.contains("Total open: 300000.00 EUR") {
+    panic("the reminder is wrong")
+  }
+
+  april = upload_and_accept(api, "2020-04", february, sign: -1)
+  if april.to_pay != 0 or open_euros(api) != 150_000 { panic("the credits aren't added back") }
+
+  started = Clock.monotonic()
+  conceded = api.post_json<Conceded>(
+    "/statements/2020-05/concessions",
+    json.object().put("disputes", List.filled_by(may.disputes.size, at => at + 1)).finish(),
+  )
+  Log.line("conceding {may.disputes.size} disputes took {Clock.monotonic() - started}")
+  if conceded.amount != 150_000 or open_euros(api) is not none { panic("a dispute is still open") }
 }
 
 fn main() {
@@ -149,6 +191,8 @@ fn main() {
   enter(api, families)
   march = upload_and_accept(api, "2020-03", families.reversed())
   if march.to_pay != 224_940 or march.disputed != 0 { panic("the families aren't paid in full") }
+
+  close_disputes(api, stays)
 
   // On Windows, :term is a kill.
   stopped = exec.stop(server, :term, 10s)
