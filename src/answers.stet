@@ -14,6 +14,11 @@ import ./statement { Line }
 pub data Credit { line: Int, party: Party, span: Span?, amount: Money }
 
 pub fn credits_in(lines: [Line], found: [Link], stays: Stays) -> List<Credit> {
+  claim every credit in result { credit.amount > 0 }
+  claim every number: Int {
+    credited_by(result, number) == credit_on(lines, found, number)
+  }
+
   var credits = List<Credit>()
   for at, line in lines {
     if line.commission >= 0 or found[at].how is :reversed { continue }
@@ -60,11 +65,34 @@ fn Credit.candidates(self, holders: [Holder]) -> List<Int> {
 
 // The credits go in order, and each takes the disputes in the order that they're given.
 pub fn find(credits: [Credit], open: [Balance]) -> List<Answer> {
+  require every credit in credits { credit.amount > 0 }
+  claim every answer in result { answer.amount > 0 }
+  claim every number: Int {
+    added_back_by(result, number) <= credited_by(credits, number)
+  }
+
+  claim every id: DisputeId {
+    disputes.answered(result, id) == 0 or any balance in open {
+      balance.id() == id and disputes.answered(result, id) <= balance.left()
+    }
+  }
+
   holders = holders_of(open)
   var answers = List<Answer>(), taken = Map<DisputeId, Money>()
-  for credit in credits {
+  for done, credit in credits {
+    invariant takes_what_is_open(answers, taken, open)
+    invariant every number: Int {
+      added_back_by(answers, number) <= credited_by(credits[..done], number)
+    }
+
     var left = credit.amount
     for at in credit.candidates(holders) {
+      invariant left >= 0 and takes_what_is_open(answers, taken, open)
+      invariant every number: Int {
+        added_back_by(answers, number) + (if number == credit.line { left.units } else { 0 })
+          <= credited_by(credits[..done + 1], number)
+      }
+
       balance = open[at]
       if not credit.is_for(balance.dispute.night) { continue }
       amount = min(left, balance.open() - (taken.get(balance.id()) else 0))
@@ -83,4 +111,33 @@ pub fn find(credits: [Credit], open: [Balance]) -> List<Answer> {
   }
 
   answers
+}
+
+// The rest is what the claims say of credits and answers. Its amounts are in cents, and a `number`
+// is a line's.
+
+pub spec fn credit_on(lines: [Line], found: [Link], number: Int) -> Int {
+  line = lines.get(number - 1) else return 0
+  if found.get(number - 1)?.how == some(:reversed) { 0 } else { max(-line.commission.units, 0) }
+}
+
+spec fn credited_by(credits: [Credit], number: Int) -> Int {
+  credits.sum(it => if it.line == number { it.amount.units } else { 0 })
+}
+
+pub spec fn added_back_by(answers: [Answer], number: Int) -> Int {
+  answers.sum(it => if it.line == number { it.amount.units } else { 0 })
+}
+
+// `taken` has the answers' total for each dispute, which is no more than was open.
+spec fn takes_what_is_open(
+  answers: [Answer],
+  taken: Map<DisputeId, Money>,
+  open: [Balance],
+) -> Bool {
+  every id: DisputeId {
+    total = disputes.answered(answers, id)
+    total == (taken.get(id)?.units else 0)
+      and (total == 0 or any balance in open { balance.id() == id and 0 < total <= balance.left() })
+  }
 }

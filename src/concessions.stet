@@ -11,6 +11,9 @@ pub data Payment { night: RoomNight, stay: Text }
 
 // It's none if the dispute has no night, or is the rest of one that its statement paid for.
 fn payment_for(item: Item, named: Text?, stays: Stays) -> Payment? {
+  claim if succeeds { (result is not none) == is_unpaid_night(item) }
+  claim if succeeds and result is some(payment) { payment.is_for(item, named, stays) }
+
   date = try report.night_of(item)
   if item.accepted > 0 { return none }
   chosen = if item.entry.subject is :night(own) and stays.has(own.stay) { own.stay } else { named }
@@ -33,6 +36,18 @@ pub fn payments(
   stays: Stays,
   charges: Charges,
 ) -> List<Payment> {
+  claim if succeeds {
+    numbers.all_distinct(it => it) and every number in numbers {
+      1 <= number <= min(balances.size, disputed.size)
+        and balances[number - 1].left() > 0
+        and disputed[number - 1].paid_in is none
+    }
+  }
+
+  claim if succeeds {
+    are_first_payments(result, numbered(numbers, disputed), named, stays, charges)
+  }
+
   error.check(
     not numbers.is_empty()
       and are_distinct(numbers)
@@ -42,7 +57,9 @@ pub fn payments(
   )
 
   var found = List<Payment>()
-  for number in numbers {
+  for done, number in numbers {
+    invariant are_for(found, numbered(numbers[..done], disputed), named, stays)
+
     if payment_for(disputed[number - 1], named, stays) is some(payment) { found.push(payment) }
   }
 
@@ -62,4 +79,46 @@ pub fn payments(
   }
 
   found
+}
+
+// The rest is what the claims say of payments.
+
+// It's for a night, and its statement paid nothing for it.
+spec fn is_unpaid_night(item: Item) -> Bool {
+  item.accepted <= 0 and item.entry.subject is :night(_) | :unregistered(_) | :unlinked(_)
+}
+
+// It's the item's date, in the room that its stay has now, or the named one if it has no stay.
+spec fn Payment.is_for(self, item: Item, named: Text?, stays: Stays) -> Bool {
+  stays.row(@stay)?.night_on(@night.1)?.room == some(@night.0) and match item.entry.subject {
+    :night(own) => own.date == @night.1
+      and if stays.row(own.stay) is none { named == some(@stay) } else { own.stay == @stay }
+    :unregistered(date) | :unlinked(date) => date == @night.1 and named == some(@stay)
+    :not_a_night | :reversed => false
+  }
+}
+
+// There's one for each of these items that's for an unpaid night.
+spec fn are_for(found: [Payment], chosen: [Item], named: Text?, stays: Stays) -> Bool {
+  unpaid = chosen.filter(item => is_unpaid_night(item))
+  found.size == unpaid.size
+    and every at, payment in found { payment.is_for(unpaid[at], named, stays) }
+}
+
+// They're for different room nights too, none of which has been charged.
+pub spec fn are_first_payments(
+  found: [Payment],
+  chosen: [Item],
+  named: Text?,
+  stays: Stays,
+  charges: Charges,
+) -> Bool {
+  are_for(found, chosen, named, stays)
+    and found.all_distinct(payment => payment.night)
+    and every payment in found { charges.row(payment.night) is none }
+}
+
+// The disputes that have those numbers.
+pub spec fn numbered(numbers: [Int], disputed: [Item]) -> [Item] {
+  numbers.filter_map(number => disputed.get(number - 1))
 }

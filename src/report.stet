@@ -153,10 +153,18 @@ pub fn of(
 
 fn digest(report: Report) -> Text { codec.hex(sha256.sha256(json.encode(report))[..16]) }
 
+// In cents, and in order.
+pub spec fn disputed_amounts(items: [Item]) -> [Int] {
+  items
+    .filter(item => item.is_disputed())
+    .map(item => item.entry.billed.units - item.accepted.units)
+}
+
 pub fn disputes_in(uploaded: Statement, items: [Item], month: YearMonth) -> List<Dispute> {
   claim result.sum(it => it.amount)
     == items.sum(item => item.entry.billed) - items.sum(item => item.accepted)
   claim lists_each_dispute(result, items)
+  claim result.map(it => it.amount.units) == disputed_amounts(items)
 
   var found = List<Dispute>()
   for item in items {

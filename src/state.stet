@@ -5,9 +5,9 @@ import server/saved_state { Tx }
 import server/store
 import ./answers
 import ./commission { Basis }
-import ./concessions
+import ./concessions { Payment }
 import ./contract { Versions }
-import ./disputes { Balance, Cover, Covers, Totals }
+import ./disputes { Balance, Cover, Covers, DisputeId, Totals }
 import ./exchange { Rates }
 import ./ledger { Ledger, pay_for_no_extra_room }
 import ./money { Money }
@@ -65,6 +65,25 @@ fn State.answers(
   uploaded: Statement,
   checked: Reconciliation,
 ) -> List<Answer> {
+  claim every answer in result { answer.amount > 0 }
+
+  // No line adds back more than it credits.
+  claim every number: Int {
+    answers.added_back_by(result, number)
+      <= answers.credit_on(uploaded.lines, checked.links, number)
+  }
+
+  // They take no more of a dispute than is open, and only in the statement's currency.
+  claim every id: DisputeId {
+    taken = disputes.answered(result, id)
+    taken == 0
+      or (0 < taken <= @open_on(id)
+        and @acceptances.row(id.0) is not none
+        and @statements.row(id.0)?.currency == some(uploaded.currency))
+      or (id.0 == month
+        and 0 < taken <= disputes.amount_of(checked.items, id.1) - disputes.covered(@covers, id))
+  }
+
   credits = answers.credits_in(uploaded.lines, checked.links, @stays)
   if credits.is_empty() { return [] }
   earlier = @open_disputes().filter(it => it.currency == uploaded.currency)
@@ -107,6 +126,11 @@ pub fn State.report(self, month: YearMonth, today: Date) -> Report {
 
 // The month's disputes as they stand now. It has none until its statement is accepted.
 pub fn State.balances(self, month: YearMonth) -> List<Balance> {
+  claim every at, balance in result { balance.id() == (month, at + 1) and @has_balance(balance) }
+  claim if @acceptances.row(month) is some(acceptance) {
+    result.size == report.disputed_amounts(acceptance.checked.items).size
+  }
+
   acceptance = @acceptances.get(month) else return []
   uploaded = @statements.get(month) else panic("an accepted statement is kept")
   disputes.balances(month, uploaded, acceptance.checked.items, @covers)
@@ -114,6 +138,8 @@ pub fn State.balances(self, month: YearMonth) -> List<Balance> {
 
 // By month and number.
 pub fn State.open_disputes(self) -> List<Balance> {
+  claim every balance in result { @has_balance(balance) and balance.left() > 0 }
+
   @acceptances.all().keys().flat_map(month => @balances(month).filter(it => it.open() > 0))
 }
 
@@ -163,6 +189,16 @@ pub fn State.accept(edit self, month: YearMonth, version: Str, signature: Signat
     else => fails
   }
 
+  // Each dispute is credited with just what the answers add back for it, and nothing is conceded.
+  claim every id: DisputeId {
+    (was, now) = (disputes.cover_of(old @covers, id), disputes.cover_of(@covers, id))
+    if succeeds and @acceptances.row(month) is some(acceptance) {
+      now.credited.units == was.credited.units + disputes.answered(acceptance.answers, id)
+        and now.conceded == was.conceded
+    }
+  }
+
+  claim if (old self).covers_no_more_than_disputed() { @covers_no_more_than_disputed() }
   claim @acceptances.differs_only_at(old @acceptances, month)
   claim identical(self, State {
     ..old self,
@@ -186,12 +222,20 @@ pub fn State.accept(edit self, month: YearMonth, version: Str, signature: Signat
     fail error.conflict("the report has changed, so look at it again", code: "report_changed")
   }
 
-  for item in checked.items {
+  for done, item in checked.items {
+    invariant every night: settlement.RoomNight {
+      if (old @charges).row(night) is none and @charges.row(night) is some(charge) {
+        charge.month == month
+          and any i in 0..done { checked.items[i].makes_charge(night, charge.stay) }
+      }
+    }
+
     if item.accepted > 0 and item.entry.subject is :night(night) {
       @charges.insert((night.room, night.date), Charge { stay: night.stay, month })
     }
   }
 
+  prove every number: Int { disputes.amount_of(checked.items, number) >= 0 }
   disputes.credit(edit @covers, answered)
   @acceptances.insert(month, Acceptance { signature, checked, answers: answered })
 }
@@ -199,13 +243,65 @@ pub fn State.accept(edit self, month: YearMonth, version: Str, signature: Signat
 // Closes the month's disputes that have these numbers, and marks their nights as charged. `named`
 // is the stay for those that have none. Returns the amount to pay.
 pub fn State.concede(edit self, month: YearMonth, numbers: [Int], named: Text?) -> Money {
+  // It pays just what was open on those disputes, closes them, and leaves the others alone.
+  claim if succeeds {
+    result.units == numbers.sum(number => (old self).open_on((month, number)))
+  }
+
+  claim if succeeds { numbers.all_distinct(number => number) }
+  claim every id: DisputeId {
+    (was, now) = (disputes.cover_of(old @covers, id), disputes.cover_of(@covers, id))
+    if succeeds and id.0 == month and numbers.has(id.1) {
+      (old self).open_on(id) > 0 and @open_on(id) == 0 and now.credited == was.credited
+    } else {
+      now == was
+    }
+  }
+
+  // No night that it pays for was charged before. Each of them is now, and no other.
+  claim if succeeds {
+    @acceptances.row(month) is some(acceptance) and any found: List<Payment> {
+      disputed = acceptance.checked.items.filter(item => item.is_disputed())
+      concessions.are_first_payments(
+        found,
+        concessions.numbered(numbers, disputed),
+        named,
+        @stays,
+        old @charges,
+      )
+        and (every it in found {
+          @charges.row(it.night) == some(Charge { stay: it.stay, month })
+        })
+        and every night: settlement.RoomNight {
+          @charges.row(night) == (old @charges).row(night) or any it in found { it.night == night }
+        }
+    }
+  }
+
+  claim every night: settlement.RoomNight {
+    if (old @charges).row(night) is some(charge) { @charges.row(night) == some(charge) }
+  }
+
+  claim if (old self).covers_no_more_than_disputed() { @covers_no_more_than_disputed() }
+  claim identical(self, State { ..old self, charges: @charges, covers: @covers })
+  claim if fails { identical(self, old self) }
+
   if not @statements.has(month) { fail error.not_found() }
   acceptance = @acceptances.get(month)
     else fail error.conflict("this statement hasn't been accepted", code: "not_accepted")
   balances = @balances(month)
   disputed = acceptance.checked.items.filter(item => item.is_disputed())
   payments = concessions.payments(numbers, named, balances, disputed, @stays, @charges)
-  for payment in payments {
+  for done, payment in payments {
+    invariant every i in 0..done {
+      @charges.row(payments[i].night) == some(Charge { stay: payments[i].stay, month })
+    }
+
+    invariant every night: settlement.RoomNight {
+      @charges.row(night) == (old @charges).row(night)
+        or any i in 0..done { payments[i].night == night }
+    }
+
     @charges.insert(payment.night, Charge { stay: payment.stay, month })
   }
 
@@ -249,12 +345,35 @@ pub spec fn State.charges_what_was_paid(self) -> Bool {
   }
 }
 
+// What's open on a dispute, in cents.
+pub spec fn State.open_on(self, id: DisputeId) -> Int {
+  amount = match @acceptances.row(id.0) {
+    some(acceptance) => disputes.amount_of(acceptance.checked.items, id.1)
+    none => 0
+  }
+
+  amount - disputes.covered(@covers, id)
+}
+
+pub spec fn State.covers_no_more_than_disputed(self) -> Bool {
+  every id: DisputeId { @open_on(id) >= 0 }
+}
+
+// It says what's saved of an accepted dispute.
+pub spec fn State.has_balance(self, balance: Balance) -> Bool {
+  @acceptances.row(balance.month) is not none
+    and @statements.row(balance.month)?.currency == some(balance.currency)
+    and balance.cover == disputes.cover_of(@covers, balance.id())
+    and balance.left() == @open_on(balance.id())
+}
+
 // A night is looked up by how many days it is after the arrival, which a gap would throw out.
 pub spec fn State.has_no_gaps(self) -> Bool { register.have_no_gaps(@stays) }
 
 // `State.rules` proves that every change keeps these true.
 pub proof fn new_state_is_valid() {
   claim State {}.charges_what_was_paid() and State {}.has_no_gaps()
+  claim State {}.covers_no_more_than_disputed()
 }
 
 pub proof fn no_two_statements_pay_for_a_night(state: State, one: YearMonth, other: YearMonth) {
@@ -329,6 +448,9 @@ pub State is saved_state.Stored {
     if not tx.skips_proof {
       proved require if before.charges_what_was_paid() { after.charges_what_was_paid() }
       proved require if before.has_no_gaps() { after.has_no_gaps() }
+      proved require if before.covers_no_more_than_disputed() {
+        after.covers_no_more_than_disputed()
+      }
     }
   }
 }
