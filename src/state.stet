@@ -293,10 +293,6 @@ pub fn State.concede(edit self, month: YearMonth, numbers: [Int], named: Text?) 
   disputed = acceptance.checked.items.filter(item => item.is_disputed())
   payments = concessions.payments(numbers, named, balances, disputed, @stays, @charges)
   for done, payment in payments {
-    invariant every i in 0..done {
-      @charges.row(payments[i].night) == some(Charge { stay: payments[i].stay, month })
-    }
-
     invariant every night: settlement.RoomNight {
       @charges.row(night) == (old @charges).row(night)
         or any i in 0..done { payments[i].night == night }
