@@ -1,7 +1,8 @@
 # Booking commission statement check
 
 An HTTP service for one guesthouse. It compares a booking agency's monthly commission statement
-with the register, night by night, and gives the owner an amount to pay and a list of disputes.
+with the register, night by night, and gives the owner an amount to pay and a list of disputes. It
+follows each dispute until the agency credits it or the owner concedes it.
 
 ## Running it
 
@@ -30,6 +31,8 @@ Here a guest books three nights and leaves after two, and the agency bills all t
     version=$(api /statements/2026-12 | field version)
     api /statements/2026-12/accept --json "{\"version\":\"$version\"}"    # pay 30.00, dispute 15.00
     api /statements/2026-12/letter
+    api /disputes                                                         # 15.00 is open
+    api /statements/2026-12/concessions --json '{"disputes":[1]}'         # give in, and pay 15.00
 
 ## Routes
 
@@ -53,6 +56,9 @@ Bodies are JSON, and a `?` marks a field that may be left out. All routes but `/
 | `PUT`, `DELETE /statements/:month/lines/:line/link` | Link a line to `stays` by hand (`[]` for none), and choose its nights with `check_in?` and `check_out?`, or undo that |
 | **`POST /statements/:month/accept`** | Accept the report that has this `version`, for good |
 | `GET /statements/:month/letter` | The disputes as a letter to the agency |
+| `GET /disputes` | The open disputes, and their `totals`. It takes `all=true`, `limit`, and a page's `next` as `from` |
+| `GET /disputes/letter` | A reminder to the agency of each open amount and its reason |
+| **`POST /statements/:month/concessions`** | Give in on the `disputes` with these numbers, for good. `stay?` is for those that have none |
 
 **The terms** are `commission_percent`, `free_cancellation_days` (the notice that makes a
 cancellation free), and how many unused nights carry a fee, and so commission:
@@ -72,15 +78,15 @@ order, and each cancels the first such charge that's left, before or after it, h
 linked. Both lines show the link `reversed`, and one item with no night, accepted as billed. The
 other lines are judged as if the pair weren't there.
 
-**Any other credit is taken whole,** and lowers the amount to pay. So if it refunds a dispute that
-you withheld, that money is deducted a second time. And a later statement's credit frees no paid
-night, so if the agency bills that night again, it's disputed as `already_charged`. The service
-notices neither, and you have to add the money back to your payment.
+**Any other credit is accepted whole,** and what it answers of your disputes is added back (see
+below). The rest lowers the amount to pay, and frees no paid night. So if the agency bills that night
+again, it's disputed as `already_charged`, which can't be conceded. If you do owe it, you have to add
+it to your payment yourself, and the dispute stays open.
 
 **A booking is paid for no more rooms on a date than now carry commission on it,** counting what was
-paid for stays that have since ended or been cancelled. So a guest's night that's entered again in
-another room is disputed as `already_charged`. But a stay with no reference is its own booking, and
-its night would be paid again. Give the old stay and the new one the same reference.
+paid or conceded for stays that have since ended or been cancelled. So a guest's night that's entered
+again in another room is disputed as `already_charged`. But a stay with no reference is its own
+booking, and its night would be paid again. Give the old stay and the new one the same reference.
 
 **The report** has `to_pay`, `disputed`, and `disputes` with each one's night and reason. `lines`
 shows how each line was linked, and `items` has each night's workings. `blockers` lists what has to
@@ -90,6 +96,47 @@ be supplied before it can be accepted: a link for a doubtful line, terms, or a r
 reference, but an agency stay with none has the line's guest's name and overlaps its dates, the link
 is `unsure`, and the stays of both kinds are its candidates. Give that stay its reference, or link
 the line by hand. A direct stay raises no question.
+
+## Following a dispute
+
+A dispute is known by its month and its `number`, which is its place in that report's `disputes`,
+from 1. Once its statement is accepted, it's open until credits or a concession have covered its
+amount. The list gives each one's fields from the report, with `month`, `number`, `currency`,
+`credited`, `conceded` and `open`. `totals` has all that's open in each currency, on every page.
+
+**A credit that isn't reversed answers its booking's disputes.** They must have its currency and its
+reference (or, if neither has one, its guest). If it has nights, it answers only disputes for those,
+and dates that are chosen by hand replace the file's. The credits go in order. Each takes what's open
+on accepted statements, by month and number, and then on its own, until it's used up.
+
+The report then has `answers`, each with the credit's `line`, the dispute's `month` and `number`, and
+an `amount`. Their sum is `added_back`, and `to_pay` is the accepted amount plus that. The letter
+gives them too, and asks the agency to withdraw only what they leave open. Answers count once their
+statement is accepted, and until then the draft follows what's open.
+
+**A concession closes all that's open on its disputes.** The answer has the `currency` and the
+`amount`, which you pay separately, since no statement adds it. It may pay for an exempt night, or
+beyond the contract's amount or the booking's count of rooms. The night then counts as paid, in the
+room that its stay has now. If the dispute has a night but no stay that's still in the register, name
+one that has that night as `stay`. A refusal changes nothing, and is the first of these that applies:
+- 404 for an unknown month;
+- 409 for a draft;
+- 400 for an empty list, a repeated or unknown number, or a needed `stay` that's missing or lacks the
+  night;
+- 409 if a dispute is closed, is `already_charged`, or would pay for a room night twice. The rest of
+  an `overcharged` night isn't a second payment.
+
+It has these limits:
+- **A credit never answers a statement that's accepted after its own.** It's deducted, and the
+  dispute stays open. So accept a dispute's statement before the one that credits it.
+- **Credits that were accepted before the service followed disputes answer nothing.** Their disputes
+  show as open. If such a credit was deducted, conceding its dispute gives the amount to pay back,
+  but also marks the night as paid.
+- **A conceded night uses up one of its booking's rooms on that date.** Say one of two rooms was
+  cancelled, and you concede it before the other has been paid for. The other is then disputed as
+  `already_charged`. So accept the statement for the room that's owed before you concede.
+- **Credits with no reference are compared by name** with each open dispute's guest that has none.
+  2,000 of each take about a second, but with names of nearly 200 bytes, accepting runs out of time.
 
 ## Which nights a line bills
 
@@ -162,24 +209,32 @@ report before it's written as JSON. They cover the calls that return, and take t
 its tables.
 
 Proved:
-- **No room night is paid for twice,** on one accepted statement or on two. An acceptance marks each
-  night that it pays for as charged, and no other. A room night is a room's name and a date.
-- **No night is paid for when its booking has already been paid for as many rooms as carry
-  commission on that date,** by accepted statements or earlier on this one. That relies on a paid
-  night keeping its stay and its room (see below). Which references are the same is only tested.
-- **An exempt night is never paid for.** Whatever is paid, apart from a credit or a reversed charge,
-  is for a night that's over, that's in the register under one of the line's stays and dates, and
-  that carries commission under the terms in force on its date. Whatever isn't paid is listed as a
-  dispute. That holds whatever dates are chosen by hand, and so does the sum below.
+- **No room night is paid for twice,** on one accepted statement, on two, or by a concession. An
+  acceptance or a concession pays only for nights that aren't marked as charged, and marks each of
+  them and no other. The rest of a night that its statement partly paid isn't a second payment. A
+  room night is a room's name and a date.
+- **No statement pays for a night when its booking has already been paid for as many rooms as carry
+  commission on that date,** by accepted statements, by concessions or earlier on this one. That
+  relies on a paid night keeping its stay and its room (see below). Which references are the same is
+  only tested.
+- **A statement never pays for an exempt night.** Whatever is accepted, apart from a credit or a
+  reversed charge, is for a night that's over, that's in the register under one of the line's stays
+  and dates, and that carries commission under the terms in force on its date. Whatever isn't is
+  listed as a dispute. That holds whatever dates are chosen by hand, and so does the sum below.
 - **Reversed lines bill no night,** and together add nothing to the amount to pay.
-- **The amount to pay and the disputes add up exactly** to the statement's total, and each line's
+- **The accepted amount and the disputes add up exactly** to the statement's total, and each line's
   items to that line. For a report that was accepted earlier, the total is checked each time it's
-  read.
+  read. The amount to pay is the accepted amount plus the answers.
+- **No dispute is credited and conceded for more than its amount, and no credit adds back more than
+  it credits.** An answer is for a dispute in its own currency, and accepting it credits that dispute
+  with just that much. Which disputes a credit answers, and that it misses none, is only tested.
+- **A concession is for just what was open** on its disputes. It closes them and no others, and a
+  refusal changes nothing. That it goes through when it should is only tested.
 - **A night's commission is right to half a cent,** for the price, percentage and rate that the
   report shows. Those are the lower of its prices, the terms' percentage, and a stored rate of the
   currency that isn't too old for the day that the terms name (or 1, for dirhams). That it's the
   latest such rate, and that one is found whenever there is one, is only tested.
-- **No more is paid for a night** than its share of the line, or than its commission and the
+- **A statement pays no more for a night** than its share of the line, or than its commission and the
   tolerance. Nor is less paid than the smaller of its share and its commission, unless the night is
   exempt, isn't over, has been paid for already, lacks terms or a rate, or its booking has been paid
   for as many rooms as carry commission. A report can't be accepted while a billed night lacks terms
@@ -199,13 +254,19 @@ Proved:
 - **What's accepted is the report with the version that was sent,** and such a report is accepted
   unless it has blockers. The version is a digest of the whole report. A refusal changes nothing,
   and an accepted report is drawn from what was saved alone.
-- **No route** lets anyone but the owner set terms or accept, or changes what's been accepted or
-  charged. Those are also checked on every change. No route leaves a gap among a stay's nights.
+- **No route** lets anyone but the owner set terms, accept or concede, or changes what's been
+  accepted or charged. Those are also checked on every change. No route leaves a gap among a stay's
+  nights.
 
-That no two statements pay for one night, and that stays have no gaps, are proved of a new server and
-of each change. The data that's already saved isn't checked for them.
+That no two statements pay for one night, that no dispute is covered beyond its amount, and that
+stays have no gaps, are proved of a new server and of each change. The data that's already saved
+isn't checked for them when it's opened.
 
-Checked on every change, and not proved: a paid night keeps its room and its stay.
+Checked on every change, and not proved:
+- a paid or conceded night keeps its room and its stay;
+- what's been credited or conceded stays so;
+- in each currency, the accepted statements' totals are their amounts to pay, plus what's conceded,
+  plus what's open. That's checked just when a change credits or concedes something.
 
 Only tested:
 - reading the file, comparing names, and linking lines to stays;
@@ -214,10 +275,12 @@ Only tested:
 - which lines are matched together, beyond those with the same dates and a stay in common;
 - which rooms a line is for, and how its nights share it, in any case but the two exact ones above.
   That includes a booking's only line for exactly what one of its rooms owes;
-- the reasons and wording of the disputes, and the letter;
+- the reasons and wording of the disputes, the letter and the reminder;
+- the list of disputes, with its pages and totals, and which refusal a concession gets;
+- that a report which an earlier build accepted keeps its version;
 - that each route passes on what it was sent, and who may call it;
-- that a stranger or a former receptionist learns nothing of the register or the statements, even
-  from a refusal.
+- that a stranger or a former receptionist learns nothing of the register, the statements or the
+  disputes, even from a refusal.
 
 The tests include comparisons with plain models, odd registers and statements, crashes and races
-during an acceptance, and the largest statement.
+during an acceptance or a concession, and the largest statement.

@@ -1,14 +1,14 @@
 // Checks a booking agency's commission statements against one guesthouse's register.
 //
 // What must never happen, and what stops it:
-// - A room night is charged twice. The claims on `settlement.settle` and `State.accept`, and
-//   `state.no_two_statements_pay_for_a_night`, rule that out. `State.rules` keeps each charge, and
-//   its night's room, as they were.
+// - A room night is paid for twice. The claims on `settlement.settle`, `State.accept` and
+//   `State.concede`, and `state.no_two_statements_pay_for_a_night`, rule that out. `State.rules`
+//   keeps each charge, and its night's room, as they were.
 // - A guest's night is paid again under another room. See `ledger.pay_for_no_extra_room`, which
 //   `State.reconcile` claims, and rebooking.tests.
 // - A charge that's credited back uses up nights, or is deducted twice. See `reversals.find`, and
 //   credits.tests.
-// - An exempt night is paid for, a night is overpaid, or commission that's due is withheld. See
+// - A statement pays for an exempt night, overpays a night, or withholds commission that's due. See
 //   `reconciliation.are_sound`, and the claims in commission.stet and contract.stet.
 // - A line that bills exactly what's owed isn't paid in full, because it's spread over nights that
 //   it doesn't bill. See the last two claims on `reconciliation.judge`, and
@@ -19,9 +19,13 @@
 //   claims on `Group.match_rooms`. billing_model.tests checks it against every way.
 // - A line goes to another guest's stay, or to only part of its booking, or the desk's nights
 //   change how a booking is judged. links.tests and desk.tests draw cases of those.
-// - The amount to pay and the disputes don't add up to the total. See the claim on `State.report`.
-// - A receptionist changes the contract or accepts a statement, or an accepted one changes.
-//   `State.rules` refuses those, and proves that no route tries.
+// - The accepted and disputed amounts don't add up to the total. See the claim on `State.report`.
+// - A currency's totals aren't its amounts to pay, plus what's conceded, plus what's open.
+//   `State.rules` refuses such a change, and disputes.tests compares the books with a model.
+// - A dispute is covered for more than its amount, or a credit adds back more than it credits. See
+//   `State.covers_no_more_than_disputed`, and the claims on `State.answers`.
+// - A receptionist changes the contract, accepts a statement or concedes a dispute, or an accepted
+//   statement changes. `State.rules` refuses those, and proves that no route tries.
 // - The owner accepts something that they haven't seen. See the claims on `State.accept`, which
 //   compares the report's version.
 // - A stranger sees the guesthouse's data. Every route that has any takes a signed-in caller, and
