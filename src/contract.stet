@@ -30,6 +30,9 @@ pub data Terms is Json {
 
   // A night may be billed this much over its commission, as by rounding, with no dispute.
   tolerance: Tolerance = 0,
+
+  // A line's disputes aren't worth a letter if they come to no more than this in all.
+  ignore_up_to: Tolerance = 0,
 }
 
 // By the first night that they apply to.

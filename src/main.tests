@@ -46,6 +46,19 @@ test "the contract's terms outlast a crash, and can be withdrawn" {
   })
 }
 
+test "the terms may have a sum to ignore, from 0 to 1,000" {
+  with_server(() => {
+    owner = log_in("owner")
+    expect owner.put("/contract/2027-01-01", terms).status() == 200
+    expect owner.get("/contract").json_at("versions.0.terms.ignore_up_to") == "0.00"
+    for (sum, status) in [("1000", 200), ("-1", 400), ("0.005", 400), ("1000.01", 400)] {
+      changed = terms.replace("}", `,"ignore_up_to":` + sum + "}")
+      expect owner.put("/contract/2027-01-01", changed).status() == status
+      expect owner.get("/contract").json_at("versions.0.terms.ignore_up_to") == "1000.00"
+    }
+  })
+}
+
 test "the owner adds and removes receptionists, who can't do the owner's jobs" {
   with_server(() => {
     owner = log_in("owner")
