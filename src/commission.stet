@@ -104,6 +104,11 @@ pub data Basis {
   today: Date,
 }
 
+// The most that's let go on one of the statement's lines.
+pub fn Basis.ignore_up_to(self) -> Tolerance {
+  contract.in_force(@terms, @month.last_day())?.ignore_up_to else 0
+}
+
 pub data Due {
   price: Price,
   percent: CommissionPercent,

@@ -406,3 +406,55 @@ test "a night that's conceded and accepted at once is paid for once" {
     expect replies.map(reply => reply.status()).sorted() == [200, 409]
   })
 }
+
+const terms_with_sum = terms.replace("}", `,"ignore_up_to":1}`)
+
+// Ann stays a week, and October's draft bills her 0.04 a night too much. The scene gets the owner
+// and a receptionist.
+fn with_small_change(scene: fn(TestClient, TestClient)) {
+  with_server(() => {
+    owner = log_in("owner")
+    _ = hire(owner, "samira")
+    desk = log_in("samira")
+    expect owner.put("/contract/2026-01-01", terms_with_sum).status() == 200
+    expect desk.post("/rates/EUR", `{"rates":{"2026-10-01":10.8}}`).status() == 204
+    _ = book(desk, "1", "Ann Lee", "a", "10-10", "10-17")
+    _ = upload(desk, "2026-10", ["1,Ann Lee,2026-10-10,2026-10-17,105.28"])
+    scene(owner, desk)
+  })
+}
+
+test "small change is paid, and never becomes a dispute" {
+  with_small_change((owner, desk) => {
+    accepted = accept(owner, "2026-10")
+    expect ["to_pay", "disputed", "ignored"].map(field => accepted.json_at(field))
+      == ["105.28", "0.00", "0.28"]
+    expect rows(accepted, "items", ["accepted", "due.commission"]) == List.filled(7, "15.04 15.00")
+    letter = desk.get("/statements/2026-10/letter")
+    expect letter.contains("Accepted: 105.28 EUR\nDisputed: 0.00 EUR\n\nYours faithfully")
+    expect desk.get("/disputes?all=true").body == `{"disputes":[],"totals":{}}`
+    expect desk.get("/disputes/letter").contains("None of our disputes is open.")
+    expect give_in(owner, "2026-10", [1]).status() == 400
+
+    expect owner.put("/contract/2026-01-01", terms).status() == 200
+    kill()
+    start([])
+    expect desk.get("/statements/2026-10").body == accepted.body
+  })
+}
+
+test "a draft follows the sum to ignore, and an accepted report doesn't" {
+  with_small_change((owner, desk) => {
+    seen = approval(owner, "2026-10")
+    expect owner.put("/contract/2026-01-01", terms).status() == 200
+    expect owner.post("/statements/2026-10/accept", seen).status() == 409
+    expect not accept(owner, "2026-10").contains(`"ignored"`)
+
+    fixed = ["/statements/2026-10", "/statements/2026-10/letter", "/disputes"]
+    before = fixed.map(path => desk.get(path).body)
+    expect desk.put("/contract/2026-01-01", terms_with_sum).status() == 403
+    expect owner.put("/contract/2026-01-01", terms_with_sum).status() == 200
+    expect fixed.map(path => desk.get(path).body) == before
+    expect desk.get("/disputes").json_at("totals") == `{"EUR":0.28}`
+  })
+}

@@ -13,6 +13,7 @@ import ./money { Money }
 import ./register { Stays, have_no_gaps }
 import ./reversals
 import ./settlement { Entry, Item, RoomNight, StayNight, Subject }
+import ./small_change
 import ./statement { Line, Statement }
 
 // It has a link for each of the statement's lines, and at least one item.
@@ -198,7 +199,8 @@ pub fn reconcile(
 
   found = link_all(uploaded.lines, stays)
   lines = as_linked(uploaded.lines, found)
-  items = judge(lines, found, basis, stays, ledger)
+  judged = judge(lines, found, basis, stays, ledger)
+  items = small_change.let_go(judged, found, basis.ignore_up_to())
   prove if have_no_gaps(stays) and ledger.covers(uploaded.lines, basis.terms, stays) {
     pay_for_no_extra_room(items, basis.terms, stays, ledger.charges)
   } by {

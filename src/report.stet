@@ -62,6 +62,9 @@ pub data Report is Json {
   to_pay: Money,
   disputed: Money,
 
+  // The part of the accepted amount that was let go. It's left out if there's none.
+  ignored: Money? = none,
+
   // With no answers, these are left out, and so an earlier build's reports keep their versions.
   added_back: Money? = none,
   answers: List<Answer>? = none,
@@ -130,12 +133,14 @@ pub fn of(
 
   disputes = disputes_in(uploaded, checked.items, month)
   added_back = answers.sum(it => it.amount)
+  ignored = checked.items.sum(item => item.ignored)
   var report = Report {
     month,
     currency: uploaded.currency,
     total: uploaded.total,
     to_pay: checked.items.sum(item => item.accepted) + added_back,
     disputed: disputes.sum(it => it.amount),
+    ignored: if ignored == 0 { none } else { ignored },
     added_back: if answers.is_empty() { none } else { added_back },
     answers: if answers.is_empty() { none } else { copy answers },
     blockers: checked.blockers().map(blocker_view),

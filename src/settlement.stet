@@ -24,8 +24,14 @@ pub type Subject = night(StayNight) | unregistered(Date) | unlinked(Date) | not_
 pub data Entry { line: Size, subject: Subject, billed: LineAmount }
 
 // `paid_in` is the statement that paid for this night already, which may be the same one, or may
-// have paid for it in another of the booking's rooms.
-pub data Item { entry: Entry, accepted: LineAmount, paid_in: YearMonth? = none }
+// have paid for it in another of the booking's rooms. `ignored` is the part of `accepted` that
+// would have been disputed, but was let go.
+pub data Item {
+  entry: Entry,
+  accepted: LineAmount,
+  paid_in: YearMonth? = none,
+  ignored: LineAmount = 0,
+}
 
 pub fn Item.is_disputed(self) -> Bool { @accepted != @entry.billed }
 
