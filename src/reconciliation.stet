@@ -200,7 +200,7 @@ pub fn reconcile(
   found = link_all(uploaded.lines, stays)
   lines = as_linked(uploaded.lines, found)
   judged = judge(lines, found, basis, stays, ledger)
-  items = small_change.let_go(judged, found, basis.ignore_up_to())
+  items = small_change.let_go(judged, found, basis.ignore_up_to(), basis.month, ledger)
   prove if have_no_gaps(stays) and ledger.covers(uploaded.lines, basis.terms, stays) {
     pay_for_no_extra_room(items, basis.terms, stays, ledger.charges)
   } by {
@@ -570,7 +570,7 @@ fn slots_of(
 }
 
 // Something that the staff have to supply before the owner can accept. Until then, the amount that
-// depends on it counts as disputed.
+// depends on it counts as disputed, unless it's let go.
 pub type Blocker = needs_link(line: Size) | no_terms(night: Date) | no_rate(day: Date)
 
 // Nothing that's billed is withheld just for want of terms, a rate or a choice of stay.

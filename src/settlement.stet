@@ -174,19 +174,19 @@ pub fn settle_one(entry: Entry, month: YearMonth, ledger: Ledger, paid: Paid) ->
 
   :night(night) = entry.subject else return Item { entry, accepted: 0 }
   :due(due) = night.ruling else return Item { entry, accepted: 0 }
-  if ledger.charges.get((night.room, night.date)) is some(charge) {
-    return Item { entry, accepted: 0, paid_in: charge.month }
-  }
-
-  if paid.nights.has((night.room, night.date)) {
-    return Item { entry, accepted: 0, paid_in: month }
-  }
-
-  if ledger.quota(night) is some(quota) and paid.uses_up(quota, night.date) {
-    return Item { entry, accepted: 0, paid_in: quota.paid_in }
+  if paid_already(night, month, ledger, paid) is some(paid_in) {
+    return Item { entry, accepted: 0, paid_in }
   }
 
   Item { entry, accepted: payable(entry.billed, due) }
+}
+
+// The statement that has paid for the night, in its own room or another of its booking's.
+pub fn paid_already(night: StayNight, month: YearMonth, ledger: Ledger, paid: Paid) -> YearMonth? {
+  if ledger.charges.get((night.room, night.date)) is some(charge) { return charge.month }
+  if paid.nights.has((night.room, night.date)) { return month }
+  quota = try ledger.quota(night)
+  if paid.uses_up(quota, night.date) { quota.paid_in } else { none }
 }
 
 fn payable(billed: LineAmount, due: Due) -> LineAmount {

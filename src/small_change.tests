@@ -1,14 +1,16 @@
 // Dates are in 2026. A night's commission is 15.00 euros, and up to 1.00 is let go on a line.
+import error
 import time { Date, YearMonth }
 import ./contract { Terms }
 import ./money { Price }
 import ./register { Outcome, Sale, Stay }
-import ./report { Report }
+import ./report { Report, Signature }
 import ./samples { date, line, nights_from, statement_of, usual_terms }
 import ./state { State }
-import ./statement { Line, LineAmount }
+import ./statement { Line, LineAmount, Statement }
 
 const october = YearMonth { year: 2026, month: 10 }
+const november = YearMonth { year: 2026, month: 11 }
 const terms = Terms { ..usual_terms, tolerance: 0.01, ignore_up_to: 1 }
 
 fn day(month_and_day: Str) -> Date { date("2026-{month_and_day}") }
@@ -32,9 +34,13 @@ fn for_ann(amount: LineAmount, nights: Int = 7) -> Line {
   line("1", "Ann Lee", "2026-10-10", nights, amount)
 }
 
-fn bill(edit state: State, lines: [Line]) -> Report {
-  state.statements.put(october, statement_of(lines))
-  state.report(october, day("12-05"))
+fn bill(edit state: State, lines: [Line], month: YearMonth = october) -> Report {
+  state.statements.put(month, statement_of(lines))
+  state.report(month, day("12-05"))
+}
+
+fn accept(edit state: State, shown: Report, on: Str = "12-05") {
+  state.accept(shown.month, shown.version, Signature { by: "owner", at: day(on).start_of_day() })
 }
 
 // The amount to pay, any that's let go, and each dispute's line, amount and reason.
@@ -84,8 +90,7 @@ test "nothing is let go in a month that ends before the first terms" {
   state.terms.remove(day("01-01"))
   state.terms.put(day("10-01"), terms)
   september = YearMonth { year: 2026, month: 9 }
-  state.statements.put(september, statement_of([for_ann(105.28)]))
-  expect verdict(state.report(september, day("12-05")))
+  expect verdict(bill(edit state, [for_ann(105.28)], september))
     == ["pay 105.00"] + times(7, "line 1: 0.04 overcharged")
 }
 
@@ -104,4 +109,79 @@ test "a line that's linked to no stay is disputed however small, until it's link
     == ["pay 0.00", "line 1: 0.50 no_matching_stay"]
   expect verdict(bill(edit state, List.filled(2, Line { ..fee, chosen_stays: ["0"] })))
     == ["pay 1.00, ignoring 1.00"]
+}
+
+test "an exempt night is disputed however small, and counts toward its line's sum" {
+  // A night's commission is 0.50.
+  var state = with_stays([ann_in("a", 3, 36, :left_early(day("10-12")))])
+  expect verdict(bill(edit state, [for_ann(1.5, 3)])) == ["pay 1.00", "line 1: 0.50 left_early"]
+  expect verdict(bill(edit state, [for_ann(1.8, 3)]))
+    == ["pay 1.20, ignoring 0.20", "line 1: 0.60 left_early"]
+  expect verdict(bill(edit state, [for_ann(2.1, 3)]))
+    == ["pay 1.00"] + times(2, "line 1: 0.20 overcharged") + ["line 1: 0.70 left_early"]
+}
+
+test "a night that was paid is disputed however small, on that statement or a later one" {
+  var state = with_stays([ann_in("a", 1)])
+  first = bill(edit state, [for_ann(15, 1), for_ann(0.5, 1)])
+  expect verdict(first) == ["pay 15.00", "line 2: 0.50 already_charged"]
+  accept(edit state, first)
+  expect verdict(bill(edit state, [for_ann(0.5, 1)], november))
+    == ["pay 0.00", "line 1: 0.50 already_charged"]
+}
+
+test "a date that isn't in the register, or has no terms, is disputed however small" {
+  var state = with_stays([ann_in("a", 1, 36)])
+  expect verdict(bill(edit state, [for_ann(1, 2)])) == ["pay 0.50", "line 1: 0.50 not_in_register"]
+  state.terms.remove(day("01-01"))
+  state.terms.put(day("10-31"), terms)
+  expect verdict(bill(edit state, [for_ann(0.5, 1)])) == ["pay 0.00", "line 1: 0.50 no_terms"]
+}
+
+test "letting go of a night that has no commission is its one payment" {
+  var state = with_stays([ann_in("a", 1, price: 0)])
+  first = bill(edit state, [for_ann(0.5, 1), for_ann(0.4, 1)])
+  expect verdict(first) == ["pay 0.50, ignoring 0.50", "line 2: 0.40 overcharged"]
+  accept(edit state, first)
+  expect state.concede(october, [1], none) fails error.Error { status: 409, .. }
+  expect verdict(bill(edit state, [for_ann(0.5, 1)], november))
+    == ["pay 0.00", "line 1: 0.50 already_charged"]
+}
+
+test "what's let go takes no room night from a later line" {
+  var state = with_stays([
+    ann_in("a", 1, 0, :cancelled(day("10-09"))),
+    Stay { ..ann_in("a", 1), guest: "Bo Berg", reference: "2" },
+  ])
+  expect verdict(bill(edit state, [for_ann(0.5, 1), line("2", "Bo Berg", "2026-10-10", 1, 15)]))
+    == ["pay 15.00", "line 1: 0.50 overcharged"]
+}
+
+test "what's let go pays for no more rooms than a booking owes" {
+  var state = with_stays([ann_in("a", 1)])
+  first = bill(edit state, [for_ann(15, 1)])
+  accept(edit state, first)
+  state.stays.put("0", ann_in("a", 1, outcome: :cancelled(day("09-01"))))
+  for room in ["b", "c"] { state.stays.put(room, ann_in(room, 1, price: 0)) }
+  lines = ["b", "c"].map(room => Line { ..for_ann(0.5, 1), chosen_stays: [room] })
+  expect verdict(bill(edit state, lines, november))
+    == ["pay 0.50, ignoring 0.50", "line 2: 0.50 overcharged"]
+}
+
+test "a night that's let go before it's over isn't paid for again" {
+  var state = with_stays([ann_in("a", 1, 36)])
+  state.statements.put(october, statement_of([for_ann(0.5, 1), for_ann(0.5, 1)]))
+  early = state.report(october, day("10-10"))
+  expect verdict(early) == ["pay 0.50, ignoring 0.50", "line 2: 0.50 not_over"]
+  accept(edit state, early, on: "10-10")
+  expect verdict(bill(edit state, [for_ann(0.5, 1)], november))
+    == ["pay 0.00", "line 1: 0.50 already_charged"]
+}
+
+test "a missing rate blocks a report even if its night is let go" {
+  var state = with_stays([ann_in("a", 1, 36)])
+  state.statements.put(october, Statement { ..statement_of([for_ann(0.5, 1)]), currency: "USD" })
+  shown = state.report(october, day("12-05"))
+  expect verdict(shown) == ["pay 0.50, ignoring 0.50"]
+  expect accept(edit state, shown) fails error.Error { status: 409, .. }
 }
