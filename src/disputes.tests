@@ -2,9 +2,10 @@
 // model of the books. The model takes each report's items and disputes as given.
 import error
 import time { Date }
+import ./contract { Terms }
 import ./register { Outcome, Stay }
 import ./report { Report, Signature }
-import ./samples { booked, date, guesthouse, nights_from, statement_of }
+import ./samples { booked, date, guesthouse, nights_from, statement_of, usual_terms }
 import ./state { State }
 import ./statement { Line }
 
@@ -67,6 +68,7 @@ type DeskChange = ends(Few, Few) | moves(Few, Few) | deleted(Few) | entered(Few,
 data Round {
   month: Place,
   is_in_dirhams: Bool,
+  ignore_up_to: Few,
   bills: [Bill; 5],
   changes: [DeskChange; 2],
 
@@ -225,6 +227,11 @@ test "credits and concessions follow the model, and the books always add up" (ro
   for round in rounds {
     month = YearMonth { year: 2027, month: round.month + 1 }
     if not state.acceptances.has(month) {
+      state.terms.put(date("2027-01-01"), Terms {
+        ..usual_terms,
+        ignore_up_to: Money([0, 0, 7, 45][round.ignore_up_to]),
+      })
+
       var uploaded = statement_of(round.bills.map(bill => bill.line()))
       if round.is_in_dirhams { uploaded.currency = "MAD" }
       state.statements.put(month, uploaded)

@@ -1,10 +1,11 @@
 // Draws a register that the desk rewrites between statements, and checks each night that's billed
 // and due against a plain count of its booking's rooms.
 import time { Date, YearMonth }
+import ./contract { Terms }
 import ./money { Money }
 import ./register { Outcome, Stay }
-import ./report { ItemView, Signature }
-import ./samples { booked, date, guesthouse, line, statement_of }
+import ./report { ItemView, Report, Signature }
+import ./samples { booked, date, guesthouse, line, statement_of, usual_terms }
 import ./state { State }
 import ./statement { Line }
 
@@ -85,6 +86,25 @@ fn payment_for(item: ItemView, visits: [Visit]) -> Payment? {
   Payment { booking: booking_of(visits, at), room: try item.room, night: try item.night }
 }
 
+// A doubtful line is linked to all its candidates.
+fn upload(edit state: State, month: YearMonth, lines: [Line], today: Date) -> Report {
+  var linked = copy lines
+  state.statements.put(month, statement_of(lines))
+  for at, it in state.report(month, today).lines {
+    if it.link.how is :unsure { linked[at].chosen_stays = it.link.candidates }
+  }
+
+  state.statements.put(month, statement_of(linked))
+  state.report(month, today)
+}
+
+// Whether its room night is unpaid, and its booking has had fewer rooms paid than carry commission.
+fn Payment.is_owed(self, payments: [Payment], state: State, visits: [Visit]) -> Bool {
+  earlier = payments.filter(it => it.night == @night)
+  earlier.all(it => it.room != @room)
+    and earlier.count(it => it.booking == @booking) < rooms_owed(state, visits, @booking, @night)
+}
+
 test "a night is paid just while its booking has had fewer rooms paid than carry commission" (
   visits: [Visit; 6],
   rounds: [[Bill; 4]; 3],
@@ -99,20 +119,10 @@ test "a night is paid just while its booking has had fewer rooms paid than carry
     }
 
     month = YearMonth { year: 2027, month: round + 1 }
-    var lines = bills.map(bill => bill.line(visits))
-    state.statements.put(month, statement_of(lines))
-    for at, it in state.report(month, today).lines {
-      if it.link.how is :unsure { lines[at].chosen_stays = it.link.candidates }
-    }
-
-    state.statements.put(month, statement_of(lines))
-    shown = state.report(month, today)
+    shown = upload(edit state, month, bills.map(bill => bill.line(visits)), today)
     for item in shown.items.filter(it => it.billed > 0 and it.due is not none) {
       next = payment_for(item, visits) else panic("a night that's due is in the register")
-      earlier = payments.filter(it => it.night == next.night)
-      is_owed = earlier.all(it => it.room != next.room)
-        and earlier.count(it => it.booking == next.booking)
-          < rooms_owed(state, visits, next.booking, next.night)
+      is_owed = next.is_owed(payments, state, visits)
       expect (item.accepted > 0) == is_owed
       if is_owed {
         payments.push(next)
@@ -125,5 +135,73 @@ test "a night is paid just while its booking has had fewer rooms paid than carry
     }
 
     state.accept(month, shown.version, Signature { by: "owner", at: today.start_of_day() })
+  }
+}
+
+// Each bill has what its line adds to the amount, in tens of cents.
+data Round { bills: [(Bill, Few); 4], ignore_up_to: Few, is_early: Bool }
+
+test "just what's small and may be paid is let go, and nothing else in the report changes" (
+  visits: [Visit; 6],
+  are_free: [Bool; 6],
+  rounds: [Round; 3],
+) {
+  var state = guesthouse([]), payments = List<Payment>()
+  for number, round in rounds {
+    for at in 0..2 * number + 2 {
+      var stay = visits[at].stay(number)
+      if are_free[at] { stay.change_room(stay.arrival(), "{visits[at].room}", 0) }
+      if not state.stays.has_conflict("{at}", stay) { state.stays.put("{at}", stay) }
+    }
+
+    month = YearMonth { year: 2027, month: number + 1 }
+    today = if round.is_early { day(1) } else { date("2027-05-05") }
+    lines = round.bills.map(((bill, extra)) => {
+      plain = bill.line(visits)
+      Line { ..plain, commission: plain.commission + Money.units(10 * extra) }
+    })
+
+    state.terms.put(date("2027-01-01"), usual_terms)
+    strict = upload(edit state, month, lines, today)
+    expect strict.ignored is none
+    payments += strict.items.filter(it => it.accepted > 0).filter_map(it => payment_for(it, visits))
+
+    ignore_up_to = Money.units([20, 1510, 3020, 100_000][round.ignore_up_to])
+    var expected = copy strict, ignored = Money(0), disputes_seen = 0
+    expected.disputes.clear()
+    for edit item in expected.items {
+      if item.accepted == item.billed { continue }
+      dispute = strict.disputes[disputes_seen]
+      disputes_seen += 1
+      is_small =
+        strict.disputes.filter(it => it.line == item.line).sum(it => it.amount) <= ignore_up_to
+      if is_small
+          and item.accepted == 0
+          and payment_for(item, visits) is some(next)
+          and state.stays.get(item.stay else "") is some(stay)
+          and carries_commission(stay, next.night)
+          and next.is_owed(payments, state, visits) {
+        payments.push(next)
+      } else if not is_small or item.accepted == 0 {
+        expected.disputes.push(dispute)
+        continue
+      }
+
+      item.accepted = item.billed
+      ignored += dispute.amount
+    }
+
+    state.terms.put(date("2027-01-01"), Terms { ..usual_terms, ignore_up_to })
+    shown = state.report(month, today)
+    expect shown == Report {
+      ..expected,
+      version: shown.version,
+      to_pay: strict.to_pay + ignored,
+      disputed: strict.disputed - ignored,
+      ignored: if ignored == 0 { none } else { ignored },
+    }
+
+    state.accept(month, shown.version, Signature { by: "owner", at: today.start_of_day() })
+    expect state.charges.all().keys() == payments.map(it => (it.room, it.night)).sorted()
   }
 }
