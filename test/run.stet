@@ -1,7 +1,8 @@
 // Runs the largest statement through the built server, which a simulation can't time: a full hotel
 // whose register has no references, so that every line has to be linked by its name. Then it fills
 // the hotel with families of six rooms, the most whose lines are matched together. Last, it
-// credits and concedes as many disputes as a statement of one room a line can have.
+// credits and concedes as many disputes as a statement of one room a line can have, and lets as
+// many go.
 // It starts in an empty folder, with the program's path in PROGRAM and its address in URL.
 import exec
 import json { Json }
@@ -26,7 +27,15 @@ data NewStay is Json {
 
 type Money = Decimal(2)
 data Dispute { reason: Text }
-data Report is Json { version: Text, to_pay: Money, disputed: Money, disputes: List<Dispute> }
+
+data Report is Json {
+  version: Text,
+  to_pay: Money,
+  disputed: Money,
+  ignored: Money?,
+  disputes: List<Dispute>,
+}
+
 data DisputePage is Json { totals: Map<Text, Money> }
 data Conceded is Json { amount: Money }
 
@@ -164,6 +173,26 @@ fn close_disputes(api: web.Client, february: [NewStay]) {
   if conceded.amount != 150_000 or open_euros(api) is not none { panic("a dispute is still open") }
 }
 
+// In July, a better rate makes each night's commission 14.85, so each line is 0.75 over.
+fn let_small_change_go(api: web.Client) {
+  send(api, "PUT", "/contract/2020-07-01", terms.replace("}", `,"ignore_up_to":1}`))
+  send(api, "POST", "/rates/EUR", `{"rates":{"2020-07-31":10.1}}`)
+  stays = List.filled_by(stay_count, number => {
+    booked = stay(number)
+    NewStay {
+      ..booked,
+      arrival: Date { ..booked.arrival, month: 7 },
+      departure: Date { ..booked.departure, month: 7 },
+    }
+  })
+
+  enter(api, stays)
+  july = upload_and_accept(api, "2020-07", stays)
+  if july.to_pay != 150_000 or july.ignored != 1_500 or open_euros(api) is not none {
+    panic("the small change isn't let go")
+  }
+}
+
 fn main() {
   url = settings.url("URL") else panic("URL isn't set")
   var api = web.Client { site: web.site(url) }, server = start()
@@ -193,6 +222,7 @@ fn main() {
   if march.to_pay != 224_940 or march.disputed != 0 { panic("the families aren't paid in full") }
 
   close_disputes(api, stays)
+  let_small_change_go(api)
 
   // On Windows, :term is a kill.
   stopped = exec.stop(server, :term, 10s)
