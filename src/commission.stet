@@ -106,6 +106,11 @@ pub data Basis {
 
 // The most that's let go on one of the statement's lines.
 pub fn Basis.ignore_up_to(self) -> Tolerance {
+  claim match contract.in_force(@terms, @month.last_day()) {
+    some(terms) => result == terms.ignore_up_to
+    none => result == 0
+  }
+
   contract.in_force(@terms, @month.last_day())?.ignore_up_to else 0
 }
 

@@ -80,6 +80,8 @@ fn quotas_on(date: Date, versions: Versions, stays: Stays, charges: Charges) -> 
     are_quotas(result, date, terms, stays, charges)
   }
 
+  claim are_one_per_booking(result)
+
   terms = contract.in_force(versions, date) else return Map()  // With no terms, nothing is due.
   all = standings(date, terms, stays, charges)
   bookings = all.group_by(it => it.booking)
@@ -92,6 +94,7 @@ fn quotas_on(date: Date, versions: Versions, stays: Stays, charges: Charges) -> 
 
   var quotas = Map<Text, Quota>()
   for booking, rooms in bookings {
+    invariant are_one_per_booking(quotas)
     invariant every id, quota in quotas {
       is_in(quota.booking, id, stays) and not _rest.has(quota.booking)
     }
@@ -108,8 +111,13 @@ fn quotas_on(date: Date, versions: Versions, stays: Stays, charges: Charges) -> 
     }
 
     quota = found else continue
+    prove quota.booking == booking
     spec before = quotas
     for done, it in rooms {
+      invariant every id, other in quotas {
+        other == quota or (before.get(id) == some(other) and other.booking != booking)
+      }
+
       invariant every id: Text {
         quotas.get(id)
           == if any i in 0..done { rooms[i].stay == id } { some(quota) } else { before.get(id) }
@@ -128,9 +136,11 @@ pub data Ledger { charges: read Charges, quotas: Map<Date, Map<Text, Quota>> = M
 pub fn Ledger.new(lines: [Line], versions: Versions, stays: Stays, charges: Charges) -> Ledger {
   claim identical(result.charges, charges)
   claim if have_no_gaps(stays) { result.covers(lines, versions, stays) }
+  claim result.has_one_quota_per_booking()
 
   var quotas = Map<Date, Map<Text, Quota>>()
   for at, line in lines {
+    invariant every _, found in quotas { are_one_per_booking(found) }
     invariant every date, found in quotas { are_right(found, date, versions, stays, charges) }
     invariant every i in 0..at {
       every date: Date {
@@ -140,6 +150,7 @@ pub fn Ledger.new(lines: [Line], versions: Versions, stays: Stays, charges: Char
 
     span = line.span else continue
     for done, date in span.nights() {
+      invariant every _, found in quotas { are_one_per_booking(found) }
       invariant every day, found in quotas { are_right(found, day, versions, stays, charges) }
       invariant every i in 0..at {
         every day: Date {
@@ -279,6 +290,18 @@ spec fn are_quotas(
       }
     }
   }
+}
+
+spec fn are_one_per_booking(quotas: Map<Text, Quota>) -> Bool {
+  opaque
+  every _, one in quotas {
+    every _, other in quotas { one.booking != other.booking or one == other }
+  }
+}
+
+// On each date, a booking's stays share their quota.
+pub spec fn Ledger.has_one_quota_per_booking(self) -> Bool {
+  every _, quotas in @quotas { are_one_per_booking(quotas) }
 }
 
 // It has the right quotas for each of these lines' dates.

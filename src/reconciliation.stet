@@ -42,20 +42,23 @@ pub spec fn is_from_register(
 }
 
 // The agency has earned what's paid: it's for a night in the register that's over, and that carries
-// commission under the terms in force. Reversed lines come to nothing together.
+// commission under the terms in force. Reversed lines come to nothing together. What's let go
+// needn't be earned, but any night that it's for is in the register and carries commission.
 pub spec fn is_earned(item: Item, basis: Basis, stays: Stays) -> Bool {
   item.accepted <= 0
     or item.entry.subject is :reversed
+    or (item.entry.subject is :not_a_night and item.accepted == item.ignored)
     or (item.entry.subject is :night(found)
       and stays.row(found.stay) is some(stay)
       and stay.night_on(found.date) is some(night)
-      and night.date < basis.today
       and contract.in_force(basis.terms, night.date) is some(terms)
       and commission.carries_commission(terms, stay, night)
-      and found.ruling is :due(due)
-      and item.accepted
-        <= commission.convert(commission.base_price(night), terms.commission_percent, due.rate)
-          + terms.tolerance)
+      and (item.accepted == item.ignored
+        or (night.date < basis.today
+          and found.ruling is :due(due)
+          and item.accepted - item.ignored
+            <= commission.convert(commission.base_price(night), terms.commission_percent, due.rate)
+              + terms.tolerance)))
 }
 
 spec fn is_of_its_line(
@@ -170,6 +173,7 @@ pub fn reconcile(
   stays: Stays,
   ledger: Ledger,
 ) -> Reconciliation {
+  proved require ledger.has_one_quota_per_booking()
   claim result.items.sum(item => item.entry.billed) == uploaded.total
   claim result.links.size == uploaded.lines.size
     and are_sound(
@@ -193,9 +197,19 @@ pub fn reconcile(
     pay_for_no_extra_room(result.items, basis.terms, stays, ledger.charges)
   }
 
-  // So the claims on `judge` hold too.
-  claim result.items
-    == judge(as_linked(uploaded.lines, result.links), result.links, basis, stays, ledger)
+  // What's let go on a line never comes to more than the terms say.
+  claim every number: Int {
+    small_change.ignored_on(result.items, number) <= basis.ignore_up_to().units
+  }
+
+  // So the claims on `judge` and `let_go` hold too.
+  claim result.items == small_change.let_go(
+    judge(as_linked(uploaded.lines, result.links), result.links, basis, stays, ledger),
+    result.links,
+    basis.ignore_up_to(),
+    basis.month,
+    ledger,
+  )
 
   found = link_all(uploaded.lines, stays)
   lines = as_linked(uploaded.lines, found)
@@ -240,6 +254,7 @@ fn judge(lines: [Line], found: [Link], basis: Basis, stays: Stays, ledger: Ledge
   proved require found.size == lines.size <= statement.max_lines
   claim result.sum(item => item.entry.billed) == lines.sum(line => line.commission)
   claim are_sound(result, lines, found, basis, stays, ledger)
+  claim every item in result { item.ignored == 0 }
 
   claim result.sum(item => if item.entry.subject is :reversed { item.accepted.units } else { 0 })
     == reversals.total(lines, found.map(link => link.how is :reversed))

@@ -118,6 +118,11 @@ pub fn of(
       and sum == answers.sum(it => it.amount)
   }
 
+  claim match result.ignored {
+    some(sum) => sum != 0 and sum == checked.items.sum(item => item.ignored)
+    none => checked.items.sum(item => item.ignored) == 0
+  }
+
   claim result.disputed == result.disputes.sum(it => it.amount)
   claim result.accepted_amount() + result.disputed == checked.items.sum(item => item.entry.billed)
   claim lists_each_dispute(result.disputes, checked.items)

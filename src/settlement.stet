@@ -54,15 +54,21 @@ pub spec fn Item.makes_charge(self, night: RoomNight, stay: Str) -> Bool {
     and paid.stay == stay
 }
 
-// Nothing is paid but commission that's due and a charge that's credited back, so an exempt night
-// is disputed in full.
+// Nothing is paid but commission that's due, a charge that's credited back and what's let go. An
+// exempt night is never let go, so it's disputed in full.
 pub spec fn Item.pays_only_what_is_due(self) -> Bool {
-  if @entry.billed <= 0 or @entry.subject is :reversed { return @accepted == @entry.billed }
-  0 <= @accepted <= @entry.billed
-    and (@accepted == 0
+  if @entry.billed <= 0 or @entry.subject is :reversed {
+    return @accepted == @entry.billed and @ignored == 0
+  }
+
+  0 <= @ignored <= @accepted <= @entry.billed
+    and (@accepted == @ignored
       or (@entry.subject is :night(night)
         and night.ruling is :due(due)
-        and @accepted <= due.commission + due.tolerance))
+        and @accepted - @ignored <= due.commission + due.tolerance))
+    and (@ignored == 0
+      or @entry.subject is :not_a_night
+      or (@entry.subject is :night(night) and night.ruling is :due(_) | :not_over | :no_rate(_)))
 }
 
 pub spec fn pays_each_night_once(items: [Item], charges: Charges) -> Bool {
@@ -128,7 +134,7 @@ pub spec fn is_paid_in_full(items: [Item], at: Int) -> Bool {
 pub fn settle(entries: [Entry], month: YearMonth, ledger: Ledger) -> List<Item> {
   claim result.map(item => item.entry) == entries
   claim result.sum(item => item.entry.billed) == entries.sum(entry => entry.billed)
-  claim every item in result { item.pays_only_what_is_due() }
+  claim every item in result { item.pays_only_what_is_due() and item.ignored == 0 }
   claim pays_each_night_once(result, ledger.charges)
   claim keeps_to_quotas(result, ledger)
   claim withholds_nothing_due(result, ledger)
