@@ -53,6 +53,8 @@ pub fn let_go(
 
   for at, item in judged {
     invariant items.size == judged.size and every i in at..judged.size { items[i] == judged[i] }
+
+    // The items so far are as they were, or let go.
     invariant every i in 0..at {
       items[i] == judged[i]
         or (is_small(judged[i], judged, found, limit) and is_let_go(items[i], judged[i]))

@@ -36,9 +36,6 @@ proof fn draws_after_payment(
     == draws(items[..end], booking, date, ledger) + if at < end { added } else { 0 }
   claim draws(after[..end], booking, date, ledger) + Int(after[end].draws_on(booking, date, ledger))
     <= draws(items, booking, date, ledger) + added
-
-  prove after[..end] == if at < end { items[..end].with_item_at(at, item) } else { items[..end] }
-  prove after == after[..end] + [after[end]] + after[end + 1..]
 }
 
 // An item may be paid more if it's paid already, or if all the items leave its night unpaid.
