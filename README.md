@@ -66,7 +66,8 @@ cancellation free), and how many unused nights carry a fee, and so commission:
 which day's rate applies: `night` (the default), the booking's `arrival` or `departure`, or
 `month_end`. An earlier rate stands in for up to `max_rate_age_days?` (7). A night may be billed
 `tolerance?` (0) over its commission with no dispute, so set that to 0.01 if the agency rounds whole
-bookings.
+bookings. A line's disputes are let go if they come to no more than `ignore_up_to?` (0). Both are in
+the statement's currency, from 0 to 1,000.
 
 **The file** is UTF-8, with commas or semicolons, and has the columns `reference`, `guest`,
 `check_in`, `check_out` and `commission`. Dates are written 2026-12-10, and a negative amount is a
@@ -91,6 +92,20 @@ booking, and its night would be paid again. Give the old stay and the new one th
 **The report** has `to_pay`, `disputed`, and `disputes` with each one's night and reason. `lines`
 shows how each line was linked, and `items` has each night's workings. `blockers` lists what has to
 be supplied before it can be accepted: a link for a doubtful line, terms, or a rate.
+
+**A line's small change is let go.** If a line is linked to a stay, and its disputes come to no more
+than `ignore_up_to` in all, it's paid as billed. If they come to more, they're all listed in full.
+The sum comes from the terms in force on the month's last day, or is 0 if there are none. What's let
+go is accepted in `items` and is part of `to_pay`. The report gives its total as `ignored`, if there
+is any. It's never a dispute, so no credit answers it and no letter mentions it.
+
+Some disputes count toward the line's sum, but **stay disputed however small they are:**
+- an exempt night, or one with no terms;
+- a night that's paid for elsewhere, or whose booking has been paid for all its rooms;
+- a date that isn't in the register.
+
+A night that's let go counts as paid, even if it isn't over yet. It then can't be moved to another
+room, and any more that's billed for it is `already_charged`.
 
 **A person is asked about a guest's room that has no reference.** If a line would be linked by its
 reference, but an agency stay with none has the line's guest's name and overlaps its dates, the link
@@ -217,10 +232,15 @@ Proved:
   commission on that date,** by accepted statements, by concessions or earlier on this one. That
   relies on a paid night keeping its stay and its room (see below). Which references are the same is
   only tested.
-- **A statement never pays for an exempt night.** Whatever is accepted, apart from a credit or a
-  reversed charge, is for a night that's over, that's in the register under one of the line's stays
-  and dates, and that carries commission under the terms in force on its date. Whatever isn't is
-  listed as a dispute. That holds whatever dates are chosen by hand, and so does the sum below.
+- **A statement never pays for an exempt night.** Whatever is accepted, apart from a credit, a
+  reversed charge or a charge with no night that's let go, is for a night that's in the register
+  under one of the line's stays and dates, and that carries commission under the terms in force on
+  its date. That night is over, unless it's let go. Whatever isn't accepted is listed as a dispute.
+  That holds whatever dates are chosen by hand, and so does the sum below.
+- **What's let go on a line never comes to more than `ignore_up_to`,** and `ignored` is its total.
+  It's let go only on a linked line whose disputes come to no more than that. Such a line keeps no
+  dispute but those that stay however small they are. Nothing else in the items changes, and where
+  the sum is 0, nothing does.
 - **Reversed lines bill no night,** and together add nothing to the amount to pay.
 - **The accepted amount and the disputes add up exactly** to the statement's total, and each line's
   items to that line. For a report that was accepted earlier, the total is checked each time it's
@@ -234,11 +254,11 @@ Proved:
   report shows. Those are the lower of its prices, the terms' percentage, and a stored rate of the
   currency that isn't too old for the day that the terms name (or 1, for dirhams). That it's the
   latest such rate, and that one is found whenever there is one, is only tested.
-- **A statement pays no more for a night** than its share of the line, or than its commission and the
-  tolerance. Nor is less paid than the smaller of its share and its commission, unless the night is
-  exempt, isn't over, has been paid for already, lacks terms or a rate, or its booking has been paid
-  for as many rooms as carry commission. A report can't be accepted while a billed night lacks terms
-  or a rate, or a doubtful line has no link.
+- **A statement pays no more for a night** than its share of the line, or than its commission, the
+  tolerance and what's let go. Nor is less paid than the smaller of its share and its commission,
+  unless the night is exempt, isn't over, has been paid for already, lacks terms or a rate, or its
+  booking has been paid for as many rooms as carry commission. A report can't be accepted while a
+  billed night lacks terms or a rate, or a doubtful line has no link.
 - **A line for exactly what's owed is paid in full,** whether that's for all its dates or the
   month's, if those nights are over and unpaid, have their terms and rates, and no earlier set ties.
   The booking must have no paid night on those dates that no longer carries commission. A room night
