@@ -223,6 +223,16 @@ The proofs begin with a statement that has been read and linked to its stays, an
 report before it's written as JSON. They cover the calls that return, and take the store's word for
 its tables.
 
+Three gaps run through the rules below:
+- **A fee, its notice and the rate's day are proved for each stay, and not for its booking.** They go
+  by the stay's own booked dates. So if a change of room is entered as a second stay, a no-show pays
+  its fee twice (bug 1 in REVIEWS.md). Enter it with `/move`.
+- **A night's share of its line is a guess, except for the exact lines below.** Paying any share
+  marks the night as paid. So a wrong guess can withhold commission that's due, on that statement or
+  the next (bug 2 in REVIEWS.md).
+- **A charge with no night is outside the rules about nights.** It may be let go for an exempt stay,
+  and on more than one statement.
+
 Proved:
 - **No room night is paid for twice,** on one accepted statement, on two, or by a concession. An
   acceptance or a concession pays only for nights that aren't marked as charged, and marks each of
@@ -232,19 +242,19 @@ Proved:
   commission on that date,** by accepted statements, by concessions or earlier on this one. That
   relies on a paid night keeping its stay and its room (see below). Which references are the same is
   only tested.
-- **A statement never pays for an exempt night.** Whatever is accepted, apart from a credit, a
-  reversed charge or a charge with no night that's let go, is for a night that's in the register
-  under one of the line's stays and dates, and that carries commission under the terms in force on
-  its date. That night is over, unless it's let go. Whatever isn't accepted is listed as a dispute.
-  That holds whatever dates are chosen by hand, and so does the sum below.
-- **What's let go on a line never comes to more than `ignore_up_to`,** and `ignored` is its total.
-  It's let go only on a linked line whose disputes come to no more than that. Such a line keeps no
-  dispute but those that stay however small they are. Nothing else in the items changes, and where
-  the sum is 0, nothing does.
+- **A statement never pays for an exempt night,** whatever dates are chosen by hand. Each night that
+  it pays for is within the line's dates, belongs to one of the line's stays, and carries commission
+  under that date's terms. Whatever isn't accepted is listed as a dispute. This goes by the register
+  at the time of acceptance. Only a night that's let go can be paid before it's over, and the guest
+  may then still give it up.
+- **What's let go on a line never comes to more than `ignore_up_to`.** A line's disputes are let go
+  just when it's linked to a stay and they come to no more than that, apart from those listed above
+  that stay disputed however small they are. Nothing else in the items changes, and if
+  `ignore_up_to` is 0, nothing does. `ignored` is the total for all the lines.
 - **Reversed lines bill no night,** and together add nothing to the amount to pay.
 - **The accepted amount and the disputes add up exactly** to the statement's total, and each line's
-  items to that line. For a report that was accepted earlier, the total is checked each time it's
-  read. The amount to pay is the accepted amount plus the answers.
+  items to that line, whatever dates are chosen by hand. For a report that was accepted earlier, the
+  total is checked each time it's read. The amount to pay is the accepted amount plus `added_back`.
 - **No dispute is credited and conceded for more than its amount, and no credit adds back more than
   it credits.** An answer is for a dispute in its own currency, and accepting it credits that dispute
   with just that much. Which disputes a credit answers, and that it misses none, is only tested.
@@ -254,11 +264,13 @@ Proved:
   report shows. Those are the lower of its prices, the terms' percentage, and a stored rate of the
   currency that isn't too old for the day that the terms name (or 1, for dirhams). That it's the
   latest such rate, and that one is found whenever there is one, is only tested.
-- **A statement pays no more for a night** than its share of the line, or than its commission, the
-  tolerance and what's let go. Nor is less paid than the smaller of its share and its commission,
-  unless the night is exempt, isn't over, has been paid for already, lacks terms or a rate, or its
-  booking has been paid for as many rooms as carry commission. A report can't be accepted while a
-  billed night lacks terms or a rate, or a doubtful line has no link.
+- **A statement pays no more for a night than its share of the line,** nor more than its commission
+  plus the tolerance and what's let go.
+- **It pays a night's share in full, up to its commission,** unless the night is exempt, isn't over,
+  has been paid for already, lacks terms or a rate, or its booking has been paid for as many rooms as
+  carry commission.
+- **A report can't be accepted** while a billed night lacks terms or a rate, or a doubtful line has
+  no link.
 - **A line for exactly what's owed is paid in full,** whether that's for all its dates or the
   month's, if those nights are over and unpaid, have their terms and rates, and no earlier set ties.
   The booking must have no paid night on those dates that no longer carries commission. A room night
@@ -267,10 +279,11 @@ Proved:
   - a booking's lines with the same dates, each for a different one of at most six rooms, in any
     order. Those rooms must have all the dates and no room night in common, with each other or with
     an earlier line's stays and dates.
-- **When lines are matched together,** each gets a different room, and one that it's linked to.
-- **A line bills nothing outside the nearest of its four sets,** given its rooms and what each night
-  counts for, unless its rooms are all cancelled or no-shows. A night that's due counts for its
-  commission. What the others count for is only tested, and so which sets tie is too.
+- **When lines are matched together,** each gets a different stay, and one that it's linked to.
+- **A line bills nothing outside the nearest of its four sets of nights,** unless its rooms are all
+  cancelled or no-shows. Telling whether they are is only tested. When a set is measured, a night
+  that's due counts for its commission. What any other night counts for is only tested, and that can
+  decide which set is nearest, or ties.
 - **What's accepted is the report with the version that was sent,** and such a report is accepted
   unless it has blockers. The version is a digest of the whole report. A refusal changes nothing,
   and an accepted report is drawn from what was saved alone.
@@ -298,7 +311,8 @@ Only tested:
 - the reasons and wording of the disputes, the letter and the reminder;
 - the list of disputes, with its pages and totals, and which refusal a concession gets;
 - that a report which an earlier build accepted keeps its version;
-- that each route passes on what it was sent, and who may call it;
+- that each route passes on what it was sent;
+- who may call each route, beyond the owner's three jobs above;
 - that a stranger or a former receptionist learns nothing of the register, the statements or the
   disputes, even from a refusal.
 
