@@ -94,3 +94,90 @@ README.md or NOTES.md allows each of these. I saw each one, and each could hurt.
 12. README.md's wrong guesses happen as it says, with no blocker. A line of 52.50 for two nights
     slept of five pays 21.00, where 30.00 is owed. Lines of 60.00 and 30.00 for three rooms pay
     60.00 of 90.00. And Bo's line is disputed for Ann's cancelled room.
+
+## 2027-01-07, a second look, of d470917
+
+The code is the same, so the findings above stand. I found three more bugs. Their numbers go on from
+those above, and the cases have the same terms and prices.
+
+**Tried,** on the built server:
+- data saved by four earlier builds (d23d720, 37d30ac, d9a6e0d and 43068ec). Reports, versions,
+  letters, sessions and links by hand were kept, and old disputes could be credited and conceded;
+- 2,400 drawn bookings of two to seven rooms at a month's end, billed what they owe: exactly, rounded
+  as a whole, or 0.3% off. The false disputes that I looked into were bug 4's, or gap 13's or 14's;
+- 15,000 drawn steps of edits, uploads, links, acceptances and concessions. None got a 5xx, no
+  accepted report or letter changed, and the books added up;
+- six years of twelve rooms with every night disputed, and twelve of the largest statements. The
+  list of disputes and the reminder each took under 0.2 s;
+- namesakes and near references, repeated lines, the pages of stays, passwords and logging out, odd
+  staff names, unknown fields, and a second server on the same data, which is refused.
+
+### Bug 3: a conceded line for several rooms is paid again
+Ann has rooms a and b from 31 October to 2 November, but the desk hasn't entered them. October's
+only line is 60.00, and is accepted with two `no_matching_stay` disputes of 30.00. The desk then
+enters both stays with her reference. The owner concedes both disputes, naming room a's stay, and
+pays 60.00. November's statement has the same line again.
+
+- **Right:** November pays 0.00. All four room nights have been paid for, and NOTES.md's rule 1 says
+  that none is paid twice, even when a dispute is conceded. With one room, it does pay 0.00.
+- **Seen:** November pays 30.00 for room b, with no blocker. That's 90.00 for a booking that owes
+  60.00. A concession takes only one `stay`, and a second one for room b gets 409.
+
+The same happens if only room b was missing, and the 30.00 is conceded as `overcharged`. README.md
+calls this rule proved, and none of its limits on concessions covers the case.
+
+### Bug 4: in a booking of seven rooms, a line that's a cent off withholds whole nights
+Ann has seven rooms from 10 to 14 October. Rooms a to f are slept in. Room g costs 1440 and is a
+no-show, so its fee is 20.00. The lines are 20.01, and then six of 60.00.
+
+- **Right:** pay 380.01 and dispute nothing, since the cent is within the tolerance (rule 4). Nothing
+  is disputed if the 20.01 comes last, or is 20.00, or if there's one room and one line fewer.
+- **Seen:** `to_pay` is 340.01, with no blocker. The 20.01 pays for room a's four nights, and 40.00 of
+  the last line is disputed as `no_show`.
+
+It's common when the agency uses its own rate. Of 60 drawn bookings of seven rooms with mixed
+outcomes, a line for each room and amounts 0.3% off, 49 had false disputes. NOTES.md does describe
+this choice of room. But README.md warns only of a month's end and of prices far from ours.
+
+### Bug 5: an exact line for a shorter room is disputed as a cancelled room's
+Ann has room a from 10 to 15 October and room b from 10 to 12 October, and both are slept in. Her
+room c, from 10 to 15 October, was cancelled on 1 September. The lines are 75.00 and 30.00, and both
+have the booking's full dates, 10 to 15 October.
+
+- **Right:** pay 105.00. README.md says that the agency prints a booking's dates in full, and rule 7
+  says that exact lines for different rooms are paid in full. It does pay that without room c, or if
+  the second line ends on 12 October.
+- **Seen:** in either order it pays 75.00, and disputes 30.00 as room c's `cancelled_in_time`, at
+  6.00 a night. Room b is never paid for, and there's no blocker.
+
+README.md does say that "rooms that have the lines' dates come first", but rule 7 doesn't yield to
+that.
+
+### For the owner to decide
+I saw each of these, and each withholds or holds up what we owe. README.md or NOTES.md allows all
+but the last two, which neither mentions.
+
+13. An agency that bills at check-out often meets the tie with the month's exempt nights. Ann is a
+    no-show from 28 October to 2 November, and November's line is just her fee of 15.00. All of it
+    is disputed. Of the drawn bookings of up to four rooms, 69 of 1,019 that were billed this way had
+    false disputes, and none of 1,036 that were billed month by month.
+14. With seven rooms across a month's end, even exact lines get the wrong rooms, as README.md warns.
+    That happened to 2 of 34 drawn bookings that were billed month by month.
+15. A direct stay takes a line that would have been asked about. Ann's agency stay from 10 to
+    13 October is entered as "Mme Lee" with no reference, so her line of 45.00 is `unsure`. Once the
+    desk sells "Ann Lee" another room for 12 October, the blocker goes, and all 45.00 is disputed as
+    `direct_booking`.
+16. Lines with different references take the same stay, and nobody is asked. Mario Rossi's 30.00 for
+    4021553, which isn't in the register, is paid on Maria Rossi's stay 4021554. Her own exact 45.00,
+    on the next line, is then `already_charged`.
+17. A second room is missed if its reference has two digits swapped, or if it has none and is in a
+    companion's name. Its line is `already_charged`, with no blocker, and can't be conceded.
+18. A repeated line lowers the payment. Two rooms stay from 29 October to 3 November, and October is
+    paid. November's line of 60.00 is what's owed, but if it's there twice, only 48.00 is paid.
+19. A credit for last month's dispute cancels this month's real charge. Ann stays from 30 October to
+    2 November, and October has 15.00 open. November bills her last night at 15.00 and credits 15.00.
+    They're `reversed`, so the night isn't paid for, and the dispute stays open.
+20. With `rate_day` at `departure`, one long booking blocks its whole statement. For a no-show from
+    1 December to 1 March, December asks for the rate of 1 March, and entering it early doesn't help.
+21. An `unsure` link may list only ten candidates, and doesn't say so. For twelve rooms with no
+    reference and a line of 360.00, linking all the candidates pays 300.00.
