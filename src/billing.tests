@@ -560,3 +560,61 @@ test "a large booking's rooms don't crowd the one with no reference out of the c
   expect Set.of(bill(edit state, october, [360]).lines[0].link.candidates)
     == Set.of(state.stays.all().keys())
 }
+
+// Ann's stays, each with its room, arrival, count of nights and outcome. Their ids are their
+// positions.
+fn register_of(stays: [(Str, Str, Int, Outcome)], terms: Terms = usual_terms) -> State {
+  var state = booking("10-10", 1, [])
+  state.terms.put(day("01-01"), Terms { ..terms, tolerance: 0.01 })
+  for at, (room, arrival, nights, outcome) in stays {
+    sale = Sale { channel: :agency, room, span: nights_from("2026-{arrival}", nights), price: 1080 }
+    state.stays.put("{at}", Stay { guest: "Ann", reference: "1", nights: sale.nights(), outcome })
+  }
+
+  state
+}
+
+// Uploads a line from 10 to 15 October for each amount.
+fn bill_five_nights(edit state: State, amounts: [LineAmount]) -> Report {
+  bill_lines(edit state, amounts.map(amount => line("1", "Ann", "2026-10-10", 5, amount)))
+}
+
+test "a no-show has one fee, though a change of room was entered as a second stay" {
+  var state = register_of([("a", "10-10", 2, :no_show), ("b", "10-12", 3, :no_show)])
+  expect verdict(bill_five_nights(edit state, [30]))
+    == ["pay 15.00"] + List.filled_by(4, at => "{11 + at} 3.75 no_show")
+  expect paid(bill_five_nights(edit state, [75])) == ["a: 10 15.00"]
+}
+
+test "a no-show in three rooms has one fee, in whatever order they were entered" {
+  var stays: List<(Str, Str, Int, Outcome)> = [
+    ("a", "10-10", 2, :no_show),
+    ("b", "10-12", 1, :no_show),
+    ("c", "10-13", 2, :no_show),
+  ]
+  stays.swap(0, each(0..3))
+  stays.swap(1, each(1..3))
+  var state = register_of(stays)
+  expect paid(bill_five_nights(edit state, [75])) == ["a: 10 15.00"]
+}
+
+test "a room that overlaps another, or follows a cancelled one, has its own fee" {
+  var state = register_of([("a", "10-10", 2, :no_show), ("b", "10-11", 4, :no_show)])
+  expect verdict(bill_five_nights(edit state, [30])) == ["pay 30.00"]
+  state = register_of([("a", "10-10", 2, :cancelled(day("09-01"))), ("b", "10-12", 3, :no_show)])
+  expect paid(bill_five_nights(edit state, [15])) == ["b: 12 15.00"]
+}
+
+test "a second stay's notice and fee are counted from the first one's arrival" {
+  late = Outcome.cancelled(day("10-04"))
+  terms = Terms { ..usual_terms, late_cancellation_nights: 2 }
+  var state = register_of([("a", "10-10", 1, late), ("b", "10-11", 4, late)], terms)
+  expect verdict(bill_five_nights(edit state, [30])) == ["pay 30.00"]
+}
+
+test "two stays in a row take the rate of the first arrival or the last departure" {
+  terms = Terms { ..usual_terms, rate_day: each(:arrival, :departure) }
+  var state = register_of([("a", "10-10", 2, :stayed), ("b", "10-12", 3, :stayed)], terms)
+  state.rates.put(("EUR", day("10-12")), 11.25)
+  expect verdict(bill_five_nights(edit state, [75])) == ["pay 75.00"]
+}
