@@ -12,7 +12,8 @@
 
 ## Rules that must always hold
 1. No room night is paid for twice, even when a stay spans two statements or a dispute is conceded.
-2. A night that the contract exempts is always disputed if it's billed.
+2. A night that the contract exempts is always disputed if it's billed, however a change of room was
+   entered.
 3. The accepted and disputed amounts add up exactly to the statement's total.
 4. A statement never pays more for a night than the agency billed, or than the contract allows plus
    what's let go under rule 13, and we don't withhold commission that's due.
@@ -43,6 +44,11 @@
   stay that has since ended.
 - Nights that are sold at the desk are always exempt. A booking's arrival and departure leave them
   out, for its rate, its notice and its fee.
+- A stay's arrival is found only by going back through the stays that it continues, and its departure
+  only by going on. So two rooms that end on one day keep their own arrivals, even if a third
+  continues both. A stay counts whether or not it's on the line, or among its dates.
+- A stay that was slept in, left early or a no-show is continued by any other, even a cancelled one.
+  An early departure's fee is counted within its own stay.
 - A credit's reference and guest are compared with a charge's as they are for linking, so they may
   be spelled differently. Two lines that have no night have the same dates, and two that have no
   guest have the same guest.

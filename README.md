@@ -89,6 +89,13 @@ paid or conceded for stays that have since ended or been cancelled. So a guest's
 again in another room is disputed as `already_charged`. But a stay with no reference is its own
 booking, and its night would be paid again. Give the old stay and the new one the same reference.
 
+**A change of room may be entered as another stay.** A stay continues any other with the same
+reference whose booked departure is its booked arrival, leaving out nights sold at the desk. But a
+cancelled stay is continued only by one that was cancelled on the same day. The notice, the
+cancellation or no-show fee, and the rate go by the earliest arrival and the latest departure that
+are reached this way. So **a room that's added on the day that another ends counts as a change of
+room,** and has no fee of its own.
+
 **The report** has `to_pay`, `disputed`, and `disputes` with each one's night and reason. `lines`
 shows how each line was linked, and `items` has each night's workings. `blockers` lists what has to
 be supplied before it can be accepted: a link for a doubtful line, terms, or a rate.

@@ -618,3 +618,15 @@ test "two stays in a row take the rate of the first arrival or the last departur
   state.rates.put(("EUR", day("10-12")), 11.25)
   expect verdict(bill_five_nights(edit state, [75])) == ["pay 75.00"]
 }
+
+test "a fee that was paid for a second stay counts against the booking's rooms on that date" {
+  var state = register_of([("b", "10-12", 1, :no_show)])
+  night = line("1", "Ann", "2026-10-12", 1, 15)
+  first = bill_lines(edit state, [night])
+  expect paid(first) == ["b: 12 15.00"]
+  accept(edit state, first)
+  rebook(edit state, "a", "10-10", 2)
+  rebook(edit state, "c", "10-12", 1)
+  expect verdict(bill_lines(edit state, [Line { ..night, chosen_stays: ["c"] }], november))
+    == ["pay 0.00", "12 15.00 already_charged"]
+}

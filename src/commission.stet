@@ -5,6 +5,7 @@ import ./dates
 import ./exchange { Rates }
 import ./money { Money, Price, Rate }
 import ./register { Night, Stay }
+import ./trips { Trips }
 
 pub type Exemption =
   | direct_booking
@@ -15,23 +16,23 @@ pub type Exemption =
   | no_show
   | left_early
 
-// The agency earns on the nights that it sold, if they were slept in or charged as a fee.
-pub spec fn carries_commission(terms: Terms, stay: Stay, night: Night) -> Bool {
+// The agency earns on the nights that it sold, if they were slept in or charged as a fee. `arrival`
+// is that of the stay's trip.
+pub spec fn carries_commission(terms: Terms, stay: Stay, arrival: Date, night: Night) -> Bool {
   night.booked_price is not none and match stay.outcome {
     :stayed => true
     :left_early(on) => night.date < on
       or (not stay.is_fee_waived and days_between(on, night.date) < terms.early_departure_nights)
-    :no_show => not stay.is_fee_waived
-      and days_between(stay.booked_arrival(), night.date) < terms.no_show_nights
+    :no_show => not stay.is_fee_waived and days_between(arrival, night.date) < terms.no_show_nights
     :cancelled(on) => not stay.is_fee_waived
-      and days_between(on, stay.booked_arrival()) < terms.free_cancellation_days
-      and days_between(stay.booked_arrival(), night.date) < terms.late_cancellation_nights
+      and days_between(on, arrival) < terms.free_cancellation_days
+      and days_between(arrival, night.date) < terms.late_cancellation_nights
   }
 }
 
 // Why a night carries no commission, or none if it does.
-pub fn exemption(terms: Terms, stay: Stay, night: Night) -> Exemption? {
-  claim (result is none) == carries_commission(terms, stay, night)
+pub fn exemption(terms: Terms, stay: Stay, arrival: Date, night: Night) -> Exemption? {
+  claim (result is none) == carries_commission(terms, stay, arrival, night)
 
   // We never pay for an empty room that nobody was charged for.
   claim if stay.is_fee_waived and not stay.uses(night.date) { result is not none }
@@ -41,16 +42,15 @@ pub fn exemption(terms: Terms, stay: Stay, night: Night) -> Exemption? {
   }
 
   if stay.uses(night.date) { return none }
-  if stay.outcome is :cancelled(on)
-      and days_between(on, stay.booked_arrival()) >= terms.free_cancellation_days {
+  if stay.outcome is :cancelled(on) and days_between(on, arrival) >= terms.free_cancellation_days {
     return :cancelled_in_time
   }
 
   (first_unused, fee_nights, reason) = match stay.outcome {
     :stayed => return none
     :left_early(on) => (on, terms.early_departure_nights, Exemption.left_early)
-    :cancelled(_) => (stay.booked_arrival(), terms.late_cancellation_nights, Exemption.cancelled)
-    :no_show => (stay.booked_arrival(), terms.no_show_nights, Exemption.no_show)
+    :cancelled(_) => (arrival, terms.late_cancellation_nights, Exemption.cancelled)
+    :no_show => (arrival, terms.no_show_nights, Exemption.no_show)
   }
 
   if days_between(first_unused, night.date) >= fee_nights { return reason }
@@ -95,10 +95,11 @@ pub proof fn lower_price_earns_no_more(
   claim convert(low, percent, rate) <= convert(high, percent, rate)
 }
 
-// All that's needed to work out a statement's commission, apart from the register.
+// All that's needed to work out a statement's commission, apart from the stays themselves.
 pub data Basis {
   terms: read Versions,
   rates: read Rates,
+  trips: Trips,
   currency: Str,
   month: YearMonth,
   today: Date,
@@ -124,26 +125,18 @@ pub data Due {
 
 pub type Ruling = due(Due) | exempt(Exemption) | not_over | no_terms | no_rate(day: Date)
 
-fn Basis.rate_day(self, terms: Terms, stay: Stay, night: Night) -> Date {
+fn Basis.rate_day(self, terms: Terms, id: Str, stay: Stay, night: Night) -> Date {
   claim match terms.rate_day {
     :night => result == night.date
-    :arrival => result == stay.booked_arrival()
-    :departure => if any sold in stay.nights { sold.booked_price is not none } {
-      any at in 0..stay.nights.size {
-        stay.nights[at].booked_price is not none
-          and days_between(stay.nights[at].date, result) == 1
-          and every later in at + 1..stay.nights.size { stay.nights[later].booked_price is none }
-      }
-    }
+    :arrival => result == @trips.arrival(id, stay)
+    :departure => if @trips.departure(id, stay) is some(departure) { result == departure }
     :month_end => result == @month.last_day()
   }
 
   match terms.rate_day {
     :night => night.date
-    :arrival => stay.booked_arrival()
-    :departure => dates.morning_after(
-      stay.nights.last_where(it => it.booked_price is not none)?.date else night.date
-    )
+    :arrival => @trips.arrival(id, stay)
+    :departure => @trips.departure(id, stay) else dates.morning_after(night.date)
     :month_end => @month.last_day()
   }
 }
@@ -169,41 +162,44 @@ fn Basis.rate(self, terms: Terms, day: Date) -> Rate? {
   }
 }
 
-pub fn Basis.rule(self, stay: Stay, night: Night) -> Ruling {
+pub fn Basis.rule(self, id: Str, stay: Stay, night: Night) -> Ruling {
   // A night is judged by the terms that are in force on its own date.
   claim result == match contract.in_force(@terms, night.date) {
-    some(terms) => @rule_under(terms, stay, night)
+    some(terms) => @rule_under(terms, id, stay, night)
     none => Ruling.no_terms
   }
 
   terms = contract.in_force(@terms, night.date) else return :no_terms
-  @rule_under(terms, stay, night)
+  @rule_under(terms, id, stay, night)
 }
 
-fn Basis.rule_under(self, terms: Terms, stay: Stay, night: Night) -> Ruling {
-  claim (result is :exempt(_)) == not carries_commission(terms, stay, night)
+fn Basis.rule_under(self, terms: Terms, id: Str, stay: Stay, night: Night) -> Ruling {
+  claim (result is :exempt(_))
+    == not carries_commission(terms, stay, @trips.arrival(id, stay), night)
 
   // Commission that's earned is held back only until the night is over and has its rate.
   claim match result {
-    :exempt(reason) => exemption(terms, stay, night) == some(reason)
+    :exempt(reason) => exemption(terms, stay, @trips.arrival(id, stay), night) == some(reason)
     :not_over => night.date >= @today
     :no_terms => false
     :no_rate(day) =>
-      night.date < @today and day == @rate_day(terms, stay, night) and @rate(terms, day) is none
+      night.date < @today and day == @rate_day(terms, id, stay, night) and @rate(terms, day) is none
     :due(due) => night.date < @today
-      and @rate(terms, @rate_day(terms, stay, night)) == some(due.rate)
+      and @rate(terms, @rate_day(terms, id, stay, night)) == some(due.rate)
       and due.price == base_price(night)
       and due.percent == terms.commission_percent
       and due.tolerance == terms.tolerance
       and due.commission == convert(due.price, due.percent, due.rate)
   }
 
-  if exemption(terms, stay, night) is some(reason) { return :exempt(reason) }
+  if exemption(terms, stay, @trips.arrival(id, stay), night) is some(reason) {
+    return :exempt(reason)
+  }
 
   // The guest may yet give this night up, or move.
   if night.date >= @today { return :not_over }
 
-  day = @rate_day(terms, stay, night)
+  day = @rate_day(terms, id, stay, night)
   rate = @rate(terms, day) else return :no_rate(day)
   (price, percent) = (base_price(night), terms.commission_percent)
   :due(Due {
@@ -217,11 +213,13 @@ fn Basis.rule_under(self, terms: Terms, stay: Stay, night: Night) -> Ruling {
 
 // What the agency would bill on this price if the night weren't exempt. It takes a rate of any age,
 // so it's only for telling how a line was made up.
-pub fn Basis.estimate(self, stay: Stay, night: Night, price: Price) -> Commission? {
+pub fn Basis.estimate(self, id: Str, stay: Stay, night: Night, price: Price) -> Commission? {
   // It's at the percentage and the rate of the night's ruling.
-  claim if @rule(stay, night) is :due(due) { result == some(convert(price, due.percent, due.rate)) }
+  claim if @rule(id, stay, night) is :due(due) {
+    result == some(convert(price, due.percent, due.rate))
+  }
 
   terms = try contract.in_force(@terms, night.date)
-  quote = try exchange.latest(@rates, @currency, @rate_day(terms, stay, night))
+  quote = try exchange.latest(@rates, @currency, @rate_day(terms, id, stay, night))
   convert(price, terms.commission_percent, quote.rate)
 }

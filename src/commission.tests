@@ -9,7 +9,9 @@ fn ended(outcome: Outcome, is_fee_waived: Bool = false) -> Stay {
 
 // Why each night is exempt, with a dash for one that isn't.
 fn reasons(stay: Stay, terms: Terms = usual_terms) -> Text {
-  stay.nights.map(night => exemption(terms, stay, night)?.name else "-").join(" ")
+  stay.nights
+    .map(night => exemption(terms, stay, stay.booked_arrival(), night)?.name else "-")
+    .join(" ")
 }
 
 test "a cancellation is free up to the deadline, and then costs the first night" {
@@ -53,13 +55,14 @@ fn ruling(terms: Terms, from: Str = "2027-01-01", today: Str = "2027-02-01") -> 
   basis = Basis {
     terms: versions,
     rates,
+    trips: Trips([], store.Table()),
     currency: "EUR",
     month: YearMonth { year: 2027, month: 1 },
     today: date(today),
   }
 
   stay = ended(:stayed)
-  basis.rule(stay, stay.nights[1])
+  basis.rule("1", stay, stay.nights[1])
 }
 
 test "a night is converted at the rate of the day that its terms name" {

@@ -30,8 +30,8 @@ pub data Slot { subject: Subject, clue: Clue }
 pub spec fn is_night_of(found: StayNight, basis: Basis, stay: Stay) -> Bool {
   stay.night_on(found.date) is some(night)
     and found.room == night.room
-    and basis.rule(stay, night) returns _
-    and found.ruling == basis.rule(stay, night)
+    and basis.rule(found.stay, stay, night) returns _
+    and found.ruling == basis.rule(found.stay, stay, night)
 }
 
 // It's one of the span's dates, and what it says of the rooms is so.
@@ -190,14 +190,14 @@ pub fn slots(basis: Basis, span: Span, rooms: [Room]) -> List<Slot> {
         == every i in 0..at { rooms[i].1.night_on(date) is none }
 
       night = stay.night_on(date) else continue
-      ruling = basis.rule(stay, night)
-      as_registered = basis.estimate(stay, night, night.price)
+      ruling = basis.rule(id, stay, night)
+      as_registered = basis.estimate(id, stay, night, night.price)
       clue = Clue {
         ..blank,
         as_booked: match night.booked_price {
           // This saves looking up the rate again.
           some(price) if price == night.price => as_registered
-          some(price) => basis.estimate(stay, night, price)
+          some(price) => basis.estimate(id, stay, night, price)
           none => none
         },
         as_registered,

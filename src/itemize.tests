@@ -3,6 +3,7 @@ import server/store
 import ./contract { Versions }
 import ./exchange { Rates }
 import ./samples { booked, date, nights_from, usual_terms }
+import ./trips
 
 // Each entry of a line for two nights from 10 January, as its stay, day and amount. A night at
 // 1,000 dirhams is 15 euros.
@@ -18,6 +19,7 @@ fn itemized(
   basis = Basis {
     terms,
     rates,
+    trips: trips.Trips([], store.Table()),
     currency: "EUR",
     month: YearMonth { year: 2027, month: 1 },
     today: date("2027-02-01"),

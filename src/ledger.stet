@@ -8,25 +8,39 @@ import ./contract { Terms, Versions }
 import ./register { Booking, Stay, Stays, have_no_gaps }
 import ./settlement { Charges, Item, RoomNight, StayNight }
 import ./statement { Line }
+import ./trips { Trips }
 
 // One stay on one date. `paid_in` is the accepted statement that paid for it.
 data Standing { stay: Text, booking: Booking, room: Text, is_owed: Bool, paid_in: YearMonth? }
 
-fn standing(id: Str, stay: Stay, date: Date, terms: Terms, charges: Charges) -> Standing? {
+fn standing(
+  id: Str,
+  stay: Stay,
+  date: Date,
+  terms: Terms,
+  trips: Trips,
+  charges: Charges,
+) -> Standing? {
   night = try stay.night_on(date)
   charge = charges.get((night.room, date))
   Standing {
     stay: id,
     booking: register.booking_of(id, stay),
     room: night.room,
-    is_owed: commission.exemption(terms, stay, night) is none,
+    is_owed: commission.exemption(terms, stay, trips.arrival(id, stay), night) is none,
     paid_in: if charge?.stay == id { charge?.month } else { none },
   }
 }
 
 // A paid night keeps its stay and its room, so this misses no charge.
-fn standings(date: Date, terms: Terms, stays: Stays, charges: Charges) -> List<Standing> {
-  claim every it in result { it.is_right(date, terms, stays, charges) }
+fn standings(
+  date: Date,
+  terms: Terms,
+  stays: Stays,
+  trips: Trips,
+  charges: Charges,
+) -> List<Standing> {
+  claim every it in result { it.is_right(date, terms, stays, trips, charges) }
   claim result.all_distinct(it => it.stay)
   claim every id: Text {
     if stays.row(id) is some(stay) and stay.has_no_gap() and stay.night_on(date) is not none {
@@ -38,7 +52,7 @@ fn standings(date: Date, terms: Terms, stays: Stays, charges: Charges) -> List<S
   var found = List<Standing>()
   for at, id in ids {
     invariant every it in found {
-      it.is_right(date, terms, stays, charges) and ids[..at].has(it.stay)
+      it.is_right(date, terms, stays, trips, charges) and ids[..at].has(it.stay)
     }
 
     invariant every i in 0..at {
@@ -47,7 +61,7 @@ fn standings(date: Date, terms: Terms, stays: Stays, charges: Charges) -> List<S
       }
     }
 
-    next = stays.read(id, stay => standing(id, stay, date, terms, charges))
+    next = stays.read(id, stay => standing(id, stay, date, terms, trips, charges))
       else panic("the id came from an index")
     if next is some(it) { found.push(it) }
   }
@@ -75,20 +89,26 @@ fn quota_of(rooms: [Standing]) -> Quota? {
 }
 
 // By the ids of the stays that they apply to.
-fn quotas_on(date: Date, versions: Versions, stays: Stays, charges: Charges) -> Map<Text, Quota> {
+fn quotas_on(
+  date: Date,
+  versions: Versions,
+  stays: Stays,
+  trips: Trips,
+  charges: Charges,
+) -> Map<Text, Quota> {
   claim if have_no_gaps(stays) and contract.in_force(versions, date) is some(terms) {
-    are_quotas(result, date, terms, stays, charges)
+    are_quotas(result, date, terms, stays, trips, charges)
   }
 
   claim are_one_per_booking(result)
 
   terms = contract.in_force(versions, date) else return Map()  // With no terms, nothing is due.
-  all = standings(date, terms, stays, charges)
+  all = standings(date, terms, stays, trips, charges)
   bookings = all.group_by(it => it.booking)
   prove every booking, rooms in bookings { rooms == all.filter(it => it.booking == booking) }
   prove every booking, rooms in bookings {
     if have_no_gaps(stays) {
-      are_whole_booking(rooms, booking, date, terms, stays, charges)
+      are_whole_booking(rooms, booking, date, terms, stays, trips, charges)
     }
   }
 
@@ -101,13 +121,15 @@ fn quotas_on(date: Date, versions: Versions, stays: Stays, charges: Charges) -> 
 
     invariant every it in all {
       if have_no_gaps(stays) and not _rest.has(it.booking) {
-        is_quota_of(quotas.get(it.stay), it.booking, date, terms, stays, charges)
+        is_quota_of(quotas.get(it.stay), it.booking, date, terms, stays, trips, charges)
       }
     }
 
     found = quota_of(rooms)
-    prove if have_no_gaps(stays) { is_quota_of(found, booking, date, terms, stays, charges) } by {
-      counts_the_register(found, rooms, booking, date, terms, stays, charges)
+    prove if have_no_gaps(stays) {
+      is_quota_of(found, booking, date, terms, stays, trips, charges)
+    } by {
+      counts_the_register(found, rooms, booking, date, terms, stays, trips, charges)
     }
 
     quota = found else continue
@@ -133,15 +155,24 @@ fn quotas_on(date: Date, versions: Versions, stays: Stays, charges: Charges) -> 
 // What the accepted statements and the concessions have paid for.
 pub data Ledger { charges: read Charges, quotas: Map<Date, Map<Text, Quota>> = Map() }
 
-pub fn Ledger.new(lines: [Line], versions: Versions, stays: Stays, charges: Charges) -> Ledger {
+pub fn Ledger.new(
+  lines: [Line],
+  versions: Versions,
+  stays: Stays,
+  trips: Trips,
+  charges: Charges,
+) -> Ledger {
   claim identical(result.charges, charges)
-  claim if have_no_gaps(stays) { result.covers(lines, versions, stays) }
+  claim if have_no_gaps(stays) { result.covers(lines, versions, stays, trips) }
   claim result.has_one_quota_per_booking()
 
   var quotas = Map<Date, Map<Text, Quota>>()
   for at, line in lines {
     invariant every _, found in quotas { are_one_per_booking(found) }
-    invariant every date, found in quotas { are_right(found, date, versions, stays, charges) }
+    invariant every date, found in quotas {
+      are_right(found, date, versions, stays, trips, charges)
+    }
+
     invariant every i in 0..at {
       every date: Date {
         if lines[i].span is some(dates) and dates.has(date) { quotas.has(date) }
@@ -151,7 +182,10 @@ pub fn Ledger.new(lines: [Line], versions: Versions, stays: Stays, charges: Char
     span = line.span else continue
     for done, date in span.nights() {
       invariant every _, found in quotas { are_one_per_booking(found) }
-      invariant every day, found in quotas { are_right(found, day, versions, stays, charges) }
+      invariant every day, found in quotas {
+        are_right(found, day, versions, stays, trips, charges)
+      }
+
       invariant every i in 0..at {
         every day: Date {
           if lines[i].span is some(dates) and dates.has(day) { quotas.has(day) }
@@ -160,7 +194,9 @@ pub fn Ledger.new(lines: [Line], versions: Versions, stays: Stays, charges: Char
 
       invariant every day in span.nights()[..done] { quotas.has(day) }
 
-      if not quotas.has(date) { quotas[date] = quotas_on(date, versions, stays, charges) }
+      if not quotas.has(date) {
+        quotas[date] = quotas_on(date, versions, stays, trips, charges)
+      }
     }
   }
 
@@ -200,13 +236,20 @@ spec fn is_in(booking: Booking, id: Text, stays: Stays) -> Bool {
 }
 
 // One of the booking's stays has that room on that date, and the night carries commission.
-spec fn is_owed(booking: Booking, room: Text, date: Date, terms: Terms, stays: Stays) -> Bool {
+spec fn is_owed(
+  booking: Booking,
+  room: Text,
+  date: Date,
+  terms: Terms,
+  stays: Stays,
+  trips: Trips,
+) -> Bool {
   any id: Text {
     is_in(booking, id, stays)
       and stays.row(id) is some(stay)
       and stay.night_on(date) is some(night)
       and night.room == room
-      and commission.carries_commission(terms, stay, night)
+      and commission.carries_commission(terms, stay, trips.arrival(id, stay), night)
   }
 }
 
@@ -226,6 +269,7 @@ spec fn counts(
   date: Date,
   terms: Terms,
   stays: Stays,
+  trips: Trips,
   charges: Charges,
 ) -> Bool {
   opaque
@@ -233,7 +277,7 @@ spec fn counts(
     and owed.all_distinct(room => room)
     and paid.all_distinct(room => room)
     and every room: Text {
-      owed.has(room) == is_owed(quota.booking, room, date, terms, stays)
+      owed.has(room) == is_owed(quota.booking, room, date, terms, stays, trips)
         and paid.has(room) == was_paid(quota.booking, room, date, stays, charges)
     }
 }
@@ -244,6 +288,7 @@ spec fn has_given_up(
   date: Date,
   terms: Terms,
   stays: Stays,
+  trips: Trips,
   charges: Charges,
 ) -> Bool {
   any id: Text {
@@ -251,7 +296,7 @@ spec fn has_given_up(
       and stays.row(id) is some(stay)
       and stay.night_on(date) is some(night)
       and charges.row((night.room, date))?.stay == some(id)
-      and not commission.carries_commission(terms, stay, night)
+      and not commission.carries_commission(terms, stay, trips.arrival(id, stay), night)
   }
 }
 
@@ -261,13 +306,14 @@ spec fn is_quota_of(
   date: Date,
   terms: Terms,
   stays: Stays,
+  trips: Trips,
   charges: Charges,
 ) -> Bool {
   opaque
-  (quota is not none) == has_given_up(booking, date, terms, stays, charges)
+  (quota is not none) == has_given_up(booking, date, terms, stays, trips, charges)
     and if quota is some(it) {
       it.booking == booking and any owed: List<Text> {
-        any paid: List<Text> { counts(it, owed, paid, date, terms, stays, charges) }
+        any paid: List<Text> { counts(it, owed, paid, date, terms, stays, trips, charges) }
       }
     }
 }
@@ -278,6 +324,7 @@ spec fn are_quotas(
   date: Date,
   terms: Terms,
   stays: Stays,
+  trips: Trips,
   charges: Charges,
 ) -> Bool {
   opaque
@@ -286,7 +333,7 @@ spec fn are_quotas(
       if is_in(booking, id, stays)
           and stays.row(id) is some(stay)
           and stay.night_on(date) is not none {
-        is_quota_of(quotas.get(id), booking, date, terms, stays, charges)
+        is_quota_of(quotas.get(id), booking, date, terms, stays, trips, charges)
       }
     }
   }
@@ -305,20 +352,26 @@ pub spec fn Ledger.has_one_quota_per_booking(self) -> Bool {
 }
 
 // It has the right quotas for each of these lines' dates.
-pub spec fn Ledger.covers(self, lines: [Line], versions: Versions, stays: Stays) -> Bool {
+pub spec fn Ledger.covers(
+  self,
+  lines: [Line],
+  versions: Versions,
+  stays: Stays,
+  trips: Trips,
+) -> Bool {
   every line in lines {
     every date: Date {
       if line.span is some(span)
           and span.has(date)
           and contract.in_force(versions, date) is some(terms) {
-        @is_right_on(date, terms, stays)
+        @is_right_on(date, terms, stays, trips)
       }
     }
   }
 }
 
-pub spec fn Ledger.is_right_on(self, date: Date, terms: Terms, stays: Stays) -> Bool {
-  @quotas.get(date) is some(quotas) and are_quotas(quotas, date, terms, stays, @charges)
+pub spec fn Ledger.is_right_on(self, date: Date, terms: Terms, stays: Stays, trips: Trips) -> Bool {
+  @quotas.get(date) is some(quotas) and are_quotas(quotas, date, terms, stays, trips, @charges)
 }
 
 spec fn pays_booking(item: Item, booking: Booking, room: Text, date: Date, stays: Stays) -> Bool {
@@ -351,6 +404,7 @@ spec fn has_a_room_left(
   earlier: [Item],
   terms: Terms,
   stays: Stays,
+  trips: Trips,
   charges: Charges,
 ) -> Bool {
   opaque
@@ -360,7 +414,7 @@ spec fn has_a_room_left(
         if is_in(booking, night.stay, stays)
             and are_paid(paid, booking, night.date, earlier, stays, charges)
             and every room: Text {
-              if is_owed(booking, room, night.date, terms, stays) { owed.has(room) }
+              if is_owed(booking, room, night.date, terms, stays, trips) { owed.has(room) }
             } {
           paid.size < owed.size
         }
@@ -373,12 +427,13 @@ pub spec fn pay_for_no_extra_room(
   items: [Item],
   versions: Versions,
   stays: Stays,
+  trips: Trips,
   charges: Charges,
 ) -> Bool {
   every at, item in items {
     if item.accepted > 0 and item.entry.subject is :night(night) {
       contract.in_force(versions, night.date) is some(terms)
-        and has_a_room_left(night, items[..at], terms, stays, charges)
+        and has_a_room_left(night, items[..at], terms, stays, trips, charges)
     }
   }
 }

@@ -52,7 +52,7 @@ pub spec fn is_earned(item: Item, basis: Basis, stays: Stays) -> Bool {
       and stays.row(found.stay) is some(stay)
       and stay.night_on(found.date) is some(night)
       and contract.in_force(basis.terms, night.date) is some(terms)
-      and commission.carries_commission(terms, stay, night)
+      and commission.carries_commission(terms, stay, basis.trips.arrival(found.stay, stay), night)
       and (item.accepted == item.ignored
         or (night.date < basis.today
           and found.ruling is :due(due)
@@ -193,8 +193,8 @@ pub fn reconcile(
   }) == 0
 
   // No booking is paid for more rooms on a date than carry commission on it.
-  claim if have_no_gaps(stays) and ledger.covers(uploaded.lines, basis.terms, stays) {
-    pay_for_no_extra_room(result.items, basis.terms, stays, ledger.charges)
+  claim if have_no_gaps(stays) and ledger.covers(uploaded.lines, basis.terms, stays, basis.trips) {
+    pay_for_no_extra_room(result.items, basis.terms, stays, basis.trips, ledger.charges)
   }
 
   // What's let go on a line never comes to more than the terms say.
@@ -215,8 +215,8 @@ pub fn reconcile(
   lines = as_linked(uploaded.lines, found)
   judged = judge(lines, found, basis, stays, ledger)
   items = small_change.let_go(judged, found, basis.ignore_up_to(), basis.month, ledger)
-  prove if have_no_gaps(stays) and ledger.covers(uploaded.lines, basis.terms, stays) {
-    pay_for_no_extra_room(items, basis.terms, stays, ledger.charges)
+  prove if have_no_gaps(stays) and ledger.covers(uploaded.lines, basis.terms, stays, basis.trips) {
+    pay_for_no_extra_room(items, basis.terms, stays, basis.trips, ledger.charges)
   } by {
     prove every item in items {
       if item.accepted > 0 and item.entry.subject is :night(found_night) {
@@ -225,7 +225,7 @@ pub fn reconcile(
       }
     }
 
-    ledger.quotas_are_enough(items, basis.terms, stays)
+    ledger.quotas_are_enough(items, basis.terms, stays, basis.trips)
   }
 
   Reconciliation { links: found, items }

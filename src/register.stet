@@ -131,6 +131,15 @@ pub fn Stay.booked_arrival(self) -> Date {
 
 // The dates that the agency prints, which leave out what the desk sold before and after.
 pub fn Stay.booked_span(self) -> Span? {
+  claim (result is none) == every night in @nights { night.booked_price is none }
+  claim if result is some(span) {
+    span.arrival == @booked_arrival() and any at in 0..@nights.size {
+      @nights[at].booked_price is not none
+        and time.days_between(@nights[at].date, span.departure) == 1
+        and every later in at + 1..@nights.size { @nights[later].booked_price is none }
+    }
+  }
+
   last = try @nights.last_where(night => night.booked_price is not none)
   Span { arrival: @booked_arrival(), departure: dates.morning_after(last.date) }
 }

@@ -16,6 +16,7 @@ import ./register { Stay, Stays }
 import ./report { Answer, Report, Signature }
 import ./settlement { Charge, Charges }
 import ./statement { Statement }
+import ./trips { Trips }
 
 // Receptionists have role 0.
 pub const owner_role = 1
@@ -41,20 +42,31 @@ pub fn State.new() -> State { State {} }
 
 pub const database = saved_state.Database<State>.new()
 
+fn State.basis(self, month: YearMonth, uploaded: Statement, today: Date) -> Basis {
+  Basis {
+    terms: @terms,
+    rates: @rates,
+    trips: Trips(uploaded.lines, @stays),
+    currency: uploaded.currency,
+    month,
+    today,
+  }
+}
+
 pub fn State.reconcile(self, month: YearMonth, uploaded: Statement, today: Date) -> Reconciliation {
   claim result == reconciliation.reconcile(
     uploaded,
-    Basis { terms: @terms, rates: @rates, currency: uploaded.currency, month, today },
+    @basis(month, uploaded, today),
     @stays,
-    Ledger(uploaded.lines, @terms, @stays, @charges),
+    Ledger(uploaded.lines, @terms, @stays, Trips(uploaded.lines, @stays), @charges),
   )
 
   claim if @has_no_gaps() {
-    pay_for_no_extra_room(result.items, @terms, @stays, @charges)
+    pay_for_no_extra_room(result.items, @terms, @stays, Trips(uploaded.lines, @stays), @charges)
   }
 
-  basis = Basis { terms: @terms, rates: @rates, currency: uploaded.currency, month, today }
-  ledger = Ledger(uploaded.lines, @terms, @stays, @charges)
+  basis = @basis(month, uploaded, today)
+  ledger = Ledger(uploaded.lines, @terms, @stays, basis.trips, @charges)
   reconciliation.reconcile(uploaded, basis, @stays, ledger)
 }
 
