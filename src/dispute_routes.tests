@@ -458,3 +458,108 @@ test "a draft follows the sum to ignore, and an accepted report doesn't" {
     expect desk.get("/disputes").json_at("totals") == `{"EUR":0.28}`
   })
 }
+
+fn across_months(amount: Str) -> Text { "1,Ann Lee,2026-10-31,2026-11-02,{amount}" }
+
+// October is accepted with a line for each amount, and no rates. The desk then enters Ann's rooms.
+// The scene gets the owner and the stays' ids.
+fn entered_late(amounts: [Str], rooms: [Str], scene: fn(TestClient, [Text])) {
+  with_server(() => {
+    owner = log_in("owner")
+    expect owner.put("/contract/2026-01-01", terms).status() == 200
+    _ = upload(owner, "2026-10", amounts.map(across_months))
+    expect accept(owner, "2026-10").json_at("to_pay") == "0.00"
+    scene(owner, rooms.map(room => book(owner, "1", "Ann Lee", room, "10-31", "11-02")))
+  })
+}
+
+fn add_rate(desk: TestClient) {
+  expect desk.post("/rates/EUR", `{"rates":{"2026-10-01":10.8}}`).status() == 204
+}
+
+test "a conceded line for two rooms isn't paid again" {
+  entered_late(["60"], ["a", "b"], (owner, stays) => {
+    add_rate(owner)
+    expect give_in(owner, "2026-10", [1, 2], stays[0]).json_at("amount") == "60.00"
+    kill()
+    start([])
+    again = upload(owner, "2026-11", [across_months("60")])
+    expect again.json_at("to_pay") == "0.00"
+    expect rows(again, "disputes", ["reason", "explanation"]) == List.filled(
+      4,
+      "already_charged This room night was already charged on the statement for 2026-10.",
+    )
+    expect owner.delete("/stays/{stays[1]}").status() == 409
+  })
+}
+
+test "a second room that was conceded as an overcharge on the first isn't paid again" {
+  with_server(() => {
+    owner = log_in("owner")
+    expect owner.put("/contract/2026-01-01", terms).status() == 200
+    add_rate(owner)
+    _ = book(owner, "1", "Ann Lee", "a", "10-31", "11-02")
+    _ = upload(owner, "2026-10", [across_months("60")])
+    expect rows(accept(owner, "2026-10"), "disputes", ["reason"]) == ["overcharged", "overcharged"]
+    _ = book(owner, "1", "Ann Lee", "b", "10-31", "11-02")
+    expect give_in(owner, "2026-10", [1, 2]).json_at("amount") == "30.00"
+    expect upload(owner, "2026-11", [across_months("60")]).json_at("to_pay") == "0.00"
+  })
+}
+
+test "a concession covers a second room from half its commission" {
+  (conceded, still_owed) = each(("45", "0.00"), ("44.98", "30.00"))
+  entered_late([conceded], ["a", "b"], (owner, stays) => {
+    add_rate(owner)
+    expect give_in(owner, "2026-10", [1, 2], stays[0]).status() == 200
+    expect upload(owner, "2026-11", [across_months("60")]).json_at("to_pay") == still_owed
+  })
+}
+
+test "a line for each room is conceded for each room" {
+  entered_late(["30", "30"], ["a", "b"], (owner, stays) => {
+    add_rate(owner)
+    expect give_in(owner, "2026-10", [1, 2], stays[0]).json_at("amount") == "30.00"
+    expect give_in(owner, "2026-10", [3, 4], stays[1]).json_at("amount") == "30.00"
+  })
+}
+
+test "a concession that may cover another room waits for a rate, after its other refusals" {
+  entered_late(["60", "60"], ["a", "b"], (owner, stays) => {
+    before = owner.get("/disputes?all=true").body
+    expect give_in(owner, "2026-10", [1, 2]).text_at("error") == "needs_stay"
+    expect give_in(owner, "2026-10", [1, 3], stays[0]).text_at("error") == "already_charged"
+    refused = give_in(owner, "2026-10", [1, 2], stays[0])
+    expect refused.status() == 409 and refused.text_at("error") == "no_commission"
+    expect owner.get("/disputes?all=true").body == before
+    add_rate(owner)
+    expect give_in(owner, "2026-10", [1, 2], stays[0]).json_at("amount") == "60.00"
+  })
+}
+
+test "a concession for a booking's only room needs no rate" {
+  entered_late(["60"], ["a"], (owner, stays) => {
+    expect give_in(owner, "2026-10", [1, 2], stays[0]).json_at("amount") == "60.00"
+  })
+}
+
+test "a second room that's conceded and accepted at once is charged to the first of those" {
+  entered_late(["60"], ["a", "b"], (owner, stays) => {
+    add_rate(owner)
+    _ = upload(owner, "2026-11", [across_months("30")])
+    link = json.object().put("stays", copy stays[1..]).finish()
+    expect owner.put("/statements/2026-11/lines/1/link", link).status() == 204
+    seen = approval(owner, "2026-11")
+    replies = simulate(only: [], () => tasks.map_index(2, i => {
+      if i == 0 {
+        owner.post("/statements/2026-11/accept", seen)
+      } else {
+        give_in(owner, "2026-10", [1, 2], stays[0])
+      }
+    }))
+
+    paid_in = upload(owner, "2026-12", [across_months("60")]).text_at("disputes.1.explanation")
+    expect replies.map(reply => reply.status())
+      == [if paid_in.ends_with("2026-11.") { 200 } else { 409 }, 200]
+  })
+}
