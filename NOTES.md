@@ -12,6 +12,7 @@
 
 ## Rules that must always hold
 1. No room night is paid for twice, even when a stay spans two statements or a dispute is conceded.
+   That includes the booking's other rooms that a concession covers.
 2. A night that the contract exempts is always disputed if it's billed, however a change of room was
    entered.
 3. The accepted and disputed amounts add up exactly to the statement's total.
@@ -110,6 +111,11 @@
 - A concession's `stay` is used only for the disputes that need one, and is otherwise ignored.
 - An `overcharged` night on which nothing was accepted hasn't been paid for. Conceding it is its one
   payment, and is refused if it has been paid for since.
+- A concession covers other rooms in order of its disputes' numbers, by the register, terms and rates
+  as they are then. What was credited covers none. A room that's too dear for what's left is passed
+  over, and a cheaper one after it may still be covered.
+- A concession's commissions need terms, and a rate that isn't too old or for a day still to come.
+  The night needn't be over. A room with no terms isn't known to be exempt, so it gets the 409 too.
 - A later dispute over a conceded night names the statement whose dispute was conceded.
 - The reminder gives each dispute's explanation as it was when its statement was accepted.
 - Letting go of a night on which nothing else was accepted is its one payment. That goes for a night

@@ -146,9 +146,22 @@ one that has that night as `stay`. A refusal changes nothing, and is the first o
 - 400 for an empty list, a repeated or unknown number, or a needed `stay` that's missing or lacks the
   night;
 - 409 if a dispute is closed, is `already_charged`, or would pay for a room night twice. The rest of
-  an `overcharged` night isn't a second payment.
+  an `overcharged` night isn't a second payment;
+- 409 (`no_commission`) if the booking has another room that it might cover, but that room or the
+  dispute's own lacks terms or a rate.
 
-It has these limits:
+**A concession may cover the booking's other rooms too.** It first marks its disputes' own rooms.
+Then it takes what's accepted and conceded for each dispute's night beyond its own room's commission,
+counting an exempt night as if it carried one. That goes to the booking's other rooms that are
+neither exempt nor paid that night, in order of room name. Each counts as paid if something is left
+and that's at least half its commission, and it then uses up its commission.
+
+**This is a guess.** A large overcharge on one room is taken for a second room, whose own line is
+then `already_charged`. It also goes by the register at the time, so enter all the booking's rooms,
+with their reference, before you concede. And the amount isn't lowered for a room that a statement
+has paid for since.
+
+Following disputes has these limits:
 - **A credit never answers a statement that's accepted after its own.** It's deducted, and the
   dispute stays open. So accept a dispute's statement before the one that credits it.
 - **Credits that were accepted before the service followed disputes answer nothing.** Their disputes

@@ -211,6 +211,19 @@ fn Basis.rule_under(self, terms: Terms, id: Str, stay: Stay, night: Night) -> Ru
   })
 }
 
+// The night's commission, as if it weren't exempt and were over. It's none without terms or a rate.
+pub fn Basis.commission(self, id: Str, stay: Stay, night: Night) -> Commission? {
+  claim match @rule(id, stay, night) {
+    :due(due) => result == some(due.commission)
+    :no_terms | :no_rate(_) => result is none
+    :exempt(_) | :not_over => true
+  }
+
+  terms = try contract.in_force(@terms, night.date)
+  rate = try @rate(terms, @rate_day(terms, id, stay, night))
+  convert(base_price(night), terms.commission_percent, rate)
+}
+
 // What the agency would bill on this price if the night weren't exempt. It takes a rate of any age,
 // so it's only for telling how a line was made up.
 pub fn Basis.estimate(self, id: Str, stay: Stay, night: Night, price: Price) -> Commission? {

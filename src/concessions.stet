@@ -1,8 +1,11 @@
 // Decides whether the owner may give in on some of a statement's disputes, and which room nights
 // that pays for.
 import error
+import time { Date }
+import ./commission { Basis, Commission }
 import ./disputes { Balance }
-import ./register { Stays }
+import ./money { Money }
+import ./register { Booking, Stay, Stays }
 import ./report
 import ./settlement { Charges, Item, RoomNight }
 
@@ -14,8 +17,14 @@ fn payment_for(item: Item, named: Text?, stays: Stays) -> Payment? {
   claim if succeeds { (result is not none) == is_unpaid_night(item) }
   claim if succeeds and result is some(payment) { payment.is_for(item, named, stays) }
 
+  if item.accepted > 0 { none } else { own_room(item, named, stays) }
+}
+
+// It's none if the dispute has no night.
+fn own_room(item: Item, named: Text?, stays: Stays) -> Payment? {
+  claim if succeeds and result is some(own) { own.is_for(item, named, stays) }
+
   date = try report.night_of(item)
-  if item.accepted > 0 { return none }
   chosen = if item.entry.subject is :night(own) and stays.has(own.stay) { own.stay } else { named }
   if chosen is some(id) and stays.get(id)?.night_on(date) is some(night) {
     return Payment { night: (night.room, date), stay: id }
@@ -76,6 +85,70 @@ pub fn payments(
   nights = found.map(payment => payment.night)
   if not are_distinct(nights) or nights.any(night => charges.has(night)) {
     fail error.conflict("that would pay for a room night twice", code: "already_charged")
+  }
+
+  found
+}
+
+// One stay on one date.
+data Room { stay: Text, booking: Booking, name: Text, is_exempt: Bool, commission: Commission? }
+
+fn room_of(id: Str, stay: Stay, date: Date, basis: Basis) -> Room? {
+  night = try stay.night_on(date)
+  Room {
+    stay: id,
+    booking: register.booking_of(id, stay),
+    name: night.room,
+    is_exempt: basis.rule(id, stay, night) is :exempt(_),
+    commission: basis.commission(id, stay, night),
+  }
+}
+
+// In order of name.
+fn rooms_on(date: Date, basis: Basis, stays: Stays) -> List<Room> {
+  stays.get_all(stays.all_with_key(it => it.night, date).keys())
+    .filter_map(((id, stay)) => room_of(id, stay, date, basis))
+    .sorted_by(room => room.name[..])
+}
+
+fn Room.known_commission(self) -> Money {
+  @commission else fail error.conflict(
+    "this may cover more of the booking's rooms, but one of them lacks terms or a rate",
+    code: "no_commission",
+  )
+}
+
+// A line may be for several rooms, though its dispute has just one. So this guesses which of the
+// booking's other rooms the `chosen` disputes pay for. Each comes with all that's accepted and
+// conceded for it, and `own` has what they pay for in their own rooms.
+pub fn other_rooms(
+  chosen: [(Item, Money)],
+  own: [Payment],
+  named: Text?,
+  basis: Basis,
+  stays: Stays,
+  charges: Charges,
+) -> List<Payment> {
+  var found = List<Payment>(), paid = Set.of(own.map(payment => payment.night))
+  var by_date = Map<Date, List<Room>>()
+  for (item, amount) in chosen {
+    first = own_room(item, named, stays) else continue
+    date = first.night.1
+    rooms = by_date.get_or_insert_by(date, () => rooms_on(date, basis, stays))
+    its_room = rooms.first_where(room => room.stay == first.stay) else panic("it has that night")
+    var left = amount
+    for room in rooms {
+      if room.booking != its_room.booking or room.is_exempt { continue }
+      night = (room.name, date)
+      if paid.has(night) or charges.has(night) { continue }
+      beyond = left - its_room.known_commission()
+      commission = room.known_commission()
+      if beyond > 0 and beyond * 2 >= commission {
+        left -= commission
+        paid.add(night)
+        found.push(Payment { night, stay: room.stay })
+      }
+    }
   }
 
   found

@@ -1,9 +1,8 @@
 // Concedes a line for several rooms, of which the desk had entered one at most.
 import time { YearMonth }
-import ./money { Dirhams, Money }
-import ./register { Stay }
+import ./money { Dirhams }
 import ./report { Signature }
-import ./samples { booked, date, guesthouse, line, statement_of }
+import ./samples { date, guesthouse, line, statement_of }
 import ./state { State }
 import ./statement { Line }
 
@@ -60,8 +59,85 @@ test "a booking whose whole commission was conceded is paid nothing more" (
   first = accept(edit state, january, [whole])
   if first.disputes.is_empty() { return }
   for at, stay in stays { state.stays.put("{at}", stay) }
-  _ = state.concede(january, List.filled_by(first.disputes.size, at => at + 1), "{named}")
+  _ = state.concede(january, List.filled_by(first.disputes.size, at => at + 1), "{named}", today)
 
   again = [whole] + amounts.map(commission => Line { ..whole, commission })
   expect accept(edit state, february, again).to_pay == 0
+}
+
+// January is accepted with a line of one night for each amount, and then the stays are entered.
+fn entered_late(amounts: [statement.LineAmount], stays: [Stay]) -> State {
+  var state = guesthouse([])
+  _ = accept(edit state, january, amounts.map(amount => line("1", "Ann", "2027-01-10", 1, amount)))
+  for at, stay in stays { state.stays.put("{at}", stay) }
+  state
+}
+
+// Concedes those disputes for the first stay, and returns the rooms that are then paid.
+fn covered(state: State, numbers: [Int], on: Date = today) -> Text {
+  var after = copy state
+  _ = after.concede(january, numbers, "0", on)
+  after.charges.all().keys().map(night => night.0).join(" ")
+}
+
+test "other rooms are covered in order of name, and each uses up its commission" {
+  stays = [ann_in("z"), ann_in("d", 0), ann_in("c"), ann_in("b", 4000)]
+  (amount, rooms) = each(
+    (15, "z"),
+    (16, "d z"),
+    (23, "c z"),
+    (31, "c d z"),
+    (45, "b z"),
+    (90, "b c z"),
+    (91, "b c d z"),
+  )
+  expect covered(entered_late([Money(amount)], stays), [1]) == rooms
+}
+
+test "no room is covered that's exempt, or another booking's" {
+  other = each(
+    Stay { ..ann_in("b"), outcome: :cancelled(date("2026-12-01")) },
+    Stay { ..ann_in("b"), reference: "2" },
+    Stay { ..ann_in("b"), reference: none },
+  )
+  expect covered(entered_late([30], [ann_in("a"), other, ann_in("c")]), [1]) == "a c"
+}
+
+test "a dispute's own room takes its commission first, even if it's exempt" {
+  cancelled = Stay { ..ann_in("a"), outcome: :cancelled(date("2026-12-01")) }
+  expect covered(entered_late([15], [cancelled, ann_in("b")]), [1]) == "a"
+  expect covered(entered_late([30], [cancelled, ann_in("b")]), [1]) == "a b"
+}
+
+test "what was credited covers no room" {
+  expect covered(entered_late([45, -15], [ann_in("a"), ann_in("b"), ann_in("c")]), [1]) == "a b"
+}
+
+test "two stays in one room are covered as one room" {
+  stays = [ann_in("a"), Stay { ..ann_in("b"), outcome: :no_show }, ann_in("b"), ann_in("c")]
+  expect covered(entered_late([45], stays), [1]) == "a b c"
+}
+
+test "the disputes' own rooms are marked first, and their order in the request doesn't matter" {
+  var state = guesthouse([ann_in("a", 0), ann_in("b", 0)])
+  _ = accept(edit state, january, [
+    Line { ..line("1", "Ann", "2027-01-10", 1, 10), chosen_stays: ["0"] },
+    Line { ..line("1", "Ann", "2027-01-10", 1, 20), chosen_stays: ["1"] },
+  ])
+  state.stays.put("2", ann_in("c"))
+  state.stays.put("3", ann_in("d", 2000))
+  expect covered(state, each([1, 2], [2, 1])) == "a b c d"
+}
+
+test "covering a room takes terms and a fresh rate, but the night needn't be over" {
+  var state = entered_late([30], [ann_in("a"), ann_in("b")])
+  expect covered(state, [1], date("2027-01-10")) == "a b"
+  expect covered(state, [1], date("2027-01-09")) fails error.Error { status: 409, .. }
+  if each(false, true) {
+    state.terms.clear()
+  } else {
+    for day in date("2027-01-03").through(date("2027-01-10")) { state.rates.remove(("EUR", day)) }
+  }
+
+  expect covered(state, [1]) fails error.Error { status: 409, .. }
 }

@@ -84,8 +84,8 @@ data Concession is Json { disputes: List<Int>, stay: Text? }
 data Conceded is Json { currency: Text, amount: Money }
 
 fn concede(owner: Staff<Text>, request: Request, month: YearMonth, sent: Concession) -> Response {
-  database.write(request, owner, (state, _) => {
-    amount = state.concede(month, sent.disputes, sent.stay)
+  database.write(request, owner, (state, tx) => {
+    amount = state.concede(month, sent.disputes, sent.stay, time.date(tx.now))
     uploaded = state.statements.get(month) else panic("its disputes were just conceded")
     http.json_of(200, Conceded { currency: uploaded.currency, amount })
   })

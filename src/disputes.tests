@@ -82,7 +82,7 @@ data Debt {
   currency: Text,
   dispute: Dispute,
   stay: Text?,
-  is_partly_paid: Bool,
+  accepted: Money,
   credited: Money = 0,
   conceded: Money = 0,
 }
@@ -116,7 +116,7 @@ fn Books.accept(edit self, shown: Report, lines: [Line], state: State) -> List<A
       currency: shown.currency,
       dispute: shown.disputes[at],
       stay: item.stay,
-      is_partly_paid: item.accepted > 0,
+      accepted: item.accepted,
     })
   }
 
@@ -149,15 +149,16 @@ fn Books.accept(edit self, shown: Report, lines: [Line], state: State) -> List<A
 // Returns the status and the amount. It takes positions in `debts`.
 fn Books.concede(edit self, chosen: [Int], named: Text?, state: State) -> (Int, Money) {
   if Set.of(chosen).size < chosen.size { return (400, 0) }
-  var after = copy self, amount = Money(0), is_refused = false
+  var after = copy self, amount = Money(0), is_refused = false, own_stays = Map<Int, Text>()
   for at in chosen {
     debt = @debts[at]
     if debt.open() == 0 or debt.dispute.reason == "already_charged" { is_refused = true }
     if debt.dispute.night is some(night) {
       id = (if state.stays.has(debt.stay else "") { debt.stay } else { named }) else return (400, 0)
       room = state.stays.get(id)?.night_on(night)?.room else return (400, 0)
-      if after.paid.has((room, night)) and not debt.is_partly_paid { is_refused = true }
+      if after.paid.has((room, night)) and debt.accepted == 0 { is_refused = true }
       after.paid[(room, night)] = id
+      own_stays[at] = id
     }
 
     amount += debt.open()
@@ -165,8 +166,28 @@ fn Books.concede(edit self, chosen: [Int], named: Text?, state: State) -> (Int, 
   }
 
   if is_refused { return (409, 0) }
+  for at in own_stays.keys().sorted() { after.cover_second_room(@debts[at], own_stays[at], state) }
   self = after
   (200, amount)
+}
+
+// Only stays 0 and 1 have a second room, and both cost the same.
+fn Books.cover_second_room(edit self, debt: Debt, own: Str, state: State) {
+  id = match own {
+    "0" => "1"
+    "1" => "0"
+    else => return
+  }
+
+  stay = state.stays.get(id) else return
+  night = stay.night_on(debt.dispute.night else return) else return
+  is_owed = stay.outcome is :stayed or night.date == stay.arrival()
+  a_room_and_a_half: Money = if debt.currency == "EUR" { 22.5 } else { 225 }
+  if is_owed
+      and debt.accepted + debt.open() >= a_room_and_a_half
+      and not @paid.has((night.room, night.date)) {
+    @pay(night.room, night.date, id)
+  }
 }
 
 // What the routes would refuse is left undone.
@@ -254,7 +275,7 @@ test "credits and concessions follow the model, and the books always add up" (ro
       chosen = [some(first), second].filter_map(it => it.map(place => places[place % places.size]))
       (numbers, named) = (chosen.map(at => books.debts[at].number), stay.map(id => "{id}"))
       expected = books.concede(chosen, named, state)
-      outcome = (200, state.concede(its_month, numbers, named)) catch error.Error(e) {
+      outcome = (200, state.concede(its_month, numbers, named, today)) catch error.Error(e) {
         (e.status, Money(0))
       }
 

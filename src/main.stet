@@ -4,6 +4,8 @@
 // - A room night is paid for twice. The claims on `settlement.settle`, `State.accept` and
 //   `State.concede`, and `state.no_two_statements_pay_for_a_night`, rule that out. `State.rules`
 //   keeps each charge, and its night's room, as they were.
+// - A conceded line for several rooms is paid again. See `concessions.other_rooms`, and
+//   concessions.tests.
 // - A guest's night is paid again under another room. See `ledger.pay_for_no_extra_room`, which
 //   `State.reconcile` claims, and rebooking.tests.
 // - A charge that's credited back uses up nights, or is deducted twice. See `reversals.find`, and

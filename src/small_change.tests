@@ -143,7 +143,7 @@ test "letting go of a night that has no commission is its one payment" {
   first = bill(edit state, [for_ann(0.5, 1), for_ann(0.4, 1)])
   expect verdict(first) == ["pay 0.50, ignoring 0.50", "line 2: 0.40 overcharged"]
   accept(edit state, first)
-  expect state.concede(october, [1], none) fails error.Error { status: 409, .. }
+  expect state.concede(october, [1], none, day("12-05")) fails error.Error { status: 409, .. }
   expect verdict(bill(edit state, [for_ann(0.5, 1)], november))
     == ["pay 0.00", "line 1: 0.50 already_charged"]
 }

@@ -254,7 +254,13 @@ pub fn State.accept(edit self, month: YearMonth, version: Str, signature: Signat
 
 // Closes the month's disputes that have these numbers, and marks their nights as charged. `named`
 // is the stay for those that have none. Returns the amount to pay.
-pub fn State.concede(edit self, month: YearMonth, numbers: [Int], named: Text?) -> Money {
+pub fn State.concede(
+  edit self,
+  month: YearMonth,
+  numbers: [Int],
+  named: Text?,
+  today: Date,
+) -> Money {
   // It pays just what was open on those disputes, closes them, and leaves the others alone.
   claim if succeeds {
     result.units == numbers.sum(number => (old self).open_on((month, number)))
@@ -298,12 +304,18 @@ pub fn State.concede(edit self, month: YearMonth, numbers: [Int], named: Text?) 
   claim identical(self, State { ..old self, charges: @charges, covers: @covers })
   claim if fails { identical(self, old self) }
 
-  if not @statements.has(month) { fail error.not_found() }
+  uploaded = error.found(@statements.get(month))
   acceptance = @acceptances.get(month)
     else fail error.conflict("this statement hasn't been accepted", code: "not_accepted")
   balances = @balances(month)
   disputed = acceptance.checked.items.filter(item => item.is_disputed())
-  payments = concessions.payments(numbers, named, balances, disputed, @stays, @charges)
+  own = concessions.payments(numbers, named, balances, disputed, @stays, @charges)
+  chosen = numbers.sorted().map(number => {
+    (disputed[number - 1], balances[number - 1].open() + disputed[number - 1].accepted)
+  })
+
+  basis = @basis(month, uploaded, today)
+  payments = own + concessions.other_rooms(chosen, own, named, basis, @stays, @charges)
   for done, payment in payments {
     invariant every night: settlement.RoomNight {
       @charges.row(night) == (old @charges).row(night)

@@ -122,13 +122,14 @@ fn with_dispute() -> State {
 
 test "only the owner concedes a dispute" {
   role = each(receptionist_role, owner_role)
-  expect is_allowed(with_dispute(), role, state => { _ = state.concede(january, [1], none) })
-    == (role == owner_role)
+  expect is_allowed(with_dispute(), role, state => {
+    _ = state.concede(january, [1], none, date("2027-02-05"))
+  }) == (role == owner_role)
 }
 
 test "a concession can't be taken back, nor be for more than its dispute" {
   var state = with_dispute()
-  _ = state.concede(january, [1], none)
+  _ = state.concede(january, [1], none, date("2027-02-05"))
   expect not is_allowed(state, owner_role, it => it.covers.remove((january, 1)))
   for conceded in [Money(14), 16] {
     expect not is_allowed(state, owner_role, it => it.covers.put((january, 1), Cover { conceded }))
