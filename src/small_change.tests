@@ -1,6 +1,7 @@
 // Dates are in 2026. A night's commission is 15.00 euros, and up to 1.00 is let go on a line.
 import error
 import time { Date, YearMonth }
+import server/saved_state
 import ./contract { Terms }
 import ./money { Price }
 import ./register { Outcome, Sale, Stay }
@@ -184,4 +185,30 @@ test "a missing rate blocks a report even if its night is let go" {
   shown = state.report(october, day("12-05"))
   expect verdict(shown) == ["pay 0.50, ignoring 0.50"]
   expect accept(edit state, shown) fails error.Error { status: 409, .. }
+}
+
+test "a night that isn't over is disputed however small, and counts toward its line's sum" {
+  var state = with_stays([ann_in("a", 2)])
+  state.statements.put(october, statement_of([for_ann(30.08, 2)]))
+  state.terms.put(day("01-01"), Terms { ..terms, ignore_up_to: 15 })
+  expect verdict(state.report(october, day("10-11")))
+    == ["pay 15.00", "line 1: 0.04 overcharged", "line 1: 15.04 not_over"]
+
+  state.terms.put(day("01-01"), Terms { ..terms, ignore_up_to: 20 })
+  early = state.report(october, day("10-11"))
+  expect verdict(early) == ["pay 15.04, ignoring 0.04", "line 1: 15.04 not_over"]
+  accept(edit state, early, on: "10-11")
+
+  // The guest can still be moved tonight.
+  var moved = copy state, tx = saved_state.fake_tx("samira", Moment.epoch(), 0)
+  expect moved.stays.update("0", stay => stay.change_room(day("10-11"), "b", none))
+  saved_state.run_rules(state, moved, edit tx)
+  expect tx.broken_rule is none
+}
+
+test "a cancelled booking's fee with no dates is disputed however small" {
+  var state = with_stays([ann_in("a", outcome: :cancelled(day("09-01")))])
+  state.terms.put(day("01-01"), Terms { ..terms, ignore_up_to: 20 })
+  fee = Line { ..for_ann(15), span: none, chosen_stays: ["0"] }
+  expect verdict(bill(edit state, [fee])) == ["pay 0.00", "line 1: 15.00 not_a_night"]
 }
