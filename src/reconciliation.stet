@@ -42,20 +42,19 @@ pub spec fn is_from_register(
 }
 
 // The agency has earned what's paid: it's for a night in the register that's over, and that carries
-// commission under the terms in force. Reversed lines come to nothing together. What's let go
-// needn't be earned, but any night that it's for is in the register and carries commission.
+// commission under the terms in force. Reversed lines come to nothing together. Only what's let
+// go may be beyond the night's commission and the tolerance.
 pub spec fn is_earned(item: Item, basis: Basis, stays: Stays) -> Bool {
   item.accepted <= 0
     or item.entry.subject is :reversed
-    or (item.entry.subject is :not_a_night and item.accepted == item.ignored)
     or (item.entry.subject is :night(found)
       and stays.row(found.stay) is some(stay)
       and stay.night_on(found.date) is some(night)
+      and night.date < basis.today
       and contract.in_force(basis.terms, night.date) is some(terms)
       and commission.carries_commission(terms, stay, basis.trips.arrival(found.stay, stay), night)
       and (item.accepted == item.ignored
-        or (night.date < basis.today
-          and found.ruling is :due(due)
+        or (found.ruling is :due(due)
           and item.accepted - item.ignored
             <= commission.convert(commission.base_price(night), terms.commission_percent, due.rate)
               + terms.tolerance)))

@@ -54,8 +54,8 @@ pub spec fn Item.makes_charge(self, night: RoomNight, stay: Str) -> Bool {
     and paid.stay == stay
 }
 
-// Nothing is paid but commission that's due, a charge that's credited back and what's let go. An
-// exempt night is never let go, so it's disputed in full.
+// Nothing is paid but commission that's due, a charge that's credited back and what's let go.
+// That's only ever on a night that's over and carries commission.
 pub spec fn Item.pays_only_what_is_due(self) -> Bool {
   if @entry.billed <= 0 or @entry.subject is :reversed {
     return @accepted == @entry.billed and @ignored == 0
@@ -67,8 +67,7 @@ pub spec fn Item.pays_only_what_is_due(self) -> Bool {
         and night.ruling is :due(due)
         and @accepted - @ignored <= due.commission + due.tolerance))
     and (@ignored == 0
-      or @entry.subject is :not_a_night
-      or (@entry.subject is :night(night) and night.ruling is :due(_) | :not_over | :no_rate(_)))
+      or (@entry.subject is :night(night) and night.ruling is :due(_) | :no_rate(_)))
 }
 
 pub spec fn pays_each_night_once(items: [Item], charges: Charges) -> Bool {

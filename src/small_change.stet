@@ -154,14 +154,15 @@ spec fn is_let_go(now: Item, was: Item) -> Bool {
     and 0 < now.ignored == was.entry.billed - was.accepted
 }
 
-// It isn't in the register, may be exempt, or is paid for by an earlier statement or these items.
+// It isn't a night in the register, may be exempt, isn't over, or is paid for by an earlier
+// statement or these items.
 spec fn is_barred(subject: Subject, items: [Item], ledger: Ledger) -> Bool {
   match subject {
-    :night(night) => night.ruling is :exempt(_) | :no_terms
+    :night(night) => night.ruling is :exempt(_) | :no_terms | :not_over
       or ledger.charges.row((night.room, night.date)) is not none
       or settlement.is_over_quota(night, items, ledger)
       or any it in items { it.pays_for() == some((night.room, night.date)) }
-    :unregistered(_) | :unlinked(_) => true
-    :not_a_night | :reversed => false
+    :unregistered(_) | :unlinked(_) | :not_a_night => true
+    :reversed => false
   }
 }
