@@ -1,14 +1,7 @@
 # Notes
 
 ## Open questions
-- **Should `ignore_up_to` ever pay for an exempt night, or for a night twice?** Its ticket lets go
-  all of a line's small disputes, but rules 1, 2 and 8 forbid some, and it doesn't name those rules.
-  So these stay disputed, however small:
-  - an exempt night, and one with no terms, which may be exempt (rule 2);
-  - a room night that's paid for elsewhere, or is beyond its booking's count of rooms (rules 1 and 8);
-  - a `not_in_register` date, which has no room to count or to mark as paid (rules 1 and 8).
-
-  They count toward the line's sum, and if that's small enough, its other disputes are still let go.
+None.
 
 ## Rules that must always hold
 1. No room night is paid for twice, even when a stay spans two statements or a dispute is conceded.
@@ -36,6 +29,7 @@
     it credits.
 13. What's let go on a line never comes to more than `ignore_up_to`. Where that is 0, it changes no
     report or letter.
+14. A statement pays only for nights that are over, however small the amount.
 
 ## Other rules
 - A room that's let again after a late cancellation is one room night. If the agency bills both the
@@ -63,8 +57,7 @@
 - Prices are entered without whatever carries no commission, such as the tourist tax.
 - Each night takes the terms in force on its own date. Its commission is rounded once, halves up.
 - A night that's billed below its commission is paid as billed, and a later top-up is disputed.
-- A night that isn't over yet (in UTC) is disputed, unless it's let go. A later statement may bill
-  a disputed one again.
+- A night that isn't over yet (in UTC) is disputed. A later statement may bill it again.
 - Statements may be accepted in any order, and the first to be accepted pays for a shared night.
 - A draft follows the register, terms and rates as they change. An accepted report doesn't, and
   can't be reopened.
@@ -101,8 +94,7 @@
 - A month has one statement. Uploading it again replaces the draft and its links by hand.
 - A file whose lines don't add up to the total is refused, as is one with a `currency` column that
   names another currency.
-- A charge with no dates, or with no night between them, is disputed unless it's reversed, or is
-  linked to a stay by hand and let go.
+- A charge with no dates, or with no night between them, is disputed unless it's reversed.
 - A statement in MAD needs no rates.
 - A credit answers disputes by the reference and guest in the file, whichever stays it's linked to.
   Its link still shows `unmatched`. Dates that were chosen for it lapse as any others do.
@@ -118,8 +110,7 @@
   The night needn't be over. A room with no terms isn't known to be exempt, so it gets the 409 too.
 - A later dispute over a conceded night names the statement whose dispute was conceded.
 - The reminder gives each dispute's explanation as it was when its statement was accepted.
-- Letting go of a night on which nothing else was accepted is its one payment. That goes for a night
-  whose commission is 0.00, and for one that isn't over. It yields to whatever its statement pays
-  anyway, even on a later line. Of two that could be let go, the first is, and the second keeps its
-  dispute and its reason.
+- Letting go of a night whose commission is 0.00 is its one payment. It yields to whatever its
+  statement pays anyway, even on a later line. Of two that could be let go, the first is, and the
+  second keeps its dispute and its reason.
 - A night with no rate may be let go in a draft, but the missing rate still blocks acceptance.

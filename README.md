@@ -107,12 +107,12 @@ go is accepted in `items` and is part of `to_pay`. The report gives its total as
 is any. It's never a dispute, so no credit answers it and no letter mentions it.
 
 Some disputes count toward the line's sum, but **stay disputed however small they are:**
-- an exempt night, or one with no terms;
+- a night that's exempt, isn't over or has no terms;
 - a night that's paid for elsewhere, or whose booking has been paid for all its rooms;
-- a date that isn't in the register.
+- a date that isn't in the register, or a charge with no night.
 
-A night that's let go counts as paid, even if it isn't over yet. It then can't be moved to another
-room, and any more that's billed for it is `already_charged`.
+A night that's let go counts as paid. It then can't be moved to another room, and any more that's
+billed for it is `already_charged`.
 
 **A person is asked about a guest's room that has no reference.** If a line would be linked by its
 reference, but an agency stay with none has the line's guest's name and overlaps its dates, the link

@@ -14,8 +14,8 @@
 //   `reconciliation.are_sound`, and the claims in commission.stet and contract.stet.
 // - A change of room that's entered as another stay gets its own fee, notice or rate. See
 //   trips.stet and room_changes.tests.
-// - More than `ignore_up_to` is let go on a line, or what's let go pays for an exempt night or for
-//   a night twice. See the claims on `small_change.let_go`, and rebooking.tests.
+// - More than `ignore_up_to` is let go on a line, or what's let go pays for a night that's exempt,
+//   isn't over or is paid already. See the claims on `small_change.let_go`, and rebooking.tests.
 // - A line that bills exactly what's owed isn't paid in full, because it's spread over nights that
 //   it doesn't bill. See the last two claims on `reconciliation.judge`, and
 //   billing_model.tests.

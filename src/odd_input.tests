@@ -133,13 +133,6 @@ test "any statement gets a report, and two of them never pay for one room night"
     state.accept(month, shown.version, Signature { by: "owner", at: today.start_of_day() })
     for item in shown.items.filter(it => it.accepted > 0) {
       if shown.lines[item.line - 1].link.how is :reversed { continue }
-      if uploaded.lines[item.line - 1].span is none {
-        // It has no night, so it was let go.
-        expect not shown.lines[item.line - 1].link.stays.is_empty()
-        expect item.accepted <= (shown.ignored else 0)
-        continue
-      }
-
       expect item.room is not none and not paid.has((item.room, item.night))
       paid.add((item.room, item.night))
     }

@@ -180,6 +180,7 @@ test "just what's small and may be paid is let go, and nothing else in the repor
           and payment_for(item, visits) is some(next)
           and state.stays.get(item.stay else "") is some(stay)
           and carries_commission(stay, next.night)
+          and next.night < today
           and next.is_owed(payments, state, visits) {
         payments.push(next)
       } else if not is_small or item.accepted == 0 {

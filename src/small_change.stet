@@ -91,14 +91,13 @@ pub fn let_go(
   items
 }
 
-// A night with no terms may be exempt, and a date that isn't in the register has no room to mark as
-// paid.
+// A night that isn't over or has no terms may turn out to be exempt. Anything but a night in the
+// register has no room to mark as paid, so it could be paid again.
 fn may_pay_for(subject: Subject, month: YearMonth, ledger: Ledger, paid: Paid) -> Bool {
   match subject {
-    :night(night) => night.ruling is not :exempt(_) | :no_terms
+    :night(night) => night.ruling is not :exempt(_) | :no_terms | :not_over
       and settlement.paid_already(night, month, ledger, paid) is none
-    :not_a_night => true
-    :unregistered(_) | :unlinked(_) | :reversed => false
+    :unregistered(_) | :unlinked(_) | :not_a_night | :reversed => false
   }
 }
 

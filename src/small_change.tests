@@ -101,7 +101,7 @@ test "no credit answers what's let go" {
   expect verdict(shown) == ["pay 105.00, ignoring 0.28"] and shown.answers is none
 }
 
-test "a line that's linked to no stay is disputed however small, until it's linked by hand" {
+test "a line that's linked to no stay, or has no night, is disputed however small" {
   var state = with_stays([ann_in("a")])
   fee = Line { reference: "", guest: "Listing fee", span: none, commission: 0.5 }
   expect verdict(bill(edit state, [for_ann(105.28), each(fee, Line { ..fee, chosen_stays: [] })]))
@@ -109,7 +109,7 @@ test "a line that's linked to no stay is disputed however small, until it's link
   expect verdict(bill(edit state, [line("9", "Cy Orr", "2026-10-20", 1, 0.5)]))
     == ["pay 0.00", "line 1: 0.50 no_matching_stay"]
   expect verdict(bill(edit state, List.filled(2, Line { ..fee, chosen_stays: ["0"] })))
-    == ["pay 1.00, ignoring 1.00"]
+    == ["pay 0.00", "line 1: 0.50 not_a_night", "line 2: 0.50 not_a_night"]
 }
 
 test "an exempt night is disputed however small, and counts toward its line's sum" {
@@ -169,14 +169,13 @@ test "what's let go pays for no more rooms than a booking owes" {
     == ["pay 0.50, ignoring 0.50", "line 2: 0.50 overcharged"]
 }
 
-test "a night that's let go before it's over isn't paid for again" {
+test "a small night that's billed before it's over is paid for by a later statement" {
   var state = with_stays([ann_in("a", 1, 36)])
   state.statements.put(october, statement_of([for_ann(0.5, 1), for_ann(0.5, 1)]))
   early = state.report(october, day("10-10"))
-  expect verdict(early) == ["pay 0.50, ignoring 0.50", "line 2: 0.50 not_over"]
+  expect verdict(early) == ["pay 0.00", "line 1: 0.50 not_over", "line 2: 0.50 not_over"]
   accept(edit state, early, on: "10-10")
-  expect verdict(bill(edit state, [for_ann(0.5, 1)], november))
-    == ["pay 0.00", "line 1: 0.50 already_charged"]
+  expect verdict(bill(edit state, [for_ann(0.5, 1)], november)) == ["pay 0.50"]
 }
 
 test "a missing rate blocks a report even if its night is let go" {
