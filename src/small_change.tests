@@ -211,3 +211,55 @@ test "a cancelled booking's fee with no dates is disputed however small" {
   fee = Line { ..for_ann(15), span: none, chosen_stays: ["0"] }
   expect verdict(bill(edit state, [fee])) == ["pay 0.00", "line 1: 15.00 not_a_night"]
 }
+
+// Ann never comes, and that many of her nights are charged as a fee.
+fn with_fee(arrival: Str, nights: Int, outcome: Outcome, fee_nights: contract.Days) -> State {
+  sale = Sale { channel: :agency, room: "a", span: nights_from(arrival, nights), price: 1080 }
+  var state = with_stays([Stay { ..ann_in("a"), nights: sale.nights(), outcome }])
+  state.terms.put(day("01-01"), Terms {
+    ..terms,
+    no_show_nights: fee_nights,
+    late_cancellation_nights: fee_nights,
+  })
+
+  state
+}
+
+fn days_paid(shown: Report) -> List<Int> {
+  shown.items.filter(item => item.accepted > 0).map(item => Int(item.night?.day else 0))
+}
+
+test "each month pays for its own night of a no-show's fee, though it's a few cents off" {
+  var state = with_fee("2026-10-31", 2, :no_show, 2)
+  for (month, night) in [(october, 31), (november, 1)] {
+    shown = bill(edit state, [line("1", "Ann Lee", "2026-10-31", 2, 15.04)], month)
+    expect verdict(shown) == ["pay 15.04, ignoring 0.04"] and days_paid(shown) == [night]
+    accept(edit state, shown)
+  }
+}
+
+test "a line is for the month's fee alone while it's less than half a night away" {
+  var state = with_fee("2026-10-31", 2, :no_show, 2)
+  near = bill(edit state, [line("1", "Ann Lee", "2026-10-31", 2, 22.49)])
+  expect verdict(near) == ["pay 15.00", "line 1: 7.49 overcharged"]
+  halfway = bill(edit state, [line("1", "Ann Lee", "2026-10-31", 2, 22.5)])
+  expect verdict(halfway) == ["pay 22.50"] and days_paid(halfway) == [31, 1]
+}
+
+test "a late cancellation's fee across a month's end is paid, though it's a cent off" {
+  var state = with_fee("2026-10-31", 5, :cancelled(day("10-30")), 2)
+  for month in [october, november] {
+    shown = bill(edit state, [line("1", "Ann Lee", "2026-10-31", 5, 15.01)], month)
+    expect verdict(shown) == ["pay 15.01"]
+    accept(edit state, shown)
+  }
+}
+
+test "a week's fee across a month's end is paid in full" {
+  var state = with_fee("2026-10-28", 7, :no_show, 7)
+  for (month, amount) in [(october, LineAmount(60.16)), (november, LineAmount(45.12))] {
+    shown = bill(edit state, [line("1", "Ann Lee", "2026-10-28", 7, amount)], month)
+    expect shown.to_pay == amount
+    accept(edit state, shown)
+  }
+}
