@@ -449,3 +449,27 @@ test "a cancelled booking's only line is for the same rooms as if the guests had
     }
   }
 }
+
+// A line is up to 5.00 off, which is less than half of any night.
+test "a fee that's billed month by month pays for each month's own fee nights" (
+  booking: Booking,
+  grades: [Grades; 5],
+  is_no_show: Bool,
+  more_fee_nights: Few,
+  errors: [Cents; 2],
+) {
+  fee_nights = 2 + more_fee_nights
+  room = Room { grades, ending: if is_no_show { :no_show } else { :cancelled_late } }
+  var state = booking.state([room])
+  terms = Terms { ..usual_terms, late_cancellation_nights: fee_nights, no_show_nights: fee_nights }
+  state.terms.put(date("2027-01-01"), terms)
+  for at, error in errors {
+    billed = Booking { ..booking, is_billed_in_february: at == 1 }
+    fee = billed.facts([room]).first_items(fee_nights).filter(fact => fact.is_in_month)
+    if fee.is_empty() { continue }
+    shown = upload(edit state, billed.month(), [billed.line(total(fee) + error)])
+    expect_bills(shown, fee.map(fact => Fact { ..fact, is_owed: true }))
+    signature = Signature { by: "owner", at: date("2027-03-05").start_of_day() }
+    state.accept(billed.month(), shown.version, signature)
+  }
+}
