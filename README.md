@@ -204,10 +204,11 @@ one night, and lie within the line's own, or the answer is 400. The report's `li
 file's dates, and the line's `link` shows the chosen ones. They last as long as that link does.
 
 If a booking is wholly cancelled or a no-show, its only line is for all the rooms or for one by the
-same test. But the amount is shared another way, unless it's exactly what's owed. One within a cent
-a night of all the nights, or of the month's, is for those. Any other goes to the fees first, and
-the other nights share the rest if that's half a night or more. The same goes for a line for one
-room that was cancelled or a no-show.
+same test. But the nearest set shares the amount only if it has just fee nights, and the amount is
+exact or less than half its cheapest night away. Failing that, an amount within a cent a night of all
+the nights, or of the month's, is for those. Any other goes to the fees first, and the other nights
+share the rest if that's half a night or more. The same goes for a line for one room that was
+cancelled or a no-show.
 
 ## Which room a line bills
 

@@ -170,9 +170,23 @@ pub fn is_nearer_to_month(clues: [Clue], amount: Money) -> Bool {
     < distance(only(commissions, clues, :owed), amount)
 }
 
-// A booking that's wholly cancelled has a rule of its own, but a line that's right is still paid.
+// Whether the nearest set's nights are all owed, and it's less than half its cheapest night from
+// the amount.
+fn is_near_what_is_owed(clues: [Clue], amount: Money) -> Bool {
+  (set, commissions) = (nearest_set(clues, amount), by_contract(clues))
+  off_by = distance(only(commissions, clues, set), amount)
+  for at, clue in clues {
+    if set.has(clue) and not (clue.is_owed and 2 * off_by < commissions[at]) { return false }
+  }
+
+  true
+}
+
+// A booking that's wholly cancelled has a rule of its own, unless the line is right or nearly so.
 fn bills_nearest_set(clues: [Clue], amount: Money) -> Bool {
-  clues.any(clue => not clue.is_cancelled) or is_just_what_is_owed(clues, amount)
+  clues.any(clue => not clue.is_cancelled)
+    or is_near_what_is_owed(clues, amount)
+    or is_just_what_is_owed(clues, amount)
 }
 
 // The set's nights are all owed, and the amount is just their commission.
@@ -182,12 +196,26 @@ spec fn is_exact(clues: [Clue], amount: Money, set: NightSet) -> Bool {
   }
 }
 
+spec fn NightSet.is_nearly(self, clues: [Clue], amount: Money) -> Bool {
+  every clue in clues {
+    if @has(clue) {
+      clue.is_owed and 2 * (@total(clues) - amount.units).abs() < measure(clue, clues)
+    }
+  }
+}
+
 pub fn weights(clues: [Clue], amount: Money) -> List<Int> {
   // Unless the booking is wholly cancelled, nothing falls on a night outside the nearest set.
   claim every at in 0..clues.size {
     if clues.any(clue => not clue.is_cancelled) and not nearest_set(clues, amount).has(clues[at]) {
       result[at] == 0
     }
+  }
+
+  // Nor does it if that set has only nights that are owed, and is less than half of each away.
+  claim every at in 0..clues.size {
+    nearest = nearest_set(clues, amount)
+    if nearest.is_nearly(clues, amount) and not nearest.has(clues[at]) { result[at] == 0 }
   }
 
   // An amount that's exactly right gives each owed night its own commission, and the others
