@@ -630,3 +630,14 @@ test "a fee that was paid for a second stay counts against the booking's rooms o
   expect verdict(bill_lines(edit state, [Line { ..night, chosen_stays: ["c"] }], november))
     == ["pay 0.00", "12 15.00 already_charged"]
 }
+
+test "an exact line for a shorter room isn't taken for a cancelled room that has all its dates" {
+  var state = register_of([
+    ("a", "10-10", 5, :stayed),
+    ("b", "10-10", 2, :stayed),
+    ("c", "10-10", 5, :cancelled(day("09-01"))),
+  ])
+  expect verdict(bill_five_nights(edit state, each([75, 30], [30, 75]))) == ["pay 105.00"]
+  expect full_verdict(bill_five_nights(edit state, [75, 75]))
+    == ["pay 75.00"] + List.filled_by(5, at => "line 2, room c: {10 + at} 15.00 cancelled_in_time")
+}
