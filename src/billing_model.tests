@@ -473,3 +473,27 @@ test "a fee that's billed month by month pays for each month's own fee nights" (
     state.accept(billed.month(), shown.version, signature)
   }
 }
+
+// A room that was slept in, but may begin later than its booking, and end sooner.
+data ShortRoom { grade: Few, skipped: Few, length: Few }
+
+// The statement is March's, which has none of the nights, so no set ties.
+test "exact lines with the booking's full dates are paid in full, whichever dates their rooms have" (
+  booking: Booking,
+  full: [PlainRoom; 2],
+  short: [ShortRoom; 4],
+) {
+  var state = booking.state(full.map(it => it.room()))
+  var amounts = full.map(it => total(sets(booking.facts([it.room()]))[2]))
+  for it in short {
+    at = amounts.size
+    var stay = booking.stay(at, PlainRoom { grade: it.grade, ending: :stayed }.room())
+    stay.nights = copy stay.nights[it.skipped % booking.nights()..].first_items(it.length + 1)
+    state.stays.put("{at}", stay)
+    amounts.push((1500 + 300 * it.grade) * stay.nights.size)
+    for order in [amounts, amounts.reversed()] {
+      lines = order.map(cents => booking.line(cents))
+      expect upload(edit state, YearMonth { year: 2027, month: 3 }, lines).disputed == 0
+    }
+  }
+}
