@@ -17,7 +17,7 @@ None.
 7. When its nights are over and none was paid before, a line that bills exactly what's owed, for all
    its dates or just its month's, is paid in full, unless an earlier set in README.md's list ties.
    That goes for a booking's only line, and for lines that each bill a different room, in any order,
-   wherever README.md's rule for matching them applies.
+   wherever README.md's rule for matching them applies, even if a room lacks some of their dates.
 8. A statement never pays for a night when its booking has already been paid for as many rooms as
    carry commission on that date, counting conceded nights. Rules 4 and 7 yield to this.
 9. A reversed pair changes nothing else in what we pay, dispute or mark as paid.
@@ -75,7 +75,8 @@ None.
 - When a booking's lines are matched together, what there is to dispute counts the nights that were
   paid on earlier statements, or on this one before the first of those lines. On a tie they
   avoid dates for which a stay that has since ended was paid, since together they could run into
-  rule 8. A line that isn't matched with others chooses its room without regard to that rule.
+  rule 8, and a way that does run into it doesn't count as exact. A line that isn't matched with
+  others chooses its room without regard to that rule.
 - A line that's linked by name gets all the booking's rooms on its dates, whoever sleeps in them.
   One that's linked by hand to some of the rooms takes one of those.
 - If a line for one room is the booking's only one with its dates, it takes a room whose nights

@@ -213,15 +213,19 @@ cancelled or a no-show.
 ## Which room a line bills
 
 A line doesn't name its room. So a booking's lines that have the same dates are matched to its rooms
-together. Each gets a different room, in whichever way leaves the lines nearest in total, each
-measured against the nearest of its room's four sets. A tie goes to the way with less to dispute,
-and then to the one that pays the earlier lines. Rooms that have the lines' dates come first, and a
-line of 0.00 takes no room.
+together. Each gets a different room, and a line of 0.00 takes none. A way that bills each room
+exactly what it owes, with nothing to dispute, comes first, even if a room lacks some of the lines'
+dates. Among such ways, or if there's none, rooms that have the lines' dates come first. Then it's
+whichever way leaves the lines nearest in total, each measured against the nearest of its room's four
+sets. A tie goes to the way with less to dispute, and then to the one that pays the earlier lines.
+
+So **an inexact line may still need a link by hand.** If any of the lines is a cent off, a shorter
+room's line may be disputed as that of a cancelled room that has all the dates.
 
 The lines are matched one at a time, in the file's order, if the booking has more than six rooms, or
-more lines than rooms, or a line that's nearer to all the rooms for all their dates than to any one.
-Across a month's end, even an exact line may then get the wrong room. Linking the lines by hand puts
-it right.
+more lines than rooms. So they are if no way is exact, and a line is nearer to all the rooms for all
+their dates than to any one. Even an exact line may then get the wrong room, across a month's end or
+if its room lacks some of its dates. Linking the lines by hand puts it right.
 
 **This is a guess too. It can be wrong when the agency's prices are far from ours, or when a line is
 for some of the rooms but not all.** Say three rooms owe 30.00 each. Lines of 60.00 and 30.00 are

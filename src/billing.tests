@@ -319,11 +319,12 @@ fn rebook(edit state: State, room: Str, arrival: Str, nights: Int, price: Price 
   state.stays.put(room, Stay { guest: "Ann", reference: "1", nights: sale.nights() })
 }
 
-test "rooms that have the lines' dates come before one that's nearer" {
+test "rooms that have the lines' dates come before one that's nearer, unless every line is exact" {
   var state = booking("10-10", 2, [:stayed, :stayed])
   rebook(edit state, "2", "10-10", 1, price: 1440)
-  expect paid(bill(edit state, october, [20, 30]))
-    == ["0: 10 10.00", "0: 11 10.00", "1: 10 15.00", "1: 11 15.00"]
+  expect paid(bill(edit state, october, [20, 30.01]))
+    == ["0: 10 10.00", "0: 11 10.00", "1: 10 15.01", "1: 11 15.00"]
+  expect paid(bill(edit state, october, [20, 30])) == ["2: 10 20.00", "0: 10 15.00", "0: 11 15.00"]
 }
 
 test "a change of room that's entered as a second stay is billed in one line or in two" {
@@ -640,4 +641,15 @@ test "an exact line for a shorter room isn't taken for a cancelled room that has
   expect verdict(bill_five_nights(edit state, each([75, 30], [30, 75]))) == ["pay 105.00"]
   expect full_verdict(bill_five_nights(edit state, [75, 75]))
     == ["pay 75.00"] + List.filled_by(5, at => "line 2, room c: {10 + at} 15.00 cancelled_in_time")
+}
+
+test "exact lines take shorter rooms if the longer ones would together be a room too many" {
+  var state = register_of([("old", "10-14", 1, :stayed)])
+  first = bill_lines(edit state, [line("1", "Ann", "2026-10-14", 1, 15)])
+  accept(edit state, first)
+  end_stay(edit state, "0", :cancelled(day("09-01")))
+  for room in ["a", "b"] { rebook(edit state, room, "10-13", 2) }
+  rebook(edit state, "c", "10-13", 1, price: 2160)
+  lines = List.filled(2, line("1", "Ann", "2026-10-13", 2, 30))
+  expect verdict(bill_lines(edit state, lines, november)) == ["pay 60.00"]
 }

@@ -223,9 +223,11 @@ pub fn Paid.add(edit self, item: Item, ledger: Ledger) {
   }
 }
 
-pub fn Paid.uses_up(self, quota: Quota, date: Date) -> Bool {
-  (@rooms.get((quota.booking, date)) else 0) >= quota.rooms_left
+pub fn Paid.rooms_left(self, quota: Quota, date: Date) -> Int {
+  quota.rooms_left - (@rooms.get((quota.booking, date)) else 0)
 }
+
+pub fn Paid.uses_up(self, quota: Quota, date: Date) -> Bool { @rooms_left(quota, date) <= 0 }
 
 // The rest is what the claims say of the register, and of the quotas that come from it.
 

@@ -3,14 +3,14 @@
 part proofs/matching
 
 import graph { UnionFind }
-import time { YearMonth }
+import time { Date, YearMonth }
 import ./commission { Basis }
 import ./dates { Span }
 import ./itemize { Room, Slot }
 import ./ledger { Ledger, Paid }
 import ./links { Link, shares_a_stay }
 import ./money { Money }
-import ./register { Stays }
+import ./register { Booking, Stays }
 import ./settlement { RoomNight }
 import ./shares
 import ./statement { Line }
@@ -166,6 +166,9 @@ fn join_bookings(lines: [Line], links: [Link]) -> UnionFind {
   joined
 }
 
+// A date on which only that many more of a booking's rooms may be paid for.
+data QuotaNight { booking: Booking, date: Date, rooms_left: Int }
+
 // What comes of reading a line as one room's, if the group's other lines pay for none of its
 // nights.
 type Pairing {
@@ -175,17 +178,17 @@ type Pairing {
   disputed: Money,
 
   // The nights that it pays for out of a quota, which the other lines may use up.
-  quota_nights: Int,
+  quota_nights: List<QuotaNight>,
 
   // What it pays for room nights that another of the booking's stays has too, as when a room was
   // cancelled and then booked again.
   shared_payments: Map<RoomNight, Money>,
 }
-  claim @unregistered_dates >= 0 and @distance >= 0 and @disputed >= 0 and @quota_nights >= 0
+  claim @unregistered_dates >= 0 and @distance >= 0 and @disputed >= 0
   claim every _, amount in @shared_payments { amount >= 0 }
 
 spec fn Pairing.is_flawless(self) -> Bool {
-  @unregistered_dates == 0 and @distance == 0 and @disputed == 0 and @quota_nights == 0
+  @unregistered_dates == 0 and @distance == 0 and @disputed == 0 and @quota_nights.size == 0
 }
 
 // The room has all the line's dates, and the line is for exactly what it owes and hasn't paid.
@@ -328,7 +331,7 @@ pub fn Group.match_rooms(
   }
 
   shared = shared_nights(readings)
-  var choices = List<List<Pairing>>()
+  var choices = List<List<Pairing>>(), has_line_for_all = false
   for line, bill in @bills {
     invariant choices.size == line
     invariant every i in 0..line {
@@ -350,7 +353,7 @@ pub fn Group.match_rooms(
     }
 
     whole = itemize.slots(basis, @span, rooms.filter(((id, _)) => bill.stays.has(id)))
-    if is_for_all(whole, bill.line.commission, pairings) { return [] }
+    if is_for_all(whole, bill.line.commission, pairings) { has_line_for_all = true }
     choices.push(pairings)
   }
 
@@ -364,6 +367,8 @@ pub fn Group.match_rooms(
   }
 
   best = best_way(choices, has_other_dates) else return []
+  is_inexact = score(choices, best, has_other_dates).0
+  if is_inexact and has_line_for_all { return [] }
   taken = List.filled_by(@bills.size, line => choices[line][best[line]].room)
   prove every i in 0..@bills.size {
     0 <= taken[i] < rooms.size and @bills[i].stays.has(rooms[taken[i]].0)
@@ -412,7 +417,7 @@ fn Pairing.new(
   claim result.room == room and result.describes(bill, reading, month, ledger, paid)
 
   var disputed = Money(bill.line.commission), shared_payments = Map<RoomNight, Money>()
-  var quota_nights = 0
+  var quota_nights = List<QuotaNight>()
   entries = itemize.entries(bill.at + 1, bill.line, reading)
   spec is_right = is_exact(bill.line, reading, month, ledger)
     and every night in paid.nights { not has_room_night(reading, night) }
@@ -427,10 +432,11 @@ fn Pairing.new(
   for at, entry in entries {
     invariant disputed >= bill.line.commission - entries[..at].sum(it => it.billed)
     invariant disputed > bill.line.commission - entries[..at].sum(it => it.billed)
-      or quota_nights > 0
+      or quota_nights.size > 0
       or every i in 0..at { entries[i].is_payable(ledger) }
     invariant if is_right {
-      disputed == bill.line.commission - entries[..at].sum(it => it.billed) and quota_nights == 0
+      disputed == bill.line.commission - entries[..at].sum(it => it.billed)
+        and quota_nights.size == 0
     }
 
     invariant every night, amount in shared_payments {
@@ -439,8 +445,12 @@ fn Pairing.new(
 
     item = settlement.settle_one(entry, month, ledger, paid)
     disputed -= item.accepted
-    if item.accepted > 0 and entry.subject is :night(night) and ledger.quota(night) is not none {
-      quota_nights += 1
+    if item.accepted > 0 and entry.subject is :night(night) and ledger.quota(night) is some(quota) {
+      quota_nights.push(QuotaNight {
+        booking: quota.booking,
+        date: night.date,
+        rooms_left: paid.rooms_left(quota, night.date),
+      })
     }
 
     if item.pays_for() is some(night) and shared.has(night) {
@@ -554,7 +564,7 @@ spec fn is_flawless(choices: [List<Pairing>], way: [Int]) -> Bool {
 
 spec fn disputes_nothing(choices: [List<Pairing>], way: [Int]) -> Bool {
   is_way(choices, way, choices.size) and every line in 0..way.size {
-    choices[line][way[line]].disputed == 0 and choices[line][way[line]].quota_nights == 0
+    choices[line][way[line]].disputed == 0 and choices[line][way[line]].quota_nights.size == 0
   }
 }
 
@@ -578,34 +588,34 @@ fn best_way(choices: [List<Pairing>], has_other_dates: [Bool]) -> Way? {
   nearest = try ways(choices).min_by(way => score(choices, way, has_other_dates))
   spec lowest = score(choices, nearest, has_other_dates)
   prove every other: Way {
-    if is_flawless(choices, other) { lowest.0 == 0 and lowest.1 == 0 and lowest.2 <= 0 }
+    if is_flawless(choices, other) { lowest.1 == 0 and lowest.2 == 0 and lowest.3 <= 0 }
   }
 
   prove every other: Way {
-    if is_flawless(choices, other) { lowest.2 == 0 and lowest.3 == 0 }
+    if is_flawless(choices, other) { lowest.3 == 0 and lowest.4 == 0 }
   }
 
   nearest
 }
 
-// Lower is better: rooms that have the lines' dates, then the nearest in total, then the least to
-// dispute, then the fewest nights out of a quota, and then the least to dispute of the first line,
-// the second and so on. A tie after that leaves a room that was booked for other dates, which may
-// have a line of its own.
+// Lower is better: exact lines with nothing to dispute, then rooms that have the lines' dates, then
+// the nearest in total, then the least to dispute, then the fewest nights out of a quota, and then
+// the least to dispute of the first line, the second and so on. A tie after that leaves a room that
+// was booked for other dates, which may have a line of its own.
 fn score(
   choices: [List<Pairing>],
   way: Way,
   has_other_dates: [Bool],
-) -> (Int, Int, Money, Int, List<Money>, Int) {
+) -> (Bool, Int, Int, Money, Int, List<Money>, Int) {
   proved require is_way(choices, way, choices.size)
-  claim result.0 == total_unregistered(choices, way) and result.1 == total_distance(choices, way)
-  claim result.0 >= 0
-    and result.1 >= 0
+  claim result.1 == total_unregistered(choices, way) and result.2 == total_distance(choices, way)
+  claim result.1 >= 0
     and result.2 >= 0
     and result.3 >= 0
-    and (result.2 > 0 or result.3 > 0 or disputes_nothing(choices, way))
+    and result.4 >= 0
+    and (result.3 > 0 or result.4 > 0 or disputes_nothing(choices, way))
   claim if is_flawless(choices, way) {
-    result.0 == 0 and result.1 == 0 and result.2 == 0 and result.3 == 0
+    result.1 == 0 and result.2 == 0 and result.3 == 0 and result.4 == 0
   }
 
   var unregistered_dates = 0, distance = 0, quota_nights = 0, other_dates = 0
@@ -615,7 +625,7 @@ fn score(
       == range_list(0, line).sum(i => choices[i][way[i]].unregistered_dates)
     invariant distance == range_list(0, line).sum(i => choices[i][way[i]].distance)
     invariant unregistered_dates >= 0 and distance >= 0 and quota_nights >= 0
-    invariant every i in 0..line { choices[i][way[i]].quota_nights <= quota_nights }
+    invariant every i in 0..line { choices[i][way[i]].quota_nights.size <= quota_nights }
     invariant disputed.size == line
       and every i in 0..line { disputed[i] >= choices[i][way[i]].disputed >= 0 }
     invariant if is_flawless(choices, way) {
@@ -632,7 +642,7 @@ fn score(
     pairing = choices[line][at]
     unregistered_dates += pairing.unregistered_dates
     distance += pairing.distance
-    quota_nights += pairing.quota_nights
+    quota_nights += pairing.quota_nights.size
     if has_other_dates[pairing.room] { other_dates += 1 }
     disputed.push(pairing.disputed)
     for night, amount in pairing.shared_payments {
@@ -651,5 +661,17 @@ fn score(
     }
   }
 
-  (unregistered_dates, distance, disputed.sum(), quota_nights, disputed, other_dates)
+  is_inexact =
+    distance > 0 or disputed.sum() > 0 or (quota_nights > 0 and overruns_a_quota(choices, way))
+  (is_inexact, unregistered_dates, distance, disputed.sum(), quota_nights, disputed, other_dates)
+}
+
+// Whether the lines together bill more rooms on some date than their booking has left.
+fn overruns_a_quota(choices: [List<Pairing>], way: Way) -> Bool {
+  var drawn = Map<QuotaNight, Int>()
+  for line, at in way {
+    for night in choices[line][at].quota_nights { drawn.increment(night) }
+  }
+
+  drawn.any((night, rooms) => rooms > night.rooms_left)
 }

@@ -40,7 +40,7 @@ spec fn Pairing.describes(
   paid: Paid,
 ) -> Bool {
   opaque
-  (@disputed != 0 or @quota_nights != 0 or is_payable(bill.at, bill.line, reading, ledger))
+  (@disputed != 0 or @quota_nights.size != 0 or is_payable(bill.at, bill.line, reading, ledger))
     and (every night, _ in @shared_payments { has_room_night(reading, night) })
     and if is_exact(bill.line, reading, month, ledger)
         and every night in paid.nights { not has_room_night(reading, night) } {
