@@ -11,7 +11,7 @@ import ./ledger { Ledger, Paid }
 import ./links { Link, shares_a_stay }
 import ./money { Money }
 import ./register { Booking, Stays }
-import ./settlement { RoomNight }
+import ./settlement { RoomNight, StayNight }
 import ./shares
 import ./statement { Line }
 
@@ -188,13 +188,13 @@ type Pairing {
   claim every _, amount in @shared_payments { amount >= 0 }
 
 spec fn Pairing.is_flawless(self) -> Bool {
-  @unregistered_dates == 0 and @distance == 0 and @disputed == 0 and @quota_nights.size == 0
+  @distance == 0 and @disputed == 0 and @quota_nights.size == 0
 }
 
-// The room has all the line's dates, and the line is for exactly what it owes and hasn't paid.
+// The line is for exactly what the room owes and hasn't paid.
 pub spec fn is_exact(line: Line, reading: [Slot], month: YearMonth, ledger: Ledger) -> Bool {
   opaque
-  (every slot in reading { slot.subject is :night(_) }) and any within: YearMonth? {
+  any within: YearMonth? {
     itemize.bills_what_is_owed(reading, line.commission, month, within)
       and itemize.is_unpaid(reading, within, ledger)
   }
@@ -245,8 +245,21 @@ spec fn share_no_room_night(one: [Slot], other: [Slot]) -> Bool {
   }
 }
 
+spec fn has_every_date(reading: [Slot]) -> Bool {
+  every slot in reading { slot.subject is :night(_) }
+}
+
+// On none of its dates was its booking paid for a room that no longer carries commission.
+spec fn Group.has_no_quota(self, ledger: Ledger) -> Bool {
+  every bill in @bills {
+    every night: StayNight {
+      if bill.stays.has(night.stay) and @span.has(night.date) { ledger.quota(night) is none }
+    }
+  }
+}
+
 // README.md's rule covers the group, and its lines are for exactly what the `billed` rooms owe, one
-// each.
+// each. If they lack some of the dates, no room has a quota on those either.
 pub spec fn Group.bills_exactly(
   self,
   billed: [Room],
@@ -257,6 +270,8 @@ pub spec fn Group.bills_exactly(
   opaque
   billed.size == @bills.size
     and 2 <= @bills.size <= @rooms(stays).size <= 6
+    and (@has_no_quota(ledger)
+      or every room in billed { has_every_date(itemize.slots(basis, @span, [room])) })
     and every i, (id, stay) in billed {
       @bills[i].stays.size <= 6
         and @bills[i].stays.has(id)
@@ -346,12 +361,6 @@ pub fn Group.match_rooms(
     }
 
     prove are_choices(pairings, bill, rooms, readings, basis.month, ledger, paid)
-    prove every taken: List<Int> {
-      if has_exact_rooms(@bills, taken, rooms, readings, basis.month, ledger, paid) {
-        any pairing in pairings { pairing.is_flawless() }
-      }
-    }
-
     whole = itemize.slots(basis, @span, rooms.filter(((id, _)) => bill.stays.has(id)))
     if is_for_all(whole, bill.line.commission, pairings) { has_line_for_all = true }
     choices.push(pairings)
@@ -360,7 +369,7 @@ pub fn Group.match_rooms(
   has_other_dates = rooms.map(((_, stay)) => not stay.is_booked_for(@span))
   prove every exact: List<Int> {
     if has_exact_rooms(@bills, exact, rooms, readings, basis.month, ledger, paid) {
-      any way: Way { is_flawless(choices, way) }
+      any way: Way { is_unbeatable(choices, way) }
     }
   } by {
     exact_rooms_make_a_way(@bills, exact, choices, rooms, readings, basis.month, ledger, paid)
@@ -439,6 +448,7 @@ fn Pairing.new(
         and quota_nights.size == 0
     }
 
+    invariant quota_nights.size == 0 or not has_no_quota(reading, ledger)
     invariant every night, amount in shared_payments {
       amount >= 0 and has_room_night(reading, night)
     }
@@ -475,7 +485,7 @@ fn Pairing.new(
 // near, the dates decide, since a change of room may have been entered as a second stay.
 fn is_for_all(whole: [Slot], amount: Money, pairings: [Pairing]) -> Bool {
   claim every pairing in pairings {
-    if pairing.is_flawless() { not result }
+    if pairing.is_flawless() and pairing.unregistered_dates == 0 { not result }
   }
 
   distance = shares.distance_from_every_night(whole.map(slot => slot.clue), amount)
@@ -568,31 +578,56 @@ spec fn disputes_nothing(choices: [List<Pairing>], way: [Int]) -> Bool {
   }
 }
 
+spec fn draw_on_no_quota(choices: [List<Pairing>]) -> Bool {
+  every pairings in choices {
+    every pairing in pairings { pairing.quota_nights.size == 0 }
+  }
+}
+
+// It's flawless, and no way that draws on a quota can come before it by having more of the dates.
+spec fn is_unbeatable(choices: [List<Pairing>], way: [Int]) -> Bool {
+  is_flawless(choices, way)
+    and (draw_on_no_quota(choices)
+      or every line in 0..way.size { choices[line][way[line]].unregistered_dates == 0 })
+}
+
+// Each line is for exactly one of its room's sets, and would be paid in full by itself.
+spec fn has_exact_lines(choices: [List<Pairing>], way: [Int]) -> Bool {
+  is_way(choices, way, choices.size)
+    and total_distance(choices, way) == 0
+    and every line in 0..way.size { choices[line][way[line]].disputed == 0 }
+}
+
 fn best_way(choices: [List<Pairing>], has_other_dates: [Bool]) -> Way? {
   claim if result is some(best) { is_way(choices, best, choices.size) }
 
-  // If there's any way then one is chosen, and no other is nearer.
+  // If there's any way then one is chosen, and it's exact or no other is nearer.
   claim every other: Way {
     if is_way(choices, other, choices.size) {
       result is some(best)
-        and total_unregistered(choices, best) <= total_unregistered(choices, other)
-        and (total_unregistered(choices, best) < total_unregistered(choices, other)
-          or total_distance(choices, best) <= total_distance(choices, other))
+        and (has_exact_lines(choices, best)
+          or total_unregistered(choices, best) < total_unregistered(choices, other)
+          or (total_unregistered(choices, best) == total_unregistered(choices, other)
+            and total_distance(choices, best) <= total_distance(choices, other)))
     }
   }
 
   claim every other: Way {
-    if is_flawless(choices, other) { result is some(best) and disputes_nothing(choices, best) }
+    if is_unbeatable(choices, other) {
+      result is some(best)
+        and disputes_nothing(choices, best)
+        and not score(choices, best, has_other_dates).0
+    }
   }
 
   nearest = try ways(choices).min_by(way => score(choices, way, has_other_dates))
   spec lowest = score(choices, nearest, has_other_dates)
   prove every other: Way {
-    if is_flawless(choices, other) { lowest.1 == 0 and lowest.2 == 0 and lowest.3 <= 0 }
+    if is_unbeatable(choices, other) { not lowest.0 and lowest.2 == 0 and lowest.3 == 0 }
   }
 
   prove every other: Way {
-    if is_flawless(choices, other) { lowest.3 == 0 and lowest.4 == 0 }
+    if is_unbeatable(choices, other) { lowest.4 == 0 }
   }
 
   nearest
@@ -606,7 +641,7 @@ fn score(
   choices: [List<Pairing>],
   way: Way,
   has_other_dates: [Bool],
-) -> (Bool, Int, Int, Money, Int, List<Money>, Int) {
+) -> (Bool, Int, Int, Money, Int, List<Int>) {
   proved require is_way(choices, way, choices.size)
   claim result.1 == total_unregistered(choices, way) and result.2 == total_distance(choices, way)
   claim result.1 >= 0
@@ -614,8 +649,12 @@ fn score(
     and result.3 >= 0
     and result.4 >= 0
     and (result.3 > 0 or result.4 > 0 or disputes_nothing(choices, way))
-  claim if is_flawless(choices, way) {
-    result.1 == 0 and result.2 == 0 and result.3 == 0 and result.4 == 0
+  claim if is_flawless(choices, way) { not result.0 and result.4 == 0 }
+  claim result.0 or (result.3 == 0 and has_exact_lines(choices, way))
+  claim if draw_on_no_quota(choices) {
+    result.4 == 0
+  } else if is_unbeatable(choices, way) {
+    result.1 == 0
   }
 
   var unregistered_dates = 0, distance = 0, quota_nights = 0, other_dates = 0
@@ -626,13 +665,16 @@ fn score(
     invariant distance == range_list(0, line).sum(i => choices[i][way[i]].distance)
     invariant unregistered_dates >= 0 and distance >= 0 and quota_nights >= 0
     invariant every i in 0..line { choices[i][way[i]].quota_nights.size <= quota_nights }
+    invariant if draw_on_no_quota(choices) {
+      quota_nights == 0
+    } else if is_unbeatable(choices, way) {
+      unregistered_dates == 0
+    }
+
     invariant disputed.size == line
       and every i in 0..line { disputed[i] >= choices[i][way[i]].disputed >= 0 }
     invariant if is_flawless(choices, way) {
-      unregistered_dates == 0
-        and distance == 0
-        and quota_nights == 0
-        and every amount in disputed { amount == 0 }
+      distance == 0 and quota_nights == 0 and every amount in disputed { amount == 0 }
     }
 
     invariant every night in paid {
@@ -663,7 +705,8 @@ fn score(
 
   is_inexact =
     distance > 0 or disputed.sum() > 0 or (quota_nights > 0 and overruns_a_quota(choices, way))
-  (is_inexact, unregistered_dates, distance, disputed.sum(), quota_nights, disputed, other_dates)
+  tie_breaks = disputed.map(amount => amount.units) + [other_dates]
+  (is_inexact, unregistered_dates, distance, disputed.sum(), quota_nights, tie_breaks)
 }
 
 // Whether the lines together bill more rooms on some date than their booking has left.

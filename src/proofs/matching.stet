@@ -31,6 +31,12 @@ spec fn is_joined(
     and joined.smallest_in_set(first) == joined.smallest_in_set(at)
 }
 
+spec fn has_no_quota(reading: [Slot], ledger: Ledger) -> Bool {
+  every slot in reading {
+    if slot.subject is :night(night) { ledger.quota(night) is none }
+  }
+}
+
 spec fn Pairing.describes(
   self,
   bill: Bill,
@@ -42,6 +48,8 @@ spec fn Pairing.describes(
   opaque
   (@disputed != 0 or @quota_nights.size != 0 or is_payable(bill.at, bill.line, reading, ledger))
     and (every night, _ in @shared_payments { has_room_night(reading, night) })
+    and (@unregistered_dates == 0 or not has_every_date(reading))
+    and (@quota_nights.size == 0 or not has_no_quota(reading, ledger))
     and if is_exact(bill.line, reading, month, ledger)
         and every night in paid.nights { not has_room_night(reading, night) } {
           @is_flawless()
@@ -76,6 +84,19 @@ spec fn are_choices(
     }
 }
 
+spec fn have_no_quota(
+  bills: [Bill],
+  rooms: [Room],
+  readings: [List<Slot>],
+  ledger: Ledger,
+) -> Bool {
+  every bill in bills {
+    every room in 0..min(rooms.size, readings.size) {
+      if bill.stays.has(rooms[room].0) { has_no_quota(readings[room], ledger) }
+    }
+  }
+}
+
 // It's `Group.bills_exactly`, with the rooms given by their positions.
 spec fn has_exact_rooms(
   bills: [Bill],
@@ -89,6 +110,8 @@ spec fn has_exact_rooms(
   opaque
   taken.size == bills.size
     and (every room in taken { 0 <= room < min(rooms.size, readings.size) })
+    and (have_no_quota(bills, rooms, readings, ledger)
+      or every room in taken { has_every_date(readings[room]) })
     and every i, room in taken {
       bills[i].stays.has(rooms[room].0)
         and is_exact(bills[i].line, readings[room], month, ledger)
@@ -138,6 +161,8 @@ proof fn Group.finds_rooms(
     paid,
   )
 
+  prove if @has_no_quota(ledger) { have_no_quota(@bills, rooms, readings, ledger) }
+
   taken = positions(billed, rooms)
   prove taken.size == billed.size == @bills.size
   prove every i in 0..billed.size {
@@ -172,7 +197,7 @@ proof fn exact_rooms_make_a_way(
     are_choices(choices[i], bills[i], rooms, readings, month, ledger, paid)
   }
 
-  claim any way: Way { is_flawless(choices, way) }
+  claim any way: Way { is_unbeatable(choices, way) }
 
   way = range_list(0, bills.size)
     .map(i => choices[i].find_where(pairing => pairing.room == taken[i]) else 0)
@@ -184,4 +209,8 @@ proof fn exact_rooms_make_a_way(
     0 <= taken[i] < readings.size
       and choices[i][way[i]].describes(bills[i], readings[taken[i]], month, ledger, paid)
   }
+
+  prove if have_no_quota(bills, rooms, readings, ledger) { draw_on_no_quota(choices) }
+  prove is_flawless(choices, way)
+  prove is_unbeatable(choices, way)
 }
