@@ -1,13 +1,15 @@
 // Decides whether the owner may give in on some of a statement's disputes, and which room nights
 // that pays for.
 import error
-import time { Date }
+import time { Date, YearMonth }
 import ./commission { Basis, Commission }
+import ./contract
 import ./disputes { Balance }
+import ./ledger
 import ./money { Money }
 import ./register { Booking, Stay, Stays }
 import ./report
-import ./settlement { Charges, Item, RoomNight }
+import ./settlement { Charge, Charges, Item, RoomNight }
 
 // A room night that a concession pays for, and whose it is.
 pub data Payment { night: RoomNight, stay: Text }
@@ -106,6 +108,8 @@ fn room_of(id: Str, stay: Stay, date: Date, basis: Basis) -> Room? {
 
 // In order of name.
 fn rooms_on(date: Date, basis: Basis, stays: Stays) -> List<Room> {
+  claim every room in result { room.is_right(date, basis, stays) }
+
   stays.get_all(stays.all_with_key(it => it.night, date).keys())
     .filter_map(((id, stay)) => room_of(id, stay, date, basis))
     .sorted_by(room => room.name[..])
@@ -129,21 +133,47 @@ pub fn other_rooms(
   stays: Stays,
   charges: Charges,
 ) -> List<Payment> {
+  claim if succeeds { are_new(result, own, charges) }
+  claim if succeeds {
+    every it in result {
+      any (item, _) in chosen { it.is_beside(item, named, basis, stays) }
+    }
+  }
+
   var found = List<Payment>(), paid = Set.of(own.map(payment => payment.night))
   var by_date = Map<Date, List<Room>>()
   for (item, amount) in chosen {
+    invariant every day, listed in by_date {
+      every room in listed { room.is_right(day, basis, stays) }
+    }
+
+    invariant every it in own { paid.has(it.night) }
+    invariant every it in found { paid.has(it.night) }
+    invariant are_new(found, own, charges)
+    invariant every it in found {
+      any (other, _) in chosen { it.is_beside(other, named, basis, stays) }
+    }
+
     first = own_room(item, named, stays) else continue
     date = first.night.1
     rooms = by_date.get_or_insert_by(date, () => rooms_on(date, basis, stays))
     its_room = rooms.first_where(room => room.stay == first.stay) else panic("it has that night")
     var left = amount
     for room in rooms {
+      invariant every it in own { paid.has(it.night) }
+      invariant every it in found { paid.has(it.night) }
+      invariant are_new(found, own, charges)
+      invariant every it in found {
+        any (other, _) in chosen { it.is_beside(other, named, basis, stays) }
+      }
+
       if room.booking != its_room.booking or room.is_exempt { continue }
       night = (room.name, date)
       if paid.has(night) or charges.has(night) { continue }
       beyond = left - its_room.known_commission()
       commission = room.known_commission()
       if beyond > 0 and beyond * 2 >= commission {
+        prove Payment { night, stay: room.stay }.is_beside(item, named, basis, stays)
         left -= commission
         paid.add(night)
         found.push(Payment { night, stay: room.stay })
@@ -152,6 +182,19 @@ pub fn other_rooms(
   }
 
   found
+}
+
+pub fn mark(edit charges: Charges, found: [Payment], month: YearMonth) {
+  proved require found.all_distinct(payment => payment.night)
+  claim marks(found, month, old charges, charges)
+
+  for done, payment in found {
+    invariant every night: RoomNight {
+      charges.row(night) == (old charges).row(night) or any i in 0..done { found[i].night == night }
+    }
+
+    charges.insert(payment.night, Charge { stay: payment.stay, month })
+  }
 }
 
 // The rest is what the claims say of payments.
@@ -189,6 +232,61 @@ pub spec fn are_first_payments(
   are_for(found, chosen, named, stays)
     and found.all_distinct(payment => payment.night)
     and every payment in found { charges.row(payment.night) is none }
+}
+
+// It says what the register and the contract do.
+spec fn Room.is_right(self, date: Date, basis: Basis, stays: Stays) -> Bool {
+  ledger.is_in(@booking, @stay, stays)
+    and (@is_exempt or is_owed((@name, date), @stay, basis, stays))
+}
+
+// The stay has that room night, and no terms exempt it.
+spec fn is_owed(at: RoomNight, id: Text, basis: Basis, stays: Stays) -> Bool {
+  stays.row(id) is some(stay)
+    and stay.night_on(at.1) is some(night)
+    and night.room == at.0
+    and if contract.in_force(basis.terms, night.date) is some(terms) {
+      commission.carries_commission(terms, stay, basis.trips.arrival(id, stay), night)
+    }
+}
+
+// It's for a room that's owed on the item's date, in the same booking as the item's own.
+spec fn Payment.is_beside(self, item: Item, named: Text?, basis: Basis, stays: Stays) -> Bool {
+  opaque
+  is_owed(@night, @stay, basis, stays) and any own: Payment {
+    own.is_for(item, named, stays) and own.night.1 == @night.1 and any booking: Booking {
+      ledger.is_in(booking, own.stay, stays) and ledger.is_in(booking, @stay, stays)
+    }
+  }
+}
+
+pub spec fn are_other_rooms(
+  found: [Payment],
+  chosen: [Item],
+  named: Text?,
+  basis: Basis,
+  stays: Stays,
+) -> Bool {
+  opaque
+  every payment in found {
+    any item in chosen { payment.is_beside(item, named, basis, stays) }
+  }
+}
+
+// They're for different room nights, none of which has been charged or is among `own`.
+pub spec fn are_new(found: [Payment], own: [Payment], charges: Charges) -> Bool {
+  found.all_distinct(payment => payment.night) and every payment in found {
+    charges.row(payment.night) is none and every it in own { it.night != payment.night }
+  }
+}
+
+// Each of these nights is now charged to its stay and that month, and no other has changed.
+pub spec fn marks(found: [Payment], month: YearMonth, was: Charges, now: Charges) -> Bool {
+  opaque
+  (every it in found { now.row(it.night) == some(Charge { stay: it.stay, month }) })
+    and every night: RoomNight {
+      now.row(night) == was.row(night) or any it in found { it.night == night }
+    }
 }
 
 // The disputes that have those numbers.

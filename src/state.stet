@@ -276,24 +276,27 @@ pub fn State.concede(
     }
   }
 
+  // It pays for its disputes' own rooms, and maybe others that their bookings owe on those dates.
   // No night that it pays for was charged before. Each of them is now, and no other.
   claim if succeeds {
-    @acceptances.row(month) is some(acceptance) and any found: List<Payment> {
-      disputed = acceptance.checked.items.filter(item => item.is_disputed())
-      concessions.are_first_payments(
-        found,
-        concessions.numbered(numbers, disputed),
-        named,
-        @stays,
-        old @charges,
-      )
-        and (every it in found {
-          @charges.row(it.night) == some(Charge { stay: it.stay, month })
-        })
-        and every night: settlement.RoomNight {
-          @charges.row(night) == (old @charges).row(night) or any it in found { it.night == night }
-        }
-    }
+    @acceptances.row(month) is some(acceptance)
+      and @statements.row(month) is some(uploaded)
+      and any own: List<Payment> {
+        chosen =
+          concessions.numbered(numbers, acceptance.checked.items.filter(item => item.is_disputed()))
+        concessions.are_first_payments(own, chosen, named, @stays, old @charges)
+          and any others: List<Payment> {
+            concessions.are_other_rooms(
+              others,
+              chosen,
+              named,
+              (old self).basis(month, uploaded, today),
+              @stays,
+            )
+              and concessions.are_new(others, own, old @charges)
+              and concessions.marks(own + others, month, old @charges, @charges)
+          }
+      }
   }
 
   claim every night: settlement.RoomNight {
@@ -315,16 +318,18 @@ pub fn State.concede(
   })
 
   basis = @basis(month, uploaded, today)
-  payments = own + concessions.other_rooms(chosen, own, named, basis, @stays, @charges)
-  for done, payment in payments {
-    invariant every night: settlement.RoomNight {
-      @charges.row(night) == (old @charges).row(night)
-        or any i in 0..done { payments[i].night == night }
-    }
+  others = concessions.other_rooms(chosen, own, named, basis, @stays, @charges)
+  prove every (item, _) in chosen { concessions.numbered(numbers, disputed).has(item) }
 
-    @charges.insert(payment.night, Charge { stay: payment.stay, month })
-  }
+  prove concessions.are_other_rooms(
+    others,
+    concessions.numbered(numbers, disputed),
+    named,
+    basis,
+    @stays,
+  )
 
+  concessions.mark(edit @charges, own + others, month)
   disputes.concede(edit @covers, numbers.map(number => balances[number - 1]))
 }
 
