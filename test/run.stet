@@ -1,8 +1,8 @@
 // Runs the largest statement through the built server, which a simulation can't time: a full hotel
 // whose register has no references, so that every line has to be linked by its name. Then it fills
 // the hotel with families of six rooms, the most whose lines are matched together. Last, it
-// credits and concedes as many disputes as a statement of one room a line can have, and lets as
-// many go.
+// credits and concedes as many disputes as a statement of one room a line can have, lets as many
+// go, and concedes as many second rooms.
 // It starts in an empty folder, with the program's path in PROGRAM and its address in URL.
 import exec
 import json { Json }
@@ -124,17 +124,17 @@ fn enter(api: web.Client, stays: [NewStay]) {
   })
 }
 
-// With a `sign` of -1, the lines are credits.
-fn upload_and_accept(api: web.Client, month: Str, stays: [NewStay], sign: Int = 1) -> Report {
+// Each line is `times` its commission, so -1 makes them credits.
+fn upload_and_accept(api: web.Client, month: Str, stays: [NewStay], times: Int = 1) -> Report {
   var file = "reference,guest,check_in,check_out,commission\n"
   for number, booked in stays {
     reference = booked.reference else "{4_000_000 + number}"
     file.add(
-      "{reference},{booked.guest},{booked.arrival},{booked.departure},{sign * commission(booked)}\n"
+      "{reference},{booked.guest},{booked.arrival},{booked.departure},{times * commission(booked)}\n"
     )
   }
 
-  total = sign * stays.sum(commission)
+  total = times * stays.sum(commission)
   send(api, "PUT", "/statements/{month}?currency=EUR&total={total}", file, "text/csv")
   started = Clock.monotonic()
   draft = api.get_json<Report>("/statements/{month}")
@@ -151,6 +151,16 @@ fn open_euros(api: web.Client) -> Money? {
   api.get_json<DisputePage>("/disputes").totals.get("EUR")
 }
 
+fn concede_all(api: web.Client, month: Str, accepted: Report) -> Money {
+  started = Clock.monotonic()
+  conceded = api.post_json<Conceded>(
+    "/statements/{month}/concessions",
+    json.object().put("disputes", List.filled_by(accepted.disputes.size, at => at + 1)).finish(),
+  )
+  Log.line("conceding {accepted.disputes.size} disputes took {Clock.monotonic() - started}")
+  conceded.amount
+}
+
 // February's nights are all in dispute, and April's statement credits them. May's are conceded.
 fn close_disputes(api: web.Client, february: [NewStay]) {
   direct = List.filled_by(stay_count, direct_stay)
@@ -161,16 +171,11 @@ fn close_disputes(api: web.Client, february: [NewStay]) {
     panic("the reminder is wrong")
   }
 
-  april = upload_and_accept(api, "2020-04", february, sign: -1)
+  april = upload_and_accept(api, "2020-04", february, times: -1)
   if april.to_pay != 0 or open_euros(api) != 150_000 { panic("the credits aren't added back") }
 
-  started = Clock.monotonic()
-  conceded = api.post_json<Conceded>(
-    "/statements/2020-05/concessions",
-    json.object().put("disputes", List.filled_by(may.disputes.size, at => at + 1)).finish(),
-  )
-  Log.line("conceding {may.disputes.size} disputes took {Clock.monotonic() - started}")
-  if conceded.amount != 150_000 or open_euros(api) is not none { panic("a dispute is still open") }
+  conceded = concede_all(api, "2020-05", may)
+  if conceded != 150_000 or open_euros(api) is not none { panic("a dispute is still open") }
 }
 
 // In July, a better rate makes each night's commission 14.85, so each line is 0.75 over.
@@ -191,6 +196,27 @@ fn let_small_change_go(api: web.Client) {
   if july.to_pay != 150_000 or july.ignored != 1_500 or open_euros(api) is not none {
     panic("the small change isn't let go")
   }
+}
+
+// August's lines are each for two rooms, of which the desk has entered one.
+fn concede_second_rooms(api: web.Client) {
+  send(api, "POST", "/rates/EUR", `{"rates":{"2020-08-31":10}}`)
+  stays = List.filled_by(stay_count, number => {
+    booked = stay(number)
+    NewStay {
+      ..booked,
+      reference: "{7_000_000 + number}",
+      arrival: Date { ..booked.arrival, month: 8 },
+      departure: Date { ..booked.departure, month: 8 },
+    }
+  })
+
+  enter(api, stays)
+  august = upload_and_accept(api, "2020-08", stays, times: 2)
+  enter(api, stays.map(booked => NewStay { ..booked, room: "annex {booked.room}" }))
+  if concede_all(api, "2020-08", august) != 150_000 { panic("the second rooms aren't conceded") }
+  september = upload_and_accept(api, "2020-09", stays, times: 2)
+  if september.to_pay != 0 { panic("a conceded room is paid again") }
 }
 
 fn main() {
@@ -223,6 +249,7 @@ fn main() {
 
   close_disputes(api, stays)
   let_small_change_go(api)
+  concede_second_rooms(api)
 
   // On Windows, :term is a kill.
   stopped = exec.stop(server, :term, 10s)
