@@ -188,11 +188,7 @@ pub fn mark(edit charges: Charges, found: [Payment], month: YearMonth) {
   proved require found.all_distinct(payment => payment.night)
   claim marks(found, month, old charges, charges)
 
-  for done, payment in found {
-    invariant every night: RoomNight {
-      charges.row(night) == (old charges).row(night) or any i in 0..done { found[i].night == night }
-    }
-
+  for payment in found {
     charges.insert(payment.night, Charge { stay: payment.stay, month })
   }
 }

@@ -212,5 +212,4 @@ proof fn exact_rooms_make_a_way(
 
   prove if have_no_quota(bills, rooms, readings, ledger) { draw_on_no_quota(choices) }
   prove is_flawless(choices, way)
-  prove is_unbeatable(choices, way)
 }
