@@ -1,7 +1,9 @@
 # Notes
 
 ## Open questions
-None.
+- **Should a concession be refused if the booking's other room has been paid for since?** Say 60.00
+  is disputed for two rooms, and a later statement pays 30.00 for the second. Conceding for the first
+  still pays all 60.00, since the rest can't be told from an overcharge that the owner gives in on.
 
 ## Rules that must always hold
 1. No room night is paid for twice, even when a stay spans two statements or a dispute is conceded.

@@ -94,7 +94,8 @@ reference whose booked departure is its booked arrival, leaving out nights sold 
 cancelled stay is continued only by one that was cancelled on the same day. The notice, the
 cancellation or no-show fee, and the rate go by the earliest arrival and the latest departure that
 are reached this way. So **a room that's added on the day that another ends counts as a change of
-room,** and has no fee of its own.
+room,** and has no fee of its own. Each stay still has its own outcome, so if the guest leaves early or
+never comes, set that of the later stays too.
 
 **The report** has `to_pay`, `disputed`, and `disputes` with each one's night and reason. `lines`
 shows how each line was linked, and `items` has each night's workings. `blockers` lists what has to
@@ -230,7 +231,8 @@ if its room lacks some of its dates. Linking the lines by hand puts it right.
 **This is a guess too. It can be wrong when the agency's prices are far from ours, or when a line is
 for some of the rooms but not all.** Say three rooms owe 30.00 each. Lines of 60.00 and 30.00 are
 read as one room each, so 30.00 is disputed as overcharged. To put that right, link each line by
-hand to the stays that it's for.
+hand to the stays that it's for. Each stay counts as a room here, so the same goes for a family's
+line for a room whose change was entered as a second stay.
 
 Three more limits are there by choice:
 - **Lines with different dates aren't matched together.** A room that stays longer has a shorter
@@ -242,36 +244,59 @@ Three more limits are there by choice:
 - **Two guests can't swap rooms in one step.** Move one to a spare room name, then the other to the
   room that's free, and then the first to theirs.
 
+## Other limits
+
+Each of these can withhold or hold up what's owed. REVIEWS.md has the examples.
+- **With more than six rooms, a line that's a cent off may take the wrong room,** even inside one
+  month, and whole nights are then disputed. Link the lines by hand.
+- **If the agency bills at check-out,** a line across a month's end often ties with the month's
+  exempt nights, and is disputed. Choose its dates by hand.
+- **A small line takes its nights from a later one.** Lines of 0.28 and then 105.00 for one week pay
+  0.28. A repeated line for several rooms can lower the payment too.
+- **A room night is paid once, even for two bookings.** If a cancelled booking's night is paid as a
+  fee, or conceded, the guest who really slept there is `already_charged`.
+- **A `not_in_register` night can't be conceded** until some stay has that night.
+- **A line may go to the wrong stay, and nobody is asked.** A direct stay in the guest's name takes a
+  line that would have been `unsure`. A line whose reference isn't in the register takes the stay of
+  a near namesake with a near reference, even if that has its own line.
+- **A second room is missed** if its reference has two digits swapped, or it has none and is in a
+  companion's name. Its line is `already_charged`.
+- **A credit for last month's dispute cancels this month's real charge,** if they have the same
+  reference, dates and amount. The night isn't paid for, and the dispute stays open.
+- **With `rate_day` at `departure`, a long booking blocks its whole statement** until that day.
+- **An `unsure` link may list only ten of its candidates,** and doesn't say so.
+
 ## What's proved, and what isn't
 
 The proofs begin with a statement that has been read and linked to its stays, and end with the
 report before it's written as JSON. They cover the calls that return, and take the store's word for
 its tables.
 
-Three gaps run through the rules below:
-- **A fee, its notice and the rate's day are proved for each stay, and not for its booking.** They go
-  by the stay's own booked dates. So if a change of room is entered as a second stay, a no-show pays
-  its fee twice (bug 1 in REVIEWS.md). Enter it with `/move`.
+Two gaps run through the rules below:
+- **Finding the stays that a stay continues is only tested.** The fee, the notice and the rate's day
+  are proved for the arrival and departure that were found.
 - **A night's share of its line is a guess, except for the exact lines below.** Paying any share
   marks the night as paid. So a wrong guess can withhold commission that's due, on that statement or
-  the next (bug 2 in REVIEWS.md).
-- **A charge with no night is outside the rules about nights.** It may be let go for an exempt stay,
-  and on more than one statement.
+  the next.
 
 Proved:
 - **No room night is paid for twice,** on one accepted statement, on two, or by a concession. An
   acceptance or a concession pays only for nights that aren't marked as charged, and marks each of
   them and no other. The rest of a night that its statement partly paid isn't a second payment. A
-  room night is a room's name and a date.
+  room night is a room's name and a date. Any other room that a concession covers is of the same
+  booking and date as one of its disputes, and isn't exempt. Which of those rooms its amount covers
+  is a guess, and only tested, so a room that it misses may be paid for again.
 - **No statement pays for a night when its booking has already been paid for as many rooms as carry
   commission on that date,** by accepted statements, by concessions or earlier on this one. That
   relies on a paid night keeping its stay and its room (see below). Which references are the same is
   only tested.
-- **A statement never pays for an exempt night,** whatever dates are chosen by hand. Each night that
-  it pays for is within the line's dates, belongs to one of the line's stays, and carries commission
-  under that date's terms. Whatever isn't accepted is listed as a dispute. This goes by the register
-  at the time of acceptance. Only a night that's let go can be paid before it's over, and the guest
-  may then still give it up.
+- **A statement never pays for a night that's exempt or isn't over,** however small, and whatever
+  dates are chosen by hand. Each night that it pays for is within the line's dates, belongs to one of
+  the line's stays, and carries commission under that date's terms. A charge with no night is
+  accepted only if it's reversed. Whatever isn't accepted is listed as a dispute. This goes by the
+  register at the time of acceptance.
+- **Given which of a booking's stays continue which, each gets the earliest arrival and the latest
+  departure that it reaches.**
 - **What's let go on a line never comes to more than `ignore_up_to`.** A line's disputes are let go
   just when it's linked to a stay and they come to no more than that, apart from those listed above
   that stay disputed however small they are. Nothing else in the items changes, and if
@@ -298,17 +323,18 @@ Proved:
   no link.
 - **A line for exactly what's owed is paid in full,** whether that's for all its dates or the
   month's, if those nights are over and unpaid, have their terms and rates, and no earlier set ties.
-  The booking must have no paid night on those dates that no longer carries commission. A room night
-  that two stays have is still paid only once. That's proved for:
+  The booking must have no paid night on the line's dates that no longer carries commission. A room
+  night that two stays have is still paid only once. That's proved for:
   - a line for all its stays, when no other line is linked to any of them;
   - a booking's lines with the same dates, each for a different one of at most six rooms, in any
-    order. Those rooms must have all the dates and no room night in common, with each other or with
-    an earlier line's stays and dates.
+    order. Those rooms may lack some of the dates. They must have no room night in common, with each
+    other or with an earlier line's stays and dates.
 - **When lines are matched together,** each gets a different stay, and one that it's linked to.
-- **A line bills nothing outside the nearest of its four sets of nights,** unless its rooms are all
-  cancelled or no-shows. Telling whether they are is only tested. When a set is measured, a night
-  that's due counts for its commission. What any other night counts for is only tested, and that can
-  decide which set is nearest, or ties.
+- **A line bills nothing outside the nearest of its four sets of nights.** If its rooms are all
+  cancelled or no-shows, that's so when the set has only fee nights, and is less than half its
+  cheapest night from the amount. Telling whether they are is only tested. When a set is measured, a
+  night that's due counts for its commission. What any other night counts for is only tested, and
+  that can decide which set is nearest, or ties.
 - **What's accepted is the report with the version that was sent,** and such a report is accepted
   unless it has blockers. The version is a digest of the whole report. A refusal changes nothing,
   and an accepted report is drawn from what was saved alone.

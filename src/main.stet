@@ -10,8 +10,9 @@
 //   `State.reconcile` claims, and rebooking.tests.
 // - A charge that's credited back uses up nights, or is deducted twice. See `reversals.find`, and
 //   credits.tests.
-// - A statement pays for an exempt night, overpays a night, or withholds commission that's due. See
-//   `reconciliation.are_sound`, and the claims in commission.stet and contract.stet.
+// - A statement pays for a night that's exempt or isn't over, overpays a night, or withholds
+//   commission that's due. See `reconciliation.are_sound`, and the claims in commission.stet and
+//   contract.stet.
 // - A change of room that's entered as another stay gets its own fee, notice or rate. See
 //   trips.stet and room_changes.tests.
 // - More than `ignore_up_to` is let go on a line, or what's let go pays for a night that's exempt,
