@@ -601,11 +601,12 @@ spec fn has_exact_lines(choices: [List<Pairing>], way: [Int]) -> Bool {
 fn best_way(choices: [List<Pairing>], has_other_dates: [Bool]) -> Way? {
   claim if result is some(best) { is_way(choices, best, choices.size) }
 
-  // If there's any way then one is chosen, and it's exact or no other is nearer.
+  // If there's any way then one is chosen. No other is nearer, unless that has a flaw and this is
+  // exact.
   claim every other: Way {
     if is_way(choices, other, choices.size) {
       result is some(best)
-        and (has_exact_lines(choices, best)
+        and ((has_exact_lines(choices, best) and not is_flawless(choices, other))
           or total_unregistered(choices, best) < total_unregistered(choices, other)
           or (total_unregistered(choices, best) == total_unregistered(choices, other)
             and total_distance(choices, best) <= total_distance(choices, other)))
