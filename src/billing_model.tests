@@ -51,13 +51,36 @@ fn Booking.printed_nights(self, room: Room) -> Int {
   @nights() - if room.ending is :added_a_night { 1 } else { 0 }
 }
 
-fn Booking.owed_nights(self, room: Room) -> Int {
+fn Booking.cancelled_on(self, room: Room) -> Date? {
+  match room.ending {
+    :cancelled_late => @day(-1)
+    :cancelled_in_time => @day(-7)
+    else => none
+  }
+}
+
+// How many nights earlier the rooms that this one continues begin.
+fn Booking.nights_before(self, room: Room, all: [(Booking, Room)]) -> Int {
+  var most = 0
+  for (earlier, other) in all {
+    on = earlier.cancelled_on(other)
+    if earlier.start + earlier.printed_nights(other) == @start
+        and (on is none or on == @cancelled_on(room)) {
+      most = max(most, earlier.printed_nights(other) + earlier.nights_before(other, all))
+    }
+  }
+
+  most
+}
+
+// Each of the nights before uses up one of the fee's, and a day of the notice.
+fn Booking.owed_nights(self, room: Room, nights_before: Int = 0) -> Int {
   match room.ending {
     :stayed => @nights()
     :added_a_night => @nights() - 1
     :left_early(more) => min(1 + more, @nights() - 1)
-    :cancelled_late | :no_show => 2
-    :cancelled_in_time => 0
+    :cancelled_in_time if nights_before == 0 => 0
+    :cancelled_in_time | :cancelled_late | :no_show => max(2 - nights_before, 0)
   }
 }
 
@@ -84,7 +107,7 @@ fn Booking.stay(self, at: Int, room: Room) -> Stay {
 }
 
 // Commission is 15% at 10 dirhams to the euro, on the lower of a night's prices.
-fn Booking.facts(self, rooms: [Room]) -> List<Fact> {
+fn Booking.facts(self, rooms: [Room], nights_before: Int = 0) -> List<Fact> {
   var facts = List<Fact>()
   for night in 0..@nights() {
     for at, room in rooms {
@@ -94,7 +117,7 @@ fn Booking.facts(self, rooms: [Room]) -> List<Fact> {
         room: at,
         date: @day(night),
         commission: 1500 + 300 * grade,
-        is_owed: night < @owed_nights(room),
+        is_owed: night < @owed_nights(room, nights_before),
         is_in_month: @day(night).year_month() == @month(),
       })
     }
@@ -377,16 +400,20 @@ test "rooms with different dates, each with a line for just what it owes, are al
 ) {
   month = bookings[0].month()
   var state = bookings[0].state([]), lines = List<Line>()
-  for at in List.filled_by(5, at => at).sorted_by(at => bills[at].place) {
+  all = List.filled_by(5, at => {
     booking = Booking {
       ..bookings[booked_with[at] % 3],
       is_billed_in_february: bookings[0].is_billed_in_february,
     }
 
-    room = plain[at].room()
+    (booking, plain[at].room())
+  })
+
+  for at in List.filled_by(5, at => at).sorted_by(at => bills[at].place) {
+    (booking, room) = all[at]
     state.stays.put("{at}", booking.stay(at, room))
     printed = booking.printed_nights(room)
-    amount = bills[at].amount(booking.facts([room])[..printed])
+    amount = bills[at].amount(booking.facts([room], booking.nights_before(room, all))[..printed])
     lines.push(line("1", "Ann", "{booking.day(0)}", printed, Money.units(amount)))
   }
 
@@ -402,10 +429,15 @@ test "a large group with a line for just what each room owes is paid in full" (
   group: [GroupRoom; 8],
 ) {
   var state = bookings[0].state([]), lines = List<Line>()
-  for at, it in group {
-    booking = bookings[if it.has_other_dates { 1 } else { 0 }]
-    room = PlainRoom { grade: 0, ending: it.ending }.room()
-    times = if it.is_dear { 2 } else { 1 }
+  all = group.map(it => {
+    (
+      bookings[if it.has_other_dates { 1 } else { 0 }],
+      PlainRoom { grade: 0, ending: it.ending }.room(),
+    )
+  })
+
+  for at, (booking, room) in all {
+    times = if group[at].is_dear { 2 } else { 1 }
     var stay = booking.stay(at, room)
     for night in 0..booking.nights() {
       stay.correct_price(booking.day(night), Dirhams(1000 * times))
@@ -413,7 +445,7 @@ test "a large group with a line for just what each room owes is paid in full" (
 
     state.stays.put("{at}", stay)
 
-    owed = Money(15 * times * booking.owed_nights(room))
+    owed = Money(15 * times * booking.owed_nights(room, booking.nights_before(room, all)))
     lines.push(line("1", "Ann", "{booking.day(0)}", booking.printed_nights(room), owed))
   }
 
