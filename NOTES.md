@@ -1,37 +1,33 @@
 # Notes
 
-## Open questions
-- **Should a concession be refused if the booking's other room has been paid for since?** Say 60.00
-  is disputed for two rooms, and a later statement pays 30.00 for the second. Conceding for the first
-  still pays all 60.00, since the rest can't be told from an overcharge that the owner gives in on.
-
 ## Rules that must always hold
+The top of src/main.stet says what enforces each of these, under the same number.
+
 1. No room night is paid for twice, even when a stay spans two statements or a dispute is conceded.
    That includes the booking's other rooms that a concession covers.
-2. A night that the contract exempts is always disputed if it's billed, however a change of room was
-   entered.
-3. The accepted and disputed amounts add up exactly to the statement's total.
+2. A night that the contract exempts, or that isn't over, is always disputed if it's billed. That's so
+   however small the amount, however a change of room was entered, and whatever dates are chosen by
+   hand.
+3. The accepted and disputed amounts add up exactly to the statement's total, whatever dates are
+   chosen by hand.
 4. A statement never pays more for a night than the agency billed, or than the contract allows plus
-   what's let go under rule 13, and we don't withhold commission that's due.
+   what's let go under rule 12, and we don't withhold commission that's due.
 5. Only the owner sets the contract's terms, accepts a reconciliation and concedes a dispute. What's
    accepted is what the owner saw, and its report, version and letter never change afterward.
 6. Nobody but the guesthouse's staff sees the register, the statements or the disputes.
 7. When its nights are over and none was paid before, a line that bills exactly what's owed, for all
    its dates or just its month's, is paid in full, unless an earlier set in README.md's list ties.
-   That goes for a booking's only line, and for lines that each bill a different room, in any order,
-   wherever README.md's rule for matching them applies, even if a room lacks some of their dates.
+   That goes for a booking's only line, and for lines that are matched together and each bill a
+   different room, in any order, even if a room lacks some of their dates.
 8. A statement never pays for a night when its booking has already been paid for as many rooms as
    carry commission on that date, counting conceded nights. Rules 4 and 7 yield to this.
 9. A reversed pair changes nothing else in what we pay, dispute or mark as paid.
-10. Whatever dates are chosen by hand, a statement pays for no exempt night, and what's accepted and
-    disputed adds up to its total.
-11. In each currency, the accepted statements' totals add up exactly to their amounts to pay, plus
+10. In each currency, the accepted statements' totals add up exactly to their amounts to pay, plus
     what's conceded, plus what's open.
-12. No dispute is credited and conceded for more than its amount, and no credit adds back more than
+11. No dispute is credited and conceded for more than its amount, and no credit adds back more than
     it credits.
-13. What's let go on a line never comes to more than `ignore_up_to`. Where that is 0, it changes no
-    report or letter.
-14. A statement pays only for nights that are over, however small the amount.
+12. What's let go on a line never comes to more than `ignore_up_to`. Where that is 0, nothing is let
+    go.
 
 ## Other rules
 - A room that's let again after a late cancellation is one room night. If the agency bills both the
@@ -109,6 +105,8 @@
 - A concession covers other rooms in order of its disputes' numbers, by the register, terms and rates
   as they are then. What was credited covers none. A room that's too dear for what's left is passed
   over, and a cheaper one after it may still be covered.
+- A concession goes through, for all that's open, even if a statement has since paid for the
+  booking's other room.
 - A concession's commissions need terms, and a rate that isn't too old or for a day still to come.
   The night needn't be over. A room with no terms isn't known to be exempt, so it gets the 409 too.
 - A later dispute over a conceded night names the statement whose dispute was conceded.
