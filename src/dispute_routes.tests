@@ -3,33 +3,13 @@
 import json
 import tasks
 import server/scenarios { Reply, TestClient, anonymous, kill, start }
-import ./main { accept, approval, hire, log_in, with_server }
-import ./money { Money }
+import ./main { with_server }
+import ./scenes {
+  accept, add_autumn_rate, approval, autumn_terms, book, book_ann, draft_of, give_in, id_of, log_in,
+  open_in_autumn, rows, with_fields,
+}
 
 with scenarios
-
-const terms = `{"commission_percent":15,"free_cancellation_days":7,"late_cancellation_nights":1,"no_show_nights":1,"tolerance":0.01,"max_rate_age_days":90}`
-
-// Adds an agency stay, and returns its id.
-fn book(desk: TestClient, reference: Str, guest: Str, room: Str, from: Str, to: Str) -> Text {
-  stay = json.object()
-    .put("guest", guest)
-    .put("channel", "agency")
-    .put("reference", reference)
-    .put("room", room)
-    .put("arrival", "2026-{from}")
-    .put("departure", "2026-{to}")
-    .put("price", 1080)
-  desk.post("/stays", stay.finish()).text_at("id")
-}
-
-fn upload(desk: TestClient, month: Str, lines: [Text], currency: Str = "EUR") -> Reply {
-  total = lines.sum(line => Money.read(line.cut_last(',').1 else "") else panic("it has an amount"))
-  file = "reference,guest,check_in,check_out,commission\n" + lines.join("\n")
-  expect desk.put("/statements/{month}?currency={currency}&total={total}", file, :text).status()
-    == 200
-  desk.get("/statements/{month}")
-}
 
 // A line with Ann's reference and booked dates.
 fn for_ann(amount: Str) -> Text { "1,Ann Lee,2026-10-10,2026-10-13,{amount}" }
@@ -38,23 +18,12 @@ fn for_ann(amount: Str) -> Text { "1,Ann Lee,2026-10-10,2026-10-13,{amount}" }
 // accepted. The scene gets the owner, a receptionist and her stay's path.
 fn after_october(lines: [Text], scene: fn(TestClient, TestClient, Str)) {
   with_server(() => {
-    owner = log_in("owner")
-    _ = hire(owner, "samira")
-    desk = log_in("samira")
-    expect owner.put("/contract/2026-01-01", terms).status() == 200
-    expect desk.post("/rates/EUR", `{"rates":{"2026-10-01":10.8}}`).status() == 204
-    ann = "/stays/" + book(desk, "1", "Ann Lee", "a", "10-10", "10-13")
+    (owner, desk) = open_in_autumn()
+    ann = book_ann(desk, "a", "10-10", "10-13")
     expect desk.post("{ann}/outcome", `{"status":"left_early","on":"2026-10-12"}`).status() == 200
-    _ = upload(desk, "2026-10", lines)
+    _ = draft_of(desk, "2026-10", lines)
     expect accept(owner, "2026-10").status() == 200
     scene(owner, desk, ann)
-  })
-}
-
-// Those fields of each item in one of the reply's lists.
-fn rows(reply: Reply, list: Str, fields: [Str]) -> List<Text> {
-  List.filled_by(reply.int_at("{list}.size"), at => {
-    fields.map(field => reply.json_at("{list}.{at}.{field}").replace(`"`, "")).join(" ")
   })
 }
 
@@ -64,7 +33,7 @@ fn listed(page: Reply) -> List<Text> {
 
 test "staff see a dispute once its statement is accepted" {
   after_october([for_ann("45")], (_, desk, _) => {
-    _ = upload(desk, "2026-11", [for_ann("45")])
+    _ = draft_of(desk, "2026-11", [for_ann("45")])
     expect desk.get("/disputes").body
       == `{"disputes":[{"month":"2026-10","number":1,"line":1,"reference":"1","guest":"Ann Lee","night":"2026-10-12","room":"a","amount":15.00,"reason":"left_early","explanation":"The guest left before this night, and no fee applies to it.","currency":"EUR","credited":0.00,"conceded":0.00,"open":15.00}],"totals":{"EUR":15.00}}`
     expect anonymous().get("/disputes").status() == 401
@@ -73,7 +42,7 @@ test "staff see a dispute once its statement is accepted" {
 
 test "the pages go by month and number, and each has the whole totals" {
   after_october([for_ann("45")], (owner, desk, _) => {
-    _ = upload(desk, "2026-09", ["9,Cy Orr,2026-09-01,2026-09-12,110"], "MAD")
+    _ = draft_of(desk, "2026-09", ["9,Cy Orr,2026-09-01,2026-09-12,110"], "MAD")
     expect accept(owner, "2026-09").status() == 200
 
     limit = each(1, 5, 11, 12)
@@ -101,9 +70,9 @@ test "the pages go by month and number, and each has the whole totals" {
 
 test "the reminder has each open amount and its reason" {
   after_october([for_ann("45")], (owner, desk, _) => {
-    _ = upload(desk, "2026-09", ["9,Cy Orr,2026-09-01,2026-09-02,110", ",Listing fee,,,9"], "MAD")
+    _ = draft_of(desk, "2026-09", ["9,Cy Orr,2026-09-01,2026-09-02,110", ",Listing fee,,,9"], "MAD")
     expect accept(owner, "2026-09").status() == 200
-    _ = upload(desk, "2026-11", [for_ann("45")])
+    _ = draft_of(desk, "2026-11", [for_ann("45")])
     expect anonymous().get("/disputes/letter").status() == 401
     expect desk.get("/disputes/letter").body == """
       Subject: Open commission disputes
@@ -152,8 +121,8 @@ test "a credit for a withheld dispute is added back, and closes it once it's acc
   after_october([for_ann("45")], (owner, desk, _) => {
     fixed = ["/statements/2026-10", "/statements/2026-10/letter"]
     (before, open) = (fixed.map(path => desk.get(path).body), desk.get("/disputes").body)
-    _ = book(desk, "2", "Bob Ray", "a", "11-10", "11-13")
-    draft = upload(desk, "2026-11", ["2,Bob Ray,2026-11-10,2026-11-13,45", for_ann("-15")])
+    _ = book(desk, "2", "Bob Ray", "a", "2026-11-10", "2026-11-13", 1080)
+    draft = draft_of(desk, "2026-11", ["2,Bob Ray,2026-11-10,2026-11-13,45", for_ann("-15")])
     expect draft.json_at("total") == "30.00" and draft.json_at("to_pay") == "45.00"
     expect answers(draft) == ["2 2026-10 1 15.00", "added back 15.00"]
     expect desk.get("/disputes").body == open
@@ -174,9 +143,9 @@ test "a credit for a withheld dispute is added back, and closes it once it's acc
 
 test "a credit may answer part of a dispute, and what it has left over is deducted" {
   after_october([for_ann("45")], (owner, desk, _) => {
-    larger = upload(desk, "2026-11", [for_ann("-20")])
+    larger = draft_of(desk, "2026-11", [for_ann("-20")])
     expect larger.json_at("added_back") == "15.00" and larger.json_at("to_pay") == "-5.00"
-    expect upload(desk, "2026-11", ["1,Ann Lee,,,-10"]).json_at("to_pay") == "0.00"
+    expect draft_of(desk, "2026-11", ["1,Ann Lee,,,-10"]).json_at("to_pay") == "0.00"
     expect accept(owner, "2026-11").status() == 200
     expect listed(desk.get("/disputes")) == ["2026-10 1 10.00 0.00 5.00"]
     expect desk.get("/disputes/letter").contains("room a: 5.00 EUR.")
@@ -191,16 +160,16 @@ test "a credit for other nights, another booking or another currency answers not
     ("1,Ann Lee,2026-10-10,2026-10-13,-15", "MAD"),
   )
   after_october([for_ann("45")], (_, desk, _) => {
-    draft = upload(desk, "2026-11", [line], currency)
+    draft = draft_of(desk, "2026-11", [line], currency)
     expect answers(draft).is_empty() and draft.json_at("to_pay") == "-15.00"
   })
 }
 
 test "a credit's dates that are chosen by hand replace the file's, until their link lapses" {
   after_october([for_ann("45")], (_, desk, _) => {
-    _ = upload(desk, "2026-11", [for_ann("-15")])
-    spare = book(desk, "2", "Bob Ray", "b", "10-10", "10-13")
-    choices: [List<Text>; 2] = [[], [spare]]
+    _ = draft_of(desk, "2026-11", [for_ann("-15")])
+    spare = book(desk, "2", "Bob Ray", "b", "2026-10-10", "2026-10-13", 1080)
+    choices: [List<Text>; 2] = [[], [id_of(spare)]]
     for stays in choices {
       link = json.object()
         .put("stays", stays)
@@ -211,17 +180,17 @@ test "a credit's dates that are chosen by hand replace the file's, until their l
       expect answers(draft).is_empty() and draft.json_at("to_pay") == "-15.00"
     }
 
-    expect desk.delete("/stays/{spare}").status() == 204
+    expect desk.delete(spare).status() == 204
     expect desk.get("/statements/2026-11").json_at("to_pay") == "0.00"
   })
 }
 
 test "a credit answers accepted statements and then its own, unless it's reversed" {
   after_october([for_ann("45")], (owner, desk, _) => {
-    reversed = upload(desk, "2026-11", [for_ann("-45"), for_ann("45")])
+    reversed = draft_of(desk, "2026-11", [for_ann("-45"), for_ann("45")])
     expect answers(reversed).is_empty() and reversed.text_at("lines.0.link.how") == "reversed"
 
-    draft = upload(desk, "2026-11", [for_ann("-45"), for_ann("30")])
+    draft = draft_of(desk, "2026-11", [for_ann("-45"), for_ann("30")])
     expect rows(draft, "disputes", ["night", "amount", "reason"])
       == ["2026-10-10 15.00 already_charged", "2026-10-11 15.00 already_charged"]
     expect answers(draft)
@@ -246,7 +215,7 @@ test "a dispute that its own statement credits is still in the report, and is ne
 test "of two drafts that answer one dispute, the first to be accepted takes it" {
   after_october([for_ann("45")], (owner, desk, _) => {
     for month in ["2026-11", "2026-12"] {
-      expect upload(desk, month, [for_ann("-15")]).json_at("to_pay") == "0.00"
+      expect draft_of(desk, month, [for_ann("-15")]).json_at("to_pay") == "0.00"
     }
 
     seen = approval(owner, "2026-11")
@@ -254,12 +223,6 @@ test "of two drafts that answer one dispute, the first to be accepted takes it" 
     expect owner.post("/statements/2026-11/accept", seen).status() == 409
     expect desk.get("/statements/2026-11").json_at("to_pay") == "-15.00"
   })
-}
-
-fn give_in(client: TestClient, month: Str, numbers: List<Int>, stay: Str = "") -> Reply {
-  var body = json.object().put("disputes", numbers)
-  if stay != "" { body = body.put("stay", stay) }
-  client.post("/statements/{month}/concessions", body.finish())
 }
 
 const last_night = "1,Ann Lee,2026-10-12,2026-10-13,15"
@@ -276,11 +239,11 @@ test "the owner concedes a dispute for good, and its night then counts as paid" 
     expect give_in(owner, "2026-10", [1]).status() == 409
     expect listed(desk.get("/disputes?all=true")) == ["2026-10 1 0.00 15.00 0.00"]
     expect fixed.map(path => desk.get(path).body) == before
-    expect upload(desk, "2026-11", [for_ann("-15")]).json_at("to_pay") == "-15.00"
+    expect draft_of(desk, "2026-11", [for_ann("-15")]).json_at("to_pay") == "-15.00"
 
     expect desk.post("{ann}/outcome", `{"status":"stayed"}`).status() == 200
     expect desk.post("{ann}/move", `{"from":"2026-10-12","room":"b"}`).status() == 409
-    expect rows(upload(desk, "2026-11", [last_night]), "disputes", ["amount", "reason"])
+    expect rows(draft_of(desk, "2026-11", [last_night]), "disputes", ["amount", "reason"])
       == ["15.00 already_charged"]
     expect give_in(owner, "2026-11", [1]).text_at("error") == "not_accepted"
     expect accept(owner, "2026-11").status() == 200
@@ -295,7 +258,7 @@ test "a night that a later statement paid for can't be conceded, whichever room 
       expect desk.post("{ann}/move", `{"from":"2026-10-12","room":"b"}`).status() == 200
     }
 
-    _ = upload(desk, "2026-11", [last_night])
+    _ = draft_of(desk, "2026-11", [last_night])
     expect accept(owner, "2026-11").json_at("to_pay") == "15.00"
     expect give_in(owner, "2026-10", [1]).status() == 409
     expect listed(desk.get("/disputes")) == ["2026-10 1 0.00 0.00 15.00"]
@@ -314,16 +277,16 @@ test "a dispute with no stay is conceded for one that the owner names" {
   for_cy = "3,Cy Orr,2026-10-20,2026-10-22,30"
   after_october([for_cy], (owner, desk, _) => {
     expect give_in(owner, "2026-10", [1, 2]).status() == 400
-    short = book(desk, "4", "Di Poe", "c", "10-20", "10-21")
+    short = book(desk, "4", "Di Poe", "c", "2026-10-20", "2026-10-21", 1080)
     for stay in [short, "unknown"] {
       expect give_in(owner, "2026-10", [1, 2], stay).status() == 400
     }
 
-    cy = book(desk, "3", "Cy Orr", "b", "10-20", "10-22")
+    cy = book(desk, "3", "Cy Orr", "b", "2026-10-20", "2026-10-22", 1080)
     expect give_in(owner, "2026-10", [1, 2], cy).json_at("amount") == "30.00"
-    expect rows(upload(desk, "2026-11", [for_cy]), "disputes", ["amount", "reason"])
+    expect rows(draft_of(desk, "2026-11", [for_cy]), "disputes", ["amount", "reason"])
       == ["15.00 already_charged", "15.00 already_charged"]
-    expect desk.delete("/stays/{cy}").status() == 409
+    expect desk.delete(cy).status() == 409
   })
 }
 
@@ -332,7 +295,7 @@ test "a dispute whose stay has been deleted needs another, and a fee needs none"
     expect desk.delete(ann).status() == 204
     expect give_in(owner, "2026-10", [1]).text_at("error") == "needs_stay"
     expect give_in(owner, "2026-10", [2]).json_at("amount") == "9.00"
-    again = book(desk, "1", "Ann Lee", "b", "10-10", "10-13")
+    again = book_ann(desk, "b", "10-10", "10-13")
     expect give_in(owner, "2026-10", [1], again).json_at("amount") == "15.00"
   })
 }
@@ -340,7 +303,7 @@ test "a dispute whose stay has been deleted needs another, and a fee needs none"
 test "a concession gets the first refusal that applies, and that changes nothing" {
   lines: List<Text> = [for_ann("45"), for_ann("45"), "3,Cy Orr,2026-10-20,2026-10-21,15"]
   after_october(lines, (owner, desk, _) => {
-    _ = upload(desk, "2026-11", [for_ann("45")])
+    _ = draft_of(desk, "2026-11", [for_ann("45")])
     before = desk.get("/disputes?all=true")
     expect rows(before, "disputes", ["reason"])
       == ["left_early", "already_charged", "already_charged", "left_early", "no_matching_stay"]
@@ -368,7 +331,7 @@ test "a concession gets the first refusal that applies, and that changes nothing
 test "a dispute that's credited and conceded at once, whatever fails, is covered once" {
   set_time_limit(2m)
   after_october([for_ann("45")], (owner, desk, _) => {
-    _ = upload(desk, "2026-11", [for_ann("-15")])
+    _ = draft_of(desk, "2026-11", [for_ann("-15")])
     seen = approval(owner, "2026-11")
     replies = simulate(() => tasks.map_index(3, i => {
       if i == 0 {
@@ -393,7 +356,7 @@ test "a dispute that's credited and conceded at once, whatever fails, is covered
 test "a night that's conceded and accepted at once is paid for once" {
   after_october([for_ann("45")], (owner, desk, ann) => {
     expect desk.post("{ann}/outcome", `{"status":"stayed"}`).status() == 200
-    _ = upload(desk, "2026-11", [last_night])
+    _ = draft_of(desk, "2026-11", [last_night])
     seen = approval(owner, "2026-11")
     replies = simulate(only: [], () => tasks.map_index(2, i => {
       if i == 0 {
@@ -407,19 +370,15 @@ test "a night that's conceded and accepted at once is paid for once" {
   })
 }
 
-const terms_with_sum = terms.replace("}", `,"ignore_up_to":1}`)
+const terms_with_sum = with_fields(autumn_terms, `"ignore_up_to":1`)
 
 // Ann stays a week, and October's draft bills her 0.04 a night too much. The scene gets the owner
 // and a receptionist.
 fn with_small_change(scene: fn(TestClient, TestClient)) {
   with_server(() => {
-    owner = log_in("owner")
-    _ = hire(owner, "samira")
-    desk = log_in("samira")
-    expect owner.put("/contract/2026-01-01", terms_with_sum).status() == 200
-    expect desk.post("/rates/EUR", `{"rates":{"2026-10-01":10.8}}`).status() == 204
-    _ = book(desk, "1", "Ann Lee", "a", "10-10", "10-17")
-    _ = upload(desk, "2026-10", ["1,Ann Lee,2026-10-10,2026-10-17,105.28"])
+    (owner, desk) = open_in_autumn(terms_with_sum)
+    _ = book_ann(desk, "a", "10-10", "10-17")
+    _ = draft_of(desk, "2026-10", ["1,Ann Lee,2026-10-10,2026-10-17,105.28"])
     scene(owner, desk)
   })
 }
@@ -436,7 +395,7 @@ test "small change is paid, and never becomes a dispute" {
     expect desk.get("/disputes/letter").contains("None of our disputes is open.")
     expect give_in(owner, "2026-10", [1]).status() == 400
 
-    expect owner.put("/contract/2026-01-01", terms).status() == 200
+    expect owner.put("/contract/2026-01-01", autumn_terms).status() == 200
     kill()
     start([])
     expect desk.get("/statements/2026-10").body == accepted.body
@@ -446,7 +405,7 @@ test "small change is paid, and never becomes a dispute" {
 test "a draft follows the sum to ignore, and an accepted report doesn't" {
   with_small_change((owner, desk) => {
     seen = approval(owner, "2026-10")
-    expect owner.put("/contract/2026-01-01", terms).status() == 200
+    expect owner.put("/contract/2026-01-01", autumn_terms).status() == 200
     expect owner.post("/statements/2026-10/accept", seen).status() == 409
     expect not accept(owner, "2026-10").contains(`"ignored"`)
 
@@ -462,63 +421,57 @@ test "a draft follows the sum to ignore, and an accepted report doesn't" {
 fn across_months(amount: Str) -> Text { "1,Ann Lee,2026-10-31,2026-11-02,{amount}" }
 
 // October is accepted with a line for each amount, and no rates. The desk then enters Ann's rooms.
-// The scene gets the owner and the stays' ids.
+// The scene gets the owner and the stays' paths.
 fn entered_late(amounts: [Str], rooms: [Str], scene: fn(TestClient, [Text])) {
   with_server(() => {
     owner = log_in("owner")
-    expect owner.put("/contract/2026-01-01", terms).status() == 200
-    _ = upload(owner, "2026-10", amounts.map(across_months))
+    expect owner.put("/contract/2026-01-01", autumn_terms).status() == 200
+    _ = draft_of(owner, "2026-10", amounts.map(across_months))
     expect accept(owner, "2026-10").json_at("to_pay") == "0.00"
-    scene(owner, rooms.map(room => book(owner, "1", "Ann Lee", room, "10-31", "11-02")))
+    scene(owner, rooms.map(room => book_ann(owner, room, "10-31", "11-02")))
   })
-}
-
-fn add_rate(desk: TestClient) {
-  expect desk.post("/rates/EUR", `{"rates":{"2026-10-01":10.8}}`).status() == 204
 }
 
 test "a conceded line for two rooms isn't paid again" {
   entered_late(["60"], ["a", "b"], (owner, stays) => {
-    add_rate(owner)
+    add_autumn_rate(owner)
     expect give_in(owner, "2026-10", [1, 2], stays[0]).json_at("amount") == "60.00"
     kill()
     start([])
-    again = upload(owner, "2026-11", [across_months("60")])
+    again = draft_of(owner, "2026-11", [across_months("60")])
     expect again.json_at("to_pay") == "0.00"
     expect rows(again, "disputes", ["reason", "explanation"]) == List.filled(
       4,
       "already_charged This room night was already charged on the statement for 2026-10.",
     )
-    expect owner.delete("/stays/{stays[1]}").status() == 409
+    expect owner.delete(stays[1]).status() == 409
   })
 }
 
 test "a second room that was conceded as an overcharge on the first isn't paid again" {
   with_server(() => {
-    owner = log_in("owner")
-    expect owner.put("/contract/2026-01-01", terms).status() == 200
-    add_rate(owner)
-    _ = book(owner, "1", "Ann Lee", "a", "10-31", "11-02")
-    _ = upload(owner, "2026-10", [across_months("60")])
+    (owner, _) = open_in_autumn()
+    _ = book_ann(owner, "a", "10-31", "11-02")
+    _ = draft_of(owner, "2026-10", [across_months("60")])
     expect rows(accept(owner, "2026-10"), "disputes", ["reason"]) == ["overcharged", "overcharged"]
-    _ = book(owner, "1", "Ann Lee", "b", "10-31", "11-02")
+    _ = book_ann(owner, "b", "10-31", "11-02")
     expect give_in(owner, "2026-10", [1, 2]).json_at("amount") == "30.00"
-    expect upload(owner, "2026-11", [across_months("60")]).json_at("to_pay") == "0.00"
+    expect draft_of(owner, "2026-11", [across_months("60")]).json_at("to_pay") == "0.00"
   })
 }
 
 test "a concession covers a second room from half its commission" {
   (conceded, still_owed) = each(("45", "0.00"), ("44.98", "30.00"))
   entered_late([conceded], ["a", "b"], (owner, stays) => {
-    add_rate(owner)
+    add_autumn_rate(owner)
     expect give_in(owner, "2026-10", [1, 2], stays[0]).status() == 200
-    expect upload(owner, "2026-11", [across_months("60")]).json_at("to_pay") == still_owed
+    expect draft_of(owner, "2026-11", [across_months("60")]).json_at("to_pay") == still_owed
   })
 }
 
 test "a line for each room is conceded for each room" {
   entered_late(["30", "30"], ["a", "b"], (owner, stays) => {
-    add_rate(owner)
+    add_autumn_rate(owner)
     expect give_in(owner, "2026-10", [1, 2], stays[0]).json_at("amount") == "30.00"
     expect give_in(owner, "2026-10", [3, 4], stays[1]).json_at("amount") == "30.00"
   })
@@ -532,7 +485,7 @@ test "a concession that may cover another room waits for a rate, after its other
     refused = give_in(owner, "2026-10", [1, 2], stays[0])
     expect refused.status() == 409 and refused.text_at("error") == "no_commission"
     expect owner.get("/disputes?all=true").body == before
-    add_rate(owner)
+    add_autumn_rate(owner)
     expect give_in(owner, "2026-10", [1, 2], stays[0]).json_at("amount") == "60.00"
   })
 }
@@ -545,9 +498,9 @@ test "a concession for a booking's only room needs no rate" {
 
 test "a second room that's conceded and accepted at once is charged to the first of those" {
   entered_late(["60"], ["a", "b"], (owner, stays) => {
-    add_rate(owner)
-    _ = upload(owner, "2026-11", [across_months("30")])
-    link = json.object().put("stays", copy stays[1..]).finish()
+    add_autumn_rate(owner)
+    _ = draft_of(owner, "2026-11", [across_months("30")])
+    link = json.object().put("stays", [id_of(stays[1])]).finish()
     expect owner.put("/statements/2026-11/lines/1/link", link).status() == 204
     seen = approval(owner, "2026-11")
     replies = simulate(only: [], () => tasks.map_index(2, i => {
@@ -558,7 +511,7 @@ test "a second room that's conceded and accepted at once is charged to the first
       }
     }))
 
-    paid_in = upload(owner, "2026-12", [across_months("60")]).text_at("disputes.1.explanation")
+    paid_in = draft_of(owner, "2026-12", [across_months("60")]).text_at("disputes.1.explanation")
     expect replies.map(reply => reply.status())
       == [if paid_in.ends_with("2026-11.") { 200 } else { 409 }, 200]
   })
