@@ -1,8 +1,12 @@
 // Uploads, checks and accepts statements through the real server.
+import json
 import tasks
 import server/scenarios { TestClient, kill, start }
 import ./main { with_server }
-import ./scenes { accept, approval, book, disputes, log_in, open_guesthouse, upload }
+import ./scenes {
+  accept, approval, book, book_ann, booking, disputes, draft_of, log_in, open_guesthouse,
+  open_in_autumn, rows, set_outcome, upload,
+}
 
 with scenarios
 
@@ -53,6 +57,76 @@ test "what changed at the desk is disputed, night by night" {
     expect report.text_at("lines.2.link.how") == "by_name" and report.int_at("blockers.size") == 0
     expect report.text_at("disputes.1.explanation")
       == "21.00 was billed, but 15.00% of 1000.00 MAD at a rate of 10 is 15.00."
+  })
+}
+
+// The wording is part of an accepted report's version, so it can't be changed.
+test "each kind of exempt night has its own reason and wording" {
+  with_server(() => {
+    (_, desk) = open_in_autumn()
+    for (reference, room, outcome) in [
+      ("1", "a", `{"status":"no_show","fee_waived":true}`),
+      ("2", "b", `{"status":"cancelled","on":"2026-10-09"}`),
+      ("3", "c", `{"status":"cancelled","on":"2026-09-01"}`),
+    ] {
+      stay = book(desk, reference, "Ann Lee", room, "2026-10-10", "2026-10-12", 1080)
+      set_outcome(desk, stay, outcome)
+    }
+
+    direct = booking("4", "Ann Lee", "d", "2026-10-10", "2026-10-12", 1080)
+    expect desk.post("/stays", direct.replace("agency", "direct")).status() == 201
+
+    lines = List.filled_by(4, at => "{at + 1},Ann Lee,2026-10-10,2026-10-12,30")
+    report = draft_of(desk, "2026-10", lines)
+    expect report.json_at("to_pay") == "15.00"
+    expect rows(report, "disputes", ["amount"]) == List.filled(7, "15.00")
+    expect rows(report, "disputes", ["line", "reason", "explanation"]) == [
+      "1 fee_waived This night wasn't used, and we waived the fee for it.",
+      "1 no_show The guest didn't come, and the no-show fee doesn't cover this night.",
+      "2 cancelled The booking was cancelled, and the cancellation fee doesn't cover this night.",
+      "3 cancelled_in_time The booking was cancelled within the free cancellation period.",
+      "3 cancelled_in_time The booking was cancelled within the free cancellation period.",
+      "4 direct_booking The guest booked with us directly.",
+      "4 direct_booking The guest booked with us directly.",
+    ]
+  })
+}
+
+test "a night that's added in another room carries commission only if the agency sold it" {
+  is_from_agency = each(true, false)
+  with_server(() => {
+    (_, desk) = open_in_autumn()
+    stay = book_ann(desk, "a", "10-10", "10-12")
+    var extension = json.object().put("departure", "2026-10-13").put("room", "B").put("price", 720)
+    if is_from_agency { extension = extension.put("channel", "agency") }
+    expect desk.post("{stay}/extend", extension.finish()).status() == 200
+
+    report = draft_of(desk, "2026-10", ["1,Ann Lee,2026-10-10,2026-10-13,40"])
+    if is_from_agency {
+      expect report.json_at("to_pay") == "40.00"
+      expect rows(report, "items", ["night", "room", "accepted"])[2] == "2026-10-12 b 10.00"
+    } else {
+      expect report.json_at("to_pay") == "30.00"
+      expect disputes(report) == ["1 2026-10-12 10.00 added_at_desk"]
+    }
+  })
+}
+
+test "a stay has its own fee while it has no reference to join it to the one before" {
+  with_server(() => {
+    (_, desk) = open_in_autumn()
+    stays = [book_ann(desk, "a", "10-10", "10-12"), book_ann(desk, "b", "10-12", "10-15")]
+    for stay in stays { set_outcome(desk, stay, `{"status":"no_show"}`) }
+    joined = draft_of(desk, "2026-10", ["1,Ann Lee,2026-10-12,2026-10-15,15"])
+    expect joined.json_at("to_pay") == "0.00"
+    expect rows(joined, "disputes", ["amount", "reason"]) == List.filled(3, "5.00 no_show")
+
+    expect desk.patch(stays[1], `{"reference":null}`).status() == 200
+    apart = desk.get("/statements/2026-10")
+    expect apart.text_at("lines.0.link.how") == "by_name" and apart.json_at("to_pay") == "15.00"
+
+    expect desk.patch(stays[1], `{"reference":"1"}`).status() == 200
+    expect desk.get("/statements/2026-10").body == joined.body
   })
 }
 

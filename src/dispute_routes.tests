@@ -5,8 +5,8 @@ import tasks
 import server/scenarios { Reply, TestClient, anonymous, kill, start }
 import ./main { with_server }
 import ./scenes {
-  accept, add_autumn_rate, approval, autumn_terms, book, book_ann, draft_of, give_in, id_of, log_in,
-  open_in_autumn, rows, with_fields,
+  accept, add_autumn_rate, approval, autumn_terms, book, book_ann, draft_of, give_in, id_of,
+  link_first_line, log_in, open_in_autumn, rows, with_fields,
 }
 
 with scenarios
@@ -477,6 +477,25 @@ test "a line for each room is conceded for each room" {
   })
 }
 
+test "a line for two rooms is conceded in full, though a statement has since paid for the second" {
+  entered_late(["60"], ["a", "b"], (owner, stays) => {
+    add_autumn_rate(owner)
+    _ = draft_of(owner, "2026-11", [across_months("30")])
+    link_first_line(owner, "2026-11", stays[1])
+    expect accept(owner, "2026-11").json_at("to_pay") == "30.00"
+    conceded = give_in(owner, "2026-10", [1, 2], stays[0])
+    expect conceded.status() == 200 and conceded.json_at("amount") == "60.00"
+
+    again = draft_of(owner, "2026-12", [across_months("60")])
+    expect again.json_at("to_pay") == "0.00"
+    one_night: List<Text> = [
+      "a already_charged This room night was already charged on the statement for 2026-10.",
+      "b already_charged This room night was already charged on the statement for 2026-11.",
+    ]
+    expect rows(again, "disputes", ["room", "reason", "explanation"]) == one_night + one_night
+  })
+}
+
 test "a concession that may cover another room waits for a rate, after its other refusals" {
   entered_late(["60", "60"], ["a", "b"], (owner, stays) => {
     before = owner.get("/disputes?all=true").body
@@ -500,8 +519,7 @@ test "a second room that's conceded and accepted at once is charged to the first
   entered_late(["60"], ["a", "b"], (owner, stays) => {
     add_autumn_rate(owner)
     _ = draft_of(owner, "2026-11", [across_months("30")])
-    link = json.object().put("stays", [id_of(stays[1])]).finish()
-    expect owner.put("/statements/2026-11/lines/1/link", link).status() == 204
+    link_first_line(owner, "2026-11", stays[1])
     seen = approval(owner, "2026-11")
     replies = simulate(only: [], () => tasks.map_index(2, i => {
       if i == 0 {

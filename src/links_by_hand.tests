@@ -5,7 +5,10 @@ import ./main { with_server }
 import ./money { Money }
 import ./report { Report }
 import ./samples { date }
-import ./scenes { accept, approval, book, disputes, id_of, open_guesthouse, upload }
+import ./scenes {
+  accept, approval, book, book_ann, disputes, draft_of, id_of, link_first_line, open_guesthouse,
+  open_in_autumn, set_outcome, upload,
+}
 
 with scenarios
 
@@ -44,6 +47,20 @@ test "a stay that's linked twice by hand counts once, and its workings are shown
     expect disputes(report) == ["1 2027-01-10 15.00 overcharged"]
     expect report.json_at("items.0.due")
       == `{"price":1000.00,"percent":15.00,"rate":10.000000,"commission":15.00,"tolerance":0.00}`
+  })
+}
+
+test "with seven rooms, a line that's a cent off takes the wrong one until it's linked by hand" {
+  with_server(() => {
+    (_, desk) = open_in_autumn()
+    for room in ["a", "b", "c", "d", "e", "f"] { _ = book_ann(desk, room, "10-10", "10-14") }
+    unused = book_ann(desk, "g", "10-10", "10-14", 1440)
+    set_outcome(desk, unused, `{"status":"no_show"}`)
+    amounts = [Money(20.01)] + List.filled(6, Money(60))
+    lines = amounts.map(amount => "1,Ann Lee,2026-10-10,2026-10-14,{amount}")
+    expect draft_of(desk, "2026-10", lines).json_at("to_pay") == "340.01"
+    link_first_line(desk, "2026-10", unused)
+    expect desk.get("/statements/2026-10").json_at("to_pay") == "380.01"
   })
 }
 

@@ -73,6 +73,15 @@ test "a receptionist replaces the password that the owner chose" {
   })
 }
 
+test "logging out ends just that session" {
+  with_server(() => {
+    (first, second) = (log_in("owner"), log_in("owner"))
+    expect second.post("/logout", "").status() == 204
+    expect second.get("/stays").status() == 401
+    expect first.get("/stays").status() == 200
+  })
+}
+
 test "rates are added, corrected and removed" {
   with_server(() => {
     owner = log_in("owner")

@@ -92,6 +92,10 @@ pub fn book_ann(desk: TestClient, room: Str, from: Str, to: Str, price: Int = 10
 
 pub fn id_of(stay_path: Str) -> Text { stay_path.trim_prefix("/stays/") }
 
+pub fn set_outcome(desk: TestClient, stay: Str, outcome: Str) {
+  expect desk.post("{stay}/outcome", outcome).status() == 200
+}
+
 // Unless it's given, the statement's total is that of its lines.
 pub fn upload(
   desk: TestClient,
@@ -109,6 +113,11 @@ pub fn upload(
 pub fn draft_of(desk: TestClient, month: Str, lines: [Text], currency: Str = "EUR") -> Reply {
   expect upload(desk, month, lines, currency).status() == 200
   desk.get("/statements/{month}")
+}
+
+pub fn link_first_line(desk: TestClient, month: Str, stay: Str) {
+  choice = json.object().put("stays", [id_of(stay)]).finish()
+  expect desk.put("/statements/{month}/lines/1/link", choice).status() == 204
 }
 
 // The body with which to accept the month's report as it is now.

@@ -2,7 +2,7 @@
 import tasks
 import server/scenarios
 import ./main { with_server }
-import ./scenes { book, booking, log_in }
+import ./scenes { book, book_ann, booking, id_of, log_in, rows }
 
 with scenarios
 
@@ -27,6 +27,22 @@ test "the register has each night's room and price, and one party in a room" {
 
     expect owner.delete("/stays/{stay.text_at("id")}").status() == 204
     expect owner.get("/stays/{stay.text_at("id")}").status() == 404
+  })
+}
+
+test "the stays are listed a page at a time, for one night or for all" {
+  with_server(() => {
+    owner = log_in("owner")
+    rooms = ["a", "b", "c"].map(room => id_of(book_ann(owner, room, "10-10", "10-12")))
+    later = id_of(book_ann(owner, "a", "10-12", "10-13"))
+    for (query, ids) in [("night=2026-10-11&limit=2", rooms), ("limit=3", rooms + [later])] {
+      first = owner.get("/stays?{query}")
+      last = owner.get("/stays?{query}&from={first.text_at("next")}")
+      expect last.int_at("stays.size") == 1 and not last.contains(`"next"`)
+      expect (rows(first, "stays", ["id"]) + rows(last, "stays", ["id"])).sorted() == ids.sorted()
+    }
+
+    for limit in [0, 201] { expect owner.get("/stays?limit={limit}").status() == 400 }
   })
 }
 
