@@ -4,12 +4,11 @@ import time { Date, YearMonth }
 import ./contract { Terms }
 import ./money { Dirhams, Money }
 import ./register { Night, Outcome, Stay }
-import ./report { Report, Signature }
-import ./samples { date, guesthouse, line, statement_of, usual_terms }
+import ./report { Report }
+import ./samples { Few, accept, date, guesthouse, line, upload, upload_and_accept, usual_terms }
 import ./state { State }
 import ./statement { Line }
 
-type Few = Int where 0 <= it <= 3
 type Cents = Int where -500 <= it <= 500
 
 type Ending =
@@ -135,11 +134,6 @@ fn Booking.state(self, rooms: [Room]) -> State {
 
 fn Booking.line(self, cents: Int) -> Line {
   line("1", "Ann", "{@day(0)}", @nights(), Money.units(cents))
-}
-
-fn upload(edit state: State, month: YearMonth, lines: [Line]) -> Report {
-  state.statements.put(month, statement_of(lines))
-  state.report(month, date("2027-03-05"))
 }
 
 fn Booking.report(self, rooms: [Room], amounts: [Int]) -> Report {
@@ -349,9 +343,7 @@ test "a booking's lines take the rooms that are nearest in total, with the least
 
   if paid_before is some(bill) {
     december = YearMonth { year: 2026, month: 12 }
-    earlier = upload(edit state, december, [booking.line(bill.amount(booking, rooms))])
-    signature = Signature { by: "owner", at: date("2027-03-05").start_of_day() }
-    state.accept(december, earlier.version, signature)
+    _ = upload_and_accept(edit state, december, [booking.line(bill.amount(booking, rooms))])
   }
 
   every_night = total(booking.facts(rooms))
@@ -501,8 +493,7 @@ test "a fee that's billed month by month pays for each month's own fee nights" (
     if fee.is_empty() { continue }
     shown = upload(edit state, billed.month(), [billed.line(total(fee) + error)])
     expect_bills(shown, fee.map(fact => Fact { ..fact, is_owed: true }))
-    signature = Signature { by: "owner", at: date("2027-03-05").start_of_day() }
-    state.accept(billed.month(), shown.version, signature)
+    accept(edit state, shown)
   }
 }
 

@@ -1,6 +1,6 @@
 import server/store
 import ./register { Outcome }
-import ./samples { booked, date, usual_terms }
+import ./samples { booked, date, january, usual_terms }
 
 // Three nights from 10 January.
 fn ended(outcome: Outcome, is_fee_waived: Bool = false) -> Stay {
@@ -57,7 +57,7 @@ fn ruling(terms: Terms, from: Str = "2027-01-01", today: Str = "2027-02-01") -> 
     rates,
     trips: Trips([], store.Table()),
     currency: "EUR",
-    month: YearMonth { year: 2027, month: 1 },
+    month: january,
     today: date(today),
   }
 

@@ -1,24 +1,8 @@
 // Concedes a line for several rooms, of which the desk had entered one at most.
-import time { YearMonth }
 import ./money { Dirhams }
-import ./report { Signature }
-import ./samples { date, guesthouse, line, statement_of }
+import ./samples { Few, date, february, guesthouse, january, line, long_after, upload_and_accept }
 import ./state { State }
 import ./statement { Line }
-
-const january = YearMonth { year: 2027, month: 1 }
-const february = YearMonth { year: 2027, month: 2 }
-const today = date("2027-03-05")
-
-// Returns the accepted report.
-fn accept(edit state: State, month: YearMonth, lines: [Line]) -> report.Report {
-  state.statements.put(month, statement_of(lines))
-  shown = state.report(month, today)
-  state.accept(month, shown.version, Signature { by: "owner", at: today.start_of_day() })
-  shown
-}
-
-type Few = Int where 0 <= it <= 3
 
 // Ann's stay from 10 January. A night's commission is 15.00 for each 1,000 dirhams.
 fn ann_in(room: Str, price: Int = 1000, nights: Int = 1) -> Stay {
@@ -56,25 +40,34 @@ test "a booking whose whole commission was conceded is paid nothing more" (
   var state = guesthouse([])
   if was_entered { state.stays.put("{named}", stays[named]) }
   whole = line("1", "Ann", "2027-01-10", nights, amounts.sum())
-  first = accept(edit state, january, [whole])
+  first = upload_and_accept(edit state, january, [whole])
   if first.disputes.is_empty() { return }
   for at, stay in stays { state.stays.put("{at}", stay) }
-  _ = state.concede(january, List.filled_by(first.disputes.size, at => at + 1), "{named}", today)
+  _ = state.concede(
+    january,
+    List.filled_by(first.disputes.size, at => at + 1),
+    "{named}",
+    long_after,
+  )
 
   again = [whole] + amounts.map(commission => Line { ..whole, commission })
-  expect accept(edit state, february, again).to_pay == 0
+  expect upload_and_accept(edit state, february, again).to_pay == 0
 }
 
 // January is accepted with a line of one night for each amount, and then the stays are entered.
 fn entered_late(amounts: [statement.LineAmount], stays: [Stay]) -> State {
   var state = guesthouse([])
-  _ = accept(edit state, january, amounts.map(amount => line("1", "Ann", "2027-01-10", 1, amount)))
+  _ = upload_and_accept(
+    edit state,
+    january,
+    amounts.map(amount => line("1", "Ann", "2027-01-10", 1, amount)),
+  )
   for at, stay in stays { state.stays.put("{at}", stay) }
   state
 }
 
 // Concedes those disputes for the first stay, and returns the rooms that are then paid.
-fn covered(state: State, numbers: [Int], on: Date = today) -> Text {
+fn covered(state: State, numbers: [Int], on: Date = long_after) -> Text {
   var after = copy state
   _ = after.concede(january, numbers, "0", on)
   after.charges.all().keys().map(night => night.0).join(" ")
@@ -120,7 +113,7 @@ test "two stays in one room are covered as one room" {
 
 test "the disputes' own rooms are marked first, and their order in the request doesn't matter" {
   var state = guesthouse([ann_in("a", 0), ann_in("b", 0)])
-  _ = accept(edit state, january, [
+  _ = upload_and_accept(edit state, january, [
     Line { ..line("1", "Ann", "2027-01-10", 1, 10), chosen_stays: ["0"] },
     Line { ..line("1", "Ann", "2027-01-10", 1, 20), chosen_stays: ["1"] },
   ])

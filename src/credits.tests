@@ -1,14 +1,12 @@
 // Draws statements with credits, and compares each with the same statement without the pairs that a
 // plain model finds.
-import time { YearMonth }
 import ./money { Money }
 import ./register { Stay }
-import ./report { Dispute, ItemView, Report, Signature }
-import ./samples { booked, date, guesthouse, nights_from, statement_of }
+import ./report { Dispute, ItemView, Report }
+import ./samples { Few, accept, booked, guesthouse, january, nights_from, upload }
 import ./state { State }
 import ./statement { Line }
 
-type Few = Int where 0 <= it <= 3
 type Dates = two_nights | three_nights | no_dates
 
 // Each is spelled in two ways.
@@ -89,8 +87,6 @@ fn pairs_in(bills: [Bill]) -> Set<Int> {
   paired
 }
 
-const january = YearMonth { year: 2027, month: 1 }
-
 // Accepts the statement if it has no blockers.
 fn judged(bills: [Bill]) -> (Report, State) {
   var state = guesthouse([
@@ -99,13 +95,8 @@ fn judged(bills: [Bill]) -> (Report, State) {
     booked("2002", "Bo Berg", "2", "2027-01-10", 2),
     booked("3003", "Bo Berg", "3", "2027-01-12", 1),
   ])
-  state.statements.put(january, statement_of(bills.map(bill => bill.line())))
-  today = date("2027-02-05")
-  shown = state.report(january, today)
-  if shown.blockers.is_empty() {
-    state.accept(january, shown.version, Signature { by: "owner", at: today.start_of_day() })
-  }
-
+  shown = upload(edit state, january, bills.map(bill => bill.line()))
+  if shown.blockers.is_empty() { accept(edit state, shown) }
   (shown, state)
 }
 

@@ -1,25 +1,17 @@
 // What the desk sells is none of the agency's business, so it mustn't change how a booking is
 // judged.
-import time { Date, YearMonth }
+import time { Date }
 import ./contract { RateDay, Terms }
 import ./money { Money, Price, Ratio }
 import ./register { Outcome, Sale, Stay }
-import ./report { Report }
-import ./samples { booked, date, guesthouse, line, nights_from, statement_of, usual_terms }
+import ./samples { Few, booked, date, guesthouse, january, line, nights_from, upload, usual_terms }
 import ./state { State }
-import ./statement { Line }
-
-fn report_on(edit state: State, billed: Line) -> Report {
-  january = YearMonth { year: 2027, month: 1 }
-  state.statements.put(january, statement_of([billed]))
-  state.report(january, date("2027-02-05"))
-}
 
 test "a person is asked about a name in another script, though the guest added a night" {
   var stay = booked("", "محمد الفاسي", "1", "2027-01-10", 2)
   stay.extend(date("2027-01-13"), :direct, none, 700)
   var state = guesthouse([stay])
-  shown = report_on(edit state, line("900", "Mohamed El Fassi", "2027-01-10", 2, 30))
+  shown = upload(edit state, january, [line("900", "Mohamed El Fassi", "2027-01-10", 2, 30)])
   expect shown.blockers.map(it => it.problem) == ["needs_link"]
 }
 
@@ -36,7 +28,7 @@ test "a booking takes the rate of its own arrival, though the guest came earlier
   var state = begun_at_desk(:stayed)
   state.terms.put(date("2027-01-01"), Terms { ..usual_terms, rate_day: :arrival })
   state.rates.put(("EUR", date("2027-01-08")), 11)
-  expect report_on(edit state, line("1", "Ann", "2027-01-10", 2, 30)).to_pay == 30
+  expect upload(edit state, january, [line("1", "Ann", "2027-01-10", 2, 30)]).to_pay == 30
 }
 
 test "a booking's fee and notice are counted from its own first night" {
@@ -46,10 +38,10 @@ test "a booking's fee and notice are counted from its own first night" {
     (Outcome.cancelled(date("2027-01-03")), 0),
   )
   var state = begun_at_desk(outcome)
-  expect report_on(edit state, line("1", "Ann", "2027-01-10", 2, 15)).to_pay.units == 100 * fee
+  expect upload(edit state, january, [line("1", "Ann", "2027-01-10", 2, 15)]).to_pay.units
+    == 100 * fee
 }
 
-type Few = Int where 0 <= it <= 3
 type Notice = Int where 0 <= it <= 9
 type Cents = Int where 0 <= it <= 8_000
 type Ending = stayed | left_after_one_night | cancelled(Notice) | no_show
@@ -103,7 +95,7 @@ test "nights that the desk sells before or after a booking change nothing in its
         var state = guesthouse([stay])
         state.terms.put(date("2027-01-01"), Terms { ..usual_terms, rate_day })
         for it in day(-3).through(day(8)) { state.rates.put(("EUR", it), Ratio(it.day)) }
-        report_on(edit state, billed)
+        upload(edit state, january, [billed])
       })
 
       expect reports[0] == reports[1]

@@ -4,12 +4,13 @@ import error
 import time { Date }
 import ./contract { Terms }
 import ./register { Outcome, Stay }
-import ./report { Report, Signature }
-import ./samples { booked, date, guesthouse, nights_from, statement_of, usual_terms }
+import ./report { Report }
+import ./samples {
+  Few, accept, booked, date, guesthouse, long_after, nights_from, statement_of, usual_terms,
+}
 import ./state { State }
 import ./statement { Line }
 
-type Few = Int where 0 <= it <= 3
 type Place = Int where 0 <= it <= 11
 
 // Each is spelled in two ways. The last two have no reference.
@@ -223,8 +224,6 @@ fn DeskChange.apply(self, edit state: State, books: Books) {
   }
 }
 
-const today = date("2028-01-05")
-
 fn Books.check(self, state: State) {
   found = state.acceptances.all().keys().flat_map(month => state.balances(month))
   expect found.map(it => (it.id(), it.dispute, it.cover.credited, it.cover.conceded))
@@ -239,7 +238,7 @@ fn Books.check(self, state: State) {
   }
 
   for shown in @reports {
-    expect Report { ..state.report(shown.month, today), accepted: none } == shown
+    expect Report { ..state.report(shown.month, long_after), accepted: none } == shown
   }
 }
 
@@ -256,14 +255,14 @@ test "credits and concessions follow the model, and the books always add up" (ro
       var uploaded = statement_of(round.bills.map(bill => bill.line()))
       if round.is_in_dirhams { uploaded.currency = "MAD" }
       state.statements.put(month, uploaded)
-      for blocker in state.report(month, today).blockers {
+      for blocker in state.report(month, long_after).blockers {
         uploaded.choose(blocker.line else panic("it has terms and rates"), [], none)
       }
 
       state.statements.put(month, uploaded)
-      shown = state.report(month, today)
+      shown = state.report(month, long_after)
       expect (shown.answers else []) == books.accept(shown, uploaded.lines, state)
-      state.accept(month, shown.version, Signature { by: "owner", at: today.start_of_day() })
+      accept(edit state, shown)
     }
 
     for change in round.changes { change.apply(edit state, books) }
@@ -275,7 +274,7 @@ test "credits and concessions follow the model, and the books always add up" (ro
       chosen = [some(first), second].filter_map(it => it.map(place => places[place % places.size]))
       (numbers, named) = (chosen.map(at => books.debts[at].number), stay.map(id => "{id}"))
       expected = books.concede(chosen, named, state)
-      outcome = (200, state.concede(its_month, numbers, named, today)) catch error.Error(e) {
+      outcome = (200, state.concede(its_month, numbers, named, long_after)) catch error.Error(e) {
         (e.status, Money(0))
       }
 

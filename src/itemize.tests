@@ -1,8 +1,7 @@
-import time { YearMonth }
 import server/store
 import ./contract { Versions }
 import ./exchange { Rates }
-import ./samples { booked, date, nights_from, usual_terms }
+import ./samples { booked, date, january, nights_from, usual_terms }
 import ./trips
 
 // Each entry of a line for two nights from 10 January, as its stay, day and amount. A night at
@@ -21,7 +20,7 @@ fn itemized(
     rates,
     trips: trips.Trips([], store.Table()),
     currency: "EUR",
-    month: YearMonth { year: 2027, month: 1 },
+    month: january,
     today: date("2027-02-01"),
   }
 

@@ -1,23 +1,18 @@
-import time { YearMonth }
-import ./report { Signature }
-import ./samples { booked, date, guesthouse, line, statement_of }
+import ./samples {
+  accept, booked, date, february, guesthouse, january, line, long_after, upload, upload_and_accept,
+}
 import ./statement { Line }
 
 test "the letter has the totals, and each dispute under its line" {
   var stay = booked("1001", "Ann Lee", "jasmin", "2027-01-10", 2)
   stay.set_outcome(:left_early(date("2027-01-11")), false)
   var state = guesthouse([stay])
-  (month, today) = (YearMonth { year: 2027, month: 1 }, date("2027-02-05"))
   fee = Line { reference: "", guest: "Listing\nfee", span: none, commission: 9 }
-  state.statements.put(month, statement_of([line("1001", "LEE Ann", "2027-01-10", 3, 45), fee]))
-  expect draft(state.report(month, today)).starts_with("DRAFT")
+  shown = upload(edit state, january, [line("1001", "LEE Ann", "2027-01-10", 3, 45), fee])
+  expect draft(shown).starts_with("DRAFT")
 
-  state.accept(month, state.report(month, today).version, Signature {
-    by: "karim",
-    at: today.start_of_day(),
-  })
-
-  expect draft(state.report(month, today)) == """
+  accept(edit state, shown)
+  expect draft(state.report(january, long_after)) == """
     Subject: Commission statement for 2027-01
 
     Dear Sir or Madam,
@@ -45,19 +40,12 @@ test "the letter has the totals, and each dispute under its line" {
 
 test "the letter has the answers and the amount to pay, and asks only for what they leave open" {
   var state = guesthouse([booked("1001", "Ann Lee", "jasmin", "2027-01-10", 2)])
-  (january, february) = (YearMonth { year: 2027, month: 1 }, YearMonth { year: 2027, month: 2 })
-  today = date("2027-03-05")
-  state.statements.put(january, statement_of([line("1001", "Ann Lee", "2027-01-10", 3, 45)]))
-  state.accept(january, state.report(january, today).version, Signature {
-    by: "karim",
-    at: today.start_of_day(),
-  })
-
-  state.statements.put(february, statement_of([
+  _ = upload_and_accept(edit state, january, [line("1001", "Ann Lee", "2027-01-10", 3, 45)])
+  shown = upload(edit state, february, [
     line("1001", "Ann Lee", "2027-01-10", 2, 30),
     line("1001", "LEE\nAnn", "2027-01-10", 3, -35),
-  ]))
-  expect draft(state.report(february, today)) == """
+  ])
+  expect draft(shown) == """
     DRAFT: the owner hasn't accepted this reconciliation yet.
 
     Subject: Commission statement for 2027-02

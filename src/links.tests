@@ -1,5 +1,5 @@
 import server/store
-import ./samples { booked, guesthouse, nights_from }
+import ./samples { Few, booked, guesthouse, nights_from }
 
 // How a line for three nights is linked, and to which stays.
 fn linked(reference: Str, guest: Str, arrival: Str) -> Text {
@@ -67,8 +67,6 @@ test "a wrong digit doesn't give a line to a guest who has only the same first n
   expect link_among(stays, samples.line("4021553", "Mohamed Tazi", "2027-01-10", 3, 45))
     == Link { how: :unsure, candidates: ["0", "1"] }
 }
-
-type Few = Int where 0 <= it <= 3
 
 // These share first names and surnames, but no two are the same person.
 const guests: List<Text> = ["Mohamed Alami", "Mohamed Tazi", "Salma Tazi", "Hans Weber"]

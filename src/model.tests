@@ -3,11 +3,9 @@
 import time { Date, YearMonth }
 import ./money { Dirhams, Money }
 import ./register { Outcome, Sale, Stay }
-import ./report { Signature }
-import ./samples { date, guesthouse, line, nights_from, statement_of }
+import ./samples { Few, date, guesthouse, line, long_after, nights_from, upload_and_accept }
 import ./statement { Line }
 
-type Few = Int where 0 <= it <= 3
 type Notice = Int where 0 <= it <= 9
 type Ending = stayed | added_nights | left_after_one_night | cancelled(Notice) | no_show
 
@@ -80,7 +78,6 @@ test "every owed night that's billed is paid once, and every other is disputed" 
   is_february_first: Bool,
 ) {
   var state = guesthouse(List.filled_by(4, at => bookings[at].stay(at))), paid = Set<(Int, Int)>()
-  today = date("2027-03-05")
   for is_february in [is_february_first, not is_february_first] {
     var lines = List<Line>(), to_pay = 0, disputes = List<Text>()
     for bill in bills.filter(it => it.is_in_february == is_february) {
@@ -106,13 +103,8 @@ test "every owed night that's billed is paid once, and every other is disputed" 
     }
 
     month = YearMonth { year: 2027, month: if is_february { 2 } else { 1 } }
-    state.statements.put(month, statement_of(lines))
-    state.accept(month, state.report(month, today).version, Signature {
-      by: "owner",
-      at: today.start_of_day(),
-    })
-
-    shown = state.report(month, today)
+    _ = upload_and_accept(edit state, month, lines)
+    shown = state.report(month, long_after)
     expect shown.to_pay == Money(to_pay)
     expect shown.disputes.map(
       it => "{it.line} {it.night else panic("it's for a night")} {it.amount}"

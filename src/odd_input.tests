@@ -3,15 +3,13 @@
 // of the links.
 import time { Date, YearMonth }
 import ./contract { Terms }
-import ./money { Money, Price, Rate }
+import ./money { Price, Rate }
 import ./register { Channel, Outcome, Sale, Stay }
-import ./report { Signature }
-import ./samples { date, statement_of }
+import ./samples { Few, accept, date, statement_of }
 import ./state { State }
 import ./statement { Line, LineAmount }
 import ./dates
 
-type Few = Int where 0 <= it <= 3
 type Era = first_days | this_year | last_days
 
 // The offsets that are drawn reach the calendar's first day, a month's end, and its last day.
@@ -130,7 +128,7 @@ test "any statement gets a report, and two of them never pay for one room night"
     expect shown.items.all(item => item.billed >= 0 or uploaded.lines[item.line - 1].commission < 0)
     if not shown.blockers.is_empty() { continue }
 
-    state.accept(month, shown.version, Signature { by: "owner", at: today.start_of_day() })
+    accept(edit state, shown, today)
     for item in shown.items.filter(it => it.accepted > 0) {
       if shown.lines[item.line - 1].link.how is :reversed { continue }
       expect item.room is not none and not paid.has((item.room, item.night))

@@ -4,12 +4,11 @@ import time { Date, YearMonth }
 import ./contract { Terms }
 import ./money { Money }
 import ./register { Outcome, Stay }
-import ./report { ItemView, Report, Signature }
-import ./samples { booked, date, guesthouse, line, statement_of, usual_terms }
+import ./report { ItemView, Report }
+import ./samples { Few, accept, booked, date, guesthouse, line, long_after, upload, usual_terms }
 import ./state { State }
 import ./statement { Line }
 
-type Few = Int where 0 <= it <= 3
 type VisitNumber = Int where 0 <= it <= 5
 type Ending = stayed | left_after_one_night | cancelled_late | cancelled_in_time
 
@@ -87,15 +86,13 @@ fn payment_for(item: ItemView, visits: [Visit]) -> Payment? {
 }
 
 // A doubtful line is linked to all its candidates.
-fn upload(edit state: State, month: YearMonth, lines: [Line], today: Date) -> Report {
+fn upload_and_link(edit state: State, month: YearMonth, lines: [Line], today: Date) -> Report {
   var linked = copy lines
-  state.statements.put(month, statement_of(lines))
-  for at, it in state.report(month, today).lines {
+  for at, it in upload(edit state, month, lines, today).lines {
     if it.link.how is :unsure { linked[at].chosen_stays = it.link.candidates }
   }
 
-  state.statements.put(month, statement_of(linked))
-  state.report(month, today)
+  upload(edit state, month, linked, today)
 }
 
 // Whether its room night is unpaid, and its booking has had fewer rooms paid than carry commission.
@@ -110,7 +107,6 @@ test "a night is paid just while its booking has had fewer rooms paid than carry
   rounds: [[Bill; 4]; 3],
 ) {
   var state = guesthouse([]), payments = List<Payment>()
-  today = date("2027-05-05")
   for round, bills in rounds {
     // Two more visits are entered before each statement, if their rooms are free.
     for at in 0..2 * round + 2 {
@@ -119,7 +115,7 @@ test "a night is paid just while its booking has had fewer rooms paid than carry
     }
 
     month = YearMonth { year: 2027, month: round + 1 }
-    shown = upload(edit state, month, bills.map(bill => bill.line(visits)), today)
+    shown = upload_and_link(edit state, month, bills.map(bill => bill.line(visits)), long_after)
     for item in shown.items.filter(it => it.billed > 0 and it.due is not none) {
       next = payment_for(item, visits) else panic("a night that's due is in the register")
       is_owed = next.is_owed(payments, state, visits)
@@ -134,7 +130,7 @@ test "a night is paid just while its booking has had fewer rooms paid than carry
       }
     }
 
-    state.accept(month, shown.version, Signature { by: "owner", at: today.start_of_day() })
+    accept(edit state, shown)
   }
 }
 
@@ -155,14 +151,14 @@ test "just what's small and may be paid is let go, and nothing else in the repor
     }
 
     month = YearMonth { year: 2027, month: number + 1 }
-    today = if round.is_early { day(1) } else { date("2027-05-05") }
+    today = if round.is_early { day(1) } else { long_after }
     lines = round.bills.map(((bill, extra)) => {
       plain = bill.line(visits)
       Line { ..plain, commission: plain.commission + Money.units(10 * extra) }
     })
 
     state.terms.put(date("2027-01-01"), usual_terms)
-    strict = upload(edit state, month, lines, today)
+    strict = upload_and_link(edit state, month, lines, today)
     expect strict.ignored is none
     payments += strict.items.filter(it => it.accepted > 0).filter_map(it => payment_for(it, visits))
 
@@ -202,7 +198,7 @@ test "just what's small and may be paid is let go, and nothing else in the repor
       ignored: if ignored == 0 { none } else { ignored },
     }
 
-    state.accept(month, shown.version, Signature { by: "owner", at: today.start_of_day() })
+    accept(edit state, shown, today)
     expect state.charges.all().keys() == payments.map(it => (it.room, it.night)).sorted()
   }
 }

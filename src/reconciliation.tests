@@ -1,11 +1,11 @@
 import time { YearMonth }
 import ./money { Money }
 import ./register { Stay }
-import ./samples { booked, date, guesthouse, line, statement_of }
+import ./samples { booked, date, guesthouse, january, line, statement_of }
 import ./state { State }
 
 fn checked(state: State, lines: [Line]) -> Reconciliation {
-  state.reconcile(YearMonth { year: 2027, month: 1 }, statement_of(lines), date("2027-02-05"))
+  state.reconcile(january, statement_of(lines), date("2027-02-05"))
 }
 
 fn accepted(state: State, lines: [Line]) -> List<Money> {

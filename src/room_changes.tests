@@ -1,13 +1,12 @@
 // The desk may enter a change of room as a move, or as another stay. What we pay mustn't depend on
 // which.
-import time { Date, YearMonth }
+import time { Date }
 import ./contract { RateDay, Terms }
 import ./money { Money, Ratio }
 import ./register { Night, Outcome, Stay }
-import ./report { ItemView, Report }
-import ./samples { date, guesthouse, line, statement_of, usual_terms }
+import ./report { ItemView }
+import ./samples { Few, date, guesthouse, january, line, upload, usual_terms }
 
-type Few = Int where 0 <= it <= 3
 type Days = Int where 0 <= it <= 9
 type Cents = Int where 0 <= it <= 12_000
 type Ending = stayed | cancelled(notice: Days) | no_show
@@ -25,10 +24,8 @@ fn judged(stays: [Stay], terms: Terms, amount: Money) -> (List<ItemView>, List<r
   var state = guesthouse(stays)
   state.terms.put(date("2027-01-01"), terms)
   for it in day(0).through(day(12)) { state.rates.put(("EUR", it), Ratio(it.day)) }
-  january = YearMonth { year: 2027, month: 1 }
   nights = stays.sum(stay => stay.nights.size)
-  state.statements.put(january, statement_of([line("AB1", "Ann", "{day(0)}", nights, amount)]))
-  shown = state.report(january, date("2027-02-05"))
+  shown = upload(edit state, january, [line("AB1", "Ann", "{day(0)}", nights, amount)])
   (shown.items.map(item => ItemView { ..item, stay: none }), shown.disputes)
 }
 

@@ -1,12 +1,22 @@
-// Values that several test files use.
-import time { Date }
+// Values and steps for the tests that work on a `State` directly.
+import time { Date, YearMonth }
 import ./contract { Terms }
 import ./dates
 import ./register { Sale, Stay }
+import ./report { Report, Signature }
 import ./state { State }
 import ./statement { Line, LineAmount, Statement }
 
 pub fn date(text: Str) -> Date { Date.read(text) else panic("that isn't a date") }
+
+pub const january = YearMonth { year: 2027, month: 1 }
+pub const february = YearMonth { year: 2027, month: 2 }
+
+// By this day, all the samples' nights are over.
+pub const long_after = date("2028-01-05")
+
+// With so few values, those that are drawn are often the same.
+pub type Few = Int where 0 <= it <= 3
 
 pub const usual_terms = Terms {
   commission_percent: 15,
@@ -44,4 +54,28 @@ pub fn line(reference: Str, guest: Str, arrival: Str, nights: Int, commission: L
 
 pub fn statement_of(lines: [Line]) -> Statement {
   Statement { currency: "EUR", total: lines.sum(it => it.commission), lines }
+}
+
+// Returns the draft's report.
+pub fn upload(
+  edit state: State,
+  month: YearMonth,
+  lines: [Line],
+  today: Date = long_after,
+) -> Report {
+  state.statements.put(month, statement_of(lines))
+  state.report(month, today)
+}
+
+pub fn signed_on(day: Date) -> Signature { Signature { by: "karim", at: day.start_of_day() } }
+
+pub fn accept(edit state: State, shown: Report, today: Date = long_after) {
+  state.accept(shown.month, shown.version, signed_on(today))
+}
+
+// Returns the report that was accepted.
+pub fn upload_and_accept(edit state: State, month: YearMonth, lines: [Line]) -> Report {
+  shown = upload(edit state, month, lines)
+  accept(edit state, shown)
+  shown
 }

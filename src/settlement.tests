@@ -1,8 +1,5 @@
 import ./money { Money }
-import ./samples { date }
-
-const january = YearMonth { year: 2027, month: 1 }
-const february = YearMonth { year: 2027, month: 2 }
+import ./samples { date, february, january }
 
 const fifteen =
   Ruling.due(Due { price: 1000, percent: 15, rate: 10, commission: 15, tolerance: 0.01 })

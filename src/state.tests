@@ -1,6 +1,9 @@
 // These tests break each rule in `State.rules` on purpose. The routes never do, so nothing else
 // would notice if a rule were weakened or removed.
-import ./samples { booked, date, guesthouse, line, statement_of, usual_terms }
+import ./samples {
+  accept, booked, date, february, guesthouse, january, line, long_after, signed_on, statement_of,
+  usual_terms,
+}
 import ./statement { Line }
 
 const receptionist_role = 0
@@ -26,8 +29,6 @@ test "only the owner changes or withdraws the terms" {
   expect is_allowed(state, role, it => it.terms.remove(from)) == (role == owner_role)
 }
 
-const january = YearMonth { year: 2027, month: 1 }
-
 // January's statement bills the first of stay 0's two nights.
 fn with_draft() -> State {
   var state = guesthouse([booked("1", "Ann Lee", "1", "2027-01-31", 2)])
@@ -36,11 +37,8 @@ fn with_draft() -> State {
 }
 
 fn accept_january(edit state: State) {
-  today = date("2027-02-05")
-  state.accept(january, state.report(january, today).version, Signature {
-    by: "owner",
-    at: today.start_of_day(),
-  })
+  shown = state.report(january, long_after)
+  accept(edit state, shown)
 }
 
 test "only the owner accepts a reconciliation" {
@@ -91,23 +89,20 @@ test "a night that's been paid for keeps its room" {
 // The version is the one that the build before answers gave this report.
 test "a credit that an earlier build accepted answers nothing, and its report keeps its version" {
   var state = guesthouse([booked("1", "Ann Lee", "1", "2027-01-10", 2)])
-  today = date("2027-02-05")
   uploaded = statement_of([
     line("1", "Ann Lee", "2027-01-10", 3, 45),
     line("1", "Ann Lee", "2027-01-10", 3, -15),
   ])
   state.statements.put(january, uploaded)
   state.acceptances.insert(january, Acceptance {
-    signature: Signature { by: "owner", at: today.start_of_day() },
-    checked: state.reconcile(january, uploaded, today),
+    signature: signed_on(long_after),
+    checked: state.reconcile(january, uploaded, long_after),
   })
 
-  shown = state.report(january, today)
+  shown = state.report(january, long_after)
   expect shown.to_pay == 15 and shown.version == "e7f3b922d32c8d2984969dde7207f5a3"
   expect state.open_disputes().map(it => it.open()) == [15]
 }
-
-const february = YearMonth { year: 2027, month: 2 }
 
 // January's dispute 1 is 15.00, for a charge with no night.
 fn with_dispute() -> State {
@@ -123,13 +118,13 @@ fn with_dispute() -> State {
 test "only the owner concedes a dispute" {
   role = each(receptionist_role, owner_role)
   expect is_allowed(with_dispute(), role, state => {
-    _ = state.concede(january, [1], none, date("2027-02-05"))
+    _ = state.concede(january, [1], none, long_after)
   }) == (role == owner_role)
 }
 
 test "a concession can't be taken back, nor be for more than its dispute" {
   var state = with_dispute()
-  _ = state.concede(january, [1], none, date("2027-02-05"))
+  _ = state.concede(january, [1], none, long_after)
   expect not is_allowed(state, owner_role, it => it.covers.remove((january, 1)))
   for conceded in [Money(14), 16] {
     expect not is_allowed(state, owner_role, it => it.covers.put((january, 1), Cover { conceded }))
@@ -144,14 +139,13 @@ test "what's credited is what was added back, in the same currency" {
     ("EUR", 16, 16, false),
     ("MAD", 10, 10, false),
   )
-  today = date("2027-03-05")
   uploaded = Statement { ..statement_of([line("1", "Ann Lee", "2027-01-10", 2, -20)]), currency }
   answer = Answer { line: 1, month: january, number: 1, amount: Money(added_back) }
   expect is_right == is_allowed(with_dispute(), owner_role, state => {
     state.statements.put(february, uploaded)
     state.acceptances.insert(february, Acceptance {
-      signature: Signature { by: "owner", at: today.start_of_day() },
-      checked: state.reconcile(february, uploaded, today),
+      signature: signed_on(long_after),
+      checked: state.reconcile(february, uploaded, long_after),
       answers: if added_back > 0 { [answer] } else { [] },
     })
 

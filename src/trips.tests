@@ -1,8 +1,7 @@
 // Compares the trips of a drawn register with a plain search through its stays.
 import ./register { Night, Outcome }
-import ./samples { date, guesthouse, line }
+import ./samples { Few, date, guesthouse, line }
 
-type Few = Int where 0 <= it <= 3
 type Start = Int where 0 <= it <= 5
 type Ending = stayed | no_show | cancelled(is_late: Bool)
 
