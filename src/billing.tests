@@ -1,61 +1,18 @@
 // Which nights a line bills, when the agency prints a booking's dates in full. Dates are in 2026,
 // and a night's commission is 15.00 euros.
-import time { Date, YearMonth }
-import ./contract { Terms, Tolerance }
+import time { YearMonth }
+import ./autumn {
+  ann_in, autumn_terms, bill, booking, day, end_stay, family, for_ann, full_verdict, november,
+  october, paid, priced, rebook, verdict, with_stays,
+}
+import ./contract { Terms }
 import ./money { Price }
 import ./register { Outcome, Sale, Stay }
-import ./report { Report, Signature }
-import ./samples { date, line, nights_from, statement_of, usual_terms }
+import ./report { Report }
+import ./samples { accept, line, nights_from, upload }
 import ./state { State }
 import ./statement { Line, LineAmount }
 import ./links
-
-const october = YearMonth { year: 2026, month: 10 }
-const november = YearMonth { year: 2026, month: 11 }
-
-fn day(month_and_day: Str) -> Date { date("2026-{month_and_day}") }
-
-// A booking with a room for each outcome. The rooms are named 0, 1 and so on.
-fn booking(arrival: Str, nights: Int, outcomes: [Outcome], tolerance: Tolerance = 0.01) -> State {
-  var state = State()
-  state.terms.put(day("01-01"), Terms { ..usual_terms, tolerance })
-  for it in day("10-01").through(day("11-30")) { state.rates.put(("EUR", it), 10.8) }
-  span = nights_from("2026-{arrival}", nights)
-  for at, outcome in outcomes {
-    sale = Sale { channel: :agency, room: "{at}", span, price: 1080 }
-    state.stays.put("{at}", Stay { guest: "Ann", reference: "1", nights: sale.nights(), outcome })
-  }
-
-  state
-}
-
-// Uploads a line with the booking's dates for each amount.
-fn bill(edit state: State, month: YearMonth, amounts: [LineAmount]) -> Report {
-  stay = state.stays.get("0") else panic("a booking has a room")
-  lines = amounts.map(amount => line("1", "Ann", "{stay.arrival()}", stay.nights.size, amount))
-  state.statements.put(month, statement_of(lines))
-  state.report(month, day("12-05"))
-}
-
-fn accept(edit state: State, shown: Report) {
-  state.accept(shown.month, shown.version, Signature {
-    by: "owner",
-    at: day("12-05").start_of_day(),
-  })
-}
-
-// The amount to pay, and each dispute's day, amount and reason.
-fn verdict(shown: Report) -> List<Text> {
-  disputes = shown.disputes.map(it => "{it.night?.day else 0} {it.amount} {it.reason}")
-  ["pay {shown.to_pay}"] + disputes
-}
-
-// The room, day and amount of each night that's paid for.
-fn paid(shown: Report) -> List<Text> {
-  shown.items
-    .filter(item => item.accepted > 0)
-    .map(item => "{item.room else ""}: {item.night?.day else 0} {item.accepted}")
-}
 
 test "the nights that a guest slept are billed at the agency's own rate" {
   var state = booking("10-10", 5, [:left_early(day("10-12"))])
@@ -75,7 +32,7 @@ test "a line bills the nights that a guest gave up from halfway to their commiss
 }
 
 test "each month bills its own nights, within the tolerance" {
-  var state = booking("10-30", 4, [:stayed], tolerance: 0.5)
+  var state = booking("10-30", 4, [:stayed], Terms { ..autumn_terms, tolerance: 0.5 })
   first = bill(edit state, october, [30.1])
   expect verdict(first) == ["pay 30.10"] and paid(first) == ["0: 30 15.05", "0: 31 15.05"]
   accept(edit state, first)
@@ -103,10 +60,6 @@ test "a cancelled booking's line goes to its fee, and the other nights share the
     "13 7.50 cancelled",
     "14 7.50 cancelled",
   ]
-}
-
-fn family(arrival: Str, nights: Int) -> State {
-  booking(arrival, nights, [:cancelled(day("09-01")), :stayed, :stayed])
 }
 
 test "one line bills the rooms that a family kept" {
@@ -227,25 +180,6 @@ test "a line for nothing uses up no room" {
   expect verdict(bill(edit state, october, [0, 30, 30])) == ["pay 60.00"]
 }
 
-// Gives the booking's rooms these prices, in order. A night's commission is 1.00 for each 72.
-fn priced(take state: State, prices: [Price]) -> State {
-  var changed = state
-  for at, price in prices {
-    var stay = changed.stays.get("{at}") else panic("there's a room for each price")
-    for night in copy stay.nights { stay.correct_price(night.date, price) }
-    changed.stays.put("{at}", stay)
-  }
-
-  changed
-}
-
-// The amount to pay, and each dispute's line, room, day, amount and reason.
-fn full_verdict(shown: Report) -> List<Text> {
-  ["pay {shown.to_pay}"] + shown.disputes.map(it => {
-    "line {it.line}, room {it.room else "none"}: {it.night?.day else 0} {it.amount} {it.reason}"
-  })
-}
-
 test "rooms at different prices are each billed for the month's nights, in either order" {
   var state = priced(booking("10-30", 4, [:stayed, :stayed]), [1080, 1440])
   amounts: List<LineAmount> = each([40.01, 30.01], [30.01, 40.01])
@@ -302,21 +236,10 @@ test "a line for two rooms of three is taken for one, when there's another line"
 
 test "a line for two rooms of three is paid once the lines are linked by hand" {
   var state = booking("10-10", 2, [:stayed, :stayed, :stayed])
-  expect verdict(bill_lines(edit state, [
-    Line { ..line("1", "Ann", "2026-10-10", 2, 60), chosen_stays: ["0", "1"] },
-    Line { ..line("1", "Ann", "2026-10-10", 2, 30), chosen_stays: ["2"] },
+  expect verdict(upload(edit state, october, [
+    Line { ..for_ann("10-10", 2, 60), chosen_stays: ["0", "1"] },
+    Line { ..for_ann("10-10", 2, 30), chosen_stays: ["2"] },
   ])) == ["pay 90.00"]
-}
-
-fn bill_lines(edit state: State, lines: [Line], month: YearMonth = october) -> Report {
-  state.statements.put(month, statement_of(lines))
-  state.report(month, day("12-05"))
-}
-
-// Puts a stay for other dates in that room, under the same reference.
-fn rebook(edit state: State, room: Str, arrival: Str, nights: Int, price: Price = 1080) {
-  sale = Sale { channel: :agency, room, span: nights_from("2026-{arrival}", nights), price }
-  state.stays.put(room, Stay { guest: "Ann", reference: "1", nights: sale.nights() })
 }
 
 test "rooms that have the lines' dates come before one that's nearer, unless every line is exact" {
@@ -331,24 +254,24 @@ test "a change of room that's entered as a second stay is billed in one line or 
   var state = booking("10-10", 1, [:stayed])
   rebook(edit state, "1", "10-11", 1)
   amounts: List<LineAmount> = each([15, 15], [30, 30])
-  shown = bill_lines(edit state, amounts.map(amount => line("1", "Ann", "2026-10-10", 2, amount)))
+  shown = upload(edit state, october, amounts.map(amount => for_ann("10-10", 2, amount)))
   expect paid(shown) == ["0: 10 15.00", "1: 11 15.00"]
   expect shown.disputes.all(it => it.line == 2 and it.reason == "already_charged")
 }
 
 test "a line that's linked by hand keeps its room, and the booking's others take the rest" {
   var state = booking("10-10", 2, [:stayed, :stayed, :stayed])
-  plain = line("1", "Ann", "2026-10-10", 2, 30)
+  plain = for_ann("10-10", 2, 30)
   var lines: List<Line> = [plain, plain]
   lines.insert(each(0..=2), Line { ..plain, chosen_stays: ["0"] })
-  expect verdict(bill_lines(edit state, lines)) == ["pay 90.00"]
+  expect verdict(upload(edit state, october, lines)) == ["pay 90.00"]
 }
 
 test "two lines that are linked by hand to one room don't pay for it twice" {
   var state = booking("10-10", 1, [:stayed, :stayed, :stayed])
-  plain = line("1", "Ann", "2026-10-10", 1, 15)
+  plain = for_ann("10-10", 1, 15)
   pinned = Line { ..plain, chosen_stays: ["0"] }
-  expect full_verdict(bill_lines(edit state, [pinned, pinned, plain]))
+  expect full_verdict(upload(edit state, october, [pinned, pinned, plain]))
     == ["pay 30.00", "line 2, room 0: 10 15.00 already_charged"]
 }
 
@@ -356,8 +279,8 @@ test "a room night that another booking's line has paid for counts as disputed" 
   var state = booking("10-10", 2, List.filled(3, Outcome.cancelled(day("10-09"))))
   sale = Sale { channel: :agency, room: "0", span: nights_from("2026-10-10", 1), price: 1080 }
   state.stays.put("new", Stay { guest: "Bo", reference: "2", nights: sale.nights() })
-  fee = line("1", "Ann", "2026-10-10", 2, 15)
-  expect verdict(bill_lines(edit state, [line("2", "Bo", "2026-10-10", 1, 15), fee, fee]))
+  fee = for_ann("10-10", 2, 15)
+  expect verdict(upload(edit state, october, [line("2", "Bo", "2026-10-10", 1, 15), fee, fee]))
     == ["pay 45.00"]
 }
 
@@ -402,16 +325,16 @@ test "a booking's only line goes to the room that owes it, and not one that was 
 test "a line that's alone with its dates goes to the room that has the nearest set" {
   var state = priced(booking("10-10", 2, [:left_early(day("10-11"))]), [1800])
   rebook(edit state, "1", "10-10", 3, price: 1440)
-  lines = [line("1", "Ann", "2026-10-10", 2, 25.01), line("1", "Ann", "2026-10-10", 3, 60.01)]
-  expect verdict(bill_lines(edit state, lines)) == ["pay 85.02"]
+  lines = [for_ann("10-10", 2, 25.01), for_ann("10-10", 3, 60.01)]
+  expect verdict(upload(edit state, october, lines)) == ["pay 85.02"]
 }
 
 test "a room that stays longer is left for its own line" {
   count = each(1, 2, 6)
   var state = booking("10-10", 2, List.filled(count + 1, Outcome.stayed))
   rebook(edit state, "0", "10-10", 4)
-  short = List.filled(count, line("1", "Ann", "2026-10-10", 2, 30))
-  expect bill_lines(edit state, short + [line("1", "Ann", "2026-10-10", 4, 60)]).disputed == 0
+  short = List.filled(count, for_ann("10-10", 2, 30))
+  expect upload(edit state, october, short + [for_ann("10-10", 4, 60)]).disputed == 0
 }
 
 test "an only line for just what one room owes isn't taken for an overcharge on the booking" {
@@ -422,10 +345,6 @@ test "an only line for just what one room owes isn't taken for an overcharge on 
   expect verdict(bill(edit state, october, [60])) == ["pay 60.00"]
 }
 
-fn end_stay(edit state: State, id: Str, outcome: Outcome) {
-  expect state.stays.update(id, stay => { stay.outcome = outcome })
-}
-
 test "a paid night isn't paid again when the desk enters it in another room" {
   var state = booking("10-30", 4, [:stayed])
   first = bill(edit state, october, [30])
@@ -434,8 +353,8 @@ test "a paid night isn't paid again when the desk enters it in another room" {
   end_stay(edit state, "0", :left_early(day("10-31")))
   rebook(edit state, "1", "10-31", 3)
 
-  plain = line("1", "Ann", "2026-10-31", 3, 45)
-  shown = bill_lines(edit state, [each(plain, Line { ..plain, chosen_stays: ["1"] })], november)
+  plain = for_ann("10-31", 3, 45)
+  shown = upload(edit state, november, [each(plain, Line { ..plain, chosen_stays: ["1"] })])
   expect verdict(shown) == ["pay 30.00", "31 15.00 already_charged"]
   expect shown.disputes[0].explanation.ends_with("on the statement for 2026-10.")
 }
@@ -524,7 +443,7 @@ test "a reversed pair needs no link, dates or name" {
     commission: 30,
   })
 
-  shown = bill_lines(edit state, [charge, Line { ..charge, commission: -30 }])
+  shown = upload(edit state, october, [charge, Line { ..charge, commission: -30 }])
   expect verdict(shown) == ["pay 0.00"] and reversed(shown) == [1, 2] and shown.blockers.is_empty()
 }
 
@@ -542,8 +461,8 @@ test "a person is asked about a guest's second room that has no reference" {
   expect doubtful.lines[0].link == links.Link { how: :unsure, candidates: ["0", "1"] }
   expect doubtful.blockers.map(it => it.problem) == ["needs_link"]
 
-  by_hand = Line { ..line("1", "Ann", "2026-10-10", 2, 60), chosen_stays: ["0", "1"] }
-  expect verdict(bill_lines(edit state, [by_hand])) == ["pay 60.00"]
+  by_hand = Line { ..for_ann("10-10", 2, 60), chosen_stays: ["0", "1"] }
+  expect verdict(upload(edit state, october, [by_hand])) == ["pay 60.00"]
   rebook(edit state, "1", "10-10", 2)
   expect verdict(bill(edit state, october, [60])) == ["pay 60.00"]
 }
@@ -562,94 +481,80 @@ test "a large booking's rooms don't crowd the one with no reference out of the c
     == Set.of(state.stays.all().keys())
 }
 
-// Ann's stays, each with its room, arrival, count of nights and outcome. Their ids are their
-// positions.
-fn register_of(stays: [(Str, Str, Int, Outcome)], terms: Terms = usual_terms) -> State {
-  var state = booking("10-10", 1, [])
-  state.terms.put(day("01-01"), Terms { ..terms, tolerance: 0.01 })
-  for at, (room, arrival, nights, outcome) in stays {
-    sale = Sale { channel: :agency, room, span: nights_from("2026-{arrival}", nights), price: 1080 }
-    state.stays.put("{at}", Stay { guest: "Ann", reference: "1", nights: sale.nights(), outcome })
-  }
-
-  state
-}
-
-// Uploads a line from 10 to 15 October for each amount.
-fn bill_five_nights(edit state: State, amounts: [LineAmount]) -> Report {
-  bill_lines(edit state, amounts.map(amount => line("1", "Ann", "2026-10-10", 5, amount)))
-}
-
 test "a no-show has one fee, though a change of room was entered as a second stay" {
-  var state = register_of([("a", "10-10", 2, :no_show), ("b", "10-12", 3, :no_show)])
-  expect verdict(bill_five_nights(edit state, [30]))
+  var state = with_stays([ann_in("a", "10-10", 2, :no_show), ann_in("b", "10-12", 3, :no_show)])
+  expect verdict(upload(edit state, october, [for_ann("10-10", 5, 30)]))
     == ["pay 15.00"] + List.filled_by(4, at => "{11 + at} 3.75 no_show")
-  expect paid(bill_five_nights(edit state, [75])) == ["a: 10 15.00"]
+  expect paid(upload(edit state, october, [for_ann("10-10", 5, 75)])) == ["a: 10 15.00"]
 }
 
 test "a no-show in three rooms has one fee, in whatever order they were entered" {
-  var stays: List<(Str, Str, Int, Outcome)> = [
-    ("a", "10-10", 2, :no_show),
-    ("b", "10-12", 1, :no_show),
-    ("c", "10-13", 2, :no_show),
+  var stays: List<Stay> = [
+    ann_in("a", "10-10", 2, :no_show),
+    ann_in("b", "10-12", 1, :no_show),
+    ann_in("c", "10-13", 2, :no_show),
   ]
   stays.swap(0, each(0..3))
   stays.swap(1, each(1..3))
-  var state = register_of(stays)
-  expect paid(bill_five_nights(edit state, [75])) == ["a: 10 15.00"]
+  var state = with_stays(stays)
+  expect paid(upload(edit state, october, [for_ann("10-10", 5, 75)])) == ["a: 10 15.00"]
 }
 
 test "a room that overlaps another, or follows a cancelled one, has its own fee" {
-  var state = register_of([("a", "10-10", 2, :no_show), ("b", "10-11", 4, :no_show)])
-  expect verdict(bill_five_nights(edit state, [30])) == ["pay 30.00"]
-  state = register_of([("a", "10-10", 2, :cancelled(day("09-01"))), ("b", "10-12", 3, :no_show)])
-  expect paid(bill_five_nights(edit state, [15])) == ["b: 12 15.00"]
+  var state = with_stays([ann_in("a", "10-10", 2, :no_show), ann_in("b", "10-11", 4, :no_show)])
+  expect verdict(upload(edit state, october, [for_ann("10-10", 5, 30)])) == ["pay 30.00"]
+  state = with_stays([
+    ann_in("a", "10-10", 2, :cancelled(day("09-01"))),
+    ann_in("b", "10-12", 3, :no_show),
+  ])
+  expect paid(upload(edit state, october, [for_ann("10-10", 5, 15)])) == ["b: 12 15.00"]
 }
 
 test "a second stay's notice and fee are counted from the first one's arrival" {
   late = Outcome.cancelled(day("10-04"))
-  terms = Terms { ..usual_terms, late_cancellation_nights: 2 }
-  var state = register_of([("a", "10-10", 1, late), ("b", "10-11", 4, late)], terms)
-  expect verdict(bill_five_nights(edit state, [30])) == ["pay 30.00"]
+  terms = Terms { ..autumn_terms, late_cancellation_nights: 2 }
+  var state = with_stays([ann_in("a", "10-10", 1, late), ann_in("b", "10-11", 4, late)], terms)
+  expect verdict(upload(edit state, october, [for_ann("10-10", 5, 30)])) == ["pay 30.00"]
 }
 
 test "two stays in a row take the rate of the first arrival or the last departure" {
-  terms = Terms { ..usual_terms, rate_day: each(:arrival, :departure) }
-  var state = register_of([("a", "10-10", 2, :stayed), ("b", "10-12", 3, :stayed)], terms)
+  terms = Terms { ..autumn_terms, rate_day: each(:arrival, :departure) }
+  var state =
+    with_stays([ann_in("a", "10-10", 2, :stayed), ann_in("b", "10-12", 3, :stayed)], terms)
   state.rates.put(("EUR", day("10-12")), 11.25)
-  expect verdict(bill_five_nights(edit state, [75])) == ["pay 75.00"]
+  expect verdict(upload(edit state, october, [for_ann("10-10", 5, 75)])) == ["pay 75.00"]
 }
 
 test "a fee that was paid for a second stay counts against the booking's rooms on that date" {
-  var state = register_of([("b", "10-12", 1, :no_show)])
-  night = line("1", "Ann", "2026-10-12", 1, 15)
-  first = bill_lines(edit state, [night])
+  var state = with_stays([ann_in("b", "10-12", 1, :no_show)])
+  night = for_ann("10-12", 1, 15)
+  first = upload(edit state, october, [night])
   expect paid(first) == ["b: 12 15.00"]
   accept(edit state, first)
   rebook(edit state, "a", "10-10", 2)
   rebook(edit state, "c", "10-12", 1)
-  expect verdict(bill_lines(edit state, [Line { ..night, chosen_stays: ["c"] }], november))
+  expect verdict(upload(edit state, november, [Line { ..night, chosen_stays: ["c"] }]))
     == ["pay 0.00", "12 15.00 already_charged"]
 }
 
 test "an exact line for a shorter room isn't taken for a cancelled room that has all its dates" {
-  var state = register_of([
-    ("a", "10-10", 5, :stayed),
-    ("b", "10-10", 2, :stayed),
-    ("c", "10-10", 5, :cancelled(day("09-01"))),
+  var state = with_stays([
+    ann_in("a", "10-10", 5, :stayed),
+    ann_in("b", "10-10", 2, :stayed),
+    ann_in("c", "10-10", 5, :cancelled(day("09-01"))),
   ])
-  expect verdict(bill_five_nights(edit state, each([75, 30], [30, 75]))) == ["pay 105.00"]
-  expect full_verdict(bill_five_nights(edit state, [75, 75]))
+  expect verdict(bill(edit state, october, each([75, 30], [30, 75]))) == ["pay 105.00"]
+  expect full_verdict(bill(edit state, october, [75, 75]))
     == ["pay 75.00"] + List.filled_by(5, at => "line 2, room c: {10 + at} 15.00 cancelled_in_time")
 }
 
 test "exact lines take shorter rooms if the longer ones would together be a room too many" {
-  var state = register_of([("old", "10-14", 1, :stayed)])
-  first = bill_lines(edit state, [line("1", "Ann", "2026-10-14", 1, 15)])
+  var state = with_stays([ann_in("old", "10-14", 1, :stayed)])
+  first = upload(edit state, october, [for_ann("10-14", 1, 15)])
   accept(edit state, first)
   end_stay(edit state, "0", :cancelled(day("09-01")))
   for room in ["a", "b"] { rebook(edit state, room, "10-13", 2) }
   rebook(edit state, "c", "10-13", 1, price: 2160)
-  lines = List.filled(2, line("1", "Ann", "2026-10-13", 2, 30))
-  expect verdict(bill_lines(edit state, lines, november)) == ["pay 60.00"]
+  lines = List.filled(2, for_ann("10-13", 2, 30))
+  expect verdict(upload(edit state, november, lines)) == ["pay 60.00"]
 }
