@@ -1,5 +1,7 @@
 import server/store
-import ./samples { Few, booked, guesthouse, nights_from }
+import ./autumn { bill, booking, for_ann, october, rebook, verdict }
+import ./samples { Few, booked, guesthouse, nights_from, upload }
+import ./state { State }
 
 // How a line for three nights is linked, and to which stays.
 fn linked(reference: Str, guest: Str, arrival: Str) -> Text {
@@ -66,6 +68,40 @@ test "a wrong digit doesn't give a line to a guest who has only the same first n
   ]
   expect link_among(stays, samples.line("4021553", "Mohamed Tazi", "2027-01-10", 3, 45))
     == Link { how: :unsure, candidates: ["0", "1"] }
+}
+
+// Two rooms for 10 and 11 October, of which the second has no reference.
+fn with_bare_room(channel: register.Channel) -> State {
+  var state = booking("10-10", 2, [:stayed])
+  sale = register.Sale { channel, room: "1", span: nights_from("2026-10-10", 2), price: 1080 }
+  state.stays.put("1", Stay { guest: "Ann", reference: none, nights: sale.nights() })
+  state
+}
+
+test "a person is asked about a guest's second room that has no reference" {
+  var state = with_bare_room(:agency)
+  doubtful = bill(edit state, october, [60])
+  expect doubtful.lines[0].link == Link { how: :unsure, candidates: ["0", "1"] }
+  expect doubtful.blockers.map(it => it.problem) == ["needs_link"]
+
+  by_hand = Line { ..for_ann("10-10", 2, 60), chosen_stays: ["0", "1"] }
+  expect verdict(upload(edit state, october, [by_hand])) == ["pay 60.00"]
+  rebook(edit state, "1", "10-10", 2)
+  expect verdict(bill(edit state, october, [60])) == ["pay 60.00"]
+}
+
+test "a guest's direct stay raises no question" {
+  var state = with_bare_room(:direct)
+  shown = bill(edit state, october, [60])
+  expect shown.lines[0].link == Link { how: :by_reference, stays: ["0"] }
+  expect verdict(shown) == ["pay 30.00", "10 15.00 overcharged", "11 15.00 overcharged"]
+}
+
+test "a large booking's rooms don't crowd the one with no reference out of the candidates" {
+  var state = with_bare_room(:agency)
+  for room in 2..12 { rebook(edit state, "{room}", "10-10", 2) }
+  expect Set.of(bill(edit state, october, [360]).lines[0].link.candidates)
+    == Set.of(state.stays.all().keys())
 }
 
 // These share first names and surnames, but no two are the same person.
