@@ -4,7 +4,7 @@ import json { Json }
 import time { YearMonth }
 import server/http { Request, Response, SignedIn, Staff }
 import server/verbs { Verbs }
-import ./disputes { Balance, DisputeId, Totals }
+import ./disputes { Balance, DisputeId, CurrencyTotals }
 import ./letter
 import ./money { Money }
 import ./report { Dispute }
@@ -44,7 +44,7 @@ fn dispute_view(balance: Balance) -> DisputeView {
 }
 
 data Wanted is http.Query { all: Bool = false, from: Text = "", limit: PageSize = 50 }
-data DisputePage is Json { disputes: List<DisputeView>, next: Text?, totals: Totals }
+data DisputePage is Json { disputes: List<DisputeView>, next: Text?, totals: CurrencyTotals }
 
 // A cursor names the last dispute of the page before.
 fn cursor_after(last: DisputeView) -> Text { "{last.month}.{last.number}" }

@@ -86,9 +86,9 @@ pub fn concede(edit covers: Covers, chosen: [Balance]) -> Money {
 }
 
 // What's open in each currency that has anything open.
-pub type Totals = Map<Text, Money>
+pub type CurrencyTotals = Map<Text, Money>
 
-pub fn add_open(edit totals: Totals, balance: Balance) {
+pub fn add_open(edit totals: CurrencyTotals, balance: Balance) {
   if balance.open() > 0 { totals.get_or_insert(balance.currency, 0) += balance.open() }
 }
 

@@ -9,11 +9,8 @@ import ./settlement { Entry, StayNight, Subject }
 import ./shares { Clue, NightSet }
 import ./statement { Line, LineAmount }
 
-// A stay, and its id.
-pub type Room = (Text, Stay)
-
 // The stays that have these ids.
-pub fn rooms_of(stays: Stays, ids: [Text]) -> List<Room> {
+pub fn rooms_of(stays: Stays, ids: [Text]) -> List<register.StayRow> {
   claim every (id, stay) in result { ids.has(id) and stays.row(id) == some(stay) }
   claim every id in ids {
     stays.row(id) is none or any room in result { room.0 == id }
@@ -35,7 +32,12 @@ pub spec fn is_night_of(found: StayNight, basis: Basis, stay: Stay) -> Bool {
 }
 
 // It's one of the span's dates, and what it says of the rooms is so.
-pub spec fn is_true_of(subject: Subject, basis: Basis, span: Span, rooms: [Room]) -> Bool {
+pub spec fn is_true_of(
+  subject: Subject,
+  basis: Basis,
+  span: Span,
+  rooms: [register.StayRow],
+) -> Bool {
   match subject {
     :night(found) => span.has(found.date)
       and any (id, stay) in rooms { id == found.stay and is_night_of(found, basis, stay) }
@@ -46,7 +48,7 @@ pub spec fn is_true_of(subject: Subject, basis: Basis, span: Span, rooms: [Room]
 }
 
 // There's a slot for the room's night on that date, if it has one.
-spec fn covers(reading: [Slot], room: Room, date: Date) -> Bool {
+spec fn has_slot_for(reading: [Slot], room: register.StayRow, date: Date) -> Bool {
   room.1.night_on(date) is none or any slot in reading {
     slot.subject is :night(found) and found.stay == room.0 and found.date == date
   }
@@ -73,7 +75,12 @@ pub spec fn Slot.is_measured(self, month: YearMonth) -> Bool {
 }
 
 // Each slot is true of the rooms, and no night that they have in the span is left out.
-pub spec fn is_reading(reading: [Slot], basis: Basis, span: Span, rooms: [Room]) -> Bool {
+pub spec fn is_reading(
+  reading: [Slot],
+  basis: Basis,
+  span: Span,
+  rooms: [register.StayRow],
+) -> Bool {
   opaque
   reading.size > 0
     and (every slot in reading {
@@ -81,7 +88,7 @@ pub spec fn is_reading(reading: [Slot], basis: Basis, span: Span, rooms: [Room])
     })
     and every date: Date {
       if span.has(date) {
-        every room in rooms { covers(reading, room, date) }
+        every room in rooms { has_slot_for(reading, room, date) }
       }
     }
 }
@@ -98,11 +105,11 @@ pub spec fn reads_one_of(
   }
 }
 
-pub spec fn is_missing(rooms: [Room], date: Date) -> Bool {
+pub spec fn is_missing(rooms: [register.StayRow], date: Date) -> Bool {
   every (_, stay) in rooms { stay.night_on(date) is none }
 }
 
-proof fn one_room_misses_no_fewer(nights: [Date], rooms: [Room], at: Int) {
+proof fn one_room_misses_no_fewer(nights: [Date], rooms: [register.StayRow], at: Int) {
   require 0 <= at < rooms.size
 
   claim nights.count(date => is_missing(rooms, date))
@@ -121,7 +128,7 @@ spec fn has_no_repeat(reading: [Slot]) -> Bool {
 }
 
 // A slot for each room night that the stays have in the span, or for the date if they have none.
-pub fn slots(basis: Basis, span: Span, rooms: [Room]) -> List<Slot> {
+pub fn slots(basis: Basis, span: Span, rooms: [register.StayRow]) -> List<Slot> {
   claim is_reading(result, basis, span, rooms)
 
   claim if rooms.all_distinct(room => room.0) { has_no_repeat(result) }
@@ -150,7 +157,7 @@ pub fn slots(basis: Basis, span: Span, rooms: [Room]) -> List<Slot> {
     }
 
     invariant every i in 0..day {
-      every room in rooms { covers(found, room, span.nights()[i]) }
+      every room in rooms { has_slot_for(found, room, span.nights()[i]) }
     }
 
     blank = Clue {
@@ -182,10 +189,10 @@ pub fn slots(basis: Basis, span: Span, rooms: [Room]) -> List<Slot> {
       }
 
       invariant every i in 0..day {
-        every room in rooms { covers(found, room, span.nights()[i]) }
+        every room in rooms { has_slot_for(found, room, span.nights()[i]) }
       }
 
-      invariant every i in 0..at { covers(found, rooms[i], date) }
+      invariant every i in 0..at { has_slot_for(found, rooms[i], date) }
       invariant (found.size == count_before)
         == every i in 0..at { rooms[i].1.night_on(date) is none }
 
@@ -241,7 +248,7 @@ pub fn unregistered_dates(reading: [Slot]) -> Int {
 }
 
 // The contract doesn't exempt the night, and it's in the month if there is one.
-pub spec fn is_owed(subject: Subject, within: YearMonth?) -> Bool {
+pub spec fn is_owed_within(subject: Subject, within: YearMonth?) -> Bool {
   subject is :night(found)
     and found.ruling is not :exempt(_)
     and if within is some(month) { found.date.year_month() == month }
@@ -267,9 +274,9 @@ pub spec fn bills_what_is_owed(
   opaque
   (within is none or within == some(month))
     and (every slot in reading {
-      if is_owed(slot.subject, within) { commission_due(slot.subject) is not none }
+      if is_owed_within(slot.subject, within) { commission_due(slot.subject) is not none }
     })
-    and 0 < amount.units == reading.sum(slot => if is_owed(slot.subject, within) {
+    and 0 < amount.units == reading.sum(slot => if is_owed_within(slot.subject, within) {
       commission_due(slot.subject) else 0
     } else {
       0
@@ -289,8 +296,8 @@ pub proof fn owed_set_explains(
   about bills_what_is_owed
   claim owed_set(within).explains(reading.map(slot => slot.clue), amount)
   claim every slot in reading {
-    owed_set(within).has(slot.clue) == is_owed(slot.subject, within)
-      and if is_owed(slot.subject, within) {
+    owed_set(within).has(slot.clue) == is_owed_within(slot.subject, within)
+      and if is_owed_within(slot.subject, within) {
         commission_due(slot.subject) == some(shares.measure(slot.clue, reading.map(it => it.clue)))
       }
   }
@@ -298,14 +305,16 @@ pub proof fn owed_set_explains(
 
 pub spec fn is_unpaid(reading: [Slot], within: YearMonth?, ledger: Ledger) -> Bool {
   every slot in reading {
-    if is_owed(slot.subject, within) and slot.subject is :night(night) { ledger.is_clear(night) }
+    if is_owed_within(slot.subject, within) and slot.subject is :night(night) {
+      ledger.is_clear(night)
+    }
   }
 }
 
 // It's billed nothing, or else it's an owed night that's billed just its commission.
 pub spec fn is_billed_exactly(entry: Entry, within: YearMonth?) -> Bool {
   entry.billed == 0
-    or (is_owed(entry.subject, within)
+    or (is_owed_within(entry.subject, within)
       and commission_due(entry.subject) == some(entry.billed.units))
 }
 
@@ -450,7 +459,7 @@ fn Fit.rank_alone(self, is_booked_for_dates: Bool) -> [Int; 6] {
 pub fn likeliest_slots(
   basis: Basis,
   span: Span,
-  rooms: [Room],
+  rooms: [register.StayRow],
   amount: LineAmount,
   booking_total: Money,
   is_alone: Bool,
@@ -467,7 +476,7 @@ pub fn likeliest_slots(
     if amount == booking_total
         and bills_what_is_owed(all, amount, basis.month, within)
         and every slot in all {
-          if is_owed(slot.subject, within) and slot.subject is :night(night) {
+          if is_owed_within(slot.subject, within) and slot.subject is :night(night) {
             not was_billed(night)
           }
         } {

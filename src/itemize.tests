@@ -7,7 +7,7 @@ import ./trips
 // Each entry of a line for two nights from 10 January, as its stay, day and amount. A night at
 // 1,000 dirhams is 15 euros.
 fn itemized(
-  rooms: [Room],
+  rooms: [register.StayRow],
   amount: LineAmount,
   billed_stay: Str = "",
   other_lines: Money = 0,
@@ -44,7 +44,7 @@ fn itemized(
     .join(", ")
 }
 
-fn room(id: Str, arrival: Str = "2027-01-10", nights: Int = 2) -> Room {
+fn room(id: Str, arrival: Str = "2027-01-10", nights: Int = 2) -> register.StayRow {
   (id, booked("1", "Ann", id, arrival, nights))
 }
 

@@ -1,5 +1,5 @@
 // Drafts the letters that tell the agency what's paid, what's disputed and what's still open.
-import ./disputes { Balance, Totals }
+import ./disputes { Balance, CurrencyTotals }
 import ./report { Dispute, Report }
 
 pub fn draft(shown: Report) -> Text {
@@ -62,7 +62,8 @@ fn unanswered(shown: Report) -> List<Dispute> {
 
 // It takes the open disputes, by month and number.
 pub fn reminder(open: [Balance]) -> Text {
-  var letter = "Subject: Open commission disputes\n\nDear Sir or Madam,\n\n", totals: Totals = Map()
+  var letter = "Subject: Open commission disputes\n\nDear Sir or Madam,\n\n"
+  var totals: CurrencyTotals = Map()
   letter.add(
     if open.is_empty() {
       "None of our disputes is open.\n"

@@ -42,10 +42,17 @@ pub spec fn shares_a_stay(links: [Link], at: Int) -> Bool {
 const max_candidates = 10
 
 // What's compared of a stay. `reference` is its key, and is empty if it has none.
-type Entry { id: Text, name: Name, reference: Text, arrival: Date, departure: Date, booked: Span? }
+type Profile {
+  id: Text,
+  name: Name,
+  reference: Text,
+  arrival: Date,
+  departure: Date,
+  booked: Span?,
+}
 
-fn Entry.new(id: Str, stay: Stay) -> Entry {
-  Entry {
+fn Profile.new(id: Str, stay: Stay) -> Profile {
+  Profile {
     id,
     name: Name(stay.guest),
     reference: reference_key(stay.reference else ""),
@@ -55,21 +62,21 @@ fn Entry.new(id: Str, stay: Stay) -> Entry {
   }
 }
 
-fn Entry.overlaps(self, span: Span) -> Bool {
+fn Profile.overlaps(self, span: Span) -> Bool {
   @arrival < span.departure and span.arrival < @departure
 }
 
 // Whether it's the agency's, for just those dates, with the desk's nights or without.
-fn Entry.has_dates(self, span: Span) -> Bool {
+fn Profile.has_dates(self, span: Span) -> Bool {
   @booked is some(booked)
     and (booked == span or (@arrival == span.arrival and @departure == span.departure))
 }
 
 // A direct stay needs none.
-fn Entry.lacks_reference(self) -> Bool { @booked is not none and @reference.is_empty() }
+fn Profile.lacks_reference(self) -> Bool { @booked is not none and @reference.is_empty() }
 
 // Whether the stay might be the booking with this reference, allowing for one wrong digit.
-fn Entry.may_be(self, reference: Str) -> Bool {
+fn Profile.may_be(self, reference: Str) -> Bool {
   @reference.is_empty()
     or reference.is_empty()
     or names.is_within(@reference.char_list(), reference.char_list(), 2)
@@ -78,19 +85,19 @@ fn Entry.may_be(self, reference: Str) -> Bool {
 // Links one statement's lines. It prepares each stay once, since many lines look at the same ones.
 pub type Linker {
   stays: read Stays,
-  entries: List<Entry> = [],
+  profiles: List<Profile> = [],
   position_of: Map<Text, Int> = Map(),
   by_night: Map<Date, List<Int>> = Map(),
 }
 
 pub fn Linker.new(stays: Stays) -> Linker { Linker { stays } }
 
-// The stays' positions in `entries`.
+// The stays' positions in `profiles`.
 fn Linker.load(edit self, ids: [Text]) -> List<Int> {
   for id in ids {
     if @position_of.has(id) { continue }
-    @position_of[id] = @entries.size
-    @entries.push(Entry(id, @stays.get(id) else panic("the id came from an index")))
+    @position_of[id] = @profiles.size
+    @profiles.push(Profile(id, @stays.get(id) else panic("the id came from an index")))
   }
 
   ids.map(id => @position_of.get(id) else panic("it was just added"))
@@ -110,25 +117,27 @@ fn Linker.during(edit self, span: Span) -> List<Int> {
     }
 
     for at in @by_night.get(night) else panic("it was just added") {
-      if night == span.arrival or night == @entries[at].arrival { found.push(at) }
+      if night == span.arrival or night == @profiles[at].arrival { found.push(at) }
     }
   }
 
   found
 }
 
-fn Linker.ids(self, positions: [Int]) -> List<Text> { positions.map(at => @entries[at].id) }
+fn Linker.ids(self, positions: [Int]) -> List<Text> { positions.map(at => @profiles[at].id) }
 
 fn Linker.unsure(self, positions: [Int]) -> Link {
   Link { how: :unsure, candidates: @ids(Set.of(positions).keys().first_items(max_candidates)) }
 }
 
-fn Linker.likeness(self, name: Name, at: Int) -> Likeness { names.compare(name, @entries[at].name) }
+fn Linker.likeness(self, name: Name, at: Int) -> Likeness {
+  names.compare(name, @profiles[at].name)
+}
 
 fn Linker.is_one_booking(self, positions: [Int]) -> Bool {
-  reference = @entries[positions.first() else return false].reference
+  reference = @profiles[positions.first() else return false].reference
   positions.size == 1
-    or (not reference.is_empty() and positions.all(at => @entries[at].reference == reference))
+    or (not reference.is_empty() and positions.all(at => @profiles[at].reference == reference))
 }
 
 pub fn Linker.link(edit self, line: Line) -> Link {
@@ -146,12 +155,12 @@ pub fn Linker.link(edit self, line: Line) -> Link {
   span = line.span else return Link { how: :unmatched }
   (name, reference) = (Name(line.guest), reference_key(line.reference))
   referred = @with_reference(reference)
-  on_dates = referred.filter(at => @entries[at].overlaps(span))
+  on_dates = referred.filter(at => @profiles[at].overlaps(span))
   nearby = @during(span)
   if on_dates.any(at => @likeness(name, at) is :same) {
     // The desk may have left the reference off another of the guest's rooms. The answer may then be
     // all the candidates, so none is left out.
-    bare = nearby.filter(at => @entries[at].lacks_reference() and @likeness(name, at) is :same)
+    bare = nearby.filter(at => @profiles[at].lacks_reference() and @likeness(name, at) is :same)
     return if bare.is_empty() {
       Link { how: :by_reference, stays: @ids(on_dates) }
     } else {
@@ -170,10 +179,10 @@ pub fn Linker.link(edit self, line: Line) -> Link {
     }
   }
 
-  if @is_one_booking(namesakes) and @entries[namesakes[0]].may_be(reference) {
+  if @is_one_booking(namesakes) and @profiles[namesakes[0]].may_be(reference) {
     // The booking's other rooms may be in other guests' names.
     rooms =
-      @with_reference(@entries[namesakes[0]].reference).filter(at => @entries[at].overlaps(span))
+      @with_reference(@profiles[namesakes[0]].reference).filter(at => @profiles[at].overlaps(span))
     return Link { how: :by_name, stays: @ids(if rooms.is_empty() { namesakes } else { rooms }) }
   }
 
@@ -184,8 +193,8 @@ pub fn Linker.link(edit self, line: Line) -> Link {
 
   // The name may be in another script, so the same dates are a reason to ask too.
   possible = nearby.filter(at => {
-    entry = @entries[at]
-    (entry.has_dates(span) or @likeness(name, at) is :partly) and entry.may_be(reference)
+    profile = @profiles[at]
+    (profile.has_dates(span) or @likeness(name, at) is :partly) and profile.may_be(reference)
   })
 
   candidates = namesakes + referred + possible

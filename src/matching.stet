@@ -6,7 +6,7 @@ import graph { UnionFind }
 import time { Date, YearMonth }
 import ./commission { Basis }
 import ./dates { Span }
-import ./itemize { Room, Slot }
+import ./itemize { Slot }
 import ./ledger { Ledger, Paid }
 import ./links { Link, shares_a_stay }
 import ./money { Money }
@@ -172,7 +172,7 @@ data QuotaNight { booking: Booking, date: Date, rooms_left: Int }
 // What comes of reading a line as one room's, if the group's other lines pay for none of its
 // nights.
 type Pairing {
-  room: Int,
+  room_index: Int,
   unregistered_dates: Int,
   distance: Int,
   disputed: Money,
@@ -192,7 +192,12 @@ spec fn Pairing.is_flawless(self) -> Bool {
 }
 
 // The line is for exactly what the room owes and hasn't paid.
-pub spec fn is_exact(line: Line, reading: [Slot], month: YearMonth, ledger: Ledger) -> Bool {
+pub spec fn is_exact_for_room(
+  line: Line,
+  reading: [Slot],
+  month: YearMonth,
+  ledger: Ledger,
+) -> Bool {
   opaque
   any within: YearMonth? {
     itemize.bills_what_is_owed(reading, line.commission, month, within)
@@ -201,7 +206,7 @@ pub spec fn is_exact(line: Line, reading: [Slot], month: YearMonth, ledger: Ledg
 }
 
 // Read this way, the line at that position asks for nothing that's to be disputed.
-pub spec fn is_payable(at: Int, line: Line, reading: [Slot], ledger: Ledger) -> Bool {
+pub spec fn is_payable_as(at: Int, line: Line, reading: [Slot], ledger: Ledger) -> Bool {
   opaque
   0 <= at < statement.max_lines
     and itemize.entries(at + 1, line, reading) returns _
@@ -226,7 +231,7 @@ spec fn have_no_stay_in_common(one: [Slot], other: [Slot]) -> Bool {
 }
 
 // The stays that any of its lines is linked to.
-fn Group.rooms(self, stays: Stays) -> List<Room> {
+fn Group.rooms(self, stays: Stays) -> List<register.StayRow> {
   claim result.all_distinct(room => room.0)
   claim every (id, stay) in result { stays.row(id) == some(stay) }
   claim every bill in @bills {
@@ -262,7 +267,7 @@ spec fn Group.has_no_quota(self, ledger: Ledger) -> Bool {
 // each. If they lack some of the dates, no room has a quota on those either.
 pub spec fn Group.bills_exactly(
   self,
-  billed: [Room],
+  billed: [register.StayRow],
   basis: Basis,
   stays: Stays,
   ledger: Ledger,
@@ -276,7 +281,12 @@ pub spec fn Group.bills_exactly(
       @bills[i].stays.size <= 6
         and @bills[i].stays.has(id)
         and stays.row(id) == some(stay)
-        and is_exact(@bills[i].line, itemize.slots(basis, @span, [billed[i]]), basis.month, ledger)
+        and is_exact_for_room(
+          @bills[i].line,
+          itemize.slots(basis, @span, [billed[i]]),
+          basis.month,
+          ledger,
+        )
         and every j in 0..i {
           billed[j].0 != id
             and share_no_room_night(
@@ -287,7 +297,7 @@ pub spec fn Group.bills_exactly(
     }
 }
 
-pub spec fn Group.has_room_night(self, billed: [Room], night: RoomNight) -> Bool {
+pub spec fn Group.has_room_night(self, billed: [register.StayRow], night: RoomNight) -> Bool {
   @span.has(night.1) and any (_, stay) in billed { stay.night_on(night.1)?.room == some(night.0) }
 }
 
@@ -319,11 +329,11 @@ pub fn Group.match_rooms(
   }
 
   // Lines for exactly what different rooms owe are matched so that nothing is disputed.
-  claim every billed: List<Room> {
+  claim every billed: List<register.StayRow> {
     if @bills_exactly(billed, basis, stays, ledger)
         and every night in paid.nights { not @has_room_night(billed, night) } {
       result.size == @bills.size
-        and every i, (at, reading) in result { is_payable(at, @bills[i].line, reading, ledger) }
+        and every i, (at, reading) in result { is_payable_as(at, @bills[i].line, reading, ledger) }
     }
   }
 
@@ -336,7 +346,7 @@ pub fn Group.match_rooms(
 
   prove every at in 0..rooms.size { is_for_stay(readings[at], rooms[at].0) }
 
-  prove every billed: List<Room> {
+  prove every billed: List<register.StayRow> {
     if @bills_exactly(billed, basis, stays, ledger)
         and every night in paid.nights { not @has_room_night(billed, night) } {
       has_exact_rooms(@bills, positions(billed, rooms), rooms, readings, basis.month, ledger, paid)
@@ -378,7 +388,7 @@ pub fn Group.match_rooms(
   best = best_way(choices, has_other_dates) else return []
   is_inexact = score(choices, best, has_other_dates).0
   if is_inexact and has_line_for_all { return [] }
-  taken = List.filled_by(@bills.size, line => choices[line][best[line]].room)
+  taken = List.filled_by(@bills.size, line => choices[line][best[line]].room_index)
   prove every i in 0..@bills.size {
     0 <= taken[i] < rooms.size and @bills[i].stays.has(rooms[taken[i]].0)
   }
@@ -394,7 +404,9 @@ pub fn Group.match_rooms(
   }
 
   prove if disputes_nothing(choices, best) {
-    every i, bill in @bills { is_payable(bill.at, bill.line, readings[taken[i]], ledger) }
+    every i, bill in @bills {
+      is_payable_as(bill.at, bill.line, readings[taken[i]], ledger)
+    }
   }
 
   List.filled_by(@bills.size, line => (@bills[line].at, readings[taken[line]]))
@@ -423,12 +435,12 @@ fn Pairing.new(
   paid: Paid,
 ) -> Pairing {
   proved require every slot in reading { slot.is_measured(month) }
-  claim result.room == room and result.describes(bill, reading, month, ledger, paid)
+  claim result.room_index == room and result.describes(bill, reading, month, ledger, paid)
 
   var disputed = Money(bill.line.commission), shared_payments = Map<RoomNight, Money>()
   var quota_nights = List<QuotaNight>()
   entries = itemize.entries(bill.at + 1, bill.line, reading)
-  spec is_right = is_exact(bill.line, reading, month, ledger)
+  spec is_right = is_exact_for_room(bill.line, reading, month, ledger)
     and every night in paid.nights { not has_room_night(reading, night) }
   prove every entry in entries {
     if entry.subject is :night(night) { has_room_night(reading, (night.room, night.date)) }
@@ -469,7 +481,7 @@ fn Pairing.new(
   }
 
   Pairing {
-    room,
+    room_index: room,
     unregistered_dates: itemize.unregistered_dates(reading),
     distance: shares.distance_from_nearest_set(
       reading.map(slot => slot.clue),
@@ -499,7 +511,7 @@ spec fn is_way(choices: [List<Pairing>], way: [Int], lines: Int) -> Bool {
     and (every line in 0..lines { 0 <= way[line] < choices[line].size })
     and every line in 0..lines {
       every earlier in 0..line {
-        choices[earlier][way[earlier]].room != choices[line][way[line]].room
+        choices[earlier][way[earlier]].room_index != choices[line][way[line]].room_index
       }
     }
 }
@@ -532,7 +544,7 @@ fn ways(choices: [List<Pairing>]) -> List<Way> {
           }
         }
 
-        if not takes(choices, way, pairing.room) { longer.push(way + [at]) }
+        if not takes(choices, way, pairing.room_index) { longer.push(way + [at]) }
       }
     }
 
@@ -544,10 +556,10 @@ fn ways(choices: [List<Pairing>]) -> List<Way> {
 
 fn takes(choices: [List<Pairing>], way: Way, room: Int) -> Bool {
   proved require is_way(choices, way, way.size)
-  claim result == any line in 0..way.size { choices[line][way[line]].room == room }
+  claim result == any line in 0..way.size { choices[line][way[line]].room_index == room }
 
   for line, at in way {
-    if choices[line][at].room == room { return true }
+    if choices[line][at].room_index == room { return true }
   }
 
   false
@@ -686,7 +698,7 @@ fn score(
     unregistered_dates += pairing.unregistered_dates
     distance += pairing.distance
     quota_nights += pairing.quota_nights.size
-    if has_other_dates[pairing.room] { other_dates += 1 }
+    if has_other_dates[pairing.room_index] { other_dates += 1 }
     disputed.push(pairing.disputed)
     for night, amount in pairing.shared_payments {
       invariant disputed.size == line + 1

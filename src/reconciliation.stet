@@ -5,7 +5,7 @@ import time { Date, YearMonth }
 import ./commission { Basis }
 import ./contract
 import ./dates { Span }
-import ./itemize { Room, Slot }
+import ./itemize { Slot }
 import ./ledger { Ledger, Paid, pay_for_no_extra_room }
 import ./links { Link, Linker }
 import ./matching { Group }
@@ -95,7 +95,7 @@ pub spec fn are_sound(
 }
 
 // The line is for exactly what its stays owe, and no earlier statement paid for those nights.
-pub spec fn is_exact(
+pub spec fn is_exact_for_stays(
   line: Line,
   link: Link,
   basis: Basis,
@@ -119,7 +119,7 @@ pub spec fn is_exact(
 }
 
 // It's the only line for its stays, and names each of them once.
-spec fn is_apart(found: [Link], at: Int) -> Bool {
+spec fn is_only_line(found: [Link], at: Int) -> Bool {
   0 <= at < found.size
     and not links.shares_a_stay(found, at)
     and found[at].stays.all_distinct(id => id)
@@ -133,9 +133,9 @@ spec fn is_only_and_exact(
   stays: Stays,
   ledger: Ledger,
 ) -> Bool {
-  0 <= at < min(lines.size, found.size)
-    and is_apart(found, at)
-    and any within: YearMonth? { is_exact(lines[at], found[at], basis, stays, ledger, within) }
+  0 <= at < min(lines.size, found.size) and is_only_line(found, at) and any within: YearMonth? {
+    is_exact_for_stays(lines[at], found[at], basis, stays, ledger, within)
+  }
 }
 
 // That room and date are among the line's dates and stays.
@@ -157,7 +157,7 @@ spec fn is_exact_group(
   ledger: Ledger,
 ) -> Bool {
   opaque
-  0 <= first < min(lines.size, found.size) and any billed: List<Room> {
+  0 <= first < min(lines.size, found.size) and any billed: List<register.StayRow> {
     group.bills_exactly(billed, basis, stays, ledger) and every at in 0..first {
       every night: RoomNight {
         not (group.has_room_night(billed, night) and may_bill(lines[at], found[at], stays, night))
@@ -351,7 +351,7 @@ fn judge(lines: [Line], found: [Link], basis: Basis, stays: Stays, ledger: Ledge
       prove every (position, _) in readings { group.has(position) }
       prove if is_right_group {
         readings.size > 0 and every (position, reading) in readings {
-          matching.is_payable(position, lines[position], reading, ledger)
+          matching.is_payable_as(position, lines[position], reading, ledger)
         }
       }
 
@@ -380,11 +380,11 @@ fn judge(lines: [Line], found: [Link], basis: Basis, stays: Stays, ledger: Ledge
       }
     }
 
-    prove if is_apart(found, at) {
+    prove if is_only_line(found, at) {
       matched.get(at) is none and has_nothing_more(totals, line, found[at])
     }
 
-    prove if is_apart(found, at) {
+    prove if is_only_line(found, at) {
       every (id, _) in billed { not found[at].stays.has(id) }
     }
 
@@ -404,7 +404,8 @@ fn judge(lines: [Line], found: [Link], basis: Basis, stays: Stays, ledger: Ledge
 
     prove every entry in of_line { is_of_its_line(entry, lines, found, basis, stays) }
     prove every within: YearMonth? {
-      if is_apart(found, at) and is_exact(line, found[at], basis, stays, ledger, within) {
+      if is_only_line(found, at)
+          and is_exact_for_stays(line, found[at], basis, stays, ledger, within) {
         itemize.bills_what_is_owed(slots, line.commission, basis.month, within)
           and itemize.is_unpaid(slots, within, ledger)
           and every slot in slots { slot.is_measured(basis.month) }
@@ -412,7 +413,8 @@ fn judge(lines: [Line], found: [Link], basis: Basis, stays: Stays, ledger: Ledge
     }
 
     prove every within: YearMonth? {
-      if is_apart(found, at) and is_exact(line, found[at], basis, stays, ledger, within) {
+      if is_only_line(found, at)
+          and is_exact_for_stays(line, found[at], basis, stays, ledger, within) {
         every entry in of_line { entry.is_payable(ledger) }
       }
     }
@@ -423,11 +425,11 @@ fn judge(lines: [Line], found: [Link], basis: Basis, stays: Stays, ledger: Ledge
 
     prove every first, group in groups {
       if group.has(at) and is_exact_group(first, group, lines, found, basis, stays, ledger) {
-        matching.is_payable(at, line, slots, ledger)
+        matching.is_payable_as(at, line, slots, ledger)
       }
     }
 
-    prove if matching.is_payable(at, line, slots, ledger) {
+    prove if matching.is_payable_as(at, line, slots, ledger) {
       every entry in of_line { entry.is_payable(ledger) }
     }
 
@@ -489,18 +491,18 @@ fn link_all(lines: [Line], stays: Stays) -> List<Link> {
 }
 
 // For each stay and date, the total of the lines that might bill it.
-type Totals = Map<(Text, Date), Money>
+type NightTotals = Map<(Text, Date), Money>
 
-fn add_up(lines: [Line], found: [Link]) -> Totals {
+fn add_up(lines: [Line], found: [Link]) -> NightTotals {
   proved require found.size == lines.size
   claim every at in 0..lines.size {
-    if is_apart(found, at) { has_nothing_more(result, lines[at], found[at]) }
+    if is_only_line(found, at) { has_nothing_more(result, lines[at], found[at]) }
   }
 
-  var totals: Totals = Map()
+  var totals: NightTotals = Map()
   for at, line in lines {
     invariant every i in 0..at {
-      if is_apart(found, i) { has_nothing_more(totals, lines[i], found[i]) }
+      if is_only_line(found, i) { has_nothing_more(totals, lines[i], found[i]) }
     }
 
     invariant every (id, _), _ in totals {
@@ -510,7 +512,7 @@ fn add_up(lines: [Line], found: [Link]) -> Totals {
     span = line.span else continue
     if line.commission < 0 { continue }
     for day, date in span.nights() {
-      invariant if is_apart(found, at) {
+      invariant if is_only_line(found, at) {
         every (id, night), _ in totals {
           if found[at].stays.has(id) { time.days_between(span.arrival, night) < day }
         }
@@ -518,14 +520,14 @@ fn add_up(lines: [Line], found: [Link]) -> Totals {
 
       for done, id in found[at].stays {
         invariant every i in 0..at + 1 {
-          if is_apart(found, i) { has_nothing_more(totals, lines[i], found[i]) }
+          if is_only_line(found, i) { has_nothing_more(totals, lines[i], found[i]) }
         }
 
         invariant every (stay, _), _ in totals {
           any i in 0..at + 1 { found[i].stays.has(stay) }
         }
 
-        invariant if is_apart(found, at) {
+        invariant if is_only_line(found, at) {
           every (stay, night), _ in totals {
             if found[at].stays.has(stay) {
               time.days_between(span.arrival, night) < day
@@ -547,7 +549,7 @@ fn slots_of(
   link: Link,
   basis: Basis,
   stays: Stays,
-  totals: Totals,
+  totals: NightTotals,
   is_alone: Bool,
   was_billed: fn(StayNight) -> Bool,
 ) -> List<Slot> {
@@ -557,7 +559,7 @@ fn slots_of(
       all = itemize.slots(basis, span, itemize.rooms_of(stays, link.stays))
       if itemize.bills_what_is_owed(all, line.commission, basis.month, within)
           and every slot in all {
-            if itemize.is_owed(slot.subject, within) and slot.subject is :night(night) {
+            if itemize.is_owed_within(slot.subject, within) and slot.subject is :night(night) {
               not was_billed(night)
             }
           } {

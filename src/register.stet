@@ -308,3 +308,6 @@ pub spec fn have_no_gaps(stays: Stays) -> Bool {
     if stays.row(id) is some(stay) { stay.has_no_gap() }
   }
 }
+
+// A stay, and its id.
+pub type StayRow = (Text, Stay)

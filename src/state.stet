@@ -7,7 +7,7 @@ import ./answers
 import ./commission { Basis }
 import ./concessions { Payment }
 import ./contract { Versions }
-import ./disputes { Balance, Cover, Covers, DisputeId, Totals }
+import ./disputes { Balance, Cover, Covers, DisputeId, CurrencyTotals }
 import ./exchange { Rates }
 import ./ledger { Ledger, pay_for_no_extra_room }
 import ./money { Money }
@@ -344,7 +344,7 @@ fn keeps_paid_nights(charges: Charges, id: Str, old_stay: Stay, new_stay: Stay?)
 // No dispute is covered for more than its amount. And in each currency, the accepted statements'
 // totals are their amounts to pay, plus what's conceded, plus what's open.
 fn State.disputes_add_up(self) -> Bool {
-  var unexplained: Totals = Map()
+  var unexplained: CurrencyTotals = Map()
   for row in @acceptances.all() {
     (acceptance, balances) = (row.value(), @balances(row.key()))
     uploaded = @statements.get(row.key()) else return false

@@ -46,11 +46,11 @@ spec fn Pairing.describes(
   paid: Paid,
 ) -> Bool {
   opaque
-  (@disputed != 0 or @quota_nights.size != 0 or is_payable(bill.at, bill.line, reading, ledger))
+  (@disputed != 0 or @quota_nights.size != 0 or is_payable_as(bill.at, bill.line, reading, ledger))
     and (every night, _ in @shared_payments { has_room_night(reading, night) })
     and (@unregistered_dates == 0 or not has_every_date(reading))
     and (@quota_nights.size == 0 or not has_no_quota(reading, ledger))
-    and if is_exact(bill.line, reading, month, ledger)
+    and if is_exact_for_room(bill.line, reading, month, ledger)
         and every night in paid.nights { not has_room_night(reading, night) } {
           @is_flawless()
         }
@@ -66,27 +66,27 @@ spec fn is_for_stay(reading: [Slot], id: Str) -> Bool {
 spec fn are_choices(
   pairings: [Pairing],
   bill: Bill,
-  rooms: [Room],
+  rooms: [register.StayRow],
   readings: [List<Slot>],
   month: YearMonth,
   ledger: Ledger,
   paid: Paid,
 ) -> Bool {
   (every pairing in pairings {
-    0 <= pairing.room < min(rooms.size, readings.size)
-      and bill.stays.has(rooms[pairing.room].0)
-      and pairing.describes(bill, readings[pairing.room], month, ledger, paid)
+    0 <= pairing.room_index < min(rooms.size, readings.size)
+      and bill.stays.has(rooms[pairing.room_index].0)
+      and pairing.describes(bill, readings[pairing.room_index], month, ledger, paid)
   })
     and every room in 0..rooms.size {
       if bill.stays.has(rooms[room].0) {
-        any pairing in pairings { pairing.room == room }
+        any pairing in pairings { pairing.room_index == room }
       }
     }
 }
 
-spec fn have_no_quota(
+spec fn are_linked_to_no_quota(
   bills: [Bill],
-  rooms: [Room],
+  rooms: [register.StayRow],
   readings: [List<Slot>],
   ledger: Ledger,
 ) -> Bool {
@@ -101,7 +101,7 @@ spec fn have_no_quota(
 spec fn has_exact_rooms(
   bills: [Bill],
   taken: [Int],
-  rooms: [Room],
+  rooms: [register.StayRow],
   readings: [List<Slot>],
   month: YearMonth,
   ledger: Ledger,
@@ -110,11 +110,11 @@ spec fn has_exact_rooms(
   opaque
   taken.size == bills.size
     and (every room in taken { 0 <= room < min(rooms.size, readings.size) })
-    and (have_no_quota(bills, rooms, readings, ledger)
+    and (are_linked_to_no_quota(bills, rooms, readings, ledger)
       or every room in taken { has_every_date(readings[room]) })
     and every i, room in taken {
       bills[i].stays.has(rooms[room].0)
-        and is_exact(bills[i].line, readings[room], month, ledger)
+        and is_exact_for_room(bills[i].line, readings[room], month, ledger)
         and (every night in paid.nights { not has_room_night(readings[room], night) })
         and every j in 0..i {
           taken[j] != room and share_no_room_night(readings[taken[j]], readings[room])
@@ -122,14 +122,14 @@ spec fn has_exact_rooms(
     }
 }
 
-spec fn positions(billed: [Room], rooms: [Room]) -> [Int] {
+spec fn positions(billed: [register.StayRow], rooms: [register.StayRow]) -> [Int] {
   billed.map(room => rooms.find_where(it => it.0 == room.0) else 0)
 }
 
 proof fn Group.finds_rooms(
   self,
-  billed: [Room],
-  rooms: [Room],
+  billed: [register.StayRow],
+  rooms: [register.StayRow],
   readings: [List<Slot>],
   basis: Basis,
   stays: Stays,
@@ -161,7 +161,7 @@ proof fn Group.finds_rooms(
     paid,
   )
 
-  prove if @has_no_quota(ledger) { have_no_quota(@bills, rooms, readings, ledger) }
+  prove if @has_no_quota(ledger) { are_linked_to_no_quota(@bills, rooms, readings, ledger) }
 
   taken = positions(billed, rooms)
   prove taken.size == billed.size == @bills.size
@@ -185,7 +185,7 @@ proof fn exact_rooms_make_a_way(
   bills: [Bill],
   taken: [Int],
   choices: [List<Pairing>],
-  rooms: [Room],
+  rooms: [register.StayRow],
   readings: [List<Slot>],
   month: YearMonth,
   ledger: Ledger,
@@ -200,9 +200,9 @@ proof fn exact_rooms_make_a_way(
   claim any way: Way { is_unbeatable(choices, way) }
 
   way = range_list(0, bills.size)
-    .map(i => choices[i].find_where(pairing => pairing.room == taken[i]) else 0)
+    .map(i => choices[i].find_where(pairing => pairing.room_index == taken[i]) else 0)
   prove every i in 0..bills.size {
-    0 <= way[i] < choices[i].size and choices[i][way[i]].room == taken[i]
+    0 <= way[i] < choices[i].size and choices[i][way[i]].room_index == taken[i]
   }
 
   prove every i in 0..bills.size {
@@ -210,6 +210,6 @@ proof fn exact_rooms_make_a_way(
       and choices[i][way[i]].describes(bills[i], readings[taken[i]], month, ledger, paid)
   }
 
-  prove if have_no_quota(bills, rooms, readings, ledger) { draw_on_no_quota(choices) }
+  prove if are_linked_to_no_quota(bills, rooms, readings, ledger) { draw_on_no_quota(choices) }
   prove is_flawless(choices, way)
 }

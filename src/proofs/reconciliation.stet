@@ -35,13 +35,13 @@ spec fn is_ready(
 ) -> Bool {
   every at in max(from, 0)..lines.size {
     if group.has(at) {
-      matched.get(at) is some(reading) and matching.is_payable(at, lines[at], reading, ledger)
+      matched.get(at) is some(reading) and matching.is_payable_as(at, lines[at], reading, ledger)
     }
   }
 }
 
 // No total for one of the link's stays is more than the line's own amount.
-spec fn has_nothing_more(totals: Totals, line: Line, link: Link) -> Bool {
+spec fn has_nothing_more(totals: NightTotals, line: Line, link: Link) -> Bool {
   every (id, _), total in totals {
     if link.stays.has(id) { total <= line.commission }
   }
