@@ -40,24 +40,6 @@ fn as_registered(clues: [Clue]) -> List<Int> {
   List.filled_by(clues.size, at => clues[at].as_registered?.units else booked[at])
 }
 
-// What one of the nights counts for, in cents, when a set is measured.
-pub spec fn measure(clue: Clue, clues: [Clue]) -> Int {
-  match (clue.as_booked, clue.as_registered) {
-    (some(booked), some(registered)) => min(booked.units, registered.units)
-    (some(known), none) | (none, some(known)) => known.units
-    (none, none) => average_booked(clues)
-  }
-}
-
-spec fn average_booked(clues: [Clue]) -> Int {
-  known = clues.filter_map(clue => clue.as_booked?.units)
-  if known.size == 0 { 0 } else { known.sum() / known.size }
-}
-
-pub spec fn NightSet.total(self, clues: [Clue]) -> Int {
-  clues.sum(clue => if @has(clue) { measure(clue, clues) } else { 0 })
-}
-
 // The contract's commission, which is on the lower price. An exempt night counts as if it had one.
 fn by_contract(clues: [Clue]) -> List<Int> {
   claim result == clues.map(clue => measure(clue, clues))
@@ -82,33 +64,9 @@ fn only(weights: [Int], clues: [Clue], set: NightSet) -> List<Int> {
   List.filled_by(clues.size, at => if set.has(clues[at]) { weights[at] } else { 0 })
 }
 
-spec fn NightSet.is_in(self, clues: [Clue]) -> Bool {
-  any clue in clues { @has(clue) }
-}
-
-// An earlier set comes to the same amount, and has a night that this one doesn't.
-pub spec fn NightSet.is_outranked(self, clues: [Clue], amount: Money) -> Bool {
-  any earlier: NightSet {
-    Int(earlier) < Int(self)
-      and earlier.total(clues) == amount.units
-      and any clue in clues { earlier.has(clue) and not @has(clue) }
-  }
-}
-
-// The amount is just the commission of the set's nights, which are all owed, and no tie gets in the
-// way.
-pub spec fn NightSet.explains(self, clues: [Clue], amount: Money) -> Bool {
-  0 < amount.units == @total(clues) and not @is_outranked(clues, amount) and every clue in clues {
-    if @has(clue) { clue.is_owed and clue.as_booked is not none }
-  }
-}
-
-// The weights add up to the amount, and each is nothing, or the commission of one of the set's
-// nights.
-pub spec fn NightSet.is_billed_by(self, weights: [Int], clues: [Clue], amount: Money) -> Bool {
-  weights.size == clues.size and weights.sum() == amount.units and every at in 0..clues.size {
-    weights[at] == 0 or (@has(clues[at]) and weights[at] == measure(clues[at], clues))
-  }
+// How many cents the set is from the amount. `commissions` are those of `by_contract`.
+fn NightSet.distance(self, commissions: [Int], clues: [Clue], amount: Money) -> Int {
+  distance(only(commissions, clues, self), amount)
 }
 
 fn nearest_set(clues: [Clue], amount: Money) -> NightSet {
@@ -122,8 +80,8 @@ fn nearest_set(clues: [Clue], amount: Money) -> NightSet {
 
   // No set with a night is nearer, and none that's earlier is as near.
   claim every other: NightSet {
-    chosen = distance(only(by_contract(clues), clues, result), amount)
-    rival = distance(only(by_contract(clues), clues, other), amount)
+    chosen = result.distance(by_contract(clues), clues, amount)
+    rival = other.distance(by_contract(clues), clues, amount)
     if other.is_in(clues) {
       chosen < rival or (chosen == rival and Int(result) <= Int(other))
     }
@@ -134,7 +92,7 @@ fn nearest_set(clues: [Clue], amount: Money) -> NightSet {
   prove every set: NightSet { set.is_in(clues) or set.total(clues) == 0 }
   NightSet.all
       .filter(set => clues.any(clue => set.has(clue)))
-      .min_by(set => distance(only(commissions, clues, set), amount))
+      .min_by(set => set.distance(commissions, clues, amount))
     else panic("a line with dates has a night")
 }
 
@@ -160,23 +118,25 @@ pub fn is_just_what_is_owed(clues: [Clue], amount: Money) -> Bool {
 
   set = nearest_set(clues, amount)
   clues.all(clue => clue.is_owed or not set.has(clue))
-    and distance(only(by_contract(clues), clues, set), amount) == 0
+    and set.distance(by_contract(clues), clues, amount) == 0
 }
 
 // Whether the amount is nearer to what's owed for the month than for all the dates.
 pub fn is_nearer_to_month(clues: [Clue], amount: Money) -> Bool {
   commissions = by_contract(clues)
-  distance(only(commissions, clues, :owed_in_month), amount)
-    < distance(only(commissions, clues, :owed), amount)
+  NightSet.owed_in_month.distance(commissions, clues, amount)
+    < NightSet.owed.distance(commissions, clues, amount)
 }
 
 // Whether the nearest set's nights are all owed, and it's less than half its cheapest night from
-// the amount.
+// the amount. An exact amount is near even if that night is free, when nothing is less than half of
+// it.
 fn is_near_what_is_owed(clues: [Clue], amount: Money) -> Bool {
   (set, commissions) = (nearest_set(clues, amount), by_contract(clues))
-  off_by = distance(only(commissions, clues, set), amount)
+  off_by = set.distance(commissions, clues, amount)
   for at, clue in clues {
-    if set.has(clue) and not (clue.is_owed and 2 * off_by < commissions[at]) { return false }
+    is_near = off_by == 0 or 2 * off_by < commissions[at]
+    if set.has(clue) and not (clue.is_owed and is_near) { return false }
   }
 
   true
@@ -184,24 +144,7 @@ fn is_near_what_is_owed(clues: [Clue], amount: Money) -> Bool {
 
 // A booking that's wholly cancelled has a rule of its own, unless the line is right or nearly so.
 fn bills_nearest_set(clues: [Clue], amount: Money) -> Bool {
-  clues.any(clue => not clue.is_cancelled)
-    or is_near_what_is_owed(clues, amount)
-    or is_just_what_is_owed(clues, amount)
-}
-
-// The set's nights are all owed, and the amount is just their commission.
-spec fn is_exact(clues: [Clue], amount: Money, set: NightSet) -> Bool {
-  0 < amount.units == only(by_contract(clues), clues, set).sum() and every clue in clues {
-    if set.has(clue) { clue.is_owed and clue.as_booked is not none }
-  }
-}
-
-spec fn NightSet.is_nearly(self, clues: [Clue], amount: Money) -> Bool {
-  every clue in clues {
-    if @has(clue) {
-      clue.is_owed and 2 * (@total(clues) - amount.units).abs() < measure(clue, clues)
-    }
-  }
+  clues.any(clue => not clue.is_cancelled) or is_near_what_is_owed(clues, amount)
 }
 
 pub fn weights(clues: [Clue], amount: Money) -> List<Int> {
@@ -221,16 +164,6 @@ pub fn weights(clues: [Clue], amount: Money) -> List<Int> {
   // An amount that's exactly right gives each owed night its own commission, and the others
   // nothing.
   claim every set: NightSet {
-    is_tied = any earlier: NightSet {
-      Int(earlier) < Int(set) and only(by_contract(clues), clues, earlier).sum() == amount.units
-    }
-
-    if is_exact(clues, amount, set) and not is_tied {
-      result == only(by_contract(clues), clues, set)
-    }
-  }
-
-  claim every set: NightSet {
     if set.explains(clues, amount) { set.is_billed_by(result, clues, amount) }
   }
 
@@ -245,10 +178,6 @@ pub fn weights(clues: [Clue], amount: Money) -> List<Int> {
 pub fn nearest_weights(clues: [Clue], amount: Money) -> List<Int> {
   claim result.size == clues.size
   claim every at in 0..clues.size { nearest_set(clues, amount).has(clues[at]) or result[at] == 0 }
-  claim if is_exact(clues, amount, nearest_set(clues, amount)) {
-    result == only(by_contract(clues), clues, nearest_set(clues, amount))
-  }
-
   claim every set: NightSet {
     if set.explains(clues, amount) { set.is_billed_by(result, clues, amount) }
   }
@@ -260,7 +189,9 @@ pub fn nearest_weights(clues: [Clue], amount: Money) -> List<Int> {
   prove lower.sum() == set.total(clues)
   prove every other: NightSet {
     if other.explains(clues, amount) {
-      is_exact(clues, amount, set) and other.is_billed_by(lower, clues, amount)
+      other.is_billed_by(lower, clues, amount) and every clue in clues {
+        if set.has(clue) { clue.as_booked is not none }
+      }
     }
   }
 
@@ -269,15 +200,6 @@ pub fn nearest_weights(clues: [Clue], amount: Money) -> List<Int> {
   prices =
     [booked, registered, lower].min_by(it => distance(it, amount)) else panic("there are three")
   if prices.sum() > 0 { prices } else { only(List.filled(clues.size, 1), clues, set) }
-}
-
-proof fn equal_if_sums_are(low: [Int], high: [Int]) {
-  require low.size == high.size
-  claim if every at in 0..low.size { low[at] <= high[at] } {
-    low.sum() <= high.sum() and if low.sum() == high.sum() { low == high }
-  }
-
-  if low.size > 0 { equal_if_sums_are(low[..low.size - 1], high[..low.size - 1]) }
 }
 
 // A booking that's wholly cancelled, or a no-show, is billed for its fee first, unless the amount
@@ -314,4 +236,70 @@ fn fee_first(weights: [Int], clues: [Clue], amount: Money) -> List<Int>? {
 
   extra = rest.split_by_weights(others) else panic("one of them has a weight")
   List.filled_by(clues.size, at => fee[at] + extra[at].units)
+}
+
+// The rest is what the claims say of a set of nights, and a lemma for their proofs.
+
+// What one of the nights counts for, in cents, when a set is measured.
+pub spec fn measure(clue: Clue, clues: [Clue]) -> Int {
+  match (clue.as_booked, clue.as_registered) {
+    (some(booked), some(registered)) => min(booked.units, registered.units)
+    (some(known), none) | (none, some(known)) => known.units
+    (none, none) => average_booked(clues)
+  }
+}
+
+spec fn average_booked(clues: [Clue]) -> Int {
+  known = clues.filter_map(clue => clue.as_booked?.units)
+  if known.size == 0 { 0 } else { known.sum() / known.size }
+}
+
+pub spec fn NightSet.total(self, clues: [Clue]) -> Int {
+  clues.sum(clue => if @has(clue) { measure(clue, clues) } else { 0 })
+}
+
+spec fn NightSet.is_in(self, clues: [Clue]) -> Bool {
+  any clue in clues { @has(clue) }
+}
+
+// An earlier set comes to the same amount, and has a night that this one doesn't.
+pub spec fn NightSet.is_outranked(self, clues: [Clue], amount: Money) -> Bool {
+  any earlier: NightSet {
+    Int(earlier) < Int(self)
+      and earlier.total(clues) == amount.units
+      and any clue in clues { earlier.has(clue) and not @has(clue) }
+  }
+}
+
+// The amount is just the commission of the set's nights, which are all owed, and no tie gets in the
+// way.
+pub spec fn NightSet.explains(self, clues: [Clue], amount: Money) -> Bool {
+  0 < amount.units == @total(clues) and not @is_outranked(clues, amount) and every clue in clues {
+    if @has(clue) { clue.is_owed and clue.as_booked is not none }
+  }
+}
+
+// The weights add up to the amount, and each is nothing, or the commission of one of the set's
+// nights.
+pub spec fn NightSet.is_billed_by(self, weights: [Int], clues: [Clue], amount: Money) -> Bool {
+  weights.size == clues.size and weights.sum() == amount.units and every at in 0..clues.size {
+    weights[at] == 0 or (@has(clues[at]) and weights[at] == measure(clues[at], clues))
+  }
+}
+
+spec fn NightSet.is_nearly(self, clues: [Clue], amount: Money) -> Bool {
+  every clue in clues {
+    if @has(clue) {
+      clue.is_owed and 2 * (@total(clues) - amount.units).abs() < measure(clue, clues)
+    }
+  }
+}
+
+proof fn equal_if_sums_are(low: [Int], high: [Int]) {
+  require low.size == high.size
+  claim if every at in 0..low.size { low[at] <= high[at] } {
+    low.sum() <= high.sum() and if low.sum() == high.sum() { low == high }
+  }
+
+  if low.size > 0 { equal_if_sums_are(low[..low.size - 1], high[..low.size - 1]) }
 }
