@@ -25,11 +25,7 @@ pub fn credits_in(lines: [Line], found: [Link], stays: Stays) -> List<Credit> {
     credits.push(Credit {
       line: at + 1,
       party: Party(line.reference, line.guest),
-      span: if links.choice(line, stays) is none {
-        line.span
-      } else {
-        line.chosen_span else line.span
-      },
+      span: links.judged_span(line, stays),
       amount: -line.commission,
     })
   }

@@ -227,10 +227,6 @@ pub fn Paid.rooms_left(self, quota: Quota, date: Date) -> Int {
   quota.rooms_left - (@rooms.get((quota.booking, date)) else 0)
 }
 
-pub fn Paid.uses_up(self, quota: Quota, date: Date) -> Bool {
-  (@rooms.get((quota.booking, date)) else 0) >= quota.rooms_left
-}
-
 // The rest is what the claims say of the register, and of the quotas that come from it.
 
 pub spec fn is_in(booking: Booking, id: Text, stays: Stays) -> Bool {

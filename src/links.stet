@@ -20,15 +20,20 @@ pub data Link {
   check_out: Date? = none,
 }
 
-// The line as it's judged: as if the file had the dates that were chosen with this link.
-pub fn Link.apply(self, line: Line) -> Line {
-  if @how is :by_hand and line.chosen_span is some(span) { Line { ..line, span } } else { line }
-}
-
 // The stays that were chosen by hand. A choice lapses if one of them has been deleted.
-pub fn choice(line: Line, stays: Stays) -> List<Text>? {
+fn choice(line: Line, stays: Stays) -> List<Text>? {
   chosen = try line.chosen_stays
   if chosen.all(id => stays.has(id)) { chosen } else { none }
+}
+
+// The dates that a line is judged by. Those that were chosen by hand replace the file's, for as
+// long as the choice of stays lasts.
+pub fn judged_span(line: Line, stays: Stays) -> Span? {
+  if line.chosen_span is some(chosen) and choice(line, stays) is not none {
+    chosen
+  } else {
+    line.span
+  }
 }
 
 // Another of the statement's lines is linked to one of this line's stays.

@@ -177,7 +177,7 @@ pub fn reconcile(
   claim result.links.size == uploaded.lines.size
     and are_sound(
       result.items,
-      as_linked(uploaded.lines, result.links),
+      with_chosen_dates(uploaded.lines, stays),
       result.links,
       basis,
       stays,
@@ -203,7 +203,7 @@ pub fn reconcile(
 
   // So the claims on `judge` and `let_go` hold too.
   claim result.items == small_change.let_go(
-    judge(as_linked(uploaded.lines, result.links), result.links, basis, stays, ledger),
+    judge(with_chosen_dates(uploaded.lines, stays), result.links, basis, stays, ledger),
     result.links,
     basis.ignore_up_to(),
     basis.month,
@@ -211,7 +211,7 @@ pub fn reconcile(
   )
 
   found = link_all(uploaded.lines, stays)
-  lines = as_linked(uploaded.lines, found)
+  lines = with_chosen_dates(uploaded.lines, stays)
   judged = judge(lines, found, basis, stays, ledger)
   items = small_change.let_go(judged, found, basis.ignore_up_to(), basis.month, ledger)
   prove if have_no_gaps(stays) and ledger.covers(uploaded.lines, basis.terms, stays, basis.trips) {
@@ -230,8 +230,7 @@ pub fn reconcile(
   Reconciliation { links: found, items }
 }
 
-fn as_linked(lines: [Line], found: [Link]) -> List<Line> {
-  require found.size == lines.size
+fn with_chosen_dates(lines: [Line], stays: Stays) -> List<Line> {
   claim result.size == lines.size
 
   // A line keeps its amount and gains no night, and it's changed only if dates were chosen for it.
@@ -245,7 +244,7 @@ fn as_linked(lines: [Line], found: [Link]) -> List<Line> {
       }
   }
 
-  List.filled_by(lines.size, at => found[at].apply(lines[at]))
+  lines.map(line => Line { ..line, span: links.judged_span(line, stays) })
 }
 
 // Works out which room nights each line bills, and what to pay for them.

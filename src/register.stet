@@ -303,11 +303,11 @@ pub StayIndexes is store.Indexes<Text, Stay> {
 
 pub type Stays = store.Table<Text, Stay, store.InMemory, StayIndexes>
 
+// A stay's id, and the stay.
+pub type StayRow = (Text, Stay)
+
 pub spec fn have_no_gaps(stays: Stays) -> Bool {
   every id: Text {
     if stays.row(id) is some(stay) { stay.has_no_gap() }
   }
 }
-
-// A stay, and its id.
-pub type StayRow = (Text, Stay)

@@ -160,7 +160,7 @@ pub fn settle(entries: [Entry], month: YearMonth, ledger: Ledger) -> List<Item> 
     item = settle_one(entry, month, ledger, paid)
     prove if entry.subject is :night(night) {
       is_over_quota(night, items, ledger)
-        == (ledger.quota(night) is some(quota) and paid.uses_up(quota, night.date))
+        == (ledger.quota(night) is some(quota) and paid.rooms_left(quota, night.date) <= 0)
     }
 
     prove every i in 0..items.size { (items + [item])[..i] == items[..i] }
@@ -191,7 +191,7 @@ pub fn paid_already(night: StayNight, month: YearMonth, ledger: Ledger, paid: Pa
   if ledger.charges.get((night.room, night.date)) is some(charge) { return charge.month }
   if paid.nights.has((night.room, night.date)) { return month }
   quota = try ledger.quota(night)
-  if paid.uses_up(quota, night.date) { quota.paid_in } else { none }
+  if paid.rooms_left(quota, night.date) <= 0 { quota.paid_in } else { none }
 }
 
 fn payable(billed: LineAmount, due: Due) -> LineAmount {
