@@ -5,7 +5,6 @@ import time { Date, YearMonth }
 import ./commission { Basis, Commission }
 import ./contract
 import ./disputes { Balance }
-import ./ledger
 import ./money { Money }
 import ./register { Booking, Stay, Stays }
 import ./report
@@ -232,7 +231,7 @@ pub spec fn are_first_payments(
 
 // It says what the register and the contract do.
 spec fn Room.is_right(self, date: Date, basis: Basis, stays: Stays) -> Bool {
-  ledger.is_in(@booking, @stay, stays)
+  register.is_in(@booking, @stay, stays)
     and (@is_exempt or is_owed((@name, date), @stay, basis, stays))
 }
 
@@ -251,7 +250,7 @@ spec fn Payment.is_beside(self, item: Item, named: Text?, basis: Basis, stays: S
   opaque
   is_owed(@night, @stay, basis, stays) and any own: Payment {
     own.is_for(item, named, stays) and own.night.1 == @night.1 and any booking: Booking {
-      ledger.is_in(booking, own.stay, stays) and ledger.is_in(booking, @stay, stays)
+      register.is_in(booking, own.stay, stays) and register.is_in(booking, @stay, stays)
     }
   }
 }

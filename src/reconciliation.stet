@@ -10,6 +10,7 @@ import ./ledger { Ledger, Paid, pay_for_no_extra_room }
 import ./links { Link, Linker }
 import ./matching { Group }
 import ./money { Money }
+import ./records { Records }
 import ./register { Stays, have_no_gaps }
 import ./reversals
 import ./settlement { Entry, Item, RoomNight, StayNight, Subject }
@@ -192,8 +193,9 @@ pub fn reconcile(
   }) == 0
 
   // No booking is paid for more rooms on a date than carry commission on it.
-  claim if have_no_gaps(stays) and ledger.covers(uploaded.lines, basis.terms, stays, basis.trips) {
-    pay_for_no_extra_room(result.items, basis.terms, stays, basis.trips, ledger.charges)
+  spec records = Records(basis, stays, ledger.charges)
+  claim if have_no_gaps(stays) and ledger.covers(uploaded.lines, records) {
+    pay_for_no_extra_room(result.items, records)
   }
 
   // What's let go on a line never comes to more than the terms say.
@@ -214,8 +216,8 @@ pub fn reconcile(
   lines = with_chosen_dates(uploaded.lines, stays)
   judged = judge(lines, found, basis, stays, ledger)
   items = small_change.let_go(judged, found, basis.ignore_up_to(), basis.month, ledger)
-  prove if have_no_gaps(stays) and ledger.covers(uploaded.lines, basis.terms, stays, basis.trips) {
-    pay_for_no_extra_room(items, basis.terms, stays, basis.trips, ledger.charges)
+  prove if have_no_gaps(stays) and ledger.covers(uploaded.lines, records) {
+    pay_for_no_extra_room(items, records)
   } by {
     prove every item in items {
       if item.accepted > 0 and item.entry.subject is :night(found_night) {
@@ -224,7 +226,7 @@ pub fn reconcile(
       }
     }
 
-    ledger.quotas_are_enough(items, basis.terms, stays, basis.trips)
+    ledger.quotas_are_enough(items, records)
   }
 
   Reconciliation { links: found, items }

@@ -311,3 +311,8 @@ pub spec fn have_no_gaps(stays: Stays) -> Bool {
     if stays.row(id) is some(stay) { stay.has_no_gap() }
   }
 }
+
+// The stay with that id is one of the booking's.
+pub spec fn is_in(booking: Booking, id: Text, stays: Stays) -> Bool {
+  stays.row(id) is some(stay) and booking_of(id, stay) returns _ and booking_of(id, stay) == booking
+}

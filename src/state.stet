@@ -12,6 +12,7 @@ import ./exchange { Rates }
 import ./ledger { Ledger, pay_for_no_extra_room }
 import ./money { Money }
 import ./reconciliation { Reconciliation }
+import ./records { Records }
 import ./register { Stay, Stays }
 import ./report { Answer, Report, Signature }
 import ./settlement { Charge, Charges }
@@ -54,19 +55,23 @@ fn State.basis(self, month: YearMonth, uploaded: Statement, today: Date) -> Basi
 }
 
 pub fn State.reconcile(self, month: YearMonth, uploaded: Statement, today: Date) -> Reconciliation {
+  spec own = Records {
+    terms: @terms,
+    stays: @stays,
+    trips: Trips(uploaded.lines, @stays),
+    charges: @charges,
+  }
+
   claim result == reconciliation.reconcile(
     uploaded,
     @basis(month, uploaded, today),
     @stays,
-    Ledger(uploaded.lines, @terms, @stays, Trips(uploaded.lines, @stays), @charges),
+    Ledger(uploaded.lines, own),
   )
-
-  claim if @has_no_gaps() {
-    pay_for_no_extra_room(result.items, @terms, @stays, Trips(uploaded.lines, @stays), @charges)
-  }
+  claim if @has_no_gaps() { pay_for_no_extra_room(result.items, own) }
 
   basis = @basis(month, uploaded, today)
-  ledger = Ledger(uploaded.lines, @terms, @stays, basis.trips, @charges)
+  ledger = Ledger(uploaded.lines, Records(basis, @stays, @charges))
   reconciliation.reconcile(uploaded, basis, @stays, ledger)
 }
 

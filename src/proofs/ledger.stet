@@ -1,40 +1,18 @@
 // The lemmas behind the claims in ledger.stet, and the terms that only its proofs use.
 part of ledger
 
-// It says what the register, the terms and the charges do.
-spec fn Standing.is_right(
-  self,
-  date: Date,
-  terms: Terms,
-  stays: Stays,
-  trips: Trips,
-  charges: Charges,
-) -> Bool {
-  is_in(@booking, @stay, stays)
-    and stays.row(@stay) is some(stay)
-    and stay.night_on(date) is some(night)
-    and @room == night.room
-    and @is_owed == commission.carries_commission(terms, stay, trips.arrival(@stay, stay), night)
-    and (@paid_in is not none) == (charges.row((@room, date))?.stay == some(@stay))
-}
-
 // They're the standings of all the booking's stays that have that date.
 spec fn are_whole_booking(
   rooms: [Standing],
   booking: Booking,
   date: Date,
-  terms: Terms,
-  stays: Stays,
-  trips: Trips,
-  charges: Charges,
+  records: Records,
 ) -> Bool {
   rooms.all_distinct(it => it.stay)
-    and (every it in rooms {
-      it.booking == booking and it.is_right(date, terms, stays, trips, charges)
-    })
+    and (every it in rooms { it.booking == booking and it.is_right(date, records) })
     and every id: Text {
-      if is_in(booking, id, stays)
-          and stays.row(id) is some(stay)
+      if is_in(booking, id, records.stays)
+          and records.stays.row(id) is some(stay)
           and stay.night_on(date) is not none {
         any it in rooms { it.stay == id }
       }
@@ -63,52 +41,41 @@ proof fn counts_the_register(
   rooms: [Standing],
   booking: Booking,
   date: Date,
-  terms: Terms,
-  stays: Stays,
-  trips: Trips,
-  charges: Charges,
+  records: Records,
 ) {
   require rooms.size <= Size.max_items()
-  require is_count_of(quota, rooms),
-    are_whole_booking(rooms, booking, date, terms, stays, trips, charges)
+  require is_count_of(quota, rooms), are_whole_booking(rooms, booking, date, records)
 
-  claim is_quota_of(quota, booking, date, terms, stays, trips, charges)
+  claim is_quota_of(quota, booking, date, records)
 
   prove every room: Text {
-    is_owed(booking, room, date, terms, stays, trips)
-      == any it in rooms { it.is_owed and it.room == room }
+    booking_owes(booking, room, date, records) == any it in rooms { it.is_owed and it.room == room }
   }
 
   prove every room: Text {
-    was_paid(booking, room, date, stays, charges)
+    was_paid(booking, room, date, records)
       == any it in rooms { it.paid_in is not none and it.room == room }
   }
 
   paid = rooms.filter(it => it.paid_in is not none).map(it => it.room)
   prove paid.size == rooms.count(it => it.paid_in is not none)
   prove paid.all_distinct(room => room)
-  prove every room: Text {
-    paid.has(room) == was_paid(booking, room, date, stays, charges)
-  }
+  prove every room: Text { paid.has(room) == was_paid(booking, room, date, records) }
 
-  prove (quota is not none) == has_given_up(booking, date, terms, stays, trips, charges)
+  prove (quota is not none) == has_given_up(booking, date, records)
   if quota is some(found) {
     prove found.booking == booking
     prove every owed: List<Text> {
       if lists_owed(owed, rooms) and found.rooms_left == owed.size - paid.size {
-        counts(found, owed, paid, date, terms, stays, trips, charges)
+        counts(found, owed, paid, date, records)
       }
     }
 
-    prove any owed: List<Text> {
-      counts(found, owed, paid, date, terms, stays, trips, charges)
-    }
+    prove any owed: List<Text> { counts(found, owed, paid, date, records) }
 
     prove paid.size <= Size.max_items()
     prove any owed: List<Text> {
-      any other: List<Text> {
-        counts(found, owed, other, date, terms, stays, trips, charges)
-      }
+      any other: List<Text> { counts(found, owed, other, date, records) }
     }
   }
 }
@@ -121,9 +88,7 @@ proof fn room_is_within_count(
   booking: Booking,
   paid: [Text],
   owed: [Text],
-  terms: Terms,
-  stays: Stays,
-  trips: Trips,
+  records: Records,
   ledger: Ledger,
 ) {
   require 0 <= at < items.size
@@ -131,35 +96,45 @@ proof fn room_is_within_count(
     and items[at].entry.subject == :night(night)
   require settlement.pays_each_night_once(items, ledger.charges),
     settlement.keeps_to_quotas(items, ledger)
-  require ledger.is_right_on(night.date, terms, stays, trips), is_in(booking, night.stay, stays)
+  require ledger.is_right_on(night.date, records), is_in(booking, night.stay, records.stays)
   require every item in items {
     if item.accepted > 0 and item.entry.subject is :night(it) and it.date == night.date {
-      is_earned(it, terms, stays, trips)
+      records.stay_owes(it.stay, it.room, it.date)
     }
   }
 
-  require are_paid(paid, booking, night.date, items[..at], stays, ledger.charges)
+  require are_paid(paid, booking, night.date, items[..at], records)
   require every room: Text {
-    if is_owed(booking, room, night.date, terms, stays, trips) { owed.has(room) }
+    if booking_owes(booking, room, night.date, records) { owed.has(room) }
   }
 
   claim paid.size < owed.size
 
   date = night.date
-  prove is_earned(night, terms, stays, trips)
-  prove is_quota_of(ledger.quota(night), booking, date, terms, stays, trips, ledger.charges)
+  prove records.stay_owes(night.stay, night.room, night.date)
+  prove is_quota_of(ledger.quota(night), booking, date, records)
+  prove (ledger.quota(night) is not none) == has_given_up(booking, date, records)
   prove every item in items[..at] {
     every room: Text {
-      if pays_booking(item, booking, room, date, stays) {
-        is_owed(booking, room, date, terms, stays, trips) and room != night.room
+      if pays_booking(item, booking, room, date, records) {
+        booking_owes(booking, room, date, records) and room != night.room
       }
     }
   }
 
   if ledger.quota(night) is some(quota) {
+    prove every other: StayNight {
+      if other.date == date
+          and is_in(booking, other.stay, records.stays)
+          and records.stay_owes(other.stay, other.room, date) {
+        is_quota_of(ledger.quota(other), booking, date, records)
+      }
+    }
+
+    prove quota.booking == booking
     prove every item in items[..at] {
       every room: Text {
-        if pays_booking(item, booking, room, date, stays) {
+        if pays_booking(item, booking, room, date, records) {
           item.draws_on(booking, date, ledger) and item.pays_for()?.0 == some(room)
         }
       }
@@ -170,28 +145,28 @@ proof fn room_is_within_count(
       .map(item => item.pays_for()?.0 else "")
     prove drawn.size < quota.rooms_left
     prove any all_owed: List<Text> {
-      any all_paid: List<Text> {
-        counts(quota, all_owed, all_paid, date, terms, stays, trips, ledger.charges)
-      }
+      any all_paid: List<Text> { counts(quota, all_owed, all_paid, date, records) }
     }
 
-    prove every room in paid {
-      was_paid(booking, room, date, stays, ledger.charges) or drawn.has(room)
-    }
+    prove every room in paid { was_paid(booking, room, date, records) or drawn.has(room) }
 
     prove every all_owed: List<Text> {
       every all_paid: List<Text> {
-        if counts(quota, all_owed, all_paid, date, terms, stays, trips, ledger.charges) {
-          paid.size < owed.size
-        }
+        if counts(quota, all_owed, all_paid, date, records) { paid.size < owed.size }
       }
     } by {
+      prove every room in all_owed { owed.has(room) }
+      prove every room in paid { (all_paid + drawn).has(room) }
       fewer_than(paid, owed, all_paid + drawn, all_owed)
     }
   } else {
-    prove is_owed(booking, night.room, date, terms, stays, trips)
+    prove booking_owes(booking, night.room, date, records)
     prove not paid.has(night.room)
-    prove every room in paid { is_owed(booking, room, date, terms, stays, trips) }
+    prove every room: Text {
+      if was_paid(booking, room, date, records) { booking_owes(booking, room, date, records) }
+    }
+
+    prove every room in paid { booking_owes(booking, room, date, records) }
     pigeonhole(paid + [night.room], room => room, owed)
   }
 }
@@ -207,33 +182,15 @@ proof fn fewer_than(few: [Text], many: [Text], cover: [Text], part: [Text]) {
   pigeonhole(part, it => it, many)
 }
 
-spec fn are_right(
-  quotas: Map<Text, Quota>,
-  date: Date,
-  versions: Versions,
-  stays: Stays,
-  trips: Trips,
-  charges: Charges,
-) -> Bool {
-  if have_no_gaps(stays) and contract.in_force(versions, date) is some(terms) {
-    are_quotas(quotas, date, terms, stays, trips, charges)
-  }
-}
-
-spec fn is_earned(found: StayNight, terms: Terms, stays: Stays, trips: Trips) -> Bool {
-  stays.row(found.stay) is some(stay)
-    and stay.night_on(found.date) is some(night)
-    and night.room == found.room
-    and commission.carries_commission(terms, stay, trips.arrival(found.stay, stay), night)
+spec fn are_right(quotas: Map<Text, Quota>, date: Date, records: Records) -> Bool {
+  if have_no_gaps(records.stays) and records.has_terms(date) { are_quotas(quotas, date, records) }
 }
 
 proof fn night_has_a_room_left(
   items: [Item],
   at: Int,
   night: StayNight,
-  terms: Terms,
-  stays: Stays,
-  trips: Trips,
+  records: Records,
   ledger: Ledger,
 ) {
   require 0 <= at < items.size
@@ -241,60 +198,51 @@ proof fn night_has_a_room_left(
     and items[at].entry.subject == :night(night)
   require settlement.pays_each_night_once(items, ledger.charges),
     settlement.keeps_to_quotas(items, ledger)
-  require ledger.is_right_on(night.date, terms, stays, trips)
+  require ledger.is_right_on(night.date, records)
   require every item in items {
     if item.accepted > 0 and item.entry.subject is :night(it) and it.date == night.date {
-      is_earned(it, terms, stays, trips)
+      records.stay_owes(it.stay, it.room, it.date)
     }
   }
 
-  claim has_a_room_left(night, items[..at], terms, stays, trips, ledger.charges)
+  claim has_a_room_left(night, items[..at], records)
 
   prove every booking: Booking {
     every paid: List<Text> {
       every owed: List<Text> {
-        if is_in(booking, night.stay, stays)
-            and are_paid(paid, booking, night.date, items[..at], stays, ledger.charges)
+        if is_in(booking, night.stay, records.stays)
+            and are_paid(paid, booking, night.date, items[..at], records)
             and every room: Text {
-              if is_owed(booking, room, night.date, terms, stays, trips) { owed.has(room) }
+              if booking_owes(booking, room, night.date, records) { owed.has(room) }
             } {
           paid.size < owed.size
         }
       }
     }
   } by {
-    room_is_within_count(items, at, night, booking, paid, owed, terms, stays, trips, ledger)
+    room_is_within_count(items, at, night, booking, paid, owed, records, ledger)
   }
 }
 
-pub proof fn Ledger.quotas_are_enough(
-  self,
-  items: [Item],
-  versions: Versions,
-  stays: Stays,
-  trips: Trips,
-) {
+pub proof fn Ledger.quotas_are_enough(self, items: [Item], records: Records) {
   require settlement.pays_each_night_once(items, @charges), settlement.keeps_to_quotas(items, self)
   require every item in items {
     if item.accepted > 0 and item.entry.subject is :night(night) {
-      contract.in_force(versions, night.date) is some(terms)
-        and is_earned(night, terms, stays, trips)
-        and @is_right_on(night.date, terms, stays, trips)
+      records.has_terms(night.date)
+        and records.stay_owes(night.stay, night.room, night.date)
+        and @is_right_on(night.date, records)
     }
   }
 
-  claim pay_for_no_extra_room(items, versions, stays, trips, @charges)
+  claim pay_for_no_extra_room(items, records)
 
   prove every at, item in items {
-    if item.accepted > 0
-        and item.entry.subject is :night(night)
-        and contract.in_force(versions, night.date) is some(terms) {
-      has_a_room_left(night, items[..at], terms, stays, trips, @charges)
+    if item.accepted > 0 and item.entry.subject is :night(night) and records.has_terms(night.date) {
+      has_a_room_left(night, items[..at], records)
     }
   } by {
-    if item.entry.subject is :night(found)
-        and contract.in_force(versions, found.date) is some(current) {
-      night_has_a_room_left(items, at, found, current, stays, trips, self)
+    if item.entry.subject is :night(found) {
+      night_has_a_room_left(items, at, found, records, self)
     }
   }
 }
