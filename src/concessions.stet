@@ -3,10 +3,10 @@
 import error
 import time { Date, YearMonth }
 import ./commission { Basis, Commission }
-import ./contract
 import ./disputes { Balance }
 import ./money { Money }
-import ./register { Booking, Stay, Stays }
+import ./records { Records, Standing }
+import ./register { Booking, Stays, is_in }
 import ./report
 import ./settlement { Charge, Charges, Item, RoomNight }
 
@@ -91,31 +91,21 @@ pub fn payments(
   found
 }
 
-// One stay on one date.
-data Room { stay: Text, booking: Booking, name: Text, is_exempt: Bool, commission: Commission? }
+// Each stay that has the date, with its commission, in order of room.
+fn rooms_on(date: Date, basis: Basis, records: Records) -> List<(Standing, Commission?)> {
+  claim every (it, _) in result { it.is_right(date, records) }
 
-fn room_of(id: Str, stay: Stay, date: Date, basis: Basis) -> Room? {
-  night = try stay.night_on(date)
-  Room {
-    stay: id,
-    booking: register.booking_of(id, stay),
-    name: night.room,
-    is_exempt: basis.rule(id, stay, night) is :exempt(_),
-    commission: basis.commission(id, stay, night),
-  }
+  var standings = records.standings(date)
+  standings.sort_by(it => it.room[..])
+  standings.map(it => (it, commission_of(it.stay, date, basis, records.stays)))
 }
 
-// In order of name.
-fn rooms_on(date: Date, basis: Basis, stays: Stays) -> List<Room> {
-  claim every room in result { room.is_right(date, basis, stays) }
-
-  stays.get_all(stays.all_with_key(it => it.night, date).keys())
-    .filter_map(((id, stay)) => room_of(id, stay, date, basis))
-    .sorted_by(room => room.name[..])
+fn commission_of(id: Str, date: Date, basis: Basis, stays: Stays) -> Commission? {
+  try stays.read(id, stay => basis.commission(id, stay, try stay.night_on(date)))
 }
 
-fn Room.known_commission(self) -> Money {
-  @commission else fail error.conflict(
+fn known(commission: Commission?) -> Money {
+  commission else fail error.conflict(
     "this may cover more of the booking's rooms, but one of them lacks terms or a rate",
     code: "no_commission",
   )
@@ -129,53 +119,52 @@ pub fn other_rooms(
   own: [Payment],
   named: Text?,
   basis: Basis,
-  stays: Stays,
-  charges: Charges,
+  records: Records,
 ) -> List<Payment> {
-  claim if succeeds { are_new(result, own, charges) }
+  claim if succeeds { are_new(result, own, records.charges) }
   claim if succeeds {
     every it in result {
-      any (item, _) in chosen { it.is_beside(item, named, basis, stays) }
+      any (item, _) in chosen { it.is_beside(item, named, records) }
     }
   }
 
   var found = List<Payment>(), paid = Set.of(own.map(payment => payment.night))
-  var by_date = Map<Date, List<Room>>()
+  var by_date = Map<Date, List<(Standing, Commission?)>>()
   for (item, amount) in chosen {
     invariant every day, listed in by_date {
-      every room in listed { room.is_right(day, basis, stays) }
+      every (it, _) in listed { it.is_right(day, records) }
     }
 
     invariant every it in own { paid.has(it.night) }
     invariant every it in found { paid.has(it.night) }
-    invariant are_new(found, own, charges)
+    invariant are_new(found, own, records.charges)
     invariant every it in found {
-      any (other, _) in chosen { it.is_beside(other, named, basis, stays) }
+      any (other, _) in chosen { it.is_beside(other, named, records) }
     }
 
-    first = own_room(item, named, stays) else continue
+    first = own_room(item, named, records.stays) else continue
     date = first.night.1
-    rooms = by_date.get_or_insert_by(date, () => rooms_on(date, basis, stays))
-    its_room = rooms.first_where(room => room.stay == first.stay) else panic("it has that night")
+    rooms = by_date.get_or_insert_by(date, () => rooms_on(date, basis, records))
+    (its_stay, its_commission) =
+      rooms.first_where(((it, _)) => it.stay == first.stay) else panic("it has that night")
     var left = amount
-    for room in rooms {
+    for (standing, commission) in rooms {
       invariant every it in own { paid.has(it.night) }
       invariant every it in found { paid.has(it.night) }
-      invariant are_new(found, own, charges)
+      invariant are_new(found, own, records.charges)
       invariant every it in found {
-        any (other, _) in chosen { it.is_beside(other, named, basis, stays) }
+        any (other, _) in chosen { it.is_beside(other, named, records) }
       }
 
-      if room.booking != its_room.booking or room.is_exempt { continue }
-      night = (room.name, date)
-      if paid.has(night) or charges.has(night) { continue }
-      beyond = left - its_room.known_commission()
-      commission = room.known_commission()
-      if beyond > 0 and beyond * 2 >= commission {
-        prove Payment { night, stay: room.stay }.is_beside(item, named, basis, stays)
-        left -= commission
+      if standing.booking != its_stay.booking or not standing.is_owed { continue }
+      night = (standing.room, date)
+      if paid.has(night) or records.charges.has(night) { continue }
+      (beyond, cost) = (left - known(its_commission), known(commission))
+      if beyond > 0 and beyond * 2 >= cost {
+        prove Payment { night, stay: standing.stay }.is_beside(item, named, records)
+        left -= cost
         paid.add(night)
-        found.push(Payment { night, stay: room.stay })
+        found.push(Payment { night, stay: standing.stay })
       }
     }
   }
@@ -229,28 +218,12 @@ pub spec fn are_first_payments(
     and every payment in found { charges.row(payment.night) is none }
 }
 
-// It says what the register and the contract do.
-spec fn Room.is_right(self, date: Date, basis: Basis, stays: Stays) -> Bool {
-  register.is_in(@booking, @stay, stays)
-    and (@is_exempt or is_owed((@name, date), @stay, basis, stays))
-}
-
-// The stay has that room night, and no terms exempt it.
-spec fn is_owed(at: RoomNight, id: Text, basis: Basis, stays: Stays) -> Bool {
-  stays.row(id) is some(stay)
-    and stay.night_on(at.1) is some(night)
-    and night.room == at.0
-    and if contract.in_force(basis.terms, night.date) is some(terms) {
-      commission.carries_commission(terms, stay, basis.trips.arrival(id, stay), night)
-    }
-}
-
 // It's for a room that's owed on the item's date, in the same booking as the item's own.
-spec fn Payment.is_beside(self, item: Item, named: Text?, basis: Basis, stays: Stays) -> Bool {
+spec fn Payment.is_beside(self, item: Item, named: Text?, records: Records) -> Bool {
   opaque
-  is_owed(@night, @stay, basis, stays) and any own: Payment {
-    own.is_for(item, named, stays) and own.night.1 == @night.1 and any booking: Booking {
-      register.is_in(booking, own.stay, stays) and register.is_in(booking, @stay, stays)
+  records.stay_owes(@stay, @night.0, @night.1) and any own: Payment {
+    own.is_for(item, named, records.stays) and own.night.1 == @night.1 and any booking: Booking {
+      is_in(booking, own.stay, records.stays) and is_in(booking, @stay, records.stays)
     }
   }
 }
@@ -259,12 +232,11 @@ pub spec fn are_other_rooms(
   found: [Payment],
   chosen: [Item],
   named: Text?,
-  basis: Basis,
-  stays: Stays,
+  records: Records,
 ) -> Bool {
   opaque
   every payment in found {
-    any item in chosen { payment.is_beside(item, named, basis, stays) }
+    any item in chosen { payment.is_beside(item, named, records) }
   }
 }
 

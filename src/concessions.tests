@@ -1,5 +1,6 @@
 // Concedes a line for several rooms, of which the desk had entered one at most.
 import ./money { Dirhams }
+import ./register { Stay }
 import ./samples { Few, date, february, guesthouse, january, line, long_after, upload_and_accept }
 import ./state { State }
 import ./statement { Line }

@@ -193,7 +193,7 @@ pub fn reconcile(
   }) == 0
 
   // No booking is paid for more rooms on a date than carry commission on it.
-  spec records = Records(basis, stays, ledger.charges)
+  spec records = Records { terms: basis.terms, stays, trips: basis.trips, charges: ledger.charges }
   claim if have_no_gaps(stays) and ledger.covers(uploaded.lines, records) {
     pay_for_no_extra_room(result.items, records)
   }

@@ -1,6 +1,6 @@
 // The guesthouse's own records, and what they say of each stay on a date.
 import time { Date, YearMonth }
-import ./commission { Basis }
+import ./commission
 import ./contract { Terms, Versions }
 import ./register { Booking, Stay, Stays, is_in }
 import ./settlement { Charges }
@@ -12,10 +12,6 @@ pub data Records {
   stays: read Stays,
   trips: read Trips,
   charges: read Charges,
-}
-
-pub fn Records.new(basis: Basis, stays: Stays, charges: Charges) -> Records {
-  Records { terms: basis.terms, stays, trips: basis.trips, charges }
 }
 
 // One stay on one date. A night with no terms isn't known to be exempt, so it counts as owed.

@@ -54,24 +54,23 @@ fn State.basis(self, month: YearMonth, uploaded: Statement, today: Date) -> Basi
   }
 }
 
-pub fn State.reconcile(self, month: YearMonth, uploaded: Statement, today: Date) -> Reconciliation {
-  spec own = Records {
-    terms: @terms,
-    stays: @stays,
-    trips: Trips(uploaded.lines, @stays),
-    charges: @charges,
-  }
+fn State.records(self, trips: Trips) -> Records {
+  Records { terms: @terms, stays: @stays, trips, charges: @charges }
+}
 
+pub fn State.reconcile(self, month: YearMonth, uploaded: Statement, today: Date) -> Reconciliation {
   claim result == reconciliation.reconcile(
     uploaded,
     @basis(month, uploaded, today),
     @stays,
-    Ledger(uploaded.lines, own),
+    Ledger(uploaded.lines, @records(Trips(uploaded.lines, @stays))),
   )
-  claim if @has_no_gaps() { pay_for_no_extra_room(result.items, own) }
+  claim if @has_no_gaps() {
+    pay_for_no_extra_room(result.items, @records(Trips(uploaded.lines, @stays)))
+  }
 
   basis = @basis(month, uploaded, today)
-  ledger = Ledger(uploaded.lines, Records(basis, @stays, @charges))
+  ledger = Ledger(uploaded.lines, @records(basis.trips))
   reconciliation.reconcile(uploaded, basis, @stays, ledger)
 }
 
@@ -295,8 +294,7 @@ pub fn State.concede(
               others,
               chosen,
               named,
-              (old self).basis(month, uploaded, today),
-              @stays,
+              (old self).records(Trips(uploaded.lines, @stays)),
             )
               and concessions.are_new(others, own, old @charges)
               and concessions.marks(own + others, month, old @charges, @charges)
@@ -323,15 +321,14 @@ pub fn State.concede(
   })
 
   basis = @basis(month, uploaded, today)
-  others = concessions.other_rooms(chosen, own, named, basis, @stays, @charges)
+  others = concessions.other_rooms(chosen, own, named, basis, @records(basis.trips))
   prove every (item, _) in chosen { concessions.numbered(numbers, disputed).has(item) }
 
   prove concessions.are_other_rooms(
     others,
     concessions.numbered(numbers, disputed),
     named,
-    basis,
-    @stays,
+    @records(basis.trips),
   )
 
   concessions.mark(edit @charges, own + others, month)
