@@ -1,13 +1,15 @@
 import server/store
 import ./contract { Versions }
 import ./exchange { Rates }
+import ./room_choice { LineInBooking, likeliest_slots }
 import ./samples { booked, date, january, nights_from, usual_terms }
+import ./statement { LineAmount }
 import ./trips
 
 // Each entry of a line for two nights from 10 January, as its stay, day and amount. A night at
 // 1,000 dirhams is 15 euros.
 fn itemized(
-  rooms: [register.StayRow],
+  rooms: [StayRow],
   amount: LineAmount,
   billed_stay: Str = "",
   other_lines: Money = 0,
@@ -25,15 +27,13 @@ fn itemized(
   }
 
   span = nights_from("2027-01-10", 2)
-  chosen = likeliest_slots(
-    basis,
-    span,
-    rooms,
+  in_booking = LineInBooking {
     amount,
-    other_lines + amount,
-    other_lines == 0,
-    night => night.stay == billed_stay,
-  )
+    booking_total: other_lines + amount,
+    is_uncontested: other_lines == 0,
+  }
+
+  chosen = likeliest_slots(basis, span, rooms, in_booking, night => night.stay == billed_stay)
   entries(1, Line { reference: "1", guest: "Ann", span, commission: amount }, chosen)
     .map(entry => match entry.subject {
       :night(night) => "{night.stay} {night.date.day} {entry.billed}"
@@ -44,7 +44,7 @@ fn itemized(
     .join(", ")
 }
 
-fn room(id: Str, arrival: Str = "2027-01-10", nights: Int = 2) -> register.StayRow {
+fn room(id: Str, arrival: Str = "2027-01-10", nights: Int = 2) -> StayRow {
   (id, booked("1", "Ann", id, arrival, nights))
 }
 

@@ -13,6 +13,7 @@ import ./money { Money }
 import ./records { Records }
 import ./register { Stays, have_no_gaps }
 import ./reversals
+import ./room_choice { LineInBooking }
 import ./settlement { Entry, Item, RoomNight, StayNight, Subject }
 import ./small_change
 import ./statement { Line, Statement }
@@ -389,9 +390,9 @@ fn judge(lines: [Line], found: [Link], basis: Basis, stays: Stays, ledger: Ledge
       every (id, _) in billed { not found[at].stays.has(id) }
     }
 
-    is_alone = groups.get(at)?.size() == 1
+    is_uncontested = groups.get(at)?.size() == 1
     slots = matched.swap_remove(at)
-      else slots_of(line, found[at], basis, stays, totals, is_alone, night => {
+      else slots_of(line, found[at], basis, stays, totals, is_uncontested, night => {
         billed.has((night.stay, night.date))
           or ledger.charges.get((night.room, night.date))?.stay == night.stay
       })
@@ -551,7 +552,7 @@ fn slots_of(
   basis: Basis,
   stays: Stays,
   totals: NightTotals,
-  is_alone: Bool,
+  is_uncontested: Bool,
   was_billed: fn(StayNight) -> Bool,
 ) -> List<Slot> {
   claim are_from_register(result, line, link, basis, stays)
@@ -583,7 +584,8 @@ fn slots_of(
   }
 
   rooms = itemize.rooms_of(stays, link.stays)
-  itemize.likeliest_slots(basis, span, rooms, line.commission, booking_total, is_alone, was_billed)
+  in_booking = LineInBooking { amount: line.commission, booking_total, is_uncontested }
+  room_choice.likeliest_slots(basis, span, rooms, in_booking, was_billed)
 }
 
 // Something that the staff have to supply before the owner can accept. Until then, the amount that

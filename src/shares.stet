@@ -121,11 +121,11 @@ pub fn is_just_what_is_owed(clues: [Clue], amount: Money) -> Bool {
     and set.distance(by_contract(clues), clues, amount) == 0
 }
 
-// Whether the amount is nearer to what's owed for the month than for all the dates.
-pub fn is_nearer_to_month(clues: [Clue], amount: Money) -> Bool {
+// The owed nights for all the dates, or just the month's if those are nearer to the amount.
+pub fn nearest_owed_set(clues: [Clue], amount: Money) -> NightSet {
   commissions = by_contract(clues)
-  NightSet.owed_in_month.distance(commissions, clues, amount)
-    < NightSet.owed.distance(commissions, clues, amount)
+  [NightSet.owed, :owed_in_month].min_by(set => set.distance(commissions, clues, amount))
+    else panic("there are two")
 }
 
 // Whether the nearest set's nights are all owed, and it's less than half its cheapest night from
