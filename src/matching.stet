@@ -172,8 +172,12 @@ data QuotaNight { booking: Booking, date: Date, rooms_left: Int }
 // What comes of reading a line as one room's, if the group's other lines pay for none of its
 // nights.
 type Pairing {
+  // The room's position in `Group.rooms`.
   room_index: Int,
+  has_other_dates: Bool,
   unregistered_dates: Int,
+
+  // How many cents the line is from the nearest of the room's sets.
   distance: Int,
   disputed: Money,
 
@@ -364,9 +368,12 @@ pub fn Group.match_rooms(
     }
 
     var pairings = List<Pairing>()
-    for room, (id, _) in rooms {
+    for at, (id, stay) in rooms {
       if bill.stays.has(id) {
-        pairings.push(Pairing(bill, room, readings[room], shared, basis.month, ledger, paid))
+        has_other_dates = not stay.is_booked_for(@span)
+        pairings.push(
+          Pairing(bill, at, has_other_dates, readings[at], shared, basis.month, ledger, paid)
+        )
       }
     }
 
@@ -376,7 +383,6 @@ pub fn Group.match_rooms(
     choices.push(pairings)
   }
 
-  has_other_dates = rooms.map(((_, stay)) => not stay.is_booked_for(@span))
   prove every exact: List<Int> {
     if has_exact_rooms(@bills, exact, rooms, readings, basis.month, ledger, paid) {
       any way: Way { is_unbeatable(choices, way) }
@@ -385,9 +391,8 @@ pub fn Group.match_rooms(
     exact_rooms_make_a_way(@bills, exact, choices, rooms, readings, basis.month, ledger, paid)
   }
 
-  best = best_way(choices, has_other_dates) else return []
-  is_inexact = score(choices, best, has_other_dates).0
-  if is_inexact and has_line_for_all { return [] }
+  (best, its_score) = best_way(choices) else return []
+  if its_score.is_inexact and has_line_for_all { return [] }
   taken = List.filled_by(@bills.size, line => choices[line][best[line]].room_index)
   prove every i in 0..@bills.size {
     0 <= taken[i] < rooms.size and @bills[i].stays.has(rooms[taken[i]].0)
@@ -427,7 +432,8 @@ fn shared_nights(readings: [List<Slot>]) -> Set<RoomNight> {
 
 fn Pairing.new(
   bill: Bill,
-  room: Int,
+  room_index: Int,
+  has_other_dates: Bool,
   reading: [Slot],
   shared: Set<RoomNight>,
   month: YearMonth,
@@ -435,7 +441,7 @@ fn Pairing.new(
   paid: Paid,
 ) -> Pairing {
   proved require every slot in reading { slot.is_measured(month) }
-  claim result.room_index == room and result.describes(bill, reading, month, ledger, paid)
+  claim result.room_index == room_index and result.describes(bill, reading, month, ledger, paid)
 
   var disputed = Money(bill.line.commission), shared_payments = Map<RoomNight, Money>()
   var quota_nights = List<QuotaNight>()
@@ -481,7 +487,8 @@ fn Pairing.new(
   }
 
   Pairing {
-    room_index: room,
+    room_index,
+    has_other_dates,
     unregistered_dates: itemize.unregistered_dates(reading),
     distance: shares.distance_from_nearest_set(
       reading.map(slot => slot.clue),
@@ -554,12 +561,12 @@ fn ways(choices: [List<Pairing>]) -> List<Way> {
   found
 }
 
-fn takes(choices: [List<Pairing>], way: Way, room: Int) -> Bool {
+fn takes(choices: [List<Pairing>], way: Way, room_index: Int) -> Bool {
   proved require is_way(choices, way, way.size)
-  claim result == any line in 0..way.size { choices[line][way[line]].room_index == room }
+  claim result == any line in 0..way.size { choices[line][way[line]].room_index == room_index }
 
   for line, at in way {
-    if choices[line][at].room_index == room { return true }
+    if choices[line][at].room_index == room_index { return true }
   }
 
   false
@@ -610,14 +617,14 @@ spec fn has_exact_lines(choices: [List<Pairing>], way: [Int]) -> Bool {
     and every line in 0..way.size { choices[line][way[line]].disputed == 0 }
 }
 
-fn best_way(choices: [List<Pairing>], has_other_dates: [Bool]) -> Way? {
-  claim if result is some(best) { is_way(choices, best, choices.size) }
+fn best_way(choices: [List<Pairing>]) -> (Way, Score)? {
+  claim if result is some((best, _)) { is_way(choices, best, choices.size) }
 
   // If there's any way then one is chosen. No other is nearer, unless that has a flaw and this is
   // exact.
   claim every other: Way {
     if is_way(choices, other, choices.size) {
-      result is some(best)
+      result is some((best, _))
         and ((has_exact_lines(choices, best) and not is_flawless(choices, other))
           or total_unregistered(choices, best) < total_unregistered(choices, other)
           or (total_unregistered(choices, best) == total_unregistered(choices, other)
@@ -627,50 +634,66 @@ fn best_way(choices: [List<Pairing>], has_other_dates: [Bool]) -> Way? {
 
   claim every other: Way {
     if is_unbeatable(choices, other) {
-      result is some(best)
+      result is some((best, its_score))
         and disputes_nothing(choices, best)
-        and not score(choices, best, has_other_dates).0
+        and not its_score.is_inexact
     }
   }
 
-  nearest = try ways(choices).min_by(way => score(choices, way, has_other_dates))
-  spec lowest = score(choices, nearest, has_other_dates)
+  all = ways(choices)
+  scores = all.map(way => score(choices, way))
+  at = try scores.find_min_by(it => it)
+  spec lowest = scores[at]
   prove every other: Way {
-    if is_unbeatable(choices, other) { not lowest.0 and lowest.2 == 0 and lowest.3 == 0 }
+    if is_unbeatable(choices, other) {
+      not lowest.is_inexact and lowest.distance == 0 and lowest.disputed == 0
+    }
   }
 
   prove every other: Way {
-    if is_unbeatable(choices, other) { lowest.4 == 0 }
+    if is_unbeatable(choices, other) { lowest.quota_nights == 0 }
   }
 
-  nearest
+  (all[at], scores[at])
 }
 
-// Lower is better: exact lines with nothing to dispute, then rooms that have the lines' dates, then
-// the nearest in total, then the least to dispute, then the fewest nights out of a quota, and then
-// the least to dispute of the first line, the second and so on. A tie after that leaves a room that
-// was booked for other dates, which may have a line of its own.
-fn score(
-  choices: [List<Pairing>],
-  way: Way,
-  has_other_dates: [Bool],
-) -> (Bool, Int, Int, Money, Int, List<Int>) {
+// How well a way fits the lines. Its fields are compared from first to last. Lower is better, and
+// false is lower than true.
+data Score is Ordered {
+  // An exact way bills each room just what it owes, and has nothing to dispute.
+  is_inexact: Bool,
+  unregistered_dates: Int,
+  distance: Int,
+  disputed: Money,
+
+  // Together, the lines could bill more of these than their booking has left.
+  quota_nights: Int,
+
+  // If as much is disputed either way, the earlier lines are the ones that are paid.
+  disputed_by_line: List<Money>,
+
+  // A room that was booked for other dates may have a line of its own, so it's best left for that.
+  rooms_with_other_dates: Int,
+}
+
+fn score(choices: [List<Pairing>], way: Way) -> Score {
   proved require is_way(choices, way, choices.size)
-  claim result.1 == total_unregistered(choices, way) and result.2 == total_distance(choices, way)
-  claim result.1 >= 0
-    and result.2 >= 0
-    and result.3 >= 0
-    and result.4 >= 0
-    and (result.3 > 0 or result.4 > 0 or disputes_nothing(choices, way))
-  claim if is_flawless(choices, way) { not result.0 and result.4 == 0 }
-  claim result.0 or (result.3 == 0 and has_exact_lines(choices, way))
+  claim result.unregistered_dates == total_unregistered(choices, way)
+    and result.distance == total_distance(choices, way)
+  claim result.unregistered_dates >= 0
+    and result.distance >= 0
+    and result.disputed >= 0
+    and result.quota_nights >= 0
+    and (result.disputed > 0 or result.quota_nights > 0 or disputes_nothing(choices, way))
+  claim if is_flawless(choices, way) { not result.is_inexact and result.quota_nights == 0 }
+  claim result.is_inexact or (result.disputed == 0 and has_exact_lines(choices, way))
   claim if draw_on_no_quota(choices) {
-    result.4 == 0
+    result.quota_nights == 0
   } else if is_unbeatable(choices, way) {
-    result.1 == 0
+    result.unregistered_dates == 0
   }
 
-  var unregistered_dates = 0, distance = 0, quota_nights = 0, other_dates = 0
+  var unregistered_dates = 0, distance = 0, quota_nights = 0, rooms_with_other_dates = 0
   var disputed = List<Money>(), paid = Set<RoomNight>()
   for line, at in way {
     invariant unregistered_dates
@@ -698,7 +721,7 @@ fn score(
     unregistered_dates += pairing.unregistered_dates
     distance += pairing.distance
     quota_nights += pairing.quota_nights.size
-    if has_other_dates[pairing.room_index] { other_dates += 1 }
+    if pairing.has_other_dates { rooms_with_other_dates += 1 }
     disputed.push(pairing.disputed)
     for night, amount in pairing.shared_payments {
       invariant disputed.size == line + 1
@@ -718,8 +741,15 @@ fn score(
 
   is_inexact =
     distance > 0 or disputed.sum() > 0 or (quota_nights > 0 and overruns_a_quota(choices, way))
-  tie_breaks = disputed.map(amount => amount.units) + [other_dates]
-  (is_inexact, unregistered_dates, distance, disputed.sum(), quota_nights, tie_breaks)
+  Score {
+    is_inexact,
+    unregistered_dates,
+    distance,
+    disputed: disputed.sum(),
+    quota_nights,
+    disputed_by_line: disputed,
+    rooms_with_other_dates,
+  }
 }
 
 // Whether the lines together bill more rooms on some date than their booking has left.
