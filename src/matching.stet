@@ -1,5 +1,6 @@
 // A line doesn't name its room. So a booking's lines that have the same dates are matched to its
 // rooms together, since the room that suits one line best may be the only one that suits another.
+// Lines that this doesn't cover choose their rooms one at a time, in room_choice.stet.
 part proofs/matching
 
 import graph { UnionFind }
@@ -10,7 +11,7 @@ import ./itemize { Slot }
 import ./ledger { Ledger, Paid }
 import ./links { Link, shares_a_stay }
 import ./money { Money }
-import ./register { Booking, Stays }
+import ./register { Booking, StayRow, Stays }
 import ./settlement { RoomNight, StayNight }
 import ./shares
 import ./statement { Line }
@@ -27,43 +28,6 @@ data Bill { at: Position, line: Line, stays: List<Text> }
 pub type Group { pub readonly span: Span, bills: List<Bill> }
 
 pub fn Group.size(self) -> Int { @bills.size }
-
-// Its bills are charges on the statement, with its dates and their own links.
-pub spec fn Group.is_of(self, lines: [Line], links: [Link]) -> Bool {
-  every bill in @bills {
-    0 <= bill.at < min(lines.size, links.size)
-      and bill.line == lines[bill.at]
-      and bill.line.commission > 0
-      and bill.line.span == some(@span)
-      and bill.stays == links[bill.at].stays
-      and (@bills.size == 1 or shares_a_stay(links, bill.at))
-  }
-}
-
-pub spec fn Group.has(self, at: Int) -> Bool {
-  any bill in @bills { bill.at == at }
-}
-
-spec fn is_charge(lines: [Line], at: Int) -> Bool {
-  0 <= at < lines.size and lines[at].commission > 0 and lines[at].span is not none
-}
-
-// No line is in two groups.
-pub spec fn are_apart(found: Map<Int, Group>) -> Bool {
-  every first, group in found {
-    every other, rival in found {
-      first == other or every bill in group.bills { not rival.has(bill.at) }
-    }
-  }
-}
-
-spec fn are_one_booking(lines: [Line], links: [Link], one: Int, other: Int) -> Bool {
-  links.size == lines.size
-    and is_charge(lines, one)
-    and is_charge(lines, other)
-    and lines[one].span == lines[other].span
-    and any id in links[one].stays { links[other].stays.has(id) }
-}
 
 // Returns each group under the position of its first line.
 pub fn groups(lines: [Line], links: [Link]) -> Map<Int, Group> {
@@ -166,76 +130,8 @@ fn join_bookings(lines: [Line], links: [Link]) -> UnionFind {
   joined
 }
 
-// A date on which only that many more of a booking's rooms may be paid for.
-data QuotaNight { booking: Booking, date: Date, rooms_left: Int }
-
-// What comes of reading a line as one room's, if the group's other lines pay for none of its
-// nights.
-type Pairing {
-  // The room's position in `Group.rooms`.
-  room_index: Int,
-  has_other_dates: Bool,
-  unregistered_dates: Int,
-
-  // How many cents the line is from the nearest of the room's sets.
-  distance: Int,
-  disputed: Money,
-
-  // The nights that it pays for out of a quota, which the other lines may use up.
-  quota_nights: List<QuotaNight>,
-
-  // What it pays for room nights that another of the booking's stays has too, as when a room was
-  // cancelled and then booked again.
-  shared_payments: Map<RoomNight, Money>,
-}
-  claim @unregistered_dates >= 0 and @distance >= 0 and @disputed >= 0
-  claim every _, amount in @shared_payments { amount >= 0 }
-
-spec fn Pairing.is_flawless(self) -> Bool {
-  @distance == 0 and @disputed == 0 and @quota_nights.size == 0
-}
-
-// The line is for exactly what the room owes and hasn't paid.
-pub spec fn is_exact_for_room(
-  line: Line,
-  reading: [Slot],
-  month: YearMonth,
-  ledger: Ledger,
-) -> Bool {
-  opaque
-  any within: YearMonth? {
-    itemize.bills_what_is_owed(reading, line.commission, month, within)
-      and itemize.is_unpaid(reading, within, ledger)
-  }
-}
-
-// Read this way, the line at that position asks for nothing that's to be disputed.
-pub spec fn is_payable_as(at: Int, line: Line, reading: [Slot], ledger: Ledger) -> Bool {
-  opaque
-  0 <= at < statement.max_lines
-    and itemize.entries(at + 1, line, reading) returns _
-    and every entry in itemize.entries(at + 1, line, reading) { entry.is_payable(ledger) }
-}
-
-pub spec fn has_room_night(reading: [Slot], night: RoomNight) -> Bool {
-  any slot in reading {
-    slot.subject is :night(found) and (found.room, found.date) == night
-  }
-}
-
-// For each line so far, the position of its pairing among its choices.
-type Way = List<Int>
-
-spec fn have_no_stay_in_common(one: [Slot], other: [Slot]) -> Bool {
-  every a in one {
-    every b in other {
-      if a.subject is :night(first) and b.subject is :night(second) { first.stay != second.stay }
-    }
-  }
-}
-
 // The stays that any of its lines is linked to.
-fn Group.rooms(self, stays: Stays) -> List<register.StayRow> {
+fn Group.rooms(self, stays: Stays) -> List<StayRow> {
   claim result.all_distinct(room => room.0)
   claim every (id, stay) in result { stays.row(id) == some(stay) }
   claim every bill in @bills {
@@ -247,66 +143,8 @@ fn Group.rooms(self, stays: Stays) -> List<register.StayRow> {
   itemize.rooms_of(stays, Set.of(@bills.flat_map(bill => bill.stays)).keys())
 }
 
-// Two stays may have the same room, as when one was cancelled and then booked again.
-spec fn share_no_room_night(one: [Slot], other: [Slot]) -> Bool {
-  every night: RoomNight {
-    not (has_room_night(one, night) and has_room_night(other, night))
-  }
-}
-
-spec fn has_every_date(reading: [Slot]) -> Bool {
-  every slot in reading { slot.subject is :night(_) }
-}
-
-// On none of its dates was its booking paid for a room that no longer carries commission.
-spec fn Group.has_no_quota(self, ledger: Ledger) -> Bool {
-  every bill in @bills {
-    every night: StayNight {
-      if bill.stays.has(night.stay) and @span.has(night.date) { ledger.quota(night) is none }
-    }
-  }
-}
-
-// README.md's rule covers the group, and its lines are for exactly what the `billed` rooms owe, one
-// each. If they lack some of the dates, no room has a quota on those either.
-pub spec fn Group.bills_exactly(
-  self,
-  billed: [register.StayRow],
-  basis: Basis,
-  stays: Stays,
-  ledger: Ledger,
-) -> Bool {
-  opaque
-  billed.size == @bills.size
-    and 2 <= @bills.size <= @rooms(stays).size <= 6
-    and (@has_no_quota(ledger)
-      or every room in billed { has_every_date(itemize.slots(basis, @span, [room])) })
-    and every i, (id, stay) in billed {
-      @bills[i].stays.size <= 6
-        and @bills[i].stays.has(id)
-        and stays.row(id) == some(stay)
-        and is_exact_for_room(
-          @bills[i].line,
-          itemize.slots(basis, @span, [billed[i]]),
-          basis.month,
-          ledger,
-        )
-        and every j in 0..i {
-          billed[j].0 != id
-            and share_no_room_night(
-              itemize.slots(basis, @span, [billed[j]]),
-              itemize.slots(basis, @span, [billed[i]]),
-            )
-        }
-    }
-}
-
-pub spec fn Group.has_room_night(self, billed: [register.StayRow], night: RoomNight) -> Bool {
-  @span.has(night.1) and any (_, stay) in billed { stay.night_on(night.1)?.room == some(night.0) }
-}
-
-// Returns each line's position, and its room's nights, or nothing if the rule doesn't cover the
-// group. `paid` has what the statement pays for before its first line.
+// Returns each line's position, and its room's nights, or nothing if the lines are to be matched
+// one at a time. `paid` has what the statement pays for before the group's first line.
 pub fn Group.match_rooms(
   self,
   basis: Basis,
@@ -333,7 +171,7 @@ pub fn Group.match_rooms(
   }
 
   // Lines for exactly what different rooms owe are matched so that nothing is disputed.
-  claim every billed: List<register.StayRow> {
+  claim every billed: List<StayRow> {
     if @bills_exactly(billed, basis, stays, ledger)
         and every night in paid.nights { not @has_room_night(billed, night) } {
       result.size == @bills.size
@@ -345,76 +183,54 @@ pub fn Group.match_rooms(
   rooms = @rooms(stays)
   if not (@bills.size <= rooms.size <= max_rooms) { return [] }
 
-  readings = List.filled_by(rooms.size, at => itemize.slots(basis, @span, rooms[at..at + 1]))
-  prove every at in 0..rooms.size { itemize.is_reading(readings[at], basis, @span, [rooms[at]]) }
+  readings = itemize.slots_by_room(basis, @span, rooms)
+  choices = @choices(rooms, readings, basis.month, ledger, paid)
+  proof @exact_lines_have_a_way(choices, rooms, readings, basis, stays, ledger, paid)
+  (best, its_score) = best_way(choices) else return []
+  if its_score.is_inexact and @has_line_for_all(choices, rooms, basis) { return [] }
 
-  prove every at in 0..rooms.size { is_for_stay(readings[at], rooms[at].0) }
+  proof @way_gives_each_line_a_room(best, choices, rooms, readings, basis, stays, ledger, paid)
+  List.filled_by(@bills.size, line => {
+    (@bills[line].at, readings[choices[line][best[line]].room_index])
+  })
+}
 
-  prove every billed: List<register.StayRow> {
-    if @bills_exactly(billed, basis, stays, ledger)
-        and every night in paid.nights { not @has_room_night(billed, night) } {
-      has_exact_rooms(@bills, positions(billed, rooms), rooms, readings, basis.month, ledger, paid)
-    }
-  } by {
-    @finds_rooms(billed, rooms, readings, basis, stays, ledger, paid)
+// For each line, a pairing with each of the rooms that it's linked to.
+fn Group.choices(
+  self,
+  rooms: [StayRow],
+  readings: [List<Slot>],
+  month: YearMonth,
+  ledger: Ledger,
+  paid: Paid,
+) -> List<List<Pairing>> {
+  proved require every reading in readings {
+    every slot in reading { slot.is_measured(month) }
   }
 
+  claim @has_choices(result, rooms, readings, month, ledger, paid)
+
   shared = shared_nights(readings)
-  var choices = List<List<Pairing>>(), has_line_for_all = false
+  var choices = List<List<Pairing>>()
   for line, bill in @bills {
     invariant choices.size == line
     invariant every i in 0..line {
-      are_choices(choices[i], @bills[i], rooms, readings, basis.month, ledger, paid)
+      are_choices(choices[i], @bills[i], rooms, readings, month, ledger, paid)
     }
 
     var pairings = List<Pairing>()
     for at, (id, stay) in rooms {
       if bill.stays.has(id) {
         has_other_dates = not stay.is_booked_for(@span)
-        pairings.push(
-          Pairing(bill, at, has_other_dates, readings[at], shared, basis.month, ledger, paid)
-        )
+        pairings.push(Pairing(bill, at, has_other_dates, readings[at], shared, month, ledger, paid))
       }
     }
 
-    prove are_choices(pairings, bill, rooms, readings, basis.month, ledger, paid)
-    whole = itemize.slots(basis, @span, rooms.filter(((id, _)) => bill.stays.has(id)))
-    if is_for_all(whole, bill.line.commission, pairings) { has_line_for_all = true }
+    prove are_choices(pairings, bill, rooms, readings, month, ledger, paid)
     choices.push(pairings)
   }
 
-  prove every exact: List<Int> {
-    if has_exact_rooms(@bills, exact, rooms, readings, basis.month, ledger, paid) {
-      any way: Way { is_unbeatable(choices, way) }
-    }
-  } by {
-    exact_rooms_make_a_way(@bills, exact, choices, rooms, readings, basis.month, ledger, paid)
-  }
-
-  (best, its_score) = best_way(choices) else return []
-  if its_score.is_inexact and has_line_for_all { return [] }
-  taken = List.filled_by(@bills.size, line => choices[line][best[line]].room_index)
-  prove every i in 0..@bills.size {
-    0 <= taken[i] < rooms.size and @bills[i].stays.has(rooms[taken[i]].0)
-  }
-
-  prove every i in 0..@bills.size {
-    every j in 0..i { rooms[taken[j]].0 != rooms[taken[i]].0 }
-  }
-
-  prove every i in 0..@bills.size {
-    every j in 0..i {
-      have_no_stay_in_common(readings[taken[j]], readings[taken[i]])
-    }
-  }
-
-  prove if disputes_nothing(choices, best) {
-    every i, bill in @bills {
-      is_payable_as(bill.at, bill.line, readings[taken[i]], ledger)
-    }
-  }
-
-  List.filled_by(@bills.size, line => (@bills[line].at, readings[taken[line]]))
+  choices
 }
 
 fn shared_nights(readings: [List<Slot>]) -> Set<RoomNight> {
@@ -429,6 +245,31 @@ fn shared_nights(readings: [List<Slot>]) -> Set<RoomNight> {
 
   shared
 }
+
+// A date on which only that many more of a booking's rooms may be paid for.
+data QuotaNight { booking: Booking, date: Date, rooms_left: Int }
+
+// What comes of reading a line as one room's, if the group's other lines pay for none of its
+// nights.
+type Pairing {
+  // The room's position in `Group.rooms`.
+  room_index: Int,
+  has_other_dates: Bool,
+  unregistered_dates: Int,
+
+  // How many cents the line is from the nearest of the room's sets.
+  distance: Int,
+  disputed: Money,
+
+  // The nights that it pays for out of a quota, which the other lines may use up.
+  quota_nights: List<QuotaNight>,
+
+  // What it pays for room nights that another of the booking's stays has too, as when a room was
+  // cancelled and then booked again.
+  shared_payments: Map<RoomNight, Money>,
+}
+  claim @unregistered_dates >= 0 and @distance >= 0 and @disputed >= 0
+  claim every _, amount in @shared_payments { amount >= 0 }
 
 fn Pairing.new(
   bill: Bill,
@@ -500,6 +341,15 @@ fn Pairing.new(
   }
 }
 
+fn Group.has_line_for_all(self, choices: [List<Pairing>], rooms: [StayRow], basis: Basis) -> Bool {
+  for line, bill in @bills {
+    whole = itemize.slots(basis, @span, rooms.filter(((id, _)) => bill.stays.has(id)))
+    if is_for_all(whole, bill.line.commission, choices[line]) { return true }
+  }
+
+  false
+}
+
 // Whether the amount is nearer to all the rooms for all the dates than to any one room. If it's as
 // near, the dates decide, since a change of room may have been entered as a second stay.
 fn is_for_all(whole: [Slot], amount: Money, pairings: [Pairing]) -> Bool {
@@ -512,16 +362,8 @@ fn is_for_all(whole: [Slot], amount: Money, pairings: [Pairing]) -> Bool {
   pairings.all(pairing => nearness < (pairing.distance, pairing.unregistered_dates))
 }
 
-// It gives each of the first `lines` lines one of its choices, and no two of them the same room.
-spec fn is_way(choices: [List<Pairing>], way: [Int], lines: Int) -> Bool {
-  way.size == lines <= choices.size
-    and (every line in 0..lines { 0 <= way[line] < choices[line].size })
-    and every line in 0..lines {
-      every earlier in 0..line {
-        choices[earlier][way[earlier]].room_index != choices[line][way[line]].room_index
-      }
-    }
-}
+// For each line so far, the position of its pairing among its choices.
+type Way = List<Int>
 
 // Every way to give each line a different room.
 fn ways(choices: [List<Pairing>]) -> List<Way> {
@@ -570,51 +412,6 @@ fn takes(choices: [List<Pairing>], way: Way, room_index: Int) -> Bool {
   }
 
   false
-}
-
-spec fn total_unregistered(choices: [List<Pairing>], way: [Int]) -> Int {
-  range_list(0, way.size).sum(line => choices[line][way[line]].unregistered_dates)
-}
-
-spec fn total_distance(choices: [List<Pairing>], way: [Int]) -> Int {
-  range_list(0, way.size).sum(line => choices[line][way[line]].distance)
-}
-
-// Each line fits its room exactly, and no two of them pay for the same room night.
-spec fn is_flawless(choices: [List<Pairing>], way: [Int]) -> Bool {
-  is_way(choices, way, choices.size) and every line in 0..way.size {
-    choices[line][way[line]].is_flawless() and every earlier in 0..line {
-      every night, _ in choices[line][way[line]].shared_payments {
-        not choices[earlier][way[earlier]].shared_payments.has(night)
-      }
-    }
-  }
-}
-
-spec fn disputes_nothing(choices: [List<Pairing>], way: [Int]) -> Bool {
-  is_way(choices, way, choices.size) and every line in 0..way.size {
-    choices[line][way[line]].disputed == 0 and choices[line][way[line]].quota_nights.size == 0
-  }
-}
-
-spec fn draw_on_no_quota(choices: [List<Pairing>]) -> Bool {
-  every pairings in choices {
-    every pairing in pairings { pairing.quota_nights.size == 0 }
-  }
-}
-
-// It's flawless, and no way that draws on a quota can come before it by having more of the dates.
-spec fn is_unbeatable(choices: [List<Pairing>], way: [Int]) -> Bool {
-  is_flawless(choices, way)
-    and (draw_on_no_quota(choices)
-      or every line in 0..way.size { choices[line][way[line]].unregistered_dates == 0 })
-}
-
-// Each line is for exactly one of its room's sets, and would be paid in full by itself.
-spec fn has_exact_lines(choices: [List<Pairing>], way: [Int]) -> Bool {
-  is_way(choices, way, choices.size)
-    and total_distance(choices, way) == 0
-    and every line in 0..way.size { choices[line][way[line]].disputed == 0 }
 }
 
 fn best_way(choices: [List<Pairing>]) -> (Way, Score)? {
@@ -760,4 +557,197 @@ fn overruns_a_quota(choices: [List<Pairing>], way: Way) -> Bool {
   }
 
   drawn.any((night, rooms) => rooms > night.rooms_left)
+}
+
+// The rest is what the claims say of groups, pairings and ways.
+
+// Its bills are charges on the statement, with its dates and their own links.
+pub spec fn Group.is_of(self, lines: [Line], links: [Link]) -> Bool {
+  every bill in @bills {
+    0 <= bill.at < min(lines.size, links.size)
+      and bill.line == lines[bill.at]
+      and bill.line.commission > 0
+      and bill.line.span == some(@span)
+      and bill.stays == links[bill.at].stays
+      and (@bills.size == 1 or shares_a_stay(links, bill.at))
+  }
+}
+
+pub spec fn Group.has(self, at: Int) -> Bool {
+  any bill in @bills { bill.at == at }
+}
+
+spec fn is_charge(lines: [Line], at: Int) -> Bool {
+  0 <= at < lines.size and lines[at].commission > 0 and lines[at].span is not none
+}
+
+// No line is in two groups.
+pub spec fn are_apart(found: Map<Int, Group>) -> Bool {
+  every first, group in found {
+    every other, rival in found {
+      first == other or every bill in group.bills { not rival.has(bill.at) }
+    }
+  }
+}
+
+spec fn are_one_booking(lines: [Line], links: [Link], one: Int, other: Int) -> Bool {
+  links.size == lines.size
+    and is_charge(lines, one)
+    and is_charge(lines, other)
+    and lines[one].span == lines[other].span
+    and any id in links[one].stays { links[other].stays.has(id) }
+}
+
+spec fn Pairing.is_flawless(self) -> Bool {
+  @distance == 0 and @disputed == 0 and @quota_nights.size == 0
+}
+
+// The line is for exactly what the room owes and hasn't paid.
+pub spec fn is_exact_for_room(
+  line: Line,
+  reading: [Slot],
+  month: YearMonth,
+  ledger: Ledger,
+) -> Bool {
+  opaque
+  any within: YearMonth? {
+    itemize.bills_what_is_owed(reading, line.commission, month, within)
+      and itemize.is_unpaid(reading, within, ledger)
+  }
+}
+
+// Read this way, the line at that position asks for nothing that's to be disputed.
+pub spec fn is_payable_as(at: Int, line: Line, reading: [Slot], ledger: Ledger) -> Bool {
+  opaque
+  0 <= at < statement.max_lines
+    and itemize.entries(at + 1, line, reading) returns _
+    and every entry in itemize.entries(at + 1, line, reading) { entry.is_payable(ledger) }
+}
+
+pub spec fn has_room_night(reading: [Slot], night: RoomNight) -> Bool {
+  any slot in reading {
+    slot.subject is :night(found) and (found.room, found.date) == night
+  }
+}
+
+spec fn have_no_stay_in_common(one: [Slot], other: [Slot]) -> Bool {
+  every a in one {
+    every b in other {
+      if a.subject is :night(first) and b.subject is :night(second) { first.stay != second.stay }
+    }
+  }
+}
+
+// Two stays may have the same room, as when one was cancelled and then booked again.
+spec fn share_no_room_night(one: [Slot], other: [Slot]) -> Bool {
+  every night: RoomNight {
+    not (has_room_night(one, night) and has_room_night(other, night))
+  }
+}
+
+spec fn has_every_date(reading: [Slot]) -> Bool {
+  every slot in reading { slot.subject is :night(_) }
+}
+
+// On none of its dates was its booking paid for a room that no longer carries commission.
+spec fn Group.has_no_quota(self, ledger: Ledger) -> Bool {
+  every bill in @bills {
+    every night: StayNight {
+      if bill.stays.has(night.stay) and @span.has(night.date) { ledger.quota(night) is none }
+    }
+  }
+}
+
+// Its lines are few enough to match together, and are for exactly what the `billed` rooms owe, one
+// each. If they lack some of the dates, no room has a quota on those either.
+pub spec fn Group.bills_exactly(
+  self,
+  billed: [StayRow],
+  basis: Basis,
+  stays: Stays,
+  ledger: Ledger,
+) -> Bool {
+  opaque
+  billed.size == @bills.size
+    and 2 <= @bills.size <= @rooms(stays).size <= 6
+    and (@has_no_quota(ledger)
+      or every room in billed { has_every_date(itemize.slots(basis, @span, [room])) })
+    and every i, (id, stay) in billed {
+      @bills[i].stays.size <= 6
+        and @bills[i].stays.has(id)
+        and stays.row(id) == some(stay)
+        and is_exact_for_room(
+          @bills[i].line,
+          itemize.slots(basis, @span, [billed[i]]),
+          basis.month,
+          ledger,
+        )
+        and every j in 0..i {
+          billed[j].0 != id
+            and share_no_room_night(
+              itemize.slots(basis, @span, [billed[j]]),
+              itemize.slots(basis, @span, [billed[i]]),
+            )
+        }
+    }
+}
+
+pub spec fn Group.has_room_night(self, billed: [StayRow], night: RoomNight) -> Bool {
+  @span.has(night.1) and any (_, stay) in billed { stay.night_on(night.1)?.room == some(night.0) }
+}
+
+// It gives each of the first `lines` lines one of its choices, and no two of them the same room.
+spec fn is_way(choices: [List<Pairing>], way: [Int], lines: Int) -> Bool {
+  way.size == lines <= choices.size
+    and (every line in 0..lines { 0 <= way[line] < choices[line].size })
+    and every line in 0..lines {
+      every earlier in 0..line {
+        choices[earlier][way[earlier]].room_index != choices[line][way[line]].room_index
+      }
+    }
+}
+
+spec fn total_unregistered(choices: [List<Pairing>], way: [Int]) -> Int {
+  range_list(0, way.size).sum(line => choices[line][way[line]].unregistered_dates)
+}
+
+spec fn total_distance(choices: [List<Pairing>], way: [Int]) -> Int {
+  range_list(0, way.size).sum(line => choices[line][way[line]].distance)
+}
+
+// Each line fits its room exactly, and no two of them pay for the same room night.
+spec fn is_flawless(choices: [List<Pairing>], way: [Int]) -> Bool {
+  is_way(choices, way, choices.size) and every line in 0..way.size {
+    choices[line][way[line]].is_flawless() and every earlier in 0..line {
+      every night, _ in choices[line][way[line]].shared_payments {
+        not choices[earlier][way[earlier]].shared_payments.has(night)
+      }
+    }
+  }
+}
+
+spec fn disputes_nothing(choices: [List<Pairing>], way: [Int]) -> Bool {
+  is_way(choices, way, choices.size) and every line in 0..way.size {
+    choices[line][way[line]].disputed == 0 and choices[line][way[line]].quota_nights.size == 0
+  }
+}
+
+spec fn draw_on_no_quota(choices: [List<Pairing>]) -> Bool {
+  every pairings in choices {
+    every pairing in pairings { pairing.quota_nights.size == 0 }
+  }
+}
+
+// It's flawless, and no way that draws on a quota can come before it by having more of the dates.
+spec fn is_unbeatable(choices: [List<Pairing>], way: [Int]) -> Bool {
+  is_flawless(choices, way)
+    and (draw_on_no_quota(choices)
+      or every line in 0..way.size { choices[line][way[line]].unregistered_dates == 0 })
+}
+
+// Each line is for exactly one of its room's sets, and would be paid in full by itself.
+spec fn has_exact_lines(choices: [List<Pairing>], way: [Int]) -> Bool {
+  is_way(choices, way, choices.size)
+    and total_distance(choices, way) == 0
+    and every line in 0..way.size { choices[line][way[line]].disputed == 0 }
 }

@@ -66,7 +66,7 @@ spec fn is_for_stay(reading: [Slot], id: Str) -> Bool {
 spec fn are_choices(
   pairings: [Pairing],
   bill: Bill,
-  rooms: [register.StayRow],
+  rooms: [StayRow],
   readings: [List<Slot>],
   month: YearMonth,
   ledger: Ledger,
@@ -84,9 +84,45 @@ spec fn are_choices(
     }
 }
 
+spec fn Group.has_choices(
+  self,
+  choices: [List<Pairing>],
+  rooms: [StayRow],
+  readings: [List<Slot>],
+  month: YearMonth,
+  ledger: Ledger,
+  paid: Paid,
+) -> Bool {
+  choices.size == @bills.size and every i in 0..@bills.size {
+    are_choices(choices[i], @bills[i], rooms, readings, month, ledger, paid)
+  }
+}
+
+// They're the stays that its lines are linked to, each once, and the slots of each.
+spec fn Group.has_readings(
+  self,
+  rooms: [StayRow],
+  readings: [List<Slot>],
+  basis: Basis,
+  stays: Stays,
+) -> Bool {
+  rooms.all_distinct(room => room.0)
+    and (every (id, stay) in rooms { stays.row(id) == some(stay) })
+    and (every bill in @bills {
+      every id in bill.stays {
+        stays.row(id) is none or any room in rooms { room.0 == id }
+      }
+    })
+    and readings.size == rooms.size
+    and every at in 0..rooms.size {
+      readings[at] == itemize.slots(basis, @span, [rooms[at]])
+        and itemize.is_reading(readings[at], basis, @span, [rooms[at]])
+    }
+}
+
 spec fn are_linked_to_no_quota(
   bills: [Bill],
-  rooms: [register.StayRow],
+  rooms: [StayRow],
   readings: [List<Slot>],
   ledger: Ledger,
 ) -> Bool {
@@ -101,7 +137,7 @@ spec fn are_linked_to_no_quota(
 spec fn has_exact_rooms(
   bills: [Bill],
   taken: [Int],
-  rooms: [register.StayRow],
+  rooms: [StayRow],
   readings: [List<Slot>],
   month: YearMonth,
   ledger: Ledger,
@@ -122,14 +158,14 @@ spec fn has_exact_rooms(
     }
 }
 
-spec fn positions(billed: [register.StayRow], rooms: [register.StayRow]) -> [Int] {
+spec fn positions(billed: [StayRow], rooms: [StayRow]) -> [Int] {
   billed.map(room => rooms.find_where(it => it.0 == room.0) else 0)
 }
 
 proof fn Group.finds_rooms(
   self,
-  billed: [register.StayRow],
-  rooms: [register.StayRow],
+  billed: [StayRow],
+  rooms: [StayRow],
   readings: [List<Slot>],
   basis: Basis,
   stays: Stays,
@@ -138,18 +174,7 @@ proof fn Group.finds_rooms(
 ) {
   require @bills_exactly(billed, basis, stays, ledger)
   require every night in paid.nights { not @has_room_night(billed, night) }
-  require every (id, stay) in rooms { stays.row(id) == some(stay) }
-  require every bill in @bills {
-    every id in bill.stays {
-      stays.row(id) is none or any room in rooms { room.0 == id }
-    }
-  }
-
-  require readings.size == rooms.size
-  require every at in 0..rooms.size {
-    readings[at] == itemize.slots(basis, @span, [rooms[at]])
-      and itemize.is_reading(readings[at], basis, @span, [rooms[at]])
-  }
+  require @has_readings(rooms, readings, basis, stays)
 
   claim has_exact_rooms(
     @bills,
@@ -185,7 +210,7 @@ proof fn exact_rooms_make_a_way(
   bills: [Bill],
   taken: [Int],
   choices: [List<Pairing>],
-  rooms: [register.StayRow],
+  rooms: [StayRow],
   readings: [List<Slot>],
   month: YearMonth,
   ledger: Ledger,
@@ -212,4 +237,74 @@ proof fn exact_rooms_make_a_way(
 
   prove if are_linked_to_no_quota(bills, rooms, readings, ledger) { draw_on_no_quota(choices) }
   prove is_flawless(choices, way)
+}
+
+proof fn Group.exact_lines_have_a_way(
+  self,
+  choices: [List<Pairing>],
+  rooms: [StayRow],
+  readings: [List<Slot>],
+  basis: Basis,
+  stays: Stays,
+  ledger: Ledger,
+  paid: Paid,
+) {
+  require @bills.size <= max_rooms, @has_readings(rooms, readings, basis, stays)
+  require @has_choices(choices, rooms, readings, basis.month, ledger, paid)
+
+  claim every billed: List<StayRow> {
+    if @bills_exactly(billed, basis, stays, ledger)
+        and every night in paid.nights { not @has_room_night(billed, night) } {
+      any way: Way { is_unbeatable(choices, way) }
+    }
+  } by {
+    taken = positions(billed, rooms)
+    @finds_rooms(billed, rooms, readings, basis, stays, ledger, paid)
+    exact_rooms_make_a_way(@bills, taken, choices, rooms, readings, basis.month, ledger, paid)
+  }
+}
+
+proof fn Group.way_gives_each_line_a_room(
+  self,
+  way: Way,
+  choices: [List<Pairing>],
+  rooms: [StayRow],
+  readings: [List<Slot>],
+  basis: Basis,
+  stays: Stays,
+  ledger: Ledger,
+  paid: Paid,
+) {
+  require is_way(choices, way, choices.size), @has_readings(rooms, readings, basis, stays)
+  require @has_choices(choices, rooms, readings, basis.month, ledger, paid)
+
+  claim every i, bill in @bills {
+    at = choices[i][way[i]].room_index
+    0 <= at < rooms.size
+      and itemize.reads_one_of(readings[at], basis, @span, stays, bill.stays)
+      and if disputes_nothing(choices, way) {
+        is_payable_as(bill.at, bill.line, readings[at], ledger)
+      }
+  }
+
+  claim every i in 0..@bills.size {
+    every j in 0..i {
+      have_no_stay_in_common(
+        readings[choices[j][way[j]].room_index],
+        readings[choices[i][way[i]].room_index],
+      )
+    }
+  }
+
+  prove every at in 0..rooms.size { is_for_stay(readings[at], rooms[at].0) }
+  prove every i, bill in @bills {
+    at = choices[i][way[i]].room_index
+    0 <= at < rooms.size and bill.stays.has(rooms[at].0)
+  }
+
+  prove every i in 0..@bills.size {
+    every j in 0..i {
+      rooms[choices[j][way[j]].room_index].0 != rooms[choices[i][way[i]].room_index].0
+    }
+  }
 }
