@@ -1,7 +1,7 @@
 // Checks a booking agency's commission statements against one guesthouse's register.
 //
 // What must never happen, and what stops it. The numbers are those of the rules in NOTES.md.
-// 1. A room night is paid for twice. The claims on `settlement.settle`, `State.accept` and
+// 1. A room night is paid for twice. The claims on `Settlement.settle`, `State.accept` and
 //    `State.concede`, and `state.no_two_statements_pay_for_a_night`, rule that out. `State.rules`
 //    keeps each charge, and its night's room, as they were. For a conceded line's other rooms, see
 //    `concessions.other_rooms` and concessions.tests.

@@ -14,7 +14,7 @@ import ./records { Records }
 import ./register { Stays, have_no_gaps }
 import ./reversals
 import ./room_choice { LineInBooking }
-import ./settlement { Entry, Item, RoomNight, StayNight, Subject }
+import ./settlement { Entry, Item, RoomNight, Settlement, StayNight, Subject }
 import ./small_change
 import ./statement { Line, Statement }
 
@@ -86,14 +86,11 @@ pub spec fn are_sound(
   stays: Stays,
   ledger: Ledger,
 ) -> Bool {
-  settlement.pays_each_night_once(items, ledger.charges)
-    and settlement.keeps_to_quotas(items, ledger)
-    and settlement.withholds_nothing_due(items, ledger)
-    and every item in items {
-      is_of_its_line(item.entry, lines, found, basis, stays)
-        and item.pays_only_what_is_due()
-        and is_earned(item, basis, stays)
-    }
+  settlement.keep_to_ledger(items, ledger) and every item in items {
+    is_of_its_line(item.entry, lines, found, basis, stays)
+      and item.pays_only_what_is_due()
+      and is_earned(item, basis, stays)
+  }
 }
 
 // The line is for exactly what its stays owe, and no earlier statement paid for those nights.
@@ -286,26 +283,28 @@ fn judge(lines: [Line], found: [Link], basis: Basis, stays: Stays, ledger: Ledge
 
   totals = add_up(lines, found)
   groups = matching.groups(lines, found)
-  var entries = List<Entry>(), matched = Map<Int, List<Slot>>()
+  var settled = Settlement(), matched = Map<Int, List<Slot>>()
 
-  // The stays' nights that the lines so far bill, and what they pay for.
-  var billed = Set<(Text, Date)>(), paid = Paid {}
+  // The stays' nights that the lines so far bill.
+  var billed = Set<(Text, Date)>()
   for at, line in lines {
-    invariant entries.sum(entry => entry.billed) == lines[..at].sum(it => it.commission)
-    invariant entries.sum(entry => if entry.subject is :reversed { entry.billed.units } else { 0 })
+    invariant settled.is_sound(ledger)
+    invariant settled.entries().sum(entry => entry.billed) == lines[..at].sum(it => it.commission)
+    invariant settled.entries()
+        .sum(entry => if entry.subject is :reversed { entry.billed.units } else { 0 })
       == range_list(0, at)
         .sum(i => if found[i].how is :reversed { lines[i].commission.units } else { 0 })
 
-    invariant every entry in entries {
+    invariant every entry in settled.entries() {
       entry.line <= at and is_of_its_line(entry, lines, found, basis, stays)
     }
 
     invariant every i in 0..at {
-      entries.sum(entry => if entry.line == i + 1 { entry.billed.units } else { 0 })
+      settled.entries().sum(entry => if entry.line == i + 1 { entry.billed.units } else { 0 })
         == lines[i].commission.units
     }
 
-    invariant every entry in entries {
+    invariant every entry in settled.entries() {
       if is_only_and_exact(entry.line - 1, lines, found, basis, stays, ledger) {
         entry.is_payable(ledger)
       }
@@ -315,13 +314,13 @@ fn judge(lines: [Line], found: [Link], basis: Basis, stays: Stays, ledger: Ledge
       any i in 0..at { found[i].stays.has(id) }
     }
 
-    invariant every night in paid.nights {
+    invariant every night in settled.paid.nights {
       any i in 0..at { may_bill(lines[i], found[i], stays, night) }
     }
 
     invariant every first, group in groups {
       if is_exact_group(first, group, lines, found, basis, stays, ledger) {
-        every entry in entries {
+        every entry in settled.entries() {
           if group.has(entry.line - 1) { entry.is_payable(ledger) }
         }
       }
@@ -340,7 +339,7 @@ fn judge(lines: [Line], found: [Link], basis: Basis, stays: Stays, ledger: Ledge
     }
 
     if groups.get(at) is some(group) {
-      readings = group.match_rooms(basis, stays, ledger, paid)
+      readings = group.match_rooms(basis, stays, ledger, settled.paid)
       prove every (position, reading) in readings {
         0 <= position < lines.size
           and are_from_register(reading, lines[position], found[position], basis, stays)
@@ -436,10 +435,6 @@ fn judge(lines: [Line], found: [Link], basis: Basis, stays: Stays, ledger: Ledge
     }
 
     for entry in of_line {
-      invariant every night in paid.nights {
-        any i in 0..at + 1 { may_bill(lines[i], found[i], stays, night) }
-      }
-
       invariant every (id, _) in billed {
         any i in 0..at + 1 { found[i].stays.has(id) }
       }
@@ -447,14 +442,12 @@ fn judge(lines: [Line], found: [Link], basis: Basis, stays: Stays, ledger: Ledge
       if entry.billed > 0 and entry.subject is :night(night) {
         billed.add((night.stay, night.date))
       }
-
-      paid.add(settlement.settle_one(entry, basis.month, ledger, paid), ledger)
     }
 
-    entries.append(of_line)
+    settled.settle(of_line, basis.month, ledger)
   }
 
-  settlement.settle(entries, basis.month, ledger)
+  settled.items
 }
 
 // Keeps each reading until its line comes up.

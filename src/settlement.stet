@@ -47,6 +47,61 @@ pub fn Item.pays_for(self) -> RoomNight? {
   if @accepted > 0 and @entry.subject is :night(night) { (night.room, night.date) } else { none }
 }
 
+// A statement's items so far, and what they pay for.
+pub type Settlement { pub readonly items: List<Item> = [], pub readonly paid: Paid = Paid {} }
+
+pub fn Settlement.new() -> Settlement { Settlement {} }
+
+pub fn Settlement.settle(edit self, entries: [Entry], month: YearMonth, ledger: Ledger) {
+  proved require @is_sound(ledger)
+  claim @is_sound(ledger)
+  claim @entries() == (old self).entries() + entries
+
+  for done, entry in entries {
+    invariant @is_sound(ledger)
+    invariant @entries() == (old self).entries() + entries[..done]
+
+    item = settle_one(entry, month, ledger, @paid)
+    prove if entry.subject is :night(night) {
+      is_over_quota(night, @items, ledger)
+        == (ledger.quota(night) is some(quota) and @paid.rooms_left(quota, night.date) <= 0)
+    }
+
+    prove every i in 0..@items.size { (@items + [item])[..i] == @items[..i] }
+    prove (@items + [item])[..@items.size] == @items
+    @paid.add(item, ledger)
+    @items.push(item)
+  }
+}
+
+pub fn settle_one(entry: Entry, month: YearMonth, ledger: Ledger, paid: Paid) -> Item {
+  if entry.billed <= 0 or entry.subject is :reversed {
+    return Item { entry, accepted: entry.billed }
+  }
+
+  :night(night) = entry.subject else return Item { entry, accepted: 0 }
+  :due(due) = night.ruling else return Item { entry, accepted: 0 }
+  if paid_already(night, month, ledger, paid) is some(paid_in) {
+    return Item { entry, accepted: 0, paid_in }
+  }
+
+  Item { entry, accepted: payable(entry.billed, due) }
+}
+
+// The statement that has paid for the night, in its own room or another of its booking's.
+pub fn paid_already(night: StayNight, month: YearMonth, ledger: Ledger, paid: Paid) -> YearMonth? {
+  if ledger.charges.get((night.room, night.date)) is some(charge) { return charge.month }
+  if paid.nights.has((night.room, night.date)) { return month }
+  quota = try ledger.quota(night)
+  if paid.rooms_left(quota, night.date) <= 0 { quota.paid_in } else { none }
+}
+
+fn payable(billed: LineAmount, due: Due) -> LineAmount {
+  if billed <= due.commission + due.tolerance { billed } else { due.commission }
+}
+
+// The rest is what the claims say of entries and items.
+
 pub spec fn Item.makes_charge(self, night: RoomNight, stay: Str) -> Bool {
   @accepted > 0
     and @entry.subject is :night(paid)
@@ -130,70 +185,36 @@ pub spec fn is_paid_in_full(items: [Item], at: Int) -> Bool {
         and any j in 0..at { items[j].pays_for() == some((night.room, night.date)) }))
 }
 
-pub fn settle(entries: [Entry], month: YearMonth, ledger: Ledger) -> List<Item> {
-  claim result.map(item => item.entry) == entries
-  claim result.sum(item => item.entry.billed) == entries.sum(entry => entry.billed)
-  claim every item in result { item.pays_only_what_is_due() and item.ignored == 0 }
-  claim pays_each_night_once(result, ledger.charges)
-  claim keeps_to_quotas(result, ledger)
-  claim withholds_nothing_due(result, ledger)
-  claim every at, item in result {
-    if item.entry.is_payable(ledger) { is_paid_in_full(result, at) }
-  }
+pub spec fn keep_to_ledger(items: [Item], ledger: Ledger) -> Bool {
+  pays_each_night_once(items, ledger.charges)
+    and keeps_to_quotas(items, ledger)
+    and withholds_nothing_due(items, ledger)
+}
 
-  var items = List<Item>(), paid = Paid {}
-  for entry in entries {
-    invariant every night: RoomNight {
-      paid.nights.has(night) == any j in 0..items.size { items[j].pays_for() == some(night) }
-    }
+pub spec fn draws(items: [Item], booking: Booking, date: Date, ledger: Ledger) -> Int {
+  items.count(item => item.draws_on(booking, date, ledger))
+}
 
-    invariant every booking: Booking {
+// It has just what these items pay for.
+pub spec fn is_paid_by(paid: Paid, items: [Item], ledger: Ledger) -> Bool {
+  (every night: RoomNight {
+    paid.nights.has(night) == any j in 0..items.size { items[j].pays_for() == some(night) }
+  })
+    and every booking: Booking {
       every date: Date {
-        (paid.rooms.get((booking, date)) else 0)
-          == items.count(item => item.draws_on(booking, date, ledger))
+        (paid.rooms.get((booking, date)) else 0) == draws(items, booking, date, ledger)
       }
     }
+}
 
-    invariant keeps_to_quotas(items, ledger)
-    invariant withholds_nothing_due(items, ledger)
+pub spec fn Settlement.entries(self) -> [Entry] { @items.map(item => item.entry) }
 
-    item = settle_one(entry, month, ledger, paid)
-    prove if entry.subject is :night(night) {
-      is_over_quota(night, items, ledger)
-        == (ledger.quota(night) is some(quota) and paid.rooms_left(quota, night.date) <= 0)
+// It pays what's due and no more, and nothing has been let go.
+pub spec fn Settlement.is_sound(self, ledger: Ledger) -> Bool {
+  is_paid_by(@paid, @items, ledger)
+    and keep_to_ledger(@items, ledger)
+    and (every item in @items { item.pays_only_what_is_due() and item.ignored == 0 })
+    and every at, item in @items {
+      if item.entry.is_payable(ledger) { is_paid_in_full(@items, at) }
     }
-
-    prove every i in 0..items.size { (items + [item])[..i] == items[..i] }
-    prove (items + [item])[..items.size] == items
-    paid.add(item, ledger)
-    items.push(item)
-  }
-
-  items
-}
-
-pub fn settle_one(entry: Entry, month: YearMonth, ledger: Ledger, paid: Paid) -> Item {
-  if entry.billed <= 0 or entry.subject is :reversed {
-    return Item { entry, accepted: entry.billed }
-  }
-
-  :night(night) = entry.subject else return Item { entry, accepted: 0 }
-  :due(due) = night.ruling else return Item { entry, accepted: 0 }
-  if paid_already(night, month, ledger, paid) is some(paid_in) {
-    return Item { entry, accepted: 0, paid_in }
-  }
-
-  Item { entry, accepted: payable(entry.billed, due) }
-}
-
-// The statement that has paid for the night, in its own room or another of its booking's.
-pub fn paid_already(night: StayNight, month: YearMonth, ledger: Ledger, paid: Paid) -> YearMonth? {
-  if ledger.charges.get((night.room, night.date)) is some(charge) { return charge.month }
-  if paid.nights.has((night.room, night.date)) { return month }
-  quota = try ledger.quota(night)
-  if paid.rooms_left(quota, night.date) <= 0 { quota.paid_in } else { none }
-}
-
-fn payable(billed: LineAmount, due: Due) -> LineAmount {
-  if billed <= due.commission + due.tolerance { billed } else { due.commission }
 }

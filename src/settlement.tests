@@ -12,9 +12,14 @@ fn billed(amount: LineAmount, room: Str, ruling: Ruling = fifteen) -> Entry {
   }
 }
 
+fn in_february(entries: [Entry], charges: Charges) -> List<Item> {
+  var settled = Settlement()
+  settled.settle(entries, february, Ledger { charges })
+  settled.items
+}
+
 fn accepted(entries: [Entry]) -> List<Money> {
-  charges: Charges = store.Table()
-  settle(entries, february, Ledger { charges }).map(item => item.accepted)
+  in_february(entries, store.Table()).map(item => item.accepted)
 }
 
 test "a night is paid as billed, up to its commission and the tolerance" {
@@ -32,11 +37,7 @@ test "only a night that's due is paid, and a credit is taken in full" {
 test "a night is paid the first time that it's billed, on this statement or another" {
   var charges: Charges = store.Table()
   charges.put(("1", date("2027-01-31")), Charge { stay: "a", month: january })
-  items = settle(
-    [billed(15, "1"), billed(0, "2"), billed(15, "2"), billed(15, "2")],
-    february,
-    Ledger { charges },
-  )
+  items = in_february([billed(15, "1"), billed(0, "2"), billed(15, "2"), billed(15, "2")], charges)
   expect items.map(item => item.accepted) == [0, 0, 15, 0]
   expect items.map(item => item.paid_in) == [some(january), none, none, some(february)]
 }

@@ -8,7 +8,7 @@ import ./ledger { Ledger, Paid }
 import ./links { Link }
 import ./money { Money }
 import ./register { Booking }
-import ./settlement { Item, RoomNight, StayNight, Subject }
+import ./settlement { Item, Subject, draws, is_paid_by, keep_to_ledger }
 
 // Pays as billed each line that's linked to a stay, if its disputes come to no more than `limit`.
 // But what must never be paid stays disputed.
@@ -46,7 +46,7 @@ pub fn let_go(
   disputed = disputed_by_line(judged, found.size)
   var items = copy judged, paid = Paid {}
   for at, item in judged {
-    invariant counts(paid, judged[..at], ledger)
+    invariant is_paid_by(paid, judged[..at], ledger)
 
     paid.add(item, ledger)
   }
@@ -67,7 +67,7 @@ pub fn let_go(
     }
 
     invariant every it in items { it.pays_only_what_is_due() }
-    invariant counts(paid, items, ledger) and keep_to_ledger(items, ledger)
+    invariant is_paid_by(paid, items, ledger) and keep_to_ledger(items, ledger)
     invariant every number: Int {
       ignored_on(items, number) + disputed_on(items, number) == disputed_on(judged, number)
         and (ignored_on(items, number) == 0 or disputed_on(judged, number) <= limit.units)
@@ -131,12 +131,6 @@ spec fn are_as_judged(items: [Item], line_count: Int) -> Bool {
   every it in items {
     1 <= it.entry.line <= line_count and it.ignored == 0 and it.pays_only_what_is_due()
   }
-}
-
-spec fn keep_to_ledger(items: [Item], ledger: Ledger) -> Bool {
-  settlement.pays_each_night_once(items, ledger.charges)
-    and settlement.keeps_to_quotas(items, ledger)
-    and settlement.withholds_nothing_due(items, ledger)
 }
 
 // The item's line is linked to a stay, and its disputes come to no more than the limit.

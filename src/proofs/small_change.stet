@@ -1,22 +1,6 @@
 // The lemmas behind the claims in small_change.stet, and the terms that only its proofs use.
 part of small_change
 
-spec fn draws(items: [Item], booking: Booking, date: Date, ledger: Ledger) -> Int {
-  items.count(item => item.draws_on(booking, date, ledger))
-}
-
-// It has just what these items pay for.
-spec fn counts(paid: Paid, items: [Item], ledger: Ledger) -> Bool {
-  (every night: RoomNight {
-    paid.nights.has(night) == any j in 0..items.size { items[j].pays_for() == some(night) }
-  })
-    and every booking: Booking {
-      every date: Date {
-        (paid.rooms.get((booking, date)) else 0) == draws(items, booking, date, ledger)
-      }
-    }
-}
-
 // Paying more on one item adds at most that item to the count before each position.
 proof fn draws_after_payment(
   items: [Item],
