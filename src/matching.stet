@@ -287,7 +287,7 @@ fn Pairing.new(
   var disputed = Money(bill.line.commission), shared_payments = Map<RoomNight, Money>()
   var quota_nights = List<QuotaNight>()
   entries = itemize.entries(bill.at + 1, bill.line, reading)
-  spec is_right = is_exact_for_room(bill.line, reading, month, ledger)
+  spec is_right = is_exact_for_slots(bill.line, reading, month, ledger)
     and every night in paid.nights { not has_room_night(reading, night) }
   prove every entry in entries {
     if entry.subject is :night(night) { has_room_night(reading, (night.room, night.date)) }
@@ -603,7 +603,7 @@ spec fn Pairing.is_flawless(self) -> Bool {
 }
 
 // The line is for exactly what the room owes and hasn't paid.
-pub spec fn is_exact_for_room(
+pub spec fn is_exact_for_slots(
   line: Line,
   reading: [Slot],
   month: YearMonth,
@@ -676,7 +676,7 @@ pub spec fn Group.bills_exactly(
       @bills[i].stays.size <= 6
         and @bills[i].stays.has(id)
         and stays.row(id) == some(stay)
-        and is_exact_for_room(
+        and is_exact_for_slots(
           @bills[i].line,
           itemize.slots(basis, @span, [billed[i]]),
           basis.month,

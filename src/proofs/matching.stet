@@ -50,7 +50,7 @@ spec fn Pairing.describes(
     and (every night, _ in @shared_payments { has_room_night(reading, night) })
     and (@unregistered_dates == 0 or not has_every_date(reading))
     and (@quota_nights.size == 0 or not has_no_quota(reading, ledger))
-    and if is_exact_for_room(bill.line, reading, month, ledger)
+    and if is_exact_for_slots(bill.line, reading, month, ledger)
         and every night in paid.nights { not has_room_night(reading, night) } {
           @is_flawless()
         }
@@ -150,7 +150,7 @@ spec fn has_exact_rooms(
       or every room in taken { has_every_date(readings[room]) })
     and every i, room in taken {
       bills[i].stays.has(rooms[room].0)
-        and is_exact_for_room(bills[i].line, readings[room], month, ledger)
+        and is_exact_for_slots(bills[i].line, readings[room], month, ledger)
         and (every night in paid.nights { not has_room_night(readings[room], night) })
         and every j in 0..i {
           taken[j] != room and share_no_room_night(readings[taken[j]], readings[room])
