@@ -91,13 +91,19 @@ pub fn payments(
   found
 }
 
-// Each stay that has the date, with its commission, in order of room.
-fn rooms_on(date: Date, basis: Basis, records: Records) -> List<(Standing, Commission?)> {
-  claim every (it, _) in result { it.is_right(date, records) }
+// A booking's stays on one date, each with its commission, in order of room.
+type BookedRooms = List<(Standing, Commission?)>
+
+fn bookings_on(date: Date, basis: Basis, records: Records) -> Map<Booking, BookedRooms> {
+  claim are_bookings_on(result, date, records)
 
   var standings = records.standings(date)
   standings.sort_by(it => it.room[..])
-  standings.map(it => (it, commission_of(it.stay, date, basis, records.stays)))
+  all = standings.map(it => (it, commission_of(it.stay, date, basis, records.stays)))
+  prove every (it, _) in all { it.is_right(date, records) }
+  bookings = all.group_by(((it, _)) => it.booking)
+  prove every booking, rooms in bookings { rooms == all.filter(((it, _)) => it.booking == booking) }
+  bookings
 }
 
 fn commission_of(id: Str, date: Date, basis: Basis, stays: Stays) -> Commission? {
@@ -129,12 +135,9 @@ pub fn other_rooms(
   }
 
   var found = List<Payment>(), paid = Set.of(own.map(payment => payment.night))
-  var by_date = Map<Date, List<(Standing, Commission?)>>()
+  var by_date = Map<Date, Map<Booking, BookedRooms>>()
   for (item, amount) in chosen {
-    invariant every day, listed in by_date {
-      every (it, _) in listed { it.is_right(day, records) }
-    }
-
+    invariant every day, bookings in by_date { are_bookings_on(bookings, day, records) }
     invariant every it in own { paid.has(it.night) }
     invariant every it in found { paid.has(it.night) }
     invariant are_new(found, own, records.charges)
@@ -144,9 +147,15 @@ pub fn other_rooms(
 
     first = own_room(item, named, records.stays) else continue
     date = first.night.1
-    rooms = by_date.get_or_insert_by(date, () => rooms_on(date, basis, records))
-    (its_stay, its_commission) =
+    booking = records.stays.read(first.stay, stay => register.booking_of(first.stay, stay))
+      else panic("it's in the register")
+    bookings = by_date.get_or_insert_by(date, () => bookings_on(date, basis, records))
+    rooms = bookings.get(booking) else panic("it has that night")
+    (_, its_commission) =
       rooms.first_where(((it, _)) => it.stay == first.stay) else panic("it has that night")
+    prove is_in(booking, first.stay, records.stays)
+    prove every (it, _) in rooms { it.booking == booking and it.is_right(date, records) }
+
     var left = amount
     for (standing, commission) in rooms {
       invariant every it in own { paid.has(it.night) }
@@ -156,7 +165,7 @@ pub fn other_rooms(
         any (other, _) in chosen { it.is_beside(other, named, records) }
       }
 
-      if standing.booking != its_stay.booking or not standing.is_owed { continue }
+      if not standing.is_owed { continue }
       night = (standing.room, date)
       if paid.has(night) or records.charges.has(night) { continue }
       (beyond, cost) = (left - known(its_commission), known(commission))
@@ -216,6 +225,12 @@ pub spec fn are_first_payments(
   are_for(found, chosen, named, stays)
     and found.all_distinct(payment => payment.night)
     and every payment in found { charges.row(payment.night) is none }
+}
+
+spec fn are_bookings_on(found: Map<Booking, BookedRooms>, date: Date, records: Records) -> Bool {
+  every booking, rooms in found {
+    every (it, _) in rooms { it.booking == booking and it.is_right(date, records) }
+  }
 }
 
 // It's for a room that's owed on the item's date, in the same booking as the item's own.
