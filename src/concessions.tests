@@ -1,21 +1,11 @@
-// Concedes a line for several rooms, of which the desk had entered one at most.
+// Concedes a line for several rooms, of which the desk had entered one at most. These use the
+// guesthouse in autumn.tests.
+import ./autumn { ann_in, day, for_ann, november, october, with_stays }
 import ./money { Dirhams }
 import ./register { Stay }
-import ./samples { Few, date, february, guesthouse, january, line, long_after, upload_and_accept }
+import ./samples { Few, long_after, upload_and_accept }
 import ./state { State }
 import ./statement { Line }
-
-// Ann's stay from 10 January. A night's commission is 15.00 for each 1,000 dirhams.
-fn ann_in(room: Str, price: Int = 1000, nights: Int = 1) -> Stay {
-  sale = register.Sale {
-    channel: :agency,
-    room,
-    span: samples.nights_from("2027-01-10", nights),
-    price: Dirhams(price),
-  }
-
-  Stay { guest: "Ann", reference: "1", nights: sale.nights() }
-}
 
 data DrawnRoom { grade: Few, is_cancelled: Bool }
 
@@ -28,9 +18,9 @@ test "a booking whose whole commission was conceded is paid nothing more" (
   nights = length + 1
   var stays = List<Stay>(), amounts = List<Money>()
   for at, it in rooms {
-    var stay = ann_in("{at}", 1000 * (1 + it.grade), nights)
+    var stay = ann_in("{at}", "10-10", nights, price: Dirhams(1080 * (1 + it.grade)))
     if it.is_cancelled and at != named {
-      stay.outcome = :cancelled(date("2026-12-01"))
+      stay.outcome = :cancelled(day("09-01"))
     } else {
       amounts.push(Money(15 * (1 + it.grade) * nights))
     }
@@ -38,31 +28,27 @@ test "a booking whose whole commission was conceded is paid nothing more" (
     stays.push(stay)
   }
 
-  var state = guesthouse([])
+  var state = with_stays([])
   if was_entered { state.stays.put("{named}", stays[named]) }
-  whole = line("1", "Ann", "2027-01-10", nights, amounts.sum())
-  first = upload_and_accept(edit state, january, [whole])
+  whole = for_ann("10-10", nights, amounts.sum())
+  first = upload_and_accept(edit state, october, [whole])
   if first.disputes.is_empty() { return }
   for at, stay in stays { state.stays.put("{at}", stay) }
   _ = state.concede(
-    january,
+    october,
     List.filled_by(first.disputes.size, at => at + 1),
     "{named}",
     long_after,
   )
 
   again = [whole] + amounts.map(commission => Line { ..whole, commission })
-  expect upload_and_accept(edit state, february, again).to_pay == 0
+  expect upload_and_accept(edit state, november, again).to_pay == 0
 }
 
 // January is accepted with a line of one night for each amount, and then the stays are entered.
 fn entered_late(amounts: [statement.LineAmount], stays: [Stay]) -> State {
-  var state = guesthouse([])
-  _ = upload_and_accept(
-    edit state,
-    january,
-    amounts.map(amount => line("1", "Ann", "2027-01-10", 1, amount)),
-  )
+  var state = with_stays([])
+  _ = upload_and_accept(edit state, october, amounts.map(amount => for_ann("10-10", 1, amount)))
   for at, stay in stays { state.stays.put("{at}", stay) }
   state
 }
@@ -70,12 +56,17 @@ fn entered_late(amounts: [statement.LineAmount], stays: [Stay]) -> State {
 // Concedes those disputes for the first stay, and returns the rooms that are then paid.
 fn covered(state: State, numbers: [Int], on: Date = long_after) -> Text {
   var after = copy state
-  _ = after.concede(january, numbers, "0", on)
+  _ = after.concede(october, numbers, "0", on)
   after.charges.all().keys().map(night => night.0).join(" ")
 }
 
 test "other rooms are covered in order of name, and each uses up its commission" {
-  stays = [ann_in("z"), ann_in("d", 0), ann_in("c"), ann_in("b", 4000)]
+  stays = [
+    ann_in("z", "10-10", 1),
+    ann_in("d", "10-10", 1, price: 0),
+    ann_in("c", "10-10", 1),
+    ann_in("b", "10-10", 1, price: 4320),
+  ]
   (amount, rooms) = each(
     (15, "z"),
     (16, "d z"),
@@ -90,47 +81,59 @@ test "other rooms are covered in order of name, and each uses up its commission"
 
 test "no room is covered that's exempt, or another booking's" {
   other = each(
-    Stay { ..ann_in("b"), outcome: :cancelled(date("2026-12-01")) },
-    Stay { ..ann_in("b"), reference: "2" },
-    Stay { ..ann_in("b"), reference: none },
+    Stay { ..ann_in("b", "10-10", 1), outcome: :cancelled(day("09-01")) },
+    Stay { ..ann_in("b", "10-10", 1), reference: "2" },
+    Stay { ..ann_in("b", "10-10", 1), reference: none },
   )
-  expect covered(entered_late([30], [ann_in("a"), other, ann_in("c")]), [1]) == "a c"
+  expect covered(entered_late([30], [ann_in("a", "10-10", 1), other, ann_in("c", "10-10", 1)]), [1])
+    == "a c"
 }
 
 test "a dispute's own room takes its commission first, even if it's exempt" {
-  cancelled = Stay { ..ann_in("a"), outcome: :cancelled(date("2026-12-01")) }
-  expect covered(entered_late([15], [cancelled, ann_in("b")]), [1]) == "a"
-  expect covered(entered_late([30], [cancelled, ann_in("b")]), [1]) == "a b"
+  cancelled = Stay { ..ann_in("a", "10-10", 1), outcome: :cancelled(day("09-01")) }
+  expect covered(entered_late([15], [cancelled, ann_in("b", "10-10", 1)]), [1]) == "a"
+  expect covered(entered_late([30], [cancelled, ann_in("b", "10-10", 1)]), [1]) == "a b"
 }
 
 test "what was credited covers no room" {
-  expect covered(entered_late([45, -15], [ann_in("a"), ann_in("b"), ann_in("c")]), [1]) == "a b"
+  expect covered(
+    entered_late(
+      [45, -15],
+      [ann_in("a", "10-10", 1), ann_in("b", "10-10", 1), ann_in("c", "10-10", 1)],
+    ),
+    [1],
+  ) == "a b"
 }
 
 test "two stays in one room are covered as one room" {
-  stays = [ann_in("a"), Stay { ..ann_in("b"), outcome: :no_show }, ann_in("b"), ann_in("c")]
+  stays = [
+    ann_in("a", "10-10", 1),
+    Stay { ..ann_in("b", "10-10", 1), outcome: :no_show },
+    ann_in("b", "10-10", 1),
+    ann_in("c", "10-10", 1),
+  ]
   expect covered(entered_late([45], stays), [1]) == "a b c"
 }
 
 test "the disputes' own rooms are marked first, and their order in the request doesn't matter" {
-  var state = guesthouse([ann_in("a", 0), ann_in("b", 0)])
-  _ = upload_and_accept(edit state, january, [
-    Line { ..line("1", "Ann", "2027-01-10", 1, 10), chosen_stays: ["0"] },
-    Line { ..line("1", "Ann", "2027-01-10", 1, 20), chosen_stays: ["1"] },
+  var state = with_stays([ann_in("a", "10-10", 1, price: 0), ann_in("b", "10-10", 1, price: 0)])
+  _ = upload_and_accept(edit state, october, [
+    Line { ..for_ann("10-10", 1, 10), chosen_stays: ["0"] },
+    Line { ..for_ann("10-10", 1, 20), chosen_stays: ["1"] },
   ])
-  state.stays.put("2", ann_in("c"))
-  state.stays.put("3", ann_in("d", 2000))
+  state.stays.put("2", ann_in("c", "10-10", 1))
+  state.stays.put("3", ann_in("d", "10-10", 1, price: 2160))
   expect covered(state, each([1, 2], [2, 1])) == "a b c d"
 }
 
 test "covering a room takes terms and a fresh rate, but the night needn't be over" {
-  var state = entered_late([30], [ann_in("a"), ann_in("b")])
-  expect covered(state, [1], date("2027-01-10")) == "a b"
-  expect covered(state, [1], date("2027-01-09")) fails error.Error { status: 409, .. }
+  var state = entered_late([30], [ann_in("a", "10-10", 1), ann_in("b", "10-10", 1)])
+  expect covered(state, [1], day("10-10")) == "a b"
+  expect covered(state, [1], day("10-09")) fails error.Error { status: 409, .. }
   if each(false, true) {
     state.terms.clear()
   } else {
-    for day in date("2027-01-03").through(date("2027-01-10")) { state.rates.remove(("EUR", day)) }
+    for it in day("10-03").through(day("10-10")) { state.rates.remove(("EUR", it)) }
   }
 
   expect covered(state, [1]) fails error.Error { status: 409, .. }

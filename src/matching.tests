@@ -3,8 +3,8 @@ import ./autumn {
   ann_in, bill, booking, day, end_stay, family, for_ann, full_verdict, november, october, paid,
   priced, rebook, verdict, with_stays,
 }
-import ./register { Outcome, Sale, Stay }
-import ./samples { accept, line, nights_from, upload }
+import ./register { Outcome, Stay }
+import ./samples { accept, line, upload }
 import ./statement { Line, LineAmount }
 
 test "a line for each room isn't taken for the month's nights in both" {
@@ -18,8 +18,7 @@ test "a line for each room isn't taken for the month's nights in both" {
 
 test "a cheap room's line isn't taken for the month's nights in a dear one" {
   var state = booking("10-30", 4, [:stayed])
-  suite = Sale { channel: :agency, room: "1", span: nights_from("2026-10-30", 4), price: 2162 }
-  state.stays.put("1", Stay { guest: "Ann", reference: "1", nights: suite.nights() })
+  rebook(edit state, "1", "10-30", 4, price: 2162)
   expect verdict(bill(edit state, october, [60.04, 120.12])) == ["pay 180.16"]
 }
 
@@ -157,8 +156,7 @@ test "two lines that are linked by hand to one room don't pay for it twice" {
 
 test "a room night that another booking's line has paid for counts as disputed" {
   var state = booking("10-10", 2, List.filled(3, Outcome.cancelled(day("10-09"))))
-  sale = Sale { channel: :agency, room: "0", span: nights_from("2026-10-10", 1), price: 1080 }
-  state.stays.put("new", Stay { guest: "Bo", reference: "2", nights: sale.nights() })
+  state.stays.put("new", Stay { ..ann_in("0", "10-10", 1), guest: "Bo", reference: "2" })
   fee = for_ann("10-10", 2, 15)
   expect verdict(upload(edit state, october, [line("2", "Bo", "2026-10-10", 1, 15), fee, fee]))
     == ["pay 45.00"]
