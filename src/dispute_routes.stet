@@ -43,7 +43,7 @@ fn dispute_view(balance: Balance) -> DisputeView {
   }
 }
 
-data Wanted is http.Query { all: Bool = false, from: Text = "", limit: PageSize = 50 }
+data DisputesWanted is http.Query { all: Bool = false, from: Text = "", limit: PageSize = 50 }
 data DisputePage is Json { disputes: List<DisputeView>, next: Text?, totals: CurrencyTotals }
 
 // A cursor names the last dispute of the page before.
@@ -55,7 +55,7 @@ fn read_cursor(cursor: Str) -> DisputeId? {
 }
 
 // As with stays, a cursor that can't be read gets the first page.
-fn list_disputes(_: SignedIn<Text>, request: Request, wanted: Wanted) -> DisputePage {
+fn list_disputes(_: SignedIn<Text>, request: Request, wanted: DisputesWanted) -> DisputePage {
   after = read_cursor(wanted.from)
   database.read(request, state => {
     var page = DisputePage { disputes: [], next: none, totals: Map() }

@@ -65,10 +65,10 @@ fn stay_view(id: Str, stay: Stay) -> StayView {
 }
 
 pub type PageSize = Int where 1 <= it <= 200
-data Wanted is http.Query { night: Date?, from: Text = "", limit: PageSize = 50 }
+data StaysWanted is http.Query { night: Date?, from: Text = "", limit: PageSize = 50 }
 data StayPage is Json { stays: List<StayView>, next: Text? }
 
-fn list_stays(_: SignedIn<Text>, request: Request, wanted: Wanted) -> StayPage {
+fn list_stays(_: SignedIn<Text>, request: Request, wanted: StaysWanted) -> StayPage {
   database.read(request, state => {
     page = match wanted.night {
       some(night) => state.stays
