@@ -155,11 +155,8 @@ pub fn slots_by_room(basis: Basis, span: Span, rooms: [StayRow]) -> List<List<Sl
   }
 
   readings = List.filled_by(rooms.size, at => slots(basis, span, rooms[at..at + 1]))
-  prove every at in 0..rooms.size { rooms[at..at + 1] == [rooms[at]] }
   prove every at in 0..rooms.size {
     unregistered_dates(readings[at]) >= span.nights().count(date => is_missing(rooms, date))
-  } by {
-    one_room_misses_no_fewer(span.nights(), rooms, at)
   }
 
   readings
@@ -302,13 +299,6 @@ pub spec fn reads_one_of(
 
 pub spec fn is_missing(rooms: [StayRow], date: Date) -> Bool {
   every (_, stay) in rooms { stay.night_on(date) is none }
-}
-
-proof fn one_room_misses_no_fewer(nights: [Date], rooms: [StayRow], at: Int) {
-  require 0 <= at < rooms.size
-
-  claim nights.count(date => is_missing(rooms, date))
-    <= nights.count(date => is_missing(rooms[at..at + 1], date))
 }
 
 // No stay's night has two slots.

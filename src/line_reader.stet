@@ -148,6 +148,7 @@ fn add_up(lines: [Line], found: [Link]) -> NightTotals {
 
   var totals: NightTotals = Map()
   for at, line in lines {
+    // No other line adds to the totals of a booking's only line.
     invariant every i in 0..at {
       if is_only_line(found, i) { has_nothing_more(totals, lines[i], found[i]) }
     }
@@ -197,8 +198,6 @@ fn booking_total(totals: NightTotals, line: Line, link: Link, span: Span) -> Mon
 
   var most = Money(line.commission)
   for date in span.nights() {
-    invariant if has_nothing_more(totals, line, link) { most == line.commission }
-
     for id in link.stays {
       invariant if has_nothing_more(totals, line, link) { most == line.commission }
 

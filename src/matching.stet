@@ -214,9 +214,6 @@ fn Group.choices(
   var choices = List<List<Pairing>>()
   for line, bill in @bills {
     invariant choices.size == line
-    invariant every i in 0..line {
-      are_choices(choices[i], @bills[i], rooms, readings, month, ledger, paid)
-    }
 
     var pairings = List<Pairing>()
     for at, (id, stay) in rooms {

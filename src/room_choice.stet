@@ -153,9 +153,6 @@ fn Gauge.fit(
       weights[i] > 0 and reading[i].subject is :night(night) and was_billed(night)
     }
 
-    invariant exempt_nights_billed == 0
-      or any i in 0..at { weights[i] > 0 and not reading[i].clue.is_owed }
-
     is_billed = weights[at] > 0
     if is_billed != @expected.has(slot.clue) { odd_nights += 1 }
     if not is_billed { continue }

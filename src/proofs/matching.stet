@@ -297,14 +297,4 @@ proof fn Group.way_gives_each_line_a_room(
   }
 
   prove every at in 0..rooms.size { is_for_stay(readings[at], rooms[at].0) }
-  prove every i, bill in @bills {
-    at = choices[i][way[i]].room_index
-    0 <= at < rooms.size and bill.stays.has(rooms[at].0)
-  }
-
-  prove every i in 0..@bills.size {
-    every j in 0..i {
-      rooms[choices[j][way[j]].room_index].0 != rooms[choices[i][way[i]].room_index].0
-    }
-  }
 }

@@ -95,12 +95,6 @@ proof fn other_groups_stay_ready(
   claim every first, other in groups {
     if first != at and is_ready(other, at, was, inputs) { is_ready(other, at, now, inputs) }
   }
-
-  prove every first, other in groups {
-    every position: Int {
-      first == at or not other.has(position) or not group.has(position)
-    }
-  }
 }
 
 spec fn LineReader.has_billed_only_before(self, at: Int, inputs: Inputs) -> Bool {
